@@ -1,0 +1,38 @@
+# Notes
+
+## Open questions
+The brief leaves these open. Each line says what the app does today.
+
+- **Does every winner move to the back, or only the winner of a tie?** Only the winner of a tie. A tie is two or more equal bids for the same athlete that are all still valid when that athlete is awarded.
+- **Which goes first, of equal bids for different athletes?** That of the manager who has better priority at that moment. One manager's equal bids go in the order that they chose.
+- **Are losing bids shown once the week has closed?** No. Only their own manager ever sees them. The log does say when a move won a tie, since the change of priority would show that anyway.
+- **May a manager's bids add up to more than they have left?** Yes, so that they can place fallbacks. Each bid has to be affordable by itself.
+- **Does the commissioner play?** Yes. Whoever creates a league is its commissioner, and manages a team in it.
+
+## Rules that must always hold
+Who may see and do what:
+- A visitor can only sign in or create an account.
+- Someone who is signed in can create a league, or join one by its invitation link. They see nothing of any other league. That goes for the site's staff and admins too.
+- A manager sees their league's teams, rosters, allowances, priority and log. They can place, change and withdraw their own claims, and nobody else's.
+- Only the commissioner can change the league, start its season or close a week.
+
+Claims:
+- Nobody else can see a pending claim, or tell that there is one. That includes the commissioner.
+- Only its manager sees a failed claim, and the reason for it.
+- A claim can't be placed, changed or withdrawn once its week has closed.
+
+Settling a week:
+- The highest valid bid is awarded first. The rest are then checked again, and so on until none is left.
+- A tied bid goes to the manager with better priority, who then moves to the back.
+- No athlete lands on two rosters.
+- No roster goes over its limit.
+- Nobody spends more than their allowance.
+- A manager pays exactly what they bid, and only if they win. Nobody loses an athlete whom they didn't name in a winning claim.
+- Every claim either wins or fails with a reason.
+- A week is settled once, and its results are never rewritten.
+- During a season, rosters, allowances and priority change only as the log says.
+
+## Other rules
+- A bid is in whole dollars, and may be $0.
+- A manager has at most one claim for each athlete in a week.
+- An athlete who is dropped can be claimed from the next week on.
