@@ -1,0 +1,37 @@
+// A user's leagues, and the form that creates another.
+import ../../src/leagues { LeagueCard }
+import ./layout { Field, UserLayout }
+
+view HomeScreen() at "/" in UserLayout {
+  live cards = await Server.leagues.mine()
+
+  <title>"Your leagues"</title>
+  <h1>"Your leagues"</h1>
+  <div class="with-aside">
+    <div class="stack">
+      for card in @cards { <LeagueLink card={card}/> }
+      if @cards.is_empty() {
+        <p class="empty card">
+          "You aren't in a league yet. Start one here, or ask a commissioner for their invitation link."
+        </p>
+      }
+    </div>
+    <form class="card" on.submit={_ = await Server.leagues.create(form)}>
+      <h2>"Start a league"</h2>
+      <p class="muted">"You'll be its commissioner, and manage a team of your own."</p>
+      <Field label="League name" name="name" required autocomplete="off"/>
+      <Field label="Your team's name" name="team_name" required autocomplete="off"/>
+      <button class="primary">"Create league"</button>
+    </form>
+  </div>
+}
+
+view LeagueLink(card: LeagueCard) {
+  <a class="card row league-card" href="/leagues/{card.id}">
+    <hgroup>
+      <h2>{card.name}</h2>
+      <p>"{card.team_name} · {card.team_count.with_noun("team", "teams")}"</p>
+    </hgroup>
+    if card.is_commissioner { <span class="badge">"Commissioner"</span> }
+  </a>
+}

@@ -1,0 +1,20 @@
+// A league and its teams, as they're saved. A form shows the message that follows each `where`.
+
+pub type Name = Text
+  where not it.is_blank() and it.char_count() <= 40, "Enter a name of up to 40 characters."
+
+pub type Allowance = Int where 1 <= it <= 1_000, "Choose an allowance from $1 to $1,000."
+pub type RosterLimit = Int where 6 <= it <= 12, "Choose a roster limit from 6 to 12."
+pub type SeasonLength = Int where 1 <= it <= 26, "Choose from 1 to 26 weeks."
+
+// What the commissioner chooses.
+pub data Settings {
+  name: Name,
+  allowance: Allowance = 100,
+  roster_limit: RosterLimit = 7,
+  weeks: SeasonLength = 14,
+}
+
+pub data League { commissioner_id: Text, settings: Settings }
+
+pub data Team { name: Name }
