@@ -1,0 +1,101 @@
+// A season's books: who owns each athlete, what each team has spent, and the order of priority.
+
+pub type Dollars = Int where 0 <= it <= 1_000, "Enter whole dollars, from $0 to $1,000."
+
+// A team offers `amount` for an athlete, and gives up the athlete `drop` if it wins. The screens
+// call this a claim, which is a keyword in Stet.
+pub data Bid { team: Text, athlete: Int, amount: Dollars, drop: Int? = none }
+
+// What can make a bid invalid.
+pub type Obstacle = athlete_taken | over_allowance(left: Int) | drop_gone | roster_full
+
+// A bid that was awarded.
+pub data Move { bid: Bid, won_tie: Bool = false }
+
+pub type Ledger {
+  pub readonly allowance: Dollars,
+  pub readonly roster_limit: Size,
+  pub readonly priority: List<Text>,  // The teams, with the best priority first.
+
+  // Rosters are worked out from this, so there's no way to write down an athlete who is on two.
+  pub readonly owners: Map<Int, Text> = Map(),
+  pub readonly spending: Map<Text, Dollars> = Map(),
+}
+  claim every team: Text {
+    @owners.values().count(owner => owner == team) <= @roster_limit
+  }
+  claim every _, amount in @spending { amount <= @allowance }
+
+pub fn Ledger.new(allowance: Dollars, roster_limit: Size, priority: [Text]) -> Ledger {
+  Ledger { allowance, roster_limit, priority }
+}
+
+pub fn Ledger.spent(self, team: Str) -> Dollars { @spending.get(team) else 0 }
+
+pub fn Ledger.left(self, team: Str) -> Int { @allowance - @spent(team) }
+
+pub fn Ledger.roster(self, team: Str) -> List<Int> {
+  @owners.keys().filter(athlete => @owners.get(athlete) == team)
+}
+
+pub fn Ledger.roster_size(self, team: Str) -> Int { @owners.values().count(owner => owner == team) }
+
+// The best priority is 1.
+pub fn Ledger.rank(self, team: Str) -> Int {
+  (@priority.find_where(other => other == team) else @priority.size) + 1
+}
+
+// Returns none if the bid is valid.
+pub fn Ledger.obstacle(self, bid: Bid) -> Obstacle? {
+  claim (result is none)
+    == (not @owners.has(bid.athlete)
+      and @spent(bid.team) + bid.amount <= @allowance
+      and if bid.drop is some(drop) {
+        @owners.get(drop) == bid.team
+      } else {
+        @roster_size(bid.team) + 1 <= @roster_limit
+      })
+
+  if @owners.has(bid.athlete) { return :athlete_taken }
+  if bid.amount > @left(bid.team) { return :over_allowance(@left(bid.team)) }
+  match bid.drop {
+    some(drop) if @owners.get(drop) != bid.team => :drop_gone
+    none if @roster_size(bid.team) >= @roster_limit => :roster_full
+    else => none
+  }
+}
+
+// This is the only way to change a ledger.
+pub fn Ledger.record(edit self, move: Move) {
+  require @obstacle(move.bid) is none
+  claim @allowance == old @allowance and @roster_limit == old @roster_limit
+  claim every athlete: Int {
+    if athlete == move.bid.athlete {
+      @owners.get(athlete) == move.bid.team
+    } else if athlete == move.bid.drop {
+      not @owners.has(athlete)
+    } else {
+      @owners.get(athlete) == (old @owners).get(athlete)
+    }
+  }
+
+  claim every team: Text {
+    @spent(team)
+      == (old self).spent(team) + (if team == move.bid.team { move.bid.amount } else { 0 })
+  }
+
+  claim if move.won_tie {
+    @priority == (old @priority).filter(team => team != move.bid.team) + [move.bid.team]
+  } else {
+    @priority == old @priority
+  }
+
+  Bid { team, athlete, amount, drop } = move.bid
+  @spending[team] = @spent(team) + amount
+  if drop is some(dropped) { _ = @owners.swap_remove(dropped) }
+  @owners[athlete] = team
+  if move.won_tie {
+    @priority.retain(other => other != team)
+    @priority.push(team)
+  }
+}
