@@ -67,7 +67,7 @@ pub fn Ledger.obstacle(self, bid: Bid) -> Obstacle? {
 
 // This is the only way to change a ledger.
 pub fn Ledger.record(edit self, move: Move) {
-  require @obstacle(move.bid) is none
+  proved require @obstacle(move.bid) is none
   claim @allowance == old @allowance and @roster_limit == old @roster_limit
   claim every athlete: Int {
     if athlete == move.bid.athlete {

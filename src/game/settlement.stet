@@ -9,15 +9,82 @@ pub data Outcome { moves: List<Move>, losses: List<Loss> }
 
 // If one team has equal bids, the one that's earlier in `bids` goes first.
 pub fn settle(edit ledger: Ledger, bids: [Bid]) -> Outcome {
-  var moves = List<Move>(), losses = losses_among(bids, ledger, none)
-  var waiting = valid_among(bids, ledger)
+  claim terminates
+  claim never panics
+  claim ledger.allowance == old ledger.allowance and ledger.roster_limit == old ledger.roster_limit
+
+  // Every bid either wins or fails, and none is made up.
+  claim every bid: Bid {
+    bids.count(it => it == bid)
+      == result.moves.count(it => it.bid == bid) + result.losses.count(it => it.bid == bid)
+  }
+
+  // Higher bids are awarded first, and no valid bid fails because of a lower one.
+  claim every i in 1..result.moves.size {
+    result.moves[i - 1].bid.amount >= result.moves[i].bid.amount
+  }
+
+  claim every loss in result.losses { is_fair(loss, result.moves, old ledger) }
+
+  // A team pays exactly its winning bids.
+  claim every team: Text {
+    ledger.spent(team) == (old ledger).spent(team) + paid_by(team, result.moves)
+  }
+
+  // A winner gets an athlete whom nobody owned, and still has them at the end.
+  claim every move in result.moves {
+    not (old ledger).owners.has(move.bid.athlete)
+      and ledger.owners.get(move.bid.athlete) == move.bid.team
+  }
+
+  // Nobody loses an athlete whom they didn't name in a winning bid.
+  claim every athlete, team in (old ledger).owners {
+    ledger.owners.get(athlete) == team or is_dropped_by(team, athlete, result.moves)
+  }
+
+  var moves = List<Move>()
+  var (waiting, losses) = recheck(bids, ledger, none)
   while best_bid(waiting, ledger) is some(position) {
+    decreases waiting.size
+    invariant ledger.allowance == old ledger.allowance
+      and ledger.roster_limit == old ledger.roster_limit
+    invariant every bid in waiting {
+      ledger.obstacle(bid) is none and (old ledger).obstacle(bid) is none
+    }
+
+    invariant every bid: Bid {
+      bids.count(it => it == bid)
+        == moves.count(it => it.bid == bid)
+          + losses.count(it => it.bid == bid)
+          + waiting.count(it => it == bid)
+    }
+
+    invariant every move in moves {
+      every bid in waiting { move.bid.amount >= bid.amount }
+    }
+
+    invariant every i in 1..moves.size { moves[i - 1].bid.amount >= moves[i].bid.amount }
+    invariant every loss in losses { is_fair(loss, moves, old ledger) }
+    invariant every team: Text {
+      ledger.spent(team) == (old ledger).spent(team) + paid_by(team, moves)
+    }
+
+    invariant every move in moves {
+      not (old ledger).owners.has(move.bid.athlete)
+        and ledger.owners.get(move.bid.athlete) == move.bid.team
+    }
+
+    invariant every athlete, team in (old ledger).owners {
+      ledger.owners.get(athlete) == team or is_dropped_by(team, athlete, moves)
+    }
+
     bid = waiting.remove(position)
     move = Move { bid, won_tie: waiting.any(other => are_tied(bid, other)) }
     ledger.record(move)
     moves.push(move)
-    losses.extend(losses_among(waiting, ledger, move))
-    waiting = valid_among(waiting, ledger)
+    (still_valid, ruled_out) = recheck(waiting, ledger, move)
+    losses.extend(ruled_out)
+    waiting = still_valid
   }
 
   Outcome { moves, losses }
@@ -25,6 +92,15 @@ pub fn settle(edit ledger: Ledger, bids: [Bid]) -> Outcome {
 
 // Returns the position of the bid to award next.
 fn best_bid(bids: [Bid], ledger: Ledger) -> Int? {
+  claim (result is none) == bids.is_empty()
+  claim if result is some(chosen) {
+    0 <= chosen < bids.size and every bid in bids {
+      bid.amount < bids[chosen].amount
+        or (bid.amount == bids[chosen].amount
+          and ledger.rank(bids[chosen].team) <= ledger.rank(bid.team))
+    }
+  }
+
   if bids.is_empty() { return none }
   var best = 0
   for position in 1..bids.size {
@@ -43,15 +119,42 @@ fn are_tied(bid: Bid, other: Bid) -> Bool {
   other.team != bid.team and other.athlete == bid.athlete and other.amount == bid.amount
 }
 
-fn valid_among(bids: [Bid], ledger: Ledger) -> List<Bid> {
-  bids.filter(bid => ledger.obstacle(bid) is none)
-}
-
-fn losses_among(bids: [Bid], ledger: Ledger, cause: Move?) -> List<Loss> {
-  var losses = List<Loss>()
-  for bid in bids {
-    if ledger.obstacle(bid) is some(obstacle) { losses.push(Loss { bid, obstacle, cause }) }
+// Parts the bids that are still valid from those that `cause` has ruled out.
+fn recheck(bids: [Bid], ledger: Ledger, cause: Move?) -> (List<Bid>, List<Loss>) {
+  claim result.0 == bids.filter(bid => ledger.obstacle(bid) is none)
+  claim every loss in result.1 {
+    loss.cause == cause and ledger.obstacle(loss.bid) == loss.obstacle
   }
 
-  losses
+  claim every bid: Bid {
+    bids.count(it => it == bid)
+      == result.0.count(it => it == bid) + result.1.count(it => it.bid == bid)
+  }
+
+  claim every loss in result.1 { bids.has(loss.bid) }
+
+  var valid = List<Bid>(), losses = List<Loss>()
+  for bid in bids {
+    match ledger.obstacle(bid) {
+      some(obstacle) => losses.push(Loss { bid, obstacle, cause })
+      none => valid.push(bid)
+    }
+  }
+
+  (valid, losses)
+}
+
+// ## What the claims mean
+
+spec fn is_fair(loss: Loss, moves: [Move], opening: Ledger) -> Bool {
+  cause = loss.cause else return opening.obstacle(loss.bid) == loss.obstacle
+  moves.has(cause) and cause.bid.amount >= loss.bid.amount
+}
+
+spec fn paid_by(team: Str, moves: [Move]) -> Int {
+  moves.sum(move => if move.bid.team == team { move.bid.amount } else { 0 })
+}
+
+spec fn is_dropped_by(team: Str, athlete: Int, moves: [Move]) -> Bool {
+  any move in moves { move.bid.team == team and move.bid.drop == athlete }
 }
