@@ -18,3 +18,4 @@ fieldset[name=code] { display: contents }
 .league-card { color: inherit; text-decoration: none }
 .league-card:hover { border-color: var(--primary) }
 .league-card hgroup { flex: 1 }
+.invitation { width: 100%; max-width: 36rem; margin-inline: auto }

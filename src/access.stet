@@ -1,5 +1,6 @@
 // Who may see and do what. Queries and mutations get their rows from these functions, and don't
 // test the user themselves.
+import calls
 import server/backend { User }
 import ./league { League, Team }
 import ./state { State }
@@ -12,9 +13,22 @@ pub check Manager {
   pub readonly league: League,
 }
 
-fn find_manager(db: State, user: User, league_id: Str) -> Manager? {
+pub fn find_manager(db: State, user: User, league_id: Str) -> Manager? {
   team = try db.teams.get((league_id, user.id))
   Manager { id: user.id, team, league_id, league: try db.leagues.get(league_id) }
+}
+
+// A stranger can't tell a league that they aren't in from one that doesn't exist.
+pub fn manager(db: State, user: User, league_id: Str) -> Manager {
+  claim succeeds == (db.teams.has((league_id, user.id)) and db.leagues.has(league_id))
+
+  find_manager(db, user, league_id) else fail calls.not_found("That isn't one of your leagues.")
+}
+
+pub fn commissioner(db: State, user: User, league_id: Str) -> Manager {
+  found = manager(db, user, league_id)
+  if not found.is_commissioner() { fail calls.forbidden("Only the commissioner can do that.") }
+  found
 }
 
 // The user's place in each of their leagues.
@@ -24,3 +38,14 @@ pub fn everywhere(db: State, user: User) -> List<Manager> {
 }
 
 pub fn Manager.is_commissioner(self) -> Bool { @league.commissioner_id == @id }
+
+// The commissioner decides who is invited, so nobody else is shown the code.
+pub fn Manager.invite_code(self) -> Text? {
+  if @is_commissioner() { @league.invite_code } else { none }
+}
+
+// Returns the league that an invitation is for, and its id.
+pub fn inviting_league(db: State, code: Str) -> (Text, League) {
+  db.leagues.find(it => it.invite_code, code)
+    else fail calls.not_found("That invitation doesn't work. Ask the commissioner for a new link.")
+}

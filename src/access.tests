@@ -13,6 +13,8 @@ test "each route keeps users apart" with scenarios {
   access_test.run(play, set_up_users, [
     :shared("/_calls/account/join"),
     :shared("/_calls/reset/*"),
+    // An invitation is meant to work for whoever has it.
+    :shared_input("/_calls/invitations/preview /_calls/invitations/accept", "code"),
   ])
 }
 

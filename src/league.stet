@@ -15,6 +15,7 @@ pub data Settings {
   weeks: SeasonLength = 14,
 }
 
-pub data League { commissioner_id: Text, settings: Settings }
+// Whoever has `invite_code` can join.
+pub data League { commissioner_id: Text, invite_code: Text, settings: Settings }
 
 pub data Team { name: Name }

@@ -10,6 +10,12 @@ import ./roles { Role }
 pub type UserName = Text
   where not it.is_blank() and it.char_count() <= 100, "Enter a name of up to 100 characters."
 
+pub data LeagueIndexes { invite_code: store.Index<Text> }
+
+pub LeagueIndexes is store.Indexes<Text, League> {
+  fn add_keys(edit self, _id: Text, row: League) { @invite_code.add_unique(row.invite_code) }
+}
+
 pub data TeamIndexes { manager: store.Index<Text> }
 
 pub TeamIndexes is store.Indexes<(Text, Text), Team> {
@@ -19,7 +25,7 @@ pub TeamIndexes is store.Indexes<(Text, Text), Team> {
 pub type State {
   // By user id. Show these to others, and not email addresses.
   pub names: store.Table<Text, UserName> = store.Table(),
-  pub leagues: store.Table<Text, League> = store.Table(),
+  pub leagues: store.Table<Text, League, store.InMemory, LeagueIndexes> = store.Table(),
 
   // By league and team. A team's id is its manager's user id.
   pub teams: store.Table<(Text, Text), Team, store.InMemory, TeamIndexes> = store.Table(),

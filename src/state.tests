@@ -20,7 +20,11 @@ test "only staff can set someone else's name" {
 }
 
 fn league_of(commissioner_id: Str) -> League {
-  League { commissioner_id, settings: league.Settings { name: "Sunday League" } }
+  League {
+    commissioner_id,
+    invite_code: "from-{commissioner_id}",
+    settings: league.Settings { name: "Sunday League" },
+  }
 }
 
 test "only its commissioner can change a league" {
@@ -28,7 +32,7 @@ test "only its commissioner can change a league" {
   expect not is_allowed("bo", current => current.leagues.put("L", league_of("bo")))
   expect not is_allowed("bo", current => current.leagues.remove("L"))
   expect is_allowed("bo", current => current.leagues.put("M", league_of("bo")))
-  expect not is_allowed("bo", current => current.leagues.put("M", league_of("ann")))
+  expect not is_allowed("bo", current => current.leagues.put("M", league_of("cy")))
 }
 
 test "only its manager can change a team" {

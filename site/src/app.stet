@@ -5,6 +5,8 @@ import site
 import ./layout { VisitorLayout }
 import ./account_screen
 import ./home_screen
+import ./join_screen
+import ./league_screen
 import ./people_screen
 import ./reset_screens
 import ./sign_in { SignInForm }

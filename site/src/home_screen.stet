@@ -1,4 +1,5 @@
 // A user's leagues, and the form that creates another.
+import router
 import ../../src/leagues { LeagueCard }
 import ./layout { Field, UserLayout }
 
@@ -16,7 +17,13 @@ view HomeScreen() at "/" in UserLayout {
         </p>
       }
     </div>
-    <form class="card" on.submit={_ = await Server.leagues.create(form)}>
+    <form
+      class="card"
+      on.submit={
+        id = await Server.leagues.create(form)
+        router.push("/leagues/{id}")
+      }
+    >
       <h2>"Start a league"</h2>
       <p class="muted">"You'll be its commissioner, and manage a team of your own."</p>
       <Field label="League name" name="name" required autocomplete="off"/>

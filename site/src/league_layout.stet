@@ -1,0 +1,36 @@
+// The frame around a league's screens.
+import icons { Icon }
+import router
+import ./layout { AccountMenu, Layout }
+import ../../src/account
+import ../../src/leagues
+
+pub view LeagueLayout(league_id: Text, children: view()) at "/leagues/{league_id}" in Layout {
+  live name = await Server.account.my_name()
+  live overview = await Server.leagues.overview(league_id)
+
+  task live { await Server.follow_changes() }
+
+  <div class="shell">
+    <header>
+      <a class="brand" href="/" title="Your leagues">
+        <Icon name={icons.gavel}/>
+        <span>{@overview.settings.name}</span>
+      </a>
+      <nav>
+        <NavLink href="/leagues/{league_id}" section=""><Icon name={icons.users}/>"Lobby"</NavLink>
+      </nav>
+      <AccountMenu name={@name}/>
+    </header>
+    <main class="flow">children()</main>
+  </div>
+}
+
+// `section` is what follows the league's id in the address.
+view NavLink(section: Str, children: view(), ...a) {
+  live is_current = (router.segments().get(2) else "") == section
+
+  <a aria-current={if @is_current { "page" }} ...>
+    children()
+  </a>
+}

@@ -1,0 +1,84 @@
+// A league before its season starts, while managers are joining.
+import avatar { Avatar }
+import browser { window }
+import widgets/dialog
+import widgets/toasts
+import ../../share/limits { max_teams }
+import ../../src/league { Settings }
+import ../../src/leagues { ListedTeam, Overview }
+import ../../src/invitations
+
+pub view Lobby(overview: Overview) {
+  <header>
+    <hgroup>
+      <h1>"Preseason"</h1>
+      <p>
+        "When the commissioner starts the season, each team is dealt a lineup and bidding opens."
+      </p>
+    </hgroup>
+  </header>
+  <SettingsSummary settings={overview.settings}/>
+  <div class="with-aside">
+    <div class="card stack">
+      <h2>"Teams " <small class="muted">"{overview.teams.size} of {max_teams}"</small></h2>
+      <ul class="list lobby-teams">
+        for team in overview.teams { <TeamRow team={team}/> }
+      </ul>
+    </div>
+    if overview.invite_code is some(code) { <InviteCard league_id={overview.id} code={code}/> }
+  </div>
+}
+
+pub view SettingsSummary(settings: Settings) {
+  <dl class="stats">
+    <div><dt>"Allowance"</dt><dd>"${settings.allowance}"</dd></div>
+    <div><dt>"Roster limit"</dt><dd>"{settings.roster_limit}"</dd></div>
+    <div><dt>"Season"</dt><dd>{settings.weeks.with_noun("week", "weeks")}</dd></div>
+  </dl>
+}
+
+view TeamRow(team: ListedTeam) {
+  <li>
+    <Avatar name={team.name}/>
+    <div><strong>{team.name}</strong><small>{team.manager}</small></div>
+    if team.is_mine { <span class="badge primary">"You"</span> }
+    if team.is_commissioner { <span class="badge">"Commissioner"</span> }
+  </li>
+}
+
+view InviteCard(league_id: Text, code: Text) {
+  var origin = window.location.origin
+  live link = "{@origin}/join/{code}"
+
+  action copy_link() {
+    skip if running
+
+    if await Clipboard.write(@link) {
+      toasts.show("Link copied", kind: :success)
+    } else {
+      toasts.show("Your browser wouldn't copy it. Select the link and copy it yourself.")
+    }
+  }
+
+  action renew() {
+    skip if running
+
+    if await dialog.confirm(
+      "Make a new link?",
+      detail: "The old one will stop working.",
+      accept: "Replace it",
+    ) {
+      await Server.invitations.renew(league_id)
+    }
+  }
+
+  <div class="card stack">
+    <h2>"Invite managers"</h2>
+    <p class="muted">"Anyone with this link can join until the season starts."</p>
+    <input aria-label="Invitation link" readonly value={@link}/>
+    <div class="row">
+      <button on.click={copy_link()}>"Copy link"</button>
+      <button class="ghost" on.click={renew()}>"New link"</button>
+    </div>
+  </div>
+}

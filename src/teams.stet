@@ -1,0 +1,27 @@
+// The teams in a league.
+import calls
+import unicode
+import ../share/limits { max_teams }
+import ./league { Team }
+import ./state { State }
+
+pub fn add(edit db: State, league_id: Str, team_id: Str, team: Team) {
+  if db.teams.count_under(league_id) >= max_teams {
+    fail calls.invalid("This league is full. It has room for {max_teams} teams.")
+  }
+
+  if team_named(db, league_id, team.name) is not none {
+    fail calls.invalid("Another team has that name.", field: "team_name")
+  }
+
+  db.teams.insert((league_id, team_id), team)
+}
+
+// The log tells teams apart by name, so names that only differ in case count as the same.
+fn team_named(db: State, league_id: Str, name: Str) -> Text? {
+  for row in db.teams.all().under(league_id) {
+    if unicode.name_key(row.value().name) == unicode.name_key(name) { return row.key().1 }
+  }
+
+  none
+}
