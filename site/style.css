@@ -19,3 +19,15 @@ fieldset[name=code] { display: contents }
 .league-card:hover { border-color: var(--primary) }
 .league-card hgroup { flex: 1 }
 .invitation { width: 100%; max-width: 36rem; margin-inline: auto }
+
+/* Athletes and rosters */
+.athlete { display: inline-flex; align-items: center; gap: 0.5rem }
+.position { flex: none; justify-content: center; width: 2.25rem; font-weight: 700 }
+.roster { display: grid; gap: 0.5rem; margin: 0; padding: 0; list-style: none }
+.roster li { display: flex; align-items: center; justify-content: space-between; gap: 0.5rem; margin: 0 }
+.roster .open-spots { justify-content: center; padding: 0.25rem; border: 1px dashed var(--input); border-radius: var(--radius) }
+
+.team-cards { display: grid; grid-template-columns: repeat(auto-fill, minmax(min(20rem, 100%), 1fr)); gap: 1rem }
+.team-card hgroup { flex: 1 }
+.team-card.mine { border-color: var(--primary) }
+.allowance progress { width: 100% }

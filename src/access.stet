@@ -2,7 +2,7 @@
 // test the user themselves.
 import calls
 import server/backend { User }
-import ./league { League, Team }
+import ./league { League, Season, Team }
 import ./state { State }
 
 // A user's place in one league. Only this module can make one, so an export can't skip the test.
@@ -11,11 +11,18 @@ pub check Manager {
   pub readonly team: Team,
   pub readonly league_id: Text,
   pub readonly league: League,
+  pub readonly season: Season?,
 }
 
 pub fn find_manager(db: State, user: User, league_id: Str) -> Manager? {
   team = try db.teams.get((league_id, user.id))
-  Manager { id: user.id, team, league_id, league: try db.leagues.get(league_id) }
+  Manager {
+    id: user.id,
+    team,
+    league_id,
+    league: try db.leagues.get(league_id),
+    season: db.seasons.get(league_id),
+  }
 }
 
 // A stranger can't tell a league that they aren't in from one that doesn't exist.
@@ -39,6 +46,12 @@ pub fn everywhere(db: State, user: User) -> List<Manager> {
 
 pub fn Manager.is_commissioner(self) -> Bool { @league.commissioner_id == @id }
 
+pub fn Manager.check_preseason(self) {
+  if @season is not none {
+    fail calls.invalid("It's too late for that. The season has already started.")
+  }
+}
+
 // The commissioner decides who is invited, so nobody else is shown the code.
 pub fn Manager.invite_code(self) -> Text? {
   if @is_commissioner() { @league.invite_code } else { none }
@@ -46,6 +59,11 @@ pub fn Manager.invite_code(self) -> Text? {
 
 // Returns the league that an invitation is for, and its id.
 pub fn inviting_league(db: State, code: Str) -> (Text, League) {
-  db.leagues.find(it => it.invite_code, code)
+  found = db.leagues.find(it => it.invite_code, code)
     else fail calls.not_found("That invitation doesn't work. Ask the commissioner for a new link.")
+  if db.seasons.has(found.0) {
+    fail calls.forbidden("That league's season has already started, so nobody else can join.")
+  }
+
+  found
 }

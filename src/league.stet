@@ -1,4 +1,6 @@
-// A league and its teams, as they're saved. A form shows the message that follows each `where`.
+// What's saved of a league. A form shows the message that follows each `where`.
+import ./game/athletes { Athlete }
+import ./game/ledger { Ledger }
 
 pub type Name = Text
   where not it.is_blank() and it.char_count() <= 40, "Enter a name of up to 40 characters."
@@ -19,3 +21,8 @@ pub data Settings {
 pub data League { commissioner_id: Text, invite_code: Text, settings: Settings }
 
 pub data Team { name: Name }
+
+// `week` is the one that's open for claims, until it has passed `last_week`.
+pub data Season { week: Int, last_week: SeasonLength, ledger: Ledger, athletes: List<Athlete> }
+
+pub fn Season.is_over(self) -> Bool { @week > @last_week }

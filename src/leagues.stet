@@ -1,17 +1,25 @@
 // Creating a league, and what its managers see of it.
 import codec
 import server/backend { After, Tx, User }
-import ./access
+import ./access { Manager }
 import ./account
 import ./invitations
 import ./league { League, Name, Settings, Team }
 import ./state { State }
+
+pub type Stage = preseason | week(Int) | over
+
+fn stage_for(manager: Manager) -> Stage {
+  season = manager.season else return :preseason
+  if season.is_over() { :over } else { :week(season.week) }
+}
 
 pub data LeagueCard {
   key id: Text,
   name: Text,
   team_name: Text,
   team_count: Int,
+  stage: Stage,
   is_commissioner: Bool,
 }
 
@@ -21,6 +29,7 @@ export query mine(user: User, db: State) -> List<LeagueCard> {
     name: manager.league.settings.name,
     team_name: manager.team.name,
     team_count: db.teams.count_under(manager.league_id),
+    stage: stage_for(manager),
     is_commissioner: manager.is_commissioner(),
   })
 
@@ -38,6 +47,7 @@ pub data ListedTeam {
 pub data Overview {
   id: Text,
   settings: Settings,
+  stage: Stage,
   teams: List<ListedTeam>,
   team_name: Name,
   is_commissioner: Bool,
@@ -45,23 +55,35 @@ pub data Overview {
 }
 
 export query overview(user: User, db: State, league_id: Text) -> Overview {
-  manager = access.manager(db, user, league_id)
-  teams = db.teams.all().under(league_id).to_list().map((((_, id), team)) => ListedTeam {
-    id,
-    name: team.name,
-    manager: account.name_of(db, id),
-    is_mine: id == manager.id,
-    is_commissioner: id == manager.league.commissioner_id,
-  })
+  overview_for(db, access.manager(db, user, league_id))
+}
 
+pub fn overview_for(db: State, manager: Manager) -> Overview {
   Overview {
-    id: league_id,
+    id: manager.league_id,
     settings: manager.league.settings,
-    teams: teams.sorted_by(team => team.name.lower_ascii()),
+    stage: stage_for(manager),
+    teams: teams_for(db, manager),
     team_name: manager.team.name,
     is_commissioner: manager.is_commissioner(),
     invite_code: manager.invite_code(),
   }
+}
+
+pub fn teams_for(db: State, manager: Manager) -> List<ListedTeam> {
+  var teams = List<ListedTeam>()
+  for row in db.teams.all().under(manager.league_id) {
+    (id, team) = (row.key().1, row.value())
+    teams.push(ListedTeam {
+      id,
+      name: team.name,
+      manager: account.name_of(db, id),
+      is_mine: id == manager.id,
+      is_commissioner: id == manager.league.commissioner_id,
+    })
+  }
+
+  teams.sorted_by(team => team.name.lower_ascii())
 }
 
 // Returns the new league's id.

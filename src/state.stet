@@ -3,7 +3,7 @@
 import server/members
 import server/saved_state
 import server/store
-import ./league { League, Team }
+import ./league { League, Season, Team }
 import ./roles { Role }
 
 // A form shows the message that follows each `where`.
@@ -29,6 +29,7 @@ pub type State {
 
   // By league and team. A team's id is its manager's user id.
   pub teams: store.Table<(Text, Text), Team, store.InMemory, TeamIndexes> = store.Table(),
+  pub seasons: store.Table<Text, Season> = store.Table(),  // By league, once it has started.
 }
 
 pub State is store.Tables
@@ -55,7 +56,7 @@ pub State is saved_state.Stored {
   // nothing is saved. To add a rule, copy one of these, and test it in state.tests.
   fn rules(before: State, after: State, edit tx: saved_state.Tx) {
     // A new table won't compile until it's listed here. Give it a rule, or write `name: _`.
-    State { names, leagues, teams } = after
+    State { names, leagues, teams, seasons } = after
 
     only_own_name = names.all_changes(before.names, (member_id, _, _) => member_id == tx.user_id)
     tx.guard_rule(
@@ -71,5 +72,11 @@ pub State is saved_state.Stored {
 
     is_own_team = teams.all_changes(before.teams, (key, _, _) => key.1 == tx.user_id)
     tx.guard_rule("only its manager can change a team", is_own_team)
+
+    runs_season = seasons.all_changes(before.seasons, (id, _, _) => {
+      before.leagues.get(id)?.commissioner_id == tx.user_id
+    })
+
+    tx.guard_rule("only the commissioner can start or advance a season", runs_season)
   }
 }

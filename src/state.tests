@@ -1,5 +1,6 @@
 // These tests break each rule in `State.rules` on purpose. The mutations never do, so nothing else
 // would notice if a rule were weakened or removed.
+import ./game/ledger { sample_ledger }
 
 // Returns whether the rules let `user_id` make this edit, starting from a State in which Ann is
 // the commissioner of a league that Bo has joined.
@@ -38,4 +39,13 @@ test "only its commissioner can change a league" {
 test "only its manager can change a team" {
   expect is_allowed("bo", current => current.teams.put(("L", "bo"), Team { name: "Elks" }))
   expect not is_allowed("ann", current => current.teams.put(("L", "bo"), Team { name: "Elks" }))
+}
+
+fn sample_season() -> Season {
+  Season { week: 1, last_week: 2, ledger: sample_ledger(), athletes: [] }
+}
+
+test "only the commissioner can start a season" {
+  expect is_allowed("ann", current => current.seasons.put("L", sample_season()))
+  expect not is_allowed("bo", current => current.seasons.put("L", sample_season()))
 }

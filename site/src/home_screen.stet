@@ -40,5 +40,10 @@ view LeagueLink(card: LeagueCard) {
       <p>"{card.team_name} · {card.team_count.with_noun("team", "teams")}"</p>
     </hgroup>
     if card.is_commissioner { <span class="badge">"Commissioner"</span> }
+    match card.stage {
+      :preseason => <span class="badge warning">"Preseason"</span>
+      :week(week) => <span class="badge success">"Week {week}"</span>
+      :over => <span class="badge">"Season over"</span>
+    }
   </a>
 }

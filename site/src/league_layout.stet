@@ -19,6 +19,11 @@ pub view LeagueLayout(league_id: Text, children: view()) at "/leagues/{league_id
       </a>
       <nav>
         <NavLink href="/leagues/{league_id}" section=""><Icon name={icons.users}/>"Lobby"</NavLink>
+        if @overview.stage is not :preseason {
+          <NavLink href="/leagues/{league_id}/teams" section="teams">
+            <Icon name={icons.trophy}/>"Teams"
+          </NavLink>
+        }
       </nav>
       <AccountMenu name={@name}/>
     </header>

@@ -1,12 +1,14 @@
 // A league before its season starts, while managers are joining.
 import avatar { Avatar }
 import browser { window }
+import calls
 import widgets/dialog
 import widgets/toasts
-import ../../share/limits { max_teams }
+import ../../share/limits { max_teams, min_teams }
 import ../../src/league { Settings }
 import ../../src/leagues { ListedTeam, Overview }
 import ../../src/invitations
+import ../../src/seasons
 
 pub view Lobby(overview: Overview) {
   <header>
@@ -16,6 +18,7 @@ pub view Lobby(overview: Overview) {
         "When the commissioner starts the season, each team is dealt a lineup and bidding opens."
       </p>
     </hgroup>
+    if overview.is_commissioner { <StartButton overview={overview}/> }
   </header>
   <SettingsSummary settings={overview.settings}/>
   <div class="with-aside">
@@ -27,6 +30,26 @@ pub view Lobby(overview: Overview) {
     </div>
     if overview.invite_code is some(code) { <InviteCard league_id={overview.id} code={code}/> }
   </div>
+}
+
+view StartButton(overview: Overview) {
+  live decision = calls.deciding_on(overview)
+
+  action start() {
+    skip if running
+
+    question = "Start the season with {overview.teams.size} teams?"
+    detail = "Priority is drawn by lot. After that nobody can join, and the settings are fixed."
+    if await dialog.confirm(question, detail: detail, accept: "Start it") {
+      await Server.seasons.start(@decision.seen)
+    }
+  }
+
+  if overview.teams.size < min_teams {
+    <span class="badge warning">"Waiting for a second team"</span>
+  } else {
+    <button class="primary" on.click={start()}>"Start the season"</button>
+  }
 }
 
 pub view SettingsSummary(settings: Settings) {

@@ -1,4 +1,5 @@
 // A season's books: who owns each athlete, what each team has spent, and the order of priority.
+import server/store
 
 pub type Dollars = Int where 0 <= it <= 1_000, "Enter whole dollars, from $0 to $1,000."
 
@@ -25,6 +26,8 @@ pub type Ledger {
     @owners.values().count(owner => owner == team) <= @roster_limit
   }
   claim every _, amount in @spending { amount <= @allowance }
+
+pub Ledger is store.Row
 
 pub fn Ledger.new(allowance: Dollars, roster_limit: Size, priority: [Text]) -> Ledger {
   Ledger { allowance, roster_limit, priority }

@@ -1,0 +1,38 @@
+// Every team's roster, allowance and priority.
+import avatar { Avatar }
+import ../../src/league { Settings }
+import ../../src/leagues
+import ../../src/seasons { Standing }
+import ./athlete { Roster }
+import ./league_layout { LeagueLayout }
+
+view TeamsScreen(league_id: Text) at "/leagues/{league_id}/teams" in LeagueLayout {
+  live overview = await Server.leagues.overview(league_id)
+  live standings = await Server.seasons.standings(league_id)
+
+  <title>"Teams"</title>
+  <h1>"Teams"</h1>
+  if @standings.is_empty() {
+    <p class="empty">"Rosters are dealt when the season starts."</p>
+  }
+  <div class="team-cards">
+    for standing in @standings key standing.team.id {
+      <TeamCard standing={standing} settings={@overview.settings}/>
+    }
+  </div>
+}
+
+view TeamCard(standing: Standing, settings: Settings) {
+  <div class="card stack team-card" class.mine={standing.team.is_mine}>
+    <div class="row">
+      <Avatar name={standing.team.name}/>
+      <hgroup><h2>{standing.team.name}</h2><p>{standing.team.manager}</p></hgroup>
+      <span class="badge priority">"Priority {standing.priority}"</span>
+    </div>
+    <label class="allowance">
+      "${standing.left} of ${settings.allowance} left"
+      <progress value={standing.left} max={settings.allowance}></progress>
+    </label>
+    <Roster athletes={standing.roster} limit={settings.roster_limit}/>
+  </div>
+}

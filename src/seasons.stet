@@ -1,0 +1,60 @@
+// Starting a season, and where each team stands in it.
+import calls { Seen }
+import random
+import server/backend { After, Tx, User }
+import ../share/limits { min_teams }
+import ./access
+import ./game/athletes
+import ./game/draft
+import ./game/ledger { Ledger }
+import ./league { Season }
+import ./leagues { ListedTeam, Overview }
+import ./profiles { Profile }
+import ./state { State }
+
+// This fixes the teams and the settings, so it's refused if they aren't those that were on the
+// commissioner's screen.
+export mutation start(_user: User, seen: Seen<Overview>) -> After<Kickoff, ()> {
+  After(Kickoff { seen, seed: Random.below(Int.max_value()) })
+}
+
+data Kickoff { seen: Seen<Overview>, seed: Int }
+
+Kickoff is backend.Change {
+  fn save(self, user: User, edit db: State, edit _tx: Tx) {
+    commissioner = access.commissioner(db, user, @seen.value.id)
+    commissioner.check_preseason()
+    current = leagues.overview_for(db, commissioner)
+    @seen.check_unchanged(current)
+    if current.teams.size < min_teams {
+      fail calls.invalid("A season needs at least {min_teams} teams.")
+    }
+
+    db.seasons.insert(commissioner.league_id, new_season(current, @seed))
+  }
+}
+
+fn new_season(overview: Overview, seed: Int) -> Season {
+  settings = overview.settings
+  var rng = random.new(seed), priority = overview.teams.map(team => team.id)
+  rng.shuffle(edit priority)
+  pool = athletes.invent(priority.size, edit rng)
+  var ledger = Ledger(settings.allowance, settings.roster_limit, priority)
+  draft.deal(edit ledger, pool)
+  Season { week: 1, last_week: settings.weeks, ledger, athletes: pool }
+}
+
+pub data Standing { team: ListedTeam, priority: Int, left: Int, roster: List<Profile> }
+
+export query standings(user: User, db: State, league_id: Text) -> List<Standing> {
+  manager = access.manager(db, user, league_id)
+  season = manager.season else return []
+  listed = leagues.teams_for(db, manager).map(team => Standing {
+    team,
+    priority: season.ledger.rank(team.id),
+    left: season.ledger.left(team.id),
+    roster: profiles.roster(season, team.id),
+  })
+
+  listed.sorted_by(standing => standing.priority)
+}

@@ -1,0 +1,67 @@
+import test_tabs { css }
+import server/scenarios { TestClient }
+import ./account { joined }
+import ./invitations { code_of, new_league }
+import ./main { play }
+
+// Ann is the commissioner, and manages the Owls. Bo has the Elks, and Cy the Rams.
+pub data Cast { id: Text, ann: TestClient, bo: TestClient, cy: TestClient }
+
+pub fn in_preseason() -> Cast {
+  ((ann, id), bo, cy) = (new_league(), joined("Bo"), joined("Cy"))
+  _ = bo.send(Server.invitations.accept(code_of(ann, id), "Elks"))
+  _ = cy.send(Server.invitations.accept(code_of(ann, id), "Rams"))
+  Cast { id, ann, bo, cy }
+}
+
+// Each team has $100, six athletes and one open spot.
+pub fn in_week_one() -> Cast {
+  cast = in_preseason()
+  start_season(cast.ann, cast.id)
+  cast
+}
+
+pub fn start_season(client: TestClient, id: Str) {
+  client.send(Server.seasons.start(Seen.of(client.send(Server.leagues.overview(id)))))
+}
+
+pub fn standing_of(client: TestClient, id: Str) -> Standing {
+  client.send(Server.seasons.standings(id)).first_where(it => it.team.is_mine) else panic("no team")
+}
+
+test "the commissioner starts the season, and each team gets a lineup" with scenarios, test_tabs {
+  play(() => {
+    Cast { id, ann, .. } = in_preseason()
+    tab = ann.open_tab("/leagues/{id}")
+    tab.click("Start the season")
+    tab.click("Start it")
+    tab.click("Teams")
+    expect tab.texts(css(".priority")) == ["Priority 1", "Priority 2", "Priority 3"]
+    expect tab.texts(css(".allowance")) == List.filled(3, Text("$100 of $100 left"))
+    expect tab.texts(css(".open-spots")) == List.filled(3, Text("1 open spot"))
+    expect Set.of(tab.texts(css(".roster strong"))).size == 18
+    expect tab.texts(css(".mine .position")) == ["QB", "RB", "RB", "WR", "WR", "TE"]
+  })
+}
+
+test "a season starts once, by the commissioner, and then nobody can join" with scenarios {
+  play(() => {
+    Cast { id, ann, bo, .. } = in_preseason()
+    code = code_of(ann, id)
+    expect start_season(bo, id) fails e and e.kind is :forbidden
+    start_season(ann, id)
+    expect start_season(ann, id) fails e and e.message.contains("already started")
+    expect joined("Di").send(Server.invitations.accept(code, "Yaks")) fails e
+      and e.message.contains("already started")
+  })
+}
+
+test "a season doesn't start with one team, or with one that wasn't seen" with scenarios {
+  play(() => {
+    (ann, id) = new_league()
+    expect start_season(ann, id) fails e and e.message == "A season needs at least 2 teams."
+    alone = ann.send(Server.leagues.overview(id))
+    _ = joined("Bo").send(Server.invitations.accept(code_of(ann, id), "Elks"))
+    expect ann.send(Server.seasons.start(Seen.of(alone))) fails e and e.code == "changed_elsewhere"
+  })
+}
