@@ -2,6 +2,8 @@
 // test the user themselves.
 import calls
 import server/backend { User }
+import server/private_rows { Private }
+import ./game/ledger { Bid }
 import ./league { League, Season, Team }
 import ./state { State }
 
@@ -50,6 +52,28 @@ pub fn Manager.check_preseason(self) {
   if @season is not none {
     fail calls.invalid("It's too late for that. The season has already started.")
   }
+}
+
+// Returns the season, if `week` is the one that's open.
+pub fn Manager.open_week(self, week: Int) -> Season {
+  season = @season else fail calls.invalid("The season hasn't started yet.")
+  if season.is_over() { fail calls.invalid("The season is over.") }
+  if week < season.week { fail calls.invalid("Week {week} has already closed.") }
+  if week > season.week { fail calls.invalid("Week {week} hasn't opened yet.") }
+  season
+}
+
+// Returns none if the row is someone else's. The commissioner is no exception.
+pub fn own<T>(viewer: Manager, stored: Private<T>) -> read T? {
+  from stored
+  claim if result is not none { stored.owner == viewer.id }
+
+  stored.read(private_rows.read_as(viewer.id))
+}
+
+pub fn Manager.own_bids(self, db: State, week: Int) -> List<Bid> {
+  stored = db.bids.get((@league_id, week, @id)) else return []
+  own(self, stored) else panic("bids are saved under their owner's id")
 }
 
 // The commissioner decides who is invited, so nobody else is shown the code.

@@ -2,8 +2,11 @@ import server/access_test { Customer }
 import server/scenarios { anonymous }
 import server/two_worlds
 import ./account { joined, signed_in }
+import ./bids { Offer, Target }
 import ./main { play }
+import ./market { best_free_agents, bid_on }
 import ./people { invited }
+import ./seasons { Cast, in_week_one }
 
 // This fails if a user can see or change what's another's, or use what's only for staff. It finds
 // each export by itself, so keep it when you replace the example. If the app is meant to share
@@ -31,6 +34,27 @@ test "only staff can tell what a member's email address is" with scenarios {
       () => admin.post_call(Server.people.invite("Ann", "ann@example.com", :member)),
       () => admin.post_call(Server.people.invite("Ann", "amy@example.com", :member)),
     )
+  })
+}
+
+test "nobody else can tell that a manager has a claim, not even the commissioner" with scenarios {
+  set_time_limit(5m)
+  two_worlds.run(play, worlds => {
+    Cast { id, ann, bo, cy } = in_week_one()
+    wanted = copy best_free_agents(bo, id)[0]
+    target = Target { league_id: id, week: 1, athlete: wanted.id }
+    _ = worlds.secretly(
+      owner: bo,
+      outsiders: [copy ann, cy, signed_in("admin")],
+      () => bo.post_call(Server.bids.place(target, Offer { amount: 37 })),
+    )
+
+    // Ann probes for it with a claim of her own.
+    bid_on(ann, id, wanted, 37)
+    _ = ann.send(
+      Server.bids.change(target, calls.Edit.of(Offer { amount: 37 }, Offer { amount: 1 }))
+    )
+    ann.send(Server.bids.reorder(target, none))
   })
 }
 

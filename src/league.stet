@@ -26,3 +26,7 @@ pub data Team { name: Name }
 pub data Season { week: Int, last_week: SeasonLength, ledger: Ledger, athletes: List<Athlete> }
 
 pub fn Season.is_over(self) -> Bool { @week > @last_week }
+
+pub fn Season.free_agents(self) -> List<Int> {
+  List.filled_by(@athletes.size, id => id).filter(id => not @ledger.owners.has(id))
+}

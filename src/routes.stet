@@ -3,8 +3,10 @@ import server/backend
 import server/http
 import ./account
 import ./account_mail
+import ./bids
 import ./invitations
 import ./leagues
+import ./market
 import ./people
 import ./reset
 import ./seasons
@@ -20,8 +22,10 @@ pub fn config() -> http.Config {
 // A file's add_routes serves its queries and mutations.
 pub fn add(edit router: backend.Router) {
   account.add_routes(edit router)
+  bids.add_routes(edit router)
   invitations.add_routes(edit router)
   leagues.add_routes(edit router)
+  market.add_routes(edit router)
   people.add_routes(edit router)
   reset.add_routes(edit router)
   seasons.add_routes(edit router)

@@ -1,8 +1,10 @@
 // What the server saves, and the rules that it follows. Rows are held in memory, and each change is
 // synced to a log on disk before the reply is sent.
 import server/members
+import server/private_rows { Private }
 import server/saved_state
 import server/store
+import ./game/ledger { Bid }
 import ./league { League, Season, Team }
 import ./roles { Role }
 
@@ -30,6 +32,9 @@ pub type State {
   // By league and team. A team's id is its manager's user id.
   pub teams: store.Table<(Text, Text), Team, store.InMemory, TeamIndexes> = store.Table(),
   pub seasons: store.Table<Text, Season> = store.Table(),  // By league, once it has started.
+
+  // Each manager's sealed bids, by league, week and team.
+  pub bids: store.Table<(Text, Int, Text), Private<List<Bid>>> = store.Table(),
 }
 
 pub State is store.Tables
@@ -56,7 +61,7 @@ pub State is saved_state.Stored {
   // nothing is saved. To add a rule, copy one of these, and test it in state.tests.
   fn rules(before: State, after: State, edit tx: saved_state.Tx) {
     // A new table won't compile until it's listed here. Give it a rule, or write `name: _`.
-    State { names, leagues, teams, seasons } = after
+    State { names, leagues, teams, seasons, bids } = after
 
     only_own_name = names.all_changes(before.names, (member_id, _, _) => member_id == tx.user_id)
     tx.guard_rule(
@@ -78,5 +83,17 @@ pub State is saved_state.Stored {
     })
 
     tx.guard_rule("only the commissioner can start or advance a season", runs_season)
+
+    are_own_bids = bids.all_changes(before.bids, (key, _, new_bids) => {
+      key.2 == tx.user_id and new_bids?.owner == tx.user_id and before.teams.has((key.0, key.2))
+    })
+
+    tx.guard_rule("only its manager can change a team's claims", are_own_bids)
+
+    are_in_time = bids.all_changes(before.bids, (key, _, _) => {
+      before.seasons.get(key.0) is some(season) and season.week == key.1 and not season.is_over()
+    })
+
+    tx.guard_rule("claims only change while their week is open", are_in_time)
   }
 }

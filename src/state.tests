@@ -2,16 +2,25 @@
 // would notice if a rule were weakened or removed.
 import ./game/ledger { sample_ledger }
 
-// Returns whether the rules let `user_id` make this edit, starting from a State in which Ann is
-// the commissioner of a league that Bo has joined.
+// Ann is the commissioner of the leagues L and S, which Bo has joined. S is in its first week.
+fn sample_state() -> State {
+  var sample = State {}
+  for league_id in ["L", "S"] {
+    sample.leagues.insert(league_id, League { ..league_of("ann"), invite_code: league_id })
+    for id in ["ann", "bo"] { sample.teams.insert((league_id, id), Team { name: "Owls" }) }
+  }
+
+  sample.seasons.insert("S", sample_season())
+  sample
+}
+
+// Returns whether the rules let `user_id` make this edit to the sample.
 fn is_allowed(user_id: Str, role: Int = 0, make_edit: fn(edit State)) -> Bool {
-  var before = State {}
-  before.leagues.insert("L", league_of("ann"))
-  for id in ["ann", "bo"] { before.teams.insert(("L", id), Team { name: "Owls" }) }
+  before = sample_state()
   var after = copy before, tx = saved_state.fake_tx(user_id, Moment.epoch(), role)
   make_edit(edit after)
   saved_state.run_rules(before, after, edit tx)
-  tx.broken_rule is none  // It's an Error, whose text() is the rule's message, or else its name.
+  tx.broken_rule is none
 }
 
 test "only staff can set someone else's name" {
@@ -48,4 +57,19 @@ fn sample_season() -> Season {
 test "only the commissioner can start a season" {
   expect is_allowed("ann", current => current.seasons.put("L", sample_season()))
   expect not is_allowed("bo", current => current.seasons.put("L", sample_season()))
+}
+
+fn put_bids(edit current: State, league_id: Str, week: Int, team: Str) {
+  current.bids.put((league_id, week, team), Private(team, List<Bid>()))
+}
+
+test "only its manager can change a team's claims" {
+  expect is_allowed("bo", current => put_bids(edit current, "S", 1, "bo"))
+  expect not is_allowed("ann", current => put_bids(edit current, "S", 1, "bo"))
+  expect not is_allowed("di", current => put_bids(edit current, "S", 1, "di"))
+}
+
+test "claims only change while their week is open" {
+  expect not is_allowed("bo", current => put_bids(edit current, "S", each(0, 2), "bo"))
+  expect not is_allowed("bo", current => put_bids(edit current, "L", 1, "bo"))
 }

@@ -1,0 +1,49 @@
+// What a manager sees while choosing their claims.
+import server/backend { User }
+import ./access
+import ./bids { Offer, Target }
+import ./profiles { Profile, profile }
+import ./state { State }
+
+pub data Claim { target: Target, offer: Offer, athlete: Profile, drop: Profile? }
+
+// The user's own team. Its claims are in the order that they'll be tried.
+pub data Desk {
+  league_id: Text,
+  week: Int,
+  left: Int,
+  priority: Int,
+  roster: List<Profile>,
+  roster_limit: Int,
+  claims: List<Claim>,
+}
+
+// Returns none unless a week is open.
+export query desk(user: User, db: State, league_id: Text) -> Desk? {
+  manager = access.manager(db, user, league_id)
+  season = try manager.season
+  if season.is_over() { return none }
+  own_bids = manager.own_bids(db, season.week)
+  claims = own_bids.map(bid => Claim {
+    target: Target { league_id, week: season.week, athlete: bid.athlete },
+    offer: bids.offer_in(bid),
+    athlete: profile(season, bid.athlete),
+    drop: bid.drop.map(id => profile(season, id)),
+  })
+
+  Desk {
+    league_id,
+    week: season.week,
+    left: season.ledger.left(manager.id),
+    priority: season.ledger.rank(manager.id),
+    roster: profiles.roster(season, manager.id),
+    roster_limit: season.ledger.roster_limit,
+    claims,
+  }
+}
+
+export query free_agents(user: User, db: State, league_id: Text) -> List<Profile> {
+  manager = access.manager(db, user, league_id)
+  season = manager.season else return []
+  season.free_agents().map(id => profile(season, id))
+}
