@@ -31,3 +31,31 @@ fieldset[name=code] { display: contents }
 .team-card hgroup { flex: 1 }
 .team-card.mine { border-color: var(--primary) }
 .allowance progress { width: 100% }
+
+/* The banner at the top of a league's screen, striped like a mown field. */
+.scoreboard {
+  display: grid; gap: 1.25rem; margin-block-end: 0.5rem;
+  padding: clamp(1rem, 3vw, 1.75rem); border-radius: calc(var(--radius) * 2);
+  background: repeating-linear-gradient(100deg, #0f3d24 0 5rem, #124529 5rem 10rem);
+  --muted-foreground: #bfdcc9; --border: #ffffff38; --primary: #fcd34d; --primary-foreground: #1c1917;
+}
+.scoreboard hgroup { flex: 1 1 12rem }
+.scoreboard h1 { font-weight: 800; font-style: italic; text-transform: uppercase }
+.scoreboard .stats { grid-template-columns: repeat(3, auto); column-gap: 1rem }
+.scoreboard dd { font-size: clamp(1.25rem, 4vw, 1.875rem) }
+.scoreboard dd small { display: inline; white-space: nowrap; color: var(--muted-foreground); font-size: 0.875rem; font-weight: 400; letter-spacing: 0 }
+
+/* Claims */
+@media (min-width: 62rem) {
+  .desk { grid-template-rows: auto 1fr }
+  .free-agents { grid-area: 1 / 1 / 3 }
+}
+.free-agents td button { min-width: 3rem }
+.claim { display: flex; flex: 1; align-items: center; gap: 0.25rem }
+.claim > div { display: grid; flex: 1; min-width: 0; margin-inline-start: 0.5rem }
+.price {
+  flex: none; min-width: 3rem; padding: 0.375rem 0.5rem; border-radius: var(--radius);
+  background: light-dark(#fef3c7, #42320b); color: light-dark(#713f12, #fde68a);
+  font-weight: 700; font-variant-numeric: tabular-nums; text-align: center;
+}
+.equal-claims { display: grid; gap: 0.25rem }

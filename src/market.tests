@@ -1,5 +1,8 @@
-import server/scenarios { TestClient }
+import test_tabs { BrowserTab, css }
+import server/scenarios { TestClient, wait }
 import ./game/ledger { Dollars }
+import ./main { play }
+import ./seasons { Cast, in_week_one, standing_of }
 
 pub fn desk_of(client: TestClient, id: Str) -> Desk {
   client.send(Server.market.desk(id)) else panic("no week is open")
@@ -19,4 +22,87 @@ pub fn bid_on(
 ) {
   target = Target { league_id: id, week: desk_of(client, id).week, athlete: athlete.id }
   client.send(Server.bids.place(target, Offer { amount, drop: drop?.id }))
+}
+
+pub fn bid_by_form(tab: BrowserTab, athlete: Profile, amount: Str, drop: Profile? = none) {
+  tab.click("Bid on {athlete.name}")
+  tab.type("Your bid", amount)
+  if drop is some(dropped) { tab.type("If you win, drop", "{dropped.id}") }
+  tab.click("Place claim")
+}
+
+test "the table has just the athletes whom nobody owns, best first" with scenarios, test_tabs {
+  play(() => {
+    Cast { id, bo, .. } = in_week_one()
+    (tab, free) = (bo.open_tab("/leagues/{id}"), best_free_agents(bo, id))
+    owned = bo.send(Server.seasons.standings(id)).flat_map(it => it.roster)
+    expect free.size == 30 and not free.any(athlete => owned.has(athlete))
+    expect tab.texts(css("tbody strong")) == free[..25].map(it => it.name)
+    expect tab.texts(css(".stats dd"))[..3]
+      == ["$100 of $100", "6 of 7", "{standing_of(bo, id).priority} of 3"]
+    tab.click("TE")
+    expect tab.texts(css("tbody .position")) == List.filled(5, Text("TE"))
+  })
+}
+
+test "a manager places, changes and withdraws claims" with scenarios, test_tabs {
+  play(() => {
+    Cast { id, ann, bo, .. } = in_week_one()
+    (tab, free) = (bo.open_tab("/leagues/{id}"), best_free_agents(bo, id))
+    spare = copy desk_of(bo, id).roster[2]
+    bid_by_form(tab, free[0], "12")
+    bid_by_form(tab, free[1], "30", spare)
+    expect tab.texts(css(".claim .price")) == ["$30", "$12"]
+    expect tab.texts(css(".claim strong")) == [free[1].name, free[0].name]
+    expect tab.texts(css(".claim .muted")) == [
+      "{free[1].position.label} · Drops {spare.name}",
+      "{free[0].position.label} · Takes an open spot",
+    ]
+    expect tab.texts(css("tbody button"))[..3] == ["$12", "$30", "Bid"]
+    expect ann.open_tab("/leagues/{id}").count(css(".claim")) == 0
+
+    tab.click("Change your claim for {free[0].name}")
+    tab.type("Your bid", "45")
+    tab.click("Save claim")
+    expect tab.texts(css(".claim .price")) == ["$45", "$30"]
+    tab.click("Withdraw your claim for {free[1].name}")
+    expect tab.texts(css(".claim strong")) == [free[0].name]
+  })
+}
+
+test "a mistake in a bid is explained, and what was typed stays" with scenarios, test_tabs {
+  play(() => {
+    Cast { id, bo, .. } = in_week_one()
+    tab = bo.open_tab("/leagues/{id}")
+    bid_by_form(tab, best_free_agents(bo, id)[0], "101")
+    expect tab.is_visible("You only have $100 left.") and tab.value("Your bid") == "101"
+    tab.type("Your bid", "-1")
+    tab.click("Place claim")
+    expect tab.is_visible("Enter whole dollars, from $0 to $1,000.")
+  })
+}
+
+test "equal bids are put in order on the page" with scenarios, test_tabs {
+  play(() => {
+    Cast { id, bo, .. } = in_week_one()
+    free = best_free_agents(bo, id)
+    for athlete in free[..2] { bid_on(bo, id, athlete, 5) }
+    tab = bo.open_tab("/leagues/{id}")
+    tab.click("Move {free[1].name}")
+    tab.press("arrowup")
+    tab.press("enter")
+    expect tab.texts(css(".claim strong")) == [free[1].name, free[0].name]
+    expect desk_of(bo, id).claims[0].athlete == free[1]
+  })
+}
+
+test "a claim is placed once, whatever the network does" with scenarios, test_tabs {
+  play(() => {
+    Cast { id, bo, .. } = in_week_one()
+    tab = bo.open_tab("/leagues/{id}")
+    tab.set_network(each(:lost_request(1), :lost_reply(1), :repeat(5s)))
+    bid_by_form(tab, best_free_agents(bo, id)[0], "12")
+    wait(45s)
+    expect tab.texts(css(".claim .price")) == ["$12"] and not tab.is_visible("Place claim")
+  })
 }

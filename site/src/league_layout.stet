@@ -18,8 +18,14 @@ pub view LeagueLayout(league_id: Text, children: view()) at "/leagues/{league_id
         <span>{@overview.settings.name}</span>
       </a>
       <nav>
-        <NavLink href="/leagues/{league_id}" section=""><Icon name={icons.users}/>"Lobby"</NavLink>
-        if @overview.stage is not :preseason {
+        if @overview.stage is :preseason {
+          <NavLink href="/leagues/{league_id}" section="">
+            <Icon name={icons.users}/>"Lobby"
+          </NavLink>
+        } else {
+          <NavLink href="/leagues/{league_id}" section="">
+            <Icon name={icons.mail}/>"Claims"
+          </NavLink>
           <NavLink href="/leagues/{league_id}/teams" section="teams">
             <Icon name={icons.trophy}/>"Teams"
           </NavLink>

@@ -1,11 +1,19 @@
-// A league's first screen.
+// A league's first screen, which depends on how far its season has come.
+import ../../src/leagues
+import ../../src/market
+import ./claims_desk { ClaimsDesk }
 import ./league_layout { LeagueLayout }
 import ./lobby { Lobby }
-import ../../src/leagues
 
 view LeagueScreen(league_id: Text) at "/leagues/{league_id}" in LeagueLayout {
   live overview = await Server.leagues.overview(league_id)
+  live desk = await Server.market.desk(league_id)
+  live athletes = await Server.market.free_agents(league_id)
 
   <title>{@overview.settings.name}</title>
-  <Lobby overview={@overview}/>
+  if @desk is some(desk) {
+    <ClaimsDesk overview={@overview} desk={desk} athletes={@athletes}/>
+  } else {
+    <Lobby overview={@overview}/>
+  }
 }

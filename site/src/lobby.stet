@@ -11,16 +11,18 @@ import ../../src/invitations
 import ../../src/seasons
 
 pub view Lobby(overview: Overview) {
-  <header>
-    <hgroup>
-      <h1>"Preseason"</h1>
-      <p>
-        "When the commissioner starts the season, each team is dealt a lineup and bidding opens."
-      </p>
-    </hgroup>
-    if overview.is_commissioner { <StartButton overview={overview}/> }
-  </header>
-  <SettingsSummary settings={overview.settings}/>
+  <div class="scoreboard dark">
+    <header class="row">
+      <hgroup>
+        <h1>"Preseason"</h1>
+        <p>
+          "When the commissioner starts the season, each team is dealt a lineup and bidding opens."
+        </p>
+      </hgroup>
+      if overview.is_commissioner { <StartButton overview={overview}/> }
+    </header>
+    <SettingsSummary settings={overview.settings}/>
+  </div>
   <div class="with-aside">
     <div class="card stack">
       <h2>"Teams " <small class="muted">"{overview.teams.size} of {max_teams}"</small></h2>

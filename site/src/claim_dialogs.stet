@@ -1,0 +1,98 @@
+// The forms that place a claim and change one. Neither keeps its typing on the device, where
+// another manager might find it.
+import editing { Draft }
+import widgets/dialog
+import widgets/toasts
+import ../../src/bids { Offer, Target }
+import ../../src/market { Claim, Desk }
+import ../../src/profiles { Profile }
+
+pub view NewClaimDialog(target: Target, athlete: Profile, desk: Desk, on.close) {
+  var draft = Draft<Offer>.blank()
+
+  <dialog.Dialog aria-label="Claim {athlete.name}" on.close={on.close()}>
+    <form
+      data-never-store=""
+      edits={edit @draft}
+      key={athlete.id}
+      on.submit={
+        await Server.bids.place(target, form)
+        toasts.show("Your claim for {athlete.name} is sealed.", kind: :success)
+        on.close()
+      }
+    >
+      <OfferFields offer={edit @draft} athlete={athlete} desk={desk}/>
+      <footer>
+        <button type="button" on.click={on.close()}>"Cancel"</button>
+        <button class="primary">"Place claim"</button>
+      </footer>
+    </form>
+  </dialog.Dialog>
+}
+
+pub view ChangeClaimDialog(placed: Claim, desk: Desk, on.close) {
+  var draft = Draft.of(placed.offer)
+
+  <dialog.Dialog aria-label="Your claim for {placed.athlete.name}" on.close={on.close()}>
+    <form
+      data-never-store=""
+      edits={edit @draft}
+      key={placed.athlete.id}
+      on.submit={
+        await Server.bids.change(placed.target, form)
+        on.close()
+      }
+    >
+      <OfferFields offer={edit @draft} athlete={placed.athlete} desk={desk}/>
+      <footer>
+        <button type="button" on.click={on.close()}>"Cancel"</button>
+        <button class="primary">"Save claim"</button>
+      </footer>
+    </form>
+  </dialog.Dialog>
+}
+
+view OfferFields(edit offer: Draft<Offer>, athlete: Profile, desk: Desk) {
+  live is_full = desk.roster.size >= desk.roster_limit
+
+  <hgroup>
+    <h2>{athlete.name}</h2>
+    <p>"{athlete.position.label} · {athlete.club} · {athlete.projection} points projected"</p>
+  </hgroup>
+  <div>
+    <label>
+      "Your bid"
+      <span class="input">
+        <span>"$"</span>
+        <input
+          aria-label="Your bid"
+          inputmode="numeric"
+          value={edit @offer.amount}
+          required
+          autofocus
+          autocomplete="off"
+        />
+      </span>
+      <small>"You have ${desk.left} left, and only pay if you win."</small>
+    </label>
+  </div>
+  <div>
+    <label>
+      "If you win, drop"
+      <select value={edit @offer.drop}>
+        <option value="">
+          if @is_full {
+            "Choose someone, as your roster is full"
+          } else {
+            "Nobody (use an open spot)"
+          }
+        </option>
+        for owned in desk.roster {
+          <option value={owned.id}>
+            "{owned.position.label} {owned.name} ({owned.projection} projected)"
+          </option>
+        }
+      </select>
+    </label>
+  </div>
+}

@@ -1,0 +1,70 @@
+// The open week: the free agents, beside the manager's own claims and roster.
+import icons { Icon }
+import ../../src/bids { Target }
+import ../../src/leagues { Overview }
+import ../../src/market { Claim, Desk }
+import ../../src/profiles { Profile }
+import ./athlete { Roster }
+import ./claim_dialogs { ChangeClaimDialog, NewClaimDialog }
+import ./free_agents { FreeAgents }
+import ./my_claims { MyClaims }
+
+// A dialog keeps the week that it was opened in, in case that closes behind it.
+type OpenDialog = placing(Target, Profile) | changing(Claim)
+
+pub view ClaimsDesk(overview: Overview, desk: Desk, athletes: List<Profile>) {
+  var open_dialog: OpenDialog? = none
+
+  fn choose(athlete: Profile) {
+    @open_dialog = match desk.claims.first_where(it => it.athlete.id == athlete.id) {
+      some(placed) => :changing(placed)
+      none => :placing(
+        Target { league_id: desk.league_id, week: desk.week, athlete: athlete.id },
+        athlete,
+      )
+    }
+  }
+
+  <div class="scoreboard dark">
+    <header class="row">
+      <hgroup><h1>"Week {desk.week} claims"</h1><p>{overview.team_name}</p></hgroup>
+    </header>
+    <dl class="stats">
+      <div>
+        <dt>"Allowance left"</dt>
+        <dd>"${desk.left}" <small>" of ${overview.settings.allowance}"</small></dd>
+      </div>
+      <div>
+        <dt>"Roster"</dt><dd>"{desk.roster.size}" <small>" of {desk.roster_limit}"</small></dd>
+      </div>
+      <div>
+        <dt>"Priority in a tie"</dt>
+        <dd>"{desk.priority}" <small>" of {overview.teams.size}"</small></dd>
+      </div>
+    </dl>
+  </div>
+  <div class="with-aside desk">
+    <div class="card stack my-claims">
+      <div class="row">
+        <h2>"Your claims"</h2>
+        <span class="badge end"><Icon name={icons.eye_off}/>"Only you can see these"</span>
+      </div>
+      <MyClaims desk={desk} on.choose={choose(value)}/>
+    </div>
+    <FreeAgents athletes={athletes} desk={desk} on.choose={choose(value)}/>
+    <div class="card stack">
+      <h2>"Your roster"</h2>
+      <Roster athletes={desk.roster} limit={desk.roster_limit}/>
+    </div>
+  </div>
+  match @open_dialog {
+    some(:placing(target, athlete)) => {
+      <NewClaimDialog target={target} athlete={athlete} desk={desk} on.close={@open_dialog = none}/>
+    }
+    some(:changing(opened)) => {
+      latest = desk.claims.first_where(it => it.target == opened.target) else opened
+      <ChangeClaimDialog placed={latest} desk={desk} on.close={@open_dialog = none}/>
+    }
+    none => {}
+  }
+}
