@@ -1,6 +1,6 @@
 // What's saved of a league. A form shows the message that follows each `where`.
 import ./game/athletes { Athlete }
-import ./game/ledger { Ledger }
+import ./game/ledger { Ledger, Move }
 
 pub type Name = Text
   where not it.is_blank() and it.char_count() <= 40, "Enter a name of up to 40 characters."
@@ -30,3 +30,6 @@ pub fn Season.is_over(self) -> Bool { @week > @last_week }
 pub fn Season.free_agents(self) -> List<Int> {
   List.filled_by(@athletes.size, id => id).filter(id => not @ledger.owners.has(id))
 }
+
+// What the whole league sees of a week that has been settled.
+pub data ClosedWeek { closed_at: Moment, moves: List<Move> }

@@ -16,9 +16,10 @@ import ./access
 import ./people
 import ./routes
 import ./state { database }
+import ./weeks
 
-// Only its own manager can look inside a private row.
-claim never uses private_rows.read_as except [access.own]
+// Only its own manager can look inside a private row, apart from the closing of a week.
+claim never uses private_rows.read_as except [access.own, weeks.close]
 
 fn main() {
   system.private_file_modes()  // so that this machine's other users can't read what it saves

@@ -5,8 +5,10 @@ import server/private_rows { Private }
 import server/saved_state
 import server/store
 import ./game/ledger { Bid }
-import ./league { League, Season, Team }
+import ./game/settlement { Loss }
+import ./league { ClosedWeek, League, Season, Team }
 import ./roles { Role }
+import ./rules
 
 // A form shows the message that follows each `where`.
 pub type UserName = Text
@@ -32,9 +34,11 @@ pub type State {
   // By league and team. A team's id is its manager's user id.
   pub teams: store.Table<(Text, Text), Team, store.InMemory, TeamIndexes> = store.Table(),
   pub seasons: store.Table<Text, Season> = store.Table(),  // By league, once it has started.
+  pub weeks: store.Table<(Text, Int), ClosedWeek> = store.Table(),  // By league and week.
 
-  // Each manager's sealed bids, by league, week and team.
+  // Each manager's sealed bids, and why any of them failed, by league, week and team.
   pub bids: store.Table<(Text, Int, Text), Private<List<Bid>>> = store.Table(),
+  pub losses: store.Table<(Text, Int, Text), Private<List<Loss>>> = store.Table(),
 }
 
 pub State is store.Tables
@@ -58,42 +62,53 @@ pub State is saved_state.Stored {
   staff_role = Role.staff.rank()  // The lowest rank for an export that takes `Staff`.
 
   // This runs after every change, whichever mutation, job or sign-up made it. If a rule is broken,
-  // nothing is saved. To add a rule, copy one of these, and test it in state.tests.
+  // nothing is saved.
   fn rules(before: State, after: State, edit tx: saved_state.Tx) {
-    // A new table won't compile until it's listed here. Give it a rule, or write `name: _`.
-    State { names, leagues, teams, seasons, bids } = after
+    user_id = copy tx.user_id
 
-    only_own_name = names.all_changes(before.names, (member_id, _, _) => member_id == tx.user_id)
+    only_own_name = after.names.all_changes(before.names, (id, _, _) => id == user_id)
     tx.guard_rule(
       "only staff can set someone else's name",
       only_own_name or tx.role >= Role.staff.rank(),
     )
 
-    is_commissioner = leagues.all_changes(before.leagues, (_, old_league, new_league) => {
-      (old_league else new_league)?.commissioner_id == tx.user_id
-    })
+    kept_leagues = tx.keeps_rule(
+      "only its commissioner can change a league",
+      rules.leagues_changed_by_commissioner(before, after, user_id),
+    )
+    proved require kept_leagues
 
-    tx.guard_rule("only its commissioner can change a league", is_commissioner)
+    kept_teams = tx.keeps_rule(
+      "only its manager can change a team",
+      rules.teams_changed_by_manager(before, after, user_id),
+    )
+    proved require kept_teams
 
-    is_own_team = teams.all_changes(before.teams, (key, _, _) => key.1 == tx.user_id)
-    tx.guard_rule("only its manager can change a team", is_own_team)
+    kept_seasons = tx.keeps_rule(
+      "only the commissioner can start or advance a season",
+      rules.seasons_changed_by_commissioner(before, after, user_id),
+    )
+    proved require kept_seasons
 
-    runs_season = seasons.all_changes(before.seasons, (id, _, _) => {
-      before.leagues.get(id)?.commissioner_id == tx.user_id
-    })
+    kept_bids = tx.keeps_rule(
+      "only its manager can change a team's claims",
+      rules.bids_changed_by_manager(before, after, user_id),
+    )
+    proved require kept_bids
 
-    tx.guard_rule("only the commissioner can start or advance a season", runs_season)
+    kept_time = tx.keeps_rule(
+      "claims only change while their week is open",
+      rules.bids_changed_in_time(before, after),
+    )
+    proved require kept_time
 
-    are_own_bids = bids.all_changes(before.bids, (key, _, new_bids) => {
-      key.2 == tx.user_id and new_bids?.owner == tx.user_id and before.teams.has((key.0, key.2))
-    })
+    kept_results =
+      tx.keeps_rule("a week's results are never rewritten", rules.results_are_kept(before, after))
+    proved require kept_results
 
-    tx.guard_rule("only its manager can change a team's claims", are_own_bids)
-
-    are_in_time = bids.all_changes(before.bids, (key, _, _) => {
-      before.seasons.get(key.0) is some(season) and season.week == key.1 and not season.is_over()
-    })
-
-    tx.guard_rule("claims only change while their week is open", are_in_time)
+    tx.guard_rule(
+      "rosters, allowances and priority change only as the log says",
+      rules.ledgers_follow_the_log(before, after),
+    )
   }
 }

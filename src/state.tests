@@ -1,8 +1,8 @@
 // These tests break each rule in `State.rules` on purpose. The mutations never do, so nothing else
 // would notice if a rule were weakened or removed.
-import ./game/ledger { sample_ledger }
+import ./game/ledger { Move, sample_ledger }
 
-// Ann is the commissioner of the leagues L and S, which Bo has joined. S is in its first week.
+// Ann is the commissioner of the leagues L and S, which Bo has joined. S is in its second week.
 fn sample_state() -> State {
   var sample = State {}
   for league_id in ["L", "S"] {
@@ -11,6 +11,8 @@ fn sample_state() -> State {
   }
 
   sample.seasons.insert("S", sample_season())
+  sample.weeks.insert(("S", 1), closed_week([]))
+  sample.losses.insert(("S", 1, "bo"), Private("bo", List<Loss>()))
   sample
 }
 
@@ -51,7 +53,7 @@ test "only its manager can change a team" {
 }
 
 fn sample_season() -> Season {
-  Season { week: 1, last_week: 2, ledger: sample_ledger(), athletes: [] }
+  Season { week: 2, last_week: 3, ledger: sample_ledger(), athletes: [] }
 }
 
 test "only the commissioner can start a season" {
@@ -64,12 +66,34 @@ fn put_bids(edit current: State, league_id: Str, week: Int, team: Str) {
 }
 
 test "only its manager can change a team's claims" {
-  expect is_allowed("bo", current => put_bids(edit current, "S", 1, "bo"))
-  expect not is_allowed("ann", current => put_bids(edit current, "S", 1, "bo"))
-  expect not is_allowed("di", current => put_bids(edit current, "S", 1, "di"))
+  expect is_allowed("bo", current => put_bids(edit current, "S", 2, "bo"))
+  expect not is_allowed("ann", current => put_bids(edit current, "S", 2, "bo"))
+  expect not is_allowed("di", current => put_bids(edit current, "S", 2, "di"))
 }
 
 test "claims only change while their week is open" {
-  expect not is_allowed("bo", current => put_bids(edit current, "S", each(0, 2), "bo"))
+  expect not is_allowed("bo", current => put_bids(edit current, "S", each(1, 3), "bo"))
   expect not is_allowed("bo", current => put_bids(edit current, "L", 1, "bo"))
+}
+
+fn closed_week(moves: [Move]) -> ClosedWeek { ClosedWeek { closed_at: Moment.epoch(), moves } }
+
+const signing = Move { bid: Bid { team: "bo", athlete: 10, amount: 5 } }
+
+test "a week's results are never rewritten" {
+  expect not is_allowed("ann", current => current.weeks.put(("S", 1), closed_week([signing])))
+  expect not is_allowed("ann", current => current.losses.remove(("S", 1, "bo")))
+}
+
+test "a ledger changes only as the log says" {
+  (is_logged, is_recorded, is_advanced) = (each(true, false), each(true, false), each(true, false))
+  was_allowed = is_allowed("ann", current => {
+    var season = sample_season()
+    if is_logged { current.weeks.put(("S", 2), closed_week([signing])) }
+    if is_recorded { season.ledger.record(signing) }
+    if is_advanced { season.week += 1 }
+    current.seasons.put("S", season)
+  })
+
+  expect was_allowed == (is_logged == is_recorded and is_logged == is_advanced)
 }

@@ -72,8 +72,10 @@ view TeamRow(team: ListedTeam) {
 }
 
 view InviteCard(league_id: Text, code: Text) {
-  var origin = window.location.origin
+  var origin = ""
   live link = "{@origin}/join/{code}"
+
+  task find_origin { @origin = window.location.origin }
 
   action copy_link() {
     skip if running

@@ -22,7 +22,7 @@ pub type Ledger {
   pub readonly owners: Map<Int, Text> = Map(),
   pub readonly spending: Map<Text, Dollars> = Map(),
 }
-  claim every team: Text {
+  claim every _, team in @owners {
     @owners.values().count(owner => owner == team) <= @roster_limit
   }
   claim every _, amount in @spending { amount <= @allowance }

@@ -1,0 +1,62 @@
+// The tests that `State.rules` makes of every change. Each is given the State before and after it.
+import ./game/ledger { Ledger, Move }
+import ./state { State }
+
+pub fn leagues_changed_by_commissioner(before: State, after: State, user_id: Str) -> Bool {
+  after.leagues.all_changes(before.leagues, (_, old_league, new_league) => {
+    (old_league else new_league)?.commissioner_id == user_id
+  })
+}
+
+pub fn teams_changed_by_manager(before: State, after: State, user_id: Str) -> Bool {
+  after.teams.all_changes(before.teams, ((_, team_id), _, _) => team_id == user_id)
+}
+
+pub fn seasons_changed_by_commissioner(before: State, after: State, user_id: Str) -> Bool {
+  after.seasons.all_changes(before.seasons, (league_id, _, _) => {
+    before.leagues.get(league_id)?.commissioner_id == user_id
+  })
+}
+
+pub fn bids_changed_by_manager(before: State, after: State, user_id: Str) -> Bool {
+  after.bids.all_changes(before.bids, ((league_id, _, team_id), _, new_bids) => {
+    team_id == user_id and new_bids?.owner == user_id and before.teams.has((league_id, team_id))
+  })
+}
+
+pub fn bids_changed_in_time(before: State, after: State) -> Bool {
+  after.bids.all_changes(before.bids, ((league_id, week, _), _, _) => {
+    season = before.seasons.get(league_id) else return false
+    season.week == week and week <= season.last_week
+  })
+}
+
+pub fn results_are_kept(before: State, after: State) -> Bool {
+  after.weeks.all_old_rows(before.weeks, _ => false)
+    and after.losses.all_old_rows(before.losses, _ => false)
+}
+
+pub fn ledgers_follow_the_log(before: State, after: State) -> Bool {
+  only_closed_weeks_logged = after.weeks.all_changes(before.weeks, ((league_id, week), _, _) => {
+    before.seasons.get(league_id)?.week == week and after.seasons.get(league_id)?.week != week
+  })
+
+  only_closed_weeks_logged
+    and after.seasons.all_changes(before.seasons, (league_id, old_season, new_season) => {
+      earlier = old_season else return true
+      later = new_season else return false
+      closed = after.weeks.get((league_id, earlier.week))
+        else return later.week == earlier.week and later.ledger == earlier.ledger
+      later.week - 1 == earlier.week and replayed(earlier.ledger, closed.moves) == later.ledger
+    })
+}
+
+// Returns none if one of the moves isn't valid when its turn comes.
+fn replayed(take books: Ledger, moves: [Move]) -> Ledger? {
+  for move in moves {
+    if books.obstacle(move.bid) is not none { return none }
+    books.record(move)
+  }
+
+  books
+}

@@ -1,0 +1,102 @@
+import calls
+import tasks
+import server/scenarios { TestClient, kill, start }
+import ./bids { Offer, Target }
+import ./main { play }
+import ./market { best_free_agents, bid_on, desk_of }
+import ./seasons { Cast, in_week_one }
+
+with scenarios
+
+pub fn close_week(commissioner: TestClient, id: Str) {
+  commissioner.send(Server.weeks.close(id, desk_of(commissioner, id).week))
+}
+
+test "claims outlast a restart, and the highest is awarded when the week closes" {
+  play(() => {
+    Cast { id, ann, bo, .. } = in_week_one()
+    (star, spare) = (copy best_free_agents(bo, id)[0], copy desk_of(bo, id).roster[0])
+    bid_on(ann, id, star, 20)
+    bid_on(bo, id, star, 21, spare)
+    kill()
+    start([])
+    close_week(ann, id)
+
+    expect desk_of(ann, id).left == 100 and desk_of(bo, id).left == 79
+    expect desk_of(bo, id).roster.any(it => it.id == star.id)
+    expect best_free_agents(bo, id).any(it => it.id == spare.id)
+    expect desk_of(ann, id).week == 2 and desk_of(ann, id).claims.is_empty()
+  })
+}
+
+test "only the commissioner closes a week, and only once" {
+  play(() => {
+    Cast { id, ann, bo, .. } = in_week_one()
+    closing = Server.weeks.close(id, 1)
+    expect bo.send(closing) fails e and e.message == "Only the commissioner can do that."
+    ann.send(closing)
+    expect ann.send(closing) fails e and e.message == "Week 1 has already closed."
+  })
+}
+
+test "a claim can't be changed or withdrawn once its week has closed" {
+  play(() => {
+    Cast { id, ann, bo, .. } = in_week_one()
+    bid_on(bo, id, best_free_agents(bo, id)[0], 50)
+    seen = copy desk_of(bo, id).claims[0]
+    close_week(ann, id)
+    expect bo.send(Server.bids.withdraw(seen.target, calls.Seen.of(seen.offer))) fails e
+      and e.message == "Week 1 has already closed."
+    lowering = calls.Edit.of(seen.offer, Offer { amount: 1 })
+    expect bo.send(Server.bids.change(seen.target, lowering)) fails e
+      and e.message == "Week 1 has already closed."
+  })
+}
+
+test "a full roster has to name a drop, and nothing is open after the last week" {
+  play(() => {
+    Cast { id, ann, bo, .. } = in_week_one()
+    free = best_free_agents(bo, id)
+    bid_on(bo, id, free[0], 0)
+    close_week(ann, id)
+    expect bid_on(bo, id, free[1], 0) fails e and e.message.starts_with("Your roster is full")
+    for _ in 2..=14 { close_week(ann, id) }
+    late = Target { league_id: id, week: 15, athlete: free[1].id }
+    expect ann.send(Server.bids.place(late, Offer { amount: 0 })) fails e
+      and e.message == "The season is over."
+    expect ann.send(Server.weeks.close(id, 15)) fails e and e.message == "The season is over."
+  })
+}
+
+test "claims that race with two closings are each either settled or refused" {
+  set_time_limit(120s)
+  play(() => {
+    Cast { id, ann, bo, cy } = in_week_one()
+    (bidders, free) = ([bo, cy], best_free_agents(ann, id))
+    replies = simulate(only: [], () => tasks.map_index(4, i => {
+      if i >= 2 { return ann.post_call(Server.weeks.close(id, 1)) }
+      target = Target { league_id: id, week: 1, athlete: free[i].id }
+      bidders[i].post_call(Server.bids.place(target, Offer { amount: 10 }))
+    }))
+
+    expect replies[2..].count(reply => reply.status() == 200) == 1
+    for i, bidder in bidders {
+      desk = desk_of(bidder, id)
+      expect desk.week == 2 and desk.claims.is_empty()
+      expect desk.left == (if replies[i].status() == 200 { 90 } else { 100 })
+    }
+  })
+}
+
+test "a week is settled once, even if the server crashes or its disk fails" {
+  set_time_limit(120s)
+  play(() => {
+    Cast { id, ann, bo, .. } = in_week_one()
+    bid_on(bo, id, best_free_agents(bo, id)[0], 10)
+    same_call = ann.with_header("idempotency-key", "first-closing")
+    _ = simulate(() => same_call.post_call(Server.weeks.close(id, 1)))
+    same_call.send(Server.weeks.close(id, 1))
+    desk = desk_of(bo, id)
+    expect (desk.week, desk.left, desk.roster.size) == (2, 90, 7)
+  })
+}
