@@ -59,3 +59,10 @@ fieldset[name=code] { display: contents }
   font-weight: 700; font-variant-numeric: tabular-nums; text-align: center;
 }
 .equal-claims { display: grid; gap: 0.25rem }
+
+/* Results */
+.report { --column-width: 24rem; align-items: start }
+.report .list:empty { display: none }
+.report .list small { display: block; margin-block-start: 0.25rem }
+.price.unpaid { background: var(--muted); color: var(--muted-foreground) }
+.last-week { max-width: none; padding: 0.625rem 1rem; border-radius: var(--radius); background: var(--muted) }

@@ -4,6 +4,7 @@ import calls
 import server/backend { User }
 import server/private_rows { Private }
 import ./game/ledger { Bid }
+import ./game/settlement { Loss }
 import ./league { League, Season, Team }
 import ./state { State }
 
@@ -74,6 +75,11 @@ pub fn own<T>(viewer: Manager, stored: Private<T>) -> read T? {
 pub fn Manager.own_bids(self, db: State, week: Int) -> List<Bid> {
   stored = db.bids.get((@league_id, week, @id)) else return []
   own(self, stored) else panic("bids are saved under their owner's id")
+}
+
+pub fn Manager.own_losses(self, db: State, week: Int) -> List<Loss> {
+  stored = db.losses.get((@league_id, week, @id)) else return []
+  own(self, stored) else panic("losses are saved under their owner's id")
 }
 
 // The commissioner decides who is invited, so nobody else is shown the code.

@@ -9,6 +9,7 @@ import ./leagues
 import ./market
 import ./people
 import ./reset
+import ./results
 import ./seasons
 import ./state { database }
 import ./weeks
@@ -29,6 +30,7 @@ pub fn add(edit router: backend.Router) {
   market.add_routes(edit router)
   people.add_routes(edit router)
   reset.add_routes(edit router)
+  results.add_routes(edit router)
   seasons.add_routes(edit router)
   weeks.add_routes(edit router)
   backend.add_sign_out(edit router, database)

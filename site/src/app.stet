@@ -9,6 +9,7 @@ import ./join_screen
 import ./league_screen
 import ./people_screen
 import ./reset_screens
+import ./results_screen
 import ./sign_in { SignInForm }
 import ./teams_screen
 

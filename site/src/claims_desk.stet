@@ -4,15 +4,17 @@ import ../../src/bids { Target }
 import ../../src/leagues { Overview }
 import ../../src/market { Claim, Desk }
 import ../../src/profiles { Profile }
+import ../../src/results { Report }
 import ./athlete { Roster }
 import ./claim_dialogs { ChangeClaimDialog, NewClaimDialog }
+import ./close_week { CloseWeekButton }
 import ./free_agents { FreeAgents }
 import ./my_claims { MyClaims }
 
 // A dialog keeps the week that it was opened in, in case that closes behind it.
 type OpenDialog = placing(Target, Profile) | changing(Claim)
 
-pub view ClaimsDesk(overview: Overview, desk: Desk, athletes: List<Profile>) {
+pub view ClaimsDesk(overview: Overview, desk: Desk, athletes: List<Profile>, latest: Report?) {
   var open_dialog: OpenDialog? = none
 
   fn choose(athlete: Profile) {
@@ -28,6 +30,7 @@ pub view ClaimsDesk(overview: Overview, desk: Desk, athletes: List<Profile>) {
   <div class="scoreboard dark">
     <header class="row">
       <hgroup><h1>"Week {desk.week} claims"</h1><p>{overview.team_name}</p></hgroup>
+      if overview.is_commissioner { <CloseWeekButton desk={desk}/> }
     </header>
     <dl class="stats">
       <div>
@@ -43,6 +46,7 @@ pub view ClaimsDesk(overview: Overview, desk: Desk, athletes: List<Profile>) {
       </div>
     </dl>
   </div>
+  if latest is some(report) { <LastWeek league_id={desk.league_id} report={report}/> }
   <div class="with-aside desk">
     <div class="card stack my-claims">
       <div class="row">
@@ -62,9 +66,25 @@ pub view ClaimsDesk(overview: Overview, desk: Desk, athletes: List<Profile>) {
       <NewClaimDialog target={target} athlete={athlete} desk={desk} on.close={@open_dialog = none}/>
     }
     some(:changing(opened)) => {
-      latest = desk.claims.first_where(it => it.target == opened.target) else opened
-      <ChangeClaimDialog placed={latest} desk={desk} on.close={@open_dialog = none}/>
+      current = desk.claims.first_where(it => it.target == opened.target) else opened
+      <ChangeClaimDialog placed={current} desk={desk} on.close={@open_dialog = none}/>
     }
     none => {}
   }
+}
+
+view LastWeek(league_id: Str, report: Report) {
+  live wins = report.claims.count(it => it.verdict is :won)
+
+  <p class="last-week row">
+    <Icon name={icons.mail_open}/>
+    <span>
+      if report.claims.is_empty() {
+        "Week {report.week} closed with {report.moves.size.with_noun("move", "moves")}."
+      } else {
+        "You won {@wins} of your {report.claims.size.with_noun("claim", "claims")} in week {report.week}."
+      }
+    </span>
+    <a class="end" href="/leagues/{league_id}/results">"See the results"</a>
+  </p>
 }

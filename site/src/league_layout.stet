@@ -26,6 +26,9 @@ pub view LeagueLayout(league_id: Text, children: view()) at "/leagues/{league_id
           <NavLink href="/leagues/{league_id}" section="">
             <Icon name={icons.mail}/>"Claims"
           </NavLink>
+          <NavLink href="/leagues/{league_id}/results" section="results">
+            <Icon name={icons.mail_open}/>"Results"
+          </NavLink>
           <NavLink href="/leagues/{league_id}/teams" section="teams">
             <Icon name={icons.trophy}/>"Teams"
           </NavLink>

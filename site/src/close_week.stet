@@ -1,0 +1,23 @@
+// The commissioner's button that settles the week.
+import icons { Icon }
+import router
+import widgets/dialog
+import ../../src/market { Desk }
+import ../../src/weeks
+
+// This isn't the button's own action, since the button goes when the last week closes.
+action close_week(desk: Desk) {
+  skip if running
+
+  detail = "Every claim will be settled, and that can't be undone. You can't see who has bid, so make sure that everyone has had their chance."
+  if await dialog.confirm("Close week {desk.week}?", detail: detail, accept: "Settle the claims") {
+    await Server.weeks.close(desk.league_id, desk.week)
+    router.push("/leagues/{desk.league_id}/results")
+  }
+}
+
+pub view CloseWeekButton(desk: Desk) {
+  <button class="primary" on.click={close_week(desk)}>
+    <Icon name={icons.gavel}/>"Close week {desk.week}"
+  </button>
+}

@@ -1,0 +1,112 @@
+import test_tabs { css }
+import server/scenarios { becomes_true, wait }
+import ./main { play }
+import ./market { best_free_agents, bid_on, desk_of }
+import ./seasons { Cast, in_week_one, standing_of }
+import ./weeks { close_week }
+
+with scenarios, test_tabs
+
+test "each failed claim has its reason, and the league sees only the moves" {
+  play(() => {
+    Cast { id, ann, bo, cy } = in_week_one()
+    (free, spare) = (best_free_agents(bo, id), copy desk_of(bo, id).roster[0])
+    bid_on(ann, id, free[0], 70)
+    bid_on(bo, id, free[0], 65)
+    bid_on(bo, id, free[1], 60, spare)
+    bid_on(bo, id, free[2], 41)
+    bid_on(bo, id, free[3], 30, spare)
+    bid_on(bo, id, free[4], 15)
+    bid_on(bo, id, free[5], 10)
+    bid_on(cy, id, free[2], 3)
+    (office, tab) = (ann.open_tab("/leagues/{id}"), bo.open_tab("/leagues/{id}"))
+    office.click("Close week 1")
+    office.click("Settle the claims")
+    expect office.texts(css(".settled small")) == ["This filled an open spot."]
+    expect office.texts(css(".moves .price")) == ["$70", "$60", "$15", "$3"]
+    expect office.texts(css(".moves strong")) == [0, 1, 4, 2].map(i => free[i].name)
+    expect office.texts(css(".moves small"))
+      == ["To Owls", "To Elks, who dropped {spare.name}", "To Elks", "To Rams"]
+    expect not office.is_visible("Won a tie")
+
+    expect becomes_true(5s, () => tab.is_visible("You won 2 of your 6 claims in week 1."))
+    expect tab.texts(css(".stats dd"))[..2] == ["$25 of $100", "7 of 7"]
+    wait(1s)
+    tab.click("See the results")
+    expect tab.texts(css(".settled strong")) == free[..6].map(it => it.name)
+    expect tab.texts(css(".settled .price")) == ["$65", "$60", "$41", "$30", "$15", "$10"]
+    expect tab.texts(css(".verdict"))
+      == ["Outbid", "Won", "Not enough left", "Drop already gone", "Won", "Roster full"]
+    expect tab.texts(css(".settled small")) == [
+      "Owls won with $70.",
+      "You dropped {spare.name}.",
+      "After winning {free[1].name} for $60, you had $40 left.",
+      "You had already dropped {spare.name} to sign {free[1].name}.",
+      "This filled an open spot.",
+      "{free[4].name} had taken your last open spot, and this claim named nobody to drop.",
+    ]
+  })
+}
+
+test "a tie goes to the better priority, who moves to the back" {
+  play(() => {
+    Cast { id, ann, bo, cy } = in_week_one()
+    queue = [copy ann, bo, cy].sorted_by(client => desk_of(client, id).priority)
+    star = copy best_free_agents(ann, id)[0]
+    for client in reverse queue[..2] { bid_on(client, id, star, 25) }
+    close_week(ann, id)
+
+    tabs = queue.map(client => client.open_tab("/leagues/{id}/results"))
+    expect tabs[0].texts(css(".settled small"))
+      == ["This filled an open spot. You won a tie on priority, and so moved to the back."]
+    expect tabs[1].texts(css(".verdict")) == ["Lost a tie"]
+    expect tabs[1].texts(css(".settled small")) == [
+      "{standing_of(queue[0], id).team.name} also bid $25, and had better priority at that point.",
+    ]
+    expect tabs[2].is_visible("Won a tie") and tabs[2].is_visible("You made no claims that week.")
+    expect queue.map(client => desk_of(client, id).priority) == [3, 1, 2]
+    tabs[0].click("Teams")
+    expect tabs[0].texts(css(".mine .priority, .mine .allowance"))
+      == ["Priority 3", "$75 of $100 left"]
+  })
+}
+
+test "the results of earlier weeks stay" {
+  play(() => {
+    Cast { id, ann, .. } = in_week_one()
+    tab = ann.open_tab("/leagues/{id}/results")
+    expect tab.has_text(css(".empty"), "When the commissioner closes the first week")
+    bid_on(ann, id, best_free_agents(ann, id)[0], 4)
+    for _ in 1..=2 { close_week(ann, id) }
+    expect becomes_true(5s, () => tab.is_visible("Week 2 results"))
+      and tab.is_visible("Nobody made a move.")
+    wait(1s)
+    tab.click("Week 1")
+    expect tab.texts(css(".moves .price")) == ["$4"] and tab.texts(css(".verdict")) == ["Won"]
+  })
+}
+
+test "a claim that's being typed as the week closes doesn't land in the next" {
+  play(() => {
+    Cast { id, ann, bo, .. } = in_week_one()
+    tab = bo.open_tab("/leagues/{id}")
+    tab.click("Bid on {best_free_agents(bo, id)[0].name}")
+    tab.type("Your bid", "12")
+    close_week(ann, id)
+    wait(5s)
+    tab.click("Place claim")
+    expect tab.is_visible("Week 1 has already closed.") and desk_of(bo, id).claims.is_empty()
+  })
+}
+
+test "confirming late doesn't close a second week" {
+  play(() => {
+    Cast { id, ann, .. } = in_week_one()
+    tab = ann.open_tab("/leagues/{id}")
+    tab.click("Close week 1")
+    close_week(ann, id)
+    wait(5s)
+    tab.click("Settle the claims")
+    expect tab.has_text(css("body"), "Week 1 has already closed.") and desk_of(ann, id).week == 2
+  })
+}
