@@ -110,3 +110,23 @@ test "confirming late doesn't close a second week" {
     expect tab.has_text(css("body"), "Week 1 has already closed.") and desk_of(ann, id).week == 2
   })
 }
+
+test "the log has every move and no failed claim, with the latest week first" {
+  play(() => {
+    Cast { id, ann, bo, cy } = in_week_one()
+    expect cy.open_tab("/leagues/{id}/log").is_visible("0 moves this season, for $0 in all.")
+    (star, spare) = (copy best_free_agents(bo, id)[0], copy desk_of(bo, id).roster[0])
+    bid_on(bo, id, star, 30, spare)
+    bid_on(ann, id, star, 29)
+    close_week(ann, id)
+    bid_on(ann, id, spare, 4)
+    close_week(ann, id)
+
+    tab = cy.open_tab("/leagues/{id}/log")
+    expect tab.is_visible("2 moves this season, for $34 in all.")
+    cells = tab.texts(css("tbody tr > *"))
+    expect tab.texts(css("tbody strong")) == [spare.name, star.name]
+    expect cells[1..5] == ["Owls", "", "2", "$4"]
+    expect cells[6..] == ["Elks", spare.name, "1", "$30"]
+  })
+}

@@ -7,6 +7,7 @@ import ./account_screen
 import ./home_screen
 import ./join_screen
 import ./league_screen
+import ./log_screen
 import ./people_screen
 import ./reset_screens
 import ./results_screen

@@ -29,6 +29,9 @@ pub view LeagueLayout(league_id: Text, children: view()) at "/leagues/{league_id
           <NavLink href="/leagues/{league_id}/results" section="results">
             <Icon name={icons.mail_open}/>"Results"
           </NavLink>
+          <NavLink href="/leagues/{league_id}/log" section="log">
+            <Icon name={icons.scroll_text}/>"Log"
+          </NavLink>
           <NavLink href="/leagues/{league_id}/teams" section="teams">
             <Icon name={icons.trophy}/>"Teams"
           </NavLink>
