@@ -2,10 +2,13 @@
 import server/backend { User }
 import ./access
 import ./bids { Offer, Target }
+import ./game/ledger { Obstacle }
+import ./game/settlement
 import ./profiles { Profile, profile }
 import ./state { State }
 
-pub data Claim { target: Target, offer: Offer, athlete: Profile, drop: Profile? }
+// `clash` is what would stop it if nobody else bid, so that the manager's earlier claims won.
+pub data Claim { target: Target, offer: Offer, athlete: Profile, drop: Profile?, clash: Obstacle? }
 
 // The user's own team. Its claims are in the order that they'll be tried.
 pub data Desk {
@@ -24,11 +27,14 @@ export query desk(user: User, db: State, league_id: Text) -> Desk? {
   season = try manager.season
   if season.is_over() { return none }
   own_bids = manager.own_bids(db, season.week)
+  var scratch = copy season.ledger
+  unopposed = settlement.settle(edit scratch, own_bids)
   claims = own_bids.map(bid => Claim {
     target: Target { league_id, week: season.week, athlete: bid.athlete },
     offer: bids.offer_in(bid),
     athlete: profile(season, bid.athlete),
     drop: bid.drop.map(id => profile(season, id)),
+    clash: unopposed.losses.first_where(loss => loss.bid == bid)?.obstacle,
   })
 
   Desk {

@@ -106,3 +106,24 @@ test "a claim is placed once, whatever the network does" with scenarios, test_ta
     expect tab.texts(css(".claim .price")) == ["$12"] and not tab.is_visible("Place claim")
   })
 }
+
+test "a claim is marked as a fallback if those above it could rule it out"
+    with scenarios, test_tabs {
+  play(() => {
+    Cast { id, bo, .. } = in_week_one()
+    (free, spare) = (best_free_agents(bo, id), copy desk_of(bo, id).roster[0])
+    bid_on(bo, id, free[0], 60, spare)
+    bid_on(bo, id, free[1], 20, spare)
+    for i, amount in [50, 10, 5] { bid_on(bo, id, free[2 + i], amount) }
+    expect bo.open_tab("/leagues/{id}").texts(css(".claim .price, .claim .warning")) == [
+      "$60",
+      "$50",
+      "Fallback: wins above could leave only $40",
+      "$20",
+      "Fallback: a claim above has this drop",
+      "$10",
+      "$5",
+      "Fallback: wins above could fill your roster",
+    ]
+  })
+}

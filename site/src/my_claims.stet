@@ -3,6 +3,7 @@ import calls
 import icons { Icon }
 import extra/sortable { Sortable }
 import ../../src/bids
+import ../../src/game/ledger { Obstacle }
 import ../../src/market { Claim, Desk }
 import ../../src/profiles { Profile }
 
@@ -72,6 +73,7 @@ view ClaimRow(placed: Claim, on.choose: Profile) {
         "{placed.athlete.position.label} · "
         if placed.drop is some(drop) { "Drops {drop.name}" } else { "Takes an open spot" }
       </small>
+      if placed.clash is some(clash) { <small class="warning">{fallback_note(clash)}</small> }
     </div>
     <button
       class="ghost icon small"
@@ -88,4 +90,13 @@ view ClaimRow(placed: Claim, on.choose: Profile) {
       <Icon name={icons.x}/>
     </button>
   </div>
+}
+
+fn fallback_note(clash: Obstacle) -> Text {
+  match clash {
+    :over_allowance(left) => "Fallback: wins above could leave only ${left}"
+    :drop_gone => "Fallback: a claim above has this drop"
+    :roster_full => "Fallback: wins above could fill your roster"
+    :athlete_taken => "This athlete is already on a roster"
+  }
 }
