@@ -36,3 +36,7 @@ Settling a week:
 - A bid is in whole dollars, and may be $0.
 - A manager has at most one claim for each athlete in a week.
 - An athlete who is dropped can be claimed from the next week on.
+- A league has 2 to 12 teams, with different names. Nobody joins once its season has started.
+- Priority is drawn by lot when the season starts. Each team is then dealt six athletes for nothing, and the worst priority picks first.
+- After a week's claims are settled, every athlete plays an invented game. A team scores the points of its best QB, two RBs, two WRs and TE. The most points wins the season, and teams that are level share their place.
+- A league has one season, and can still be read after its last week.

@@ -66,3 +66,7 @@ fieldset[name=code] { display: contents }
 .report .list small { display: block; margin-block-start: 0.25rem }
 .price.unpaid { background: var(--muted); color: var(--muted-foreground) }
 .last-week { max-width: none; padding: 0.625rem 1rem; border-radius: var(--radius); background: var(--muted) }
+
+/* Standings */
+.place { display: inline-block; width: 1.75rem }
+.standings tr:has(.my-team) { --row-background: color-mix(in srgb, var(--primary) 8%, var(--background)) }

@@ -31,5 +31,5 @@ pub fn Season.free_agents(self) -> List<Int> {
   List.filled_by(@athletes.size, id => id).filter(id => not @ledger.owners.has(id))
 }
 
-// What the whole league sees of a week that has been settled.
-pub data ClosedWeek { closed_at: Moment, moves: List<Move> }
+// What the whole league sees of a week that has been settled. `points` has each team's score.
+pub data ClosedWeek { closed_at: Moment, moves: List<Move>, points: Map<Text, Int> = Map() }

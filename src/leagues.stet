@@ -1,5 +1,6 @@
 // Creating a league, and what its managers see of it.
 import codec
+import fields
 import server/backend { After, Tx, User }
 import ./access { Manager }
 import ./account
@@ -43,6 +44,8 @@ pub data ListedTeam {
   is_mine: Bool,
   is_commissioner: Bool,
 }
+
+pub ListedTeam is fields.Fields
 
 pub data Overview {
   id: Text,

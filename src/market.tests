@@ -3,6 +3,7 @@ import server/scenarios { TestClient, wait }
 import ./game/ledger { Dollars }
 import ./main { play }
 import ./seasons { Cast, in_week_one, standing_of }
+import ./weeks { close_week }
 
 pub fn desk_of(client: TestClient, id: Str) -> Desk {
   client.send(Server.market.desk(id)) else panic("no week is open")
@@ -125,5 +126,20 @@ test "a claim is marked as a fallback if those above it could rule it out"
       "$5",
       "Fallback: wins above could fill your roster",
     ]
+  })
+}
+
+test "a free agent's figures are shown in the table and in the form" with scenarios, test_tabs {
+  play(() => {
+    Cast { id, ann, .. } = in_week_one()
+    close_week(ann, id)
+    after_one = best_free_agents(ann, id)
+    close_week(ann, id)
+    (tab, star) = (ann.open_tab("/leagues/{id}"), copy best_free_agents(ann, id)[0])
+    first = after_one.first_where(it => it.id == star.id)?.last_score else panic("no first game")
+    second = star.last_score else panic("no second game")
+    expect tab.texts(css("tbody tr > *"))[1..3] == ["{second}", "{star.projection}"]
+    tab.click("Bid on {star.name}")
+    expect tab.is_visible("Scored {second} last week, and {first + second} this season")
   })
 }

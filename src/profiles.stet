@@ -3,7 +3,15 @@ import fields
 import ../share/position { Position }
 import ./league { Season }
 
-pub data Profile { key id: Int, name: Text, position: Position, club: Text, projection: Int }
+pub data Profile {
+  key id: Int,
+  name: Text,
+  position: Position,
+  club: Text,
+  projection: Int,
+  last_score: Int?,
+  season_points: Int,
+}
 
 pub Profile is fields.Fields
 
@@ -15,6 +23,8 @@ pub fn profile(season: Season, id: Int) -> Profile {
     position: athlete.position,
     club: athlete.club,
     projection: athlete.projection,
+    last_score: athlete.last_score(),
+    season_points: athlete.scores.sum(),
   }
 }
 

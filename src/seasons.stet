@@ -1,5 +1,6 @@
 // Starting a season, and where each team stands in it.
 import calls { Seen }
+import fields
 import random
 import server/backend { After, Tx, User }
 import ../share/limits { min_teams }
@@ -7,7 +8,7 @@ import ./access
 import ./game/athletes
 import ./game/draft
 import ./game/ledger { Ledger }
-import ./league { Season }
+import ./league { ClosedWeek, Season }
 import ./leagues { ListedTeam, Overview }
 import ./profiles { Profile }
 import ./state { State }
@@ -44,17 +45,36 @@ fn new_season(overview: Overview, seed: Int) -> Season {
   Season { week: 1, last_week: settings.weeks, ledger, athletes: pool }
 }
 
-pub data Standing { team: ListedTeam, priority: Int, left: Int, roster: List<Profile> }
+// Teams that are level on points share a place.
+pub data Standing {
+  team: ListedTeam,
+  place: Int,
+  points: Int,
+  latest_points: Int?,
+  priority: Int,
+  left: Int,
+  roster: List<Profile>,
+}
+
+pub Standing is fields.Fields
 
 export query standings(user: User, db: State, league_id: Text) -> List<Standing> {
   manager = access.manager(db, user, league_id)
   season = manager.season else return []
-  listed = leagues.teams_for(db, manager).map(team => Standing {
+  (teams, weeks) = (leagues.teams_for(db, manager), db.weeks.all().under(league_id).values())
+  listed = teams.map(team => Standing {
     team,
+    place: 1 + teams.count(other => total_points(weeks, other.id) > total_points(weeks, team.id)),
+    points: total_points(weeks, team.id),
+    latest_points: weeks.last()?.points.get(team.id),
     priority: season.ledger.rank(team.id),
     left: season.ledger.left(team.id),
     roster: profiles.roster(season, team.id),
   })
 
-  listed.sorted_by(standing => standing.priority)
+  listed.sorted_by(standing => (standing.place, standing.priority))
+}
+
+fn total_points(weeks: [ClosedWeek], team_id: Str) -> Int {
+  weeks.sum(week => week.points.get(team_id) else panic("every team plays every week"))
 }

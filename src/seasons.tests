@@ -3,6 +3,7 @@ import server/scenarios { TestClient }
 import ./account { joined }
 import ./invitations { code_of, new_league }
 import ./main { play }
+import ./weeks { close_week }
 
 // Ann is the commissioner, and manages the Owls. Bo has the Elks, and Cy the Rams.
 pub data Cast { id: Text, ann: TestClient, bo: TestClient, cy: TestClient }
@@ -63,5 +64,30 @@ test "a season doesn't start with one team, or with one that wasn't seen" with s
     alone = ann.send(Server.leagues.overview(id))
     _ = joined("Bo").send(Server.invitations.accept(code_of(ann, id), "Elks"))
     expect ann.send(Server.seasons.start(Seen.of(alone))) fails e and e.code == "changed_elsewhere"
+  })
+}
+
+test "points add up over the season, and the most wins it" with scenarios, test_tabs {
+  play(() => {
+    Cast { id, ann, bo, .. } = in_week_one()
+    for _ in 1..=14 { close_week(ann, id) }
+
+    // Nobody has a bench, so every point that a team's athletes scored counts.
+    totals = bo.send(Server.seasons.standings(id))
+      .map(it => { (it.roster.sum(athlete => athlete.season_points), copy it) })
+    ranked = totals.sorted_by(((points, _)) => -points)
+    tab = bo.open_tab("/leagues/{id}")
+    expect tab.has_text(css("h1"), "Champions: {ranked[0].1.team.name}")
+    for i, (points, standing) in ranked {
+      place = 1 + ranked.count(other => other.0 > points)
+      expect tab.texts(css("tbody tr > *"))[6 * i..6 * i + 6] == [
+        "{place} {standing.team.name}",
+        standing.team.manager,
+        "{standing.priority}",
+        "$100",
+        "{standing.roster.sum(athlete => athlete.last_score else 0)}",
+        points.with_commas(),
+      ]
+    }
   })
 }

@@ -1,34 +1,50 @@
 // Closing a week. This is the only code that opens every manager's bids, and it returns nothing.
-import server/backend { Tx, User }
+import random
+import server/backend { After, Tx, User }
 import server/private_rows { Private }
 import ./access
 import ./game/ledger { Bid }
+import ./game/scoring
 import ./game/settlement
 import ./league { ClosedWeek, Season }
 import ./state { State }
 
 // `week` is the one on the commissioner's screen, so a second press can't close the next one too.
-export mutation close(user: User, edit db: State, edit tx: Tx, league_id: Text, week: Int) {
-  season = access.commissioner(db, user, league_id).open_week(week)
-  var bids = List<Bid>()
-  for team in season.ledger.priority {
-    sealed = db.bids.get((league_id, week, team)) else continue
-    bids.extend(
-      sealed.read(private_rows.read_as(team)) else panic("they're saved under their owner's id")
-    )
-  }
-
-  finish_week(edit db, league_id, season, bids, tx.now)
+export mutation close(_user: User, league_id: Text, week: Int) -> After<Closing, ()> {
+  After(Closing { league_id, week, seed: Random.below(Int.max_value()) })
 }
 
-fn finish_week(edit db: State, league_id: Str, take season: Season, bids: [Bid], now: Moment) {
+data Closing { league_id: Text, week: Int, seed: Int }
+
+Closing is backend.Change {
+  fn save(self, user: User, edit db: State, edit tx: Tx) {
+    season = access.commissioner(db, user, @league_id).open_week(@week)
+    var bids = List<Bid>()
+    for team in season.ledger.priority {
+      sealed = db.bids.get((@league_id, @week, team)) else continue
+      opened = sealed.read(private_rows.read_as(team))
+      bids.extend(opened else panic("bids are saved under their owner's id"))
+    }
+
+    @finish(edit db, season, bids, tx.now)
+  }
+}
+
+// The claims are settled before the games, so a new signing scores in the same week.
+fn Closing.finish(self, edit db: State, take season: Season, bids: [Bid], now: Moment) {
+  var rng = random.new(@seed)
   outcome = settlement.settle(edit season.ledger, bids)
-  db.weeks.insert((league_id, season.week), ClosedWeek { closed_at: now, moves: outcome.moves })
+  scoring.play_games(edit season.athletes, edit rng)
+
+  var closed = ClosedWeek { closed_at: now, moves: outcome.moves }
   for team in season.ledger.priority {
+    closed.points[team] =
+      scoring.lineup_points(season.ledger.roster(team).map(id => season.athletes[id]))
     losses = outcome.losses.filter(loss => loss.bid.team == team)
-    db.losses.insert((league_id, season.week, team), Private(team, losses))
+    db.losses.insert((@league_id, @week, team), Private(team, losses))
   }
 
+  db.weeks.insert((@league_id, @week), closed)
   season.week += 1
-  db.seasons.put(league_id, season)
+  db.seasons.put(@league_id, season)
 }

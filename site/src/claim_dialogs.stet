@@ -58,6 +58,9 @@ view OfferFields(edit offer: Draft<Offer>, athlete: Profile, desk: Desk) {
   <hgroup>
     <h2>{athlete.name}</h2>
     <p>"{athlete.position.label} · {athlete.club} · {athlete.projection} points projected"</p>
+    if athlete.last_score is some(score) {
+      <p>"Scored {score} last week, and {athlete.season_points} this season"</p>
+    }
   </hgroup>
   <div>
     <label>

@@ -4,17 +4,22 @@ import ../../src/market
 import ./claims_desk { ClaimsDesk }
 import ./league_layout { LeagueLayout }
 import ./lobby { Lobby }
+import ./standings { FinalStandings }
 import ../../src/results
+import ../../src/seasons
 
 view LeagueScreen(league_id: Text) at "/leagues/{league_id}" in LeagueLayout {
   live overview = await Server.leagues.overview(league_id)
   live desk = await Server.market.desk(league_id)
   live athletes = await Server.market.free_agents(league_id)
   live latest = await Server.results.report(league_id, none)
+  live standings = await Server.seasons.standings(league_id)
 
   <title>{@overview.settings.name}</title>
   if @desk is some(desk) {
     <ClaimsDesk overview={@overview} desk={desk} athletes={@athletes} latest={@latest}/>
+  } else if @overview.stage is :over {
+    <FinalStandings standings={@standings}/>
   } else {
     <Lobby overview={@overview}/>
   }

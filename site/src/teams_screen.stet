@@ -5,6 +5,7 @@ import ../../src/leagues
 import ../../src/seasons { Standing }
 import ./athlete { Roster }
 import ./league_layout { LeagueLayout }
+import ./standings { StandingsTable }
 
 view TeamsScreen(league_id: Text) at "/leagues/{league_id}/teams" in LeagueLayout {
   live overview = await Server.leagues.overview(league_id)
@@ -14,6 +15,8 @@ view TeamsScreen(league_id: Text) at "/leagues/{league_id}/teams" in LeagueLayou
   <h1>"Teams"</h1>
   if @standings.is_empty() {
     <p class="empty">"Rosters are dealt when the season starts."</p>
+  } else {
+    <StandingsTable standings={@standings}/>
   }
   <div class="team-cards">
     for standing in @standings key standing.team.id {

@@ -4,7 +4,15 @@ import random { Rng }
 import ../../share/position { Position }
 
 // `projection` is how many points they're expected to score in their next game.
-pub data Athlete { name: Text, position: Position, club: Text, projection: Int }
+pub data Athlete {
+  name: Text,
+  position: Position,
+  club: Text,
+  projection: Int,
+  scores: List<Int> = [],
+}
+
+pub fn Athlete.last_score(self) -> Int? { @scores.last() }
 
 const first_names = """
   Abe Amara Anders Bea Booker Cass Cormac Dax Delphine Eli Esme Fitz Gus Hollis Idris Imani Jonah
