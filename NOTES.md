@@ -19,7 +19,7 @@ Who may see and do what:
 Claims:
 - Nobody else can see a pending claim, or tell that there is one. That includes the commissioner.
 - Only its manager sees a failed claim, and the reason for it.
-- A claim can't be placed, changed or withdrawn once its week has closed.
+- A claim can't be placed, changed or withdrawn once its week has closed, or its deadline has passed.
 
 Settling a week:
 - The highest valid bid is awarded first. The rest are then checked again, and so on until none is left.
@@ -40,3 +40,5 @@ Settling a week:
 - Priority is drawn by lot when the season starts. Each team is then dealt six athletes for nothing, and the worst priority picks first.
 - After a week's claims are settled, every athlete plays an invented game. A team scores the points of its best QB, two RBs, two WRs and TE. The most points wins the season, and teams that are level share their place.
 - A league has one season, and can still be read after its last week.
+- The commissioner may set a deadline, up to a year ahead. It locks claims but doesn't close the week. They can move or remove it even after it has passed, and can close early after a warning.
+- A deadline repeats every 168 hours, so it shifts by an hour when the clocks change. It skips a week if the new week would otherwise get less than a day.

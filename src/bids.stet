@@ -1,7 +1,7 @@
 // A manager's own claims for the open week. Nothing here looks at anyone else's, so no answer or
 // refusal can give them away.
 import calls { Edit, Seen }
-import server/backend { User }
+import server/backend { Tx, User }
 import server/private_rows { Private }
 import ./access
 import ./game/ledger { Bid, Dollars }
@@ -16,8 +16,8 @@ pub data Offer { amount: Dollars, drop: Int? = none }
 
 pub fn offer_in(bid: Bid) -> Offer { Offer { amount: bid.amount, drop: bid.drop } }
 
-export mutation place(user: User, edit db: State, target: Target, offer: Offer) {
-  var sheet = open_sheet(db, user, target)
+export mutation place(user: User, edit db: State, edit tx: Tx, target: Target, offer: Offer) {
+  var sheet = open_sheet(db, user, target, tx.now)
   if sheet.bids.any(bid => bid.athlete == target.athlete) {
     fail calls.invalid("You already have a claim for this athlete. Change that one instead.")
   }
@@ -26,8 +26,14 @@ export mutation place(user: User, edit db: State, target: Target, offer: Offer) 
   sheet.save(edit db)
 }
 
-export mutation change(user: User, edit db: State, target: Target, offer: Edit<Offer>) -> Offer {
-  var sheet = open_sheet(db, user, target)
+export mutation change(
+  user: User,
+  edit db: State,
+  edit tx: Tx,
+  target: Target,
+  offer: Edit<Offer>,
+) -> Offer {
+  var sheet = open_sheet(db, user, target, tx.now)
   position = sheet.position_of(target.athlete)
   new_offer = offer.over(offer_in(sheet.bids[position]))
   sheet.bids[position] = sheet.valid_bid(target.athlete, new_offer)
@@ -35,16 +41,22 @@ export mutation change(user: User, edit db: State, target: Target, offer: Edit<O
   new_offer
 }
 
-export mutation withdraw(user: User, edit db: State, target: Target, seen: Seen<Offer>) {
-  var sheet = open_sheet(db, user, target)
+export mutation withdraw(
+  user: User,
+  edit db: State,
+  edit tx: Tx,
+  target: Target,
+  seen: Seen<Offer>,
+) {
+  var sheet = open_sheet(db, user, target, tx.now)
   withdrawn = sheet.bids.remove(sheet.position_of(target.athlete))
   seen.check_unchanged(offer_in(withdrawn))
   sheet.save(edit db)
 }
 
 // Among equal bids, puts this one ahead of the bid for the athlete `before`, or else last.
-export mutation reorder(user: User, edit db: State, target: Target, before: Int?) {
-  var sheet = open_sheet(db, user, target)
+export mutation reorder(user: User, edit db: State, edit tx: Tx, target: Target, before: Int?) {
+  var sheet = open_sheet(db, user, target, tx.now)
   moved = sheet.bids.remove(sheet.position_of(target.athlete))
   position = sheet.bids.find_where(bid => bid.athlete == before) else sheet.bids.size
   sheet.bids.insert(position, moved)
@@ -54,9 +66,13 @@ export mutation reorder(user: User, edit db: State, target: Target, before: Int?
 // A manager's bids for a week, while they're being changed.
 data Sheet { league_id: Text, team_id: Text, season: Season, bids: List<Bid> }
 
-fn open_sheet(db: State, user: User, target: Target) -> Sheet {
+fn open_sheet(db: State, user: User, target: Target, now: Moment) -> Sheet {
   manager = access.manager(db, user, target.league_id)
   season = manager.open_week(target.week)
+  if season.is_locked(now) {
+    fail calls.invalid("The deadline has passed, so claims are locked.")
+  }
+
   bids = manager.own_bids(db, season.week)
   Sheet { league_id: manager.league_id, team_id: manager.id, season, bids }
 }

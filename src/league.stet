@@ -23,9 +23,17 @@ pub data League { commissioner_id: Text, invite_code: Text, settings: Settings }
 pub data Team { name: Name }
 
 // `week` is the one that's open for claims, until it has passed `last_week`.
-pub data Season { week: Int, last_week: SeasonLength, ledger: Ledger, athletes: List<Athlete> }
+pub data Season {
+  week: Int,
+  last_week: SeasonLength,
+  ledger: Ledger,
+  athletes: List<Athlete>,
+  deadline: Moment? = none,
+}
 
 pub fn Season.is_over(self) -> Bool { @week > @last_week }
+
+pub fn Season.is_locked(self, now: Moment) -> Bool { @deadline is some(at) and now >= at }
 
 pub fn Season.free_agents(self) -> List<Int> {
   List.filled_by(@athletes.size, id => id).filter(id => not @ledger.owners.has(id))

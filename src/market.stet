@@ -1,5 +1,5 @@
 // What a manager sees while choosing their claims.
-import server/backend { User }
+import server/backend { Now, User }
 import ./access
 import ./bids { Offer, Target }
 import ./game/ledger { Obstacle }
@@ -14,6 +14,8 @@ pub data Claim { target: Target, offer: Offer, athlete: Profile, drop: Profile?,
 pub data Desk {
   league_id: Text,
   week: Int,
+  deadline: Moment?,
+  is_locked: Bool,
   left: Int,
   priority: Int,
   roster: List<Profile>,
@@ -22,7 +24,7 @@ pub data Desk {
 }
 
 // Returns none unless a week is open.
-export query desk(user: User, db: State, league_id: Text) -> Desk? {
+export query desk(user: User, db: State, now: Now, league_id: Text) -> Desk? {
   manager = access.manager(db, user, league_id)
   season = try manager.season
   if season.is_over() { return none }
@@ -40,6 +42,8 @@ export query desk(user: User, db: State, league_id: Text) -> Desk? {
   Desk {
     league_id,
     week: season.week,
+    deadline: season.deadline,
+    is_locked: season.is_locked(now),
     left: season.ledger.left(manager.id),
     priority: season.ledger.rank(manager.id),
     roster: profiles.roster(season, manager.id),

@@ -4,6 +4,7 @@ import server/http
 import ./account
 import ./account_mail
 import ./bids
+import ./deadlines
 import ./invitations
 import ./leagues
 import ./market
@@ -25,6 +26,7 @@ pub fn config() -> http.Config {
 pub fn add(edit router: backend.Router) {
   account.add_routes(edit router)
   bids.add_routes(edit router)
+  deadlines.add_routes(edit router)
   invitations.add_routes(edit router)
   leagues.add_routes(edit router)
   market.add_routes(edit router)

@@ -24,9 +24,10 @@ pub fn bids_changed_by_manager(before: State, after: State, user_id: Str) -> Boo
   })
 }
 
-pub fn bids_changed_in_time(before: State, after: State) -> Bool {
+pub fn bids_changed_in_time(before: State, after: State, now: Moment) -> Bool {
   after.bids.all_changes(before.bids, ((league_id, week, _), _, _) => {
     season = before.seasons.get(league_id) else return false
+    if season.deadline is some(deadline) and now >= deadline { return false }
     season.week == week and week <= season.last_week
   })
 }

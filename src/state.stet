@@ -98,7 +98,7 @@ pub State is saved_state.Stored {
 
     kept_time = tx.keeps_rule(
       "claims only change while their week is open",
-      rules.bids_changed_in_time(before, after),
+      rules.bids_changed_in_time(before, after, tx.now),
     )
     proved require kept_time
 

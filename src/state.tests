@@ -17,9 +17,14 @@ fn sample_state() -> State {
 }
 
 // Returns whether the rules let `user_id` make this edit to the sample.
-fn is_allowed(user_id: Str, role: Int = 0, make_edit: fn(edit State)) -> Bool {
+fn is_allowed(
+  user_id: Str,
+  role: Int = 0,
+  elapsed: Duration = 0s,
+  make_edit: fn(edit State),
+) -> Bool {
   before = sample_state()
-  var after = copy before, tx = saved_state.fake_tx(user_id, Moment.epoch(), role)
+  var after = copy before, tx = saved_state.fake_tx(user_id, Moment.epoch() + elapsed, role)
   make_edit(edit after)
   saved_state.run_rules(before, after, edit tx)
   tx.broken_rule is none
@@ -53,7 +58,13 @@ test "only its manager can change a team" {
 }
 
 fn sample_season() -> Season {
-  Season { week: 2, last_week: 3, ledger: sample_ledger(), athletes: [] }
+  Season {
+    week: 2,
+    last_week: 3,
+    ledger: sample_ledger(),
+    athletes: [],
+    deadline: Moment.epoch() + 1h,
+  }
 }
 
 test "only the commissioner can start a season" {
@@ -74,6 +85,7 @@ test "only its manager can change a team's claims" {
 test "claims only change while their week is open" {
   expect not is_allowed("bo", current => put_bids(edit current, "S", each(1, 3), "bo"))
   expect not is_allowed("bo", current => put_bids(edit current, "L", 1, "bo"))
+  expect not is_allowed("bo", elapsed: 1h, current => put_bids(edit current, "S", 2, "bo"))
 }
 
 fn closed_week(moves: [Move]) -> ClosedWeek { ClosedWeek { closed_at: Moment.epoch(), moves } }

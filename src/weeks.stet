@@ -3,6 +3,7 @@ import random
 import server/backend { After, Tx, User }
 import server/private_rows { Private }
 import ./access
+import ./deadlines
 import ./game/ledger { Bid }
 import ./game/scoring
 import ./game/settlement
@@ -46,5 +47,6 @@ fn Closing.finish(self, edit db: State, take season: Season, bids: [Bid], now: M
 
   db.weeks.insert((@league_id, @week), closed)
   season.week += 1
+  season.deadline = season.deadline.map(at => deadlines.following(at, now))
   db.seasons.put(@league_id, season)
 }

@@ -8,6 +8,7 @@ import ../../src/results { Report }
 import ./athlete { Roster }
 import ./claim_dialogs { ChangeClaimDialog, NewClaimDialog }
 import ./close_week { CloseWeekButton }
+import ./deadline { DeadlineButton, DeadlineNotice }
 import ./free_agents { FreeAgents }
 import ./my_claims { MyClaims }
 
@@ -29,8 +30,15 @@ pub view ClaimsDesk(overview: Overview, desk: Desk, athletes: List<Profile>, lat
 
   <div class="scoreboard dark">
     <header class="row">
-      <hgroup><h1>"Week {desk.week} claims"</h1><p>{overview.team_name}</p></hgroup>
-      if overview.is_commissioner { <CloseWeekButton desk={desk}/> }
+      <hgroup>
+        <h1>"{overview.team_name} · Week {desk.week}"</h1><DeadlineNotice desk={desk}/>
+      </hgroup>
+      if overview.is_commissioner {
+        <div class="row">
+          <DeadlineButton desk={desk}/>
+          <CloseWeekButton desk={desk}/>
+        </div>
+      }
     </header>
     <dl class="stats">
       <div>
@@ -53,7 +61,9 @@ pub view ClaimsDesk(overview: Overview, desk: Desk, athletes: List<Profile>, lat
         <h2>"Your claims"</h2>
         <span class="badge end"><Icon name={icons.eye_off}/>"Only you can see these"</span>
       </div>
-      <MyClaims desk={desk} on.choose={choose(value)}/>
+      <fieldset class="stack" aria-label="Your claims" disabled={desk.is_locked}>
+        <MyClaims desk={desk} on.choose={choose(value)}/>
+      </fieldset>
     </div>
     <FreeAgents athletes={athletes} desk={desk} on.choose={choose(value)}/>
     <div class="card stack">

@@ -9,7 +9,14 @@ import ../../src/weeks
 action close_week(desk: Desk) {
   skip if running
 
-  detail = "Every claim will be settled, and that can't be undone. You can't see who has bid, so make sure that everyone has had their chance."
+  warning = match desk.deadline {
+    none => "You can't see who has bid, so make sure that everyone has had their chance. "
+    some(_) if not desk.is_locked =>
+      "The deadline hasn't passed, so some managers may still mean to bid. "
+    some(_) => ""
+  }
+
+  detail = "{warning}Every claim will be settled, and that can't be undone."
   if await dialog.confirm("Close week {desk.week}?", detail: detail, accept: "Settle the claims") {
     await Server.weeks.close(desk.league_id, desk.week)
     router.push("/leagues/{desk.league_id}/results")

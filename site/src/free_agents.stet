@@ -54,7 +54,13 @@ pub view FreeAgents(athletes: List<Profile>, desk: Desk, on.choose: Profile) {
 view BidButton(athlete: Profile, desk: Desk, ...button) {
   live placed = desk.claims.first_where(it => it.athlete.id == athlete.id)
 
-  <button class="small" class.primary={@placed is not none} aria-label="Bid on {athlete.name}" ...>
+  <button
+    disabled={desk.is_locked}
+    class="small"
+    class.primary={@placed is not none}
+    aria-label="Bid on {athlete.name}"
+    ...
+  >
     if @placed is some(placed) { "${placed.offer.amount}" } else { "Bid" }
   </button>
 }

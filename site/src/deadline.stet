@@ -1,0 +1,68 @@
+// The week's deadline, and the commissioner's form for it.
+import calls
+import icons { Icon }
+import locale
+import time
+import widgets/dialog
+import widgets/relative_time { RelativeTime }
+import ../../src/deadlines
+import ../../src/market { Desk }
+import ./layout { Field }
+
+pub view DeadlineNotice(desk: Desk) {
+  <p class="deadline">
+    match desk.deadline {
+      none => "Open until the commissioner closes the week"
+      some(_) if desk.is_locked => "Claims are locked, and waiting for the commissioner"
+      some(at) => {
+        "Claims lock " <RelativeTime at={at}/> ", on {locale.date_time(at)}"
+      }
+    }
+  </p>
+}
+
+pub view DeadlineButton(desk: Desk) {
+  var is_open = false
+
+  <button on.click={@is_open = true}>
+    <Icon name={icons.alarm_clock}/>
+    if desk.deadline is none { "Set a deadline" } else { "Move the deadline" }
+  </button>
+  if @is_open {
+    <DeadlineDialog desk={desk} on.close={@is_open = false}/>
+  }
+}
+
+view DeadlineDialog(desk: Desk, on.close) {
+  live decision = calls.deciding_on(desk.deadline)
+
+  fn save(deadline: Moment?) {
+    await Server.deadlines.set(desk.league_id, desk.week, @decision.seen, deadline)
+    await on.close()
+  }
+
+  action choose(day: time.Date, hour: time.TimeOfDay) {
+    skip if running
+
+    at = locale.moment_at(day, hour) else fail calls.invalid("There's no such time where you are.")
+    await save(at)
+  }
+
+  <dialog.Dialog aria-label="Deadline" on.close={on.close()}>
+    <form on.submit={choose(form)}>
+      <h2>"Week {desk.week}'s deadline"</h2>
+      <p class="muted">
+        "Claims lock at this time, and again every seven days. You still close each week yourself."
+      </p>
+      <Field label="Day" name="day" type="date" required/>
+      <Field label="Time" name="hour" type="time" required/>
+      <footer>
+        if desk.deadline is not none {
+          <button type="button" class="ghost" on.click={await save(none)}>"Remove it"</button>
+        }
+        <button type="button" on.click={on.close()}>"Cancel"</button>
+        <button class="primary">"Save deadline"</button>
+      </footer>
+    </form>
+  </dialog.Dialog>
+}

@@ -1,0 +1,70 @@
+import test_tabs { css }
+import time
+import server/scenarios { TestClient, becomes_true, wait }
+import ./main { play }
+import ./market { best_free_agents, bid_on, desk_of }
+import ./seasons { Cast, in_week_one }
+import ./weeks { close_week }
+import ./bids
+
+// A scene starts on March 1, just after 09:00.
+fn in_march(day_and_time: Str) -> Moment {
+  time.parse("2027-03-{day_and_time}:00Z") else panic("that isn't a time")
+}
+
+fn set_deadline(client: TestClient, id: Str, deadline: Moment?) {
+  desk = desk_of(client, id)
+  client.send(Server.deadlines.set(id, desk.week, Seen.of(desk.deadline), deadline))
+}
+
+test "the next deadline is a week on, unless that leaves less than a day" {
+  deadline = in_march("03T20:00")
+  expect following(deadline, in_march(each("01T10:00", "03T20:00", "09T20:00")))
+    == in_march("10T20:00")
+  expect following(deadline, in_march(each("09T20:01", "12T08:00"))) == in_march("17T20:00")
+}
+
+test "claims lock at the deadline, and those placed in time are settled" with scenarios, test_tabs {
+  play(() => {
+    Cast { id, ann, bo, .. } = in_week_one()
+    (office, free) = (ann.open_tab("/leagues/{id}"), best_free_agents(bo, id))
+    office.click("Set a deadline")
+    office.type("Day", "2027-03-01")
+    office.type("Time", "08:00")
+    office.click("Save deadline")
+    expect office.is_visible("That time has already passed.")
+    office.type("Time", "09:02")
+    office.click("Save deadline")
+    expect office.has_text(css(".deadline"), "on Mar 1, 2027, 9:02")
+    office.click("Close week 1")
+    expect office.has_text(css("dialog"), "The deadline hasn't passed")
+    office.close()
+
+    bid_on(bo, id, free[0], 10)
+    (tab, placed) = (bo.open_tab("/leagues/{id}"), copy desk_of(bo, id).claims[0])
+    wait(2m)
+    expect becomes_true(5s, () => tab.has_text(css(".deadline"), "Claims are locked"))
+    expect tab.is_disabled("Bid on {free[1].name}")
+      and tab.is_disabled("Withdraw your claim for {free[0].name}")
+    expect bid_on(bo, id, free[1], 5) fails e and e.message.contains("deadline has passed")
+    expect bo.send(Server.bids.withdraw(placed.target, Seen.of(placed.offer))) fails e
+      and e.message.contains("deadline has passed")
+
+    close_week(ann, id)
+    expect desk_of(bo, id).left == 90 and desk_of(bo, id).deadline == in_march("08T09:02")
+    bid_on(ann, id, free[1], 5)
+  })
+}
+
+test "only the commissioner changes a deadline, and removing it reopens the week" with scenarios {
+  play(() => {
+    Cast { id, ann, bo, .. } = in_week_one()
+    expect set_deadline(ann, id, in_march("01T09:02") + one_day * 365) fails e
+      and e.message == "Choose a time within the next year."
+    set_deadline(ann, id, in_march("01T09:02"))
+    wait(3m)
+    expect set_deadline(bo, id, none) fails e and e.kind is :forbidden
+    set_deadline(ann, id, none)
+    bid_on(bo, id, best_free_agents(bo, id)[0], 5)
+  })
+}
