@@ -42,3 +42,5 @@ Settling a week:
 - A league has one season, and can still be read after its last week.
 - The commissioner may set a deadline, up to a year ahead. It locks claims but doesn't close the week. They can move or remove it even after it has passed, and can close early after a warning.
 - A deadline repeats every 168 hours, so it shifts by an hour when the clocks change. It skips a week if the new week would otherwise get less than a day.
+- Once a season has started, its allowance, roster limit and length are fixed. Names can still change.
+- The commissioner can hand the job to another manager at any time.

@@ -70,3 +70,7 @@ fieldset[name=code] { display: contents }
 /* Standings */
 .place { display: inline-block; width: 1.75rem }
 .standings tr:has(.my-team) { --row-background: color-mix(in srgb, var(--primary) 8%, var(--background)) }
+
+.how-it-works { display: grid; gap: 1rem; margin: 0; padding-inline-start: 1.5rem }
+.how-it-works li::marker { color: var(--primary-text); font-weight: 800 }
+.how-it-works p { margin: 0.125rem 0 0 }

@@ -4,6 +4,7 @@ import server/http
 import ./account
 import ./account_mail
 import ./bids
+import ./commissioner
 import ./deadlines
 import ./invitations
 import ./leagues
@@ -13,6 +14,7 @@ import ./reset
 import ./results
 import ./seasons
 import ./state { database }
+import ./teams
 import ./weeks
 
 // To keep one user from filling the server, add `calls_per_tenant` (`stet doc OVERLOAD`).
@@ -26,6 +28,7 @@ pub fn config() -> http.Config {
 pub fn add(edit router: backend.Router) {
   account.add_routes(edit router)
   bids.add_routes(edit router)
+  commissioner.add_routes(edit router)
   deadlines.add_routes(edit router)
   invitations.add_routes(edit router)
   leagues.add_routes(edit router)
@@ -34,6 +37,7 @@ pub fn add(edit router: backend.Router) {
   reset.add_routes(edit router)
   results.add_routes(edit router)
   seasons.add_routes(edit router)
+  teams.add_routes(edit router)
   weeks.add_routes(edit router)
   backend.add_sign_out(edit router, database)
   router.background(() => account_mail.send_codes(database))

@@ -1,8 +1,10 @@
 // The teams in a league.
-import calls
+import calls { Edit }
 import unicode
+import server/backend { User }
 import ../share/limits { max_teams }
-import ./league { Team }
+import ./access
+import ./league { Name, Team }
 import ./state { State }
 
 pub fn add(edit db: State, league_id: Str, team_id: Str, team: Team) {
@@ -15,6 +17,17 @@ pub fn add(edit db: State, league_id: Str, team_id: Str, team: Team) {
   }
 
   db.teams.insert((league_id, team_id), team)
+}
+
+export mutation rename(user: User, edit db: State, league_id: Text, change: Edit<Name>) -> Name {
+  manager = access.manager(db, user, league_id)
+  name = change.over(manager.team.name)
+  if team_named(db, league_id, name) is some(holder) and holder != manager.id {
+    fail calls.invalid("Another team has that name.")
+  }
+
+  db.teams.put((league_id, manager.id), Team { name })
+  name
 }
 
 // The log tells teams apart by name, so names that only differ in case count as the same.

@@ -11,6 +11,7 @@ import ./log_screen
 import ./people_screen
 import ./reset_screens
 import ./results_screen
+import ./settings_screen
 import ./sign_in { SignInForm }
 import ./teams_screen
 

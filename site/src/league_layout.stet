@@ -36,6 +36,9 @@ pub view LeagueLayout(league_id: Text, children: view()) at "/leagues/{league_id
             <Icon name={icons.trophy}/>"Teams"
           </NavLink>
         }
+        <NavLink href="/leagues/{league_id}/settings" section="settings">
+          <Icon name={icons.settings}/>"League"
+        </NavLink>
       </nav>
       <AccountMenu name={@name}/>
     </header>

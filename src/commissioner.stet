@@ -1,0 +1,31 @@
+// What a commissioner can change about their league.
+import calls { Edit }
+import server/backend { User }
+import ./access
+import ./league { League, Settings }
+import ./state { State }
+
+// Once the season has started, only the name can change.
+export mutation change_settings(
+  user: User,
+  edit db: State,
+  league_id: Text,
+  change: Edit<Settings>,
+) -> Settings {
+  manager = access.commissioner(db, user, league_id)
+  saved = manager.league.settings
+  settings = change.over(saved)
+  only_renamed = Settings { ..saved, name: settings.name }
+  if settings != only_renamed { manager.check_preseason() }
+  db.leagues.put(league_id, League { ..manager.league, settings })
+  settings
+}
+
+export mutation hand_over(user: User, edit db: State, league_id: Text, team_id: Text) {
+  manager = access.commissioner(db, user, league_id)
+  if not db.teams.has((league_id, team_id)) {
+    fail calls.not_found("That team isn't in this league.")
+  }
+
+  db.leagues.put(league_id, League { ..manager.league, commissioner_id: team_id })
+}

@@ -1,0 +1,53 @@
+import test_tabs { css }
+import server/scenarios
+import ./main { play }
+import ./market { desk_of }
+import ./seasons { Cast, in_preseason, in_week_one, standing_of, start_season }
+import ./weeks { close_week }
+import ./leagues
+
+test "a season follows the settings, and then only its name can change" with scenarios, test_tabs {
+  play(() => {
+    Cast { id, ann, bo, .. } = in_preseason()
+    tab = ann.open_tab("/leagues/{id}/settings")
+    tab.type("Allowance for the season, in dollars", "250")
+    tab.type("Weeks in the season", "3")
+    tab.type("Most athletes on a roster", "5")
+    tab.click("Save settings")
+    expect tab.is_visible("Choose a roster limit from 6 to 12.")
+    tab.type("Most athletes on a roster", "9")
+    tab.click("Save settings")
+    expect tab.texts(css(".stats dd")) == ["$250", "9", "3 weeks"]
+
+    start_season(ann, id)
+    expect desk_of(bo, id).left == 250 and desk_of(bo, id).roster_limit == 9
+    saved = copy ann.send(Server.leagues.overview(id)).settings
+    richer = Edit.of(saved, Settings { ..saved, allowance: 999 })
+    expect ann.send(Server.commissioner.change_settings(id, richer)) fails e
+      and e.message.contains("already started")
+    renaming =
+      Server.commissioner.change_settings(id, Edit.of(saved, Settings { ..saved, name: "Mondays" }))
+    expect bo.send(renaming) fails e and e.kind is :forbidden
+    expect ann.send(renaming).name == "Mondays"
+  })
+}
+
+test "a commissioner hands over, and then only their successor closes weeks"
+    with scenarios, test_tabs {
+  play(() => {
+    Cast { id, ann, cy, .. } = in_week_one()
+    rams = copy standing_of(cy, id).team.id
+    expect cy.send(Server.commissioner.hand_over(id, rams)) fails e and e.kind is :forbidden
+    expect ann.send(Server.commissioner.hand_over(id, "nobody")) fails e and e.kind is :not_found
+
+    tab = ann.open_tab("/leagues/{id}/settings")
+    tab.type("New commissioner", rams)
+    tab.click("Hand over")
+    tab.click("Step down")
+    expect tab.is_visible("Cy is the commissioner.") and not tab.is_visible("Save settings")
+    tab.click("Claims")
+    expect not tab.is_visible("Close week 1")
+    expect close_week(ann, id) fails e and e.kind is :forbidden
+    close_week(cy, id)
+  })
+}
