@@ -44,3 +44,4 @@ Settling a week:
 - A deadline repeats every 168 hours, so it shifts by an hour when the clocks change. It skips a week if the new week would otherwise get less than a day.
 - Once a season has started, its allowance, roster limit and length are fixed. Names can still change.
 - The commissioner can hand the job to another manager at any time.
+- Before the season, a manager can leave, and the commissioner can remove a team or delete the league. After that, none of those is possible.

@@ -82,6 +82,14 @@ pub fn Manager.own_losses(self, db: State, week: Int) -> List<Loss> {
   own(self, stored) else panic("losses are saved under their owner's id")
 }
 
+// Returns why this manager may not remove the team, or none if they may.
+pub fn Manager.removal_refusal(self, team_id: Str) -> Text? {
+  if @season is not none { return "A team can't leave once the season has started." }
+  if team_id != @id and not @is_commissioner() { return "Only the commissioner can do that." }
+  if team_id == @league.commissioner_id { return "Hand the league over to someone else first." }
+  none
+}
+
 // The commissioner decides who is invited, so nobody else is shown the code.
 pub fn Manager.invite_code(self) -> Text? {
   if @is_commissioner() { @league.invite_code } else { none }

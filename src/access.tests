@@ -7,6 +7,7 @@ import ./main { play }
 import ./market { best_free_agents, bid_on }
 import ./people { invited }
 import ./seasons { Cast, in_week_one }
+import ./weeks { close_week }
 
 // This fails if a user can see or change what's another's, or use what's only for staff. It finds
 // each export by itself, so keep it when you replace the example. If the app is meant to share
@@ -39,22 +40,46 @@ test "only staff can tell what a member's email address is" with scenarios {
 
 test "nobody else can tell that a manager has a claim, not even the commissioner" with scenarios {
   set_time_limit(5m)
+  two_worlds.run(
+    play,
+    worlds => {
+      Cast { id, ann, bo, cy } = in_week_one()
+      wanted = copy best_free_agents(bo, id)[0]
+      target = Target { league_id: id, week: 1, athlete: wanted.id }
+      _ = worlds.secretly(
+        owner: bo,
+        outsiders: [copy ann, cy, signed_in("admin")],
+        () => bo.post_call(Server.bids.place(target, Offer { amount: 37 })),
+      )
+
+      // Ann probes for it with a claim of her own.
+      bid_on(ann, id, wanted, 37)
+      _ = ann.send(
+        Server.bids.change(target, calls.Edit.of(Offer { amount: 37 }, Offer { amount: 1 }))
+      )
+      ann.send(Server.bids.reorder(target, none))
+    },
+    except: [closing_a_week],
+  )
+}
+
+// This is meant to show the league a claim that wins.
+const closing_a_week = "POST /_calls/weeks/close"
+
+test "a claim that fails stays hidden after its week has closed" with scenarios {
+  set_time_limit(5m)
   two_worlds.run(play, worlds => {
     Cast { id, ann, bo, cy } = in_week_one()
     wanted = copy best_free_agents(bo, id)[0]
+    bid_on(cy, id, wanted, 50)
     target = Target { league_id: id, week: 1, athlete: wanted.id }
     _ = worlds.secretly(
       owner: bo,
-      outsiders: [copy ann, cy, signed_in("admin")],
+      outsiders: [copy ann, cy],
       () => bo.post_call(Server.bids.place(target, Offer { amount: 37 })),
     )
 
-    // Ann probes for it with a claim of her own.
-    bid_on(ann, id, wanted, 37)
-    _ = ann.send(
-      Server.bids.change(target, calls.Edit.of(Offer { amount: 37 }, Offer { amount: 1 }))
-    )
-    ann.send(Server.bids.reorder(target, none))
+    close_week(ann, id)
   })
 }
 

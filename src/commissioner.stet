@@ -29,3 +29,10 @@ export mutation hand_over(user: User, edit db: State, league_id: Text, team_id: 
 
   db.leagues.put(league_id, League { ..manager.league, commissioner_id: team_id })
 }
+
+// Before its season, a league has no rows but its own and its teams'.
+export mutation delete_league(user: User, edit db: State, league_id: Text) {
+  access.commissioner(db, user, league_id).check_preseason()
+  for key in db.teams.all().under(league_id).keys() { db.teams.remove((league_id, key.1)) }
+  db.leagues.remove(league_id)
+}

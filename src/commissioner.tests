@@ -51,3 +51,14 @@ test "a commissioner hands over, and then only their successor closes weeks"
     close_week(cy, id)
   })
 }
+
+test "only the commissioner deletes a league, and its teams go with it" with scenarios, test_tabs {
+  play(() => {
+    Cast { id, ann, bo, .. } = in_preseason()
+    expect bo.send(Server.commissioner.delete_league(id)) fails e and e.kind is :forbidden
+    tab = ann.open_tab("/leagues/{id}/settings")
+    tab.click("Delete this league")
+    tab.click("Delete")
+    expect tab.address() == "/" and bo.send(Server.leagues.mine()).is_empty()
+  })
+}

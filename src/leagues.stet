@@ -43,6 +43,7 @@ pub data ListedTeam {
   manager: Text,
   is_mine: Bool,
   is_commissioner: Bool,
+  may_remove: Bool,
 }
 
 pub ListedTeam is fields.Fields
@@ -83,6 +84,7 @@ pub fn teams_for(db: State, manager: Manager) -> List<ListedTeam> {
       manager: account.name_of(db, id),
       is_mine: id == manager.id,
       is_commissioner: id == manager.league.commissioner_id,
+      may_remove: manager.removal_refusal(id) is none,
     })
   }
 

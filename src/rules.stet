@@ -9,7 +9,16 @@ pub fn leagues_changed_by_commissioner(before: State, after: State, user_id: Str
 }
 
 pub fn teams_changed_by_manager(before: State, after: State, user_id: Str) -> Bool {
-  after.teams.all_changes(before.teams, ((_, team_id), _, _) => team_id == user_id)
+  after.teams.all_changes(before.teams, ((league_id, team_id), _, new_team) => {
+    is_commissioner = before.leagues.get(league_id)?.commissioner_id == user_id
+    team_id == user_id or (is_commissioner and new_team is none)
+  })
+}
+
+pub fn teams_fixed_in_season(before: State, after: State) -> Bool {
+  after.teams.all_changes(before.teams, ((league_id, _), old_team, new_team) => {
+    (old_team is none) == (new_team is none) or not before.seasons.has(league_id)
+  })
 }
 
 pub fn seasons_changed_by_commissioner(before: State, after: State, user_id: Str) -> Bool {

@@ -79,10 +79,16 @@ pub State is saved_state.Stored {
     proved require kept_leagues
 
     kept_teams = tx.keeps_rule(
-      "only its manager can change a team",
+      "only its manager can change a team, though the commissioner can remove it",
       rules.teams_changed_by_manager(before, after, user_id),
     )
     proved require kept_teams
+
+    kept_field = tx.keeps_rule(
+      "no team joins or leaves during a season",
+      rules.teams_fixed_in_season(before, after),
+    )
+    proved require kept_field
 
     kept_seasons = tx.keeps_rule(
       "only the commissioner can start or advance a season",

@@ -55,6 +55,14 @@ test "only its commissioner can change a league" {
 test "only its manager can change a team" {
   expect is_allowed("bo", current => current.teams.put(("L", "bo"), Team { name: "Elks" }))
   expect not is_allowed("ann", current => current.teams.put(("L", "bo"), Team { name: "Elks" }))
+  expect is_allowed("ann", current => current.teams.remove(("L", "bo")))
+  expect not is_allowed("bo", current => current.teams.remove(("L", "ann")))
+}
+
+test "no team joins or leaves during a season" {
+  expect is_allowed("bo", current => current.teams.put(("S", "bo"), Team { name: "Elks" }))
+  expect not is_allowed("di", current => current.teams.put(("S", "di"), Team { name: "Yaks" }))
+  expect not is_allowed("bo", current => current.teams.remove(("S", "bo")))
 }
 
 fn sample_season() -> Season {

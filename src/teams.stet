@@ -30,6 +30,12 @@ export mutation rename(user: User, edit db: State, league_id: Text, change: Edit
   name
 }
 
+export mutation remove(user: User, edit db: State, league_id: Text, team_id: Text) {
+  manager = access.manager(db, user, league_id)
+  if manager.removal_refusal(team_id) is some(reason) { fail calls.forbidden(reason) }
+  db.teams.remove((league_id, team_id))
+}
+
 // The log tells teams apart by name, so names that only differ in case count as the same.
 fn team_named(db: State, league_id: Str, name: Str) -> Text? {
   for row in db.teams.all().under(league_id) {

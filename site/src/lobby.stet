@@ -1,14 +1,14 @@
 // A league before its season starts, while managers are joining.
-import avatar { Avatar }
 import browser { window }
 import calls
 import widgets/dialog
 import widgets/toasts
-import ../../share/limits { max_teams, min_teams }
+import ../../share/limits { min_teams }
 import ../../src/league { Settings }
-import ../../src/leagues { ListedTeam, Overview }
+import ../../src/leagues { Overview }
 import ../../src/invitations
 import ../../src/seasons
+import ./lobby_teams { LobbyTeams }
 
 pub view Lobby(overview: Overview) {
   <div class="scoreboard dark">
@@ -24,12 +24,7 @@ pub view Lobby(overview: Overview) {
     <SettingsSummary settings={overview.settings}/>
   </div>
   <div class="with-aside">
-    <div class="card stack">
-      <h2>"Teams " <small class="muted">"{overview.teams.size} of {max_teams}"</small></h2>
-      <ul class="list lobby-teams">
-        for team in overview.teams { <TeamRow team={team}/> }
-      </ul>
-    </div>
+    <LobbyTeams overview={overview}/>
     if overview.invite_code is some(code) { <InviteCard league_id={overview.id} code={code}/> }
   </div>
 }
@@ -60,15 +55,6 @@ pub view SettingsSummary(settings: Settings) {
     <div><dt>"Roster limit"</dt><dd>"{settings.roster_limit}"</dd></div>
     <div><dt>"Season"</dt><dd>{settings.weeks.with_noun("week", "weeks")}</dd></div>
   </dl>
-}
-
-view TeamRow(team: ListedTeam) {
-  <li>
-    <Avatar name={team.name}/>
-    <div><strong>{team.name}</strong><small>{team.manager}</small></div>
-    if team.is_mine { <span class="badge primary">"You"</span> }
-    if team.is_commissioner { <span class="badge">"Commissioner"</span> }
-  </li>
 }
 
 view InviteCard(league_id: Text, code: Text) {

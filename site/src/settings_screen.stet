@@ -1,5 +1,6 @@
 // A league's rules, and the settings that the user may change.
 import editing { Draft }
+import router
 import widgets/dialog
 import widgets/toasts
 import ../../src/commissioner
@@ -31,9 +32,27 @@ view SettingsScreen(league_id: Text) at "/leagues/{league_id}/settings" in Leagu
       if @overview.is_commissioner {
         <LeagueForm overview={@overview}/>
         <HandOverForm overview={@overview}/>
+        if @overview.stage is :preseason {
+          <button class="ghost danger" on.click={delete_league(league_id)}>
+            "Delete this league"
+          </button>
+        }
       }
     </div>
   </div>
+}
+
+action delete_league(league_id: Text) {
+  skip if running
+
+  if await dialog.confirm(
+    "Delete this league and all its teams?",
+    accept: "Delete",
+    is_destructive: true,
+  ) {
+    await Server.commissioner.delete_league(league_id)
+    router.push("/")
+  }
 }
 
 view TeamForm(overview: Overview) {
