@@ -23,10 +23,9 @@ export mutation change_settings(
 
 export mutation hand_over(user: User, edit db: State, league_id: Text, team_id: Text) {
   manager = access.commissioner(db, user, league_id)
-  if not db.teams.has((league_id, team_id)) {
-    fail calls.not_found("That team isn't in this league.")
-  }
-
+  team =
+    db.teams.get((league_id, team_id)) else fail calls.not_found("That team isn't in this league.")
+  if team.is_computer { fail calls.invalid("The commissioner has to be a person.") }
   db.leagues.put(league_id, League { ..manager.league, commissioner_id: team_id })
 }
 

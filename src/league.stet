@@ -20,7 +20,7 @@ pub data Settings {
 // Whoever has `invite_code` can join.
 pub data League { commissioner_id: Text, invite_code: Text, settings: Settings }
 
-pub data Team { name: Name }
+pub data Team { name: Name, is_computer: Bool = false }
 
 // `week` is the one that's open for claims, until it has passed `last_week`.
 pub data Season {

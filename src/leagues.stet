@@ -43,6 +43,7 @@ pub data ListedTeam {
   manager: Text,
   is_mine: Bool,
   is_commissioner: Bool,
+  is_computer: Bool,
   may_remove: Bool,
 }
 
@@ -81,9 +82,10 @@ pub fn teams_for(db: State, manager: Manager) -> List<ListedTeam> {
     teams.push(ListedTeam {
       id,
       name: team.name,
-      manager: account.name_of(db, id),
+      manager: if team.is_computer { "Computer" } else { account.name_of(db, id) },
       is_mine: id == manager.id,
       is_commissioner: id == manager.league.commissioner_id,
+      is_computer: team.is_computer,
       may_remove: manager.removal_refusal(id) is none,
     })
   }

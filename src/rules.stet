@@ -11,7 +11,7 @@ pub fn leagues_changed_by_commissioner(before: State, after: State, user_id: Str
 pub fn teams_changed_by_manager(before: State, after: State, user_id: Str) -> Bool {
   after.teams.all_changes(before.teams, ((league_id, team_id), _, new_team) => {
     is_commissioner = before.leagues.get(league_id)?.commissioner_id == user_id
-    team_id == user_id or (is_commissioner and new_team is none)
+    team_id == user_id or (is_commissioner and (new_team is none or new_team?.is_computer == true))
   })
 }
 

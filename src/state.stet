@@ -31,7 +31,7 @@ pub type State {
   pub names: store.Table<Text, UserName> = store.Table(),
   pub leagues: store.Table<Text, League, store.InMemory, LeagueIndexes> = store.Table(),
 
-  // By league and team. A team's id is its manager's user id.
+  // By league and team. A team's id is its manager's user id, unless the computer manages it.
   pub teams: store.Table<(Text, Text), Team, store.InMemory, TeamIndexes> = store.Table(),
   pub seasons: store.Table<Text, Season> = store.Table(),  // By league, once it has started.
   pub weeks: store.Table<(Text, Int), ClosedWeek> = store.Table(),  // By league and week.
@@ -79,7 +79,7 @@ pub State is saved_state.Stored {
     proved require kept_leagues
 
     kept_teams = tx.keeps_rule(
-      "only its manager can change a team, though the commissioner can remove it",
+      "a team is its manager's, but the commissioner adds computers and removes teams",
       rules.teams_changed_by_manager(before, after, user_id),
     )
     proved require kept_teams

@@ -4,6 +4,7 @@ import unicode
 import server/backend { User }
 import ../share/limits { max_teams }
 import ./access
+import ./game/computer
 import ./league { Name, Team }
 import ./state { State }
 
@@ -17,6 +18,13 @@ pub fn add(edit db: State, league_id: Str, team_id: Str, team: Team) {
   }
 
   db.teams.insert((league_id, team_id), team)
+}
+
+export mutation add_computer(user: User, edit db: State, league_id: Text) {
+  access.commissioner(db, user, league_id).check_preseason()
+  unused = computer.team_names.first_where(name => team_named(db, league_id, name) is none)
+  name = Name(unused else "Computer")  // They're only all in use in a full league.
+  add(edit db, league_id, "computer: {name}", Team { name, is_computer: true })
 }
 
 export mutation rename(user: User, edit db: State, league_id: Text, change: Edit<Name>) -> Name {

@@ -1,9 +1,14 @@
+import tasks
 import test_tabs { css }
 import server/scenarios
+import ./account { joined }
+import ./invitations { code_of, new_league }
 import ./main { play }
 import ./seasons { Cast, in_preseason, start_season }
+import ./weeks { close_week }
 import ./leagues
 import ./commissioner
+import ./results
 
 test "a manager renames their team, but not to another's name" with scenarios, test_tabs {
   play(() => {
@@ -45,5 +50,39 @@ test "nobody removes a rival, the commissioner, or a team that's in a season" wi
     start_season(ann, id)
     expect bo.send(Server.teams.remove(id, elks.id)) fails e and e.message.contains("has started")
     expect ann.send(Server.commissioner.delete_league(id)) fails e and e.message.contains("started")
+  })
+}
+
+test "one person plays against a computer team, which can't be commissioner"
+    with scenarios, test_tabs {
+  play(() => {
+    (ann, id) = new_league()
+    tab = ann.open_tab("/leagues/{id}")
+    tab.click("Add a computer team")
+    expect tab.texts(css(".lobby-teams small")) == ["Computer", "Ann"]
+    robot = copy ann.send(Server.leagues.overview(id)).teams[0]
+    expect ann.send(Server.commissioner.hand_over(id, robot.id)) fails e
+      and e.message == "The commissioner has to be a person."
+
+    start_season(ann, id)
+    close_week(ann, id)
+    moves = ann.send(Server.results.log(id))
+    expect not moves.is_empty() and moves.all(move => move.team == "Circuit Breakers")
+  })
+}
+
+test "of two people who race for a league's last place, one gets it" with scenarios {
+  set_time_limit(120s)
+  play(() => {
+    ((ann, id), hopefuls) = (new_league(), [joined("Bo"), joined("Cy")])
+    for _ in 0..10 { ann.send(Server.teams.add_computer(id)) }
+    code = code_of(ann, id)
+    replies = simulate(only: [], () => tasks.map_index(2, i => {
+      hopefuls[i].post_call(Server.invitations.accept(code, "Team {i}"))
+    }))
+
+    expect replies.count(reply => reply.contains("This league is full.")) == 1
+    expect ann.send(Server.teams.add_computer(id)) fails e and e.message.contains("is full")
+    expect ann.send(Server.leagues.overview(id)).teams.size == 12
   })
 }

@@ -4,6 +4,7 @@ import server/backend { After, Tx, User }
 import server/private_rows { Private }
 import ./access
 import ./deadlines
+import ./game/computer
 import ./game/ledger { Bid }
 import ./game/scoring
 import ./game/settlement
@@ -32,8 +33,14 @@ Closing is backend.Change {
 }
 
 // The claims are settled before the games, so a new signing scores in the same week.
-fn Closing.finish(self, edit db: State, take season: Season, bids: [Bid], now: Moment) {
+fn Closing.finish(self, edit db: State, take season: Season, take bids: List<Bid>, now: Moment) {
   var rng = random.new(@seed)
+  for team in season.ledger.priority {
+    if db.teams.get((@league_id, team))?.is_computer == true {
+      bids.extend(computer.bids(team, season.ledger, season.athletes, edit rng))
+    }
+  }
+
   outcome = settlement.settle(edit season.ledger, bids)
   scoring.play_games(edit season.athletes, edit rng)
 

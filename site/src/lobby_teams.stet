@@ -1,5 +1,6 @@
 // The teams that have joined so far.
 import avatar { Avatar }
+import icons { Icon }
 import router
 import widgets/dialog
 import ../../share/limits { max_teams }
@@ -12,6 +13,14 @@ pub view LobbyTeams(overview: Overview) {
     <ul class="list lobby-teams">
       for team in overview.teams { <TeamRow league_id={overview.id} team={team}/> }
     </ul>
+    if overview.is_commissioner and overview.teams.size < max_teams {
+      <div class="row">
+        <button on.click={await Server.teams.add_computer(overview.id)}>
+          <Icon name={icons.bot}/>"Add a computer team"
+        </button>
+        <span class="muted">"It bids blind, like everyone else."</span>
+      </div>
+    }
   </div>
 }
 

@@ -105,7 +105,7 @@ view LeagueForm(overview: Overview) {
 }
 
 view HandOverForm(overview: Overview) {
-  live others = overview.teams.filter(team => not team.is_mine)
+  live others = overview.teams.filter(team => not team.is_mine and not team.is_computer)
 
   action hand_over(team_id: Text) {
     skip if running
