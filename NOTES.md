@@ -45,3 +45,4 @@ Settling a week:
 - Once a season has started, its allowance, roster limit and length are fixed. Names can still change.
 - The commissioner can hand the job to another manager at any time.
 - Before the season, a manager can leave, and the commissioner can remove a team or delete the league. After that, none of those is possible.
+- The commissioner can fill a league with computer teams. Those bid as the week closes, without seeing anyone's claims.

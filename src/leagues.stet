@@ -107,6 +107,7 @@ data NewLeague { id: Text, invite_code: Text, name: Name, team_name: Name }
 
 NewLeague is backend.Change {
   fn save(self, user: User, edit db: State, edit _tx: Tx) -> Text {
+    if db.seasons.has(@id) { panic("a random id is never one that's in use") }
     settings = Settings { name: @name }
     db.leagues.insert(@id, League { commissioner_id: user.id, invite_code: @invite_code, settings })
     db.teams.insert((@id, user.id), Team { name: @team_name })
