@@ -8,11 +8,11 @@ import ./weeks { close_week }
 import ./bids
 
 // A scene starts on March 1, just after 09:00.
-fn in_march(day_and_time: Str) -> Moment {
+pub fn in_march(day_and_time: Str) -> Moment {
   time.parse("2027-03-{day_and_time}:00Z") else panic("that isn't a time")
 }
 
-fn set_deadline(client: TestClient, id: Str, deadline: Moment?) {
+pub fn set_deadline(client: TestClient, id: Str, deadline: Moment?) {
   desk = desk_of(client, id)
   client.send(Server.deadlines.set(id, desk.week, Seen.of(desk.deadline), deadline))
 }
