@@ -11,6 +11,10 @@
 .sign-in-again::backdrop { background: var(--background) }
 fieldset[name=code] { display: contents }
 
+.brand:only-child { margin-inline: 0 auto }
+.stats { grid-template-columns: repeat(3, minmax(0, 1fr)); column-gap: 1rem }
+.stats dd { font-size: clamp(1.25rem, 4vw, 1.875rem) }
+
 /* A main column, with a narrower one beside it where there's room. */
 .with-aside { display: grid; grid-template-columns: minmax(0, 1fr); gap: 1.5rem; align-items: start }
 @media (min-width: 62rem) { .with-aside { grid-template-columns: minmax(0, 1fr) 24rem } }
@@ -18,6 +22,7 @@ fieldset[name=code] { display: contents }
 .league-card { color: inherit; text-decoration: none }
 .league-card:hover { border-color: var(--primary) }
 .league-card hgroup { flex: 1 }
+.lobby-teams li { align-items: center; gap: 0.75rem }
 .invitation { width: 100%; max-width: 36rem; margin-inline: auto }
 
 /* Athletes and rosters */
@@ -27,27 +32,26 @@ fieldset[name=code] { display: contents }
 .roster li { display: flex; align-items: center; justify-content: space-between; gap: 0.5rem; margin: 0 }
 .roster .open-spots { justify-content: center; padding: 0.25rem; border: 1px dashed var(--input); border-radius: var(--radius) }
 
-.team-cards { display: grid; grid-template-columns: repeat(auto-fill, minmax(min(20rem, 100%), 1fr)); gap: 1rem }
+.team-cards { margin-block-start: 1.5rem; display: grid; grid-template-columns: repeat(auto-fill, minmax(min(20rem, 100%), 1fr)); gap: 1rem }
 .team-card hgroup { flex: 1 }
 .team-card.mine { border-color: var(--primary) }
 .allowance progress { width: 100% }
 
 /* The banner at the top of a league's screen, striped like a mown field. */
 .scoreboard {
-  display: grid; gap: 1.25rem; margin-block-end: 0.5rem;
+  display: grid; gap: 1.25rem; margin-block-end: 1.25rem;
   padding: clamp(1rem, 3vw, 1.75rem); border-radius: calc(var(--radius) * 2);
   background: repeating-linear-gradient(100deg, #0f3d24 0 5rem, #124529 5rem 10rem);
   --muted-foreground: #bfdcc9; --border: #ffffff38; --primary: #fcd34d; --primary-foreground: #1c1917;
 }
+.scoreboard header > .row > button:not(.primary, :hover) { background: #ffffff26 }
 .scoreboard hgroup { flex: 1 1 12rem }
 .scoreboard h1 { font-weight: 800; font-style: italic; text-transform: uppercase }
-.scoreboard .stats { grid-template-columns: repeat(3, auto); column-gap: 1rem }
-.scoreboard dd { font-size: clamp(1.25rem, 4vw, 1.875rem) }
-.scoreboard dd small { display: inline; white-space: nowrap; color: var(--muted-foreground); font-size: 0.875rem; font-weight: 400; letter-spacing: 0 }
+.scoreboard dd small { display: inline; color: var(--muted-foreground); font-size: 0.875rem; font-weight: 400; letter-spacing: 0 }
 
 /* Claims */
 @media (min-width: 62rem) {
-  .desk { grid-template-rows: auto 1fr }
+  .desk { grid-template-columns: minmax(0, 1fr) 28rem; grid-template-rows: auto 1fr }
   .free-agents { grid-area: 1 / 1 / 3 }
 }
 .free-agents td button { min-width: 3rem }
@@ -62,10 +66,16 @@ fieldset[name=code] { display: contents }
 
 /* Results */
 .report { --column-width: 24rem; align-items: start }
-.report .list:empty { display: none }
-.report .list small { display: block; margin-block-start: 0.25rem }
+.outcomes { margin: 0; padding: 0; list-style: none }
+.outcomes:empty { display: none }
+.outcomes li {
+  display: grid; grid-template-columns: auto minmax(0, 1fr); gap: 0.25rem 0.75rem; align-items: start;
+  margin: 0; padding-block: 0.75rem; border-block-start: 1px solid var(--border);
+}
+.outcomes .price { grid-row: span 2 }
+.outcomes .row { justify-content: space-between }
 .price.unpaid { background: var(--muted); color: var(--muted-foreground) }
-.last-week { max-width: none; padding: 0.625rem 1rem; border-radius: var(--radius); background: var(--muted) }
+.last-week { max-width: none; margin-block-end: 1.25rem; padding: 0.625rem 1rem; border-radius: var(--radius); background: var(--muted) }
 
 /* Standings */
 .place { display: inline-block; width: 1.75rem }
@@ -74,3 +84,10 @@ fieldset[name=code] { display: contents }
 .how-it-works { display: grid; gap: 1rem; margin: 0; padding-inline-start: 1.5rem }
 .how-it-works li::marker { color: var(--primary-text); font-weight: 800 }
 .how-it-works p { margin: 0.125rem 0 0 }
+
+/* What a visitor sees first. */
+main.flow:has(.welcome) { max-width: 64rem }
+.welcome .scoreboard h1 { font-size: clamp(1.75rem, 5vw, 2.5rem); line-height: 1.1 }
+.welcome .how-it-works li::marker { color: var(--primary) }
+@media (min-width: 62rem) { .welcome .scoreboard { order: -1 } }
+.account-form { max-width: 28rem }

@@ -13,7 +13,7 @@ view AccountScreen() at "/account" in UserLayout {
   </nav>
   <h1>"Your account"</h1>
   <form
-    class="card"
+    class="card account-form"
     on.submit={
       @is_changed = false
       await Server.account.change_password(form)

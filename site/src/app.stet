@@ -1,8 +1,7 @@
-// The page. Each screen is a view with an address. To add one, write it in a file of its own and
-// import that file here.
+// The page. Each screen is a view with an address, in one of the files that are imported here.
 import calls { CallError }
 import site
-import ./layout { VisitorLayout }
+import ./layout { Layout, PlainFrame }
 import ./account_screen
 import ./home_screen
 import ./join_screen
@@ -12,20 +11,22 @@ import ./people_screen
 import ./reset_screens
 import ./results_screen
 import ./settings_screen
-import ./sign_in { SignInForm }
 import ./teams_screen
+import ./welcome { Welcome }
 
 // The page's settings, which an ordinary app leaves as they are.
 const config = site.Config {}
 
 // This takes a screen's place if there's no such address, or if a query that the screen awaits is
 // refused.
-view ErrorPage(error: CallError) at else in VisitorLayout {
-  // If a session has just ended, the layout is already offering a sign-in.
-  if error.kind is :signed_out and not Server.session_ended {
-    <SignInForm/>
-  } else {
-    <h1>{error.message}</h1>
-    <a href="/">"Go to your leagues"</a>
-  }
+view ErrorPage(error: CallError) at else in Layout {
+  <PlainFrame>
+    // If a session has just ended, the layout is already offering a sign-in.
+    if error.kind is :signed_out and not Server.session_ended {
+      <Welcome/>
+    } else {
+      <h1>{error.message}</h1>
+      <a href="/">"Go to your leagues"</a>
+    }
+  </PlainFrame>
 }

@@ -8,12 +8,12 @@ import ../../src/results { Report }
 import ./athlete { Roster }
 import ./claim_dialogs { ChangeClaimDialog, NewClaimDialog }
 import ./close_week { CloseWeekButton }
-import ./deadline { DeadlineButton, DeadlineNotice }
+import ./deadline { DeadlineButton, DeadlineDialog, DeadlineNotice }
 import ./free_agents { FreeAgents }
 import ./my_claims { MyClaims }
 
-// A dialog keeps the week that it was opened in, in case that closes behind it.
-type OpenDialog = placing(Target, Profile) | changing(Claim)
+// A claim's dialog keeps the week that it was opened in, in case that closes behind it.
+type OpenDialog = placing(Target, Profile) | changing(Claim) | deadline
 
 pub view ClaimsDesk(overview: Overview, desk: Desk, athletes: List<Profile>, latest: Report?) {
   var open_dialog: OpenDialog? = none
@@ -28,32 +28,7 @@ pub view ClaimsDesk(overview: Overview, desk: Desk, athletes: List<Profile>, lat
     }
   }
 
-  <div class="scoreboard dark">
-    <header class="row">
-      <hgroup>
-        <h1>"{overview.team_name} · Week {desk.week}"</h1><DeadlineNotice desk={desk}/>
-      </hgroup>
-      if overview.is_commissioner {
-        <div class="row">
-          <DeadlineButton desk={desk}/>
-          <CloseWeekButton desk={desk}/>
-        </div>
-      }
-    </header>
-    <dl class="stats">
-      <div>
-        <dt>"Allowance left"</dt>
-        <dd>"${desk.left}" <small>" of ${overview.settings.allowance}"</small></dd>
-      </div>
-      <div>
-        <dt>"Roster"</dt><dd>"{desk.roster.size}" <small>" of {desk.roster_limit}"</small></dd>
-      </div>
-      <div>
-        <dt>"Priority in a tie"</dt>
-        <dd>"{desk.priority}" <small>" of {overview.teams.size}"</small></dd>
-      </div>
-    </dl>
-  </div>
+  <Scoreboard overview={overview} desk={desk} on.deadline={@open_dialog = :deadline}/>
   if latest is some(report) { <LastWeek league_id={desk.league_id} report={report}/> }
   <div class="with-aside desk">
     <div class="card stack my-claims">
@@ -79,8 +54,39 @@ pub view ClaimsDesk(overview: Overview, desk: Desk, athletes: List<Profile>, lat
       current = desk.claims.first_where(it => it.target == opened.target) else opened
       <ChangeClaimDialog placed={current} desk={desk} on.close={@open_dialog = none}/>
     }
+    some(:deadline) => <DeadlineDialog desk={desk} on.close={@open_dialog = none}/>
     none => {}
   }
+}
+
+view Scoreboard(overview: Overview, desk: Desk, on.deadline) {
+  <div class="scoreboard dark">
+    <header class="row">
+      <hgroup>
+        <h1>"{overview.team_name} · Week {desk.week} of {overview.settings.weeks}"</h1>
+        <DeadlineNotice desk={desk}/>
+      </hgroup>
+      if overview.is_commissioner {
+        <div class="row">
+          <DeadlineButton desk={desk} on.click={on.deadline()}/>
+          <CloseWeekButton desk={desk}/>
+        </div>
+      }
+    </header>
+    <dl class="stats">
+      <div>
+        <dt>"Allowance left"</dt>
+        <dd>"${desk.left}" <small>" of ${overview.settings.allowance}"</small></dd>
+      </div>
+      <div>
+        <dt>"Roster"</dt><dd>"{desk.roster.size}" <small>" of {desk.roster_limit}"</small></dd>
+      </div>
+      <div>
+        <dt>"Priority in a tie"</dt>
+        <dd>"{desk.priority}" <small>" of {overview.teams.size}"</small></dd>
+      </div>
+    </dl>
+  </div>
 }
 
 view LastWeek(league_id: Str, report: Report) {

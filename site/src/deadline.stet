@@ -21,19 +21,14 @@ pub view DeadlineNotice(desk: Desk) {
   </p>
 }
 
-pub view DeadlineButton(desk: Desk) {
-  var is_open = false
-
-  <button on.click={@is_open = true}>
+pub view DeadlineButton(desk: Desk, ...button) {
+  <button ...>
     <Icon name={icons.alarm_clock}/>
     if desk.deadline is none { "Set a deadline" } else { "Move the deadline" }
   </button>
-  if @is_open {
-    <DeadlineDialog desk={desk} on.close={@is_open = false}/>
-  }
 }
 
-view DeadlineDialog(desk: Desk, on.close) {
+pub view DeadlineDialog(desk: Desk, on.close) {
   live decision = calls.deciding_on(desk.deadline)
 
   fn save(deadline: Moment?) {

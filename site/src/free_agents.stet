@@ -9,7 +9,7 @@ pub view FreeAgents(athletes: List<Profile>, desk: Desk, on.choose: Profile) {
   var wanted: Position? = none
   live shown = athletes.filter(athlete => @wanted is none or athlete.position == @wanted)
   live columns = [
-    data_table.column("name", "Athlete", also_shows: ["club"]),
+    data_table.column("name", "Athlete", cell_class: "wrap", also_shows: ["club"]),
     data_table.column("last_score", "Last", hidden: desk.week == 1, searchable: false),
     data_table.column("projection", "Proj.", searchable: false),
     data_table.actions_column("Your bid", width: 64),

@@ -22,7 +22,9 @@ pub view Layout(children: view()) {
 }
 
 // Goes around the screens that need no account.
-pub view VisitorLayout(children: view()) in Layout {
+pub view VisitorLayout(children: view()) in Layout { <PlainFrame>children()</PlainFrame> }
+
+pub view PlainFrame(children: view()) {
   <div class="shell">
     <header><Brand/></header>
     <main class="flow narrow">children()</main>

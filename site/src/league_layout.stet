@@ -24,7 +24,7 @@ pub view LeagueLayout(league_id: Text, children: view()) at "/leagues/{league_id
           </NavLink>
         } else {
           <NavLink href="/leagues/{league_id}" section="">
-            <Icon name={icons.mail}/>"Claims"
+            <Icon name={icons.mail}/>{if @overview.stage is :over { "Final" } else { "Claims" }}
           </NavLink>
           <NavLink href="/leagues/{league_id}/results" section="results">
             <Icon name={icons.mail_open}/>"Results"

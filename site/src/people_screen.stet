@@ -16,7 +16,7 @@ view PeopleScreen() at "/people" in UserLayout {
   </ul>
   <h2>"Invite someone"</h2>
   <form
-    class="card"
+    class="card account-form"
     on.submit={
       await Server.people.invite(form)
       form.reset()

@@ -40,14 +40,14 @@ view WeekReport(report: Report) {
     <div class="card stack">
       <hgroup><h2>"Your claims"</h2><p>"Nobody else sees the ones that failed."</p></hgroup>
       if report.claims.is_empty() { <p class="empty">"You made no claims that week."</p> }
-      <ul class="list settled">
+      <ul class="outcomes settled">
         for settled in report.claims key settled.athlete.id { <SettledRow settled={settled}/> }
       </ul>
     </div>
     <div class="card stack">
       <hgroup><h2>"Around the league"</h2><p>"In the order that they were awarded."</p></hgroup>
       if report.moves.is_empty() { <p class="empty">"Nobody made a move."</p> }
-      <ol class="list moves">
+      <ol class="outcomes moves">
         for move in report.moves key move.athlete.id { <MoveRow move={move}/> }
       </ol>
     </div>
@@ -59,23 +59,26 @@ view SettledRow(settled: SettledClaim) {
 
   <li>
     <span class="price" class.unpaid={not @is_won}>"${settled.amount}"</span>
-    <div><AthleteLabel athlete={settled.athlete}/><small>{settled.reason}</small></div>
-    <span class="badge verdict" class.success={@is_won} class.danger={not @is_won}>
-      {settled.verdict.label}
-    </span>
+    <div class="row">
+      <AthleteLabel athlete={settled.athlete}/>
+      <span class="badge verdict" class.success={@is_won} class.danger={not @is_won}>
+        {settled.verdict.label}
+      </span>
+    </div>
+    <small class="muted">{settled.reason}</small>
   </li>
 }
 
 view MoveRow(move: LoggedMove) {
   <li>
     <span class="price">"${move.amount}"</span>
-    <div>
+    <div class="row">
       <AthleteLabel athlete={move.athlete}/>
-      <small>
-        "To {move.team}"
-        if move.dropped is some(name) { ", who dropped {name}" }
-      </small>
+      if move.won_tie { <span class="badge warning">"Won a tie"</span> }
     </div>
-    if move.won_tie { <span class="badge warning">"Won a tie"</span> }
+    <small class="muted">
+      "To {move.team}"
+      if move.dropped is some(name) { ", who dropped {name}" }
+    </small>
   </li>
 }
