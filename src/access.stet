@@ -96,10 +96,10 @@ pub fn Manager.invite_code(self) -> Text? {
 }
 
 // Returns the league that an invitation is for, and its id.
-pub fn inviting_league(db: State, code: Str) -> (Text, League) {
+pub fn inviting_league(db: State, user: User, code: Str) -> (Text, League) {
   found = db.leagues.find(it => it.invite_code, code)
     else fail calls.not_found("That invitation doesn't work. Ask the commissioner for a new link.")
-  if db.seasons.has(found.0) {
+  if db.seasons.has(found.0) and find_manager(db, user, found.0) is none {
     fail calls.forbidden("That league's season has already started, so nobody else can join.")
   }
 

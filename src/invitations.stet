@@ -14,7 +14,7 @@ pub fn new_code() -> Text { codec.hex(Random.bytes(12)) }
 pub data Invitation { settings: Settings, commissioner: Text, joined_id: Text? }
 
 export query preview(user: User, db: State, code: Text) -> Invitation {
-  (league_id, inviting) = access.inviting_league(db, code)
+  (league_id, inviting) = access.inviting_league(db, user, code)
   Invitation {
     settings: inviting.settings,
     commissioner: account.name_of(db, inviting.commissioner_id),
@@ -24,7 +24,7 @@ export query preview(user: User, db: State, code: Text) -> Invitation {
 
 // Returns the league's id.
 export mutation accept(user: User, edit db: State, code: Text, team_name: Name) -> Text {
-  (league_id, _) = access.inviting_league(db, code)
+  (league_id, _) = access.inviting_league(db, user, code)
   if access.find_manager(db, user, league_id) is not none {
     fail calls.invalid("You already have a team in this league.")
   }

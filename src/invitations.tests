@@ -3,6 +3,7 @@ import server/scenarios { TestClient, becomes_true }
 import ./account { join_by_form, joined }
 import ./leagues
 import ./main { play }
+import ./seasons { Cast, in_week_one }
 
 pub fn code_of(commissioner: TestClient, league_id: Str) -> Text {
   commissioner.send(Server.leagues.overview(league_id)).invite_code else panic("no invitation")
@@ -50,5 +51,17 @@ test "only the commissioner has the link, and a new one ends the old" with scena
     expect cy.send(Server.invitations.accept(code, "Rams")) fails e and e.kind is :not_found
     expect cy.send(Server.leagues.overview(id)) fails e and e.kind is :not_found
     expect cy.send(Server.invitations.accept(code_of(ann, id), "Rams")) == id
+  })
+}
+
+test "the link still leads a manager to their league once the season has started"
+    with scenarios, test_tabs {
+  play(() => {
+    Cast { id, ann, bo, .. } = in_week_one()
+    tab = bo.open_tab("/join/{code_of(ann, id)}")
+    tab.click("You're in. Go to the league")
+    expect tab.is_visible("Elks · Week 1 of 14")
+    tab.visit("/")
+    expect tab.texts(css(".league-card p, .league-card .badge")) == ["Elks · 3 teams", "Week 1"]
   })
 }
