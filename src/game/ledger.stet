@@ -59,6 +59,14 @@ pub fn Ledger.obstacle(self, bid: Bid) -> Obstacle? {
         @roster_size(bid.team) + 1 <= @roster_limit
       })
 
+  claim match result {
+    some(:athlete_taken) => @owners.has(bid.athlete)
+    some(:over_allowance(left)) => left == @allowance - @spent(bid.team) and left < bid.amount
+    some(:drop_gone) => bid.drop is some(drop) and @owners.get(drop) != bid.team
+    some(:roster_full) => bid.drop is none and @roster_size(bid.team) >= @roster_limit
+    none => true
+  }
+
   if @owners.has(bid.athlete) { return :athlete_taken }
   if bid.amount > @left(bid.team) { return :over_allowance(@left(bid.team)) }
   match bid.drop {
@@ -85,6 +93,10 @@ pub fn Ledger.record(edit self, move: Move) {
   claim every team: Text {
     @spent(team)
       == (old self).spent(team) + (if team == move.bid.team { move.bid.amount } else { 0 })
+  }
+
+  claim every team: Text {
+    team == move.bid.team or @roster_size(team) == (old self).roster_size(team)
   }
 
   claim if move.won_tie {

@@ -19,7 +19,8 @@ pub fn settle(edit ledger: Ledger, bids: [Bid]) -> Outcome {
       == result.moves.count(it => it.bid == bid) + result.losses.count(it => it.bid == bid)
   }
 
-  // Higher bids are awarded first, and no valid bid fails because of a lower one.
+  // Higher bids are awarded first, and a valid bid only fails because of one that's at least as
+  // high, and that fits the reason which is given.
   claim every i in 1..result.moves.size {
     result.moves[i - 1].bid.amount >= result.moves[i].bid.amount
   }
@@ -81,8 +82,9 @@ pub fn settle(edit ledger: Ledger, bids: [Bid]) -> Outcome {
     bid = waiting.remove(position)
     move = Move { bid, won_tie: waiting.any(other => are_tied(bid, other)) }
     ledger.record(move)
-    moves.push(move)
     (still_valid, ruled_out) = recheck(waiting, ledger, move)
+    prove every loss in ruled_out { explains(move.bid, loss) }
+    moves.push(move)
     losses.extend(ruled_out)
     waiting = still_valid
   }
@@ -148,7 +150,18 @@ fn recheck(bids: [Bid], ledger: Ledger, cause: Move?) -> (List<Bid>, List<Loss>)
 
 spec fn is_fair(loss: Loss, moves: [Move], opening: Ledger) -> Bool {
   cause = loss.cause else return opening.obstacle(loss.bid) == loss.obstacle
-  moves.has(cause) and cause.bid.amount >= loss.bid.amount
+  moves.has(cause) and cause.bid.amount >= loss.bid.amount and explains(cause.bid, loss)
+}
+
+// A rival can only take the athlete. Any other reason comes from one of the team's own wins.
+spec fn explains(winner: Bid, loss: Loss) -> Bool {
+  match loss.obstacle {
+    :athlete_taken => winner.athlete == loss.bid.athlete
+    :over_allowance(left) => winner.team == loss.bid.team and left < loss.bid.amount
+    :drop_gone =>
+      winner.team == loss.bid.team and winner.drop == loss.bid.drop and winner.drop is not none
+    :roster_full => winner.team == loss.bid.team and loss.bid.drop is none
+  }
 }
 
 spec fn paid_by(team: Str, moves: [Move]) -> Int {
