@@ -1,0 +1,89 @@
+#!/usr/bin/env python3
+"""Closes the largest possible week on the built server: twelve managers bid on every free agent."""
+import json
+import os
+import re
+import subprocess
+import tempfile
+import time
+import urllib.request
+import uuid
+from pathlib import Path
+
+TEAMS, ROSTER_LIMIT, ALLOWANCE = 12, 12, 1000
+
+
+def wait_for(log, pattern):
+    for _ in range(600):
+        if found := re.search(pattern, log.read_text()):
+            return found
+        time.sleep(0.05)
+    raise TimeoutError(f"the server never logged {pattern}")
+
+
+class Manager:
+    def __init__(self, name, log):
+        self.name = name
+        self.browser = urllib.request.build_opener(
+            urllib.request.HTTPCookieProcessor(), urllib.request.ProxyHandler({})
+        )
+        account = dict(name=name, email=f"{name}@example.com", password="a-password")
+        self.call("account/join", **account)
+        code = wait_for(log, rf'(?s)to "{name}@.*?mail:   (\S+)\n').group(1)
+        self.call("account/join", **account, code=code)
+
+    def call(self, route, **arguments):
+        headers = {"content-type": "application/json", "idempotency-key": str(uuid.uuid4())}
+        url = f"{os.environ['URL']}/_calls/{route}"
+        request = urllib.request.Request(url, json.dumps(arguments).encode(), headers)
+        with self.browser.open(request, timeout=30) as reply:
+            return json.load(reply)
+
+
+def start_league(commissioner, others):
+    league_id = commissioner.call("leagues/create", name="Largest", team_name=commissioner.name)
+    overview = commissioner.call("leagues/overview", league_id=league_id)
+    for manager in others:
+        manager.call("invitations/accept", code=overview["invite_code"], team_name=manager.name)
+    largest = dict(overview["settings"], roster_limit=ROSTER_LIMIT, allowance=ALLOWANCE)
+    change = dict(was=overview["settings"], now=largest)
+    commissioner.call("commissioner/change_settings", league_id=league_id, change=change)
+    seen = commissioner.call("leagues/overview", league_id=league_id)
+    commissioner.call("seasons/start", seen=seen)
+    return league_id
+
+
+def play(log):
+    managers = [Manager(f"manager{i}", log) for i in range(TEAMS)]
+    commissioner = managers[0]
+    league_id = start_league(commissioner, managers[1:])
+    for athlete in commissioner.call("market/free_agents", league_id=league_id):
+        target = dict(league_id=league_id, week=1, athlete=athlete["id"])
+        for manager in managers:
+            manager.call("bids/place", target=target, offer=dict(amount=10))
+
+    began = time.monotonic()
+    commissioner.call("weeks/close", league_id=league_id, week=1)
+    print(f"The week closed in {time.monotonic() - began:.2f} s.")
+
+    # Every bid is tied, so the teams take turns until their six open spots are filled.
+    standings = commissioner.call("seasons/standings", league_id=league_id)
+    assert [team["left"] for team in standings] == [ALLOWANCE - 6 * 10] * TEAMS
+    owned = {athlete["id"] for team in standings for athlete in team["roster"]}
+    assert len(owned) == TEAMS * ROSTER_LIMIT
+    for manager in managers:
+        claims = manager.call("results/report", league_id=league_id)["claims"]
+        assert len(claims) == 84 and all(claim["reason"] for claim in claims)
+
+
+with tempfile.TemporaryDirectory() as folder:
+    log = Path(folder, "server.log")
+    settings = dict(os.environ, SMTP="log", DATA=f"{folder}/data")
+    with log.open("w") as output:
+        server = subprocess.Popen(os.environ["PROGRAM"], env=settings, stdout=output, stderr=output)
+    try:
+        wait_for(log, "listening on")
+        play(log)
+    finally:
+        server.terminate()
+        server.wait()
