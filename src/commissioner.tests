@@ -29,6 +29,8 @@ test "a season follows the settings, and then only its name can change" with sce
       Server.commissioner.change_settings(id, Edit.of(saved, Settings { ..saved, name: "Mondays" }))
     expect bo.send(renaming) fails e and e.kind is :forbidden
     expect ann.send(renaming).name == "Mondays"
+    for _ in 1..=3 { close_week(ann, id) }
+    expect bo.send(Server.leagues.overview(id)).stage is :over
   })
 }
 

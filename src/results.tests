@@ -68,6 +68,10 @@ test "a tie goes to the better priority, who moves to the back" {
     tabs[0].click("Teams")
     expect tabs[0].texts(css(".mine .priority, .mine .allowance"))
       == ["Priority 3", "$75 of $100 left"]
+    expect tabs[0].attribute(css(".mine progress"), "value") == "75"
+    expect tabs[0].texts(css("tr:has(.my-team) > *"))[2..4] == ["3", "$75"]
+    tabs[2].click("Log")
+    expect tabs[2].texts(css("tbody .warning")) == ["Won a tie"]
   })
 }
 

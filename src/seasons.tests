@@ -42,6 +42,8 @@ test "the commissioner starts the season, and each team gets a lineup" with scen
     expect tab.texts(css(".open-spots")) == List.filled(3, Text("1 open spot"))
     expect Set.of(tab.texts(css(".roster strong"))).size == 18
     expect tab.texts(css(".mine .position")) == ["QB", "RB", "RB", "WR", "WR", "TE"]
+    expect tab.texts(css(".mine .roster .number"))
+      == standing_of(ann, id).roster.map(athlete => "{athlete.projection} proj.")
   })
 }
 
