@@ -66,6 +66,11 @@ test "a manager places, changes and withdraws claims" with scenarios, test_tabs 
     tab.type("Your bid", "45")
     tab.click("Save claim")
     expect tab.texts(css(".claim .price")) == ["$45", "$30"]
+    tab.click("Bid on {free[1].name}")
+    expect tab.value("Your bid") == "30" and tab.value("If you win, drop") == "{spare.id}"
+    tab.type("If you win, drop", "")
+    tab.click("Save claim")
+    expect desk_of(bo, id).claims[1].offer == Offer { amount: 30, drop: none }
     tab.click("Withdraw your claim for {free[1].name}")
     expect tab.texts(css(".claim strong")) == [free[0].name]
   })

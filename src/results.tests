@@ -70,6 +70,8 @@ test "a tie goes to the better priority, who moves to the back" {
       == ["Priority 3", "$75 of $100 left"]
     expect tabs[0].attribute(css(".mine progress"), "value") == "75"
     expect tabs[0].texts(css("tr:has(.my-team) > *"))[2..4] == ["3", "$75"]
+    tabs[1].click("Claims")
+    expect tabs[1].is_visible("Your claim in week 1 failed.")
     tabs[2].click("Log")
     expect tabs[2].texts(css("tbody .warning")) == ["Won a tie"]
   })

@@ -31,7 +31,7 @@ pub view ClaimsDesk(overview: Overview, desk: Desk, athletes: List<Profile>, lat
   <Scoreboard overview={overview} desk={desk} on.deadline={@open_dialog = :deadline}/>
   if latest is some(report) { <LastWeek league_id={desk.league_id} report={report}/> }
   <div class="with-aside desk">
-    <div class="card stack my-claims">
+    <div class="card stack">
       <div class="row">
         <h2>"Your claims"</h2>
         <span class="badge end"><Icon name={icons.eye_off}/>"Only you can see these"</span>
@@ -97,8 +97,10 @@ view LastWeek(league_id: Str, report: Report) {
     <span>
       if report.claims.is_empty() {
         "Week {report.week} closed with {report.moves.size.with_noun("move", "moves")}."
+      } else if report.claims.size == 1 {
+        "Your claim in week {report.week} {if @wins == 1 { "won" } else { "failed" }}."
       } else {
-        "You won {@wins} of your {report.claims.size.with_noun("claim", "claims")} in week {report.week}."
+        "You won {@wins} of your {report.claims.size} claims in week {report.week}."
       }
     </span>
     <a class="end" href="/leagues/{league_id}/results">"See the results"</a>

@@ -13,7 +13,7 @@ pub view LeagueLayout(league_id: Text, children: view()) at "/leagues/{league_id
 
   <div class="shell">
     <header>
-      <a class="brand" href="/" title="Your leagues">
+      <a class="brand" href="/" data-tip="Your leagues">
         <Icon name={icons.gavel}/>
         <span>{@overview.settings.name}</span>
       </a>

@@ -11,7 +11,10 @@ pub view MyClaims(desk: Desk, on.choose: Profile) {
   live amounts = Set.of(desk.claims.map(it => Int(it.offer.amount)))
 
   if desk.claims.is_empty() {
-    <p class="muted">"You have no claims this week. Pick a free agent to bid on."</p>
+    <p class="muted">
+      "You have no claims this week."
+      if not desk.is_locked { " Pick a free agent to bid on." }
+    </p>
   }
   for amount in @amounts {
     <EqualClaims
@@ -77,6 +80,7 @@ view ClaimRow(placed: Claim, on.choose: Profile) {
     </div>
     <button
       class="ghost icon small"
+      data-tip="Change"
       aria-label="Change your claim for {placed.athlete.name}"
       on.click={on.choose(placed.athlete)}
     >
@@ -84,6 +88,7 @@ view ClaimRow(placed: Claim, on.choose: Profile) {
     </button>
     <button
       class="ghost icon small"
+      data-tip="Withdraw"
       aria-label="Withdraw your claim for {placed.athlete.name}"
       on.click={await Server.bids.withdraw(placed.target, @decision.seen)}
     >
