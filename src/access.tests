@@ -156,4 +156,5 @@ fn play_a_week(id: Str, name: Str, commissioner: TestClient, rival: TestClient) 
   _ = commissioner.send(Server.bids.change(placed.target, calls.Edit.of(placed.offer, raised)))
   commissioner.send(Server.bids.withdraw(placed.target, calls.Seen.of(raised)))
   set_deadline(commissioner, id, in_march("20T20:00"))
+  bid_on(commissioner, id, free[4], 5, desk_of(commissioner, id).roster[0])
 }
