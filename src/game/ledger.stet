@@ -96,7 +96,9 @@ pub fn Ledger.record(edit self, move: Move) {
   }
 
   claim every team: Text {
-    team == move.bid.team or @roster_size(team) == (old self).roster_size(team)
+    @roster_size(team)
+      == (old self).roster_size(team)
+        + (if team == move.bid.team and move.bid.drop is none { 1 } else { 0 })
   }
 
   claim if move.won_tie {

@@ -27,6 +27,13 @@ pub fn settle(edit ledger: Ledger, bids: [Bid]) -> Outcome {
 
   claim every loss in result.losses { is_fair(loss, result.moves, old ledger) }
 
+  // Each move awards the highest bid that's still valid, until none is left.
+  claim every i, move in result.moves {
+    is_highest(move.bid, still_valid(bids, old ledger, result.moves[..i]))
+  }
+
+  claim still_valid(bids, old ledger, result.moves).is_empty()
+
   // A team pays exactly its winning bids.
   claim every team: Text {
     ledger.spent(team) == (old ledger).spent(team) + paid_by(team, result.moves)
@@ -79,14 +86,37 @@ pub fn settle(edit ledger: Ledger, bids: [Bid]) -> Outcome {
       ledger.owners.get(athlete) == team or is_dropped_by(team, athlete, moves)
     }
 
+    invariant every team: Text {
+      ledger.roster_size(team) == (old ledger).roster_size(team) + spots_filled_by(team, moves)
+    }
+
+    invariant waiting == still_valid(bids, old ledger, moves)
+    invariant every i, move in moves {
+      is_highest(move.bid, still_valid(bids, old ledger, moves[..i]))
+    }
+
+    spec contenders = waiting
+    spec earlier = moves
+    prove every other in contenders { is_valid_after(other, old ledger, earlier) }
     bid = waiting.remove(position)
+    prove is_highest(bid, contenders)
     move = Move { bid, won_tie: waiting.any(other => are_tied(bid, other)) }
     ledger.record(move)
-    (still_valid, ruled_out) = recheck(waiting, ledger, move)
+    (remaining, ruled_out) = recheck(waiting, ledger, move)
     prove every loss in ruled_out { explains(move.bid, loss) }
+    spec awarded = move
     moves.push(move)
     losses.extend(ruled_out)
-    waiting = still_valid
+    prove every other in waiting { is_valid_after(other, old ledger, earlier) }
+    prove every other in waiting {
+      (ledger.obstacle(other) is none) == is_valid_after(other, old ledger, moves)
+    }
+
+    prove remaining == still_valid(waiting, old ledger, moves)
+    prove not is_valid_after(awarded.bid, old ledger, moves)
+    prove remaining == still_valid(contenders, old ledger, moves)
+    proof never_valid_again(bids, old ledger, earlier, awarded)
+    waiting = remaining
   }
 
   Outcome { moves, losses }
@@ -148,6 +178,27 @@ fn recheck(bids: [Bid], ledger: Ledger, cause: Move?) -> (List<Bid>, List<Loss>)
 
 // ## What the claims mean
 
+// The bids that could still win after `moves`, in the order that they were given.
+spec fn still_valid(bids: [Bid], opening: Ledger, moves: [Move]) -> [Bid] {
+  bids.filter(bid => is_valid_after(bid, opening, moves))
+}
+
+spec fn is_valid_after(bid: Bid, opening: Ledger, moves: [Move]) -> Bool {
+  has_room = match bid.drop {
+    some(drop) => not is_dropped_by(bid.team, drop, moves)
+    none => opening.roster_size(bid.team) + spots_filled_by(bid.team, moves) < opening.roster_limit
+  }
+
+  opening.obstacle(bid) is none
+    and every move in moves { move.bid.athlete != bid.athlete }
+    and opening.spent(bid.team) + paid_by(bid.team, moves) + bid.amount <= opening.allowance
+    and has_room
+}
+
+spec fn is_highest(winner: Bid, valid: [Bid]) -> Bool {
+  valid.has(winner) and every other in valid { other.amount <= winner.amount }
+}
+
 spec fn is_fair(loss: Loss, moves: [Move], opening: Ledger) -> Bool {
   cause = loss.cause else return opening.obstacle(loss.bid) == loss.obstacle
   moves.has(cause) and cause.bid.amount >= loss.bid.amount and explains(cause.bid, loss)
@@ -170,4 +221,18 @@ spec fn paid_by(team: Str, moves: [Move]) -> Int {
 
 spec fn is_dropped_by(team: Str, athlete: Int, moves: [Move]) -> Bool {
   any move in moves { move.bid.team == team and move.bid.drop == athlete }
+}
+
+spec fn spots_filled_by(team: Str, moves: [Move]) -> Int {
+  moves.count(move => move.bid.team == team and move.bid.drop is none)
+}
+
+// This is why a bid that has failed needn't be checked again.
+proof fn never_valid_again(bids: [Bid], opening: Ledger, moves: [Move], next: Move) {
+  claim still_valid(still_valid(bids, opening, moves), opening, moves + [next])
+    == still_valid(bids, opening, moves + [next])
+
+  prove every bid in bids {
+    if is_valid_after(bid, opening, moves + [next]) { is_valid_after(bid, opening, moves) }
+  }
 }
