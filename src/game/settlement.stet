@@ -7,7 +7,6 @@ pub data Loss { bid: Bid, obstacle: Obstacle, cause: Move? }
 // The moves are in the order that they were awarded.
 pub data Outcome { moves: List<Move>, losses: List<Loss> }
 
-// If one team has equal bids, the one that's earlier in `bids` goes first.
 pub fn settle(edit ledger: Ledger, bids: [Bid]) -> Outcome {
   claim terminates
   claim never panics
@@ -33,6 +32,23 @@ pub fn settle(edit ledger: Ledger, bids: [Bid]) -> Outcome {
   }
 
   claim still_valid(bids, old ledger, result.moves).is_empty()
+
+  // Of equal bids, that of the team with the best priority at that moment goes first. If that team
+  // has several, it's the earliest in `bids`.
+  claim every i, move in result.moves {
+    is_first_of_equals(
+      move.bid,
+      still_valid(bids, old ledger, result.moves[..i]),
+      priority_after(old ledger.priority, result.moves[..i]),
+    )
+  }
+
+  // The winner of a tie moves to the back, and nothing else changes the priority.
+  claim every i, move in result.moves {
+    move.won_tie == is_tied(move.bid, still_valid(bids, old ledger, result.moves[..i]))
+  }
+
+  claim ledger.priority == priority_after(old ledger.priority, result.moves)
 
   // A team pays exactly its winning bids.
   claim every team: Text {
@@ -95,12 +111,27 @@ pub fn settle(edit ledger: Ledger, bids: [Bid]) -> Outcome {
       is_highest(move.bid, still_valid(bids, old ledger, moves[..i]))
     }
 
+    invariant ledger.priority == priority_after(old ledger.priority, moves)
+    invariant every i, move in moves {
+      is_first_of_equals(
+        move.bid,
+        still_valid(bids, old ledger, moves[..i]),
+        priority_after(old ledger.priority, moves[..i]),
+      )
+    }
+
+    invariant every i, move in moves {
+      move.won_tie == is_tied(move.bid, still_valid(bids, old ledger, moves[..i]))
+    }
+
     spec contenders = waiting
     spec earlier = moves
     prove every other in contenders { is_valid_after(other, old ledger, earlier) }
     bid = waiting.remove(position)
     prove is_highest(bid, contenders)
     move = Move { bid, won_tie: waiting.any(other => are_tied(bid, other)) }
+    prove is_first_of_equals(move.bid, contenders, ledger.priority)
+    prove move.won_tie == is_tied(move.bid, contenders)
     ledger.record(move)
     (remaining, ruled_out) = recheck(waiting, ledger, move)
     prove every loss in ruled_out { explains(move.bid, loss) }
@@ -130,6 +161,12 @@ fn best_bid(bids: [Bid], ledger: Ledger) -> Int? {
       bid.amount < bids[chosen].amount
         or (bid.amount == bids[chosen].amount
           and ledger.rank(bids[chosen].team) <= ledger.rank(bid.team))
+    }
+  }
+
+  claim if result is some(chosen) {
+    every bid in bids[..chosen] {
+      bid.team != bids[chosen].team or bid.amount != bids[chosen].amount
     }
   }
 
@@ -197,6 +234,35 @@ spec fn is_valid_after(bid: Bid, opening: Ledger, moves: [Move]) -> Bool {
 
 spec fn is_highest(winner: Bid, valid: [Bid]) -> Bool {
   valid.has(winner) and every other in valid { other.amount <= winner.amount }
+}
+
+spec fn is_first_of_equals(winner: Bid, valid: [Bid], priority: [Text]) -> Bool {
+  valid.first_where(own => own.team == winner.team and own.amount == winner.amount) == winner
+    and every other in valid {
+      if other.amount == winner.amount { not is_ahead(other.team, winner.team, priority) }
+    }
+}
+
+spec fn is_ahead(team: Str, other: Str, priority: [Text]) -> Bool {
+  any place in 0..priority.size {
+    priority[place] == team and every up_to in 0..=place { priority[up_to] != other }
+  }
+}
+
+spec fn is_tied(winner: Bid, valid: [Bid]) -> Bool {
+  any rival in valid {
+    rival.team != winner.team and rival.athlete == winner.athlete and rival.amount == winner.amount
+  }
+}
+
+spec fn priority_after(opening: [Text], moves: [Move]) -> [Text] {
+  last = moves.last() else return opening
+  earlier = priority_after(opening, moves[..moves.size - 1])
+  if last.won_tie {
+    earlier.filter(team => team != last.bid.team) + [last.bid.team]
+  } else {
+    earlier
+  }
 }
 
 spec fn is_fair(loss: Loss, moves: [Move], opening: Ledger) -> Bool {
