@@ -26,6 +26,9 @@ pub fn settle(edit ledger: Ledger, bids: [Bid]) -> Outcome {
 
   claim every loss in result.losses { is_fair(loss, result.moves, old ledger) }
 
+  // The move that's blamed for a loss is the one that ruled it out.
+  claim every loss in result.losses { is_rightly_blamed(loss, result.moves, old ledger) }
+
   // Each move awards the highest bid that's still valid, until none is left.
   claim every i, move in result.moves {
     is_highest(move.bid, still_valid(bids, old ledger, result.moves[..i]))
@@ -49,6 +52,9 @@ pub fn settle(edit ledger: Ledger, bids: [Bid]) -> Outcome {
   }
 
   claim ledger.priority == priority_after(old ledger.priority, result.moves)
+
+  // No team drops out of the priority.
+  claim every team in old ledger.priority { ledger.priority.has(team) }
 
   // A team pays exactly its winning bids.
   claim every team: Text {
@@ -106,6 +112,8 @@ pub fn settle(edit ledger: Ledger, bids: [Bid]) -> Outcome {
       ledger.roster_size(team) == (old ledger).roster_size(team) + spots_filled_by(team, moves)
     }
 
+    invariant every loss in losses { is_rightly_blamed(loss, moves, old ledger) }
+    invariant every team in old ledger.priority { ledger.priority.has(team) }
     invariant waiting == still_valid(bids, old ledger, moves)
     invariant every i, move in moves {
       is_highest(move.bid, still_valid(bids, old ledger, moves[..i]))
@@ -137,6 +145,14 @@ pub fn settle(edit ledger: Ledger, bids: [Bid]) -> Outcome {
     prove every loss in ruled_out { explains(move.bid, loss) }
     spec awarded = move
     moves.push(move)
+    prove moves[..earlier.size] == earlier and moves[earlier.size] == awarded
+    prove every loss in ruled_out { is_valid_after(loss.bid, old ledger, earlier) }
+    prove every loss in ruled_out { is_ruled_out_by(loss, awarded, old ledger, earlier) }
+    prove every loss in ruled_out { is_rightly_blamed(loss, moves, old ledger) }
+    prove every loss in losses { is_rightly_blamed(loss, moves, old ledger) } by {
+      blame_lasts(loss, old ledger, earlier, awarded)
+    }
+
     losses.extend(ruled_out)
     prove every other in waiting { is_valid_after(other, old ledger, earlier) }
     prove every other in waiting {
@@ -144,8 +160,7 @@ pub fn settle(edit ledger: Ledger, bids: [Bid]) -> Outcome {
     }
 
     prove remaining == still_valid(waiting, old ledger, moves)
-    prove not is_valid_after(awarded.bid, old ledger, moves)
-    prove remaining == still_valid(contenders, old ledger, moves)
+    proof invalid_bid_is_not_missed(contenders, position, old ledger, moves)
     proof never_valid_again(bids, old ledger, earlier, awarded)
     waiting = remaining
   }
@@ -270,6 +285,22 @@ spec fn is_fair(loss: Loss, moves: [Move], opening: Ledger) -> Bool {
   moves.has(cause) and cause.bid.amount >= loss.bid.amount and explains(cause.bid, loss)
 }
 
+spec fn is_rightly_blamed(loss: Loss, moves: [Move], opening: Ledger) -> Bool {
+  loss.cause is none or any i, move in moves {
+    loss.cause == move and is_ruled_out_by(loss, move, opening, moves[..i])
+  }
+}
+
+spec fn is_ruled_out_by(loss: Loss, move: Move, opening: Ledger, earlier: [Move]) -> Bool {
+  (team, so_far) = (loss.bid.team, earlier + [move])
+  is_valid_after(loss.bid, opening, earlier) and match loss.obstacle {
+    :over_allowance(left) => left == opening.allowance - opening.spent(team) - paid_by(team, so_far)
+    :roster_full =>
+      opening.roster_size(team) + spots_filled_by(team, so_far) >= opening.roster_limit
+    :athlete_taken | :drop_gone => true
+  }
+}
+
 // A rival can only take the athlete. Any other reason comes from one of the team's own wins.
 spec fn explains(winner: Bid, loss: Loss) -> Bool {
   match loss.obstacle {
@@ -301,4 +332,21 @@ proof fn never_valid_again(bids: [Bid], opening: Ledger, moves: [Move], next: Mo
   prove every bid in bids {
     if is_valid_after(bid, opening, moves + [next]) { is_valid_after(bid, opening, moves) }
   }
+}
+
+proof fn blame_lasts(loss: Loss, opening: Ledger, moves: [Move], next: Move) {
+  require is_rightly_blamed(loss, moves, opening)
+  claim is_rightly_blamed(loss, moves + [next], opening)
+
+  prove every i in 0..moves.size {
+    (moves + [next])[..i] == moves[..i] and (moves + [next])[i] == moves[i]
+  }
+}
+
+proof fn invalid_bid_is_not_missed(bids: [Bid], position: Int, opening: Ledger, moves: [Move]) {
+  require 0 <= position < bids.size and not is_valid_after(bids[position], opening, moves)
+  claim still_valid(bids[..position] + bids[position + 1..], opening, moves)
+    == still_valid(bids, opening, moves)
+
+  prove bids == bids[..position] + [bids[position]] + bids[position + 1..]
 }
