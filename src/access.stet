@@ -3,8 +3,6 @@
 import calls
 import server/backend { User }
 import server/private_rows { Private }
-import ./game/ledger { Bid }
-import ./game/settlement { Loss }
 import ./league { League, Season, Team }
 import ./state { State }
 
@@ -70,16 +68,6 @@ pub fn own<T>(viewer: Manager, stored: Private<T>) -> read T? {
   claim if result is not none { stored.owner == viewer.id }
 
   stored.read(private_rows.read_as(viewer.id))
-}
-
-pub fn Manager.own_bids(self, db: State, week: Int) -> List<Bid> {
-  stored = db.bids.get((@league_id, week, @id)) else return []
-  own(self, stored) else panic("bids are saved under their owner's id")
-}
-
-pub fn Manager.own_losses(self, db: State, week: Int) -> List<Loss> {
-  stored = db.losses.get((@league_id, week, @id)) else return []
-  own(self, stored) else panic("losses are saved under their owner's id")
 }
 
 // Returns why this manager may not remove the team, or none if they may.

@@ -2,8 +2,7 @@
 // refusal can give them away.
 import calls { Edit, Seen }
 import server/backend { Tx, User }
-import server/private_rows { Private }
-import ./access
+import ./access { Manager }
 import ./game/ledger { Bid, Dollars }
 import ./league { Season }
 import ./state { State }
@@ -64,7 +63,7 @@ export mutation reorder(user: User, edit db: State, edit tx: Tx, target: Target,
 }
 
 // A manager's bids for a week, while they're being changed.
-data Sheet { league_id: Text, team_id: Text, season: Season, bids: List<Bid> }
+data Sheet { manager: Manager, season: Season, bids: List<Bid> }
 
 fn open_sheet(db: State, user: User, target: Target, now: Moment) -> Sheet {
   manager = access.manager(db, user, target.league_id)
@@ -73,8 +72,8 @@ fn open_sheet(db: State, user: User, target: Target, now: Moment) -> Sheet {
     fail calls.invalid("The deadline has passed, so claims are locked.")
   }
 
-  bids = manager.own_bids(db, season.week)
-  Sheet { league_id: manager.league_id, team_id: manager.id, season, bids }
+  bids = db.own_bids(manager, season.week)
+  Sheet { manager, season, bids }
 }
 
 fn Sheet.position_of(self, athlete: Int) -> Int {
@@ -85,7 +84,7 @@ fn Sheet.position_of(self, athlete: Int) -> Int {
 // A bid has to be one that could win if it were the manager's only one.
 fn Sheet.valid_bid(self, athlete: Int, offer: Offer) -> Bid {
   wanted = @season.athletes.get(athlete) else fail calls.not_found("There's no such athlete.")
-  bid = Bid { team: @team_id, athlete, amount: offer.amount, drop: offer.drop }
+  bid = Bid { team: @manager.id, athlete, amount: offer.amount, drop: offer.drop }
   obstacle = @season.ledger.obstacle(bid) else return bid
   fail match obstacle {
     :athlete_taken => calls.invalid("{wanted.name} is already on a roster.")
@@ -97,5 +96,5 @@ fn Sheet.valid_bid(self, athlete: Int, offer: Offer) -> Bid {
 
 fn Sheet.save(self, edit db: State) {
   highest_first = @bids.sorted_by(bid => -bid.amount)  // Equal bids keep their order.
-  db.bids.put((@league_id, @season.week, @team_id), Private(@team_id, highest_first))
+  db.save_own_bids(@manager, @season.week, highest_first)
 }

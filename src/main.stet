@@ -19,7 +19,9 @@ import ./state { database }
 import ./weeks
 
 // Only its own manager can look inside a private row, apart from the closing of a week.
-claim never uses private_rows.read_as except [access.own, weeks.Closing.save]
+claim never uses private_rows.read_as except [access.own, state.State.unseal_bids]
+claim never uses state.State.unseal_bids except [weeks.Closing.save]
+claim never uses state.State.seal_losses except [weeks.Closing.save]
 
 fn main() {
   system.private_file_modes()  // so that this machine's other users can't read what it saves

@@ -28,7 +28,7 @@ export query desk(user: User, db: State, now: Now, league_id: Text) -> Desk? {
   manager = access.manager(db, user, league_id)
   season = try manager.season
   if season.is_over() { return none }
-  own_bids = manager.own_bids(db, season.week)
+  own_bids = db.own_bids(manager, season.week)
   var scratch = copy season.ledger
   unopposed = settlement.settle(edit scratch, own_bids)
   claims = own_bids.map(bid => Claim {

@@ -50,7 +50,7 @@ export query report(user: User, db: State, league_id: Text, week: Int?) -> Repor
     moves: closed.moves.map(move => logged(move, asked, season, names)),
     claims: settled_claims(
       closed.moves.filter(move => move.bid.team == manager.id),
-      manager.own_losses(db, asked),
+      db.own_losses(manager, asked),
       season,
       names,
     ),

@@ -1,39 +1,39 @@
 // The tests that `State.rules` makes of every change. Each is given the State before and after it.
-import ./game/ledger { Ledger, Move }
-import ./state { State }
+// They're private, since some of them can tell who has bid.
+part of state
 
-pub fn leagues_changed_by_commissioner(before: State, after: State, user_id: Str) -> Bool {
+fn leagues_changed_by_commissioner(before: State, after: State, user_id: Str) -> Bool {
   after.leagues.all_changes(before.leagues, (_, old_league, new_league) => {
     (old_league else new_league)?.commissioner_id == user_id
   })
 }
 
-pub fn teams_changed_by_manager(before: State, after: State, user_id: Str) -> Bool {
+fn teams_changed_by_manager(before: State, after: State, user_id: Str) -> Bool {
   after.teams.all_changes(before.teams, ((league_id, team_id), _, new_team) => {
     is_commissioner = before.leagues.get(league_id)?.commissioner_id == user_id
     team_id == user_id or (is_commissioner and (new_team is none or new_team?.is_computer == true))
   })
 }
 
-pub fn teams_fixed_in_season(before: State, after: State) -> Bool {
+fn teams_fixed_in_season(before: State, after: State) -> Bool {
   after.teams.all_changes(before.teams, ((league_id, _), old_team, new_team) => {
     (old_team is none) == (new_team is none) or not before.seasons.has(league_id)
   })
 }
 
-pub fn seasons_changed_by_commissioner(before: State, after: State, user_id: Str) -> Bool {
+fn seasons_changed_by_commissioner(before: State, after: State, user_id: Str) -> Bool {
   after.seasons.all_changes(before.seasons, (league_id, _, _) => {
     before.leagues.get(league_id)?.commissioner_id == user_id
   })
 }
 
-pub fn bids_changed_by_manager(before: State, after: State, user_id: Str) -> Bool {
+fn bids_changed_by_manager(before: State, after: State, user_id: Str) -> Bool {
   after.bids.all_changes(before.bids, ((league_id, _, team_id), _, new_bids) => {
     team_id == user_id and new_bids?.owner == user_id and before.teams.has((league_id, team_id))
   })
 }
 
-pub fn bids_changed_in_time(before: State, after: State, now: Moment) -> Bool {
+fn bids_changed_in_time(before: State, after: State, now: Moment) -> Bool {
   after.bids.all_changes(before.bids, ((league_id, week, _), _, _) => {
     season = before.seasons.get(league_id) else return false
     if season.deadline is some(deadline) and now >= deadline { return false }
@@ -41,12 +41,12 @@ pub fn bids_changed_in_time(before: State, after: State, now: Moment) -> Bool {
   })
 }
 
-pub fn results_are_kept(before: State, after: State) -> Bool {
+fn results_are_kept(before: State, after: State) -> Bool {
   after.weeks.all_old_rows(before.weeks, _ => false)
     and after.losses.all_old_rows(before.losses, _ => false)
 }
 
-pub fn ledgers_follow_the_log(before: State, after: State) -> Bool {
+fn ledgers_follow_the_log(before: State, after: State) -> Bool {
   only_closed_weeks_logged = after.weeks.all_changes(before.weeks, ((league_id, week), _, _) => {
     before.seasons.get(league_id)?.week == week and after.seasons.get(league_id)?.week != week
   })

@@ -1,14 +1,17 @@
 // What the server saves, and the rules that it follows. Rows are held in memory, and each change is
 // synced to a log on disk before the reply is sent.
+part rules
+part sealed
+
 import server/members
 import server/private_rows { Private }
 import server/saved_state
 import server/store
-import ./game/ledger { Bid }
+import ./access { Manager }
+import ./game/ledger { Bid, Ledger, Move }
 import ./game/settlement { Loss }
 import ./league { ClosedWeek, League, Season, Team }
 import ./roles { Role }
-import ./rules
 
 // A form shows the message that follows each `where`.
 pub type UserName = Text
@@ -36,9 +39,10 @@ pub type State {
   pub seasons: store.Table<Text, Season> = store.Table(),  // By league, once it has started.
   pub weeks: store.Table<(Text, Int), ClosedWeek> = store.Table(),  // By league and week.
 
-  // Each manager's sealed bids, and why any of them failed, by league, week and team.
-  pub bids: store.Table<(Text, Int, Text), Private<List<Bid>>> = store.Table(),
-  pub losses: store.Table<(Text, Int, Text), Private<List<Loss>>> = store.Table(),
+  // Each manager's sealed bids, and why any of them failed, by league, week and team. Other
+  // modules reach these only through sealed.stet.
+  bids: store.Table<(Text, Int, Text), Private<List<Bid>>> = store.Table(),
+  losses: store.Table<(Text, Int, Text), Private<List<Loss>>> = store.Table(),
 }
 
 pub State is store.Tables
@@ -74,47 +78,45 @@ pub State is saved_state.Stored {
 
     kept_leagues = tx.keeps_rule(
       "only its commissioner can change a league",
-      rules.leagues_changed_by_commissioner(before, after, user_id),
+      leagues_changed_by_commissioner(before, after, user_id),
     )
     proved require kept_leagues
 
     kept_teams = tx.keeps_rule(
       "a team is its manager's, but the commissioner adds computers and removes teams",
-      rules.teams_changed_by_manager(before, after, user_id),
+      teams_changed_by_manager(before, after, user_id),
     )
     proved require kept_teams
 
-    kept_field = tx.keeps_rule(
-      "no team joins or leaves during a season",
-      rules.teams_fixed_in_season(before, after),
-    )
+    kept_field =
+      tx.keeps_rule("no team joins or leaves during a season", teams_fixed_in_season(before, after))
     proved require kept_field
 
     kept_seasons = tx.keeps_rule(
       "only the commissioner can start or advance a season",
-      rules.seasons_changed_by_commissioner(before, after, user_id),
+      seasons_changed_by_commissioner(before, after, user_id),
     )
     proved require kept_seasons
 
     kept_bids = tx.keeps_rule(
       "only its manager can change a team's claims",
-      rules.bids_changed_by_manager(before, after, user_id),
+      bids_changed_by_manager(before, after, user_id),
     )
     proved require kept_bids
 
     kept_time = tx.keeps_rule(
       "claims only change while their week is open",
-      rules.bids_changed_in_time(before, after, tx.now),
+      bids_changed_in_time(before, after, tx.now),
     )
     proved require kept_time
 
     kept_results =
-      tx.keeps_rule("a week's results are never rewritten", rules.results_are_kept(before, after))
+      tx.keeps_rule("a week's results are never rewritten", results_are_kept(before, after))
     proved require kept_results
 
     tx.guard_rule(
       "rosters, allowances and priority change only as the log says",
-      rules.ledgers_follow_the_log(before, after),
+      ledgers_follow_the_log(before, after),
     )
   }
 }

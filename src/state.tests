@@ -1,6 +1,6 @@
 // These tests break each rule in `State.rules` on purpose. The mutations never do, so nothing else
 // would notice if a rule were weakened or removed.
-import ./game/ledger { Move, sample_ledger }
+import ./game/ledger { sample_ledger }
 
 // Ann is the commissioner of the leagues L and S, which Bo has joined. S is in its second week.
 fn sample_state() -> State {

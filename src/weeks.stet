@@ -1,7 +1,6 @@
 // Closing a week. This is the only code that opens every manager's bids, and it returns nothing.
 import random
 import server/backend { After, Tx, User }
-import server/private_rows { Private }
 import ./access
 import ./deadlines
 import ./game/computer
@@ -21,13 +20,7 @@ data Closing { league_id: Text, week: Int, seed: Int }
 Closing is backend.Change {
   fn save(self, user: User, edit db: State, edit tx: Tx) {
     season = access.commissioner(db, user, @league_id).open_week(@week)
-    var bids = List<Bid>()
-    for team in season.ledger.priority {
-      sealed = db.bids.get((@league_id, @week, team)) else continue
-      opened = sealed.read(private_rows.read_as(team))
-      bids.extend(opened else panic("bids are saved under their owner's id"))
-    }
-
+    bids = db.unseal_bids(@league_id, @week, season.ledger.priority)
     @finish(edit db, season, bids, tx.now)
   }
 }
@@ -48,10 +41,9 @@ fn Closing.finish(self, edit db: State, take season: Season, take bids: List<Bid
   for team in season.ledger.priority {
     closed.points[team] =
       scoring.lineup_points(season.ledger.roster(team).map(id => season.athletes[id]))
-    losses = outcome.losses.filter(loss => loss.bid.team == team)
-    db.losses.insert((@league_id, @week, team), Private(team, losses))
   }
 
+  db.seal_losses(@league_id, @week, season.ledger.priority, outcome.losses)
   db.weeks.insert((@league_id, @week), closed)
   season.week += 1
   season.deadline = season.deadline.map(at => deadlines.following(at, now))

@@ -1,0 +1,39 @@
+// The only ways to the tables of bids and losses. Even whether a team has a row is a secret, so
+// the tables are private, and a function here reaches just the rows of the manager it's given.
+// Closing a week is the one exception.
+part of state
+
+pub fn State.own_bids(self, manager: Manager, week: Int) -> List<Bid> {
+  stored = @bids.get((manager.league_id, week, manager.id)) else return []
+  access.own(manager, stored) else panic("bids are saved under their owner's id")
+}
+
+pub fn State.save_own_bids(edit self, manager: Manager, week: Int, take bids: List<Bid>) {
+  @bids.put((manager.league_id, week, manager.id), Private(manager.id, bids))
+}
+
+pub fn State.own_losses(self, manager: Manager, week: Int) -> List<Loss> {
+  stored = @losses.get((manager.league_id, week, manager.id)) else return []
+  access.own(manager, stored) else panic("losses are saved under their owner's id")
+}
+
+// ## For closing a week
+// main.stet lets nothing else use these.
+
+pub fn State.unseal_bids(self, league_id: Str, week: Int, teams: [Text]) -> List<Bid> {
+  var bids = List<Bid>()
+  for team in teams {
+    sealed = @bids.get((league_id, week, team)) else continue
+    opened = sealed.read(private_rows.read_as(team))
+    bids.extend(opened else panic("bids are saved under their owner's id"))
+  }
+
+  bids
+}
+
+pub fn State.seal_losses(edit self, league_id: Str, week: Int, teams: [Text], losses: [Loss]) {
+  for team in teams {
+    theirs = losses.filter(loss => loss.bid.team == team)
+    @losses.insert((league_id, week, team), Private(team, theirs))
+  }
+}
