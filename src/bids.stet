@@ -95,6 +95,8 @@ fn Sheet.valid_bid(self, athlete: Int, offer: Offer) -> Bid {
 }
 
 fn Sheet.save(self, edit db: State) {
-  highest_first = @bids.sorted_by(bid => -bid.amount)  // Equal bids keep their order.
-  db.save_own_bids(@manager, @season.week, highest_first)
+  db.save_own_bids(@manager, @season.week, highest_first(@bids))
 }
+
+// Equal bids keep their order.
+fn highest_first(bids: [Bid]) -> List<Bid> { bids.sorted_by(bid => -bid.amount) }

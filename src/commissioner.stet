@@ -4,6 +4,7 @@ import server/backend { User }
 import ./access
 import ./league { League, Settings }
 import ./state { State }
+import ./teams
 
 // Once the season has started, only the name can change.
 export mutation change_settings(
@@ -32,6 +33,6 @@ export mutation hand_over(user: User, edit db: State, league_id: Text, team_id: 
 // Before its season, a league has no rows but its own and its teams'.
 export mutation delete_league(user: User, edit db: State, league_id: Text) {
   access.commissioner(db, user, league_id).check_preseason()
-  for key in db.teams.all().under(league_id).keys() { db.teams.remove((league_id, key.1)) }
+  teams.remove_all(edit db.teams, league_id)
   db.leagues.remove(league_id)
 }

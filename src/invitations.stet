@@ -38,9 +38,9 @@ export mutation renew(_user: User, league_id: Text) -> After<Renewal, ()> {
   After(Renewal { league_id, code: new_code() })
 }
 
-data Renewal { league_id: Text, code: Text }
+pub type Renewal { league_id: Text, code: Text }
 
-Renewal is backend.Change {
+pub Renewal is backend.Change {
   fn save(self, user: User, edit db: State, edit _tx: Tx) {
     commissioner = access.commissioner(db, user, @league_id)
     db.leagues.put(@league_id, League { ..commissioner.league, invite_code: @code })

@@ -103,9 +103,9 @@ export mutation create(_user: User, name: Name, team_name: Name) -> After<NewLea
   })
 }
 
-data NewLeague { id: Text, invite_code: Text, name: Name, team_name: Name }
+pub type NewLeague { id: Text, invite_code: Text, name: Name, team_name: Name }
 
-NewLeague is backend.Change {
+pub NewLeague is backend.Change {
   fn save(self, user: User, edit db: State, edit _tx: Tx) -> Text {
     if db.seasons.has(@id) { panic("a random id is never one that's in use") }
     settings = Settings { name: @name }

@@ -37,3 +37,22 @@ pub fn State.seal_losses(edit self, league_id: Str, week: Int, teams: [Text], lo
     @losses.insert((league_id, week, team), Private(team, theirs))
   }
 }
+
+// ## What the claims mean
+
+// The two differ at most in other people's bids and losses.
+pub spec fn State.looks_like(self, other: State, viewer_id: Str) -> Bool {
+  // A new table won't compile until it's listed here.
+  State { names, leagues, teams, seasons, weeks, bids, losses } = self
+  identical(names, other.names)
+    and identical(leagues, other.leagues)
+    and identical(teams, other.teams)
+    and identical(seasons, other.seasons)
+    and identical(weeks, other.weeks)
+    and every key: (Text, Int, Text) {
+      if key.2 == viewer_id {
+        identical(bids.row(key), other.bids.row(key))
+          and identical(losses.row(key), other.losses.row(key))
+      }
+    }
+}

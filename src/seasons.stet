@@ -19,9 +19,9 @@ export mutation start(_user: User, seen: Seen<Overview>) -> After<Kickoff, ()> {
   After(Kickoff { seen, seed: Random.below(Int.max_value()) })
 }
 
-data Kickoff { seen: Seen<Overview>, seed: Int }
+pub type Kickoff { seen: Seen<Overview>, seed: Int }
 
-Kickoff is backend.Change {
+pub Kickoff is backend.Change {
   fn save(self, user: User, edit db: State, edit _tx: Tx) {
     commissioner = access.commissioner(db, user, @seen.value.id)
     commissioner.check_preseason()

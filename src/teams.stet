@@ -2,18 +2,22 @@
 import calls { Edit }
 import unicode
 import server/backend { User }
+import server/store
 import ../share/limits { max_teams }
 import ./access
 import ./game/computer
 import ./league { Name, Team }
-import ./state { State }
+import ./state { State, TeamIndexes }
+
+// A loop is handed just this table, so that secrecy.stet's proofs needn't look inside it.
+pub type Teams = store.Table<(Text, Text), Team, store.InMemory, TeamIndexes>
 
 pub fn add(edit db: State, league_id: Str, team_id: Str, team: Team) {
   if db.teams.count_under(league_id) >= max_teams {
     fail calls.invalid("This league is full. It has room for {max_teams} teams.")
   }
 
-  if team_named(db, league_id, team.name) is not none {
+  if team_named(db.teams, league_id, team.name) is not none {
     fail calls.invalid("Another team has that name.", field: "team_name")
   }
 
@@ -22,15 +26,19 @@ pub fn add(edit db: State, league_id: Str, team_id: Str, team: Team) {
 
 export mutation add_computer(user: User, edit db: State, league_id: Text) {
   access.commissioner(db, user, league_id).check_preseason()
-  unused = computer.team_names.first_where(name => team_named(db, league_id, name) is none)
-  name = Name(unused else "Computer")  // They're only all in use in a full league.
+  name = computer_name(db.teams, league_id)
   add(edit db, league_id, "computer: {name}", Team { name, is_computer: true })
+}
+
+fn computer_name(teams: Teams, league_id: Str) -> Name {
+  unused = computer.team_names.first_where(name => team_named(teams, league_id, name) is none)
+  Name(unused else "Computer")  // They're only all in use in a full league.
 }
 
 export mutation rename(user: User, edit db: State, league_id: Text, change: Edit<Name>) -> Name {
   manager = access.manager(db, user, league_id)
   name = change.over(manager.team.name)
-  if team_named(db, league_id, name) is some(holder) and holder != manager.id {
+  if team_named(db.teams, league_id, name) is some(holder) and holder != manager.id {
     fail calls.invalid("Another team has that name.")
   }
 
@@ -44,9 +52,13 @@ export mutation remove(user: User, edit db: State, league_id: Text, team_id: Tex
   db.teams.remove((league_id, team_id))
 }
 
+pub fn remove_all(edit teams: Teams, league_id: Str) {
+  for key in teams.all().under(league_id).keys() { teams.remove((league_id, key.1)) }
+}
+
 // The log tells teams apart by name, so names that only differ in case count as the same.
-fn team_named(db: State, league_id: Str, name: Str) -> Text? {
-  for row in db.teams.all().under(league_id) {
+fn team_named(teams: Teams, league_id: Str, name: Str) -> Text? {
+  for row in teams.all().under(league_id) {
     if unicode.name_key(row.value().name) == unicode.name_key(name) { return row.key().1 }
   }
 

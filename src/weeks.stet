@@ -15,9 +15,9 @@ export mutation close(_user: User, league_id: Text, week: Int) -> After<Closing,
   After(Closing { league_id, week, seed: Random.below(Int.max_value()) })
 }
 
-data Closing { league_id: Text, week: Int, seed: Int }
+pub type Closing { league_id: Text, week: Int, seed: Int }
 
-Closing is backend.Change {
+pub Closing is backend.Change {
   fn save(self, user: User, edit db: State, edit tx: Tx) {
     season = access.commissioner(db, user, @league_id).open_week(@week)
     bids = db.unseal_bids(@league_id, @week, season.ledger.priority)
