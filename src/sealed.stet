@@ -4,6 +4,8 @@
 part of state
 
 pub fn State.own_bids(self, manager: Manager, week: Int) -> List<Bid> {
+  claim result == @saved_bids(manager.league_id, week, manager.id)
+
   stored = @bids.get((manager.league_id, week, manager.id)) else return []
   access.own(manager, stored) else panic("bids are saved under their owner's id")
 }
@@ -13,6 +15,8 @@ pub fn State.save_own_bids(edit self, manager: Manager, week: Int, take bids: Li
 }
 
 pub fn State.own_losses(self, manager: Manager, week: Int) -> List<Loss> {
+  claim result == @saved_losses(manager.league_id, week, manager.id)
+
   stored = @losses.get((manager.league_id, week, manager.id)) else return []
   access.own(manager, stored) else panic("losses are saved under their owner's id")
 }
@@ -21,6 +25,8 @@ pub fn State.own_losses(self, manager: Manager, week: Int) -> List<Loss> {
 // main.stet lets nothing else use these.
 
 pub fn State.unseal_bids(self, league_id: Str, week: Int, teams: [Text]) -> List<Bid> {
+  claim result == teams.flat_map(team => @saved_bids(league_id, week, team))
+
   var bids = List<Bid>()
   for team in teams {
     sealed = @bids.get((league_id, week, team)) else continue
@@ -32,6 +38,10 @@ pub fn State.unseal_bids(self, league_id: Str, week: Int, teams: [Text]) -> List
 }
 
 pub fn State.seal_losses(edit self, league_id: Str, week: Int, teams: [Text], losses: [Loss]) {
+  claim every team in teams {
+    @saved_losses(league_id, week, team) == losses.filter(loss => loss.bid.team == team)
+  }
+
   for team in teams {
     theirs = losses.filter(loss => loss.bid.team == team)
     @losses.insert((league_id, week, team), Private(team, theirs))
@@ -39,6 +49,16 @@ pub fn State.seal_losses(edit self, league_id: Str, week: Int, teams: [Text], lo
 }
 
 // ## What the claims mean
+
+pub spec fn State.saved_bids(self, league_id: Str, week: Int, team: Str) -> [Bid] {
+  stored = @bids.row((league_id, week, team)) else return []
+  stored.read(private_rows.read_as(team)) else []
+}
+
+pub spec fn State.saved_losses(self, league_id: Str, week: Int, team: Str) -> [Loss] {
+  stored = @losses.row((league_id, week, team)) else return []
+  stored.read(private_rows.read_as(team)) else []
+}
 
 // The two differ at most in other people's bids and losses.
 pub spec fn State.looks_like(self, other: State, viewer_id: Str) -> Bool {

@@ -19,6 +19,29 @@ pub type Closing { league_id: Text, week: Int, seed: Int }
 
 pub Closing is backend.Change {
   fn save(self, user: User, edit db: State, edit tx: Tx) {
+    // A week closes just when it's open and the commissioner asks.
+    claim succeeds == may_close(old db, user.id, @league_id, @week)
+
+    // It's settled once, from the saved ledger, with each manager's bids in the order that they
+    // were saved.
+    claim settlement.settle.calls.size <= 1
+    claim before settlement.settle(opening, given) {
+      (old db).seasons.row(@league_id) is some(was)
+        and opening == was.ledger
+        and are_all_bids(given, old db, @league_id, @week, was.ledger.priority)
+    }
+
+    // The log gets that settlement's moves, and each team gets its own losses.
+    claim if succeeds {
+      any settlement.settle(opening, _) returned outcome {
+        db.weeks.row((@league_id, @week))?.moves == outcome.moves
+          and every team in opening.priority {
+            db.saved_losses(@league_id, @week, team)
+              == outcome.losses.filter(loss => loss.bid.team == team)
+          }
+      }
+    }
+
     season = access.commissioner(db, user, @league_id).open_week(@week)
     bids = db.unseal_bids(@league_id, @week, season.ledger.priority)
     @finish(edit db, season, bids, tx.now)
@@ -48,4 +71,22 @@ fn Closing.finish(self, edit db: State, take season: Season, take bids: List<Bid
   season.week += 1
   season.deadline = season.deadline.map(at => deadlines.following(at, now))
   db.seasons.put(@league_id, season)
+}
+
+// ## What the claims mean
+
+spec fn may_close(db: State, user_id: Str, league_id: Str, week: Int) -> Bool {
+  season = db.seasons.row(league_id) else return false
+  db.leagues.row(league_id)?.commissioner_id == user_id
+    and db.teams.row((league_id, user_id)) is not none
+    and week == season.week
+    and week <= season.last_week
+}
+
+// Every saved bid is there, in order, and any others are a computer team's.
+spec fn are_all_bids(given: [Bid], db: State, league_id: Str, week: Int, teams: [Text]) -> Bool {
+  saved = teams.flat_map(team => db.saved_bids(league_id, week, team))
+  saved.size <= given.size and given[..saved.size] == saved and every bid in given[saved.size..] {
+    db.teams.row((league_id, bid.team))?.is_computer == true
+  }
 }

@@ -5,6 +5,7 @@ import ./bids { Offer, Target }
 import ./main { play }
 import ./market { best_free_agents, bid_on, desk_of }
 import ./seasons { Cast, in_week_one }
+import ./results
 
 with scenarios
 
@@ -26,6 +27,27 @@ test "claims outlast a restart, and the highest is awarded when the week closes"
     expect desk_of(bo, id).roster.any(it => it.id == star.id)
     expect best_free_agents(bo, id).any(it => it.id == spare.id)
     expect desk_of(ann, id).week == 2 and desk_of(ann, id).claims.is_empty()
+  })
+}
+
+test "a manager's order decides which of their equal bids takes their last spot" {
+  (favorite, has_rival) = (each(0, 1, 2), each(false, true))
+  play(() => {
+    Cast { id, ann, bo, cy } = in_week_one()
+    free = best_free_agents(bo, id)
+    for athlete in free[..3] { bid_on(bo, id, athlete, 5) }
+    if favorite > 0 {
+      target = Target { league_id: id, week: 1, athlete: free[favorite].id }
+      bo.send(Server.bids.reorder(target, free[0].id))
+    }
+
+    if has_rival { bid_on(cy, id, free[favorite], 6) }
+    close_week(ann, id)
+
+    fallback = if favorite == 0 { 1 } else { 0 }
+    signings = bo.send(Server.results.log(id)).filter(move => move.team == "Elks")
+    expect signings.map(move => move.athlete.id)
+      == [free[if has_rival { fallback } else { favorite }].id]
   })
 }
 

@@ -18,6 +18,8 @@ data Upgrade { athlete: Int, replaces: Int, gain: Int }
 // Bids a share of what's left on a few of the best upgrades. It only swaps athletes who play the
 // same position, so it always has a full lineup.
 pub fn bids(team: Str, ledger: Ledger, pool: [Athlete], edit rng: Rng) -> List<Bid> {
+  claim every bid in result { bid.team == team }
+
   var shortlist = upgrades(team, ledger, pool).sorted_by(upgrade => -upgrade.gain)
   shortlist.truncate(2 * bids_per_week)
   var chosen = List<Bid>()
