@@ -16,6 +16,17 @@ pub data Offer { amount: Dollars, drop: Int? = none }
 pub fn offer_in(bid: Bid) -> Offer { Offer { amount: bid.amount, drop: bid.drop } }
 
 export mutation place(user: User, edit db: State, edit tx: Tx, target: Target, offer: Offer) {
+  spec earlier = saved(old db, user, target)
+  spec asked = bid_for(user, target, offer)
+
+  // A claim is accepted just when it's in time, valid, and the team's first for that athlete.
+  claim succeeds
+    == (is_acceptable(old db, target, asked, old tx.now)
+      and every bid in earlier { bid.athlete != target.athlete })
+
+  // It's saved as it was offered, behind any equal ones.
+  claim if succeeds { is_arranged(saved(db, user, target), earlier + [asked]) }
+
   var sheet = open_sheet(db, user, target, tx.now)
   if sheet.bids.any(bid => bid.athlete == target.athlete) {
     fail calls.invalid("You already have a claim for this athlete. Change that one instead.")
@@ -32,6 +43,17 @@ export mutation change(
   target: Target,
   offer: Edit<Offer>,
 ) -> Offer {
+  // The new offer takes the old one's place, and no other claim changes.
+  claim if succeeds {
+    any was in saved(old db, user, target) {
+      was.athlete == target.athlete
+        and is_permutation(
+          saved(db, user, target) + [was],
+          saved(old db, user, target) + [bid_for(user, target, result)],
+        )
+    }
+  }
+
   var sheet = open_sheet(db, user, target, tx.now)
   position = sheet.position_of(target.athlete)
   new_offer = offer.over(offer_in(sheet.bids[position]))
@@ -47,14 +69,26 @@ export mutation withdraw(
   target: Target,
   seen: Seen<Offer>,
 ) {
+  // That claim goes, and no other.
+  claim if succeeds {
+    any was in saved(old db, user, target) {
+      was.athlete == target.athlete
+        and is_permutation(saved(db, user, target) + [was], saved(old db, user, target))
+    }
+  }
+
   var sheet = open_sheet(db, user, target, tx.now)
   withdrawn = sheet.bids.remove(sheet.position_of(target.athlete))
   seen.check_unchanged(offer_in(withdrawn))
+  prove is_permutation(sheet.bids + [withdrawn], saved(old db, user, target))
   sheet.save(edit db)
+  prove is_permutation(saved(db, user, target) + [withdrawn], saved(old db, user, target))
 }
 
 // Among equal bids, puts this one ahead of the bid for the athlete `before`, or else last.
 export mutation reorder(user: User, edit db: State, edit tx: Tx, target: Target, before: Int?) {
+  claim is_permutation(saved(db, user, target), saved(old db, user, target))
+
   var sheet = open_sheet(db, user, target, tx.now)
   moved = sheet.bids.remove(sheet.position_of(target.athlete))
   position = sheet.bids.find_where(bid => bid.athlete == before) else sheet.bids.size
@@ -66,6 +100,13 @@ export mutation reorder(user: User, edit db: State, edit tx: Tx, target: Target,
 data Sheet { manager: Manager, season: Season, bids: List<Bid> }
 
 fn open_sheet(db: State, user: User, target: Target, now: Moment) -> Sheet {
+  claim if succeeds {
+    result.manager.id == user.id
+      and result.manager.league_id == target.league_id
+      and result.season.week == target.week
+      and result.bids == saved(db, user, target)
+  }
+
   manager = access.manager(db, user, target.league_id)
   season = manager.open_week(target.week)
   if season.is_locked(now) {
@@ -95,8 +136,41 @@ fn Sheet.valid_bid(self, athlete: Int, offer: Offer) -> Bid {
 }
 
 fn Sheet.save(self, edit db: State) {
+  claim is_arranged(db.saved_bids(@manager.league_id, @season.week, @manager.id), @bids)
+  claim is_permutation(db.saved_bids(@manager.league_id, @season.week, @manager.id), @bids)
+
   db.save_own_bids(@manager, @season.week, highest_first(@bids))
 }
 
-// Equal bids keep their order.
-fn highest_first(bids: [Bid]) -> List<Bid> { bids.sorted_by(bid => -bid.amount) }
+fn highest_first(bids: [Bid]) -> List<Bid> {
+  claim is_arranged(result, bids)
+
+  bids.sorted_by(bid => -bid.amount)
+}
+
+// ## What the claims mean
+
+spec fn saved(db: State, user: User, target: Target) -> [Bid] {
+  db.saved_bids(target.league_id, target.week, user.id)
+}
+
+// The highest come first, and equal bids are in the order that they were given.
+spec fn is_arranged(bids: [Bid], given: [Bid]) -> Bool {
+  bids.sorted((a, b) => a.amount > b.amount)
+    and keeps_ties(bids, given, (a, b) => a.amount > b.amount)
+}
+
+spec fn bid_for(user: User, target: Target, offer: Offer) -> Bid {
+  Bid { team: user.id, athlete: target.athlete, amount: offer.amount, drop: offer.drop }
+}
+
+spec fn is_acceptable(db: State, target: Target, bid: Bid, now: Moment) -> Bool {
+  season = db.seasons.row(target.league_id) else return false
+  if season.deadline is some(deadline) and now >= deadline { return false }
+  db.leagues.row(target.league_id) is not none
+    and db.teams.row((target.league_id, bid.team)) is not none
+    and target.week == season.week
+    and target.week <= season.last_week
+    and 0 <= bid.athlete < season.athletes.size
+    and season.ledger.obstacle(bid) is none
+}
