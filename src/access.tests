@@ -1,19 +1,21 @@
 import server/access_test { Customer }
-import server/scenarios { TestClient, anonymous }
+import server/scenarios { Reply, TestClient, anonymous, checkpoint, wait }
 import server/two_worlds
-import ./account { joined, signed_in }
+import ./account { joined, mailed_code, signed_in }
 import ./bids { Offer, Target }
 import ./deadlines { in_march, set_deadline }
+import ./game/ledger { Dollars }
 import ./invitations { code_of }
 import ./main { play }
 import ./market { best_free_agents, bid_on, desk_of }
 import ./people { invited }
-import ./seasons { Cast, in_week_one, start_season }
+import ./seasons { Cast, in_preseason, in_week_one, start_season }
 import ./weeks { close_week }
 import ./leagues
 import ./teams
 import ./results
 import ./commissioner
+import ./reset
 
 // This fails if a user can see or change another league, or use what's only for staff. It finds
 // each export by itself.
@@ -44,20 +46,29 @@ test "a stranger reads nothing of a league, even if they're the site's admin" wi
 // These play a scene twice, changing only a secret, and fail if any route then sends an outsider
 // something different.
 test "only staff can tell what a member's email address is" with scenarios {
-  set_time_limit(5m)
+  set_time_limit(10m)
   two_worlds.run(play, worlds => {
-    (admin, (bo, _)) = (signed_in("admin"), invited("bo"))
+    (admin, (bo, bo_id)) = (signed_in("admin"), invited("bo"))
     _ = worlds.secretly_either(
       owner: admin,
-      outsiders: [bo, anonymous()],
+      outsiders: [copy bo, anonymous()],
       () => admin.post_call(Server.people.invite("Ann", "ann@example.com", :member)),
       () => admin.post_call(Server.people.invite("Ann", "amy@example.com", :member)),
     )
+
+    // Bo makes the writes that two_worlds finds no arguments for.
+    id = league_of("Office", admin, [copy bo])
+    admin.send(Server.commissioner.hand_over(id, bo_id))
+    bo.send(Server.commissioner.delete_league(league_of("Brief", bo, [])))
+    bo.send(Server.teams.add_computer(id))
+    start_season(bo, id)
+    try_deadlines(bo, id)
+    probe(bo, Target { league_id: id, week: 1, athlete: best_free_agents(bo, id)[0].id })
   })
 }
 
 test "nobody else can tell that a manager has a claim, not even the commissioner" with scenarios {
-  set_time_limit(5m)
+  set_time_limit(10m)
   two_worlds.run(
     play,
     worlds => {
@@ -66,11 +77,15 @@ test "nobody else can tell that a manager has a claim, not even the commissioner
       target = Target { league_id: id, week: 1, athlete: wanted.id }
       _ = worlds.secretly(
         owner: bo,
-        outsiders: [copy ann, cy, signed_in("admin")],
+        outsiders: [copy ann, copy cy, signed_in("admin")],
         () => bo.post_call(Server.bids.place(target, Offer { amount: 37 })),
       )
 
-      // Ann probes for it with a claim of her own.
+      for outsider in [copy ann, cy] { probe(outsider, target) }
+      try_deadlines(ann, id)
+      reset_a_password(ann)
+
+      // Ann leaves a claim of her own beside it.
       bid_on(ann, id, wanted, 37)
       _ = ann.send(
         Server.bids.change(target, calls.Edit.of(Offer { amount: 37 }, Offer { amount: 1 }))
@@ -81,11 +96,45 @@ test "nobody else can tell that a manager has a claim, not even the commissioner
   )
 }
 
+test "claims stay hidden after the deadline, in a later week with a computer team" with scenarios {
+  set_time_limit(10m)
+  two_worlds.run(
+    play,
+    worlds => {
+      Cast { id, ann, bo, cy } = in_preseason()
+      ann.send(Server.teams.add_computer(id))
+      start_season(ann, id)
+      for manager in [copy ann, copy bo] { bid_on(manager, id, best_free_agents(bo, id)[0], 20) }
+      close_week(ann, id)
+      set_deadline(ann, id, in_march("01T09:02"))
+      targets = best_free_agents(bo, id)[..3]
+        .map(athlete => Target { league_id: id, week: 2, athlete: athlete.id })
+      offer = Offer { amount: 37, drop: desk_of(bo, id).roster[0].id }
+      _ = worlds.secretly(owner: bo, outsiders: [copy ann, copy cy], () => {
+        for target in targets { bo.send(Server.bids.place(target, offer)) }
+        bo.send(Server.bids.reorder(targets[0], none))
+        bo.post_call(Server.bids.withdraw(targets[1], calls.Seen.of(offer)))
+      })
+
+      // Ann reopens the week once, and the scene ends with it locked again.
+      wait(2m)
+      for outsider in [copy ann, copy cy] { probe(outsider, targets[0]) }
+      set_deadline(ann, id, in_march("01T09:04"))
+      probe(ann, targets[0])
+      cy.send(Server.bids.place(targets[0], Offer { amount: 37 }))
+      wait(2m)
+      reset_a_password(ann)
+      expect desk_of(ann, id).is_locked
+    },
+    except: [closing_a_week],
+  )
+}
+
 // This is meant to show the league a claim that wins.
 const closing_a_week = "POST /_calls/weeks/close"
 
 test "a claim that fails stays hidden after its week has closed" with scenarios {
-  set_time_limit(5m)
+  set_time_limit(10m)
   two_worlds.run(play, worlds => {
     Cast { id, ann, bo, cy } = in_week_one()
     wanted = copy best_free_agents(bo, id)[0]
@@ -93,12 +142,62 @@ test "a claim that fails stays hidden after its week has closed" with scenarios 
     target = Target { league_id: id, week: 1, athlete: wanted.id }
     _ = worlds.secretly(
       owner: bo,
-      outsiders: [copy ann, cy],
+      outsiders: [copy ann, copy cy],
       () => bo.post_call(Server.bids.place(target, Offer { amount: 37 })),
     )
 
     close_week(ann, id)
+    next = Target { league_id: id, week: 2, athlete: best_free_agents(ann, id)[0].id }
+    for outsider in [copy ann, cy] { probe(outsider, next) }
+    try_deadlines(ann, id)
+    reset_a_password(ann)
   })
+}
+
+// two_worlds only reads once a scene has ended, and can't make up arguments for these writes. It
+// does compare every reply that an outsider gets during the scene, including a refusal.
+fn probe(outsider: TestClient, target: Target) {
+  (id, desk) = (copy target.league_id, desk_of(outsider, target.league_id))
+  offers = [36, 37, 38].map(amount => Offer { amount: Dollars(amount), drop: desk.roster[0].id })
+  var replies: List<Reply> = [outsider.post_call(Server.bids.place(target, offers[0]))]
+  for i in 1..offers.size {
+    read_everything(outsider, id)
+    replies.push(
+      outsider.post_call(Server.bids.change(target, calls.Edit.of(offers[i - 1], offers[i])))
+    )
+  }
+
+  replies.push(outsider.post_call(Server.bids.reorder(target, none)))
+  replies.push(outsider.post_call(Server.bids.withdraw(target, calls.Seen.of(offers[2]))))
+  for reply in replies {
+    expect if desk.is_locked { reply.contains("claims are locked") } else { reply.status() == 200 }
+  }
+}
+
+fn read_everything(outsider: TestClient, id: Str) {
+  _ = outsider.send(Server.leagues.mine())
+  _ = outsider.send(Server.leagues.overview(id))
+  _ = outsider.send(Server.market.desk(id))
+  _ = outsider.send(Server.market.free_agents(id))
+  _ = outsider.send(Server.results.log(id))
+  _ = outsider.send(Server.results.report(id, none))
+  _ = outsider.send(Server.seasons.standings(id))
+}
+
+// Sets one, puts it off, brings it forward and removes it.
+fn try_deadlines(commissioner: TestClient, id: Str) {
+  for time in ["03T20:00", "04T20:00", "02T20:00"] {
+    set_deadline(commissioner, id, in_march(time))
+  }
+
+  set_deadline(commissioner, id, none)
+}
+
+// It's that of a spare account, since a reset would sign the outsider out.
+fn reset_a_password(outsider: TestClient) {
+  (_, since) = (joined("spare"), checkpoint())
+  outsider.send(Server.reset.send_link("spare@example.com"))
+  outsider.send(Server.reset.set_password(mailed_code("spare", since), "another-password"))
 }
 
 // List what a lower role may use after `except`, so that a route that's added later is refused too.
