@@ -27,6 +27,40 @@ fn seasons_changed_by_commissioner(before: State, after: State, user_id: Str) ->
   })
 }
 
+fn seasons_keep_their_settings(before: State, after: State) -> Bool {
+  after.seasons.all_changes(before.seasons, (league_id, old_season, new_season) => {
+    season = new_season else return false
+    if old_season is some(earlier) { return limits_of(season) == limits_of(earlier) }
+    row = after.leagues.get(league_id) else return false
+    limits_of(season) == limits_in(row.settings)
+  })
+}
+
+fn settings_fixed_in_season(before: State, after: State) -> Bool {
+  after.leagues.all_changes(before.leagues, (league_id, old_league, new_league) => {
+    if not before.seasons.has(league_id) { return true }
+    (some(earlier), some(later)) = (old_league, new_league) else return false
+    limits_in(later.settings) == limits_in(earlier.settings)
+  })
+}
+
+fn limits_of(season: Season) -> (Int, Int, Int) {
+  (season.ledger.allowance, season.ledger.roster_limit, season.last_week)
+}
+
+fn limits_in(settings: Settings) -> (Int, Int, Int) {
+  (settings.allowance, settings.roster_limit, settings.weeks)
+}
+
+// A week's bids are gathered in order of priority, so a team with no place would be left out.
+fn every_team_has_one_place(before: State, after: State) -> Bool {
+  after.seasons.all_changes(before.seasons, (league_id, _, new_season) => {
+    season = new_season else return true
+    teams = after.teams.all().under(league_id).keys().map(key => key.1)
+    season.ledger.priority.sorted() == teams.sorted()
+  })
+}
+
 fn bids_changed_by_manager(before: State, after: State, user_id: Str) -> Bool {
   after.bids.all_changes(before.bids, ((league_id, _, team_id), _, new_bids) => {
     team_id == user_id and new_bids?.owner == user_id and before.teams.has((league_id, team_id))

@@ -11,6 +11,8 @@ pub fn State.own_bids(self, manager: Manager, week: Int) -> List<Bid> {
 }
 
 pub fn State.save_own_bids(edit self, manager: Manager, week: Int, take bids: List<Bid>) {
+  // A bid in another team's name would spend that team's money.
+  require bids.all(bid => bid.team == manager.id)
   claim @saved_bids(manager.league_id, week, manager.id) == old bids
 
   @bids.put((manager.league_id, week, manager.id), Private(manager.id, bids))

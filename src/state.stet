@@ -10,7 +10,7 @@ import server/store
 import ./access { Manager }
 import ./game/ledger { Bid, Ledger, Move }
 import ./game/settlement { Loss }
-import ./league { ClosedWeek, League, Season, Team }
+import ./league { ClosedWeek, League, Season, Settings, Team }
 import ./roles { Role }
 
 // A form shows the message that follows each `where`.
@@ -98,6 +98,12 @@ pub State is saved_state.Stored {
     )
     proved require kept_seasons
 
+    kept_limits = tx.keeps_rule(
+      "a season starts with its league's allowance, roster limit and length, and keeps them",
+      seasons_keep_their_settings(before, after) and settings_fixed_in_season(before, after),
+    )
+    proved require kept_limits
+
     kept_bids = tx.keeps_rule(
       "only its manager can change a team's claims",
       bids_changed_by_manager(before, after, user_id),
@@ -114,6 +120,10 @@ pub State is saved_state.Stored {
       tx.keeps_rule("a week's results are never rewritten", results_are_kept(before, after))
     proved require kept_results
 
+    tx.guard_rule(
+      "every team has one place in the priority",
+      every_team_has_one_place(before, after),
+    )
     tx.guard_rule(
       "rosters, allowances and priority change only as the log says",
       ledgers_follow_the_log(before, after),

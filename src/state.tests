@@ -1,13 +1,12 @@
 // These tests break each rule in `State.rules` on purpose. The mutations never do, so nothing else
 // would notice if a rule were weakened or removed.
-import ./game/ledger { sample_ledger }
 
-// Ann is the commissioner of the leagues L and S, which Bo has joined. S is in its second week.
+// Ann is the commissioner of the leagues L and S, which Bo and Cy have joined. S is in week 2.
 fn sample_state() -> State {
   var sample = State {}
   for league_id in ["L", "S"] {
     sample.leagues.insert(league_id, League { ..league_of("ann"), invite_code: league_id })
-    for id in ["ann", "bo"] { sample.teams.insert((league_id, id), Team { name: "Owls" }) }
+    for id in ["ann", "bo", "cy"] { sample.teams.insert((league_id, id), Team { name: "Owls" }) }
   }
 
   sample.seasons.insert("S", sample_season())
@@ -40,7 +39,7 @@ fn league_of(commissioner_id: Str) -> League {
   League {
     commissioner_id,
     invite_code: "from-{commissioner_id}",
-    settings: league.Settings { name: "Sunday League" },
+    settings: Settings { name: "Sunday League", weeks: 3 },
   }
 }
 
@@ -59,6 +58,12 @@ test "only its manager can change a team" {
   expect not is_allowed("bo", current => current.teams.remove(("L", "ann")))
 }
 
+test "only the commissioner adds a computer team" {
+  robot = Team { name: "Tin Titans", is_computer: true }
+  expect is_allowed("ann", current => current.teams.put(("L", "tin"), robot))
+  expect not is_allowed("bo", current => current.teams.put(("L", "tin"), robot))
+}
+
 test "no team joins or leaves during a season" {
   expect is_allowed("bo", current => current.teams.put(("S", "bo"), Team { name: "Elks" }))
   expect not is_allowed("di", current => current.teams.put(("S", "di"), Team { name: "Yaks" }))
@@ -69,7 +74,7 @@ fn sample_season() -> Season {
   Season {
     week: 2,
     last_week: 3,
-    ledger: sample_ledger(),
+    ledger: Ledger(100, 7, ["ann", "bo", "cy"]),
     athletes: [],
     deadline: Moment.epoch() + 1h,
   }
@@ -80,6 +85,51 @@ test "only the commissioner can start a season" {
   expect not is_allowed("bo", current => current.seasons.put("L", sample_season()))
 }
 
+test "a season starts with its league's limits, and keeps them" {
+  (league_id, usual) = (each("L", "S"), sample_season())
+  for season in [
+    Season { ..usual, last_week: 4 },
+    Season { ..usual, ledger: Ledger(101, 7, usual.ledger.priority) },
+    Season { ..usual, ledger: Ledger(100, 8, usual.ledger.priority) },
+  ] {
+    expect not is_allowed("ann", current => current.seasons.put(league_id, season))
+  }
+}
+
+fn may_choose(league_id: Str, settings: Settings) -> Bool {
+  is_allowed("ann", current => current.leagues.put(league_id, League {
+    ..league_of("ann"),
+    settings,
+  }))
+}
+
+test "during its season, a league can be renamed, but not given other limits or removed" {
+  usual = copy league_of("ann").settings
+  expect may_choose("S", Settings { ..usual, name: "Monday League" })
+  for settings in [
+    Settings { ..usual, allowance: 101 },
+    Settings { ..usual, roster_limit: 8 },
+    Settings { ..usual, weeks: 4 },
+  ] {
+    expect may_choose("L", settings) and not may_choose("S", settings)
+  }
+
+  expect not is_allowed("ann", current => current.leagues.remove("S"))
+  expect not is_allowed("ann", current => current.seasons.remove("S"))
+}
+
+fn may_start_with(priority: [Text]) -> Bool {
+  season = Season { ..sample_season(), ledger: Ledger(100, 7, priority) }
+  is_allowed("ann", current => current.seasons.put("L", season))
+}
+
+test may_start_with {
+  ["cy", "ann", "bo"]        => true
+  ["ann", "bo"]              => false
+  ["ann", "bo", "di"]        => false
+  ["ann", "bo", "cy", "ann"] => false
+}
+
 fn put_bids(edit current: State, league_id: Str, week: Int, team: Str) {
   current.bids.put((league_id, week, team), Private(team, List<Bid>()))
 }
@@ -88,6 +138,8 @@ test "only its manager can change a team's claims" {
   expect is_allowed("bo", current => put_bids(edit current, "S", 2, "bo"))
   expect not is_allowed("ann", current => put_bids(edit current, "S", 2, "bo"))
   expect not is_allowed("di", current => put_bids(edit current, "S", 2, "di"))
+  anns = Private("ann", List<Bid>())
+  expect not is_allowed(each("ann", "bo"), current => current.bids.put(("S", 2, "bo"), anns))
 }
 
 test "claims only change while their week is open" {

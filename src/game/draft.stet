@@ -7,6 +7,9 @@ import ./ledger { Bid, Ledger, Move }
 // turns around after each round. Every other athlete is passed over, beginning with the best, so
 // that there's something worth bidding for in the first week.
 pub fn deal(edit ledger: Ledger, pool: [Athlete]) {
+  claim ledger.allowance == old ledger.allowance and ledger.roster_limit == old ledger.roster_limit
+  claim every team: Text { ledger.spent(team) == (old ledger).spent(team) }
+
   var order = ledger.priority.reversed()
   for position in Position.all {
     ranked = best_first(pool, position)
