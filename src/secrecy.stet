@@ -79,6 +79,26 @@ pub fn Worlds.answer_alike(self, user: User, now: Now, asked: Query) -> ProofOnl
   proof_only(identical(here, there))
 }
 
+// Someone with no team in a league gets one refusal, whatever their role, and whether or not the
+// league exists.
+pub fn stranger_is_refused(db: State, user: User, now: Now, asked: Query) -> Bool fails nothing {
+  claim result
+
+  league_id = match asked {
+    :my_name | :my_leagues | :invitation(_) => return true
+    :overview(id) | :desk(id) | :free_agents(id) | :report(id, _) | :log(id) | :standings(id) => id
+  }
+
+  if db.teams.has((league_id, user.id)) { return true }
+  _ = asked.run(user, db, now) catch refusal {
+    return refusal is calls.CallError(sent)
+      and sent.kind is :not_found
+      and sent.message == "That isn't one of your leagues."
+  }
+
+  false
+}
+
 // ## Bidding
 
 pub type Bidding =
@@ -106,7 +126,10 @@ pub fn Worlds.bid_alike(edit self, user: User, edit tx: Tx, bidding: Bidding) ->
 
   here = reply(() => bidding.run(user, edit @here, edit tx))
   there = reply(() => bidding.run(user, edit @there, edit tx))
-  prove @here.looks_like(@there, @viewer_id) by { cases bidding }
+  prove if bidding is :place(_, _) { @here.looks_like(@there, @viewer_id) }
+  prove if bidding is :change(_, _) { @here.looks_like(@there, @viewer_id) }
+  prove if bidding is :withdraw(_, _) { @here.looks_like(@there, @viewer_id) }
+  prove if bidding is :reorder(_, _) { @here.looks_like(@there, @viewer_id) }
   proof_only(identical(here, there))
 }
 
