@@ -1,6 +1,8 @@
 // These tests break each rule in `State.rules` on purpose. The mutations never do, so nothing else
 // would notice if a rule were weakened or removed.
 
+pub fn empty_state() -> State { State {} }
+
 // Ann is the commissioner of the leagues L and S, which Bo and Cy have joined. S is in week 2.
 fn sample_state() -> State {
   var sample = State {}

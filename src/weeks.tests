@@ -13,6 +13,10 @@ pub fn close_week(commissioner: TestClient, id: Str) {
   commissioner.send(Server.weeks.close(id, desk_of(commissioner, id).week))
 }
 
+pub fn closing_with_seed(league_id: Str, week: Int, seed: Int) -> Closing {
+  Closing { league_id, week, seed }
+}
+
 test "claims outlast a restart, and the highest is awarded when the week closes" {
   play(() => {
     Cast { id, ann, bo, .. } = in_week_one()
