@@ -68,3 +68,14 @@ test "only the commissioner changes a deadline, and removing it reopens the week
     bid_on(bo, id, best_free_agents(bo, id)[0], 5)
   })
 }
+
+test "a deadline isn't changed from a screen that's behind" with scenarios {
+  play(() => {
+    Cast { id, ann, .. } = in_week_one()
+    stale = Seen.of(desk_of(ann, id).deadline)
+    set_deadline(ann, id, in_march("03T20:00"))
+    expect ann.send(Server.deadlines.set(id, 1, stale, in_march("02T20:00"))) fails e
+      and e.code == "changed_elsewhere"
+    expect desk_of(ann, id).deadline == in_march("03T20:00")
+  })
+}

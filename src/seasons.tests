@@ -3,6 +3,7 @@ import server/scenarios { TestClient }
 import ./account { joined }
 import ./invitations { code_of, new_league }
 import ./main { play }
+import ./market { best_free_agents, bid_on, desk_of }
 import ./weeks { close_week }
 
 // Ann is the commissioner, and manages the Owls. Bo has the Elks, and Cy the Rams.
@@ -91,5 +92,30 @@ test "points add up over the season, and the most wins it" with scenarios, test_
         points.with_commas(),
       ]
     }
+  })
+}
+
+test "priority is drawn by lot, so any order can come up" with scenarios {
+  play(() => {
+    Cast { id, ann, .. } = in_preseason()
+    overview = ann.send(Server.leagues.overview(id))
+    orders = List.filled_by(40, seed => new_season(overview, seed).ledger.priority)
+    expect Set.of(orders).size == 6
+  })
+}
+
+test "an athlete scores for whoever has them once that week's claims are settled" with scenarios {
+  play(() => {
+    Cast { id, ann, bo, .. } = in_week_one()
+    star = copy best_free_agents(bo, id)[0]
+    dropped = desk_of(bo, id).roster.first_where(it => it.position == star.position)
+    bid_on(bo, id, star, 1, dropped)
+    close_week(ann, id)
+
+    standing = standing_of(bo, id)
+    signed = standing.roster.first_where(it => it.id == star.id) else panic("the claim failed")
+    expect best_free_agents(bo, id)
+      .any(it => it.id == dropped?.id and it.last_score != signed.last_score)
+    expect standing.points == standing.roster.sum(athlete => athlete.season_points)
   })
 }
