@@ -72,6 +72,12 @@ pub fn settle(edit ledger: Ledger, bids: [Bid]) -> Outcome {
     ledger.owners.get(athlete) == team or is_dropped_by(team, athlete, result.moves)
   }
 
+  // Nobody gains an athlete whom they didn't win.
+  claim every athlete, team in ledger.owners {
+    (old ledger).owners.get(athlete) == team
+      or any move in result.moves { move.bid.athlete == athlete }
+  }
+
   var moves = List<Move>()
   var (waiting, losses) = recheck(bids, ledger, none)
   while best_bid(waiting, ledger) is some(position) {
@@ -106,6 +112,10 @@ pub fn settle(edit ledger: Ledger, bids: [Bid]) -> Outcome {
 
     invariant every athlete, team in (old ledger).owners {
       ledger.owners.get(athlete) == team or is_dropped_by(team, athlete, moves)
+    }
+
+    invariant every athlete, team in ledger.owners {
+      (old ledger).owners.get(athlete) == team or any move in moves { move.bid.athlete == athlete }
     }
 
     invariant every team: Text {
@@ -322,6 +332,18 @@ spec fn is_dropped_by(team: Str, athlete: Int, moves: [Move]) -> Bool {
 
 spec fn spots_filled_by(team: Str, moves: [Move]) -> Int {
   moves.count(move => move.bid.team == team and move.bid.drop is none)
+}
+
+// ## Lemmas
+
+// A team that has just won a tie is behind every other, so it would lose the next.
+pub proof fn winning_a_tie_costs_the_next(opening: [Text], moves: [Move], tie: Move, rival: Text) {
+  require tie.won_tie and rival != tie.bid.team and priority_after(opening, moves).has(rival)
+  claim is_ahead(rival, tie.bid.team, priority_after(opening, moves + [tie]))
+
+  others = priority_after(opening, moves).filter(team => team != tie.bid.team)
+  prove others.has(rival)
+  prove priority_after(opening, moves + [tie]) == others + [tie.bid.team]
 }
 
 // This is why a bid that has failed needn't be checked again.
