@@ -144,19 +144,15 @@ pub fn settle(edit ledger: Ledger, bids: [Bid]) -> Outcome {
 
     spec contenders = waiting
     spec earlier = moves
-    prove every other in contenders { is_valid_after(other, old ledger, earlier) }
     bid = waiting.remove(position)
-    prove is_highest(bid, contenders)
     move = Move { bid, won_tie: waiting.any(other => are_tied(bid, other)) }
     prove is_first_of_equals(move.bid, contenders, ledger.priority)
-    prove move.won_tie == is_tied(move.bid, contenders)
     ledger.record(move)
     (remaining, ruled_out) = recheck(waiting, ledger, move)
     prove every loss in ruled_out { explains(move.bid, loss) }
     spec awarded = move
     moves.push(move)
     prove moves[..earlier.size] == earlier and moves[earlier.size] == awarded
-    prove every loss in ruled_out { is_valid_after(loss.bid, old ledger, earlier) }
     prove every loss in ruled_out { is_ruled_out_by(loss, awarded, old ledger, earlier) }
     prove every loss in ruled_out { is_rightly_blamed(loss, moves, old ledger) }
     prove every loss in losses { is_rightly_blamed(loss, moves, old ledger) } by {
@@ -164,12 +160,10 @@ pub fn settle(edit ledger: Ledger, bids: [Bid]) -> Outcome {
     }
 
     losses.extend(ruled_out)
-    prove every other in waiting { is_valid_after(other, old ledger, earlier) }
     prove every other in waiting {
       (ledger.obstacle(other) is none) == is_valid_after(other, old ledger, moves)
     }
 
-    prove remaining == still_valid(waiting, old ledger, moves)
     proof invalid_bid_is_not_missed(contenders, position, old ledger, moves)
     proof never_valid_again(bids, old ledger, earlier, awarded)
     waiting = remaining
@@ -340,29 +334,17 @@ spec fn spots_filled_by(team: Str, moves: [Move]) -> Int {
 pub proof fn winning_a_tie_costs_the_next(opening: [Text], moves: [Move], tie: Move, rival: Text) {
   require tie.won_tie and rival != tie.bid.team and priority_after(opening, moves).has(rival)
   claim is_ahead(rival, tie.bid.team, priority_after(opening, moves + [tie]))
-
-  others = priority_after(opening, moves).filter(team => team != tie.bid.team)
-  prove others.has(rival)
-  prove priority_after(opening, moves + [tie]) == others + [tie.bid.team]
 }
 
 // This is why a bid that has failed needn't be checked again.
 proof fn never_valid_again(bids: [Bid], opening: Ledger, moves: [Move], next: Move) {
   claim still_valid(still_valid(bids, opening, moves), opening, moves + [next])
     == still_valid(bids, opening, moves + [next])
-
-  prove every bid in bids {
-    if is_valid_after(bid, opening, moves + [next]) { is_valid_after(bid, opening, moves) }
-  }
 }
 
 proof fn blame_lasts(loss: Loss, opening: Ledger, moves: [Move], next: Move) {
   require is_rightly_blamed(loss, moves, opening)
   claim is_rightly_blamed(loss, moves + [next], opening)
-
-  prove every i in 0..moves.size {
-    (moves + [next])[..i] == moves[..i] and (moves + [next])[i] == moves[i]
-  }
 }
 
 proof fn invalid_bid_is_not_missed(bids: [Bid], position: Int, opening: Ledger, moves: [Move]) {
