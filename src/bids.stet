@@ -28,11 +28,7 @@ export mutation place(user: User, edit db: State, edit tx: Tx, target: Target, o
   claim if succeeds { is_arranged(saved(db, user, target), earlier + [asked]) }
 
   var sheet = open_sheet(db, user, target, tx.now)
-  if sheet.bids.any(bid => bid.athlete == target.athlete) {
-    fail calls.invalid("You already have a claim for this athlete. Change that one instead.")
-  }
-
-  sheet.bids.push(sheet.valid_bid(target.athlete, offer))
+  sheet.add(target.athlete, offer)
   sheet.save(edit db)
 }
 
@@ -55,9 +51,7 @@ export mutation change(
   }
 
   var sheet = open_sheet(db, user, target, tx.now)
-  position = sheet.position_of(target.athlete)
-  new_offer = offer.over(offer_in(sheet.bids[position]))
-  sheet.bids[position] = sheet.valid_bid(target.athlete, new_offer)
+  new_offer = sheet.revise(target.athlete, offer)
   sheet.save(edit db)
   new_offer
 }
@@ -78,7 +72,7 @@ export mutation withdraw(
   }
 
   var sheet = open_sheet(db, user, target, tx.now)
-  withdrawn = sheet.bids.remove(sheet.position_of(target.athlete))
+  withdrawn = sheet.remove(target.athlete)
   seen.check_unchanged(offer_in(withdrawn))
   prove is_permutation(sheet.bids + [withdrawn], saved(old db, user, target))
   sheet.save(edit db)
@@ -90,9 +84,7 @@ export mutation reorder(user: User, edit db: State, edit tx: Tx, target: Target,
   claim is_permutation(saved(db, user, target), saved(old db, user, target))
 
   var sheet = open_sheet(db, user, target, tx.now)
-  moved = sheet.bids.remove(sheet.position_of(target.athlete))
-  position = sheet.bids.find_where(bid => bid.athlete == before) else sheet.bids.size
-  sheet.bids.insert(position, moved)
+  sheet.put_before(target.athlete, before)
   sheet.save(edit db)
 }
 
@@ -115,6 +107,29 @@ fn open_sheet(db: State, user: User, target: Target, now: Moment) -> Sheet {
 
   bids = db.own_bids(manager, season.week)
   Sheet { manager, season, bids }
+}
+
+fn Sheet.add(edit self, athlete: Int, offer: Offer) {
+  if @bids.any(bid => bid.athlete == athlete) {
+    fail calls.invalid("You already have a claim for this athlete. Change that one instead.")
+  }
+
+  @bids.push(@valid_bid(athlete, offer))
+}
+
+fn Sheet.revise(edit self, athlete: Int, offer: Edit<Offer>) -> Offer {
+  position = @position_of(athlete)
+  new_offer = offer.over(offer_in(@bids[position]))
+  @bids[position] = @valid_bid(athlete, new_offer)
+  new_offer
+}
+
+fn Sheet.remove(edit self, athlete: Int) -> Bid { @bids.remove(@position_of(athlete)) }
+
+fn Sheet.put_before(edit self, athlete: Int, before: Int?) {
+  moved = @remove(athlete)
+  position = @bids.find_where(bid => bid.athlete == before) else @bids.size
+  @bids.insert(position, moved)
 }
 
 fn Sheet.position_of(self, athlete: Int) -> Int {

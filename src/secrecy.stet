@@ -126,10 +126,7 @@ pub fn Worlds.bid_alike(edit self, user: User, edit tx: Tx, bidding: Bidding) ->
 
   here = reply(() => bidding.run(user, edit @here, edit tx))
   there = reply(() => bidding.run(user, edit @there, edit tx))
-  prove if bidding is :place(_, _) { @here.looks_like(@there, @viewer_id) }
-  prove if bidding is :change(_, _) { @here.looks_like(@there, @viewer_id) }
-  prove if bidding is :withdraw(_, _) { @here.looks_like(@there, @viewer_id) }
-  prove if bidding is :reorder(_, _) { @here.looks_like(@there, @viewer_id) }
+  prove @here.looks_like(@there, @viewer_id) by { cases bidding }
   proof_only(identical(here, there))
 }
 
