@@ -24,6 +24,7 @@ Claims:
 Settling a week:
 - The highest valid bid is awarded first. The rest are then checked again, and so on until none is left.
 - A tied bid goes to the manager with better priority, who then moves to the back.
+- One manager's equal bids are tried in the order that they chose.
 - No athlete lands on two rosters.
 - No roster goes over its limit.
 - Nobody spends more than their allowance.

@@ -11,28 +11,46 @@ Those need Node 22.15 or later, and the tests also use Chromium and Python 3. Cr
 Each league is run by its own commissioner. The site's staff and admins only look after accounts, at /people, and admins can demote or disable each other. Whoever can read the server's disk can read the bids, and its log shows who has placed some. So it's best hosted by someone who isn't playing.
 
 ## What's proved
-These hold for every input, taking Stet's store on trust.
+These hold for every input, taking Stet's store and sign-in on trust. Only the settlement is proved never to panic, and the rest say nothing of a call that does.
 
-- No roster goes over its limit, and no team spends more than its allowance. The draft keeps to that by checking each pick. That a season starts with the limits that the commissioner chose is only tested. Each athlete is saved with one owner, so none can be on two rosters.
-- Of the bids that a settlement is given, each wins or fails exactly once. Gathering those bids and saving the outcome are only tested.
-- Higher bids are awarded first. A valid bid only fails because of a win that's at least as high, which either took its athlete or was the same team's.
-- A settlement charges each team exactly its winning bids, and gives it those athletes, whom nobody owned. Nobody loses an athlete whom they didn't name in a winning bid.
+Limits:
+- No roster goes over its limit, and no team spends more than its allowance. The draft keeps to that by checking each pick, and charges nothing. Each athlete is saved with one owner, so none can be on two rosters.
+- A season starts with its league's allowance, roster limit and length, and no mutation changes them after that.
+
+Claims:
+- A new claim is accepted just when it's in time, valid, and its team's first for that athlete. It's saved as it was offered, behind that team's equal bids.
+- Changing, withdrawing or reordering a claim loses no other. Where those three leave equal bids is only tested.
 - No mutation lets anyone but the commissioner change a league or its season, or anyone but its manager change a team's claims.
 - No mutation changes a claim after its week or its deadline, rewrites a week's results, or adds or removes a team during a season.
 
+Settling a week:
+- A week closes just when it's open and its commissioner asks. The settlement is given the saved bids of every team in the priority, each team's in their saved order, and no others but the computer teams'. Its moves are saved as the log, and each team gets its own losses.
+- Each move awards the highest bid that's still valid, until none is left. Each bid wins or fails exactly once.
+- Of equal bids, that of the team with the best priority at that moment goes first, and one team's go in its own order. The winner of a tie moves to the back, and nothing else in a settlement changes the priority.
+- A valid bid only fails because of a win that's at least as high, which either took its athlete or was the same team's. The saved reason names the win that ruled it out.
+- A settlement charges each team exactly its winning bids, and gives it just those athletes, whom nobody owned. Nobody loses an athlete whom they didn't name in a winning bid.
+
+Secrecy:
+- No answer or refusal depends on anyone else's pending or failed claims, or on whether there are any. That holds for the commissioner too, in any week, and before and after a deadline.
+- Bidding changes nothing that anyone else can see, and no other mutation passes a claim on, apart from closing a week. What that shows is only tested.
+- Someone with no team in a league is refused by every query that takes its id.
+
+The proofs of secrecy cover the exports that src/secrecy.stet lists, which are all those about leagues. A new one has to be added by hand. They leave out sign-in, passwords, /people and timing. Where a mutation draws something at random first, they start after the draw.
+
 ## What's checked
-- The compiler checks that only two functions can open saved claims or the reasons that they failed. One is proved to open only the viewer's own. The other closes a week, and returns nothing.
-- On every save, the server checks that rosters, allowances and priority have changed just as the log says.
+- The compiler checks that only state.stet and its two parts can touch the tables of claims and losses, even to ask whether a row exists. Other code reaches only the rows of the manager who is calling, and only the closing of a week may open everyone's bids.
+- On every save, the server checks that rosters, allowances and priority have changed just as the log says, that every team has one place in the priority, and that a team's bids are in its own name.
 
 ## What's only tested
-- That no reply gives away a pending or failed claim. Scenes are played with one and without, and all that the others are sent is compared. Timing isn't.
-- Ties, from start to finish. Choosing the better rank and moving a team to the back are each proved, but working out ranks and noticing a tie are compared with a plain model.
-- That strangers read nothing of a league.
-- The wording of the reasons, the draft, the games, the computer teams and everything on the page.
+- That closing a week shows nothing of a failed claim, beyond that there was a tie, and that computer teams bid blind. Generated weeks are closed with those claims and without.
+- Secrecy through the whole server. Scenes are played with a manager's claims and without, before a deadline, after it and after closing, and all that the others are sent is compared. Timing isn't, and nor is the stream that keeps an open page up to date.
+- That a manager's desk and results show the claims and reasons that were saved.
+- Invitations, and that someone's list of leagues has only their own.
+- The wording of the reasons, the draw for priority, the draft's picks, the games, the computer teams' choices and everything on the page.
 - Races, lost replies, screens that are out of date, crashes and the largest possible week.
 
 ## Reading the code
-Start with ledger.stet and settlement.stet in src/game/, whose code is all plain functions. In src/, state.stet and rules.stet say what's saved and how it may change, access.stet says who may see and do what, and most other files export what the screens in site/src/ call.
+Start with ledger.stet and settlement.stet in src/game/, whose code is all plain functions. In src/, state.stet and rules.stet say what's saved and how it may change, access.stet says who may see and do what, sealed.stet has the only ways to the saved claims, secrecy.stet proves that they stay hidden, and most other files export what the screens in site/src/ call.
 
 The page uses Stet's look, data_table, sortable, dialog, toasts, tabs, menus, tooltips, avatar, relative_time and icons. It leaves out combobox, since a drop is chosen from at most twelve athletes, which suits a plain select. It has no shortcuts, since nothing in it is done often enough to need one.
 
