@@ -1,7 +1,11 @@
 import test_tabs { css }
 import server/scenarios
 import ./account { joined }
+import ./commissioner
+import ./invitations { code_of, new_league }
 import ./main { play }
+import ./seasons { start_season }
+import ./teams
 
 test "someone creates a league, and only they have it listed" with scenarios, test_tabs {
   play(() => {
@@ -16,5 +20,24 @@ test "someone creates a league, and only they have it listed" with scenarios, te
     expect tab.texts(css(".league-card h2")) == ["Sunday League"]
     expect tab.is_visible("Owls · 1 team") and tab.is_visible("Commissioner")
     expect joined("Bo").send(Server.leagues.mine()).is_empty()
+  })
+}
+
+test "one account can be in a hundred leagues, but can't go on to fill the server" with scenarios {
+  set_time_limit(120s)
+  play(() => {
+    ((ann, anns), eve) = (new_league(), joined("Eve"))
+    ids = List.filled_by(100, _ => eve.send(Server.leagues.create("Another", "Moths")))
+    for id in ids { eve.send(Server.teams.add_computer(id)) }
+    joining = Server.invitations.accept(code_of(ann, anns), "Moths")
+    refusal = "You're already in 100 leagues, which is the most that one account can be."
+    expect eve.send(Server.leagues.create("One more", "Moths")) fails e and e.message == refusal
+    expect eve.send(joining) fails e and e.message == refusal
+
+    // Her leagues still work, and so do other people's, with the same computer team.
+    start_season(eve, ids[0])
+    ann.send(Server.teams.add_computer(anns))
+    eve.send(Server.commissioner.delete_league(ids[1]))
+    expect eve.send(joining) == anns and eve.send(Server.leagues.mine()).size == 100
   })
 }
