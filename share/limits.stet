@@ -1,3 +1,6 @@
 // How many teams a league can have.
 pub const min_teams = 2
 pub const max_teams = 12
+
+// How many leagues one person can be in. A league is kept for good once its season has started.
+pub const max_leagues = 100

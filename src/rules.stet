@@ -21,6 +21,26 @@ fn teams_fixed_in_season(before: State, after: State) -> Bool {
   })
 }
 
+fn commissioners_play(before: State, after: State) -> Bool {
+  after.leagues.all_changes(before.leagues, (league_id, _, _) => has_commissioner(after, league_id))
+    and after.teams.all_changes(before.teams, ((league_id, team_id), _, new_team) => {
+      new_team is not none or after.leagues.get(league_id)?.commissioner_id != team_id
+    })
+}
+
+fn has_commissioner(db: State, league_id: Str) -> Bool {
+  row = db.leagues.get(league_id) else return true
+  db.teams.has((league_id, row.commissioner_id))
+}
+
+// Computer teams have the same ids in every league, so they aren't counted.
+fn leagues_within_limit(before: State, after: State) -> Bool {
+  after.teams.all_changes(before.teams, ((_, team_id), old_team, new_team) => {
+    has_joined = old_team is none and new_team?.is_computer == false
+    not has_joined or after.teams.count_by(it => it.manager, team_id) <= max_leagues
+  })
+}
+
 fn seasons_changed_by_commissioner(before: State, after: State, user_id: Str) -> Bool {
   after.seasons.all_changes(before.seasons, (league_id, _, _) => {
     before.leagues.get(league_id)?.commissioner_id == user_id

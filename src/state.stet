@@ -7,6 +7,7 @@ import server/members
 import server/private_rows { Private }
 import server/saved_state
 import server/store
+import ../share/limits { max_leagues }
 import ./access { Manager }
 import ./game/ledger { Bid, Ledger, Move }
 import ./game/settlement { Loss }
@@ -91,6 +92,14 @@ pub State is saved_state.Stored {
     kept_field =
       tx.keeps_rule("no team joins or leaves during a season", teams_fixed_in_season(before, after))
     proved require kept_field
+
+    // Between them, these two limit how much one account can have the server keep.
+    kept_commissioners =
+      tx.keeps_rule("a commissioner has a team in their league", commissioners_play(before, after))
+    proved require kept_commissioners
+
+    kept_share = tx.keeps_rule("nobody joins too many leagues", leagues_within_limit(before, after))
+    proved require kept_share
 
     kept_seasons = tx.keeps_rule(
       "only the commissioner can start or advance a season",

@@ -24,11 +24,20 @@ fn is_allowed(
   elapsed: Duration = 0s,
   make_edit: fn(edit State),
 ) -> Bool {
+  broken_rule(user_id, role, elapsed, make_edit) is none
+}
+
+fn broken_rule(
+  user_id: Str,
+  role: Int = 0,
+  elapsed: Duration = 0s,
+  make_edit: fn(edit State),
+) -> Text? {
   before = sample_state()
   var after = copy before, tx = saved_state.fake_tx(user_id, Moment.epoch() + elapsed, role)
   make_edit(edit after)
   saved_state.run_rules(before, after, edit tx)
-  tx.broken_rule is none
+  tx.broken_rule.map(broken => "{broken}")
 }
 
 test "only staff can set someone else's name" {
@@ -49,8 +58,29 @@ test "only its commissioner can change a league" {
   expect is_allowed("ann", current => current.leagues.put("L", league_of("bo")))
   expect not is_allowed("bo", current => current.leagues.put("L", league_of("bo")))
   expect not is_allowed("bo", current => current.leagues.remove("L"))
-  expect is_allowed("bo", current => current.leagues.put("M", league_of("bo")))
-  expect not is_allowed("bo", current => current.leagues.put("M", league_of("cy")))
+  expect is_allowed("bo", current => found_league(edit current, "M", "bo"))
+  expect broken_rule("bo", current => found_league(edit current, "M", "cy")) is some(rule)
+    and rule.contains("only its commissioner")
+}
+
+fn found_league(edit current: State, league_id: Str, commissioner_id: Str) {
+  current.leagues.put(league_id, League { ..league_of(commissioner_id), invite_code: league_id })
+  current.teams.put((league_id, commissioner_id), Team { name: "Owls" })
+}
+
+test "a commissioner has a team in their league" {
+  expect not is_allowed("bo", current => current.leagues.put("M", league_of("bo")))
+  expect not is_allowed("ann", current => current.leagues.put("L", league_of("di")))
+  expect not is_allowed("ann", current => current.teams.remove(("L", "ann")))
+}
+
+test "nobody joins too many leagues" {
+  more = each(98, 99)  // Bo is in two already.
+  was_allowed = is_allowed("bo", current => {
+    for i in 0..more { found_league(edit current, "M{i}", "bo") }
+  })
+
+  expect was_allowed == (more == 98)
 }
 
 test "only its manager can change a team" {

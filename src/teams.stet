@@ -53,6 +53,12 @@ export mutation remove(user: User, edit db: State, league_id: Text, team_id: Tex
 }
 
 pub fn remove_all(edit teams: Teams, league_id: Str) {
+  // It adds nothing, and leaves other leagues alone.
+  claim every key: (Text, Text) {
+    identical(teams.row(key), (old teams).row(key))
+      or (key.0 == league_id and teams.row(key) is none)
+  }
+
   for key in teams.all().under(league_id).keys() { teams.remove((league_id, key.1)) }
 }
 
