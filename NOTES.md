@@ -8,6 +8,7 @@ The brief leaves these open. Each line says what the app does today.
 - **Are losing bids shown once the week has closed?** No. Only their own manager ever sees them. The log does say when a move won a tie, since the change of priority would show that anyway.
 - **May a manager's bids add up to more than they have left?** Yes, so that they can place fallbacks. Each bid has to be affordable by itself.
 - **Does the commissioner play?** Yes. Whoever creates a league is its commissioner, and manages a team in it.
+- **How many leagues may one account be in?** A hundred, counting finished ones, which can't be left or deleted. That keeps one account from filling the server. Someone with many accounts still could, unless share/joining.stet closes the sign-up.
 
 ## Rules that must always hold
 Who may see and do what:

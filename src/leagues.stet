@@ -7,6 +7,7 @@ import ./account
 import ./invitations
 import ./league { League, Name, Settings, Team }
 import ./state { State }
+import ./teams
 
 pub type Stage = preseason | week(Int) | over
 
@@ -76,10 +77,10 @@ pub fn overview_for(db: State, manager: Manager) -> Overview {
 }
 
 pub fn teams_for(db: State, manager: Manager) -> List<ListedTeam> {
-  var teams = List<ListedTeam>()
+  var listed = List<ListedTeam>()
   for row in db.teams.all().under(manager.league_id) {
     (id, team) = (row.key().1, row.value())
-    teams.push(ListedTeam {
+    listed.push(ListedTeam {
       id,
       name: team.name,
       manager: if team.is_computer { "Computer" } else { account.name_of(db, id) },
@@ -90,7 +91,7 @@ pub fn teams_for(db: State, manager: Manager) -> List<ListedTeam> {
     })
   }
 
-  teams.sorted_by(team => team.name.lower_ascii())
+  listed.sorted_by(team => team.name.lower_ascii())
 }
 
 // Returns the new league's id.
@@ -110,7 +111,7 @@ pub NewLeague is backend.Change {
     if db.seasons.has(@id) { panic("a random id is never one that's in use") }
     settings = Settings { name: @name }
     db.leagues.insert(@id, League { commissioner_id: user.id, invite_code: @invite_code, settings })
-    db.teams.insert((@id, user.id), Team { name: @team_name })
+    teams.add(edit db, @id, user.id, Team { name: @team_name })
     @id
   }
 }

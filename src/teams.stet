@@ -3,7 +3,7 @@ import calls { Edit }
 import unicode
 import server/backend { User }
 import server/store
-import ../share/limits { max_teams }
+import ../share/limits { max_leagues, max_teams }
 import ./access
 import ./game/computer
 import ./league { Name, Team }
@@ -13,6 +13,12 @@ import ./state { State, TeamIndexes }
 pub type Teams = store.Table<(Text, Text), Team, store.InMemory, TeamIndexes>
 
 pub fn add(edit db: State, league_id: Str, team_id: Str, team: Team) {
+  if not team.is_computer and db.teams.count_by(it => it.manager, team_id) >= max_leagues {
+    fail calls.invalid(
+      "You're already in {max_leagues} leagues, which is the most that one account can be."
+    )
+  }
+
   if db.teams.count_under(league_id) >= max_teams {
     fail calls.invalid("This league is full. It has room for {max_teams} teams.")
   }
