@@ -81,3 +81,15 @@ test "a manager orders their equal bids, but can't put one ahead of a higher bid
     }
   })
 }
+
+test "a claim that's moved up from a screen that's behind doesn't end up last" {
+  play(() => {
+    Cast { id, bo, .. } = in_week_one()
+    for athlete in best_free_agents(bo, id)[..3] { bid_on(bo, id, athlete, 5) }
+    [first, second, third] = desk_of(bo, id).claims else panic("not three claims")
+    bo.send(Server.bids.withdraw(first.target, Seen.of(first.offer)))
+    reply = bo.post_call(Server.bids.reorder(second.target, first.athlete.id))
+    expect desk_of(bo, id).claims.map(it => it.athlete.id) == [second.athlete.id, third.athlete.id]
+    expect reply.contains("Your claims have changed")
+  })
+}
