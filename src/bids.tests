@@ -1,8 +1,9 @@
+import server/saved_state
 import server/scenarios { TestClient, anonymous }
 import ./account { joined, signed_in }
 import ./main { play }
 import ./market { best_free_agents, bid_on, desk_of }
-import ./seasons { Cast, in_preseason, in_week_one }
+import ./seasons { Cast, in_preseason, in_week_one, state_in_week_one }
 
 with scenarios
 
@@ -92,4 +93,84 @@ test "a claim that's moved up from a screen that's behind doesn't end up last" {
     expect desk_of(bo, id).claims.map(it => it.athlete.id) == [second.athlete.id, third.athlete.id]
     expect reply.contains("Your claims have changed")
   })
+}
+
+// ## A plain model of the order
+// A manager has a queue of athletes at each price. A step may name any athlete, as it could from a
+// screen that's behind.
+
+type Pick = Int where 0 <= it <= 3
+type Price = Int where 0 <= it <= 2
+type Step = place(Price) | change(Price) | withdraw | move(before: Pick?)
+
+// Returns whether the step is accepted.
+fn model_step(edit queues: List<List<Pick>>, pick: Pick, step: Step) -> Bool {
+  price = queues.find_where(queue => queue.has(pick)) else {
+    :place(offered) = step else return false
+    queues[offered].push(pick)
+    return true
+  }
+
+  var rest = queues[price].filter(other => other != pick)
+  match step {
+    :place(_) => return false
+    :change(offered) if offered > price => queues[offered].push(pick)
+    :change(offered) if offered < price => queues[offered].insert(0, pick)
+    :change(_) => return true
+    :withdraw => {}
+    :move(none) => rest.push(pick)
+    :move(some(next)) => {
+      position = rest.find(next) else return false
+      rest.insert(position, pick)
+    }
+  }
+
+  queues[price] = rest
+  true
+}
+
+fn real_step(edit db: State, user: User, target: Target, step: Step) {
+  var tx = saved_state.fake_tx(user.id, Moment.epoch())
+  placed = db.own_bids(access.manager(db, user, "L"), 1)
+  was = Offer { amount: placed.first_where(bid => bid.athlete == target.athlete)?.amount else 0 }
+  match step {
+    :place(price) => place(user, edit db, edit tx, target, Offer { amount: Dollars(price) })
+    :change(price) => {
+      _ = change(user, edit db, edit tx, target, Edit.of(was, Offer { amount: Dollars(price) }))
+    }
+    :withdraw => withdraw(user, edit db, edit tx, target, Seen.of(was))
+    :move(next) => {
+      before = next.map(pick => free_agent(db, pick))
+      reorder(user, edit db, edit tx, target, before)
+    }
+  }
+}
+
+fn free_agent(db: State, pick: Pick) -> Int {
+  season = db.seasons.get("L") else panic("the season has started")
+  season.free_agents()[pick]
+}
+
+test "each step leaves claims just where the manager asked, or is refused" (
+  steps: List<(Pick, Step)>,
+) {
+  var db = state_in_week_one(1), queues = List.filled(3, List<Pick>())
+  bo = backend.fake_user("bo")
+  opening: List<(Pick, Step)> = [(0, :place(1)), (1, :place(1)), (2, :place(1))]
+  for (pick, step) in opening + steps {
+    target = Target { league_id: "L", week: 1, athlete: free_agent(db, pick) }
+    if model_step(edit queues, pick, step) {
+      real_step(edit db, bo, target, step)
+    } else {
+      expect real_step(edit db, bo, target, step) fails _
+    }
+
+    var expected = List<(Int, Int)>()
+    for price, queue in reverse queues {
+      expected.extend(queue.map(queued => (price, free_agent(db, queued))))
+    }
+
+    placed = db.own_bids(access.manager(db, bo, "L"), 1)
+    expect placed.map(bid => (Int(bid.amount), bid.athlete)) == expected
+  }
 }

@@ -2,8 +2,10 @@ import test_tabs { css }
 import server/scenarios { TestClient }
 import ./account { joined }
 import ./invitations { code_of, new_league }
+import ./league { League, Name, Settings, Team }
 import ./main { play }
 import ./market { best_free_agents, bid_on, desk_of }
+import ./state { empty_state }
 import ./weeks { close_week }
 
 // Ann is the commissioner, and manages the Owls. Bo has the Elks, and Cy the Rams.
@@ -21,6 +23,23 @@ pub fn in_week_one() -> Cast {
   cast = in_preseason()
   start_season(cast.ann, cast.id)
   cast
+}
+
+// The league L, for tests that call the exports directly. Ann is the commissioner, and Tin is a
+// computer team. Each team has $100, six athletes and two open spots.
+pub fn state_in_week_one(seed: Int) -> State {
+  team_ids: List<Text> = ["bo", "tin", "ann", "cy"]
+  var db = empty_state(), rng = random.new(seed), ledger = Ledger(100, 8, team_ids)
+  pool = athletes.invent(team_ids.size, edit rng)
+  draft.deal(edit ledger, pool)
+  settings = Settings { name: "Sunday League", roster_limit: 8 }
+  db.leagues.insert("L", League { commissioner_id: "ann", invite_code: "code", settings })
+  for id in team_ids {
+    db.teams.insert(("L", id), Team { name: Name(id), is_computer: id == "tin" })
+  }
+
+  db.seasons.insert("L", Season { week: 1, last_week: settings.weeks, ledger, athletes: pool })
+  db
 }
 
 pub fn start_season(client: TestClient, id: Str) {

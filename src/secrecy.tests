@@ -1,34 +1,12 @@
 // What the proofs leave out, which is what people see once a week has closed. These call the
 // exports directly, so that they can try many generated weeks.
-import random
 import server/saved_state
-import ./game/athletes
-import ./game/draft
-import ./game/ledger { Ledger }
-import ./league { League, Season, Team }
+import ./league { Team }
 import ./results { SettledClaim }
-import ./state { empty_state }
+import ./seasons { state_in_week_one }
 import ./weeks { closing_with_seed }
 
-// Ann is the commissioner, and Tin is a computer team.
-const team_ids: List<Text> = ["bo", "tin", "ann", "cy"]
-
 fn user(id: Str) -> User { backend.fake_user(id) }
-
-// Each team has $100, six athletes and two open spots.
-fn in_week_one(seed: Int) -> State {
-  var db = empty_state(), rng = random.new(seed), ledger = Ledger(100, 8, team_ids)
-  pool = athletes.invent(team_ids.size, edit rng)
-  draft.deal(edit ledger, pool)
-  settings = Settings { name: "Sunday League", roster_limit: 8 }
-  db.leagues.insert("L", League { commissioner_id: "ann", invite_code: "code", settings })
-  for id in team_ids {
-    db.teams.insert(("L", id), Team { name: Name(id), is_computer: id == "tin" })
-  }
-
-  db.seasons.insert("L", Season { week: 1, last_week: settings.weeks, ledger, athletes: pool })
-  db
-}
 
 fn desk_of(db: State, id: Str) -> Desk {
   market.desk(user(id), db, Moment.epoch(), "L") else panic("no week is open")
@@ -83,7 +61,7 @@ test "once a week has closed, it's as if nobody else had made a claim that faile
   seed: u8,
   viewer: Person,
 ) {
-  opening = in_week_one(seed)
+  opening = state_in_week_one(seed)
   claims = claims_for(opening, wishes)
   here = closed(with_claims(opening, claims), seed)
 
@@ -114,7 +92,7 @@ fn offers_by(db: State, id: Str) -> List<(Int, Int)> {
 }
 
 test "a computer team bids the same whatever the managers have bid" (wishes: Wishes, seed: u8) {
-  opening = in_week_one(seed)
+  opening = state_in_week_one(seed)
   (quiet, busy) =
     (closed(opening, seed), closed(with_claims(opening, claims_for(opening, wishes)), seed))
   expect not offers_by(quiet, "tin").is_empty()
@@ -122,7 +100,7 @@ test "a computer team bids the same whatever the managers have bid" (wishes: Wis
 }
 
 test "each manager is told how each of their claims ended" (wishes: Wishes, seed: u8) {
-  opening = in_week_one(seed)
+  opening = state_in_week_one(seed)
   claims = claims_for(opening, wishes)
   db = closed(with_claims(opening, claims), seed)
   for person in Person.all {
@@ -136,7 +114,7 @@ test "each manager is told how each of their claims ended" (wishes: Wishes, seed
 }
 
 test "a manager with no rivals wins just what their desk foretold, in its order" (wishes: Wishes) {
-  var opening = in_week_one(1)
+  var opening = state_in_week_one(1)
   opening.teams.put(("L", "tin"), Team { name: "tin" })
   pending =
     with_claims(opening, claims_for(opening, wishes.map(wish => Wish { ..wish, person: :bo })))
