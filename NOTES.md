@@ -37,6 +37,7 @@ Settling a week:
 ## Other rules
 - A bid is in whole dollars, and may be $0.
 - A manager has at most one claim for each athlete in a week.
+- A new or raised claim goes behind its manager's equal bids, and a lowered one goes ahead of them. A claim can only be moved among its equals.
 - An athlete who is dropped can be claimed from the next week on.
 - A league has 2 to 12 teams, with different names. Nobody joins once its season has started.
 - Priority is drawn by lot when the season starts. Each team is then dealt six athletes for nothing, and the worst priority picks first.

@@ -128,7 +128,9 @@ fn Sheet.remove(edit self, athlete: Int) -> Bid { @bids.remove(@position_of(athl
 
 fn Sheet.put_before(edit self, athlete: Int, before: Int?) {
   moved = @remove(athlete)
-  position = @bids.find_where(bid => bid.athlete == before) else @bids.size
+  next = before else return @bids.push(moved)
+  position = @bids.find_where(bid => bid.athlete == next and bid.amount == moved.amount)
+    else fail calls.invalid("Your claims have changed, so this one wasn't moved. Try again.")
   @bids.insert(position, moved)
 }
 

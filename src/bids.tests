@@ -72,8 +72,9 @@ test "a manager orders their equal bids, but can't put one ahead of a higher bid
     free = best_free_agents(bo, id)
     for i, amount in [5, 5, 60, 5] { bid_on(bo, id, free[i], amount) }
     last = Target { league_id: id, week: 1, athlete: free[3].id }
+    expect bo.send(Server.bids.reorder(last, free[2].id)) fails e and e.kind is :invalid
     for (before, order) in [
-      (some(free[2].id), [2, 3, 0, 1]),
+      (some(free[0].id), [2, 3, 0, 1]),
       (some(free[1].id), [2, 0, 3, 1]),
       (none, [2, 0, 1, 3]),
     ] {
