@@ -39,7 +39,15 @@ export mutation change(
   target: Target,
   offer: Edit<Offer>,
 ) -> Offer {
-  // The new offer takes the old one's place, and no other claim changes.
+  spec typed = offer_after(offer, claim_for(old db, user, target))
+
+  // A change is accepted just when it's in time, valid, and made to the claim as it's saved.
+  claim succeeds
+    == (typed is some(asked)
+      and is_acceptable(old db, target, bid_for(user, target, asked), old tx.now))
+
+  // What was typed takes the old offer's place, and no other claim changes.
+  claim if succeeds { typed == result }
   claim if succeeds {
     any was in saved(old db, user, target) {
       was.athlete == target.athlete
@@ -63,6 +71,11 @@ export mutation withdraw(
   target: Target,
   seen: Seen<Offer>,
 ) {
+  // A claim can be withdrawn just when it's in time, and is as the manager saw it.
+  claim succeeds
+    == (may_bid(old db, user.id, target, old tx.now)
+      and is_as_seen(seen, claim_for(old db, user, target)))
+
   // That claim goes, and no other.
   claim if succeeds {
     any was in saved(old db, user, target) {
@@ -81,6 +94,16 @@ export mutation withdraw(
 
 // Among equal bids, puts this one ahead of the bid for the athlete `before`, or else last.
 export mutation reorder(user: User, edit db: State, edit tx: Tx, target: Target, before: Int?) {
+  // A claim can be moved just when it's in time, and its new place is among its equals.
+  claim if before != target.athlete {
+    succeeds
+      == (may_bid(old db, user.id, target, old tx.now)
+        and claim_for(old db, user, target) is some(moved)
+        and (before is none or any next in saved(old db, user, target) {
+          next.athlete == before and next.amount == moved.amount
+        }))
+  }
+
   claim is_permutation(saved(db, user, target), saved(old db, user, target))
 
   var sheet = open_sheet(db, user, target, tx.now)
@@ -181,13 +204,33 @@ spec fn bid_for(user: User, target: Target, offer: Offer) -> Bid {
   Bid { team: user.id, athlete: target.athlete, amount: offer.amount, drop: offer.drop }
 }
 
-spec fn is_acceptable(db: State, target: Target, bid: Bid, now: Moment) -> Bool {
+spec fn claim_for(db: State, user: User, target: Target) -> Bid? {
+  saved(db, user, target).first_where(bid => bid.athlete == target.athlete)
+}
+
+// Returns none if there's no such claim, or it has changed since the form was opened.
+spec fn offer_after(typed: Edit<Offer>, placed: Bid?) -> Offer? {
+  typed.over(offer_in(try placed)) catch _ { return none }
+}
+
+spec fn is_as_seen(seen: Seen<Offer>, placed: Bid?) -> Bool {
+  bid = placed else return false
+  seen.check_unchanged(offer_in(bid)) catch _ { return false }
+  true
+}
+
+spec fn may_bid(db: State, team: Str, target: Target, now: Moment) -> Bool {
   season = db.seasons.row(target.league_id) else return false
   if season.deadline is some(deadline) and now >= deadline { return false }
   db.leagues.row(target.league_id) is not none
-    and db.teams.row((target.league_id, bid.team)) is not none
+    and db.teams.row((target.league_id, team)) is not none
     and target.week == season.week
     and target.week <= season.last_week
+}
+
+spec fn is_acceptable(db: State, target: Target, bid: Bid, now: Moment) -> Bool {
+  season = db.seasons.row(target.league_id) else return false
+  may_bid(db, bid.team, target, now)
     and 0 <= bid.athlete < season.athletes.size
     and season.ledger.obstacle(bid) is none
 }
