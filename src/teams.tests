@@ -86,3 +86,20 @@ test "of two people who race for a league's last place, one gets it" with scenar
     expect ann.send(Server.leagues.overview(id)).teams.size == 12
   })
 }
+
+test "a team can't pass for another in the log" with scenarios {
+  play(() => {
+    Cast { id, ann, bo, .. } = in_preseason()
+    _ = ann.send(Server.teams.rename(id, Edit.of("Owls", "Night Owls")))
+    expect bo.send(Server.teams.rename(id, Edit.of("Elks", "Night  Owls"))) fails e
+      and e.message == "Another team has that name."
+  })
+}
+
+test "a team's name can't turn the rest of a sentence backward" with scenarios {
+  play(() => {
+    Cast { id, cy, .. } = in_preseason()
+    expect cy.send(Server.teams.rename(id, Edit.of("Rams", "Rams\u{202e}"))) fails e
+      and e.message.contains("hidden characters")
+  })
+}
