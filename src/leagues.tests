@@ -7,6 +7,10 @@ import ./main { play }
 import ./seasons { start_season }
 import ./teams
 
+pub fn league_with_id(id: Str, team_name: Name) -> NewLeague {
+  NewLeague { id, invite_code: id, name: "Monday League", team_name }
+}
+
 test "someone creates a league, and only they have it listed" with scenarios, test_tabs {
   play(() => {
     tab = joined("Ann").open_tab("/")

@@ -1,12 +1,14 @@
 import tasks
 import test_tabs { css }
+import server/saved_state
 import server/scenarios
 import ./account { joined }
 import ./invitations { code_of, new_league }
 import ./main { play }
 import ./seasons { Cast, in_preseason, start_season }
+import ./state { empty_state }
 import ./weeks { close_week }
-import ./leagues
+import ./leagues { league_with_id }
 import ./commissioner
 import ./results
 
@@ -102,4 +104,79 @@ test "a team's name can't turn the rest of a sentence backward" with scenarios {
     expect cy.send(Server.teams.rename(id, Edit.of("Rams", "Rams\u{202e}"))) fails e
       and e.message.contains("hidden characters")
   })
+}
+
+// ## Drawn names
+
+type Way = creating | joining | renaming
+
+// Returns whether Bo's team may have the name. Unless he creates the league, it has the Night Owls.
+fn may_be_called(name: Str, way: Way) -> Bool {
+  var db = empty_state(), tx = saved_state.fake_tx("bo", Moment.epoch())
+  (ann, bo) = (backend.fake_user("ann"), backend.fake_user("bo"))
+  _ = league_with_id("M", "Night Owls").save(ann, edit db, edit tx)
+  if way is :renaming { _ = invitations.accept(bo, edit db, "M", "Elks") }
+  _ = match way {
+    :creating => league_with_id("N", Name(name)).save(bo, edit db, edit tx)
+    :joining => invitations.accept(bo, edit db, "M", Name(name))
+    :renaming => Text(rename(bo, edit db, "M", Edit.of("Elks", Name(name))))
+  } catch _ {
+    return false
+  }
+
+  true
+}
+
+fn chars_with(property: Str) -> List<Char> {
+  ranges = unicode.property_ranges(property) else panic("there's no such property")
+  var found = List<Char>()
+  for range in ranges.chunks(2) {
+    for code in range[0]..=range[1] { found.push(Char(code)) }
+  }
+
+  found
+}
+
+const unseen = chars_with("Default_Ignorable_Code_Point")
+const spaces = chars_with("White_Space")
+
+test "no name passes for another by what can't be seen" (
+  gap: u8,
+  extras: List<(u8, u16)>,
+  is_shouted: Bool,
+) {
+  var name: Text = "Night{spaces[Int(gap) % spaces.size]} Owls"
+  for (at, pick) in extras[..min(extras.size, 20)] {
+    cut = name.first_bytes(at % 16).size
+    name = "{name[..cut]}{unseen[Int(pick) % unseen.size]}{name[cut..]}"
+  }
+
+  if is_shouted { name = unicode.upper(name) }
+  expect not may_be_called(name, each(:joining, :renaming))
+}
+
+test "every name can be seen" (way: Way, pick: u16) {
+  expect not may_be_called("\u{ad} {unseen[Int(pick) % unseen.size]}", way)
+}
+
+// The three marks only act as a letter of their script would.
+test "no name sets the direction of the text that follows it" (way: Way) {
+  for control in chars_with("Bidi_Control") {
+    is_mark = control is '\u{61c}' | '\u{200e}' | '\u{200f}'
+    expect may_be_called("Rams{control}", way) == is_mark
+  }
+}
+
+test "names that look different are accepted, in any script" (way: Way) {
+  for name in [
+    "NightOwls",
+    "Night Owls 2",
+    "Níght Owls",
+    "Night Owls 🦉",
+    "🏴\u{200d}☠\u{fe0f}",
+    "ינשופים",
+    "جغد\u{200c}ها",
+  ] {
+    expect may_be_called(name, way)
+  }
 }
