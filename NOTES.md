@@ -40,6 +40,7 @@ Settling a week:
 - A new or raised claim goes behind its manager's equal bids, and a lowered one goes ahead of them. A claim can only be moved among its equals.
 - An athlete who is dropped can be claimed from the next week on.
 - A league has 2 to 12 teams, with different names. Nobody joins once its season has started.
+- Team names that only differ in case, spacing or invisible characters count as the same. A name can't be all invisible, or have a character that controls the text around it. Letters of different scripts count as different, even if they look alike.
 - Priority is drawn by lot when the season starts. Each team is then dealt six athletes for nothing, and the worst priority picks first.
 - After a week's claims are settled, every athlete plays an invented game. A team scores the points of its best QB, two RBs, two WRs and TE. The most points wins the season, and teams that are level share their place.
 - A league has one season, and can still be read after its last week.

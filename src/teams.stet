@@ -23,8 +23,8 @@ pub fn add(edit db: State, league_id: Str, team_id: Str, team: Team) {
     fail calls.invalid("This league is full. It has room for {max_teams} teams.")
   }
 
-  if team_named(db.teams, league_id, team.name) is not none {
-    fail calls.invalid("Another team has that name.", field: "team_name")
+  if name_refusal(db.teams, league_id, team_id, team.name) is some(reason) {
+    fail calls.invalid(reason, field: "team_name")
   }
 
   db.teams.insert((league_id, team_id), team)
@@ -44,8 +44,8 @@ fn computer_name(teams: Teams, league_id: Str) -> Name {
 export mutation rename(user: User, edit db: State, league_id: Text, change: Edit<Name>) -> Name {
   manager = access.manager(db, user, league_id)
   name = change.over(manager.team.name)
-  if team_named(db.teams, league_id, name) is some(holder) and holder != manager.id {
-    fail calls.invalid("Another team has that name.")
+  if name_refusal(db.teams, league_id, manager.id, name) is some(reason) {
+    fail calls.invalid(reason)
   }
 
   db.teams.put((league_id, manager.id), Team { name })
@@ -68,11 +68,40 @@ pub fn remove_all(edit teams: Teams, league_id: Str) {
   for key in teams.all().under(league_id).keys() { teams.remove((league_id, key.1)) }
 }
 
-// The log tells teams apart by name, so names that only differ in case count as the same.
+// The log tells teams apart by name, and the reasons put a name in the middle of a sentence.
+fn name_refusal(teams: Teams, league_id: Str, team_id: Str, name: Str) -> Text? {
+  if look_of(name).is_empty() or has_controls(name) {
+    return "That name has hidden characters. Type it without them."
+  }
+
+  holder = try team_named(teams, league_id, name)
+  if holder == team_id { none } else { "Another team has that name." }
+}
+
 fn team_named(teams: Teams, league_id: Str, name: Str) -> Text? {
+  wanted = look_of(name)
   for row in teams.all().under(league_id) {
-    if unicode.name_key(row.value().name) == unicode.name_key(name) { return row.key().1 }
+    if look_of(row.value().name) == wanted { return row.key().1 }
   }
 
   none
+}
+
+// Two names look the same if they only differ in case, spacing or invisible characters.
+fn look_of(name: Str) -> Text {
+  var visible = ""
+  for c in name.chars {
+    if not unicode.is_default_ignorable(c) { visible.push_char(c) }
+  }
+
+  unicode.name_key(unicode.words(visible).join(" "))
+}
+
+fn has_controls(name: Str) -> Bool {
+  for c in name.chars {
+    sets_direction = c is '\u{202a}'..='\u{202e}' | '\u{2066}'..='\u{2069}'
+    if sets_direction or unicode.category(c) is :control { return true }
+  }
+
+  false
 }
