@@ -79,3 +79,38 @@ test "a deadline isn't changed from a screen that's behind" with scenarios {
     expect desk_of(ann, id).deadline == in_march("03T20:00")
   })
 }
+
+test "a deadline that's being typed as the week closes doesn't lock the next"
+    with scenarios, test_tabs {
+  play(() => {
+    Cast { id, ann, bo, .. } = in_week_one()
+    tab = ann.open_tab("/leagues/{id}")
+    tab.click("Set a deadline")
+    tab.type("Day", "2027-03-01")
+    tab.type("Time", "10:00")
+    close_week(ann, id)
+    wait(5s)
+    tab.click("Save deadline")
+    expect desk_of(bo, id).deadline is none and tab.is_visible("Week 1 has already closed.")
+  })
+}
+
+test "a week whose deadline has been put off isn't closed without a warning"
+    with scenarios, test_tabs {
+  play(() => {
+    Cast { id, ann, bo, .. } = in_week_one()
+    set_deadline(ann, id, in_march("01T09:02"))
+    wait(3m)
+    tab = ann.open_tab("/leagues/{id}")
+    tab.click("Close week 1")
+    set_deadline(ann, id, in_march("03T20:00"))
+    wait(5s)
+    tab.click("Settle the claims")
+    expect desk_of(bo, id).week == 1 and tab.has_text(css("body"), "The deadline has changed")
+
+    tab.click("Close week 1")
+    expect tab.has_text(css("dialog"), "The deadline hasn't passed")
+    tab.click("Settle the claims")
+    expect desk_of(bo, id).week == 2
+  })
+}
