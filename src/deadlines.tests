@@ -114,3 +114,52 @@ test "a week whose deadline has been put off isn't closed without a warning"
     expect desk_of(bo, id).week == 2
   })
 }
+
+// Each way to save from one of the desk's dialogs.
+table Decision    | button: Str         | rests_on_deadline: Bool {
+  place_claim     | "Place claim"       | false
+  change_claim    | "Save claim"        | false
+  move_deadline   | "Save deadline"     | true
+  remove_deadline | "Remove it"         | true
+  close           | "Settle the claims" | true
+}
+
+type Meanwhile = nothing_happens | week_closes | deadline_moves
+
+test "a dialog saves just when what it was opened on still stands" with scenarios, test_tabs {
+  set_time_limit(120s)
+  (decision, meanwhile) = (each(Decision.all), each(Meanwhile.all))
+  has_deadline = decision is :remove_deadline or each(true, false)
+  play(() => {
+    Cast { id, ann, .. } = in_week_one()
+    free = best_free_agents(ann, id)
+    bid_on(ann, id, free[0], 5, desk_of(ann, id).roster[0])
+    if has_deadline { set_deadline(ann, id, in_march("02T20:00")) }
+    tab = ann.open_tab("/leagues/{id}")
+    match decision {
+      :place_claim | :change_claim => {
+        tab.click("Bid on {free[if decision is :change_claim { 0 } else { 1 }].name}")
+        tab.type("Your bid", "9")
+      }
+      :move_deadline | :remove_deadline => {
+        tab.click(if has_deadline { "Move the deadline" } else { "Set a deadline" })
+        tab.type("Day", "2027-03-01")
+        tab.type("Time", "10:00")
+      }
+      :close => tab.click("Close week 1")
+    }
+
+    match meanwhile {
+      :nothing_happens => {}
+      :week_closes => close_week(ann, id)
+      :deadline_moves => set_deadline(ann, id, in_march("03T20:00"))
+    }
+
+    wait(5s)
+    earlier = desk_of(ann, id)
+    tab.click(decision.button)
+    is_behind =
+      meanwhile is :week_closes or (meanwhile is :deadline_moves and decision.rests_on_deadline)
+    expect (desk_of(ann, id) == earlier) == is_behind
+  })
+}
