@@ -1,4 +1,5 @@
 // Closing a week. This is the only code that opens every manager's bids, and it returns nothing.
+import calls
 import random
 import server/backend { After, Tx, User }
 import ./access
@@ -10,17 +11,18 @@ import ./game/settlement
 import ./league { ClosedWeek, Season }
 import ./state { State }
 
-// `week` is the one on the commissioner's screen, so a second press can't close the next one too.
-export mutation close(_user: User, league_id: Text, week: Int) -> After<Closing, ()> {
-  After(Closing { league_id, week, seed: Random.below(Int.max_value()) })
+// `week` and `deadline` are those on the commissioner's screen. So a second press can't close the
+// next week too, and nobody closes one early without having been warned.
+export mutation close(_user: User, league_id: Text, week: Int, deadline: Moment?) -> After<Closing, ()> {
+  After(Closing { league_id, week, deadline, seed: Random.below(Int.max_value()) })
 }
 
-pub type Closing { league_id: Text, week: Int, seed: Int }
+pub type Closing { league_id: Text, week: Int, deadline: Moment?, seed: Int }
 
 pub Closing is backend.Change {
   fn save(self, user: User, edit db: State, edit tx: Tx) {
-    // A week closes just when it's open and the commissioner asks.
-    claim succeeds == may_close(old db, user.id, @league_id, @week)
+    // A week closes just when it's open and the commissioner asks, knowing its deadline.
+    claim succeeds == may_close(old db, user.id, @league_id, @week, @deadline)
 
     // It's settled once, from the saved ledger, with each manager's bids in the order that they
     // were saved.
@@ -43,6 +45,10 @@ pub Closing is backend.Change {
     }
 
     season = access.commissioner(db, user, @league_id).open_week(@week)
+    if season.deadline != @deadline {
+      fail calls.invalid("The deadline has changed, so the week wasn't closed.")
+    }
+
     bids = db.unseal_bids(@league_id, @week, season.ledger.priority)
     @finish(edit db, season, bids, tx.now)
   }
@@ -75,12 +81,13 @@ fn Closing.finish(self, edit db: State, take season: Season, take bids: List<Bid
 
 // ## What the claims mean
 
-spec fn may_close(db: State, user_id: Str, league_id: Str, week: Int) -> Bool {
+spec fn may_close(db: State, user_id: Str, league_id: Str, week: Int, deadline: Moment?) -> Bool {
   season = db.seasons.row(league_id) else return false
   db.leagues.row(league_id)?.commissioner_id == user_id
     and db.teams.row((league_id, user_id)) is not none
     and week == season.week
     and week <= season.last_week
+    and deadline == season.deadline
 }
 
 // Every saved bid is there, in order, and any others are a computer team's.

@@ -10,11 +10,12 @@ import ./results
 with scenarios
 
 pub fn close_week(commissioner: TestClient, id: Str) {
-  commissioner.send(Server.weeks.close(id, desk_of(commissioner, id).week))
+  desk = desk_of(commissioner, id)
+  commissioner.send(Server.weeks.close(id, desk.week, desk.deadline))
 }
 
 pub fn closing_with_seed(league_id: Str, week: Int, seed: Int) -> Closing {
-  Closing { league_id, week, seed }
+  Closing { league_id, week, deadline: none, seed }
 }
 
 test "claims outlast a restart, and the highest is awarded when the week closes" {
@@ -58,7 +59,7 @@ test "a manager's order decides which of their equal bids takes their last spot"
 test "only the commissioner closes a week, and only once" {
   play(() => {
     Cast { id, ann, bo, .. } = in_week_one()
-    closing = Server.weeks.close(id, 1)
+    closing = Server.weeks.close(id, 1, none)
     expect bo.send(closing) fails e and e.message == "Only the commissioner can do that."
     ann.send(closing)
     expect ann.send(closing) fails e and e.message == "Week 1 has already closed."
@@ -90,7 +91,7 @@ test "a full roster has to name a drop, and nothing is open after the last week"
     late = Target { league_id: id, week: 15, athlete: free[1].id }
     expect ann.send(Server.bids.place(late, Offer { amount: 0 })) fails e
       and e.message == "The season is over."
-    expect ann.send(Server.weeks.close(id, 15)) fails e and e.message == "The season is over."
+    expect ann.send(Server.weeks.close(id, 15, none)) fails e and e.message == "The season is over."
   })
 }
 
@@ -100,7 +101,7 @@ test "claims that race with two closings are each either settled or refused" {
     Cast { id, ann, bo, cy } = in_week_one()
     (bidders, free) = ([bo, cy], best_free_agents(ann, id))
     replies = simulate(only: [], () => tasks.map_index(4, i => {
-      if i >= 2 { return ann.post_call(Server.weeks.close(id, 1)) }
+      if i >= 2 { return ann.post_call(Server.weeks.close(id, 1, none)) }
       target = Target { league_id: id, week: 1, athlete: free[i].id }
       bidders[i].post_call(Server.bids.place(target, Offer { amount: 10 }))
     }))
@@ -120,8 +121,8 @@ test "a week is settled once, even if the server crashes or its disk fails" {
     Cast { id, ann, bo, .. } = in_week_one()
     bid_on(bo, id, best_free_agents(bo, id)[0], 10)
     same_call = ann.with_header("idempotency-key", "first-closing")
-    _ = simulate(() => same_call.post_call(Server.weeks.close(id, 1)))
-    same_call.send(Server.weeks.close(id, 1))
+    _ = simulate(() => same_call.post_call(Server.weeks.close(id, 1, none)))
+    same_call.send(Server.weeks.close(id, 1, none))
     desk = desk_of(bo, id)
     expect (desk.week, desk.left, desk.roster.size) == (2, 90, 7)
   })

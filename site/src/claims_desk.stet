@@ -12,8 +12,8 @@ import ./deadline { DeadlineButton, DeadlineDialog, DeadlineNotice }
 import ./free_agents { FreeAgents }
 import ./my_claims { MyClaims }
 
-// A claim's dialog keeps the week that it was opened in, in case that closes behind it.
-type OpenDialog = placing(Target, Profile) | changing(Claim) | deadline
+// A dialog keeps the week that it was opened in, in case that closes behind it.
+type OpenDialog = placing(Target, Profile) | changing(Claim) | deadline(week: Int)
 
 pub view ClaimsDesk(overview: Overview, desk: Desk, athletes: List<Profile>, latest: Report?) {
   var open_dialog: OpenDialog? = none
@@ -28,7 +28,7 @@ pub view ClaimsDesk(overview: Overview, desk: Desk, athletes: List<Profile>, lat
     }
   }
 
-  <Scoreboard overview={overview} desk={desk} on.deadline={@open_dialog = :deadline}/>
+  <Scoreboard overview={overview} desk={desk} on.deadline={@open_dialog = :deadline(desk.week)}/>
   if latest is some(report) { <LastWeek league_id={desk.league_id} report={report}/> }
   <div class="with-aside desk">
     <div class="card stack">
@@ -54,7 +54,7 @@ pub view ClaimsDesk(overview: Overview, desk: Desk, athletes: List<Profile>, lat
       current = desk.claims.first_where(it => it.target == opened.target) else opened
       <ChangeClaimDialog placed={current} desk={desk} on.close={@open_dialog = none}/>
     }
-    some(:deadline) => <DeadlineDialog desk={desk} on.close={@open_dialog = none}/>
+    some(:deadline(week)) => <DeadlineDialog week={week} desk={desk} on.close={@open_dialog = none}/>
     none => {}
   }
 }

@@ -18,7 +18,7 @@ action close_week(desk: Desk) {
 
   detail = "{warning}Every claim will be settled, and that can't be undone."
   if await dialog.confirm("Close week {desk.week}?", detail: detail, accept: "Settle the claims") {
-    await Server.weeks.close(desk.league_id, desk.week)
+    await Server.weeks.close(desk.league_id, desk.week, desk.deadline)
     router.push("/leagues/{desk.league_id}/results")
   }
 }

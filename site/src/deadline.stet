@@ -28,11 +28,11 @@ pub view DeadlineButton(desk: Desk, ...button) {
   </button>
 }
 
-pub view DeadlineDialog(desk: Desk, on.close) {
+pub view DeadlineDialog(week: Int, desk: Desk, on.close) {
   live decision = calls.deciding_on(desk.deadline)
 
   fn save(deadline: Moment?) {
-    await Server.deadlines.set(desk.league_id, desk.week, @decision.seen, deadline)
+    await Server.deadlines.set(desk.league_id, week, @decision.seen, deadline)
     await on.close()
   }
 
@@ -45,7 +45,7 @@ pub view DeadlineDialog(desk: Desk, on.close) {
 
   <dialog.Dialog aria-label="Deadline" on.close={on.close()}>
     <form on.submit={choose(form)}>
-      <h2>"Week {desk.week}'s deadline"</h2>
+      <h2>"Week {week}'s deadline"</h2>
       <p class="muted">
         "Claims lock at this time, and again every seven days. You still close each week yourself."
       </p>
