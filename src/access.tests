@@ -9,7 +9,7 @@ import ./invitations { code_of }
 import ./main { play }
 import ./market { best_free_agents, bid_on, desk_of }
 import ./people { invited }
-import ./seasons { Cast, in_preseason, in_week_one, start_season }
+import ./seasons { Cast, in_preseason, in_week_one, standing_of, start_season }
 import ./weeks { close_week }
 import ./leagues
 import ./teams
@@ -151,6 +151,16 @@ test "a claim that fails stays hidden after its week has closed" with scenarios 
     for outsider in [copy ann, cy] { probe(outsider, next) }
     try_deadlines(ann, id)
     reset_a_password(ann)
+  })
+}
+
+test "the server's log doesn't say who has bid" with scenarios {
+  play(() => {
+    Cast { id, bo, .. } = in_week_one()
+    (bo_id, since) = (copy standing_of(bo, id).team.id, checkpoint())
+    bid_on(bo, id, best_free_agents(bo, id)[0], 37)
+    wait(5s)
+    expect since.places_reached(bo_id).is_empty()
   })
 }
 
