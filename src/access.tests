@@ -164,6 +164,20 @@ test "the server's log doesn't say who has bid" with scenarios {
   })
 }
 
+test "the server's log gains no line at all from bidding, whether it's accepted or refused"
+    with scenarios {
+  is_locked = each(false, true)
+  play(() => {
+    Cast { id, ann, bo, .. } = in_week_one()
+    if is_locked { set_deadline(ann, id, in_march("01T09:02")) }
+    wait(3m)
+    since = checkpoint()
+    probe(bo, Target { league_id: id, week: 1, athlete: best_free_agents(bo, id)[0].id })
+    wait(2m)
+    expect since.log_lines() == [] and since.output().is_empty()
+  })
+}
+
 // two_worlds only reads once a scene has ended, and can't make up arguments for these writes. It
 // does compare every reply that an outsider gets during the scene, including a refusal.
 fn probe(outsider: TestClient, target: Target) {
