@@ -8,7 +8,7 @@ A fantasy league's weekly hidden bidding, as a web app in Stet. Managers place s
 
 Those need Node 22.15 or later, and the tests also use Chromium and Python 3. Create an account with the printed code, start a league and share its link. To try it alone, add a few computer teams.
 
-Each league is run by its own commissioner. The site's staff and admins only look after accounts, at /people, and admins can demote or disable each other. Whoever can read the server's disk can read the bids, and its log shows who has placed some. So it's best hosted by someone who isn't playing.
+Each league is run by its own commissioner. The site's staff and admins only look after accounts, at /people, and admins can demote or disable each other. The server's log has sign-ins and the staff's changes, and nothing of the bidding. Whoever can read its disk can still read the bids, so it's best hosted by someone who isn't playing.
 
 ## What's proved
 These hold for every input, taking Stet's store and sign-in on trust. Only the settlement is proved never to panic, and the rest say nothing of a call that does.

@@ -20,7 +20,10 @@ import ./weeks
 // To keep one user from filling the server, add `calls_per_tenant` (`stet doc OVERLOAD`).
 pub fn config() -> http.Config {
   http.Config {
-    logged_params: ["id"],  // Whoever reads the log may also play, so never list a part of a bid.
+    // Whoever reads the log may also play, and a line for each call would show them who is bidding.
+    // people.stet logs what the staff do.
+    audit_before_write: false,
+    log_requests: false,
   }
 }
 
