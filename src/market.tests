@@ -1,9 +1,12 @@
+import calls
 import test_tabs { BrowserTab, css }
 import server/scenarios { TestClient, wait }
 import ./game/ledger { Dollars }
 import ./main { play }
 import ./seasons { Cast, in_week_one, standing_of }
 import ./weeks { close_week }
+import ./teams
+import ./league
 
 pub fn desk_of(client: TestClient, id: Str) -> Desk {
   client.send(Server.market.desk(id)) else panic("no week is open")
@@ -146,5 +149,16 @@ test "a free agent's figures are shown in the table and in the form" with scenar
     expect tab.texts(css("tbody tr > *"))[1..3] == ["{second}", "{star.projection}"]
     tab.click("Bid on {star.name}")
     expect tab.is_visible("Scored {second} last week, and {first + second} this season")
+  })
+}
+
+test "the longest team name leaves a manager's figures on a phone's screen"
+    with scenarios, test_tabs {
+  play(() => {
+    Cast { id, bo, .. } = in_week_one()
+    _ = bo.send(Server.teams.rename(id, calls.Edit.of("Elks", league.Name("W".repeat(40)))))
+    tab = bo.open_tab("/leagues/{id}")
+    tab.resize(390, 800)
+    expect not tab.overflows_horizontally(css(".scoreboard"))
   })
 }
