@@ -15,6 +15,9 @@ fieldset[name=code] { display: contents }
 .stats { grid-template-columns: repeat(3, minmax(0, 1fr)); column-gap: 1rem }
 .stats dd { font-size: clamp(1.25rem, 4vw, 1.875rem) }
 
+/* These hold names that people choose, which may have no spaces. */
+hgroup, .lobby-teams li > div, .outcomes small { overflow-wrap: anywhere }
+
 /* A main column, with a narrower one beside it where there's room. */
 .with-aside { display: grid; grid-template-columns: minmax(0, 1fr); gap: 1.5rem; align-items: start }
 @media (min-width: 62rem) { .with-aside { grid-template-columns: minmax(0, 1fr) 24rem } }
