@@ -35,7 +35,7 @@ Secrecy:
 - Bidding changes nothing that anyone else can see, and no other mutation passes a claim on, apart from closing a week. What that shows is only tested.
 - Someone with no team in a league is refused by every query that takes its id.
 
-The proofs of secrecy cover the exports that src/secrecy.stet lists, which are all those about leagues. A new one has to be added by hand. They leave out sign-in, passwords, /people and timing. Where a mutation draws something at random first, they start after the draw.
+The proofs of secrecy cover the exports that src/secrecy.stet lists, which are all those about leagues. A script in test/ fails if a new one is left out. They leave out sign-in, passwords, /people and timing. Where a mutation draws something at random first, they start after the draw.
 
 ## What's checked
 - The compiler checks that only state.stet and its two parts can touch the tables of claims and losses, even to ask whether a row exists. Other code reaches only the rows of the manager who is calling, and only the closing of a week may open everyone's bids.
