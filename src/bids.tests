@@ -1,3 +1,5 @@
+import sim
+import tasks
 import server/saved_state
 import server/scenarios { TestClient, anonymous }
 import ./account { joined, signed_in }
@@ -94,6 +96,21 @@ test "a claim that's moved up from a screen that's behind doesn't end up last" {
     expect desk_of(bo, id).claims.map(it => it.athlete.id) == [second.athlete.id, third.athlete.id]
     expect reply.contains("Your claims have changed")
   })
+}
+
+test "a bid can't be saved in another team's name" {
+  sim.allow_panics(1)
+  team = each("bo", "cy")
+  was_saved = tasks.isolated(() => {
+    var db = state_in_week_one(1)
+    bo = access.manager(db, backend.fake_user("bo"), "L")
+    db.save_own_bids(bo, 1, [Bid { team, athlete: 0, amount: 5 }])
+    true
+  }) catch _ {
+    false
+  }
+
+  expect was_saved == (team == "bo")
 }
 
 // ## A plain model of the order

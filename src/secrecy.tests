@@ -72,7 +72,10 @@ test "once a week has closed, it's as if nobody else had made a claim that faile
     placed.team == viewer.name or verdict is some(:won | :lost_tie)
   })
 
-  there = closed(with_claims(opening, visible), seed)
+  expect_alike(viewer.name, here, closed(with_claims(opening, visible), seed))
+}
+
+fn expect_alike(viewer_id: Str, here: State, there: State) {
   for asked in [
     Query.my_leagues,
     :overview("L"),
@@ -82,9 +85,23 @@ test "once a week has closed, it's as if nobody else had made a claim that faile
     :log("L"),
     :standings("L"),
   ] {
-    expect asked.run(user(viewer.name), here, Moment.epoch())
-      == asked.run(user(viewer.name), there, Moment.epoch())
+    expect asked.run(user(viewer_id), here, Moment.epoch())
+      == asked.run(user(viewer_id), there, Moment.epoch())
   }
+}
+
+// The test above keeps every claim that lost a tie, so it would let the log name their managers.
+test "the winner of a tie can't tell who lost it, how many did, or whom they'd have dropped" (
+  seed: u8,
+) {
+  opening = state_in_week_one(seed)
+  bos = Wish { person: :bo, athlete: 0, price: 3, drop: none }
+  (anns, cys) = (Wish { ..bos, person: :ann }, Wish { ..bos, person: :cy, drop: true })
+  rivals: List<Wish> = if each(true, false) { [cys] } else { [anns, cys] }
+  here = closed(with_claims(opening, claims_for(opening, [anns, bos])), seed)
+  there = closed(with_claims(opening, claims_for(opening, rivals + [bos])), seed)
+  expect claims_of(there, "cy")[0].verdict is :lost_tie
+  expect_alike("bo", here, there)
 }
 
 fn offers_by(db: State, id: Str) -> List<(Int, Int)> {
