@@ -5,9 +5,11 @@ The brief leaves these open. Each line says what the app does today.
 
 - **Does every winner move to the back, or only the winner of a tie?** Only the winner of a tie. A tie is two or more equal bids for the same athlete that are all still valid when that athlete is awarded.
 - **Which goes first, of equal bids for different athletes?** That of the manager who has better priority at that moment. One manager's equal bids go in the order that they chose.
-- **Are losing bids shown once the week has closed?** No. Only their own manager ever sees them. The log does say when a move won a tie, since the change of priority would show that anyway.
+- **Are losing bids shown once the week has closed?** No. Only their own manager ever sees them. The log does say when a move won a tie, since the change of priority would show that anyway. If only one team was behind the winner, as in any league of two, that tells everyone whose bid lost and what it was.
 - **May a manager's bids add up to more than they have left?** Yes, so that they can place fallbacks. Each bid has to be affordable by itself.
 - **Does the commissioner play?** Yes. Whoever creates a league is its commissioner, and manages a team in it.
+- **Should a deadline bind the commissioner too?** It doesn't. They can reopen a locked week, bid on what the others have since let slip, and close it. They can also close a week before anyone else has had time to bid. Nothing records a reopening. The alternative is that a deadline is final once it has passed, and that no week closes before it.
+- **What if the commissioner stops playing, or their account is disabled?** Their league waits for them, since nobody else can close a week or take the job. The alternative is to let an admin or the other managers replace them.
 - **How many leagues may one account be in?** A hundred, counting finished ones, which can't be left or deleted. That keeps one account from filling the server. Someone with many accounts still could, unless share/joining.stet closes the sign-up.
 
 ## Rules that must always hold
@@ -19,7 +21,7 @@ Who may see and do what:
 
 Claims:
 - Nobody else can see a pending claim, or tell that there is one. That includes the commissioner.
-- Only its manager sees a failed claim, and the reason for it.
+- Only its manager is shown a failed claim, and the reason for it. The league only learns that there was a tie.
 - A claim can't be placed, changed or withdrawn once its week has closed, or its deadline has passed.
 
 Settling a week:
@@ -38,6 +40,7 @@ Settling a week:
 - A bid is in whole dollars, and may be $0.
 - A manager has at most one claim for each athlete in a week.
 - A new or raised claim goes behind its manager's equal bids, and a lowered one goes ahead of them. A claim can only be moved among its equals.
+- A claim is marked as a fallback if it would fail with nobody else bidding. One that isn't marked can still fail because a fallback above it wins.
 - An athlete who is dropped can be claimed from the next week on.
 - A league has 2 to 12 teams, with different names. Nobody joins once its season has started.
 - Team names that only differ in case, spacing or invisible characters count as the same. A name can't be all invisible, or have a character that controls the text around it. Letters of different scripts count as different, even if they look alike.

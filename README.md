@@ -16,15 +16,16 @@ These hold for every input, taking Stet's store and sign-in on trust. Only the s
 Limits:
 - No roster goes over its limit, and no team spends more than its allowance. The draft keeps to that by checking each pick, and charges nothing. Each athlete is saved with one owner, so none can be on two rosters.
 - A season starts with its league's allowance, roster limit and length, and no mutation changes them after that.
+- No mutation puts a person in over a hundred leagues, or leaves a league's commissioner without a team in it.
 
 Claims:
 - A new claim is accepted just when it's in time, valid, and its team's first for that athlete. It's saved as it was offered, behind that team's equal bids.
-- Changing, withdrawing or reordering a claim loses no other. Where those three leave equal bids is only tested.
+- While its week is open, a claim that's as its manager saw it can be withdrawn, or changed to any valid offer, which is saved as it was typed. It can be moved ahead of another just if that's an equal bid. None of those loses another claim. Where they leave equal bids is only tested, against a model.
 - No mutation lets anyone but the commissioner change a league or its season, or anyone but its manager change a team's claims.
-- No mutation changes a claim after its week or its deadline, rewrites a week's results, or adds or removes a team during a season.
+- No mutation changes a claim after its week or its deadline, rewrites a week's results, or adds or removes a team during a season. The commissioner can move a deadline that has passed, though, which reopens the week.
 
 Settling a week:
-- A week closes just when it's open and its commissioner asks. The settlement is given the saved bids of every team in the priority, each team's in their saved order, and no others but the computer teams'. Its moves are saved as the log, and each team gets its own losses.
+- A week closes just when it's open and its commissioner asks, from a screen that has its current deadline. The settlement is given the saved bids of every team in the priority, each team's in their saved order, and no others but the computer teams'. Its moves are saved as the log, and each team gets its own losses.
 - Each move awards the highest bid that's still valid, until none is left. Each bid wins or fails exactly once.
 - Of equal bids, that of the team with the best priority at that moment goes first, and one team's go in its own order. The winner of a tie moves to the back, and nothing else in a settlement changes the priority.
 - A valid bid only fails because of a win that's at least as high, which either took its athlete or was the same team's. The saved reason names the win that ruled it out.
@@ -44,8 +45,9 @@ The proofs of secrecy cover the exports that src/secrecy.stet lists, which are a
 ## What's only tested
 - That closing a week shows nothing of a failed claim, beyond that there was a tie, and that computer teams bid blind. Generated weeks are closed with those claims and without.
 - Secrecy through the whole server. Scenes are played with a manager's claims and without, before a deadline, after it and after closing, and all that the others are sent is compared. Timing isn't, and nor is the stream that keeps an open page up to date.
+- That bidding adds nothing to the server's log.
 - That a manager's desk and results show the claims and reasons that were saved.
-- Invitations, and that someone's list of leagues has only their own.
+- Invitations, the rules for team names, and that someone's list of leagues has only their own.
 - The wording of the reasons, the draw for priority, the draft's picks, the games, the computer teams' choices and everything on the page.
 - Races, lost replies, screens that are out of date, crashes and the largest possible week.
 
@@ -60,6 +62,7 @@ Stet's pages are experimental, and `stet doc KNOWN.pages` lists their known bugs
 For a hosting service, run `stet release --verify --target x86_64-linux-gnu` and then `stet deploy docker`, which adds a Dockerfile and out/backup. Ship everything in out/, and give it these settings. `stet doc DEPLOY BACKUPS` has the rest.
 - HOST=0.0.0.0 serves other machines, and PORT is 8080 by default. HOSTS lists the names that people call it by, separated by commas, such as notes.example.com or a router's nas.lan or nas.fritz.box. The server refuses any other, apart from an address or a local name such as localhost.
 - STET_BEHIND_PROXY=https says that a proxy in front of it handles TLS. With no proxy, as on a local network, set it to `none`. Passwords and cookies then travel unencrypted.
+- STET_MEMORY limits its memory, as in 2G. Every league is held there, and once it's three quarters full nobody can bid. A new season of twelve teams takes about 50 KB, and an account that sets out to can take about 100 MB.
 - DATA is the folder that it saves in, which has to be on a disk that lasts. After the first start, set DATA_THERE=1, so that it won't start empty if that disk is missing. Back it up with `out/backup --from FOLDER --to NEW_FOLDER`, and never with cp.
 - ADMIN_EMAIL and ADMIN_PASSWORD add an admin. Use an address that's yours, since its mail can reset the password. If no admin can sign in, a new address adds another.
 - SMTP is the mail relay's HOST:PORT, and SMTP_LOGIN is user:password@HOST if it needs a login. MAIL_FROM is the sender's address, and SITE_URL is where a mail's links lead.
