@@ -13,7 +13,12 @@ import ./state { State }
 
 // `week` and `deadline` are those on the commissioner's screen. So a second press can't close the
 // next week too, and nobody closes one early without having been warned.
-export mutation close(_user: User, league_id: Text, week: Int, deadline: Moment?) -> After<Closing, ()> {
+export mutation close(
+  _user: User,
+  league_id: Text,
+  week: Int,
+  deadline: Moment?,
+) -> After<Closing, ()> {
   After(Closing { league_id, week, deadline, seed: Random.below(Int.max_value()) })
 }
 

@@ -54,7 +54,11 @@ pub view ClaimsDesk(overview: Overview, desk: Desk, athletes: List<Profile>, lat
       current = desk.claims.first_where(it => it.target == opened.target) else opened
       <ChangeClaimDialog placed={current} desk={desk} on.close={@open_dialog = none}/>
     }
-    some(:deadline(week)) => <DeadlineDialog week={week} desk={desk} on.close={@open_dialog = none}/>
+    some(:deadline(week)) => <DeadlineDialog
+      week={week}
+      desk={desk}
+      on.close={@open_dialog = none}
+    />
     none => {}
   }
 }
