@@ -1,3 +1,4 @@
+import calls { CallError }
 import test_tabs { css }
 import time
 import server/scenarios { TestClient, becomes_true, wait }
@@ -5,7 +6,8 @@ import ./main { play }
 import ./market { best_free_agents, bid_on, desk_of }
 import ./seasons { Cast, in_week_one }
 import ./weeks { close_week }
-import ./bids
+import ./timeline { timeline_with_deadline }
+import ./bids { Offer }
 
 // A scene starts on March 1, just after 09:00.
 pub fn in_march(day_and_time: Str) -> Moment {
@@ -24,6 +26,43 @@ test "the next deadline is a week on, unless that leaves less than a day" {
   expect following(deadline, in_march(each("09T20:01", "12T08:00"))) == in_march("17T20:00")
 }
 
+test "a week closes at its deadline, and not a second before" {
+  var league = timeline_with_deadline()
+  league.bid("ann", Offer { amount: 0 })
+  wanted = league.desk("ann").claims[0].athlete.id
+  league.now = in_march("05T20:00") - 1s
+  expect league.close("ann") fails CallError(e)
+    and e.message == "Week 1 can't be closed before its deadline."
+  expect league.desk("ann").week == 1 and league.desk("ann").claims.size == 1
+
+  league.now = in_march("05T20:00")
+  league.close("ann")
+  expect league.desk("ann").roster.any(athlete => athlete.id == wanted)
+  expect league.desk("ann").deadline == in_march("12T20:00")
+  expect league.close("ann") fails CallError(e)
+    and e.message == "Week 2 can't be closed before its deadline."
+}
+
+test "the commissioner is told when the week can be closed, and then can"
+    with scenarios, test_tabs {
+  play(() => {
+    Cast { id, ann, bo, .. } = in_week_one()
+    set_deadline(ann, id, in_march("01T09:02"))
+    tab = ann.open_tab("/leagues/{id}")
+    expect tab.has_text(css(".closing-time"), "You can close the week from Mar 1, 2027, 9:02")
+    expect tab.is_disabled("Close week 1")
+    expect bo.open_tab("/leagues/{id}").count(css(".closing-time")) == 0
+
+    wait(2m)
+    expect becomes_true(5s, () => tab.count(css(".closing-time")) == 0)
+    tab.click("Close week 1")
+    tab.click("Settle the claims")
+    tab.click("Claims")
+    expect tab.has_text(css(".closing-time"), "from Mar 8, 2027, 9:02")
+    expect tab.is_disabled("Close week 2")
+  })
+}
+
 test "claims lock at the deadline, and those placed in time are settled" with scenarios, test_tabs {
   play(() => {
     Cast { id, ann, bo, .. } = in_week_one()
@@ -36,8 +75,7 @@ test "claims lock at the deadline, and those placed in time are settled" with sc
     office.type("Time", "09:02")
     office.click("Save deadline")
     expect office.has_text(css(".deadline"), "on Mar 1, 2027, 9:02")
-    office.click("Close week 1")
-    expect office.has_text(css("dialog"), "The deadline hasn't passed")
+    expect office.is_disabled("Close week 1")
     office.close()
 
     bid_on(bo, id, free[0], 10)
@@ -95,23 +133,17 @@ test "a deadline that's being typed as the week closes doesn't lock the next"
   })
 }
 
-test "a week whose deadline has been put off isn't closed without a warning"
+test "a week that has been given a deadline isn't closed from a dialog that was already open"
     with scenarios, test_tabs {
   play(() => {
     Cast { id, ann, bo, .. } = in_week_one()
-    set_deadline(ann, id, in_march("01T09:02"))
-    wait(3m)
     tab = ann.open_tab("/leagues/{id}")
     tab.click("Close week 1")
     set_deadline(ann, id, in_march("03T20:00"))
     wait(5s)
     tab.click("Settle the claims")
     expect desk_of(bo, id).week == 1 and tab.has_text(css("body"), "The deadline has changed")
-
-    tab.click("Close week 1")
-    expect tab.has_text(css("dialog"), "The deadline hasn't passed")
-    tab.click("Settle the claims")
-    expect desk_of(bo, id).week == 2
+    expect tab.is_disabled("Close week 1")
   })
 }
 
@@ -134,7 +166,8 @@ test "a dialog saves just when what it was opened on still stands" with scenario
     Cast { id, ann, .. } = in_week_one()
     free = best_free_agents(ann, id)
     bid_on(ann, id, free[0], 5, desk_of(ann, id).roster[0])
-    if has_deadline { set_deadline(ann, id, in_march("02T20:00")) }
+    if has_deadline { set_deadline(ann, id, in_march("01T09:02")) }
+    if decision is :close { wait(2m) }
     tab = ann.open_tab("/leagues/{id}")
     match decision {
       :place_claim | :change_claim => {
@@ -151,7 +184,10 @@ test "a dialog saves just when what it was opened on still stands" with scenario
 
     match meanwhile {
       :nothing_happens => {}
-      :week_closes => close_week(ann, id)
+      :week_closes => {
+        wait(2m)
+        close_week(ann, id)
+      }
       :deadline_moves => set_deadline(ann, id, in_march("03T20:00"))
     }
 

@@ -95,6 +95,14 @@ fn bids_changed_in_time(before: State, after: State, now: Moment) -> Bool {
   })
 }
 
+fn weeks_closed_after_deadline(before: State, after: State, now: Moment) -> Bool {
+  after.seasons.all_changes(before.seasons, (_, old_season, new_season) => {
+    earlier = old_season else return true
+    deadline = earlier.deadline else return true
+    new_season?.week == earlier.week or now >= deadline
+  })
+}
+
 fn results_are_kept(before: State, after: State) -> Bool {
   after.weeks.all_old_rows(before.weeks, _ => false)
     and after.losses.all_old_rows(before.losses, _ => false)

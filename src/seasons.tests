@@ -42,6 +42,19 @@ pub fn state_in_week_one(seed: Int) -> State {
   db
 }
 
+// The league L before its season, with Ann as its commissioner.
+pub fn state_in_preseason() -> State {
+  var db = empty_state()
+  settings = Settings { name: "Sunday League" }
+  db.leagues.insert("L", League { commissioner_id: "ann", invite_code: "code", settings })
+  for id in ["ann", "bo", "cy"] { db.teams.insert(("L", id), Team { name: Name(id) }) }
+  db
+}
+
+pub fn kickoff_with_seed(overview: Overview, seed: Int) -> Kickoff {
+  Kickoff { seen: Seen.of(overview), seed }
+}
+
 pub fn start_season(client: TestClient, id: Str) {
   client.send(Server.seasons.start(Seen.of(client.send(Server.leagues.overview(id)))))
 }

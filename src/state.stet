@@ -125,6 +125,12 @@ pub State is saved_state.Stored {
     )
     proved require kept_time
 
+    kept_open = tx.keeps_rule(
+      "no week closes before its deadline",
+      weeks_closed_after_deadline(before, after, tx.now),
+    )
+    proved require kept_open
+
     kept_results =
       tx.keeps_rule("a week's results are never rewritten", results_are_kept(before, after))
     proved require kept_results

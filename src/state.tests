@@ -189,9 +189,22 @@ test "a week's results are never rewritten" {
   expect not is_allowed("ann", current => current.losses.remove(("S", 1, "bo")))
 }
 
+fn close_sample_week(edit current: State, next_deadline: Moment?) {
+  current.weeks.put(("S", 2), closed_week([]))
+  current.seasons.put("S", Season { ..sample_season(), week: 3, deadline: next_deadline })
+}
+
+test "no week closes before its deadline" {
+  next = Moment.epoch() + 169h
+  expect is_allowed("ann", elapsed: 1h, current => close_sample_week(edit current, next))
+  expect broken_rule("ann", elapsed: 1h - 1ms, current => close_sample_week(edit current, next))
+      is some(rule)
+    and rule.contains("no week closes before its deadline")
+}
+
 test "a ledger changes only as the log says" {
   (is_logged, is_recorded, is_advanced) = (each(true, false), each(true, false), each(true, false))
-  was_allowed = is_allowed("ann", current => {
+  was_allowed = is_allowed("ann", elapsed: 1h, current => {
     var season = sample_season()
     if is_logged { current.weeks.put(("S", 2), closed_week([signing])) }
     if is_recorded { season.ledger.record(signing) }

@@ -12,7 +12,7 @@ import ./league { ClosedWeek, Season }
 import ./state { State }
 
 // `week` and `deadline` are those on the commissioner's screen. So a second press can't close the
-// next week too, and nobody closes one early without having been warned.
+// next week too.
 export mutation close(
   _user: User,
   league_id: Text,
@@ -26,8 +26,11 @@ pub type Closing { league_id: Text, week: Int, deadline: Moment?, seed: Int }
 
 pub Closing is backend.Change {
   fn save(self, user: User, edit db: State, edit tx: Tx) {
-    // A week closes just when it's open and the commissioner asks, knowing its deadline.
-    claim succeeds == may_close(old db, user.id, @league_id, @week, @deadline)
+    // A week closes just when it's open, any deadline has passed, and the commissioner asks,
+    // knowing that deadline.
+    claim succeeds
+      == (may_close(old db, user.id, @league_id, @week, @deadline)
+        and if @deadline is some(at) { old tx.now >= at })
 
     // It's settled once, from the saved ledger, with each manager's bids in the order that they
     // were saved.
@@ -52,6 +55,10 @@ pub Closing is backend.Change {
     season = access.commissioner(db, user, @league_id).open_week(@week)
     if season.deadline != @deadline {
       fail calls.invalid("The deadline has changed, so the week wasn't closed.")
+    }
+
+    if season.deadline is not none and not season.is_locked(tx.now) {
+      fail calls.invalid("Week {@week} can't be closed before its deadline.")
     }
 
     bids = db.unseal_bids(@league_id, @week, season.ledger.priority)

@@ -3,7 +3,7 @@ import tasks
 import server/scenarios { TestClient, kill, start }
 import ./bids { Offer, Target }
 import ./main { play }
-import ./market { best_free_agents, bid_on, desk_of }
+import ./market { Desk, best_free_agents, bid_on, desk_of }
 import ./seasons { Cast, in_week_one }
 import ./results
 
@@ -16,6 +16,10 @@ pub fn close_week(commissioner: TestClient, id: Str) {
 
 pub fn closing_with_seed(league_id: Str, week: Int, seed: Int) -> Closing {
   Closing { league_id, week, deadline: none, seed }
+}
+
+pub fn closing_from(desk: Desk) -> Closing {
+  Closing { league_id: desk.league_id, week: desk.week, deadline: desk.deadline, seed: 1 }
 }
 
 test "claims outlast a restart, and the highest is awarded when the week closes" {

@@ -7,7 +7,7 @@ import ../../src/profiles { Profile }
 import ../../src/results { Report }
 import ./athlete { Roster }
 import ./claim_dialogs { ChangeClaimDialog, NewClaimDialog }
-import ./close_week { CloseWeekButton }
+import ./close_week { CloseWeekButton, ClosingTime }
 import ./deadline { DeadlineButton, DeadlineDialog, DeadlineNotice }
 import ./free_agents { FreeAgents }
 import ./my_claims { MyClaims }
@@ -69,6 +69,7 @@ view Scoreboard(overview: Overview, desk: Desk, on.deadline) {
       <hgroup>
         <h1>"{overview.team_name} · Week {desk.week} of {overview.settings.weeks}"</h1>
         <DeadlineNotice desk={desk}/>
+        if overview.is_commissioner { <ClosingTime desk={desk}/> }
       </hgroup>
       if overview.is_commissioner {
         <div class="row">

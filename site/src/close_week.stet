@@ -1,5 +1,6 @@
 // The commissioner's button that settles the week.
 import icons { Icon }
+import locale
 import router
 import widgets/dialog
 import ../../src/market { Desk }
@@ -9,11 +10,10 @@ import ../../src/weeks
 action close_week(desk: Desk) {
   skip if running
 
-  warning = match desk.deadline {
-    none => "You can't see who has bid, so make sure that everyone has had their chance. "
-    some(_) if not desk.is_locked =>
-      "The deadline hasn't passed, so some managers may still mean to bid. "
-    some(_) => ""
+  warning = if desk.deadline is none {
+    "You can't see who has bid, so make sure that everyone has had their chance. "
+  } else {
+    ""
   }
 
   detail = "{warning}Every claim will be settled, and that can't be undone."
@@ -24,7 +24,18 @@ action close_week(desk: Desk) {
 }
 
 pub view CloseWeekButton(desk: Desk) {
-  <button class="primary" on.click={close_week(desk)}>
+  <button
+    class="primary"
+    disabled={desk.deadline is not none and not desk.is_locked}
+    on.click={close_week(desk)}
+  >
     <Icon name={icons.gavel}/>"Close week {desk.week}"
   </button>
+}
+
+// Says why the button is disabled.
+pub view ClosingTime(desk: Desk) {
+  if desk.deadline is some(at) and not desk.is_locked {
+    <p class="closing-time">"You can close the week from {locale.date_time(at)}"</p>
+  }
 }
