@@ -62,8 +62,9 @@ test "only staff can tell what a member's email address is" with scenarios {
     bo.send(Server.commissioner.delete_league(league_of("Brief", bo, [])))
     bo.send(Server.teams.add_computer(id))
     start_season(bo, id)
+    close_week(bo, id)
     try_deadlines(bo, id)
-    probe(bo, Target { league_id: id, week: 1, athlete: best_free_agents(bo, id)[0].id })
+    probe(bo, Target { league_id: id, week: 2, athlete: best_free_agents(bo, id)[0].id })
   })
 }
 
@@ -116,13 +117,13 @@ test "claims stay hidden after the deadline, in a later week with a computer tea
         bo.post_call(Server.bids.withdraw(targets[1], calls.Seen.of(offer)))
       })
 
-      // Ann reopens the week once, and the scene ends with it locked again.
-      wait(2m)
-      for outsider in [copy ann, copy cy] { probe(outsider, targets[0]) }
+      // Ann puts the deadline off once, and can't reopen the week after it has locked.
       set_deadline(ann, id, in_march("01T09:04"))
       probe(ann, targets[0])
       cy.send(Server.bids.place(targets[0], Offer { amount: 37 }))
-      wait(2m)
+      wait(4m)
+      expect set_deadline(ann, id, in_march("01T09:30")) fails e and e.message.contains("final")
+      for outsider in [copy ann, copy cy] { probe(outsider, targets[0]) }
       reset_a_password(ann)
       expect desk_of(ann, id).is_locked
     },
@@ -208,13 +209,13 @@ fn read_everything(outsider: TestClient, id: Str) {
   _ = outsider.send(Server.seasons.standings(id))
 }
 
-// Sets one, puts it off, brings it forward and removes it.
+// Sets one, puts it off, brings it forward and tries to remove it.
 fn try_deadlines(commissioner: TestClient, id: Str) {
   for time in ["03T20:00", "04T20:00", "02T20:00"] {
     set_deadline(commissioner, id, in_march(time))
   }
 
-  set_deadline(commissioner, id, none)
+  expect set_deadline(commissioner, id, none) fails e and e.message.contains("can't be removed")
 }
 
 // It's that of a spare account, since a reset would sign the outsider out.

@@ -94,16 +94,83 @@ test "claims lock at the deadline, and those placed in time are settled" with sc
   })
 }
 
-test "only the commissioner changes a deadline, and removing it reopens the week" with scenarios {
+test "only the commissioner changes a deadline, and not even they reopen the week" with scenarios {
   play(() => {
     Cast { id, ann, bo, .. } = in_week_one()
     expect set_deadline(ann, id, in_march("01T09:02") + one_day * 365) fails e
       and e.message == "Choose a time within the next year."
     set_deadline(ann, id, in_march("01T09:02"))
+    expect set_deadline(bo, id, in_march("02T20:00")) fails e and e.kind is :forbidden
     wait(3m)
     expect set_deadline(bo, id, none) fails e and e.kind is :forbidden
-    set_deadline(ann, id, none)
-    bid_on(bo, id, best_free_agents(bo, id)[0], 5)
+    expect set_deadline(ann, id, none) fails e and e.message == is_final
+    expect desk_of(bo, id).is_locked
+  })
+}
+
+const is_final = "The deadline has passed, so it's final."
+const is_too_soon = "A deadline can only be brought forward to at least 24 hours from now."
+
+test "a deadline that has passed is final" {
+  var league = timeline_with_deadline()
+  league.bid("bo", Offer { amount: 40 })
+  league.now = in_march("05T20:00")
+  expect league.set_deadline("ann", in_march("07T20:00")) fails CallError(e)
+    and e.message == is_final
+  expect league.set_deadline("ann", none) fails CallError(e) and e.message == is_final
+  expect league.bid("ann", Offer { amount: 41 }) fails CallError(e)
+    and e.message == "The deadline has passed, so claims are locked."
+  league.close("ann")
+  expect league.desk("bo").left == 60 and league.desk("ann").left == 100
+}
+
+test "a deadline can be put off, but not removed, or brought forward to within a day" {
+  var league = timeline_with_deadline()
+  expect league.set_deadline("ann", none) fails CallError(e)
+    and e.message == "A deadline can't be removed."
+  expect league.set_deadline("ann", in_march("02T08:59")) fails CallError(e)
+    and e.message == is_too_soon
+  league.set_deadline("ann", in_march("02T09:00"))
+
+  league.now = in_march("02T08:50")
+  league.set_deadline("ann", in_march("02T10:00"))
+  expect league.set_deadline("ann", in_march("02T09:30")) fails CallError(e)
+    and e.message == is_too_soon
+  expect league.desk("bo").deadline == in_march("02T10:00")
+
+  in_a_year = league.now + one_day * 365
+  expect league.set_deadline("ann", in_a_year + 1ms) fails CallError(e)
+    and e.message == "Choose a time within the next year."
+  league.set_deadline("ann", in_a_year)
+}
+
+test "the commissioner is warned about a first deadline, and can't move one that has passed"
+    with scenarios, test_tabs {
+  play(() => {
+    Cast { id, ann, bo, .. } = in_week_one()
+    tab = ann.open_tab("/leagues/{id}")
+    tab.click("Set a deadline")
+    expect tab.has_text(
+      css("dialog .alert"),
+      "can't be removed, and no week will close before its deadline",
+    )
+    tab.type("Day", "2027-03-01")
+    tab.type("Time", "09:03")
+    tab.click("Save deadline")
+
+    tab.click("Move the deadline")
+    expect tab.count(css("dialog .alert")) == 0 and not tab.is_visible("Remove it")
+    tab.type("Day", "2027-03-01")
+    tab.type("Time", "09:02")
+    tab.click("Save deadline")
+    expect tab.is_visible(is_too_soon)
+
+    tab.type("Day", "2027-03-07")
+    wait(4m)
+    tab.click("Save deadline")
+    expect tab.is_visible(is_final) and desk_of(bo, id).deadline == in_march("01T09:03")
+    tab.click("Cancel")
+    expect not tab.is_visible("Move the deadline")
   })
 }
 
@@ -148,12 +215,11 @@ test "a week that has been given a deadline isn't closed from a dialog that was 
 }
 
 // Each way to save from one of the desk's dialogs.
-table Decision    | button: Str         | rests_on_deadline: Bool {
-  place_claim     | "Place claim"       | false
-  change_claim    | "Save claim"        | false
-  move_deadline   | "Save deadline"     | true
-  remove_deadline | "Remove it"         | true
-  close           | "Settle the claims" | true
+table Decision  | button: Str         | rests_on_deadline: Bool {
+  place_claim   | "Place claim"       | false
+  change_claim  | "Save claim"        | false
+  move_deadline | "Save deadline"     | true
+  close         | "Settle the claims" | true
 }
 
 type Meanwhile = nothing_happens | week_closes | deadline_moves
@@ -161,20 +227,23 @@ type Meanwhile = nothing_happens | week_closes | deadline_moves
 test "a dialog saves just when what it was opened on still stands" with scenarios, test_tabs {
   set_time_limit(120s)
   (decision, meanwhile) = (each(Decision.all), each(Meanwhile.all))
-  has_deadline = decision is :remove_deadline or each(true, false)
+  has_deadline = each(true, false)
+
+  // The button only works once a deadline has passed, and then that can't be moved.
+  is_locked = has_deadline and decision is :close
   play(() => {
     Cast { id, ann, .. } = in_week_one()
     free = best_free_agents(ann, id)
     bid_on(ann, id, free[0], 5, desk_of(ann, id).roster[0])
     if has_deadline { set_deadline(ann, id, in_march("01T09:02")) }
-    if decision is :close { wait(2m) }
+    if is_locked { wait(2m) }
     tab = ann.open_tab("/leagues/{id}")
     match decision {
       :place_claim | :change_claim => {
         tab.click("Bid on {free[if decision is :change_claim { 0 } else { 1 }].name}")
         tab.type("Your bid", "9")
       }
-      :move_deadline | :remove_deadline => {
+      :move_deadline => {
         tab.click(if has_deadline { "Move the deadline" } else { "Set a deadline" })
         tab.type("Day", "2027-03-01")
         tab.type("Time", "10:00")
@@ -188,14 +257,17 @@ test "a dialog saves just when what it was opened on still stands" with scenario
         wait(2m)
         close_week(ann, id)
       }
+      :deadline_moves if is_locked => {
+        expect set_deadline(ann, id, in_march("03T20:00")) fails e and e.message == is_final
+      }
       :deadline_moves => set_deadline(ann, id, in_march("03T20:00"))
     }
 
     wait(5s)
     earlier = desk_of(ann, id)
     tab.click(decision.button)
-    is_behind =
-      meanwhile is :week_closes or (meanwhile is :deadline_moves and decision.rests_on_deadline)
+    is_behind = meanwhile is :week_closes
+      or (meanwhile is :deadline_moves and decision.rests_on_deadline and not is_locked)
     expect (desk_of(ann, id) == earlier) == is_behind
   })
 }

@@ -103,6 +103,24 @@ fn weeks_closed_after_deadline(before: State, after: State, now: Moment) -> Bool
   })
 }
 
+fn weeks_never_reopen(before: State, after: State, now: Moment) -> Bool {
+  after.seasons.all_changes(before.seasons, (_, old_season, new_season) => {
+    earlier = old_season else return true
+    later = new_season else return false
+    if later.week != earlier.week { return later.week > earlier.week }
+    deadline = earlier.deadline else return true
+    now < deadline or later.deadline == deadline
+  })
+}
+
+// Whoever was shown the old deadline can bid until then or for 24 hours, whichever ends first.
+fn deadlines_give_notice(before: State, after: State, now: Moment) -> Bool {
+  after.seasons.all_changes(before.seasons, (_, old_season, new_season) => {
+    shown = old_season?.deadline else return true
+    new_season?.deadline is some(deadline) and (deadline >= shown or deadline >= now + 24h)
+  })
+}
+
 fn results_are_kept(before: State, after: State) -> Bool {
   after.weeks.all_old_rows(before.weeks, _ => false)
     and after.losses.all_old_rows(before.losses, _ => false)

@@ -131,6 +131,18 @@ pub State is saved_state.Stored {
     )
     proved require kept_open
 
+    kept_locks = tx.keeps_rule(
+      "a week that has locked or closed never reopens",
+      weeks_never_reopen(before, after, tx.now),
+    )
+    proved require kept_locks
+
+    kept_notice = tx.keeps_rule(
+      "a deadline isn't removed, or brought forward to less than 24 hours away",
+      deadlines_give_notice(before, after, tx.now),
+    )
+    proved require kept_notice
+
     kept_results =
       tx.keeps_rule("a week's results are never rewritten", results_are_kept(before, after))
     proved require kept_results

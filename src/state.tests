@@ -202,6 +202,26 @@ test "no week closes before its deadline" {
     and rule.contains("no week closes before its deadline")
 }
 
+fn may_move_deadline(elapsed: Duration, to: Duration?) -> Bool {
+  season = Season { ..sample_season(), deadline: to.map(it => Moment.epoch() + it) }
+  is_allowed("ann", elapsed: elapsed, current => current.seasons.put("S", season))
+}
+
+test "a week that has locked or closed never reopens" {
+  expect may_move_deadline(1h - 1ms, 48h) and not may_move_deadline(1h, 48h)
+  went_back = broken_rule("ann", elapsed: 1h, current => {
+    current.seasons.put("S", Season { ..sample_season(), week: 1 })
+  })
+
+  expect went_back is some(rule) and rule.contains("never reopens")
+}
+
+test "a deadline isn't removed, or brought forward to less than 24 hours away" {
+  expect may_move_deadline(-24h, 0s) and not may_move_deadline(-24h, -1ms)
+  expect may_move_deadline(0s, 2h) and not may_move_deadline(0s, none)
+  expect not is_allowed("ann", elapsed: 1h, current => close_sample_week(edit current, none))
+}
+
 test "a ledger changes only as the log says" {
   (is_logged, is_recorded, is_advanced) = (each(true, false), each(true, false), each(true, false))
   was_allowed = is_allowed("ann", elapsed: 1h, current => {

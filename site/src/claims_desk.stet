@@ -73,7 +73,7 @@ view Scoreboard(overview: Overview, desk: Desk, on.deadline) {
       </hgroup>
       if overview.is_commissioner {
         <div class="row">
-          <DeadlineButton desk={desk} on.click={on.deadline()}/>
+          if not desk.is_locked { <DeadlineButton desk={desk} on.click={on.deadline()}/> }
           <CloseWeekButton desk={desk}/>
         </div>
       }

@@ -31,16 +31,12 @@ pub view DeadlineButton(desk: Desk, ...button) {
 pub view DeadlineDialog(week: Int, desk: Desk, on.close) {
   live decision = calls.deciding_on(desk.deadline)
 
-  fn save(deadline: Moment?) {
-    await Server.deadlines.set(desk.league_id, week, @decision.seen, deadline)
-    await on.close()
-  }
-
   action choose(day: time.Date, hour: time.TimeOfDay) {
     skip if running
 
     at = locale.moment_at(day, hour) else fail calls.invalid("There's no such time where you are.")
-    await save(at)
+    await Server.deadlines.set(desk.league_id, week, @decision.seen, at)
+    await on.close()
   }
 
   <dialog.Dialog aria-label="Deadline" on.close={on.close()}>
@@ -49,12 +45,18 @@ pub view DeadlineDialog(week: Int, desk: Desk, on.close) {
       <p class="muted">
         "Claims lock at this time, and again every seven days. You still close each week yourself."
       </p>
+      if desk.deadline is none {
+        <p class="alert warning">
+          "Once it's saved, the deadline can't be removed, and no week will close before its deadline."
+        </p>
+      } else {
+        <p>
+          "Until it passes, you can put it off, or bring it forward to a time at least 24 hours from now."
+        </p>
+      }
       <Field label="Day" name="day" type="date" required/>
       <Field label="Time" name="hour" type="time" required/>
       <footer>
-        if desk.deadline is not none {
-          <button type="button" class="ghost" on.click={await save(none)}>"Remove it"</button>
-        }
         <button type="button" on.click={on.close()}>"Cancel"</button>
         <button class="primary">"Save deadline"</button>
       </footer>
