@@ -61,6 +61,7 @@ test "only staff can tell what a member's email address is" with scenarios {
     admin.send(Server.commissioner.hand_over(id, bo_id))
     bo.send(Server.commissioner.delete_league(league_of("Brief", bo, [])))
     bo.send(Server.teams.add_computer(id))
+    _ = bo.send(Server.teams.rename(id, calls.Edit.of("Office team 0", "Elks")))
     start_season(bo, id)
     close_week(bo, id)
     try_deadlines(bo, id)

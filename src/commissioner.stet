@@ -1,7 +1,7 @@
 // What a commissioner can change about their league.
 import calls { Edit }
-import server/backend { User }
-import ./access
+import server/backend { Tx, User }
+import ./access { Manager }
 import ./league { League, Settings }
 import ./state { State }
 import ./teams
@@ -22,12 +22,27 @@ export mutation change_settings(
   settings
 }
 
-export mutation hand_over(user: User, edit db: State, league_id: Text, team_id: Text) {
+export mutation hand_over(user: User, edit db: State, edit tx: Tx, league_id: Text, team_id: Text) {
+  claim if succeeds and team_id != user.id {
+    is_appointed(db, old db, league_id, team_id, old tx.now)
+  }
+
+  // A commissioner can't keep a week from becoming overdue by naming themselves.
+  claim if team_id == user.id { identical(db, old db) }
+
   manager = access.commissioner(db, user, league_id)
   team =
     db.teams.get((league_id, team_id)) else fail calls.not_found("That team isn't in this league.")
   if team.is_computer { fail calls.invalid("The commissioner has to be a person.") }
-  db.leagues.put(league_id, League { ..manager.league, commissioner_id: team_id })
+  if team_id != manager.id { appoint(edit db, manager, team_id, tx.now) }
+}
+
+fn appoint(edit db: State, manager: Manager, commissioner_id: Str, now: Moment) {
+  db.leagues.put(manager.league_id, League {
+    ..manager.league,
+    commissioner_id,
+    changed_hands_at: now,
+  })
 }
 
 // Before its season, a league has no rows but its own and its teams'.
@@ -35,4 +50,16 @@ export mutation delete_league(user: User, edit db: State, league_id: Text) {
   access.commissioner(db, user, league_id).check_preseason()
   teams.remove_all(edit db.teams, league_id)
   db.leagues.remove(league_id)
+}
+
+// ## What the claims mean
+
+// The league has this commissioner as of `now`, and is otherwise as it was.
+spec fn is_appointed(db: State, earlier: State, league_id: Str, team_id: Str, now: Moment) -> Bool {
+  (some(was), some(row)) =
+    (earlier.leagues.row(league_id), db.leagues.row(league_id)) else return false
+  row.commissioner_id == team_id
+    and row.changed_hands_at == now
+    and row.invite_code == was.invite_code
+    and row.settings == was.settings
 }

@@ -17,8 +17,13 @@ pub data Settings {
   weeks: SeasonLength = 14,
 }
 
-// Whoever has `invite_code` can join.
-pub data League { commissioner_id: Text, invite_code: Text, settings: Settings }
+// Whoever has `invite_code` can join. `changed_hands_at` is when the commissioner's job last did.
+pub data League {
+  commissioner_id: Text,
+  invite_code: Text,
+  settings: Settings,
+  changed_hands_at: Moment? = none,
+}
 
 pub data Team { name: Name, is_computer: Bool = false }
 
@@ -29,6 +34,7 @@ pub data Season {
   ledger: Ledger,
   athletes: List<Athlete>,
   deadline: Moment? = none,
+  started_at: Moment? = none,  // Older releases didn't record this.
 }
 
 pub fn Season.is_over(self) -> Bool { @week > @last_week }

@@ -4,6 +4,7 @@ import ./access
 import ./bids { Offer, Target }
 import ./game/ledger { Obstacle }
 import ./game/settlement
+import ./overdue
 import ./profiles { Profile, profile }
 import ./state { State }
 
@@ -16,6 +17,7 @@ pub data Desk {
   week: Int,
   deadline: Moment?,
   is_locked: Bool,
+  is_overdue: Bool,
   left: Int,
   priority: Int,
   roster: List<Profile>,
@@ -44,6 +46,7 @@ export query desk(user: User, db: State, now: Now, league_id: Text) -> Desk? {
     week: season.week,
     deadline: season.deadline,
     is_locked: season.is_locked(now),
+    is_overdue: overdue.is_overdue(db, manager, season, now),
     left: season.ledger.left(manager.id),
     priority: season.ledger.rank(manager.id),
     roster: profiles.roster(season, manager.id),

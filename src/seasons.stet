@@ -22,7 +22,9 @@ export mutation start(_user: User, seen: Seen<Overview>) -> After<Kickoff, ()> {
 pub type Kickoff { seen: Seen<Overview>, seed: Int }
 
 pub Kickoff is backend.Change {
-  fn save(self, user: User, edit db: State, edit _tx: Tx) {
+  fn save(self, user: User, edit db: State, edit tx: Tx) {
+    claim if succeeds { db.seasons.row(@seen.value.id)?.started_at == old tx.now }
+
     commissioner = access.commissioner(db, user, @seen.value.id)
     commissioner.check_preseason()
     current = leagues.overview_for(db, commissioner)
@@ -31,7 +33,8 @@ pub Kickoff is backend.Change {
       fail calls.invalid("A season needs at least {min_teams} teams.")
     }
 
-    db.seasons.insert(commissioner.league_id, new_season(current, @seed))
+    season = Season { ..new_season(current, @seed), started_at: tx.now }
+    db.seasons.insert(commissioner.league_id, season)
   }
 }
 

@@ -160,7 +160,8 @@ fn LeagueChange.run(self, user: User, edit db: State, edit tx: Tx) -> Answer {
     :create(new_league) => return :text(new_league.save(user, edit db, edit tx))
     :settings(league_id, change) =>
       return :settings(commissioner.change_settings(user, edit db, league_id, change))
-    :hand_over(league_id, team_id) => commissioner.hand_over(user, edit db, league_id, team_id)
+    :hand_over(league_id, team_id) =>
+      commissioner.hand_over(user, edit db, edit tx, league_id, team_id)
     :delete(league_id) => commissioner.delete_league(user, edit db, league_id)
     :renew_invitation(renewal) => renewal.save(user, edit db, edit tx)
   }

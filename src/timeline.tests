@@ -9,6 +9,7 @@ import ./market { Desk }
 import ./seasons { kickoff_with_seed, state_in_preseason }
 import ./state { State }
 import ./weeks { closing_from }
+import ./commissioner
 import ./leagues
 
 pub data Timeline { db: State, now: Moment }
@@ -60,4 +61,8 @@ pub fn Timeline.set_deadline(edit self, who: Str, deadline: Moment?) {
 pub fn Timeline.close(edit self, who: Str) {
   closing = closing_from(@desk(who))
   @change(who, (user, db, tx) => closing.save(user, edit db, edit tx))
+}
+
+pub fn Timeline.hand_over(edit self, who: Str, successor: Str) {
+  @change(who, (user, db, tx) => commissioner.hand_over(user, edit db, edit tx, "L", successor))
 }
