@@ -4,6 +4,7 @@ import calls
 import server/backend { User }
 import server/private_rows { Private }
 import ./league { League, Season, Team }
+import ./overdue
 import ./state { State }
 
 // A user's place in one league. Only this module can make one, so an export can't skip the test.
@@ -36,6 +37,18 @@ pub fn manager(db: State, user: User, league_id: Str) -> Manager {
 pub fn commissioner(db: State, user: User, league_id: Str) -> Manager {
   found = manager(db, user, league_id)
   if not found.is_commissioner() { fail calls.forbidden("Only the commissioner can do that.") }
+  found
+}
+
+// A manager who may take the commissioner's job, since `week` is open and overdue.
+pub fn successor(db: State, user: User, league_id: Str, week: Int, now: Moment) -> Manager {
+  found = manager(db, user, league_id)
+  season = found.open_week(week)
+  if found.is_commissioner() { fail calls.invalid("You're already the commissioner.") }
+  if not overdue.is_overdue(db, found, season, now) {
+    fail calls.forbidden("Week {week} isn't overdue, so you can't take over.")
+  }
+
   found
 }
 

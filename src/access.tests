@@ -1,5 +1,5 @@
 import server/access_test { Customer }
-import server/scenarios { Reply, TestClient, anonymous, checkpoint, wait }
+import server/scenarios { Reply, TestClient, anonymous, checkpoint, move_clock, wait }
 import server/two_worlds
 import ./account { joined, mailed_code, signed_in }
 import ./bids { Offer, Target }
@@ -66,6 +66,7 @@ test "only staff can tell what a member's email address is" with scenarios {
     close_week(bo, id)
     try_deadlines(bo, id)
     probe(bo, Target { league_id: id, week: 2, athlete: best_free_agents(bo, id)[0].id })
+    take_turns([admin, bo], id)
   })
 }
 
@@ -83,7 +84,7 @@ test "nobody else can tell that a manager has a claim, not even the commissioner
         () => bo.post_call(Server.bids.place(target, Offer { amount: 37 })),
       )
 
-      for outsider in [copy ann, cy] { probe(outsider, target) }
+      for outsider in [copy ann, copy cy] { probe(outsider, target) }
       try_deadlines(ann, id)
       reset_a_password(ann)
 
@@ -93,6 +94,7 @@ test "nobody else can tell that a manager has a claim, not even the commissioner
         Server.bids.change(target, calls.Edit.of(Offer { amount: 37 }, Offer { amount: 1 }))
       )
       ann.send(Server.bids.reorder(target, none))
+      take_turns([cy, ann], id)
     },
     except: [closing_a_week],
   )
@@ -125,8 +127,36 @@ test "claims stay hidden after the deadline, in a later week with a computer tea
       wait(4m)
       expect set_deadline(ann, id, in_march("01T09:30")) fails e and e.message.contains("final")
       for outsider in [copy ann, copy cy] { probe(outsider, targets[0]) }
+      take_turns([cy, copy ann], id)
       reset_a_password(ann)
       expect desk_of(ann, id).is_locked
+    },
+    except: [closing_a_week],
+  )
+}
+
+test "taking over shows nobody the old commissioner's claim" with scenarios {
+  set_time_limit(10m)
+  two_worlds.run(
+    play,
+    worlds => {
+      Cast { id, ann, bo, cy } = in_week_one()
+      target = Target { league_id: id, week: 1, athlete: best_free_agents(ann, id)[0].id }
+      _ = worlds.secretly(
+        owner: ann,
+        outsiders: [copy bo, copy cy],
+        () => ann.post_call(Server.bids.place(target, Offer { amount: 30 })),
+      )
+
+      for successor in [copy cy, copy bo] {
+        move_clock(337h)
+        successor.send(Server.commissioner.take_over(id, 1))
+        probe(successor, target)
+      }
+
+      set_deadline(bo, id, in_march("31T20:00"))
+      _ = bo.send(Server.teams.rename(id, calls.Edit.of("Elks", "Yaks")))
+      reset_a_password(bo)
     },
     except: [closing_a_week],
   )
@@ -150,8 +180,9 @@ test "a claim that fails stays hidden after its week has closed" with scenarios 
 
     close_week(ann, id)
     next = Target { league_id: id, week: 2, athlete: best_free_agents(ann, id)[0].id }
-    for outsider in [copy ann, cy] { probe(outsider, next) }
+    for outsider in [copy ann, copy cy] { probe(outsider, next) }
     try_deadlines(ann, id)
+    take_turns([cy, copy ann], id)
     reset_a_password(ann)
   })
 }
@@ -219,6 +250,14 @@ fn try_deadlines(commissioner: TestClient, id: Str) {
   expect set_deadline(commissioner, id, none) fails e and e.message.contains("can't be removed")
 }
 
+// Each takes over in turn. The week's deadline has to be no later than March 2.
+fn take_turns(successors: [TestClient], id: Str) {
+  for successor in successors {
+    move_clock(120h)
+    successor.send(Server.commissioner.take_over(id, desk_of(successor, id).week))
+  }
+}
+
 // It's that of a spare account, since a reset would sign the outsider out.
 fn reset_a_password(outsider: TestClient) {
   (_, since) = (joined("spare"), checkpoint())
@@ -242,6 +281,7 @@ fn set_up_users(name: Str) -> Customer {
   rival = joined("rival-{name}")
   play_a_week(league_of(name, user, [copy rival, copy leaver]), name, user, rival)
   _ = league_of("{name} next", user, [copy rival, copy leaver])  // This one stays in preseason.
+  leave_overdue(league_of("{name} late", rival, [copy user, copy leaver]), rival, user)
   Customer {
     people: [user, rival],
     staff: [copy admin, copy clerk],  // They may see every user's data.
@@ -282,4 +322,13 @@ fn play_a_week(id: Str, name: Str, commissioner: TestClient, rival: TestClient) 
   commissioner.send(Server.bids.withdraw(placed.target, calls.Seen.of(raised)))
   set_deadline(commissioner, id, in_march("20T20:00"))
   bid_on(commissioner, id, free[4], 5, desk_of(commissioner, id).roster[0])
+}
+
+// The league is taken over, and then left until it can be again.
+fn leave_overdue(id: Str, commissioner: TestClient, successor: TestClient) {
+  start_season(commissioner, id)
+  set_deadline(commissioner, id, Clock.now() + 1h)
+  wait(74h)
+  successor.send(Server.commissioner.take_over(id, 1))
+  wait(73h)
 }

@@ -1,4 +1,15 @@
-import ./deadlines { in_march }
+import calls { CallError }
+import tasks
+import server/scenarios { move_clock }
+import ./account { joined, signed_in }
+import ./bids { Offer }
+import ./deadlines { in_march, set_deadline }
+import ./main { play }
+import ./market { desk_of }
+import ./seasons { Cast, in_preseason, in_week_one, start_season }
+import ./weeks { close_week }
+import ./commissioner
+import ./leagues
 import ./timeline { Timeline, new_timeline, timeline_with_deadline }
 
 fn is_overdue_from(league: Timeline, at: Moment) -> Bool {
@@ -68,4 +79,109 @@ test "a saved week that isn't the first opened when the one before it closed" {
   league.now = in_march("01T10:00")
   league.close("ann")
   expect is_overdue_from(with_no_start(league), in_march("15T10:00"))
+}
+
+const is_not_overdue = "Week 1 isn't overdue, so you can't take over."
+
+test "a manager takes over an overdue week, and the old commissioner keeps her claim" {
+  var league = timeline_with_deadline()
+  league.bid("ann", Offer { amount: 30 })
+  anns = copy league.desk("ann").claims
+  league.now = in_march("08T19:59")
+  expect league.take_over("bo", 1) fails CallError(e) and e.message == is_not_overdue
+  league.now = in_march("08T20:00")
+  expect league.take_over("ann", 1) fails CallError(e)
+    and e.message == "You're already the commissioner."
+  league.take_over("bo", 1)
+
+  league.now = in_march("08T20:01")
+  expect league.take_over(each("ann", "cy"), 1) fails CallError(e) and e.message == is_not_overdue
+  expect league.close("ann") fails CallError(e)
+    and e.message == "Only the commissioner can do that."
+  expect league.desk("ann").claims == anns and league.desk("bo").claims.is_empty()
+  expect league.desk("bo").week == 1 and league.desk("bo").deadline == in_march("05T20:00")
+
+  league.now = in_march("08T20:05")
+  league.close("bo")
+  expect league.desk("ann").left == 70 and league.desk("ann").deadline == in_march("12T20:00")
+}
+
+test "a new commissioner who does nothing is replaced 72 hours later" {
+  var league = timeline_with_deadline()
+  league.now = in_march("08T20:00")
+  league.take_over("bo", 1)
+  league.now = in_march("11T19:59")
+  expect league.take_over("cy", 1) fails CallError(e) and e.message == is_not_overdue
+  league.now = in_march("11T20:00")
+  league.take_over("cy", 1)
+  league.now = in_march("11T20:05")
+  league.close("cy")
+  expect league.desk("cy").deadline == in_march("19T20:00")
+}
+
+test "with no deadline, a manager takes over 14 days after the week opened" {
+  var league = new_timeline()
+  league.now = in_march("01T10:00")
+  league.close("ann")
+  league.now = in_march("15T09:59")
+  expect league.take_over("bo", 2) fails CallError(e) and e.kind is :forbidden
+  league.now = in_march("15T10:00")
+  expect league.take_over("di", 2) fails CallError(e) and e.kind is :not_found
+  expect league.take_over("bo", 1) fails CallError(e) and e.message == "Week 1 has already closed."
+  league.take_over("bo", 2)
+  expect league.commissioner() == "bo"
+}
+
+test "a first deadline gives the commissioner of an overdue week until 72 hours after it" {
+  var league = new_timeline()
+  league.now = in_march("16T09:00")
+  expect league.desk("bo").is_overdue
+  league.set_deadline("ann", in_march("17T09:00"))
+  league.now = each(in_march("16T09:00"), in_march("20T08:59"))
+  expect league.take_over("bo", 1) fails CallError(e) and e.message == is_not_overdue
+  league.now = in_march("20T09:00")
+  league.take_over("bo", 1)
+}
+
+test "nobody takes over before the season or after it, and a stranger never does" with scenarios {
+  play(() => {
+    Cast { id, ann, bo, .. } = in_preseason()
+    move_clock(337h)
+    expect bo.send(Server.commissioner.take_over(id, 1)) fails e
+      and e.message == "The season hasn't started yet."
+
+    start_season(ann, id)
+    move_clock(337h)
+    expect desk_of(bo, id).is_overdue
+    for stranger in [joined("Di"), signed_in("admin")] {
+      expect stranger.send(Server.commissioner.take_over(id, 1)) fails e and e.kind is :not_found
+    }
+
+    for _ in 1..=14 { close_week(ann, id) }
+    move_clock(337h)
+
+    // Bo's session has run out by now.
+    expect signed_in("Bo").send(Server.commissioner.take_over(id, each(14, 15))) fails e
+      and e.message == "The season is over."
+  })
+}
+
+test "of two takeovers and a closing that race, just one is saved" with scenarios {
+  set_time_limit(120s)
+  play(() => {
+    Cast { id, ann, bo, cy } = in_week_one()
+    move_clock(337h)
+    callers = [ann, bo, cy]
+    replies = simulate(only: [], () => tasks.map_index(3, i => {
+      if i == 0 { return callers[i].post_call(Server.weeks.close(id, 1, none)) }
+      callers[i].post_call(Server.commissioner.take_over(id, 1))
+    }))
+
+    expect replies.count(reply => reply.status() == 200) == 1
+    for i, caller in callers {
+      expect caller.send(Server.leagues.overview(id)).is_commissioner
+        == (replies[i].status() == 200)
+      expect desk_of(caller, id).week == (if replies[0].status() == 200 { 2 } else { 1 })
+    }
+  })
 }

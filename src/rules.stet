@@ -2,10 +2,25 @@
 // They're private, since some of them can tell who has bid.
 part of state
 
-fn leagues_changed_by_commissioner(before: State, after: State, user_id: Str) -> Bool {
-  after.leagues.all_changes(before.leagues, (_, old_league, new_league) => {
-    (old_league else new_league)?.commissioner_id == user_id
+fn leagues_changed_by_commissioner(before: State, after: State, user_id: Str, now: Moment) -> Bool {
+  after.leagues.all_changes(before.leagues, (league_id, old_league, new_league) => {
+    if (old_league else new_league)?.commissioner_id == user_id { return true }
+    earlier = old_league else return false
+    new_league == League { ..earlier, commissioner_id: user_id, changed_hands_at: now }
+      and before.teams.has((league_id, user_id))
+      and has_had_their_time(before, league_id, earlier.changed_hands_at, now)
   })
+}
+
+// The commissioner has been able to close the open week for 72 hours, or with no deadline for 336.
+fn has_had_their_time(db: State, league_id: Str, appointed_at: Moment?, now: Moment) -> Bool {
+  season = db.seasons.get(league_id) else return false
+  if season.week > season.last_week { return false }
+  allowed = if season.deadline is none { 336h } else { 72h }
+  if appointed_at is some(at) and now - at < allowed { return false }
+  if season.deadline is some(at) { return now - at >= allowed }
+  if season.week <= 1 { return season.started_at is some(at) and now - at >= allowed }
+  db.weeks.get((league_id, season.week - 1)) is some(last) and now - last.closed_at >= allowed
 }
 
 fn teams_changed_by_manager(before: State, after: State, user_id: Str) -> Bool {

@@ -80,3 +80,7 @@ pub spec fn State.looks_like(self, other: State, viewer_id: Str) -> Bool {
       }
     }
 }
+
+pub spec fn State.differs_only_in_leagues(self, other: State) -> Bool {
+  identical(self, State { ..other, leagues: @leagues })
+}

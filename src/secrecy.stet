@@ -152,6 +152,7 @@ pub type LeagueChange =
   | create(NewLeague)
   | settings(league_id: Text, change: Edit<Settings>)
   | hand_over(league_id: Text, team_id: Text)
+  | take_over(league_id: Text, week: Int)
   | delete(league_id: Text)
   | renew_invitation(Renewal)
 
@@ -162,6 +163,7 @@ fn LeagueChange.run(self, user: User, edit db: State, edit tx: Tx) -> Answer {
       return :settings(commissioner.change_settings(user, edit db, league_id, change))
     :hand_over(league_id, team_id) =>
       commissioner.hand_over(user, edit db, edit tx, league_id, team_id)
+    :take_over(league_id, week) => commissioner.take_over(user, edit db, edit tx, league_id, week)
     :delete(league_id) => commissioner.delete_league(user, edit db, league_id)
     :renew_invitation(renewal) => renewal.save(user, edit db, edit tx)
   }

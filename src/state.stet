@@ -78,8 +78,8 @@ pub State is saved_state.Stored {
     )
 
     kept_leagues = tx.keeps_rule(
-      "only its commissioner can change a league",
-      leagues_changed_by_commissioner(before, after, user_id),
+      "only its commissioner can change a league, unless a manager takes over an overdue week",
+      leagues_changed_by_commissioner(before, after, user_id, tx.now),
     )
     proved require kept_leagues
 

@@ -63,6 +63,56 @@ test "only its commissioner can change a league" {
     and rule.contains("only its commissioner")
 }
 
+// This is the league S once `successor` has taken it over.
+fn taken_over(successor: Str, elapsed: Duration) -> League {
+  League { ..league_of(successor), invite_code: "S", changed_hands_at: Moment.epoch() + elapsed }
+}
+
+test "a manager can take over an overdue week, and change nothing else" {
+  taken = taken_over("bo", 73h)
+  expect is_allowed("bo", elapsed: 73h, current => current.leagues.put("S", taken))
+  expect not is_allowed("cy", elapsed: 73h, current => current.leagues.put("S", taken))
+  early = 73h - 1ms
+  expect not is_allowed(
+    "bo",
+    elapsed: early,
+    current => current.leagues.put("S", taken_over("bo", early)),
+  )
+  for row in [
+    League { ..taken, invite_code: "new" },
+    League { ..taken, settings: Settings { ..taken.settings, name: "Bo's League" } },
+    League { ..taken, changed_hands_at: Moment.epoch() + 1_000h },
+  ] {
+    expect not is_allowed("bo", elapsed: 73h, current => current.leagues.put("S", row))
+  }
+
+  in_preseason = League { ..taken, invite_code: "L" }
+  expect not is_allowed("bo", elapsed: 73h, current => current.leagues.put("L", in_preseason))
+  by_stranger =
+    broken_rule("di", elapsed: 73h, current => current.leagues.put("S", taken_over("di", 73h)))
+  expect by_stranger is some(rule) and rule.contains("only its commissioner")
+}
+
+test "a commissioner's time runs from the week's deadline or opening, and from their appointment" {
+  (start, usual) = (Moment.epoch(), sample_season())
+  var db = sample_state()
+  expect not has_had_their_time(db, "S", start + 2h, start + 73h)
+  expect has_had_their_time(db, "S", start + 2h, start + 74h)
+  for (season, wait) in [
+    (Season { ..usual, deadline: none }, 336h),
+    (Season { ..usual, deadline: none, week: 1, started_at: start + 1h }, 337h),
+  ] {
+    db.seasons.put("S", season)
+    expect has_had_their_time(db, "S", none, start + wait)
+    expect not has_had_their_time(db, "S", none, start + wait - 1ms)
+  }
+
+  for season in [Season { ..usual, deadline: none, week: 1 }, Season { ..usual, week: 4 }] {
+    db.seasons.put("S", season)
+    expect not has_had_their_time(db, "S", none, start + 10_000h)
+  }
+}
+
 fn found_league(edit current: State, league_id: Str, commissioner_id: Str) {
   current.leagues.put(league_id, League { ..league_of(commissioner_id), invite_code: league_id })
   current.teams.put((league_id, commissioner_id), Team { name: "Owls" })

@@ -66,3 +66,11 @@ pub fn Timeline.close(edit self, who: Str) {
 pub fn Timeline.hand_over(edit self, who: Str, successor: Str) {
   @change(who, (user, db, tx) => commissioner.hand_over(user, edit db, edit tx, "L", successor))
 }
+
+pub fn Timeline.take_over(edit self, who: Str, week: Int) {
+  @change(who, (user, db, tx) => commissioner.take_over(user, edit db, edit tx, "L", week))
+}
+
+pub fn Timeline.commissioner(self) -> Text {
+  @db.leagues.get("L")?.commissioner_id else panic("the league has gone")
+}
