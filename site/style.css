@@ -51,6 +51,8 @@ hgroup, .lobby-teams li > div, .outcomes small { overflow-wrap: anywhere }
 .scoreboard hgroup { flex: 1 1 12rem }
 .scoreboard h1 { font-weight: 800; font-style: italic; text-transform: uppercase }
 .scoreboard dd small { display: inline; color: var(--muted-foreground); font-size: 0.875rem; font-weight: 400; letter-spacing: 0 }
+.overdue { margin-block-end: 1.25rem }
+.overdue > span { flex: 1 1 12rem }
 
 /* Claims */
 @media (min-width: 62rem) {

@@ -1,15 +1,17 @@
 import calls { CallError }
 import tasks
-import server/scenarios { move_clock }
+import test_tabs { css }
+import server/scenarios { becomes_true, move_clock, wait }
 import ./account { joined, signed_in }
 import ./bids { Offer }
 import ./deadlines { in_march, set_deadline }
 import ./main { play }
-import ./market { desk_of }
-import ./seasons { Cast, in_preseason, in_week_one, start_season }
+import ./market { best_free_agents, bid_on, desk_of }
+import ./seasons { Cast, in_preseason, in_week_one, standing_of, start_season }
 import ./weeks { close_week }
 import ./commissioner
 import ./leagues
+import ./people
 import ./timeline { Timeline, new_timeline, timeline_with_deadline }
 
 fn is_overdue_from(league: Timeline, at: Moment) -> Bool {
@@ -183,5 +185,60 @@ test "of two takeovers and a closing that race, just one is saved" with scenario
         == (replies[i].status() == 200)
       expect desk_of(caller, id).week == (if replies[0].status() == 200 { 2 } else { 1 })
     }
+  })
+}
+
+test "the league is told that a week is overdue, and a manager takes over and closes it"
+    with scenarios, test_tabs {
+  play(() => {
+    Cast { id, ann, bo, .. } = in_week_one()
+    set_deadline(ann, id, in_march("05T20:00"))
+    bid_on(ann, id, best_free_agents(ann, id)[0], 30)
+    move_clock(in_march("08T19:59") - Clock.now())
+    (anns, bos) = (ann.open_tab("/leagues/{id}"), bo.open_tab("/leagues/{id}"))
+    expect bos.count(css(".overdue")) == 0 and not bos.is_visible("Take over")
+
+    wait(1m)
+    expect becomes_true(5s, () => bos.has_text(css(".overdue"), "Week 1 is overdue."))
+    expect becomes_true(5s, () => anns.has_text(css(".overdue"), "any other manager can take over"))
+    expect not anns.is_visible("Take over")
+    bos.click("Take over")
+    bos.click("Cancel")
+    expect ann.send(Server.leagues.overview(id)).is_commissioner
+    bos.click("Take over")
+    bos.click("Take the job")
+    expect bos.count(css(".overdue")) == 0 and bos.count(css(".claim")) == 0
+    expect becomes_true(5s, () => not anns.is_visible("Close week 1"))
+    expect anns.texts(css(".claim .price")) == ["$30"]
+
+    bos.click("Close week 1")
+    bos.click("Settle the claims")
+    expect desk_of(ann, id).left == 70 and desk_of(ann, id).deadline == in_march("12T20:00")
+  })
+}
+
+test "a manager who confirms after another has taken over is told why they can't"
+    with scenarios, test_tabs {
+  play(() => {
+    Cast { id, bo, cy, .. } = in_week_one()
+    move_clock(337h)
+    tab = cy.open_tab("/leagues/{id}")
+    tab.click("Take over")
+    bo.send(Server.commissioner.take_over(id, 1))
+    wait(1m)
+    tab.click("Take the job")
+    expect tab.has_text(css("dialog"), is_not_overdue) and tab.count(css(".overdue")) == 0
+    expect bo.send(Server.leagues.overview(id)).is_commissioner
+  })
+}
+
+test "a commissioner whose account has been disabled can be replaced" with scenarios {
+  play(() => {
+    Cast { id, ann, bo, .. } = in_week_one()
+    signed_in("admin").send(Server.people.set_disabled(standing_of(ann, id).team.id, true))
+    move_clock(337h)
+    bo.send(Server.commissioner.take_over(id, 1))
+    close_week(bo, id)
+    expect desk_of(bo, id).week == 2
   })
 }

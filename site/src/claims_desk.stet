@@ -11,9 +11,10 @@ import ./close_week { CloseWeekButton, ClosingTime }
 import ./deadline { DeadlineButton, DeadlineDialog, DeadlineNotice }
 import ./free_agents { FreeAgents }
 import ./my_claims { MyClaims }
+import ./take_over { OverdueNotice, TakeOverDialog }
 
 // A dialog keeps the week that it was opened in, in case that closes behind it.
-type OpenDialog = placing(Target, Profile) | changing(Claim) | deadline(week: Int)
+type OpenDialog = placing(Target, Profile) | changing(Claim) | deadline(week: Int) | taking_over(week: Int)
 
 pub view ClaimsDesk(overview: Overview, desk: Desk, athletes: List<Profile>, latest: Report?) {
   var open_dialog: OpenDialog? = none
@@ -29,6 +30,9 @@ pub view ClaimsDesk(overview: Overview, desk: Desk, athletes: List<Profile>, lat
   }
 
   <Scoreboard overview={overview} desk={desk} on.deadline={@open_dialog = :deadline(desk.week)}/>
+  if desk.is_overdue {
+    <OverdueNotice overview={overview} week={desk.week} on.take_over={@open_dialog = :taking_over(desk.week)}/>
+  }
   if latest is some(report) { <LastWeek league_id={desk.league_id} report={report}/> }
   <div class="with-aside desk">
     <div class="card stack">
@@ -59,6 +63,9 @@ pub view ClaimsDesk(overview: Overview, desk: Desk, athletes: List<Profile>, lat
       desk={desk}
       on.close={@open_dialog = none}
     />
+    some(:taking_over(week)) => {
+      <TakeOverDialog league_id={desk.league_id} week={week} on.close={@open_dialog = none}/>
+    }
     none => {}
   }
 }

@@ -111,7 +111,7 @@ view HandOverForm(overview: Overview) {
     skip if running
 
     name = @others.first_where(team => team.id == team_id)?.manager else return
-    detail = "You'll keep your team. Only they will be able to give the job back."
+    detail = "You'll keep your team. Unless a week becomes overdue, only they will be able to give the job back."
     if await dialog.confirm("Make {name} the commissioner?", detail: detail, accept: "Step down") {
       await Server.commissioner.hand_over(overview.id, team_id)
     }
