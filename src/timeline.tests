@@ -74,3 +74,115 @@ pub fn Timeline.take_over(edit self, who: Str, week: Int) {
 pub fn Timeline.commissioner(self) -> Text {
   @db.leagues.get("L")?.commissioner_id else panic("the league has gone")
 }
+
+// ## Any series of calls, against a model
+
+type Person = ann | bo | cy
+
+// Each limit in the rules is here, with the hour before it.
+const spans = [0h, 1h, 23h, 24h, 71h, 72h, 168h, 335h, 336h, 8_760h, 8_761h]
+
+type Call = set_deadline(span: u8?) | close | hand_over(Person) | take_over | bid
+
+// With no `caller`, it's the commissioner who calls.
+data Step { wait: u8?, caller: Person?, call: Call }
+type Steps = List<Step> where it.size <= 13  // The season has 14 weeks.
+
+fn span(index: u8) -> Duration { spans[index % spans.size] }
+
+// The rules, as NOTES.md words them. It keeps the time at which the week will be overdue.
+data Model {
+  commissioner: Person = :ann,
+  week: Int = 1,
+  deadline: Moment? = none,
+  overdue_at: Moment,
+  bidders: List<Person> = [],
+}
+
+// Returns whether the call is accepted.
+fn Model.run(edit self, caller: Person, call: Call, now: Moment) -> Bool {
+  has_passed = @deadline is some(at) and at <= now
+  if call is not (:take_over | :bid) and caller != @commissioner { return false }
+  match call {
+    :set_deadline(none) => return @deadline is none
+    :set_deadline(some(index)) => {
+      ahead = span(index)
+      is_forward = @deadline is some(at) and now + ahead < at
+      if has_passed or ahead == 0h or ahead > 8_760h or (is_forward and ahead < 24h) {
+        return false
+      }
+
+      @deadline = now + ahead
+      @overdue_at = now + ahead + 72h
+    }
+    :close => {
+      if @deadline is not none and not has_passed { return false }
+      while @deadline is some(at) and at < now + 24h { @deadline = at + 168h }
+      @overdue_at = @deadline.map(at => at + 72h) else (now + 336h)
+      @week += 1
+      @bidders.clear()
+    }
+    :hand_over(successor) => if successor != caller { @appoint(successor, now) }
+    :take_over => {
+      if caller == @commissioner or now < @overdue_at { return false }
+      @appoint(caller, now)
+    }
+    :bid => {
+      if has_passed or @bidders.has(caller) { return false }
+      @bidders.push(caller)
+    }
+  }
+
+  true
+}
+
+fn Model.appoint(edit self, successor: Person, now: Moment) {
+  @commissioner = successor
+  @overdue_at = max(@overdue_at, now + (if @deadline is none { 336h } else { 72h }))
+}
+
+fn Timeline.accepts(edit self, who: Str, call: Call) -> Bool {
+  desk = @desk(who)
+  match call {
+    :set_deadline(index) => @set_deadline(who, index.map(it => @now + span(it)))
+    :close => @close(who)
+    :hand_over(successor) => @hand_over(who, successor.name)
+    :take_over => @take_over(who, desk.week)
+    :bid => @bid(who, Offer { amount: 0, drop: desk.roster[0].id })
+  } catch calls.CallError(_) {
+    return false
+  }
+
+  true
+}
+
+test "deadlines and the job follow the model, and a manager gets the time that was shown" (
+  steps: Steps,
+) {
+  var league = new_timeline(), model = Model { overdue_at: in_march("15T09:00") }
+  var promises = List<(Int, Moment)>()  // A week, and until when it has to take bids.
+  for step in steps {
+    league.now += step.wait.map(span) else 0h
+    earlier = league.desk("bo")
+    expect earlier.is_overdue == (league.now >= model.overdue_at)
+    if earlier.deadline is some(at) { promises.push((earlier.week, min(at, league.now + 24h))) }
+
+    caller = step.caller else model.commissioner
+    expect league.accepts(caller.name, step.call) == model.run(caller, step.call, league.now)
+    desk = league.desk("bo")
+    expect league.commissioner() == model.commissioner.name
+    expect desk.week == model.week and desk.deadline == model.deadline
+    expect Person.all.all(
+      it => league.desk(it.name).claims.size == model.bidders.count(who => who == it)
+    )
+
+    for (week, until) in promises {
+      if league.now >= until { continue }
+      expect desk.week == week and desk.deadline is some(at) and at >= until
+    }
+
+    if earlier.is_locked and desk.week == earlier.week {
+      expect desk.is_locked and desk.claims == earlier.claims
+    }
+  }
+}
