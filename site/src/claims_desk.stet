@@ -14,7 +14,11 @@ import ./my_claims { MyClaims }
 import ./take_over { OverdueNotice, TakeOverDialog }
 
 // A dialog keeps the week that it was opened in, in case that closes behind it.
-type OpenDialog = placing(Target, Profile) | changing(Claim) | deadline(week: Int) | taking_over(week: Int)
+type OpenDialog =
+  | placing(Target, Profile)
+  | changing(Claim)
+  | deadline(week: Int)
+  | taking_over(week: Int)
 
 pub view ClaimsDesk(overview: Overview, desk: Desk, athletes: List<Profile>, latest: Report?) {
   var open_dialog: OpenDialog? = none
@@ -31,7 +35,11 @@ pub view ClaimsDesk(overview: Overview, desk: Desk, athletes: List<Profile>, lat
 
   <Scoreboard overview={overview} desk={desk} on.deadline={@open_dialog = :deadline(desk.week)}/>
   if desk.is_overdue {
-    <OverdueNotice overview={overview} week={desk.week} on.take_over={@open_dialog = :taking_over(desk.week)}/>
+    <OverdueNotice
+      overview={overview}
+      week={desk.week}
+      on.take_over={@open_dialog = :taking_over(desk.week)}
+    />
   }
   if latest is some(report) { <LastWeek league_id={desk.league_id} report={report}/> }
   <div class="with-aside desk">
