@@ -23,6 +23,16 @@ fn has_had_their_time(db: State, league_id: Str, appointed_at: Moment?, now: Mom
   db.weeks.get((league_id, season.week - 1)) is some(last) and now - last.closed_at >= allowed
 }
 
+fn waits_keep_their_start(before: State, after: State) -> Bool {
+  after.leagues.all_changes(before.leagues, (_, old_league, new_league) => {
+    old_league?.commissioner_id != new_league?.commissioner_id
+      or old_league?.changed_hands_at == new_league?.changed_hands_at
+  })
+    and after.seasons.all_changes(before.seasons, (_, old_season, new_season) => {
+      old_season is none or old_season?.started_at == new_season?.started_at
+    })
+}
+
 fn teams_changed_by_manager(before: State, after: State, user_id: Str) -> Bool {
   after.teams.all_changes(before.teams, ((league_id, team_id), _, new_team) => {
     is_commissioner = before.leagues.get(league_id)?.commissioner_id == user_id

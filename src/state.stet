@@ -83,6 +83,12 @@ pub State is saved_state.Stored {
     )
     proved require kept_leagues
 
+    kept_wait = tx.keeps_rule(
+      "a commissioner who keeps the job can't restart the wait for a takeover",
+      waits_keep_their_start(before, after),
+    )
+    proved require kept_wait
+
     kept_teams = tx.keeps_rule(
       "a team is its manager's, but the commissioner adds computers and removes teams",
       teams_changed_by_manager(before, after, user_id),

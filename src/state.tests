@@ -113,6 +113,13 @@ test "a commissioner's time runs from the week's deadline or opening, and from t
   }
 }
 
+test "a commissioner who keeps the job can't restart the wait for a takeover" {
+  expect is_allowed("ann", current => current.leagues.put("S", taken_over("bo", 0s)))
+  expect not is_allowed("ann", current => current.leagues.put("S", taken_over("ann", 0s)))
+  restarted = Season { ..sample_season(), started_at: Moment.epoch() }
+  expect not is_allowed("ann", current => current.seasons.put("S", restarted))
+}
+
 fn found_league(edit current: State, league_id: Str, commissioner_id: Str) {
   current.leagues.put(league_id, League { ..league_of(commissioner_id), invite_code: league_id })
   current.teams.put((league_id, commissioner_id), Team { name: "Owls" })

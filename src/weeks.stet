@@ -32,6 +32,9 @@ pub Closing is backend.Change {
       == (may_close(old db, user.id, @league_id, @week, @deadline)
         and if @deadline is some(at) { old tx.now >= at })
 
+    // The next week opens now.
+    claim if succeeds { db.weeks.row((@league_id, @week))?.closed_at == old tx.now }
+
     // It's settled once, from the saved ledger, with each manager's bids in the order that they
     // were saved.
     claim settlement.settle.calls.size <= 1
