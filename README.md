@@ -1,6 +1,6 @@
 # Blind Claims
 
-A fantasy league's weekly hidden bidding, as a web app in Stet. Managers place sealed claims for invented athletes from a season's allowance, and name whom to drop. When the commissioner closes the week, the highest valid bid is awarded, the rest are checked again, and so on. The league gets a log of moves, and each manager learns why their other claims failed. The athletes then play invented games, which decide the standings. NOTES.md has the rules, and the questions that the brief left open.
+A fantasy league's weekly hidden bidding, as a web app in Stet. Managers place sealed claims for invented athletes from a season's allowance, and name whom to drop. When the commissioner closes the week, the highest valid bid is awarded, the rest are checked again, and so on. The league gets a log of moves, and each manager learns why their other claims failed. The athletes then play invented games, which decide the standings. NOTES.md has the rules, and any open questions.
 
     stet run --watch    # serves it at http://127.0.0.1:8081, and prints the mail that it would send
     stet prove
@@ -8,10 +8,12 @@ A fantasy league's weekly hidden bidding, as a web app in Stet. Managers place s
 
 Those need Node 22.15 or later, and the tests also use Chromium and Python 3. Create an account with the printed code, start a league and share its link. To try it alone, add a few computer teams.
 
-Each league is run by its own commissioner. The site's staff and admins only look after accounts, at /people, and admins can demote or disable each other. The server's log has sign-ins and the staff's changes, and nothing of the bidding. Whoever can read its disk can still read the bids, so it's best hosted by someone who isn't playing.
+Each league is run by its own commissioner, who also plays. A deadline binds them like everyone else. A league with no deadline has to trust its commissioner, who can close a week at any time, or set a first deadline that's only moments away. If they leave a week open until it's overdue, another manager can take over the job.
+
+The site's staff and admins only look after accounts, at /people, and admins can demote or disable each other. The server's log has sign-ins and the staff's changes, and nothing of the bidding. Whoever can read its disk can still read the bids, so it's best hosted by someone who isn't playing.
 
 ## What's proved
-These hold for every input, taking Stet's store and sign-in on trust. Only the settlement is proved never to panic, and the rest say nothing of a call that does.
+These hold for every input, taking Stet's store and sign-in on trust, and that the server's clock isn't set back. Only the settlement is proved never to panic, and the rest say nothing of a call that does.
 
 Limits:
 - No roster goes over its limit, and no team spends more than its allowance. The draft keeps to that by checking each pick, and charges nothing. Each athlete is saved with one owner, so none can be on two rosters.
@@ -21,11 +23,21 @@ Limits:
 Claims:
 - A new claim is accepted just when it's in time, valid, and its team's first for that athlete. It's saved as it was offered, behind that team's equal bids.
 - While its week is open, a claim that's as its manager saw it can be withdrawn, or changed to any valid offer, which is saved as it was typed. It can be moved ahead of another just if that's an equal bid. None of those loses another claim. Where they leave equal bids is only tested, against a model.
-- No mutation lets anyone but the commissioner change a league or its season, or anyone but its manager change a team's claims.
-- No mutation changes a claim after its week or its deadline, rewrites a week's results, or adds or removes a team during a season. The commissioner can move a deadline that has passed, though, which reopens the week.
+- No mutation lets anyone but its manager change a team's claims.
+- No mutation changes a claim after its week or its deadline, rewrites a week's results, or adds or removes a team during a season.
+
+Deadlines:
+- No mutation closes a week before its deadline, moves a deadline that has passed, or goes back to an earlier week. So a week that has locked never takes another change to a claim.
+- No mutation removes a deadline, or brings one forward to less than 24 hours away. So a week stays open until any deadline that it has had, or for 24 hours from when it had it, whichever ends first.
+- The open week's deadline is set just when the commissioner asks, from a screen that's up to date, for a time in the next year that those rules allow. It's saved as it was chosen. The time at which it repeats is only tested.
+
+The commissioner's job:
+- No mutation lets anyone but the commissioner change a league or its season, except that one of its managers can take the job while a week is overdue.
+- A takeover is accepted just when another of the league's managers asks for it, and the open week is overdue. It changes who has the job and since when, and leaves the season, the teams and every claim as they were.
+- A week's wait is counted from the saved times at which its season started, the week before it closed and the job last changed hands. Each is saved as it happens. No mutation moves the first two, or moves the third while the commissioner stays the same.
 
 Settling a week:
-- A week closes just when it's open and its commissioner asks, from a screen that has its current deadline. The settlement is given the saved bids of every team in the priority, each team's in their saved order, and no others but the computer teams'. Its moves are saved as the log, and each team gets its own losses.
+- A week closes just when it's open, any deadline has passed, and its commissioner asks, from a screen that has that deadline. The settlement is given the saved bids of every team in the priority, each team's in their saved order, and no others but the computer teams'. Its moves are saved as the log, and each team gets its own losses.
 - Each move awards the highest bid that's still valid, until none is left. Each bid wins or fails exactly once.
 - Of equal bids, that of the team with the best priority at that moment goes first, and one team's go in its own order. The winner of a tie moves to the back, and nothing else in a settlement changes the priority.
 - A valid bid only fails because of a win that's at least as high, which either took its athlete or was the same team's. The saved reason names the win that ruled it out.
@@ -44,9 +56,10 @@ The proofs of secrecy cover the exports that src/secrecy.stet lists, which are a
 
 ## What's only tested
 - That closing a week shows nothing of a failed claim, beyond that there was a tie, and that computer teams bid blind. Generated weeks are closed with those claims and without.
-- Secrecy through the whole server. Scenes are played with a manager's claims and without, before a deadline, after it and after closing, and all that the others are sent is compared. Timing isn't, and nor is the stream that keeps an open page up to date.
+- Secrecy through the whole server. Scenes are played with a manager's claims and without, before a deadline, after it, after a takeover and after closing, and all that the others are sent is compared. Timing isn't, and nor is the stream that keeps an open page up to date.
 - That bidding adds nothing to the server's log.
 - That a manager's desk and results show the claims and reasons that were saved.
+- That the desk shows the saved deadline, and says when a week is overdue. Generated series of calls are compared with a model of those rules.
 - Invitations, the rules for team names, and that someone's list of leagues has only their own.
 - The wording of the reasons, the draw for priority, the draft's picks, the games, the computer teams' choices and everything on the page.
 - Races, lost replies, screens that are out of date, crashes and the largest possible week.
@@ -59,7 +72,7 @@ The page uses Stet's look, data_table, sortable, dialog, toasts, tabs, menus, to
 ## Putting it online
 Stet's pages are experimental, and `stet doc KNOWN.pages` lists their known bugs.
 
-For a hosting service, run `stet release --verify --target x86_64-linux-gnu` and then `stet deploy docker`, which adds a Dockerfile and out/backup. Ship everything in out/, and give it these settings. `stet doc DEPLOY BACKUPS` has the rest.
+For a hosting service, run `stet release --verify --target x86_64-linux-gnu` and then `stet deploy docker`, which adds a Dockerfile and out/backup. Ship everything in out/, and give it these settings. `stet doc DEPLOY BACKUPS` has the rest. Take a backup before you upgrade from a release that had no takeovers, since that won't start on the data once a season has started or a job has changed hands.
 - HOST=0.0.0.0 serves other machines, and PORT is 8080 by default. HOSTS lists the names that people call it by, separated by commas, such as notes.example.com or a router's nas.lan or nas.fritz.box. The server refuses any other, apart from an address or a local name such as localhost.
 - STET_BEHIND_PROXY=https says that a proxy in front of it handles TLS. With no proxy, as on a local network, set it to `none`. Passwords and cookies then travel unencrypted.
 - STET_MEMORY limits its memory, as in 2G. Every league is held there, and once it's three quarters full nobody can bid. A new season of twelve teams takes about 50 KB, and an account that sets out to can take about 100 MB.
