@@ -51,6 +51,7 @@ export query report(user: User, db: State, league_id: Text, week: Int?) -> Repor
     claims: settled_claims(
       closed.moves.filter(move => move.bid.team == manager.id),
       db.own_losses(manager, asked),
+      db.own_bids(manager, asked),
       season,
       names,
     ),
@@ -87,9 +88,11 @@ fn logged(move: Move, week: Int, season: Season, names: Names) -> LoggedMove {
   }
 }
 
+// `placed` is in the order that the manager chose.
 fn settled_claims(
   wins: [Move],
   losses: [Loss],
+  placed: [Bid],
   season: Season,
   names: Names,
 ) -> List<SettledClaim> {
@@ -99,7 +102,9 @@ fn settled_claims(
     settled(loss.bid, season, verdict, reason)
   })
 
-  (won + lost).sorted_by(it => -it.amount)
+  (won + lost).sorted_by(
+    it => placed.find_where(bid => bid.athlete == it.athlete.id) else placed.size
+  )
 }
 
 fn settled(bid: Bid, season: Season, verdict: Verdict, reason: Str) -> SettledClaim {

@@ -1,5 +1,6 @@
 import test_tabs { css }
 import server/scenarios { becomes_true, wait }
+import ./bids
 import ./main { play }
 import ./market { best_free_agents, bid_on, desk_of }
 import ./seasons { Cast, in_week_one, standing_of }
@@ -134,5 +135,20 @@ test "the log has every move and no failed claim, with the latest week first" {
     expect tab.texts(css("tbody strong")) == [spare.name, star.name]
     expect cells[1..5] == ["Owls", "", "2", "$4"]
     expect cells[6..] == ["Elks", spare.name, "1", "$30"]
+  })
+}
+
+test "equal bids are listed in the order that their manager chose, whichever won" {
+  play(() => {
+    Cast { id, ann, bo, .. } = in_week_one()
+    free = best_free_agents(bo, id)
+    for i, amount in [10, 10, 10, 20] { bid_on(bo, id, free[i], amount) }
+    for i in [2, 3] { bid_on(ann, id, free[i], 21, desk_of(ann, id).roster[i]) }
+    bo.send(Server.bids.reorder(desk_of(bo, id).claims[3].target, free[0].id))
+    close_week(ann, id)
+
+    tab = bo.open_tab("/leagues/{id}/results")
+    expect tab.texts(css(".settled strong")) == [3, 2, 0, 1].map(i => free[i].name)
+    expect tab.texts(css(".verdict")) == ["Outbid", "Outbid", "Won", "Roster full"]
   })
 }
