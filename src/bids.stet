@@ -169,6 +169,8 @@ fn Sheet.valid_bid(self, athlete: Int, offer: Offer) -> Bid {
   obstacle = @season.ledger.obstacle(bid) else return bid
   fail match obstacle {
     :athlete_taken => calls.invalid("{wanted.name} is already on a roster.")
+    :on_hold =>
+      calls.invalid("{wanted.name} was dropped in a trade, and can't be claimed until next week.")
     :over_allowance(left) => calls.invalid("You only have ${left} left.", field: "amount")
     :drop_gone => calls.invalid("That athlete isn't on your roster.", field: "drop")
     :roster_full => calls.invalid("Your roster is full, so choose someone to drop.", field: "drop")

@@ -42,7 +42,7 @@ pub fn Season.is_over(self) -> Bool { @week > @last_week }
 pub fn Season.is_locked(self, now: Moment) -> Bool { @deadline is some(at) and now >= at }
 
 pub fn Season.free_agents(self) -> List<Int> {
-  List.filled_by(@athletes.size, id => id).filter(id => not @ledger.owners.has(id))
+  List.filled_by(@athletes.size, id => id).filter(id => @ledger.is_free(id))
 }
 
 // What the whole league sees of a week that has been settled. `points` has each team's score.

@@ -39,5 +39,6 @@ pub fn for_loss(loss: Loss, names: Names) -> (Verdict, Text) {
     }
     :roster_full =>
       (:roster_full, "{won} had taken your last open spot, and this claim named nobody to drop.")
+    :on_hold => panic("no winning bid puts an athlete on hold")
   }
 }

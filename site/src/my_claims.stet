@@ -102,6 +102,6 @@ fn fallback_note(clash: Obstacle) -> Text {
     :over_allowance(left) => "Fallback: wins above could leave only ${left}"
     :drop_gone => "Fallback: a claim above has this drop"
     :roster_full => "Fallback: wins above could fill your roster"
-    :athlete_taken => "This athlete is already on a roster"
+    :athlete_taken | :on_hold => "This athlete isn't free"
   }
 }

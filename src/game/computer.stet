@@ -36,7 +36,7 @@ fn upgrades(team: Str, ledger: Ledger, pool: [Athlete]) -> List<Upgrade> {
   roster = ledger.roster(team)
   var found = List<Upgrade>()
   for id, athlete in pool {
-    if ledger.owners.has(id) { continue }
+    if not ledger.is_free(id) { continue }
     rivals = roster.filter(owned => pool[owned].position == athlete.position)
     weakest = rivals.min_by(owned => pool[owned].projection) else continue
     gain = athlete.projection - pool[weakest].projection

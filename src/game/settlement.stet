@@ -11,6 +11,7 @@ pub fn settle(edit ledger: Ledger, bids: [Bid]) -> Outcome {
   claim terminates
   claim never panics
   claim ledger.allowance == old ledger.allowance and ledger.roster_limit == old ledger.roster_limit
+  claim identical(ledger.gains, old ledger.gains) and ledger.on_hold == old ledger.on_hold
 
   // Every bid either wins or fails, and none is made up.
   claim every bid: Bid {
@@ -67,6 +68,9 @@ pub fn settle(edit ledger: Ledger, bids: [Bid]) -> Outcome {
       and ledger.owners.get(move.bid.athlete) == move.bid.team
   }
 
+  // Nobody wins an athlete whom a trade has dropped this week.
+  claim every move in result.moves { not (old ledger).on_hold.has(move.bid.athlete) }
+
   // Nobody loses an athlete whom they didn't name in a winning bid.
   claim every athlete, team in (old ledger).owners {
     ledger.owners.get(athlete) == team or is_dropped_by(team, athlete, result.moves)
@@ -84,6 +88,7 @@ pub fn settle(edit ledger: Ledger, bids: [Bid]) -> Outcome {
     decreases waiting.size
     invariant ledger.allowance == old ledger.allowance
       and ledger.roster_limit == old ledger.roster_limit
+    invariant identical(ledger.gains, old ledger.gains) and ledger.on_hold == old ledger.on_hold
     invariant every bid in waiting {
       ledger.obstacle(bid) is none and (old ledger).obstacle(bid) is none
     }
@@ -247,7 +252,7 @@ spec fn is_valid_after(bid: Bid, opening: Ledger, moves: [Move]) -> Bool {
 
   opening.obstacle(bid) is none
     and every move in moves { move.bid.athlete != bid.athlete }
-    and opening.spent(bid.team) + paid_by(bid.team, moves) + bid.amount <= opening.allowance
+    and paid_by(bid.team, moves) + bid.amount <= opening.left(bid.team)
     and has_room
 }
 
@@ -298,10 +303,11 @@ spec fn is_rightly_blamed(loss: Loss, moves: [Move], opening: Ledger) -> Bool {
 spec fn is_ruled_out_by(loss: Loss, move: Move, opening: Ledger, earlier: [Move]) -> Bool {
   (team, so_far) = (loss.bid.team, earlier + [move])
   is_valid_after(loss.bid, opening, earlier) and match loss.obstacle {
-    :over_allowance(left) => left == opening.allowance - opening.spent(team) - paid_by(team, so_far)
+    :over_allowance(left) => left == opening.left(team) - paid_by(team, so_far)
     :roster_full =>
       opening.roster_size(team) + spots_filled_by(team, so_far) >= opening.roster_limit
     :athlete_taken | :drop_gone => true
+    :on_hold => false
   }
 }
 
@@ -313,6 +319,7 @@ spec fn explains(winner: Bid, loss: Loss) -> Bool {
     :drop_gone =>
       winner.team == loss.bid.team and winner.drop == loss.bid.drop and winner.drop is not none
     :roster_full => winner.team == loss.bid.team and loss.bid.drop is none
+    :on_hold => false
   }
 }
 
