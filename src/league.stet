@@ -1,6 +1,6 @@
 // What's saved of a league. A form shows the message that follows each `where`.
 import ./game/athletes { Athlete }
-import ./game/ledger { Ledger, Move }
+import ./game/ledger { Dollars, Ledger, Move, Side, Trade }
 
 pub type Name = Text
   where not it.is_blank() and it.char_count() <= 40, "Enter a name of up to 40 characters."
@@ -47,3 +47,26 @@ pub fn Season.free_agents(self) -> List<Int> {
 
 // What the whole league sees of a week that has been settled. `points` has each team's score.
 pub data ClosedWeek { closed_at: Moment, moves: List<Move>, points: Map<Text, Int> = Map() }
+
+// A trade as one of its managers sees it. `drops` are their own.
+pub data Terms {
+  gives: List<Int> = [],
+  gets: List<Int> = [],
+  pays: Dollars = 0,
+  receives: Dollars = 0,
+  drops: List<Int> = [],
+}
+
+// The trade that these terms make if `sender` offers them.
+pub fn Terms.trade(self, sender: Str, receiver: Str, receiver_drops: [Int] = []) -> Trade {
+  Trade {
+    sender: Side { team: sender, gives: @gives, pays: @pays, drops: @drops },
+    receiver: Side { team: receiver, gives: @gets, pays: @receives, drops: receiver_drops },
+  }
+}
+
+// An offer that has lapsed is still saved as open. Its week or its deadline has passed.
+pub type OfferStatus = open | withdrawn | declined | accepted
+
+// `number` counts one team's offers to another, so that two on the same terms can be told apart.
+pub data TradeOffer { week: Int, number: Int, terms: Terms, status: OfferStatus = :open }

@@ -69,7 +69,7 @@ export query log(user: User, db: State, league_id: Text) -> List<LoggedMove> {
   )
 }
 
-fn names_in(db: State, league_id: Str, season: Season) -> Names {
+pub fn names_in(db: State, league_id: Str, season: Season) -> Names {
   teams = db.teams.all().under(league_id).to_list()
   Names {
     teams: Map.of(teams, ((key, team)) => (key.1, Text(team.name))),

@@ -9,12 +9,14 @@ import ./deadlines
 import ./invitations
 import ./leagues
 import ./market
+import ./offers
 import ./people
 import ./reset
 import ./results
 import ./seasons
 import ./state { database }
 import ./teams
+import ./trades
 import ./weeks
 
 // To keep one user from filling the server, add `calls_per_tenant` (`stet doc OVERLOAD`).
@@ -36,11 +38,13 @@ pub fn add(edit router: backend.Router) {
   invitations.add_routes(edit router)
   leagues.add_routes(edit router)
   market.add_routes(edit router)
+  offers.add_routes(edit router)
   people.add_routes(edit router)
   reset.add_routes(edit router)
   results.add_routes(edit router)
   seasons.add_routes(edit router)
   teams.add_routes(edit router)
+  trades.add_routes(edit router)
   weeks.add_routes(edit router)
   backend.add_sign_out(edit router, database)
   router.background(() => account_mail.send_codes(database))

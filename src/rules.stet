@@ -1,5 +1,5 @@
 // The tests that `State.rules` makes of every change. Each is given the State before and after it.
-// They're private, since some of them can tell who has bid.
+// They're private, since some of them can tell who has bid or made an offer.
 part of state
 
 fn leagues_changed_by_commissioner(before: State, after: State, user_id: Str, now: Moment) -> Bool {
@@ -114,9 +114,32 @@ fn bids_changed_by_manager(before: State, after: State, user_id: Str) -> Bool {
 
 fn bids_changed_in_time(before: State, after: State, now: Moment) -> Bool {
   after.bids.all_changes(before.bids, ((league_id, week, _), _, _) => {
-    season = before.seasons.get(league_id) else return false
-    if season.deadline is some(deadline) and now >= deadline { return false }
-    season.week == week and week <= season.last_week
+    is_in_time(before, league_id, week, now)
+  })
+}
+
+fn is_in_time(db: State, league_id: Str, week: Int, now: Moment) -> Bool {
+  season = db.seasons.get(league_id) else return false
+  if season.deadline is some(deadline) and now >= deadline { return false }
+  season.week == week and week <= season.last_week
+}
+
+// An offer ends once, with the terms that it was made on.
+fn offers_changed_by_their_managers(before: State, after: State, user_id: Str) -> Bool {
+  after.offers.all_changes(before.offers, ((_, sender, receiver), old_offer, new_offer) => {
+    offer = new_offer else return false
+    was_open = old_offer == TradeOffer { ..offer, status: :open }
+    match offer.status {
+      :open => user_id == sender and offer.number > (old_offer?.number else 0)
+      :withdrawn => user_id == sender and was_open
+      :declined | :accepted => user_id == receiver and was_open
+    }
+  })
+}
+
+fn offers_changed_in_time(before: State, after: State, now: Moment) -> Bool {
+  after.offers.all_changes(before.offers, ((league_id, _, _), _, new_offer) => {
+    new_offer is some(offer) and is_in_time(before, league_id, offer.week, now)
   })
 }
 

@@ -1,6 +1,6 @@
-// The only ways to the tables of bids and losses. Even whether a team has a row is a secret, so
-// the tables are private, and a function here reaches just the rows of the manager it's given.
-// Closing a week is the one exception.
+// The only ways to the tables of bids, losses and offers. Even whether a team has a row is a
+// secret, so the tables are private, and a function here reaches just the rows of the manager it's
+// given. Closing a week is the one exception.
 part of state
 
 pub fn State.own_bids(self, manager: Manager, week: Int) -> List<Bid> {
@@ -23,6 +23,25 @@ pub fn State.own_losses(self, manager: Manager, week: Int) -> List<Loss> {
 
   stored = @losses.get((manager.league_id, week, manager.id)) else return []
   access.own(manager, stored) else panic("losses are saved under their owner's id")
+}
+
+// ## Offers
+// Each belongs to both its sender and its receiver.
+
+pub fn State.offer_to(self, sender: Manager, receiver_id: Str) -> TradeOffer? {
+  @offers.get((sender.league_id, sender.id, receiver_id))
+}
+
+pub fn State.offer_from(self, receiver: Manager, sender_id: Str) -> TradeOffer? {
+  @offers.get((receiver.league_id, sender_id, receiver.id))
+}
+
+pub fn State.save_offer_to(edit self, sender: Manager, receiver_id: Str, take offer: TradeOffer) {
+  @offers.put((sender.league_id, sender.id, receiver_id), offer)
+}
+
+pub fn State.save_offer_from(edit self, receiver: Manager, sender_id: Str, take offer: TradeOffer) {
+  @offers.put((receiver.league_id, sender_id, receiver.id), offer)
 }
 
 // ## For closing a week
@@ -64,10 +83,10 @@ pub spec fn State.saved_losses(self, league_id: Str, week: Int, team: Str) -> [L
   stored.read(private_rows.read_as(team)) else []
 }
 
-// The two differ at most in other people's bids and losses.
+// The two differ at most in other people's bids and losses, and in offers between two others.
 pub spec fn State.looks_like(self, other: State, viewer_id: Str) -> Bool {
   // A new table won't compile until it's listed here.
-  State { names, leagues, teams, seasons, weeks, bids, losses } = self
+  State { names, leagues, teams, seasons, weeks, bids, losses, offers } = self
   identical(names, other.names)
     and identical(leagues, other.leagues)
     and identical(teams, other.teams)
@@ -77,6 +96,11 @@ pub spec fn State.looks_like(self, other: State, viewer_id: Str) -> Bool {
       if key.2 == viewer_id {
         identical(bids.row(key), other.bids.row(key))
           and identical(losses.row(key), other.losses.row(key))
+      }
+    }
+    and every key: (Text, Text, Text) {
+      if key.1 == viewer_id or key.2 == viewer_id {
+        identical(offers.row(key), other.offers.row(key))
       }
     }
 }

@@ -1,6 +1,7 @@
-// Proves that no answer or refusal depends on anyone else's claims, pending or failed. Nothing
-// calls this code. Each proof makes one call on two States that look alike to somebody, and
-// compares what comes of it. Add a case here for each new export that takes the State.
+// Proves that no answer or refusal depends on anyone else's claims, pending or failed, or on an
+// offer between two others. Nothing calls this code. Each proof makes one call on two States that
+// look alike to somebody, and compares what comes of it. Add a case here for each new export that
+// takes the State.
 import calls { Edit, Seen }
 import server/backend { Now, Tx, User }
 import ./account
@@ -8,14 +9,16 @@ import ./bids { Offer, Target }
 import ./commissioner
 import ./deadlines
 import ./invitations { Invitation, Renewal }
-import ./league { Name, Settings }
+import ./league { Name, Settings, Terms }
 import ./leagues { LeagueCard, NewLeague, Overview }
 import ./market { Desk }
+import ./offers { Partner, ShownOffer }
 import ./profiles { Profile }
 import ./results { LoggedMove, Report }
 import ./seasons { Kickoff, Standing }
 import ./state { State }
 import ./teams
+import ./trades { Tray }
 import ./weeks { Closing }
 
 // Every method below has to leave the two alike, so no series of calls can tell them apart either.
@@ -40,6 +43,7 @@ pub type Query =
   | report(league_id: Text, week: Int?)
   | log(league_id: Text)
   | standings(league_id: Text)
+  | tray(league_id: Text)
 
 type Answer =
   | done
@@ -52,6 +56,7 @@ type Answer =
   | report(Report?)
   | log(List<LoggedMove>)
   | standings(List<Standing>)
+  | tray(Tray)
   | settings(Settings)
 
 fn Query.run(self, user: User, db: State, now: Now) -> Answer {
@@ -65,10 +70,11 @@ fn Query.run(self, user: User, db: State, now: Now) -> Answer {
     :report(league_id, week) => :report(results.report(user, db, league_id, week))
     :log(league_id) => :log(results.log(user, db, league_id))
     :standings(league_id) => :standings(seasons.standings(user, db, league_id))
+    :tray(league_id) => :tray(trades.tray(user, db, now, league_id))
   }
 }
 
-// Nothing that a user reads depends on other people's claims, in any week and at any time.
+// Nothing that a user reads depends on other people's claims or offers, in any week and at any time.
 pub fn Worlds.answer_alike(self, user: User, now: Now, asked: Query) -> ProofOnly<Bool>
     fails nothing {
   proved require user.id == @viewer_id
@@ -87,6 +93,7 @@ pub fn stranger_is_refused(db: State, user: User, now: Now, asked: Query) -> Boo
   league_id = match asked {
     :my_name | :my_leagues | :invitation(_) => return true
     :overview(id) | :desk(id) | :free_agents(id) | :report(id, _) | :log(id) | :standings(id) => id
+    :tray(id) => id
   }
 
   if db.teams.has((league_id, user.id)) { return true }
@@ -142,6 +149,51 @@ pub fn bidding_leaves_no_trace(
   claim result
 
   _ = reply(() => bidding.run(user, edit db, edit tx))
+  proof_only(db.looks_like(old db, viewer_id))
+}
+
+// ## Trading
+
+pub type Dealing = make(Partner, Terms) | withdraw(ShownOffer) | decline(ShownOffer)
+
+fn Dealing.run(self, user: User, edit db: State, edit tx: Tx) {
+  match self {
+    :make(partner, terms) => offers.make(user, edit db, edit tx, partner, terms)
+    :withdraw(shown) => offers.withdraw(user, edit db, edit tx, shown)
+    :decline(shown) => offers.decline(user, edit db, edit tx, shown)
+  }
+}
+
+spec fn Dealing.involves(self, user: User, team_id: Str) -> Bool {
+  user.id == team_id or match self {
+    :make(partner, _) => partner.team_id == team_id
+    :withdraw(shown) | :decline(shown) => shown.partner.team_id == team_id
+  }
+}
+
+// Neither of an offer's managers learns anything by it of the other's claims, or other offers.
+pub fn Worlds.deal_alike(edit self, user: User, edit tx: Tx, dealing: Dealing) -> ProofOnly<Bool>
+    fails nothing {
+  proved require dealing.involves(user, @viewer_id)
+  claim result
+
+  here = reply(() => dealing.run(user, edit @here, edit tx))
+  there = reply(() => dealing.run(user, edit @there, edit tx))
+  proof_only(identical(here, there))
+}
+
+// To everyone else, it's as if the two had done nothing.
+pub fn dealing_leaves_no_trace(
+  edit db: State,
+  edit tx: Tx,
+  user: User,
+  viewer_id: Str,
+  dealing: Dealing,
+) -> ProofOnly<Bool> fails nothing {
+  proved require not dealing.involves(user, viewer_id)
+  claim result
+
+  _ = reply(() => dealing.run(user, edit db, edit tx))
   proof_only(db.looks_like(old db, viewer_id))
 }
 

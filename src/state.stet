@@ -11,7 +11,7 @@ import ../share/limits { max_leagues }
 import ./access { Manager }
 import ./game/ledger { Bid, Ledger, Move }
 import ./game/settlement { Loss }
-import ./league { ClosedWeek, League, Season, Settings, Team }
+import ./league { ClosedWeek, League, Season, Settings, Team, TradeOffer }
 import ./roles { Role }
 
 // A form shows the message that follows each `where`.
@@ -44,6 +44,9 @@ pub type State {
   // modules reach these only through sealed.stet.
   bids: store.Table<(Text, Int, Text), Private<List<Bid>>> = store.Table(),
   losses: store.Table<(Text, Int, Text), Private<List<Loss>>> = store.Table(),
+
+  // Each team's latest offer to each other, by league, sender and receiver. It's sealed too.
+  offers: store.Table<(Text, Text, Text), TradeOffer> = store.Table(),
 }
 
 pub State is store.Tables
@@ -130,6 +133,18 @@ pub State is saved_state.Stored {
       bids_changed_in_time(before, after, tx.now),
     )
     proved require kept_time
+
+    kept_offers = tx.keeps_rule(
+      "only its sender makes or withdraws an offer, and only its receiver answers it",
+      offers_changed_by_their_managers(before, after, user_id),
+    )
+    proved require kept_offers
+
+    kept_offer_time = tx.keeps_rule(
+      "offers only change while their week is open",
+      offers_changed_in_time(before, after, tx.now),
+    )
+    proved require kept_offer_time
 
     kept_open = tx.keeps_rule(
       "no week closes before its deadline",

@@ -1,9 +1,11 @@
 // These tests break each rule in `State.rules` on purpose. The mutations never do, so nothing else
 // would notice if a rule were weakened or removed.
+import ./league { OfferStatus, Terms }
 
 pub fn empty_state() -> State { State {} }
 
-// Ann is the commissioner of the leagues L and S, which Bo and Cy have joined. S is in week 2.
+// Ann is the commissioner of the leagues L and S, which Bo and Cy have joined. S is in week 2,
+// and Bo has an open offer to Cy.
 fn sample_state() -> State {
   var sample = State {}
   for league_id in ["L", "S"] {
@@ -14,8 +16,11 @@ fn sample_state() -> State {
   sample.seasons.insert("S", sample_season())
   sample.weeks.insert(("S", 1), closed_week([]))
   sample.losses.insert(("S", 1, "bo"), Private("bo", List<Loss>()))
+  sample.offers.insert(("S", "bo", "cy"), sample_offer)
   sample
 }
+
+const sample_offer = TradeOffer { week: 2, number: 1, terms: Terms { gives: [1], receives: 5 } }
 
 // Returns whether the rules let `user_id` make this edit to the sample.
 fn is_allowed(
@@ -290,4 +295,26 @@ test "a ledger changes only as the log says" {
   })
 
   expect was_allowed == (is_logged == is_recorded and is_logged == is_advanced)
+}
+
+fn may_save(user_id: Str, offer: TradeOffer, elapsed: Duration = 0s) -> Bool {
+  is_allowed(user_id, elapsed: elapsed, current => current.offers.put(("S", "bo", "cy"), offer))
+}
+
+fn ended(status: OfferStatus) -> TradeOffer { TradeOffer { ..sample_offer, status } }
+
+test "only its sender makes or withdraws an offer, and only its receiver answers it" {
+  user_id = each("ann", "bo", "cy")
+  expect may_save(user_id, TradeOffer { ..sample_offer, number: 2 }) == (user_id == "bo")
+  expect may_save(user_id, ended(:withdrawn)) == (user_id == "bo")
+  expect may_save(user_id, ended(:declined)) == (user_id == "cy")
+  expect not is_allowed(user_id, current => current.offers.remove(("S", "bo", "cy")))
+  for offer in [sample_offer, ended(:withdrawn), ended(:declined)] {
+    expect not may_save(user_id, TradeOffer { ..offer, terms: Terms { gives: [2] } })
+  }
+}
+
+test "offers only change while their week is open" {
+  expect not may_save("bo", TradeOffer { ..sample_offer, number: 2, week: each(1, 3) })
+  expect not may_save("cy", ended(:declined), elapsed: 1h)
 }

@@ -5,9 +5,12 @@ import server/backend { Tx, User }
 import server/saved_state
 import ./bids { Offer, Target }
 import ./deadlines { in_march }
+import ./league { Season, Terms }
 import ./market { Desk }
+import ./offers { Partner, ShownOffer }
 import ./seasons { kickoff_with_seed, state_in_preseason }
 import ./state { State }
+import ./trades { Tray }
 import ./weeks { closing_from }
 import ./commissioner
 import ./leagues
@@ -73,6 +76,28 @@ pub fn Timeline.take_over(edit self, who: Str, week: Int) {
 
 pub fn Timeline.commissioner(self) -> Text {
   @db.leagues.get("L")?.commissioner_id else panic("the league has gone")
+}
+
+// ## Trading
+
+pub fn Timeline.season(self) -> Season { @db.seasons.get("L") else panic("there's no season") }
+
+pub fn Timeline.tray(self, who: Str) -> Tray { trades.tray(backend.fake_user(who), @db, @now, "L") }
+
+// Returns the offer as its receiver is shown it.
+pub fn Timeline.offer(edit self, from: Str, to: Str, terms: Terms) -> ShownOffer {
+  partner = Partner { league_id: "L", week: @season().week, team_id: to }
+  @change(from, (user, db, tx) => offers.make(user, edit db, edit tx, partner, terms))
+  @tray(to).waiting.first_where(it => it.sender.team == from)?.shown else panic("it isn't waiting")
+}
+
+pub fn Timeline.withdraw_offer(edit self, from: Str, to: Str) {
+  shown = @tray(from).sent.first_where(it => it.receiver.team == to)?.shown else panic("no offer")
+  @change(from, (user, db, tx) => offers.withdraw(user, edit db, edit tx, shown))
+}
+
+pub fn Timeline.decline(edit self, who: Str, shown: ShownOffer) {
+  @change(who, (user, db, tx) => offers.decline(user, edit db, edit tx, shown))
 }
 
 // ## Any series of calls, against a model

@@ -1,0 +1,67 @@
+// What a manager sees of trading.
+import server/backend { Now, User }
+import ./access { Manager }
+import ./game/ledger { Side }
+import ./league { OfferStatus, Season, TradeOffer }
+import ./offers { Partner, ShownOffer }
+import ./profiles { Profile, profile }
+import ./reasons { Names }
+import ./results
+import ./state { State }
+
+// What one team parts with. `team` is its name.
+pub data ListedSide { team: Text, gives: List<Profile>, pays: Int, drops: List<Profile> }
+
+pub data ListedOffer {
+  shown: ShownOffer,
+  sender: ListedSide,
+  receiver: ListedSide,
+  status: OfferStatus,
+  has_lapsed: Bool,
+}
+
+// The open offers to the user, and their latest to each team this week.
+pub data Tray { waiting: List<ListedOffer> = [], sent: List<ListedOffer> = [] }
+
+export query tray(user: User, db: State, now: Now, league_id: Text) -> Tray {
+  manager = access.manager(db, user, league_id)
+  season = manager.season else return Tray {}
+  teams = season.ledger.priority
+  received = teams.map(team => (team, db.offer_from(manager, team)))
+  sent = teams.map(team => (team, db.offer_to(manager, team)))
+  lister = Lister { manager, season, names: results.names_in(db, league_id, season), now }
+  Tray {
+    waiting: lister.this_week(received, are_own: false)
+      .filter(offer => offer.status is :open and not offer.has_lapsed),
+    sent: lister.this_week(sent, are_own: true),
+  }
+}
+
+data Lister { manager: Manager, season: Season, names: Names, now: Moment }
+
+// Each offer comes with the id of the other team.
+fn Lister.this_week(self, latest: [(Text, TradeOffer?)], are_own: Bool) -> List<ListedOffer> {
+  latest.filter_map(((team_id, saved)) => {
+    offer = try saved
+    if offer.week != @season.week { return none }
+    (sender, receiver) = if are_own { (@manager.id, team_id) } else { (team_id, @manager.id) }
+    trade = offer.terms.trade(sender, receiver)
+    partner = Partner { league_id: @manager.league_id, week: offer.week, team_id }
+    ListedOffer {
+      shown: ShownOffer { partner, number: offer.number, terms: offer.terms },
+      sender: listed_side(trade.sender, @season, @names),
+      receiver: listed_side(trade.receiver, @season, @names),
+      status: offer.status,
+      has_lapsed: offer.status is :open and @season.is_locked(@now),
+    }
+  })
+}
+
+fn listed_side(side: Side, season: Season, names: Names) -> ListedSide {
+  ListedSide {
+    team: names.team(side.team),
+    gives: side.gives.map(id => profile(season, id)),
+    pays: side.pays,
+    drops: side.drops.map(id => profile(season, id)),
+  }
+}
