@@ -2,9 +2,9 @@
 // so no answer or refusal can give them away.
 import calls
 import server/backend { Tx, User }
-import ../share/limits { max_traded_athletes }
+import ../share/limits { max_traded_athletes, max_weekly_trades }
 import ./access { Manager }
-import ./game/ledger { Flaw }
+import ./game/ledger { Flaw, Trade }
 import ./league { Season, Terms, TradeOffer }
 import ./state { State }
 
@@ -21,6 +21,7 @@ export mutation make(user: User, edit db: State, edit tx: Tx, partner: Partner, 
     fail calls.invalid("You already have an open offer to {talks.name}. Withdraw that one first.")
   }
 
+  talks.check_limit(db.trades_in(partner.league_id, partner.week), partner.team_id)
   if talks.season.ledger.offer_flaw(terms.trade(user.id, partner.team_id)) is some(flaw) {
     fail calls.invalid(talks.explain(flaw))
   }
@@ -39,6 +40,34 @@ export mutation decline(user: User, edit db: State, edit tx: Tx, shown: ShownOff
   manager = open_talks(db, user, shown.partner, tx.now).manager
   offer = still_open(db.offer_from(manager, shown.partner.team_id), shown)
   db.save_offer_from(manager, shown.partner.team_id, TradeOffer { ..offer, status: :declined })
+}
+
+// `drops` are the user's own.
+export mutation accept(
+  user: User,
+  edit db: State,
+  edit tx: Tx,
+  shown: ShownOffer,
+  drops: List<Int>,
+) {
+  Partner { league_id, week, team_id } = shown.partner
+  talks = open_talks(db, user, shown.partner, tx.now)
+  offer = still_open(db.offer_from(talks.manager, team_id), shown)
+  earlier = db.trades_in(league_id, week)
+  talks.check_limit(earlier, team_id)
+  trade = offer.terms.trade(team_id, user.id, drops)
+  var season = talks.season
+  if season.ledger.trade_flaw(trade) is some(flaw) { fail calls.invalid(talks.explain(flaw)) }
+
+  season.ledger.exchange(trade)
+  db.seasons.put(league_id, season)
+  db.trades.put((league_id, week), earlier + [trade])
+  db.save_offer_from(talks.manager, team_id, TradeOffer { ..offer, status: :accepted })
+}
+
+// How many more a team can complete, after those that were `made` this week.
+pub fn trades_left(made: [Trade], team: Str) -> Int {
+  max_weekly_trades - made.count(trade => trade.involves(team))
 }
 
 // A manager's dealings with the team that has this `name`, while claims are open.
@@ -70,6 +99,16 @@ fn still_open(saved: TradeOffer?, shown: ShownOffer) -> TradeOffer {
   }
 
   offer
+}
+
+fn Talks.check_limit(self, made: [Trade], partner_id: Str) {
+  if trades_left(made, @manager.id) <= 0 {
+    fail calls.invalid("You've already completed {max_weekly_trades} trades this week.")
+  }
+
+  if trades_left(made, partner_id) <= 0 {
+    fail calls.invalid("{@name} has already completed {max_weekly_trades} trades this week.")
+  }
 }
 
 fn Talks.explain(self, flaw: Flaw) -> Text {

@@ -1,6 +1,11 @@
+import random
 import ./deadlines { in_march }
-import ./trades { Tray }
-import ./trading_league { refusal_of, swap, trading_league }
+import ./game/computer
+import ./market
+import ./results
+import ./seasons
+import ./trades { ListedSide, Tray }
+import ./trading_league { id_of, refusal_of, swap, trading_league }
 
 test "an offer that breaks a rule is refused, with the reason" {
   var league = trading_league(has_computer: true)
@@ -75,4 +80,158 @@ test "an offer lapses when claims lock, and is forgotten when the week closes" {
   league.close("Ann")
   expect league.tray("Cy") == Tray {} and league.tray("Bo") == Tray {}
   expect league.offer("Bo", "Cy", swap("B1", "C1")).partner.week == 2
+}
+
+// ## Accepting
+
+fn summary(side: ListedSide) -> Text {
+  (gives, drops) = (side.gives.map(it => it.name), side.drops.map(it => it.name))
+  "{side.team} gives [{gives.join(" ")}], pays ${side.pays} and drops [{drops.join(" ")}]"
+}
+
+test "only its receiver accepts an offer, once, and the trade is logged at once" {
+  var league = trading_league()
+  shown = league.offer("Bo", "Cy", swap("B1", "C1", pays: 30))
+  expect league.tray("Ann") == Tray {} and league.trade_log("Ann") == []
+  for who in ["Ann", "Bo"] {
+    for team_id in ["Bo", "Cy"] {
+      guess = ShownOffer { ..shown, partner: Partner { ..shown.partner, team_id } }
+      expect refusal_of(() => league.accept(who, guess)) == "You have no such offer."
+    }
+  }
+
+  league.accept("Cy", shown)
+  expect refusal_of(() => league.accept("Cy", shown)) == "That offer has already been accepted."
+  expect league.holdings("Bo") == "B2 B3 B4 B5 B6 C1 $70"
+  expect league.holdings("Cy") == "B1 C2 C3 C4 C5 C6 $130"
+  expect league.tray("Bo").sent[0].status is :accepted
+  expect league.trade_log("Ann").flat_map(it => [summary(it.sender), summary(it.receiver)])
+    == ["Bo gives [B1], pays $30 and drops []", "Cy gives [C1], pays $0 and drops []"]
+
+  expect refusal_of(() => league.bid_on("Cy", "X", 131)) == "You only have $130 left."
+  league.bid_on("Cy", "X", 130)
+  league.close("Ann")
+  expect league.holdings("Cy") == "B1 C2 C3 C4 C5 C6 X $0"
+}
+
+test "a receiver drops just enough, and nobody gets that athlete until the next week" {
+  var league = trading_league(roster_limit: 6, has_computer: true)
+  shown = league.offer("Bo", "Cy", swap("B1 B2", "C1"))
+  for drops in ["", "C2 C3"] {
+    expect refusal_of(() => league.accept("Cy", shown, drops))
+      == "To stay within the roster limit, drop exactly 1 of your athletes."
+  }
+
+  expect refusal_of(() => league.accept("Cy", shown, "C1"))
+    == "C1 is being traded, so drop someone else."
+  expect refusal_of(() => league.accept("Cy", shown, "B2")) == "B2 isn't on your roster."
+  league.accept("Cy", shown, "C2")
+  expect league.holdings("Bo") == "B3 B4 B5 B6 C1 $100"
+  expect league.holdings("Cy") == "B1 B2 C3 C4 C5 C6 $100"
+  expect summary(league.trade_log("Ann")[0].receiver) == "Cy gives [C1], pays $0 and drops [C2]"
+
+  expect refusal_of(() => league.bid_on("Ann", "C2", 5, "A1"))
+    == "C2 was dropped in a trade, and can't be claimed until next week."
+  expect market.free_agents(backend.fake_user("Ann"), league.db, "L").map(it => it.name)
+    == ["X", "Y", "Z"]
+
+  // But for the hold, the computer team would bid on C2.
+  var season = league.season(), rng = random.new(1)
+  season.ledger.end_holds()
+  wanted = computer.bids("Tin", season.ledger, season.athletes, edit rng)
+  expect wanted.map(bid => bid.athlete) == [id_of("C2")]
+  league.close("Ann")
+  expect results.report(backend.fake_user("Tin"), league.db, "L", 1)?.claims.size == 0
+  league.bid_on("Ann", "C2", 5, "A1")
+}
+
+test "an offer is checked again when it's accepted, and a refusal leaves it open" {
+  var league = trading_league()
+  shown = league.offer("Bo", "Cy", swap("B1", "C1 C2 C3", drops: "B2"))
+  for (there, back, reason) in [
+    (swap("B1", "A1"), swap("A1", "B1"), "B1 doesn't play for Bo."),
+    (swap("B2", "A2"), swap("A2", "B2"), "B2 doesn't play for Bo."),
+  ] {
+    league.trade("Bo", "Ann", there)
+    expect refusal_of(() => league.accept("Cy", shown)) == reason
+    league.trade("Bo", "Ann", back)
+  }
+
+  league.accept("Cy", shown)
+  expect league.holdings("Bo") == "B3 B4 B5 B6 C1 C2 C3 $100"
+  expect summary(league.trade_log("Ann")[0].sender) == "Bo gives [B1], pays $0 and drops [B2]"
+}
+
+test "a sender's drops have to be just enough when the offer is accepted, too" {
+  var league = trading_league()
+  shown = league.offer("Bo", "Cy", swap("B1", "C1 C2 C3", drops: "B2"))
+  league.trade("Bo", "Ann", if each(true, false) { swap("B6", "") } else { swap("", "A6") })
+  expect refusal_of(() => league.accept("Cy", shown))
+    == "Bo would now have to drop a different number of athletes, so ask for a new offer."
+}
+
+test "an offer isn't accepted from an old screen, at the deadline or in the next week" {
+  var league = trading_league()
+  league.set_deadline("Ann", in_march("05T20:00"))
+  (dear, cheap) = (swap("B1", "C1", pays: 30), swap("B1", "C1", pays: 3))
+  opened = league.offer("Bo", "Cy", dear)
+  league.withdraw_offer("Bo", "Cy")
+  second = league.offer("Bo", "Cy", cheap)
+  for stale in [opened, ShownOffer { ..second, terms: dear }] {
+    expect refusal_of(() => league.accept("Cy", stale))
+      == "That offer has ended, and another has been made since."
+  }
+
+  league.decline("Cy", second)
+  expect league.tray("Bo").sent[0].status is :declined
+  expect refusal_of(() => league.accept("Cy", second)) == "That offer has already been declined."
+
+  league.now = in_march("05T19:59")
+  last = league.offer("Bo", "Cy", cheap)
+  league.now = in_march("05T20:00")
+  too_late = "The deadline has passed, so trading is over for this week."
+  expect refusal_of(() => league.accept("Cy", last)) == too_late
+  expect refusal_of(() => { _ = league.offer("Bo", "Ann", swap("B1", "A1")) }) == too_late
+
+  league.close("Ann")
+  expect refusal_of(() => league.accept("Cy", last)) == "Week 1 has already closed."
+  moved_on = ShownOffer { ..last, partner: Partner { ..last.partner, week: 2 } }
+  expect refusal_of(() => league.accept("Cy", moved_on)) == "That offer's week has closed."
+  expect league.trade_log("Ann") == []
+}
+
+test "a team completes five trades a week, whoever offers them" {
+  var league = trading_league()
+  from_bo = league.offer("Bo", "Ann", swap("B6", "A6"))
+  to_bo = league.offer("Ann", "Bo", swap("A6", "B6"))
+  for i in 1..=3 { league.trade("Bo", "Cy", swap("B{i}", "C{i}")) }
+  for i in 4..=5 { league.trade("Cy", "Bo", swap("C{i}", "B{i}")) }
+  expect ["Ann", "Bo"].map(who => league.tray(who).trades_left) == [5, 0]
+
+  own = "You've already completed 5 trades this week."
+  theirs = "Bo has already completed 5 trades this week."
+  expect refusal_of(() => league.accept("Bo", to_bo)) == own
+  expect refusal_of(() => league.accept("Ann", from_bo)) == theirs
+  league.decline("Bo", to_bo)
+  league.decline("Ann", from_bo)
+  expect refusal_of(() => league.trade("Bo", "Ann", swap("B6", "A6"))) == own
+  expect refusal_of(() => league.trade("Ann", "Bo", swap("A6", "B6"))) == theirs
+
+  league.close("Ann")
+  league.trade("Bo", "Ann", swap("B6", "A6"))
+  expect league.trade_log("Cy").map(it => (it.week, it.number))[..3] == [(2, 1), (1, 5), (1, 4)]
+}
+
+test "an athlete scores for their new team from this week's games, and earlier points stay" {
+  var league = trading_league()
+  league.close("Ann")
+  league.trade("Bo", "Cy", swap("B2", "C2"))
+  league.close("Ann")
+
+  pool = league.season().athletes
+  standings = seasons.standings(backend.fake_user("Ann"), league.db, "L")
+  bo = standings.first_where(it => it.team.id == "Bo") else panic("Bo has no standing")
+  kept = ["B1", "B3", "B4", "B5", "B6"].sum(name => pool[id_of(name)].scores.sum())
+  expect bo.points == kept + pool[id_of("B2")].scores[0] + pool[id_of("C2")].scores[1]
+  expect league.season().ledger.priority == ["Ann", "Bo", "Cy"]
 }

@@ -67,8 +67,11 @@ fn leagues_within_limit(before: State, after: State) -> Bool {
 }
 
 fn seasons_changed_by_commissioner(before: State, after: State, user_id: Str) -> Bool {
-  after.seasons.all_changes(before.seasons, (league_id, _, _) => {
-    before.leagues.get(league_id)?.commissioner_id == user_id
+  after.seasons.all_changes(before.seasons, (league_id, old_season, new_season) => {
+    if before.leagues.get(league_id)?.commissioner_id == user_id { return true }
+    (some(earlier), some(later)) = (old_season, new_season) else return false
+    later == Season { ..earlier, ledger: later.ledger }
+      and new_trade(before, after, league_id, earlier.week) is not none
   })
 }
 
@@ -143,6 +146,52 @@ fn offers_changed_in_time(before: State, after: State, now: Moment) -> Bool {
   })
 }
 
+// Returns the trade that a change has added to a week's log, if that's all that it has done there.
+fn new_trade(before: State, after: State, league_id: Str, week: Int) -> Trade? {
+  logged = after.trades_in(league_id, week)
+  trade = try logged.last()
+  if logged == before.trades_in(league_id, week) + [trade] { trade } else { none }
+}
+
+// The sender agreed by making the offer. The receiver is the user, and adds only their own drops.
+fn trades_are_agreed(before: State, after: State, user_id: Str) -> Bool {
+  after.trades.all_changes(before.trades, ((league_id, week), _, _) => {
+    trade = new_trade(before, after, league_id, week) else return false
+    offer = before.offers.get((league_id, trade.sender.team, user_id)) else return false
+    offer.week == week
+      and offer.status is :open
+      and after.offers.get((league_id, trade.sender.team, user_id))?.status == :accepted
+      and trade == offer.terms.trade(trade.sender.team, user_id, trade.receiver.drops)
+  })
+}
+
+fn accepted_offers_are_logged(before: State, after: State) -> Bool {
+  after.offers.all_changes(before.offers, ((league_id, sender, _), _, new_offer) => {
+    offer = new_offer else return false
+    offer.status is not :accepted
+      or new_trade(before, after, league_id, offer.week)?.sender.team == sender
+  })
+}
+
+fn trades_happen_whole(before: State, after: State) -> Bool {
+  after.trades.all_changes(before.trades, ((league_id, week), _, _) => {
+    trade = new_trade(before, after, league_id, week) else return false
+    var books = before.seasons.get(league_id)?.ledger else return false
+    if books.trade_flaw(trade) is not none { return false }
+    books.exchange(trade)
+    after.seasons.get(league_id)?.ledger == books
+  })
+}
+
+fn ledgers_only_change_by_trades(before: State, after: State) -> Bool {
+  after.seasons.all_changes(before.seasons, (league_id, old_season, new_season) => {
+    (some(earlier), some(later)) = (old_season, new_season) else return true
+    later.week != earlier.week
+      or later.ledger == earlier.ledger
+      or new_trade(before, after, league_id, earlier.week) is not none
+  })
+}
+
 fn weeks_closed_after_deadline(before: State, after: State, now: Moment) -> Bool {
   after.seasons.all_changes(before.seasons, (_, old_season, new_season) => {
     earlier = old_season else return true
@@ -174,6 +223,7 @@ fn results_are_kept(before: State, after: State) -> Bool {
     and after.losses.all_old_rows(before.losses, _ => false)
 }
 
+// This is about closing a week. Until then, `ledgers_only_change_by_trades` applies.
 fn ledgers_follow_the_log(before: State, after: State) -> Bool {
   only_closed_weeks_logged = after.weeks.all_changes(before.weeks, ((league_id, week), _, _) => {
     before.seasons.get(league_id)?.week == week and after.seasons.get(league_id)?.week != week
@@ -183,8 +233,7 @@ fn ledgers_follow_the_log(before: State, after: State) -> Bool {
     and after.seasons.all_changes(before.seasons, (league_id, old_season, new_season) => {
       earlier = old_season else return true
       later = new_season else return false
-      closed = after.weeks.get((league_id, earlier.week))
-        else return later.week == earlier.week and later.ledger == earlier.ledger
+      closed = after.weeks.get((league_id, earlier.week)) else return later.week == earlier.week
       later.week - 1 == earlier.week and replayed(earlier.ledger, closed.moves) == later.ledger
     })
 }
@@ -196,5 +245,6 @@ fn replayed(take books: Ledger, moves: [Move]) -> Ledger? {
     books.record(move)
   }
 
+  books.end_holds()
   books
 }

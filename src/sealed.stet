@@ -86,12 +86,13 @@ pub spec fn State.saved_losses(self, league_id: Str, week: Int, team: Str) -> [L
 // The two differ at most in other people's bids and losses, and in offers between two others.
 pub spec fn State.looks_like(self, other: State, viewer_id: Str) -> Bool {
   // A new table won't compile until it's listed here.
-  State { names, leagues, teams, seasons, weeks, bids, losses, offers } = self
+  State { names, leagues, teams, seasons, weeks, trades, bids, losses, offers } = self
   identical(names, other.names)
     and identical(leagues, other.leagues)
     and identical(teams, other.teams)
     and identical(seasons, other.seasons)
     and identical(weeks, other.weeks)
+    and identical(trades, other.trades)
     and every key: (Text, Int, Text) {
       if key.2 == viewer_id {
         identical(bids.row(key), other.bids.row(key))

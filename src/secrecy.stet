@@ -18,7 +18,7 @@ import ./results { LoggedMove, Report }
 import ./seasons { Kickoff, Standing }
 import ./state { State }
 import ./teams
-import ./trades { Tray }
+import ./trades { LoggedTrade, Tray }
 import ./weeks { Closing }
 
 // Every method below has to leave the two alike, so no series of calls can tell them apart either.
@@ -44,6 +44,7 @@ pub type Query =
   | log(league_id: Text)
   | standings(league_id: Text)
   | tray(league_id: Text)
+  | trade_log(league_id: Text)
 
 type Answer =
   | done
@@ -57,6 +58,7 @@ type Answer =
   | log(List<LoggedMove>)
   | standings(List<Standing>)
   | tray(Tray)
+  | trade_log(List<LoggedTrade>)
   | settings(Settings)
 
 fn Query.run(self, user: User, db: State, now: Now) -> Answer {
@@ -71,6 +73,7 @@ fn Query.run(self, user: User, db: State, now: Now) -> Answer {
     :log(league_id) => :log(results.log(user, db, league_id))
     :standings(league_id) => :standings(seasons.standings(user, db, league_id))
     :tray(league_id) => :tray(trades.tray(user, db, now, league_id))
+    :trade_log(league_id) => :trade_log(trades.log(user, db, league_id))
   }
 }
 
@@ -93,7 +96,7 @@ pub fn stranger_is_refused(db: State, user: User, now: Now, asked: Query) -> Boo
   league_id = match asked {
     :my_name | :my_leagues | :invitation(_) => return true
     :overview(id) | :desk(id) | :free_agents(id) | :report(id, _) | :log(id) | :standings(id) => id
-    :tray(id) => id
+    :tray(id) | :trade_log(id) => id
   }
 
   if db.teams.has((league_id, user.id)) { return true }
@@ -154,20 +157,25 @@ pub fn bidding_leaves_no_trace(
 
 // ## Trading
 
-pub type Dealing = make(Partner, Terms) | withdraw(ShownOffer) | decline(ShownOffer)
+pub type Dealing =
+  | make(Partner, Terms)
+  | withdraw(ShownOffer)
+  | decline(ShownOffer)
+  | accept(ShownOffer, drops: List<Int>)
 
 fn Dealing.run(self, user: User, edit db: State, edit tx: Tx) {
   match self {
     :make(partner, terms) => offers.make(user, edit db, edit tx, partner, terms)
     :withdraw(shown) => offers.withdraw(user, edit db, edit tx, shown)
     :decline(shown) => offers.decline(user, edit db, edit tx, shown)
+    :accept(shown, drops) => offers.accept(user, edit db, edit tx, shown, drops)
   }
 }
 
 spec fn Dealing.involves(self, user: User, team_id: Str) -> Bool {
   user.id == team_id or match self {
     :make(partner, _) => partner.team_id == team_id
-    :withdraw(shown) | :decline(shown) => shown.partner.team_id == team_id
+    :withdraw(shown) | :decline(shown) | :accept(shown, _) => shown.partner.team_id == team_id
   }
 }
 
@@ -182,7 +190,7 @@ pub fn Worlds.deal_alike(edit self, user: User, edit tx: Tx, dealing: Dealing) -
   proof_only(identical(here, there))
 }
 
-// To everyone else, it's as if the two had done nothing.
+// Until an offer is accepted, to everyone else it's as if the two had done nothing.
 pub fn dealing_leaves_no_trace(
   edit db: State,
   edit tx: Tx,
@@ -193,8 +201,8 @@ pub fn dealing_leaves_no_trace(
   proved require not dealing.involves(user, viewer_id)
   claim result
 
-  _ = reply(() => dealing.run(user, edit db, edit tx))
-  proof_only(db.looks_like(old db, viewer_id))
+  outcome = reply(() => dealing.run(user, edit db, edit tx))
+  proof_only((dealing is :accept(_, _) and outcome is :answered(_)) or db.looks_like(old db, viewer_id))
 }
 
 // ## Running a league

@@ -9,7 +9,7 @@ import server/saved_state
 import server/store
 import ../share/limits { max_leagues }
 import ./access { Manager }
-import ./game/ledger { Bid, Ledger, Move }
+import ./game/ledger { Bid, Ledger, Move, Trade }
 import ./game/settlement { Loss }
 import ./league { ClosedWeek, League, Season, Settings, Team, TradeOffer }
 import ./roles { Role }
@@ -39,6 +39,7 @@ pub type State {
   pub teams: store.Table<(Text, Text), Team, store.InMemory, TeamIndexes> = store.Table(),
   pub seasons: store.Table<Text, Season> = store.Table(),  // By league, once it has started.
   pub weeks: store.Table<(Text, Int), ClosedWeek> = store.Table(),  // By league and week.
+  pub trades: store.Table<(Text, Int), List<Trade>> = store.Table(),  // By league and week.
 
   // Each manager's sealed bids, and why any of them failed, by league, week and team. Other
   // modules reach these only through sealed.stet.
@@ -50,6 +51,11 @@ pub type State {
 }
 
 pub State is store.Tables
+
+// In the order that they were made.
+pub fn State.trades_in(self, league_id: Str, week: Int) -> List<Trade> {
+  @trades.get((league_id, week)) else []
+}
 
 pub const database = saved_state.Database<State>.new()
 
@@ -111,7 +117,7 @@ pub State is saved_state.Stored {
     proved require kept_share
 
     kept_seasons = tx.keeps_rule(
-      "only the commissioner can start or advance a season",
+      "only the commissioner can change a season, apart from what a trade moves",
       seasons_changed_by_commissioner(before, after, user_id),
     )
     proved require kept_seasons
@@ -145,6 +151,18 @@ pub State is saved_state.Stored {
       offers_changed_in_time(before, after, tx.now),
     )
     proved require kept_offer_time
+
+    kept_agreement = tx.keeps_rule(
+      "a trade is logged just when an open offer is accepted, and on that offer's terms",
+      trades_are_agreed(before, after, user_id) and accepted_offers_are_logged(before, after),
+    )
+    proved require kept_agreement
+
+    kept_whole = tx.keeps_rule(
+      "a trade happens whole, and nothing else changes a ledger until its week closes",
+      trades_happen_whole(before, after) and ledgers_only_change_by_trades(before, after),
+    )
+    proved require kept_whole
 
     kept_open = tx.keeps_rule(
       "no week closes before its deadline",

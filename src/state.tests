@@ -164,11 +164,18 @@ test "no team joins or leaves during a season" {
   expect not is_allowed("bo", current => current.teams.remove(("S", "bo")))
 }
 
+// Bo has athlete 1.
+fn sample_books() -> Ledger {
+  var books = Ledger(100, 7, ["ann", "bo", "cy"])
+  books.record(Move { bid: Bid { team: "bo", athlete: 1, amount: 0 } })
+  books
+}
+
 fn sample_season() -> Season {
   Season {
     week: 2,
     last_week: 3,
-    ledger: Ledger(100, 7, ["ann", "bo", "cy"]),
+    ledger: sample_books(),
     athletes: [],
     deadline: Moment.epoch() + 1h,
   }
@@ -317,4 +324,45 @@ test "only its sender makes or withdraws an offer, and only its receiver answers
 test "offers only change while their week is open" {
   expect not may_save("bo", TradeOffer { ..sample_offer, number: 2, week: each(1, 3) })
   expect not may_save("cy", ended(:declined), elapsed: 1h)
+}
+
+fn exchange_in(edit current: State, trade: Trade) {
+  var season = sample_season()
+  if season.ledger.trade_flaw(trade) is not none { panic("the trade isn't valid") }
+  season.ledger.exchange(trade)
+  current.seasons.put("S", season)
+}
+
+fn complete(edit current: State, trade: Trade) {
+  exchange_in(edit current, trade)
+  current.trades.put(("S", 2), [trade])
+  current.offers.put(("S", "bo", "cy"), ended(:accepted))
+}
+
+test "a trade is accepted, logged and carried out all at once, or not at all" {
+  (is_accepted, is_logged, is_moved) = (each(true, false), each(true, false), each(true, false))
+  (user_id, trade) = (each("ann", "bo", "cy"), sample_offer.terms.trade("bo", "cy"))
+  was_allowed = is_allowed(user_id, current => {
+    if is_accepted { current.offers.put(("S", "bo", "cy"), ended(:accepted)) }
+    if is_logged { current.trades.put(("S", 2), [trade]) }
+    if is_moved { exchange_in(edit current, trade) }
+  })
+
+  steps = [is_accepted, is_logged, is_moved].count(is_done => is_done)
+  expect was_allowed == (steps == 0 or (steps == 3 and user_id == "cy"))
+}
+
+test "a trade is on its offer's terms and in time, and changes nothing else of the season" {
+  (agreed, cheaper) = (sample_offer.terms.trade("bo", "cy"), Terms { gives: [1] }.trade("bo", "cy"))
+  expect not is_allowed("cy", current => complete(edit current, cheaper))
+  expect not is_allowed("cy", elapsed: 1h, current => complete(edit current, agreed))
+  expect not is_allowed("cy", current => {
+    complete(edit current, agreed)
+    exchange_in(edit current, cheaper)
+  })
+
+  expect not is_allowed("cy", current => {
+    complete(edit current, agreed)
+    _ = current.seasons.update("S", season => { season.deadline = Moment.epoch() + 48h })
+  })
 }

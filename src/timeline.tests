@@ -5,12 +5,14 @@ import server/backend { Tx, User }
 import server/saved_state
 import ./bids { Offer, Target }
 import ./deadlines { in_march }
+import ./game/ledger { Dollars }
 import ./league { Season, Terms }
 import ./market { Desk }
 import ./offers { Partner, ShownOffer }
 import ./seasons { kickoff_with_seed, state_in_preseason }
 import ./state { State }
-import ./trades { Tray }
+import ./trades { LoggedTrade, Tray }
+import ./trading_league { id_of, ids_of }
 import ./weeks { closing_from }
 import ./commissioner
 import ./leagues
@@ -98,6 +100,37 @@ pub fn Timeline.withdraw_offer(edit self, from: Str, to: Str) {
 
 pub fn Timeline.decline(edit self, who: Str, shown: ShownOffer) {
   @change(who, (user, db, tx) => offers.decline(user, edit db, edit tx, shown))
+}
+
+pub fn Timeline.accept(edit self, who: Str, shown: ShownOffer, drops: Str = "") {
+  @change(who, (user, db, tx) => offers.accept(user, edit db, edit tx, shown, ids_of(drops)))
+}
+
+pub fn Timeline.trade(edit self, from: Str, to: Str, terms: Terms) {
+  shown = @offer(from, to, terms)
+  @accept(to, shown)
+}
+
+pub fn Timeline.bid_on(
+  edit self,
+  who: Str,
+  athlete: Str,
+  amount: Dollars,
+  drop: Str? = none,
+) {
+  target = Target { league_id: "L", week: @season().week, athlete: id_of(athlete) }
+  offer = Offer { amount, drop: drop.map(id_of) }
+  @change(who, (user, db, tx) => bids.place(user, edit db, edit tx, target, offer))
+}
+
+// A team's athletes and dollars, as in "A1 A2 $100".
+pub fn Timeline.holdings(self, who: Str) -> Text {
+  desk = @desk(who)
+  (desk.roster.map(athlete => athlete.name).sorted() + ["${desk.left}"]).join(" ")
+}
+
+pub fn Timeline.trade_log(self, who: Str) -> List<LoggedTrade> {
+  trades.log(backend.fake_user(who), @db, "L")
 }
 
 // ## Any series of calls, against a model

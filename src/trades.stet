@@ -1,7 +1,9 @@
 // What a manager sees of trading.
+import fields
 import server/backend { Now, User }
+import ../share/limits { max_weekly_trades }
 import ./access { Manager }
-import ./game/ledger { Side }
+import ./game/ledger { Side, Trade }
 import ./league { OfferStatus, Season, TradeOffer }
 import ./offers { Partner, ShownOffer }
 import ./profiles { Profile, profile }
@@ -12,6 +14,36 @@ import ./state { State }
 // What one team parts with. `team` is its name.
 pub data ListedSide { team: Text, gives: List<Profile>, pays: Int, drops: List<Profile> }
 
+pub ListedSide is fields.Fields
+
+// `number` counts the week's trades.
+pub data LoggedTrade { week: Int, number: Int, sender: ListedSide, receiver: ListedSide }
+
+pub LoggedTrade is fields.Fields
+
+// Every trade of the season, with the latest first.
+export query log(user: User, db: State, league_id: Text) -> List<LoggedTrade> {
+  manager = access.manager(db, user, league_id)
+  season = manager.season else return []
+  listed_trades(db.trades.all().under(league_id).to_list(), season, results.names_in(db, league_id, season))
+}
+
+fn listed_trades(weeks: [((Text, Int), List<Trade>)], season: Season, names: Names) -> List<LoggedTrade> {
+  var listed = List<LoggedTrade>()
+  for ((_, week), made) in reverse weeks {
+    for i, trade in reverse made {
+      listed.push(LoggedTrade {
+        week,
+        number: i + 1,
+        sender: listed_side(trade.sender, season, names),
+        receiver: listed_side(trade.receiver, season, names),
+      })
+    }
+  }
+
+  listed
+}
+
 pub data ListedOffer {
   shown: ShownOffer,
   sender: ListedSide,
@@ -21,7 +53,7 @@ pub data ListedOffer {
 }
 
 // The open offers to the user, and their latest to each team this week.
-pub data Tray { waiting: List<ListedOffer> = [], sent: List<ListedOffer> = [] }
+pub data Tray { waiting: List<ListedOffer> = [], sent: List<ListedOffer> = [], trades_left: Int = max_weekly_trades }
 
 export query tray(user: User, db: State, now: Now, league_id: Text) -> Tray {
   manager = access.manager(db, user, league_id)
@@ -34,6 +66,7 @@ export query tray(user: User, db: State, now: Now, league_id: Text) -> Tray {
     waiting: lister.this_week(received, are_own: false)
       .filter(offer => offer.status is :open and not offer.has_lapsed),
     sent: lister.this_week(sent, are_own: true),
+    trades_left: offers.trades_left(db.trades_in(league_id, season.week), manager.id),
   }
 }
 

@@ -90,6 +90,7 @@ fn Closing.finish(self, edit db: State, take season: Season, take bids: List<Bid
   db.seal_losses(@league_id, @week, season.ledger.priority, outcome.losses)
   db.weeks.insert((@league_id, @week), closed)
   season.week += 1
+  season.ledger.end_holds()
   season.deadline = season.deadline.map(at => deadlines.following(at, now))
   db.seasons.put(@league_id, season)
 }

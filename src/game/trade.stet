@@ -6,6 +6,8 @@ pub data Side { team: Text, gives: List<Int> = [], pays: Dollars = 0, drops: Lis
 
 pub data Trade { sender: Side, receiver: Side }
 
+pub fn Trade.involves(self, team: Str) -> Bool { @sender.team == team or @receiver.team == team }
+
 // What can make a trade invalid.
 pub type Flaw =
   | one_team
