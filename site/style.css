@@ -67,6 +67,7 @@ hgroup, .lobby-teams li > div, .outcomes small { overflow-wrap: anywhere }
   background: light-dark(#fef3c7, #42320b); color: light-dark(#713f12, #fde68a);
   font-weight: 700; font-variant-numeric: tabular-nums; text-align: center;
 }
+.claim .invalid { display: flex; align-items: center; gap: 0.25rem; font-weight: 600 }
 .equal-claims { display: grid; gap: 0.25rem }
 
 /* Results */

@@ -8,8 +8,16 @@ import ./overdue
 import ./profiles { Profile, profile }
 import ./state { State }
 
-// `clash` is what would stop it if nobody else bid, so that the manager's earlier claims won.
-pub data Claim { target: Target, offer: Offer, athlete: Profile, drop: Profile?, clash: Obstacle? }
+// `invalid` is what a trade has put in its way. For a valid claim, `clash` is what would stop it if
+// nobody else bid, so that the manager's earlier claims won.
+pub data Claim {
+  target: Target,
+  offer: Offer,
+  athlete: Profile,
+  drop: Profile?,
+  invalid: Obstacle?,
+  clash: Obstacle?,
+}
 
 // The user's own team. Its claims are in the order that they'll be tried.
 pub data Desk {
@@ -38,7 +46,10 @@ export query desk(user: User, db: State, now: Now, league_id: Text) -> Desk? {
     offer: bids.offer_in(bid),
     athlete: profile(season, bid.athlete),
     drop: bid.drop.map(id => profile(season, id)),
-    clash: unopposed.losses.first_where(loss => loss.bid == bid)?.obstacle,
+    invalid: season.ledger.obstacle(bid),
+    clash: unopposed.losses.first_where(
+      loss => loss.bid == bid and loss.cause is not none
+    )?.obstacle,
   })
 
   Desk {

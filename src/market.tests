@@ -6,7 +6,8 @@ import ./main { play }
 import ./seasons { Cast, in_week_one, standing_of }
 import ./weeks { close_week }
 import ./teams
-import ./league
+import ./league { Terms }
+import ./offers { make_trade }
 
 pub fn desk_of(client: TestClient, id: Str) -> Desk {
   client.send(Server.market.desk(id)) else panic("no week is open")
@@ -160,5 +161,44 @@ test "the longest team name leaves a manager's figures on a phone's screen"
     tab = bo.open_tab("/leagues/{id}")
     tab.resize(390, 800)
     expect not tab.overflows_horizontally(css(".scoreboard"))
+  })
+}
+
+test "a claim that a trade has made invalid is marked apart from a fallback, and can be changed"
+    with scenarios, test_tabs {
+  play(() => {
+    Cast { id, bo, cy, .. } = in_week_one()
+    (free, own, theirs) =
+      (best_free_agents(bo, id), copy desk_of(bo, id).roster, copy desk_of(cy, id).roster)
+    bid_on(bo, id, free[0], 80, own[1])
+    bid_on(bo, id, free[1], 60, own[0])
+    bid_on(bo, id, free[2], 50, own[2])
+    bid_on(bo, id, free[3], 40, own[3])
+    bid_on(bo, id, free[4], 5)
+    make_trade(bo, cy, id, Terms {
+      gives: [own[0].id],
+      gets: [theirs[0].id, theirs[1].id],
+      pays: 30,
+    })
+
+    tab = bo.open_tab("/leagues/{id}")
+    expect tab.texts(css(".claim .invalid")) == [
+      "Invalid: a trade left you only $70",
+      "Invalid: a trade took this drop",
+      "Invalid: a trade filled your roster",
+    ]
+    expect tab.texts(css(".claim .warning")) == ["Fallback: wins above could leave only $20"]
+    tab.click("Change your claim for {free[1].name}")
+    tab.click("Save claim")
+    expect tab.is_visible("That athlete isn't on your roster.")
+    tab.type("If you win, drop", "{theirs[1].id}")
+    tab.click("Save claim")
+    expect tab.count(css(".claim .invalid")) == 2
+
+    richer = cy.open_tab("/leagues/{id}")
+    expect richer.texts(css(".stats dd"))[..2] == ["$130", "5 of 7"]
+    richer.click("Teams")
+    expect richer.texts(css(".allowance")).sorted()
+      == ["$100 of $100 left", "$130 left", "$70 of $100 left"]
   })
 }

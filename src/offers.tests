@@ -1,11 +1,25 @@
 import random
+import server/scenarios { TestClient }
 import ./deadlines { in_march }
 import ./game/computer
-import ./market
+import ./market { desk_of }
 import ./results
-import ./seasons
+import ./seasons { standing_of }
 import ./trades { ListedSide, Tray }
 import ./trading_league { id_of, refusal_of, swap, trading_league }
+
+// Makes an offer through the server, and returns it as its receiver is shown it.
+pub fn make_offer(from: TestClient, to: TestClient, id: Str, terms: Terms) -> ShownOffer {
+  partner = Partner { league_id: id, week: desk_of(from, id).week, team_id: standing_of(to, id).team.id }
+  from.send(Server.offers.make(partner, terms))
+  sender_id = copy standing_of(from, id).team.id
+  waiting = copy to.send(Server.trades.tray(id)).waiting
+  waiting.first_where(it => it.shown.partner.team_id == sender_id)?.shown else panic("no offer")
+}
+
+pub fn make_trade(from: TestClient, to: TestClient, id: Str, terms: Terms) {
+  to.send(Server.offers.accept(make_offer(from, to, id, terms), []))
+}
 
 test "an offer that breaks a rule is refused, with the reason" {
   var league = trading_league(has_computer: true)

@@ -24,7 +24,7 @@ pub fn for_win(move: Move, names: Names) -> Text {
 }
 
 pub fn for_loss(loss: Loss, names: Names) -> (Verdict, Text) {
-  cause = loss.cause?.bid else return (:not_valid, "It wasn't valid when the week closed.")
+  cause = loss.cause?.bid else return (:not_valid, for_invalid(loss, names))
   (winner, won) = (names.team(cause.team), names.athletes[cause.athlete][..])
   match loss.obstacle {
     :athlete_taken if cause.amount > loss.bid.amount =>
@@ -40,5 +40,15 @@ pub fn for_loss(loss: Loss, names: Names) -> (Verdict, Text) {
     :roster_full =>
       (:roster_full, "{won} had taken your last open spot, and this claim named nobody to drop.")
     :on_hold => panic("no winning bid puts an athlete on hold")
+  }
+}
+
+// A claim is valid when it's placed, so only a trade can rule it out before anything is awarded.
+fn for_invalid(loss: Loss, names: Names) -> Text {
+  match (loss.obstacle, loss.bid.drop) {
+    (:over_allowance(left), _) => "A trade left you only ${left}."
+    (:drop_gone, some(drop)) => "A trade took {names.athletes[drop]}, whom this claim would have dropped."
+    (:roster_full, _) => "A trade filled your roster, and this claim named nobody to drop."
+    else => "It wasn't valid when the week closed."
   }
 }

@@ -18,7 +18,7 @@ import ./results { LoggedMove, Report }
 import ./seasons { Kickoff, Standing }
 import ./state { State }
 import ./teams
-import ./trades { LoggedTrade, Tray }
+import ./trades { LoggedTrade, SpoiledClaim, Tray }
 import ./weeks { Closing }
 
 // Every method below has to leave the two alike, so no series of calls can tell them apart either.
@@ -45,6 +45,7 @@ pub type Query =
   | standings(league_id: Text)
   | tray(league_id: Text)
   | trade_log(league_id: Text)
+  | forecast(league_id: Text, terms: Terms)
 
 type Answer =
   | done
@@ -58,6 +59,7 @@ type Answer =
   | log(List<LoggedMove>)
   | standings(List<Standing>)
   | tray(Tray)
+  | forecast(List<SpoiledClaim>)
   | trade_log(List<LoggedTrade>)
   | settings(Settings)
 
@@ -74,6 +76,7 @@ fn Query.run(self, user: User, db: State, now: Now) -> Answer {
     :standings(league_id) => :standings(seasons.standings(user, db, league_id))
     :tray(league_id) => :tray(trades.tray(user, db, now, league_id))
     :trade_log(league_id) => :trade_log(trades.log(user, db, league_id))
+    :forecast(league_id, terms) => :forecast(trades.forecast(user, db, league_id, terms))
   }
 }
 
@@ -96,7 +99,7 @@ pub fn stranger_is_refused(db: State, user: User, now: Now, asked: Query) -> Boo
   league_id = match asked {
     :my_name | :my_leagues | :invitation(_) => return true
     :overview(id) | :desk(id) | :free_agents(id) | :report(id, _) | :log(id) | :standings(id) => id
-    :tray(id) | :trade_log(id) => id
+    :tray(id) | :trade_log(id) | :forecast(id, _) => id
   }
 
   if db.teams.has((league_id, user.id)) { return true }

@@ -5,7 +5,7 @@ import server/backend { Tx, User }
 import server/saved_state
 import ./bids { Offer, Target }
 import ./deadlines { in_march }
-import ./game/ledger { Dollars }
+import ./game/ledger { Dollars, Obstacle }
 import ./league { Season, Terms }
 import ./market { Desk }
 import ./offers { Partner, ShownOffer }
@@ -131,6 +131,16 @@ pub fn Timeline.holdings(self, who: Str) -> Text {
 
 pub fn Timeline.trade_log(self, who: Str) -> List<LoggedTrade> {
   trades.log(backend.fake_user(who), @db, "L")
+}
+
+// The claims that a manager is warned of, by their athletes' names.
+pub fn Timeline.forecast(self, who: Str, terms: Terms) -> List<(Text, Obstacle)> {
+  trades.forecast(backend.fake_user(who), @db, "L", terms).map(it => (it.athlete, it.obstacle))
+}
+
+// Likewise, those that their desk marks as invalid.
+pub fn Timeline.invalid_claims(self, who: Str) -> List<(Text, Obstacle)> {
+  @desk(who).claims.filter_map(it => (it.athlete.name, try it.invalid))
 }
 
 // ## Any series of calls, against a model

@@ -3,8 +3,8 @@ import fields
 import server/backend { Now, User }
 import ../share/limits { max_weekly_trades }
 import ./access { Manager }
-import ./game/ledger { Side, Trade }
-import ./league { OfferStatus, Season, TradeOffer }
+import ./game/ledger { Bid, Obstacle, Side, Trade }
+import ./league { OfferStatus, Season, Terms, TradeOffer }
 import ./offers { Partner, ShownOffer }
 import ./profiles { Profile, profile }
 import ./reasons { Names }
@@ -25,10 +25,18 @@ pub LoggedTrade is fields.Fields
 export query log(user: User, db: State, league_id: Text) -> List<LoggedTrade> {
   manager = access.manager(db, user, league_id)
   season = manager.season else return []
-  listed_trades(db.trades.all().under(league_id).to_list(), season, results.names_in(db, league_id, season))
+  listed_trades(
+    db.trades.all().under(league_id).to_list(),
+    season,
+    results.names_in(db, league_id, season),
+  )
 }
 
-fn listed_trades(weeks: [((Text, Int), List<Trade>)], season: Season, names: Names) -> List<LoggedTrade> {
+fn listed_trades(
+  weeks: [((Text, Int), List<Trade>)],
+  season: Season,
+  names: Names,
+) -> List<LoggedTrade> {
   var listed = List<LoggedTrade>()
   for ((_, week), made) in reverse weeks {
     for i, trade in reverse made {
@@ -53,7 +61,11 @@ pub data ListedOffer {
 }
 
 // The open offers to the user, and their latest to each team this week.
-pub data Tray { waiting: List<ListedOffer> = [], sent: List<ListedOffer> = [], trades_left: Int = max_weekly_trades }
+pub data Tray {
+  waiting: List<ListedOffer> = [],
+  sent: List<ListedOffer> = [],
+  trades_left: Int = max_weekly_trades,
+}
 
 export query tray(user: User, db: State, now: Now, league_id: Text) -> Tray {
   manager = access.manager(db, user, league_id)
@@ -87,6 +99,27 @@ fn Lister.this_week(self, latest: [(Text, TradeOffer?)], are_own: Bool) -> List<
       status: offer.status,
       has_lapsed: offer.status is :open and @season.is_locked(@now),
     }
+  })
+}
+
+// A claim that's valid now, and what a trade would put in its way.
+pub data SpoiledClaim { key athlete_id: Int, athlete: Text, amount: Int, obstacle: Obstacle }
+
+// The user's own claims that a trade on these terms would make invalid. The terms may be
+// unfinished.
+export query forecast(user: User, db: State, league_id: Text, terms: Terms) -> List<SpoiledClaim> {
+  manager = access.manager(db, user, league_id)
+  season = manager.season else return []
+  spoiled(db.own_bids(manager, season.week), season, terms.trade(manager.id, ""))
+}
+
+fn spoiled(bids: [Bid], season: Season, trade: Trade) -> List<SpoiledClaim> {
+  valid = bids.filter(bid => season.ledger.obstacle(bid) is none)
+  valid.filter_map(bid => SpoiledClaim {
+    athlete_id: bid.athlete,
+    athlete: season.athletes[bid.athlete].name,
+    amount: bid.amount,
+    obstacle: try season.ledger.obstacle_after(trade.sender, trade.receiver, bid),
   })
 }
 

@@ -43,7 +43,7 @@ pub view ChangeClaimDialog(placed: Claim, desk: Desk, on.close) {
         on.close()
       }
     >
-      <OfferFields offer={edit @draft} athlete={placed.athlete} desk={desk}/>
+      <OfferFields offer={edit @draft} athlete={placed.athlete} desk={desk} saved_drop={placed.drop}/>
       <footer>
         <button type="button" on.click={on.close()}>"Cancel"</button>
         <button class="primary">"Save claim"</button>
@@ -52,7 +52,7 @@ pub view ChangeClaimDialog(placed: Claim, desk: Desk, on.close) {
   </dialog.Dialog>
 }
 
-view OfferFields(edit offer: Draft<Offer>, athlete: Profile, desk: Desk) {
+view OfferFields(edit offer: Draft<Offer>, athlete: Profile, desk: Desk, saved_drop: Profile? = none) {
   live is_full = desk.roster.size >= desk.roster_limit
 
   <hgroup>
@@ -90,6 +90,9 @@ view OfferFields(edit offer: Draft<Offer>, athlete: Profile, desk: Desk) {
             "Nobody (use an open spot)"
           }
         </option>
+        if saved_drop is some(gone) and not desk.roster.any(owned => owned.id == gone.id) {
+          <option value={gone.id}>"{gone.position.label} {gone.name} (no longer yours)"</option>
+        }
         for owned in desk.roster {
           <option value={owned.id}>
             "{owned.position.label} {owned.name} ({owned.projection} projected)"

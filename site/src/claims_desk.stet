@@ -96,7 +96,12 @@ view Scoreboard(overview: Overview, desk: Desk, on.deadline) {
     <dl class="stats">
       <div>
         <dt>"Allowance left"</dt>
-        <dd>"${desk.left}" <small>" of ${overview.settings.allowance}"</small></dd>
+        <dd>
+          "${desk.left}"
+          if desk.left <= overview.settings.allowance {
+            <small>" of ${overview.settings.allowance}"</small>
+          }
+        </dd>
       </div>
       <div>
         <dt>"Roster"</dt><dd>"{desk.roster.size}" <small>" of {desk.roster_limit}"</small></dd>

@@ -69,13 +69,16 @@ view ClaimRow(placed: Claim, on.choose: Profile) {
   live decision = calls.deciding_on(placed.offer)
 
   <div class="claim">
-    <span class="price">"${placed.offer.amount}"</span>
+    <span class="price" class.unpaid={placed.invalid is not none}>"${placed.offer.amount}"</span>
     <div>
       <strong>{placed.athlete.name}</strong>
       <small class="muted">
         "{placed.athlete.position.label} · "
         if placed.drop is some(drop) { "Drops {drop.name}" } else { "Takes an open spot" }
       </small>
+      if placed.invalid is some(obstacle) {
+        <small class="danger invalid"><Icon name={icons.ban}/>{invalid_note(obstacle)}</small>
+      }
       if placed.clash is some(clash) { <small class="warning">{fallback_note(clash)}</small> }
     </div>
     <button
@@ -95,6 +98,15 @@ view ClaimRow(placed: Claim, on.choose: Profile) {
       <Icon name={icons.x}/>
     </button>
   </div>
+}
+
+fn invalid_note(obstacle: Obstacle) -> Text {
+  match obstacle {
+    :over_allowance(left) => "Invalid: a trade left you only ${left}"
+    :drop_gone => "Invalid: a trade took this drop"
+    :roster_full => "Invalid: a trade filled your roster"
+    :athlete_taken | :on_hold => "Invalid: this athlete isn't free"
+  }
 }
 
 fn fallback_note(clash: Obstacle) -> Text {

@@ -33,7 +33,11 @@ view TeamCard(standing: Standing, settings: Settings) {
       <span class="badge priority">"Priority {standing.priority}"</span>
     </div>
     <label class="allowance">
-      "${standing.left} of ${settings.allowance} left"
+      if standing.left <= settings.allowance {
+        "${standing.left} of ${settings.allowance} left"
+      } else {
+        "${standing.left} left"
+      }
       <progress value={standing.left} max={settings.allowance}></progress>
     </label>
     <Roster athletes={standing.roster} limit={settings.roster_limit}/>

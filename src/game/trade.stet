@@ -1,4 +1,4 @@
-// What makes a trade valid, and what it does to the books. Nothing here knows of anyone's claims.
+// What makes a trade valid, and what it does to the books. Neither depends on anyone's claims.
 part of ledger
 
 // What one team parts with. The other gets its `gives` and `pays`, and nobody gets its `drops`.
@@ -69,9 +69,25 @@ fn Ledger.owning_flaw(self, team: Str, athletes: [Int]) -> Flaw? {
   none
 }
 
+// What would stand in the way of a bid that's valid now, if its team traded `own` for `other`.
+pub fn Ledger.obstacle_after(self, own: Side, other: Side, bid: Bid) -> Obstacle? {
+  left = @left(own.team) - own.pays + other.pays
+  size = @roster_size(own.team) - own.gives.size - own.drops.size + other.gives.size
+  if bid.amount > left { return :over_allowance(left) }
+  match bid.drop {
+    some(drop) if own.gives.has(drop) or own.drops.has(drop) => :drop_gone
+    none if size >= @roster_limit => :roster_full
+    else => none
+  }
+}
+
 pub fn Ledger.exchange(edit self, trade: Trade) {
   proved require @trade_flaw(trade) is none
   claim is_exchanged(self, old self, trade)
+
+  // A valid bid of either team's fares just as `obstacle_after` foretold.
+  claim is_foretold(self, old self, trade.sender, trade.receiver)
+  claim is_foretold(self, old self, trade.receiver, trade.sender)
 
   Trade { sender, receiver } = trade
   senders_gain = NetDollars(@gained(sender.team) + receiver.pays - sender.pays)
@@ -173,4 +189,12 @@ pub spec fn is_exchanged(after: Ledger, before: Ledger, trade: Trade) -> Bool {
     and after.roster_limit == before.roster_limit
     and after.priority == before.priority
     and identical(after.spending, before.spending)
+}
+
+spec fn is_foretold(after: Ledger, before: Ledger, own: Side, other: Side) -> Bool {
+  every bid: Bid {
+    if bid.team == own.team and before.obstacle(bid) is none {
+      after.obstacle(bid) == before.obstacle_after(own, other, bid)
+    }
+  }
 }
