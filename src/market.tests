@@ -202,3 +202,28 @@ test "a claim that a trade has made invalid is marked apart from a fallback, and
       == ["$100 of $100 left", "$130 left", "$70 of $100 left"]
   })
 }
+
+test "a manager is warned if a claim's drop would leave a hole in their lineup, and can go ahead"
+    with scenarios, test_tabs {
+  play(() => {
+    Cast { id, bo, .. } = in_week_one()
+    passer =
+      best_free_agents(bo, id).first_where(it => it.position is :quarterback) else panic("no QB")
+    (tab, own) = (bo.open_tab("/leagues/{id}"), copy desk_of(bo, id).roster)
+    tab.click("Bid on {passer.name}")
+    expect tab.count(css(".lineup")) == 0
+    for (dropped, warnings) in [
+      (0, List<Text>()),
+      (1, ["only 1 RB"]),
+      (3, ["only 1 WR"]),
+      (5, ["no TE"]),
+    ] {
+      tab.type("If you win, drop", "{own[dropped].id}")
+      expect tab.texts(css(".lineup")) == warnings.map(it => "This would leave you with {it}.")
+    }
+
+    tab.type("Your bid", "5")
+    tab.click("Place claim")
+    expect tab.texts(css(".claim .lineup")) == ["This would leave you with no TE."]
+  })
+}

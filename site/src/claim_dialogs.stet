@@ -6,6 +6,7 @@ import widgets/toasts
 import ../../src/bids { Offer, Target }
 import ../../src/market { Claim, Desk }
 import ../../src/profiles { Profile }
+import ./lineup
 
 pub view NewClaimDialog(target: Target, athlete: Profile, desk: Desk, on.close) {
   var draft = Draft<Offer>.blank()
@@ -101,4 +102,7 @@ view OfferFields(edit offer: Draft<Offer>, athlete: Profile, desk: Desk, saved_d
       </select>
     </label>
   </div>
+  if lineup.claim_warning(desk.roster, athlete, @offer.drop.value()) is some(warning) {
+    <p class="alert warning lineup" role="status">{warning}</p>
+  }
 }

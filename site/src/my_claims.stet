@@ -6,6 +6,7 @@ import ../../src/bids
 import ../../src/game/ledger { Obstacle }
 import ../../src/market { Claim, Desk }
 import ../../src/profiles { Profile }
+import ./lineup
 
 pub view MyClaims(desk: Desk, on.choose: Profile) {
   live amounts = Set.of(desk.claims.map(it => Int(it.offer.amount)))
@@ -19,13 +20,14 @@ pub view MyClaims(desk: Desk, on.choose: Profile) {
   for amount in @amounts {
     <EqualClaims
       claims={desk.claims.filter(it => it.offer.amount == amount)}
+      roster={desk.roster}
       on.choose={on.choose(value)}
     />
   }
 }
 
 // A higher bid always goes first, so only equal ones can be put in order.
-view EqualClaims(claims: List<Claim>, on.choose: Profile) {
+view EqualClaims(claims: List<Claim>, roster: List<Profile>, on.choose: Profile) {
   live ordered = {
     var rows = copy claims
     for call in Server.bids.reorder.pending {
@@ -41,7 +43,7 @@ view EqualClaims(claims: List<Claim>, on.choose: Profile) {
   }
 
   if claims is [only] {
-    <ClaimRow placed={only} on.choose={on.choose(value)}/>
+    <ClaimRow placed={only} roster={roster} on.choose={on.choose(value)}/>
   } else {
     <div class="equal-claims">
       <small class="muted">"Equal bids are tried from the top. Drag to reorder."</small>
@@ -52,7 +54,7 @@ view EqualClaims(claims: List<Claim>, on.choose: Profile) {
         label="Equal bids"
         on.move={reorder(value)}
       >
-        view row(placed) { <ClaimRow placed={placed} on.choose={on.choose(value)}/> }
+        view row(placed) { <ClaimRow placed={placed} roster={roster} on.choose={on.choose(value)}/> }
       </Sortable>
     </div>
   }
@@ -65,7 +67,7 @@ fn move_ahead(edit rows: List<Claim>, athlete: Int, before: Int?) {
   rows.insert(rows.find_where(it => it.athlete.id == before) else rows.size, moved)
 }
 
-view ClaimRow(placed: Claim, on.choose: Profile) {
+view ClaimRow(placed: Claim, roster: List<Profile>, on.choose: Profile) {
   live decision = calls.deciding_on(placed.offer)
 
   <div class="claim">
@@ -80,6 +82,9 @@ view ClaimRow(placed: Claim, on.choose: Profile) {
         <small class="danger invalid"><Icon name={icons.ban}/>{invalid_note(obstacle)}</small>
       }
       if placed.clash is some(clash) { <small class="warning">{fallback_note(clash)}</small> }
+      if lineup.claim_warning(roster, placed.athlete, placed.offer.drop) is some(warning) {
+        <small class="lineup">{warning}</small>
+      }
     </div>
     <button
       class="ghost icon small"
