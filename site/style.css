@@ -70,6 +70,22 @@ hgroup, .lobby-teams li > div, .outcomes small { overflow-wrap: anywhere }
 .claim .invalid { display: flex; align-items: center; gap: 0.25rem; font-weight: 600 }
 .equal-claims { display: grid; gap: 0.25rem }
 
+/* Trades */
+.terms { display: grid; grid-template-columns: repeat(auto-fit, minmax(min(12rem, 100%), 1fr)); gap: 0.75rem; margin: 0 }
+.terms dt { color: var(--muted-foreground); font-size: 0.875rem; font-weight: 400 }
+.terms dd { margin: 0.25rem 0 0 }
+.goods { display: grid; gap: 0.25rem; margin: 0; padding: 0; list-style: none }
+.goods li { margin: 0 }
+dialog.trade { width: 46rem; --column-width: 17rem }
+.pick { display: flex; align-items: center; gap: 0.5rem; min-height: 2rem }
+.pick .athlete { flex: 1 }
+.trade fieldset { gap: 0.25rem }
+.trade legend { font-weight: 600 }
+.warnings > * { max-width: none; margin: 0 }
+.warnings:empty { display: none }
+.spoiled { display: block }
+.spoiled ul { margin: 0.25rem 0 0 }
+
 /* Results */
 .report { --column-width: 24rem; align-items: start }
 .outcomes { margin: 0; padding: 0; list-style: none }

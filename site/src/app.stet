@@ -12,6 +12,7 @@ import ./reset_screens
 import ./results_screen
 import ./settings_screen
 import ./teams_screen
+import ./trades_screen
 import ./welcome { Welcome }
 
 // The page's settings, which an ordinary app leaves as they are.

@@ -26,6 +26,11 @@ pub view LeagueLayout(league_id: Text, children: view()) at "/leagues/{league_id
           <NavLink href="/leagues/{league_id}" section="">
             <Icon name={icons.mail}/>{if @overview.stage is :over { "Final" } else { "Claims" }}
           </NavLink>
+          if @overview.stage is not :over {
+            <NavLink href="/leagues/{league_id}/trades" section="trades">
+              <Icon name={icons.arrow_left_right}/>"Trades"
+            </NavLink>
+          }
           <NavLink href="/leagues/{league_id}/results" section="results">
             <Icon name={icons.mail_open}/>"Results"
           </NavLink>

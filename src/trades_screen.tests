@@ -1,0 +1,122 @@
+// The Trades screen, against the real server.
+import test_tabs { css }
+import server/scenarios { becomes_true, wait }
+import ./deadlines { in_march, set_deadline }
+import ./league { Terms }
+import ./main { play }
+import ./market { best_free_agents, bid_on, desk_of }
+import ./offers { make_offer, make_trade }
+import ./seasons { Cast, in_preseason, in_week_one, start_season }
+import ./teams
+import ./trades
+
+with scenarios, test_tabs
+
+// A new roster is listed as QB, RB, RB, WR, WR, TE.
+
+test "a manager is warned about their lineup and claims, makes an offer and withdraws it" {
+  play(() => {
+    Cast { id, bo, cy, .. } = in_week_one()
+    (own, theirs) = (copy desk_of(bo, id).roster, copy desk_of(cy, id).roster)
+    free = best_free_agents(bo, id)
+    bid_on(bo, id, free[0], 80, own[4])
+    bid_on(bo, id, free[1], 20, own[0])
+    bid_on(bo, id, free[2], 10)
+    tab = bo.open_tab("/leagues/{id}")
+    tab.click("Trades")
+    tab.click("Make an offer to Rams")
+    tab.click("Give {own[0].name}")
+    tab.click("Get {theirs[0].name}")
+    tab.type("Dollars you give", "30")
+    warnings: List<Text> = [
+      "$80 on {free[0].name}, as you'd have only $70 left",
+      "$20 on {free[1].name}, as its drop would be gone",
+    ]
+    expect tab.texts(css(".spoiled li")) == warnings and tab.count(css(".lineup")) == 0
+
+    tab.press_in("Dollars you give", "enter")
+    expect cy.send(Server.trades.tray(id)).waiting == []
+
+    tab.click("Get {theirs[0].name}")
+    for athlete in theirs[1..3] { tab.click("Get {athlete.name}") }
+    expect tab.texts(css(".lineup")) == ["This would leave you with no QB."]
+    expect tab.texts(css(".spoiled li"))
+      == warnings + ["$10 on {free[2].name}, as your roster would be full"]
+    tab.click("Send offer")
+    expect tab.texts(css(".offer-status")) == ["Waiting"]
+    expect tab.texts(css(".terms dt, .terms strong"))
+      == ["You give", own[0].name, "$30", "You get", theirs[1].name, theirs[2].name]
+
+    wait(1s)
+    tab.click("Withdraw your offer to Rams")
+    expect tab.texts(css(".offer-status")) == ["Withdrawn"]
+    expect cy.send(Server.trades.tray(id)).waiting == []
+  })
+}
+
+test "a mistake in an offer is explained, and a sender names just the drops that are needed" {
+  play(() => {
+    Cast { id, bo, cy, .. } = in_week_one()
+    (own, theirs) = (copy desk_of(bo, id).roster, copy desk_of(cy, id).roster)
+    tab = bo.open_tab("/leagues/{id}/trades")
+    tab.click("Make an offer to Rams")
+    for athlete in theirs[..2] { tab.click("Get {athlete.name}") }
+    for (typed, reason) in [
+      ("1001", "Enter whole dollars, from $0 to $1,000."),
+      ("101", "Rams has only $100 left."),
+      ("5", "To stay within the roster limit, drop exactly 1 of your athletes."),
+    ] {
+      tab.type("Dollars you get", typed)
+      tab.click("Send offer")
+      expect tab.is_visible(reason)
+      wait(1s)
+    }
+
+    tab.click("Drop {own[5].name}")
+    expect tab.texts(css(".lineup")) == ["This would leave you with no TE."]
+    is_needed = each(true, false)
+    if not is_needed { tab.click("Get {theirs[1].name}") }
+    tab.click("Send offer")
+    expect cy.send(Server.trades.tray(id)).waiting[0].shown.terms
+      == if is_needed {
+        Terms { gets: [theirs[0].id, theirs[1].id], receives: 5, drops: [own[5].id] }
+      } else {
+        Terms { gets: [theirs[0].id], receives: 5 }
+      }
+  })
+}
+
+test "an offer that's being written keeps its terms if another trade takes one of its athletes" {
+  play(() => {
+    Cast { id, ann, bo, cy } = in_week_one()
+    (own, wanted) = (copy desk_of(bo, id).roster[0], copy desk_of(cy, id).roster[0])
+    tab = bo.open_tab("/leagues/{id}/trades")
+    tab.click("Make an offer to Rams")
+    tab.click("Give {own.name}")
+    tab.click("Get {wanted.name}")
+    make_trade(cy, ann, id, Terms { gives: [wanted.id] })
+    wait(5s)
+    tab.click("Send offer")
+    expect tab.is_visible("{wanted.name} doesn't play for Rams.")
+      and tab.is_checked("Get {wanted.name}")
+  })
+}
+
+test "only managers are offered trades, and only while claims are open" {
+  play(() => {
+    Cast { id, ann, bo, cy } = in_preseason()
+    tab = bo.open_tab("/leagues/{id}/trades")
+    expect tab.is_visible("Teams can only trade during the season.")
+    ann.send(Server.teams.add_computer(id))
+    start_season(ann, id)
+    set_deadline(ann, id, in_march("01T09:02"))
+    _ = make_offer(bo, cy, id, Terms { gives: [desk_of(bo, id).roster[0].id] })
+    wait(5s)
+    expect tab.texts(css(".sent h3")) == ["Owls", "Rams"]
+    expect tab.is_visible("You can complete 5 more trades this week.")
+
+    wait(2m)
+    expect becomes_true(5s, () => tab.texts(css(".offer-status")) == ["Lapsed"])
+    expect tab.is_disabled("Make an offer to Rams")
+  })
+}
