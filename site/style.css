@@ -16,7 +16,7 @@ fieldset[name=code] { display: contents }
 .stats dd { font-size: clamp(1.25rem, 4vw, 1.875rem) }
 
 /* These hold names that people choose, which may have no spaces. */
-hgroup, .lobby-teams li > div, .outcomes small { overflow-wrap: anywhere }
+hgroup, .lobby-teams li > div, .outcomes small, .offer-notice { overflow-wrap: anywhere }
 
 /* A main column, with a narrower one beside it where there's room. */
 .with-aside { display: grid; grid-template-columns: minmax(0, 1fr); gap: 1.5rem; align-items: start }
@@ -51,8 +51,8 @@ hgroup, .lobby-teams li > div, .outcomes small { overflow-wrap: anywhere }
 .scoreboard hgroup { flex: 1 1 12rem }
 .scoreboard h1 { font-weight: 800; font-style: italic; text-transform: uppercase }
 .scoreboard dd small { display: inline; color: var(--muted-foreground); font-size: 0.875rem; font-weight: 400; letter-spacing: 0 }
-.overdue { margin-block-end: 1.25rem }
-.overdue > span { flex: 1 1 12rem }
+.overdue, .offer-notice { margin-block-end: 1.25rem }
+:is(.overdue, .offer-notice) > span { flex: 1 1 12rem }
 
 /* Claims */
 @media (min-width: 62rem) {
@@ -71,6 +71,8 @@ hgroup, .lobby-teams li > div, .outcomes small { overflow-wrap: anywhere }
 .equal-claims { display: grid; gap: 0.25rem }
 
 /* Trades */
+section > .team-cards { margin-block-start: 0; align-items: start }
+section > .team-cards:empty { display: none }
 .terms { display: grid; grid-template-columns: repeat(auto-fit, minmax(min(12rem, 100%), 1fr)); gap: 0.75rem; margin: 0 }
 .terms dt { color: var(--muted-foreground); font-size: 0.875rem; font-weight: 400 }
 .terms dd { margin: 0.25rem 0 0 }
@@ -79,8 +81,8 @@ hgroup, .lobby-teams li > div, .outcomes small { overflow-wrap: anywhere }
 dialog.trade { width: 46rem; --column-width: 17rem }
 .pick { display: flex; align-items: center; gap: 0.5rem; min-height: 2rem }
 .pick .athlete { flex: 1 }
-.trade fieldset { gap: 0.25rem }
-.trade legend { font-weight: 600 }
+.trade fieldset, fieldset.drops { gap: 0.25rem }
+.trade legend, .drops legend { font-weight: 600 }
 .warnings > * { max-width: none; margin: 0 }
 .warnings:empty { display: none }
 .spoiled { display: block }

@@ -120,3 +120,82 @@ test "only managers are offered trades, and only while claims are open" {
     expect tab.is_disabled("Make an offer to Rams")
   })
 }
+
+test "a receiver learns of an offer on Claims, is warned, names a drop and accepts" {
+  play(() => {
+    Cast { id, ann, bo, cy } = in_week_one()
+    (own, theirs) = (copy desk_of(cy, id).roster, copy desk_of(bo, id).roster)
+    free = best_free_agents(cy, id)
+    bid_on(cy, id, free[0], 80, own[1])
+    bid_on(cy, id, free[1], 20, own[5])
+    tab = cy.open_tab("/leagues/{id}")
+    expect tab.count(css(".offer-notice")) == 0
+    _ = make_offer(bo, cy, id, Terms {
+      gives: theirs[1..4].map(it => it.id),
+      gets: [own[0].id],
+      receives: 30,
+    })
+
+    expect becomes_true(5s, () => tab.is_visible("You have 1 offer to trade, from Elks."))
+    expect ann.open_tab("/leagues/{id}").count(css(".offer-notice")) == 0
+
+    wait(1s)
+    tab.click("Go to Trades")
+    expect tab.texts(css(".waiting dt, .waiting strong"))
+      == ["You give", own[0].name, "$30", "You get", theirs[1].name, theirs[2].name, theirs[3].name]
+    tab.click("Review the offer from Elks")
+    expect tab.texts(css(".spoiled li")) == ["$80 on {free[0].name}, as you'd have only $70 left"]
+    expect tab.texts(css(".drops strong")) == own[1..].map(it => it.name)
+    tab.click("Drop {own[5].name}")
+    expect tab.texts(css(".spoiled li"))[1..]
+      == ["$20 on {free[1].name}, as its drop would be gone"]
+    expect tab.texts(css(".lineup")) == ["This would leave you with no QB and no TE."]
+    tab.click("Accept the trade")
+    expect tab.is_visible("No offer is waiting for you.")
+    expect tab.is_visible("You can complete 4 more trades this week.")
+    expect desk_of(cy, id).roster.map(it => it.id).sorted()
+      == (own[1..5] + theirs[1..4]).map(it => it.id).sorted()
+    expect desk_of(cy, id).left == 70 and desk_of(bo, id).left == 130
+    expect bo.open_tab("/leagues/{id}/trades").texts(css(".offer-status")) == ["Accepted"]
+  })
+}
+
+test "an offer that's replaced while it's being read isn't accepted" {
+  play(() => {
+    Cast { id, bo, cy, .. } = in_week_one()
+    terms = Terms {
+      gives: [desk_of(bo, id).roster[0].id],
+      gets: [desk_of(cy, id).roster[0].id],
+      pays: 30,
+    }
+
+    _ = make_offer(bo, cy, id, terms)
+    tab = cy.open_tab("/leagues/{id}/trades")
+    tab.click("Review the offer from Elks")
+    bo.send(Server.offers.withdraw(bo.send(Server.trades.tray(id)).sent[0].shown))
+    _ = make_offer(bo, cy, id, Terms { ..terms, pays: 3 })
+    wait(5s)
+    tab.click("Accept the trade")
+    expect tab.is_visible("That offer has ended, and another has been made since.")
+    expect desk_of(cy, id).left == 100
+
+    wait(1s)
+    tab.click("Cancel")
+    expect tab.texts(css(".waiting strong")).last() == "$3"
+    tab.click("Decline the offer from Elks")
+    expect bo.open_tab("/leagues/{id}/trades").texts(css(".offer-status")) == ["Declined"]
+  })
+}
+
+test "a trade happens once, whatever the network does" {
+  play(() => {
+    Cast { id, bo, cy, .. } = in_week_one()
+    _ = make_offer(bo, cy, id, Terms { gets: [desk_of(cy, id).roster[0].id], pays: 30 })
+    tab = cy.open_tab("/leagues/{id}/trades")
+    tab.click("Review the offer from Elks")
+    tab.set_network(each(:lost_request(1), :lost_reply(1), :repeat(5s)))
+    tab.click("Accept the trade")
+    wait(45s)
+    expect desk_of(cy, id).left == 130 and not tab.is_visible("Accept the trade")
+  })
+}

@@ -1,10 +1,12 @@
 // The open week: the free agents, beside the manager's own claims and roster.
 import icons { Icon }
+import locale
 import ../../src/bids { Target }
 import ../../src/leagues { Overview }
 import ../../src/market { Claim, Desk }
 import ../../src/profiles { Profile }
 import ../../src/results { Report }
+import ../../src/trades { ListedOffer }
 import ./athlete { Roster }
 import ./claim_dialogs { ChangeClaimDialog, NewClaimDialog }
 import ./close_week { CloseWeekButton, ClosingTime }
@@ -20,7 +22,7 @@ type OpenDialog =
   | deadline(week: Int)
   | taking_over(week: Int)
 
-pub view ClaimsDesk(overview: Overview, desk: Desk, athletes: List<Profile>, latest: Report?) {
+pub view ClaimsDesk(overview: Overview, desk: Desk, athletes: List<Profile>, latest: Report?, waiting: List<ListedOffer>) {
   var open_dialog: OpenDialog? = none
 
   fn choose(athlete: Profile) {
@@ -41,6 +43,7 @@ pub view ClaimsDesk(overview: Overview, desk: Desk, athletes: List<Profile>, lat
       on.take_over={@open_dialog = :taking_over(desk.week)}
     />
   }
+  if not waiting.is_empty() { <OfferNotice league_id={desk.league_id} waiting={waiting}/> }
   if latest is some(report) { <LastWeek league_id={desk.league_id} report={report}/> }
   <div class="with-aside desk">
     <div class="card stack">
@@ -111,6 +114,16 @@ view Scoreboard(overview: Overview, desk: Desk, on.deadline) {
         <dd>"{desk.priority}" <small>" of {overview.teams.size}"</small></dd>
       </div>
     </dl>
+  </div>
+}
+
+view OfferNotice(league_id: Str, waiting: List<ListedOffer>) {
+  live senders = locale.list(waiting.map(offer => offer.sender.team))
+
+  <div class="offer-notice alert primary row" role="status">
+    <Icon name={icons.arrow_left_right}/>
+    <span>"You have {waiting.size.with_noun("offer", "offers")} to trade, from {@senders}."</span>
+    <a class="end" href="/leagues/{league_id}/trades">"Go to Trades"</a>
   </div>
 }
 

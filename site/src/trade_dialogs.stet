@@ -9,9 +9,10 @@ import ../../src/market { Desk }
 import ../../src/offers { Partner }
 import ../../src/profiles { Profile }
 import ../../src/seasons { Standing }
-import ../../src/trades
+import ../../src/trades { ListedOffer }
 import ./athlete { AthleteLabel }
 import ./lineup
+import ./trade_terms { OfferTerms }
 
 pub view OfferDialog(partner: Partner, other: Standing, desk: Desk, on.close) {
   var gives: List<Profile> = []
@@ -55,6 +56,37 @@ pub view OfferDialog(partner: Partner, other: Standing, desk: Desk, on.close) {
       </div>
       <DropPicker desk={desk} gives={@gives} needed={@excess} chosen={edit @drops}/>
       <Decision desk={desk} terms={@terms} arriving={@gets} verb="Send offer" on.cancel={on.close()}/>
+    </form>
+  </dialog.Dialog>
+}
+
+pub view AcceptDialog(offer: ListedOffer, desk: Desk, on.close) {
+  var drops: List<Profile> = []
+  live excess = drops_needed(desk, offer.receiver.gives.size, offer.sender.gives.size)
+  live terms = Terms {
+    gives: offer.shown.terms.gets,
+    gets: offer.shown.terms.gives,
+    pays: offer.shown.terms.receives,
+    receives: offer.shown.terms.pays,
+    drops: if @excess > 0 { ids(@drops) } else { [] },
+  }
+
+  <dialog.Dialog aria-label="Offer from {offer.sender.team}" on.close={on.close()}>
+    <form
+      data-never-store=""
+      on.submit={
+        await Server.offers.accept(offer.shown, @terms.drops)
+        toasts.show("Your trade with {offer.sender.team} is done.", kind: :success)
+        await on.close()
+      }
+    >
+      <hgroup>
+        <h2>"Trade with {offer.sender.team}?"</h2>
+        <p>"It happens at once, and can't be undone."</p>
+      </hgroup>
+      <OfferTerms own={offer.receiver} other={offer.sender}/>
+      <DropPicker desk={desk} gives={offer.receiver.gives} needed={@excess} chosen={edit @drops}/>
+      <Decision desk={desk} terms={@terms} arriving={offer.sender.gives} verb="Accept the trade" on.cancel={on.close()}/>
     </form>
   </dialog.Dialog>
 }

@@ -6,7 +6,7 @@ import ../../src/seasons { Standing }
 import ../../src/trades { ListedOffer, Tray }
 import ./deadline { DeadlineNotice }
 import ./league_layout { LeagueLayout }
-import ./trade_dialogs { OfferDialog }
+import ./trade_dialogs { AcceptDialog, OfferDialog }
 import ./trade_terms { OfferTerms }
 
 view TradesScreen(league_id: Text) at "/leagues/{league_id}/trades" in LeagueLayout {
@@ -23,8 +23,8 @@ view TradesScreen(league_id: Text) at "/leagues/{league_id}/trades" in LeagueLay
   }
 }
 
-// A dialog keeps the week that it was opened in, in case that closes behind it.
-type OpenDialog = offering(Partner)
+// A dialog keeps the week or the offer that it was opened on, in case that changes behind it.
+type OpenDialog = offering(Partner) | accepting(ListedOffer)
 
 view Trading(desk: Desk, tray: Tray, standings: List<Standing>) {
   var open_dialog: OpenDialog? = none
@@ -45,6 +45,15 @@ view Trading(desk: Desk, tray: Tray, standings: List<Standing>) {
     </hgroup>
     <span class="badge"><Icon name={icons.eye_off}/>"Only its two managers see an offer"</span>
   </header>
+  <section class="waiting">
+    <h2>"Waiting for you"</h2>
+    if tray.waiting.is_empty() { <p class="muted">"No offer is waiting for you."</p> }
+    <div class="team-cards">
+      for offer in tray.waiting key (offer.shown.partner.team_id, offer.shown.number) {
+        <WaitingCard offer={offer} on.review={@open_dialog = :accepting(offer)}/>
+      }
+    </div>
+  </section>
   <section class="sent">
     <h2>"Your offers"</h2>
     if @others.is_empty() { <p class="empty">"The other teams are all computer teams, which don't trade."</p> }
@@ -63,8 +72,27 @@ view Trading(desk: Desk, tray: Tray, standings: List<Standing>) {
     some(:offering(partner)) => if @others.first_where(it => it.team.id == partner.team_id) is some(other) {
       <OfferDialog partner={partner} other={other} desk={desk} on.close={@open_dialog = none}/>
     }
+    some(:accepting(offer)) => <AcceptDialog offer={offer} desk={desk} on.close={@open_dialog = none}/>
     none => {}
   }
+}
+
+view WaitingCard(offer: ListedOffer, on.review) {
+  <div class="card stack team-card">
+    <hgroup><h3>"From {offer.sender.team}"</h3></hgroup>
+    <OfferTerms own={offer.receiver} other={offer.sender}/>
+    <div class="row">
+      <button class="primary" aria-label="Review the offer from {offer.sender.team}" on.click={on.review()}>
+        "Review and accept"
+      </button>
+      <button
+        aria-label="Decline the offer from {offer.sender.team}"
+        on.click={await Server.offers.decline(offer.shown)}
+      >
+        "Decline"
+      </button>
+    </div>
+  </div>
 }
 
 view PartnerCard(other: Standing, latest: ListedOffer?, may_offer: Bool, on.offer) {
