@@ -78,6 +78,8 @@ section > .team-cards:empty { display: none }
 .terms dd { margin: 0.25rem 0 0 }
 .goods { display: grid; gap: 0.25rem; margin: 0; padding: 0; list-style: none }
 .goods li { margin: 0 }
+.logged-side { display: grid; gap: 0.25rem; padding-block: 0.25rem; overflow-wrap: anywhere }
+.trade-log td { vertical-align: top }
 dialog.trade { width: 46rem; --column-width: 17rem }
 .pick { display: flex; align-items: center; gap: 0.5rem; min-height: 2rem }
 .pick .athlete { flex: 1 }

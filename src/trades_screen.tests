@@ -1,8 +1,9 @@
 // The Trades screen, against the real server.
+import calls
 import test_tabs { css }
 import server/scenarios { becomes_true, wait }
 import ./deadlines { in_march, set_deadline }
-import ./league { Terms }
+import ./league { Name, Terms }
 import ./main { play }
 import ./market { best_free_agents, bid_on, desk_of }
 import ./offers { make_offer, make_trade }
@@ -197,5 +198,50 @@ test "a trade happens once, whatever the network does" {
     tab.click("Accept the trade")
     wait(45s)
     expect desk_of(cy, id).left == 130 and not tab.is_visible("Accept the trade")
+  })
+}
+
+test "the league's log has everything that a trade moved, before the week closes" {
+  play(() => {
+    Cast { id, ann, bo, cy } = in_week_one()
+    (bos, cys) = (copy desk_of(bo, id).roster, copy desk_of(cy, id).roster)
+    shown = make_offer(bo, cy, id, Terms { gives: [bos[0].id, bos[1].id], receives: 30 })
+    tab = ann.open_tab("/leagues/{id}/log")
+    expect tab.count(css(".trade-log")) == 0
+    cy.send(Server.offers.accept(shown, [cys[5].id]))
+    make_trade(cy, bo, id, Terms { gives: [cys[0].id] })
+    expect becomes_true(5s, () => tab.count(css(".logged-side")) == 4)
+    expect tab.is_visible("See 2 trades below")
+    expect tab.texts(css(".logged-side > span, .goods strong, .goods .muted")) == [
+      "Rams gave", cys[0].name, "Elks gave", "Nothing",
+      "Elks gave", bos[0].name, bos[1].name, "Rams gave", "$30", "and dropped", cys[5].name,
+    ]
+  })
+}
+
+test "trading fits a phone, with the longest names" {
+  set_time_limit(120s)
+  play(() => {
+    Cast { id, bo, cy, .. } = in_week_one()
+    (elks, rams) = (Name("W".repeat(40)), Name("M".repeat(40)))
+    _ = bo.send(Server.teams.rename(id, calls.Edit.of("Elks", elks)))
+    _ = cy.send(Server.teams.rename(id, calls.Edit.of("Rams", rams)))
+    (own, theirs) =
+      (desk_of(bo, id).roster.map(it => it.id), desk_of(cy, id).roster.map(it => it.id))
+    make_trade(bo, cy, id, Terms { gives: own[..3], gets: theirs[..3], pays: 30 })
+    _ = make_offer(cy, bo, id, Terms { gives: theirs[3..] })
+    tab = bo.open_tab("/leagues/{id}")
+    tab.resize(390, 800)
+    for section in ["", "/log", "/trades"] {
+      tab.visit("/leagues/{id}{section}")
+      expect not tab.overflows_horizontally(css("main"))
+        and not tab.overflows_horizontally(css(".shell nav"))
+    }
+
+    for button in ["Review the offer from {rams}", "Make an offer to {rams}"] {
+      tab.click(button)
+      expect not tab.overflows_horizontally(css("dialog[open]"))
+      tab.click("Cancel")
+    }
   })
 }

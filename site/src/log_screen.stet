@@ -1,11 +1,14 @@
-// Every move of the season.
+// Every move and trade of the season.
 import extra/data_table { DataTable }
 import ../../src/results
+import ../../src/trades { ListedSide, LoggedTrade }
 import ./athlete { AthleteLabel }
 import ./league_layout { LeagueLayout }
+import ./trade_terms { Goods }
 
 view LogScreen(league_id: Text) at "/leagues/{league_id}/log" in LeagueLayout {
   live moves = await Server.results.log(league_id)
+  live completed = await Server.trades.log(league_id)
   live columns = [
     data_table.column("athlete.name", "Signed"),
     data_table.column("team", "Team", filter: true),
@@ -21,6 +24,9 @@ view LogScreen(league_id: Text) at "/leagues/{league_id}/log" in LeagueLayout {
     <p>
       "{@moves.size.with_noun("move", "moves")} this season, for ${@moves.sum(move => move.amount)} in all."
     </p>
+    if not @completed.is_empty() {
+      <p><a href="#trades">"See {@completed.size.with_noun("trade", "trades")} below"</a></p>
+    }
   </hgroup>
   <DataTable
     table={@table}
@@ -38,4 +44,39 @@ view LogScreen(league_id: Text) at "/leagues/{league_id}/log" in LeagueLayout {
       }
     }
   </DataTable>
+  if not @completed.is_empty() { <TradeLog completed={@completed}/> }
+}
+
+view TradeLog(completed: List<LoggedTrade>) {
+  live columns = [
+    data_table.column("sender.team", "Offered by", cell_class: "wrap"),
+    data_table.column("receiver.team", "Accepted by", cell_class: "wrap"),
+    data_table.column("week", "Week"),
+  ]
+  live table = data_table.table(completed, trade => "{trade.week}/{trade.number}", @columns)
+
+  <section id="trades" class="trade-log">
+    <h2>"Trades"</h2>
+    <data_table.Table table={@table} label="Trades">
+      view cell(trade, field) {
+        match field {
+          "sender.team" => <LoggedSide side={trade.sender}/>
+          "receiver.team" => <LoggedSide side={trade.receiver}/>
+          else => "{@table.cell_text(trade, field)}"
+        }
+      }
+    </data_table.Table>
+    <data_table.Footer table={@table}/>
+  </section>
+}
+
+view LoggedSide(side: ListedSide) {
+  <div class="logged-side">
+    <span>"{side.team} gave"</span>
+    <Goods athletes={side.gives} dollars={side.pays}/>
+    if not side.drops.is_empty() {
+      <span>"and dropped"</span>
+      <Goods athletes={side.drops}/>
+    }
+  </div>
 }
