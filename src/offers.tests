@@ -1,16 +1,24 @@
 import random
-import server/scenarios { TestClient }
+import tasks
+import server/scenarios { TestClient, kill, start }
 import ./deadlines { in_march }
 import ./game/computer
+import ./main { play }
 import ./market { desk_of }
 import ./results
-import ./seasons { standing_of }
+import ./seasons { Cast, in_week_one, standing_of }
 import ./trades { ListedSide, Tray }
 import ./trading_league { id_of, refusal_of, swap, trading_league }
+import ./weeks
 
 // Makes an offer through the server, and returns it as its receiver is shown it.
 pub fn make_offer(from: TestClient, to: TestClient, id: Str, terms: Terms) -> ShownOffer {
-  partner = Partner { league_id: id, week: desk_of(from, id).week, team_id: standing_of(to, id).team.id }
+  partner = Partner {
+    league_id: id,
+    week: desk_of(from, id).week,
+    team_id: standing_of(to, id).team.id,
+  }
+
   from.send(Server.offers.make(partner, terms))
   sender_id = copy standing_of(from, id).team.id
   waiting = copy to.send(Server.trades.tray(id)).waiting
@@ -248,4 +256,69 @@ test "an athlete scores for their new team from this week's games, and earlier p
   kept = ["B1", "B3", "B4", "B5", "B6"].sum(name => pool[id_of(name)].scores.sum())
   expect bo.points == kept + pool[id_of("B2")].scores[0] + pool[id_of("C2")].scores[1]
   expect league.season().ledger.priority == ["Ann", "Bo", "Cy"]
+}
+
+// ## Races and crashes
+
+test "of two offers that can't both be paid and are accepted at once, just one happens"
+    with scenarios {
+  set_time_limit(120s)
+  play(() => {
+    Cast { id, ann, bo, cy } = in_week_one()
+    (receivers, own) = ([ann, cy], copy desk_of(bo, id).roster)
+    shown = List.filled_by(2, i => {
+      gets = [desk_of(receivers[i], id).roster[0].id]
+      make_offer(bo, receivers[i], id, Terms { gives: [own[i].id], gets, pays: 60 })
+    })
+
+    replies = simulate(only: [], () => tasks.map_index(2, i => {
+      receivers[i].post_call(Server.offers.accept(shown[i], []))
+    }))
+
+    expect replies.count(reply => reply.status() == 200) == 1 and desk_of(bo, id).left == 40
+    for i, reply in replies {
+      is_done = reply.status() == 200
+      expect is_done or reply.contains("Elks has only $40 left.")
+      expect desk_of(receivers[i], id).left == (if is_done { 160 } else { 100 })
+      expect desk_of(receivers[i], id).roster.has(own[i]) == is_done
+    }
+  })
+}
+
+test "an acceptance that races with its repeat, a withdrawal and the close happens once or not at all"
+    with scenarios {
+  set_time_limit(120s)
+  play(() => {
+    Cast { id, ann, bo, cy } = in_week_one()
+    shown = make_offer(bo, cy, id, Terms { gets: [desk_of(cy, id).roster[0].id], pays: 30 })
+    sent = copy bo.send(Server.trades.tray(id)).sent[0].shown
+    replies = simulate(only: [], () => tasks.map_index(4, i => match i {
+      0 => bo.post_call(Server.offers.withdraw(sent))
+      1 => ann.post_call(Server.weeks.close(id, 1, none))
+      else => cy.post_call(Server.offers.accept(shown, []))
+    }))
+
+    accepted = replies[2..].count(reply => reply.status() == 200)
+    expect accepted <= (if replies[0].status() == 200 { 0 } else { 1 })
+      and replies[1].status() == 200
+    expect (desk_of(bo, id).left, desk_of(bo, id).roster.size)
+      == (100 - 30 * accepted, 6 + accepted)
+    expect ann.send(Server.trades.log(id)).size == accepted
+  })
+}
+
+test "a trade happens whole and once, even if the server crashes or its disk fails" with scenarios {
+  set_time_limit(120s)
+  play(() => {
+    Cast { id, bo, cy, .. } = in_week_one()
+    shown = make_offer(bo, cy, id, Terms { gets: [desk_of(cy, id).roster[0].id], pays: 30 })
+    same_call = cy.with_header("idempotency-key", "first-acceptance")
+    _ = simulate(() => same_call.post_call(Server.offers.accept(shown, [])))
+    same_call.send(Server.offers.accept(shown, []))
+    kill()
+    start([])
+    expect [copy bo, copy cy].map(it => (desk_of(it, id).left, desk_of(it, id).roster.size))
+      == [(70, 7), (130, 5)]
+    expect bo.send(Server.trades.log(id)).size == 1
+  })
 }
