@@ -6,13 +6,16 @@ import ./bids { Offer, Target }
 import ./deadlines { in_march, set_deadline }
 import ./game/ledger { Dollars }
 import ./invitations { code_of }
+import ./league { Terms }
 import ./main { play }
 import ./market { best_free_agents, bid_on, desk_of }
+import ./offers { Partner, ShownOffer, make_offer, make_trade }
 import ./people { invited }
 import ./seasons { Cast, in_preseason, in_week_one, standing_of, start_season }
 import ./weeks { close_week }
 import ./leagues
 import ./teams
+import ./trades
 import ./results
 import ./commissioner
 import ./reset
@@ -39,6 +42,7 @@ test "a stranger reads nothing of a league, even if they're the site's admin" wi
       expect stranger.send(Server.results.log(id)) fails e and e.kind is :not_found
       expect stranger.send(Server.results.report(id, 1)) fails e and e.kind is :not_found
       expect stranger.send(Server.seasons.standings(id)) fails e and e.kind is :not_found
+      expect stranger.send(Server.trades.log(id)) fails e and e.kind is :not_found
     }
   })
 }
@@ -64,6 +68,7 @@ test "only staff can tell what a member's email address is" with scenarios {
     _ = bo.send(Server.teams.rename(id, calls.Edit.of("Office team 0", "Elks")))
     start_season(bo, id)
     close_week(bo, id)
+    haggle(bo, admin, id)
     try_deadlines(bo, id)
     probe(bo, Target { league_id: id, week: 2, athlete: best_free_agents(bo, id)[0].id })
     take_turns([admin, bo], id)
@@ -85,6 +90,7 @@ test "nobody else can tell that a manager has a claim, not even the commissioner
       )
 
       for outsider in [copy ann, copy cy] { probe(outsider, target) }
+      haggle(cy, bo, id)
       try_deadlines(ann, id)
       reset_a_password(ann)
 
@@ -120,6 +126,8 @@ test "claims stay hidden after the deadline, in a later week with a computer tea
         bo.post_call(Server.bids.withdraw(targets[1], calls.Seen.of(offer)))
       })
 
+      haggle(ann, bo, id)
+
       // Ann puts the deadline off once, and can't reopen the week after it has locked.
       set_deadline(ann, id, in_march("01T09:04"))
       probe(ann, targets[0])
@@ -148,6 +156,7 @@ test "taking over shows nobody the old commissioner's claim" with scenarios {
         () => ann.post_call(Server.bids.place(target, Offer { amount: 30 })),
       )
 
+      haggle(bo, ann, id)
       for successor in [copy cy, copy bo] {
         move_clock(337h)
         successor.send(Server.commissioner.take_over(id, 1))
@@ -160,6 +169,40 @@ test "taking over shows nobody the old commissioner's claim" with scenarios {
     },
     except: [closing_a_week],
   )
+}
+
+test "nobody else can tell that there was an offer, not even the commissioner" with scenarios {
+  set_time_limit(10m)
+  two_worlds.run(play, worlds => {
+    Cast { id, ann, bo, cy } = in_week_one()
+    (bo_id, cy_id) = (copy standing_of(bo, id).team.id, copy standing_of(cy, id).team.id)
+    terms = Terms {
+      gives: [desk_of(bo, id).roster[0].id],
+      gets: [desk_of(cy, id).roster[0].id],
+      pays: 30,
+    }
+
+    to_cy = Partner { league_id: id, week: 1, team_id: cy_id }
+    _ = worlds.secretly(owner: bo, outsiders: [copy ann, signed_in("admin")], () => {
+      cy.send(Server.offers.decline(make_offer(bo, cy, id, terms)))
+      bo.post_call(Server.offers.make(to_cy, terms))
+    })
+
+    // Ann guesses the offer exactly, and then trades for what it names.
+    for team_id in [bo_id, cy_id] {
+      guess = ShownOffer { partner: Partner { ..to_cy, team_id }, number: 2, terms }
+      expect ann.send(Server.offers.accept(guess, [])) fails e and e.kind is :not_found
+      expect ann.send(Server.offers.decline(guess)) fails e and e.kind is :not_found
+      expect ann.send(Server.offers.withdraw(guess)) fails e and e.kind is :not_found
+    }
+
+    haggle(ann, bo, id)
+    close_week(ann, id)
+    probe(ann, Target { league_id: id, week: 2, athlete: best_free_agents(ann, id)[0].id })
+    try_deadlines(ann, id)
+    take_turns([cy, copy ann], id)
+    reset_a_password(ann)
+  })
 }
 
 // This is meant to show the league a claim that wins.
@@ -181,6 +224,7 @@ test "a claim that fails stays hidden after its week has closed" with scenarios 
     close_week(ann, id)
     next = Target { league_id: id, week: 2, athlete: best_free_agents(ann, id)[0].id }
     for outsider in [copy ann, copy cy] { probe(outsider, next) }
+    haggle(cy, bo, id)
     try_deadlines(ann, id)
     take_turns([cy, copy ann], id)
     reset_a_password(ann)
@@ -211,6 +255,32 @@ test "the server's log gains no line at all from bidding, whether it's accepted 
   })
 }
 
+test "the server's log gains no line from trading" with scenarios {
+  play(() => {
+    Cast { id, bo, cy, .. } = in_week_one()
+    wait(3m)
+    since = checkpoint()
+    haggle(bo, cy, id)
+    wait(2m)
+    expect since.log_lines() == [] and since.output().is_empty()
+  })
+}
+
+// The outsider withdraws an offer, declines one and accepts one. That leaves `other` with only $30,
+// which makes any higher claim of theirs invalid.
+fn haggle(outsider: TestClient, other: TestClient, id: Str) {
+  (own, theirs) = (desk_of(outsider, id).roster[5].id, desk_of(other, id).roster[5].id)
+  pays = Dollars(desk_of(other, id).left - 30)
+  asked = Terms { gives: [own], gets: [theirs], receives: pays }
+  _ = outsider.send(Server.trades.forecast(id, asked))
+  _ = make_offer(outsider, other, id, asked)
+  outsider.send(Server.offers.withdraw(outsider.send(Server.trades.tray(id)).sent[0].shown))
+  offered = Terms { gives: [theirs], gets: [own], pays }
+  outsider.send(Server.offers.decline(make_offer(other, outsider, id, offered)))
+  make_trade(other, outsider, id, offered)
+  read_everything(outsider, id)
+}
+
 // two_worlds only reads once a scene has ended, and can't make up arguments for these writes. It
 // does compare every reply that an outsider gets during the scene, including a refusal.
 fn probe(outsider: TestClient, target: Target) {
@@ -239,6 +309,8 @@ fn read_everything(outsider: TestClient, id: Str) {
   _ = outsider.send(Server.results.log(id))
   _ = outsider.send(Server.results.report(id, none))
   _ = outsider.send(Server.seasons.standings(id))
+  _ = outsider.send(Server.trades.tray(id))
+  _ = outsider.send(Server.trades.log(id))
 }
 
 // Sets one, puts it off, brings it forward and tries to remove it.
@@ -300,7 +372,7 @@ fn league_of(name: Str, commissioner: TestClient, others: [TestClient]) -> Text 
   id
 }
 
-// Leaves the league in its second week, with results to read and a claim pending.
+// Leaves the league in its second week, with results to read, and a claim and two offers pending.
 fn play_a_week(id: Str, name: Str, commissioner: TestClient, rival: TestClient) {
   _ = commissioner.send(Server.teams.rename(id, calls.Edit.of("{name} team", "{name} club")))
   settings = copy commissioner.send(Server.leagues.overview(id)).settings
@@ -321,7 +393,17 @@ fn play_a_week(id: Str, name: Str, commissioner: TestClient, rival: TestClient) 
   _ = commissioner.send(Server.bids.change(placed.target, calls.Edit.of(placed.offer, raised)))
   commissioner.send(Server.bids.withdraw(placed.target, calls.Seen.of(raised)))
   set_deadline(commissioner, id, in_march("20T20:00"))
+  haggle(commissioner, rival, id)
   bid_on(commissioner, id, free[4], 5, desk_of(commissioner, id).roster[0])
+  terms = Terms {
+    gives: [desk_of(commissioner, id).roster[5].id],
+    gets: [desk_of(rival, id).roster[5].id],
+  }
+
+  all_in = Terms { ..terms, pays: Dollars(desk_of(commissioner, id).left) }
+  expect not commissioner.send(Server.trades.forecast(id, all_in)).is_empty()
+  _ = make_offer(commissioner, rival, id, terms)
+  _ = make_offer(rival, commissioner, id, Terms { gives: terms.gets, gets: terms.gives })
 }
 
 // The league is taken over, and then left until it can be again.

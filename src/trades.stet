@@ -82,7 +82,7 @@ export query tray(user: User, db: State, now: Now, league_id: Text) -> Tray {
   }
 }
 
-data Lister { manager: Manager, season: Season, names: Names, now: Moment }
+data Lister { manager: read Manager, season: read Season, names: Names, now: Moment }
 
 // Each offer comes with the id of the other team.
 fn Lister.this_week(self, latest: [(Text, TradeOffer?)], are_own: Bool) -> List<ListedOffer> {
