@@ -5,7 +5,7 @@ import server/backend { Tx, User }
 import ../share/limits { max_traded_athletes, max_weekly_trades }
 import ./access { Manager }
 import ./game/ledger { Flaw, Trade }
-import ./league { Season, Terms, TradeOffer }
+import ./league { OfferStatus, Season, Terms, TradeOffer }
 import ./state { State }
 
 // The other team, and the week that was on the screen, so that a late call can't land in the next.
@@ -15,6 +15,26 @@ pub data Partner { league_id: Text, week: Int, team_id: Text }
 pub data ShownOffer { partner: Partner, number: Int, terms: Terms }
 
 export mutation make(user: User, edit db: State, edit tx: Tx, partner: Partner, terms: Terms) {
+  spec earlier = (old db).saved_offer(partner.league_id, user.id, partner.team_id)
+
+  // An offer is made just when it's in time, valid, and the only open one to that team.
+  claim succeeds
+    == (may_deal(old db, user.id, partner, old tx.now)
+      and have_trades_left(old db, user.id, partner)
+      and not (earlier?.week == partner.week and earlier?.status == :open)
+      and (old db).seasons.row(partner.league_id) is some(season)
+      and ledger.is_valid_offer(season.ledger, terms.trade(user.id, partner.team_id)))
+
+  // It's saved as it was made, and reserves nothing.
+  claim if succeeds {
+    db.saved_offer(partner.league_id, user.id, partner.team_id) is some(offer)
+      and offer.terms == terms
+      and offer.week == partner.week
+      and offer.status is :open
+  }
+
+  claim db.differs_only_in_offers(old db)
+
   talks = open_talks(db, user, partner, tx.now)
   latest = db.offer_to(talks.manager, partner.team_id)
   if latest is some(offer) and offer.week == partner.week and offer.status is :open {
@@ -31,12 +51,32 @@ export mutation make(user: User, edit db: State, edit tx: Tx, partner: Partner, 
 }
 
 export mutation withdraw(user: User, edit db: State, edit tx: Tx, shown: ShownOffer) {
+  // An offer can be withdrawn just when it's in time, and is open as its sender saw it.
+  claim succeeds
+    == (may_deal(old db, user.id, shown.partner, old tx.now)
+      and has_status(old db, user.id, shown.partner.team_id, shown, :open))
+  claim if succeeds {
+    has_status(db, user.id, shown.partner.team_id, shown, :withdrawn)
+  }
+
+  claim db.differs_only_in_offers(old db)
+
   manager = open_talks(db, user, shown.partner, tx.now).manager
   offer = still_open(db.offer_to(manager, shown.partner.team_id), shown)
   db.save_offer_to(manager, shown.partner.team_id, TradeOffer { ..offer, status: :withdrawn })
 }
 
 export mutation decline(user: User, edit db: State, edit tx: Tx, shown: ShownOffer) {
+  // An offer can be declined just when it's in time, and is open as its receiver saw it.
+  claim succeeds
+    == (may_deal(old db, user.id, shown.partner, old tx.now)
+      and has_status(old db, shown.partner.team_id, user.id, shown, :open))
+  claim if succeeds {
+    has_status(db, shown.partner.team_id, user.id, shown, :declined)
+  }
+
+  claim db.differs_only_in_offers(old db)
+
   manager = open_talks(db, user, shown.partner, tx.now).manager
   offer = still_open(db.offer_from(manager, shown.partner.team_id), shown)
   db.save_offer_from(manager, shown.partner.team_id, TradeOffer { ..offer, status: :declined })
@@ -50,17 +90,34 @@ export mutation accept(
   shown: ShownOffer,
   drops: List<Int>,
 ) {
+  spec agreed = shown.terms.trade(shown.partner.team_id, user.id, drops)
+  spec opening = (old db).seasons.row(shown.partner.league_id)?.ledger
+
+  // An offer is accepted just when it's in time, open as its receiver saw it, and still valid.
+  claim succeeds
+    == (may_deal(old db, user.id, shown.partner, old tx.now)
+      and have_trades_left(old db, user.id, shown.partner)
+      and has_status(old db, shown.partner.team_id, user.id, shown, :open)
+      and opening is some(books)
+      and ledger.is_valid_trade(books, agreed))
+
+  // What was on the receiver's screen then moves, and nothing else does.
+  claim if succeeds {
+    opening is some(before)
+      and db.seasons.row(shown.partner.league_id) is some(after)
+      and ledger.is_exchanged(after.ledger, before, agreed)
+  }
+
+  claim if fails { identical(db, old db) }
+  claim db.has_claims_of(old db)
+
   Partner { league_id, week, team_id } = shown.partner
   talks = open_talks(db, user, shown.partner, tx.now)
   offer = still_open(db.offer_from(talks.manager, team_id), shown)
   earlier = db.trades_in(league_id, week)
   talks.check_limit(earlier, team_id)
   trade = offer.terms.trade(team_id, user.id, drops)
-  var season = talks.season
-  if season.ledger.trade_flaw(trade) is some(flaw) { fail calls.invalid(talks.explain(flaw)) }
-
-  season.ledger.exchange(trade)
-  db.seasons.put(league_id, season)
+  db.seasons.put(league_id, talks.season_after(trade))
   db.trades.put((league_id, week), earlier + [trade])
   db.save_offer_from(talks.manager, team_id, TradeOffer { ..offer, status: :accepted })
 }
@@ -111,6 +168,13 @@ fn Talks.check_limit(self, made: [Trade], partner_id: Str) {
   }
 }
 
+fn Talks.season_after(self, trade: Trade) -> Season {
+  var season = copy @season
+  if season.ledger.trade_flaw(trade) is some(flaw) { fail calls.invalid(@explain(flaw)) }
+  season.ledger.exchange(trade)
+  season
+}
+
 fn Talks.explain(self, flaw: Flaw) -> Text {
   match flaw {
     :one_team => "You can't trade with yourself."
@@ -134,4 +198,35 @@ fn Talks.explain(self, flaw: Flaw) -> Text {
 // The id may be anything that a browser sent.
 fn Talks.name_of(self, athlete: Int) -> Text {
   @season.athletes.get(athlete)?.name else "That athlete"
+}
+
+// ## What the claims mean
+
+spec fn may_deal(db: State, user_id: Str, partner: Partner, now: Moment) -> Bool {
+  season = db.seasons.row(partner.league_id) else return false
+  if season.deadline is some(deadline) and now >= deadline { return false }
+  db.leagues.row(partner.league_id) is not none
+    and db.teams.row((partner.league_id, user_id)) is not none
+    and db.teams.row((partner.league_id, partner.team_id))?.is_computer == false
+    and partner.week == season.week
+    and partner.week <= season.last_week
+}
+
+spec fn have_trades_left(db: State, user_id: Str, partner: Partner) -> Bool {
+  made = db.trades.row((partner.league_id, partner.week)) else return true
+  made.count(it => it.sender.team == user_id or it.receiver.team == user_id) < 5
+    and made.count(it => it.sender.team == partner.team_id or it.receiver.team == partner.team_id)
+      < 5
+}
+
+// The latest offer from `sender` to `receiver` is the one that was shown, and has this status.
+spec fn has_status(
+  db: State,
+  sender: Str,
+  receiver: Str,
+  shown: ShownOffer,
+  status: OfferStatus,
+) -> Bool {
+  db.saved_offer(shown.partner.league_id, sender, receiver)
+    == TradeOffer { week: shown.partner.week, number: shown.number, terms: shown.terms, status }
 }

@@ -47,7 +47,8 @@ pub fn for_loss(loss: Loss, names: Names) -> (Verdict, Text) {
 fn for_invalid(loss: Loss, names: Names) -> Text {
   match (loss.obstacle, loss.bid.drop) {
     (:over_allowance(left), _) => "A trade left you only ${left}."
-    (:drop_gone, some(drop)) => "A trade took {names.athletes[drop]}, whom this claim would have dropped."
+    (:drop_gone, some(drop)) =>
+      "A trade took {names.athletes[drop]}, whom this claim would have dropped."
     (:roster_full, _) => "A trade filled your roster, and this claim named nobody to drop."
     else => "It wasn't valid when the week closed."
   }

@@ -83,6 +83,10 @@ pub spec fn State.saved_losses(self, league_id: Str, week: Int, team: Str) -> [L
   stored.read(private_rows.read_as(team)) else []
 }
 
+pub spec fn State.saved_offer(self, league_id: Str, sender: Str, receiver: Str) -> TradeOffer? {
+  @offers.row((league_id, sender, receiver))
+}
+
 // The two differ at most in other people's bids and losses, and in offers between two others.
 pub spec fn State.looks_like(self, other: State, viewer_id: Str) -> Bool {
   // A new table won't compile until it's listed here.
@@ -108,4 +112,12 @@ pub spec fn State.looks_like(self, other: State, viewer_id: Str) -> Bool {
 
 pub spec fn State.differs_only_in_leagues(self, other: State) -> Bool {
   identical(self, State { ..other, leagues: @leagues })
+}
+
+pub spec fn State.differs_only_in_offers(self, other: State) -> Bool {
+  identical(self, State { ..other, offers: @offers })
+}
+
+pub spec fn State.has_claims_of(self, other: State) -> Bool {
+  identical(@bids, other.bids) and identical(@losses, other.losses)
 }

@@ -80,7 +80,8 @@ fn Query.run(self, user: User, db: State, now: Now) -> Answer {
   }
 }
 
-// Nothing that a user reads depends on other people's claims or offers, in any week and at any time.
+// Nothing that a user reads depends on other people's claims or offers, in any week and at any
+// time.
 pub fn Worlds.answer_alike(self, user: User, now: Now, asked: Query) -> ProofOnly<Bool>
     fails nothing {
   proved require user.id == @viewer_id
@@ -188,8 +189,16 @@ pub fn Worlds.deal_alike(edit self, user: User, edit tx: Tx, dealing: Dealing) -
   proved require dealing.involves(user, @viewer_id)
   claim result
 
+  prove if dealing is :accept(shown, _) {
+    identical(
+      @here.saved_offer(shown.partner.league_id, shown.partner.team_id, user.id),
+      @there.saved_offer(shown.partner.league_id, shown.partner.team_id, user.id),
+    )
+  }
+
   here = reply(() => dealing.run(user, edit @here, edit tx))
   there = reply(() => dealing.run(user, edit @there, edit tx))
+  prove identical(here, there) by { cases dealing }
   proof_only(identical(here, there))
 }
 
@@ -205,7 +214,9 @@ pub fn dealing_leaves_no_trace(
   claim result
 
   outcome = reply(() => dealing.run(user, edit db, edit tx))
-  proof_only((dealing is :accept(_, _) and outcome is :answered(_)) or db.looks_like(old db, viewer_id))
+  proof_only(
+    (dealing is :accept(_, _) and outcome is :answered(_)) or db.looks_like(old db, viewer_id)
+  )
 }
 
 // ## Running a league

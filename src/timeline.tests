@@ -111,13 +111,7 @@ pub fn Timeline.trade(edit self, from: Str, to: Str, terms: Terms) {
   @accept(to, shown)
 }
 
-pub fn Timeline.bid_on(
-  edit self,
-  who: Str,
-  athlete: Str,
-  amount: Dollars,
-  drop: Str? = none,
-) {
+pub fn Timeline.bid_on(edit self, who: Str, athlete: Str, amount: Dollars, drop: Str? = none) {
   target = Target { league_id: "L", week: @season().week, athlete: id_of(athlete) }
   offer = Offer { amount, drop: drop.map(id_of) }
   @change(who, (user, db, tx) => bids.place(user, edit db, edit tx, target, offer))

@@ -12,10 +12,14 @@ import ./timeline { Timeline }
 
 // An athlete's id is their place here.
 const names = "A1 A2 A3 A4 A5 A6 B1 B2 B3 B4 B5 B6 C1 C2 C3 C4 C5 C6 X Y Z T1 T2 T3 T4 T5 T6"
-const lineup: List<Position> =
-  [:quarterback, :running_back, :running_back, :receiver, :receiver, :tight_end]
 
-pub fn id_of(name: Str) -> Int { names.words().list().find(name) else panic("no such athlete") }
+const lineup: List<Position> = [
+  :quarterback, :running_back, :running_back, :receiver, :receiver, :tight_end,
+]
+
+pub fn id_of(name: Str) -> Int {
+  names.words().list().find(name) else panic("no such athlete")
+}
 
 pub fn ids_of(listed: Str) -> List<Int> { listed.words().list().map(id_of) }
 
@@ -29,7 +33,13 @@ pub fn trading_league(roster_limit: RosterLimit = 7, has_computer: Bool = false)
     owner = teams.first_where(team => team[0] == name[0])
     if name[0] == 'T' and owner is none { break }
     position = if owner is none { Position.receiver } else { lineup[name[1] - '1'] }
-    pool.push(Athlete { name, position, club: "Dry Fork", projection: if name == "C2" { 90 } else { 10 } })
+    pool.push(Athlete {
+      name,
+      position,
+      club: "Dry Fork",
+      projection: if name == "C2" { 90 } else { 10 },
+    })
+
     if owner is some(team) {
       pick = Bid { team, athlete: id, amount: 0 }
       if ledger.obstacle(pick) is none { ledger.record(Move { bid: pick }) }
@@ -38,7 +48,10 @@ pub fn trading_league(roster_limit: RosterLimit = 7, has_computer: Bool = false)
 
   settings = Settings { name: "Sunday League", roster_limit }
   db.leagues.insert("L", League { commissioner_id: "Ann", invite_code: "code", settings })
-  for id in teams { db.teams.insert(("L", id), Team { name: Name(id), is_computer: id == "Tin" }) }
+  for id in teams {
+    db.teams.insert(("L", id), Team { name: Name(id), is_computer: id == "Tin" })
+  }
+
   db.seasons.insert("L", Season { week: 1, last_week: settings.weeks, ledger, athletes: pool })
   Timeline { db, now: in_march("01T09:00") }
 }

@@ -44,7 +44,12 @@ pub view ChangeClaimDialog(placed: Claim, desk: Desk, on.close) {
         on.close()
       }
     >
-      <OfferFields offer={edit @draft} athlete={placed.athlete} desk={desk} saved_drop={placed.drop}/>
+      <OfferFields
+        offer={edit @draft}
+        athlete={placed.athlete}
+        desk={desk}
+        saved_drop={placed.drop}
+      />
       <footer>
         <button type="button" on.click={on.close()}>"Cancel"</button>
         <button class="primary">"Save claim"</button>
@@ -53,7 +58,12 @@ pub view ChangeClaimDialog(placed: Claim, desk: Desk, on.close) {
   </dialog.Dialog>
 }
 
-view OfferFields(edit offer: Draft<Offer>, athlete: Profile, desk: Desk, saved_drop: Profile? = none) {
+view OfferFields(
+  edit offer: Draft<Offer>,
+  athlete: Profile,
+  desk: Desk,
+  saved_drop: Profile? = none,
+) {
   live is_full = desk.roster.size >= desk.roster_limit
 
   <hgroup>

@@ -22,7 +22,13 @@ type OpenDialog =
   | deadline(week: Int)
   | taking_over(week: Int)
 
-pub view ClaimsDesk(overview: Overview, desk: Desk, athletes: List<Profile>, latest: Report?, waiting: List<ListedOffer>) {
+pub view ClaimsDesk(
+  overview: Overview,
+  desk: Desk,
+  athletes: List<Profile>,
+  latest: Report?,
+  waiting: List<ListedOffer>,
+) {
   var open_dialog: OpenDialog? = none
 
   fn choose(athlete: Profile) {
@@ -43,7 +49,9 @@ pub view ClaimsDesk(overview: Overview, desk: Desk, athletes: List<Profile>, lat
       on.take_over={@open_dialog = :taking_over(desk.week)}
     />
   }
-  if not waiting.is_empty() { <OfferNotice league_id={desk.league_id} waiting={waiting}/> }
+  if not waiting.is_empty() {
+    <OfferNotice league_id={desk.league_id} waiting={waiting}/>
+  }
   if latest is some(report) { <LastWeek league_id={desk.league_id} report={report}/> }
   <div class="with-aside desk">
     <div class="card stack">

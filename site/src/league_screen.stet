@@ -19,7 +19,13 @@ view LeagueScreen(league_id: Text) at "/leagues/{league_id}" in LeagueLayout {
 
   <title>{@overview.settings.name}</title>
   if @desk is some(desk) {
-    <ClaimsDesk overview={@overview} desk={desk} athletes={@athletes} latest={@latest} waiting={@tray.waiting}/>
+    <ClaimsDesk
+      overview={@overview}
+      desk={desk}
+      athletes={@athletes}
+      latest={@latest}
+      waiting={@tray.waiting}
+    />
   } else if @overview.stage is :over {
     <FinalStandings standings={@standings}/>
   } else {

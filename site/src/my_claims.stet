@@ -54,7 +54,9 @@ view EqualClaims(claims: List<Claim>, roster: List<Profile>, on.choose: Profile)
         label="Equal bids"
         on.move={reorder(value)}
       >
-        view row(placed) { <ClaimRow placed={placed} roster={roster} on.choose={on.choose(value)}/> }
+        view row(placed) {
+          <ClaimRow placed={placed} roster={roster} on.choose={on.choose(value)}/>
+        }
       </Sortable>
     </div>
   }

@@ -37,6 +37,7 @@ pub view OfferDialog(partner: Partner, other: Standing, desk: Desk, on.close) {
   }
 
   <dialog.Dialog class="trade" aria-label="Offer to {other.team.name}" on.close={on.close()}>
+    // allow(unchecked-edit): the fields start blank, and the offer replaces nothing.
     <form data-never-store="" on.submit={await send(form)}>
       <hgroup>
         <h2>"Offer {other.team.name} a trade"</h2>
@@ -51,11 +52,22 @@ pub view OfferDialog(partner: Partner, other: Standing, desk: Desk, on.close) {
         <fieldset>
           <legend>"You get"</legend>
           <Picker verb="Get" athletes={other.roster} chosen={edit @gets}/>
-          <DollarsField name="asked" label="Dollars you get" left={other.left} amount={edit @receives}/>
+          <DollarsField
+            name="asked"
+            label="Dollars you get"
+            left={other.left}
+            amount={edit @receives}
+          />
         </fieldset>
       </div>
       <DropPicker desk={desk} gives={@gives} needed={@excess} chosen={edit @drops}/>
-      <Decision desk={desk} terms={@terms} arriving={@gets} verb="Send offer" on.cancel={on.close()}/>
+      <Decision
+        desk={desk}
+        terms={@terms}
+        arriving={@gets}
+        verb="Send offer"
+        on.cancel={on.close()}
+      />
     </form>
   </dialog.Dialog>
 }
@@ -86,7 +98,13 @@ pub view AcceptDialog(offer: ListedOffer, desk: Desk, on.close) {
       </hgroup>
       <OfferTerms own={offer.receiver} other={offer.sender}/>
       <DropPicker desk={desk} gives={offer.receiver.gives} needed={@excess} chosen={edit @drops}/>
-      <Decision desk={desk} terms={@terms} arriving={offer.sender.gives} verb="Accept the trade" on.cancel={on.close()}/>
+      <Decision
+        desk={desk}
+        terms={@terms}
+        arriving={offer.sender.gives}
+        verb="Accept the trade"
+        on.cancel={on.close()}
+      />
     </form>
   </dialog.Dialog>
 }
@@ -101,9 +119,14 @@ fn without(athletes: [Profile], others: [Profile]) -> List<Profile> {
   athletes.filter(athlete => not ids(others).has(athlete.id))
 }
 
-// An athlete who was ticked stays listed if another trade takes them, so that the terms never change
-// unseen.
-view Picker(verb: Str, athletes: List<Profile>, edit chosen: List<Profile>, hidden: List<Profile> = []) {
+// An athlete who was ticked stays listed if another trade takes them, so that the terms never
+// change unseen.
+view Picker(
+  verb: Str,
+  athletes: List<Profile>,
+  edit chosen: List<Profile>,
+  hidden: List<Profile> = [],
+) {
   live listed = without(athletes + without(@chosen, athletes), hidden)
 
   for athlete in @listed {
@@ -113,7 +136,9 @@ view Picker(verb: Str, athletes: List<Profile>, edit chosen: List<Profile>, hidd
         type="checkbox"
         aria-label="{verb} {athlete.name}"
         checked={is_ticked}
-        on.change={if checked { @chosen.push(athlete) } else { @chosen.retain(it => it.id != athlete.id) }}
+        on.change={
+          if checked { @chosen.push(athlete) } else { @chosen.retain(it => it.id != athlete.id) }
+        }
       />
       <AthleteLabel athlete={athlete}/>
       <span class="muted number">"{athlete.projection} proj."</span>
@@ -128,7 +153,14 @@ view DollarsField(label: Str, left: Int, edit amount: Dollars?, ...input) {
       {label}
       <span class="input">
         <span>"$"</span>
-        <input aria-label={label} inputmode="numeric" value={edit @amount} autocomplete="off" on.keydown.enter={event.prevent_default()} .../>
+        <input
+          aria-label={label}
+          inputmode="numeric"
+          value={edit @amount}
+          autocomplete="off"
+          on.keydown.enter={event.prevent_default()}
+          ...
+        />
       </span>
       <small>"Out of ${left} left"</small>
     </label>

@@ -28,7 +28,8 @@ type OpenDialog = offering(Partner) | accepting(ListedOffer)
 
 view Trading(desk: Desk, tray: Tray, standings: List<Standing>) {
   var open_dialog: OpenDialog? = none
-  live others = standings.filter(it => not it.team.is_mine and not it.team.is_computer)
+  live others = standings
+    .filter(it => not it.team.is_mine and not it.team.is_computer)
     .sorted_by(it => it.team.name.lower_ascii())
 
   fn offer_to(team_id: Str) {
@@ -40,7 +41,9 @@ view Trading(desk: Desk, tray: Tray, standings: List<Standing>) {
       <h1>"Trades"</h1>
       <DeadlineNotice desk={desk}/>
       if not desk.is_locked {
-        <p>"You can complete {tray.trades_left.with_noun("more trade", "more trades")} this week."</p>
+        <p>
+          "You can complete {tray.trades_left.with_noun("more trade", "more trades")} this week."
+        </p>
       }
     </hgroup>
     <span class="badge"><Icon name={icons.eye_off}/>"Only its two managers see an offer"</span>
@@ -56,7 +59,9 @@ view Trading(desk: Desk, tray: Tray, standings: List<Standing>) {
   </section>
   <section class="sent">
     <h2>"Your offers"</h2>
-    if @others.is_empty() { <p class="empty">"The other teams are all computer teams, which don't trade."</p> }
+    if @others.is_empty() {
+      <p class="empty">"The other teams are all computer teams, which don't trade."</p>
+    }
     <div class="team-cards">
       for other in @others key other.team.id {
         <PartnerCard
@@ -69,10 +74,15 @@ view Trading(desk: Desk, tray: Tray, standings: List<Standing>) {
     </div>
   </section>
   match @open_dialog {
-    some(:offering(partner)) => if @others.first_where(it => it.team.id == partner.team_id) is some(other) {
+    some(:offering(partner)) => if @others.first_where(it => it.team.id == partner.team_id)
+        is some(other) {
       <OfferDialog partner={partner} other={other} desk={desk} on.close={@open_dialog = none}/>
     }
-    some(:accepting(offer)) => <AcceptDialog offer={offer} desk={desk} on.close={@open_dialog = none}/>
+    some(:accepting(offer)) => <AcceptDialog
+      offer={offer}
+      desk={desk}
+      on.close={@open_dialog = none}
+    />
     none => {}
   }
 }
@@ -82,7 +92,11 @@ view WaitingCard(offer: ListedOffer, on.review) {
     <hgroup><h3>"From {offer.sender.team}"</h3></hgroup>
     <OfferTerms own={offer.receiver} other={offer.sender}/>
     <div class="row">
-      <button class="primary" aria-label="Review the offer from {offer.sender.team}" on.click={on.review()}>
+      <button
+        class="primary"
+        aria-label="Review the offer from {offer.sender.team}"
+        on.click={on.review()}
+      >
         "Review and accept"
       </button>
       <button
@@ -95,12 +109,14 @@ view WaitingCard(offer: ListedOffer, on.review) {
   </div>
 }
 
-view PartnerCard(other: Standing, latest: ListedOffer?, may_offer: Bool, on.offer) {
+view PartnerCard(other: Standing, latest: read ListedOffer?, may_offer: Bool, on.offer) {
   <div class="card stack team-card">
     <div class="row">
       <hgroup><h3>{other.team.name}</h3><p>"{other.team.manager} · ${other.left} left"</p></hgroup>
       if latest is some(offer) {
-        <span class="badge offer-status" class.success={offer.status is :accepted}>{status_of(offer)}</span>
+        <span class="badge offer-status" class.success={offer.status is :accepted}>
+          {status_of(offer)}
+        </span>
       }
     </div>
     if latest is some(offer) { <OfferTerms own={offer.sender} other={offer.receiver}/> }
@@ -113,7 +129,11 @@ view PartnerCard(other: Standing, latest: ListedOffer?, may_offer: Bool, on.offe
         "Withdraw"
       </button>
     } else {
-      <button aria-label="Make an offer to {other.team.name}" disabled={not may_offer} on.click={on.offer()}>
+      <button
+        aria-label="Make an offer to {other.team.name}"
+        disabled={not may_offer}
+        on.click={on.offer()}
+      >
         "Make an offer"
       </button>
     }

@@ -85,6 +85,14 @@ pub fn Ledger.exchange(edit self, trade: Trade) {
   proved require @trade_flaw(trade) is none
   claim is_exchanged(self, old self, trade)
 
+  // A team only loses an athlete whom its own side of the trade names.
+  claim every athlete, team in old @owners {
+    @owners.get(athlete) == team
+      or (team == trade.sender.team and (trade.sender.gives + trade.sender.drops).has(athlete))
+      or (team == trade.receiver.team
+        and (trade.receiver.gives + trade.receiver.drops).has(athlete))
+  }
+
   // A valid bid of either team's fares just as `obstacle_after` foretold.
   claim is_foretold(self, old self, trade.sender, trade.receiver)
   claim is_foretold(self, old self, trade.receiver, trade.sender)
