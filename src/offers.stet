@@ -4,7 +4,7 @@ import calls
 import server/backend { Tx, User }
 import ../share/limits { max_traded_athletes, max_weekly_trades }
 import ./access { Manager }
-import ./game/ledger { Flaw, Trade }
+import ./game/ledger { Flaw, Side, Trade }
 import ./league { OfferStatus, Season, Terms, TradeOffer }
 import ./state { State }
 
@@ -23,7 +23,7 @@ export mutation make(user: User, edit db: State, edit tx: Tx, partner: Partner, 
       and have_trades_left(old db, user.id, partner)
       and not (earlier?.week == partner.week and earlier?.status == :open)
       and (old db).seasons.row(partner.league_id) is some(season)
-      and ledger.is_valid_offer(season.ledger, terms.trade(user.id, partner.team_id)))
+      and ledger.is_valid_offer(season.ledger, trade_on(terms, user.id, partner.team_id, [])))
 
   // It's saved as it was made, and reserves nothing.
   claim if succeeds {
@@ -90,7 +90,7 @@ export mutation accept(
   shown: ShownOffer,
   drops: List<Int>,
 ) {
-  spec agreed = shown.terms.trade(shown.partner.team_id, user.id, drops)
+  spec agreed = trade_on(shown.terms, shown.partner.team_id, user.id, drops)
   spec opening = (old db).seasons.row(shown.partner.league_id)?.ledger
 
   // An offer is accepted just when it's in time, open as its receiver saw it, and still valid.
@@ -201,6 +201,15 @@ fn Talks.name_of(self, athlete: Int) -> Text {
 }
 
 // ## What the claims mean
+
+// The sender gives, pays and drops what they offered, and the receiver what was asked of them.
+spec fn trade_on(terms: Terms, sender: Text, receiver: Text, receiver_drops: List<Int>) -> Trade {
+  Terms { gives, gets, pays, receives, drops } = terms
+  Trade {
+    sender: Side { team: sender, gives, pays, drops },
+    receiver: Side { team: receiver, gives: gets, pays: receives, drops: receiver_drops },
+  }
+}
 
 spec fn may_deal(db: State, user_id: Str, partner: Partner, now: Moment) -> Bool {
   season = db.seasons.row(partner.league_id) else return false

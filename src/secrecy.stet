@@ -199,6 +199,7 @@ pub fn Worlds.deal_alike(edit self, user: User, edit tx: Tx, dealing: Dealing) -
   here = reply(() => dealing.run(user, edit @here, edit tx))
   there = reply(() => dealing.run(user, edit @there, edit tx))
   prove identical(here, there) by { cases dealing }
+  prove @here.looks_like(@there, @viewer_id) by { cases dealing }
   proof_only(identical(here, there))
 }
 
