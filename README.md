@@ -1,6 +1,6 @@
 # Blind Claims
 
-A fantasy league's weekly hidden bidding, as a web app in Stet. Managers place sealed claims for invented athletes from a season's allowance, and name whom to drop. When the commissioner closes the week, the highest valid bid is awarded, the rest are checked again, and so on. The league gets a log of moves, and each manager learns why their other claims failed. The athletes then play invented games, which decide the standings. NOTES.md has the rules, and any open questions.
+A fantasy league's weekly hidden bidding, as a web app in Stet. Managers place sealed claims for invented athletes from a season's allowance, and name whom to drop. When the commissioner closes the week, the highest valid bid is awarded, the rest are checked again, and so on. The league gets a log of moves, and each manager learns why their other claims failed. The athletes then play invented games, which decide the standings. While claims are open, managers can also trade athletes and dollars with each other. NOTES.md has the rules, and any open questions.
 
     stet run --watch    # serves it at http://127.0.0.1:8081, and prints the mail that it would send
     stet prove
@@ -10,13 +10,13 @@ Those need Node 22.15 or later, and the tests also use Chromium and Python 3. Cr
 
 Each league is run by its own commissioner, who also plays. A deadline binds them like everyone else. A league with no deadline has to trust its commissioner, who can close a week at any time, or set a first deadline that's only moments away. If they leave a week open until it's overdue, another manager can take over the job.
 
-The site's staff and admins only look after accounts, at /people, and admins can demote or disable each other. The server's log has sign-ins and the staff's changes, and nothing of the bidding. Whoever can read its disk can still read the bids, so it's best hosted by someone who isn't playing.
+The site's staff and admins only look after accounts, at /people, and admins can demote or disable each other. The server's log has sign-ins and the staff's changes, and nothing of the bidding or trading. Whoever can read its disk can still read the bids and offers, so it's best hosted by someone who isn't playing.
 
 ## What's proved
 These hold for every input, taking Stet's store and sign-in on trust, and that the server's clock isn't set back. Only the settlement is proved never to panic, and the rest say nothing of a call that does.
 
 Limits:
-- No roster goes over its limit, and no team spends more than its allowance. The draft keeps to that by checking each pick, and charges nothing. Each athlete is saved with one owner, so none can be on two rosters.
+- No roster goes over its limit, and no team goes below $0, counting what it has paid and been paid in trades. The draft keeps to that by checking each pick, and charges nothing. Each athlete is saved with one owner, so none can be on two rosters.
 - A season starts with its league's allowance, roster limit and length, and no mutation changes them after that.
 - No mutation puts a person in over a hundred leagues, or leaves a league's commissioner without a team in it.
 
@@ -26,13 +26,22 @@ Claims:
 - No mutation lets anyone but its manager change a team's claims.
 - No mutation changes a claim after its week or its deadline, rewrites a week's results, or adds or removes a team during a season.
 
+Trades:
+- An offer is made just when it's in time, valid, its sender's only open one to that team, and both teams are managers' with trades left that week. It's saved as it was made, and reserves nothing.
+- An offer is withdrawn or declined just when it's in time, and is open as it was on the screen. It's accepted just when, besides that, both teams still have trades left and it's still valid with the receiver's drops. A refused acceptance changes nothing.
+- An acceptance moves just the athletes and dollars that the offer names, and drops just those whom the two managers named. It leaves the priority and every claim as they were.
+- No mutation lets anyone but its sender make or withdraw an offer, or anyone but its receiver answer it. None changes an offer's terms, ends one twice, or touches one after its week or its deadline.
+- Until a week closes, no mutation changes a roster or an allowance except by accepting an open offer. The acceptance, the whole trade and its entry in the log are saved together or not at all.
+- What teams have gained by trading always adds up to $0, and a trade doesn't change what any has spent on bids.
+- A claim for an athlete whom a trade has dropped is refused, and can't win, while they're on hold. That the hold ends with the week is checked on every save.
+
 Deadlines:
 - No mutation closes a week before its deadline, moves a deadline that has passed, or goes back to an earlier week. So a week that has locked never takes another change to a claim.
 - No mutation removes a deadline, or brings one forward to less than 24 hours away. So a week stays open until any deadline that it has had, or for 24 hours from when it had it, whichever ends first.
 - The open week's deadline is set just when the commissioner asks, from a screen that's up to date, for a time in the next year that those rules allow. It's saved as it was chosen. The time at which it repeats is only tested.
 
 The commissioner's job:
-- No mutation lets anyone but the commissioner change a league or its season, except that one of its managers can take the job while a week is overdue.
+- No mutation lets anyone but the commissioner change a league or its season, with two exceptions. One of its managers can take the job while a week is overdue, and a trade changes rosters and allowances.
 - A takeover is accepted just when another of the league's managers asks for it, and the open week is overdue. It changes who has the job and since when, and leaves the season, the teams and every claim as they were.
 - A week's wait is counted from the saved times at which its season started, the week before it closed and the job last changed hands. Each is saved as it happens. No mutation moves the first two, or moves the third while the commissioner stays the same.
 
@@ -46,33 +55,36 @@ Settling a week:
 Secrecy:
 - No answer or refusal depends on anyone else's pending or failed claims, or on whether there are any. That holds for the commissioner too, in any week, and before and after a deadline.
 - Bidding changes nothing that anyone else can see, and no other mutation passes a claim on, apart from closing a week. What that shows is only tested.
+- No answer or refusal depends on an offer between two others, or on whether there is one. Until it's accepted, nothing that its two managers do with it changes what anyone else can see. Neither learns anything by it of the other's claims.
 - Someone with no team in a league is refused by every query that takes its id.
 
 The proofs of secrecy cover the exports that src/secrecy.stet lists, which are all those about leagues. A script in test/ fails if a new one is left out. They leave out sign-in, passwords, /people and timing. Where a mutation draws something at random first, they start after the draw.
 
 ## What's checked
-- The compiler checks that only state.stet and its two parts can touch the tables of claims and losses, even to ask whether a row exists. Other code reaches only the rows of the manager who is calling, and only the closing of a week may open everyone's bids.
-- On every save, the server checks that rosters, allowances and priority have changed just as the log says, that every team has one place in the priority, and that a team's bids are in its own name.
+- The compiler checks that only state.stet and its two parts can touch the tables of claims, losses and offers, even to ask whether a row exists. Other code reaches only the rows of the manager who is calling, and only the closing of a week may open everyone's bids.
+- On every save, the server checks that a closing has changed rosters, allowances and priority just as the log says, that every team has one place in the priority, and that a team's bids are in its own name.
 
 ## What's only tested
 - That closing a week shows nothing of a failed claim, beyond that there was a tie, and that computer teams bid blind. Generated weeks are closed with those claims and without.
-- Secrecy through the whole server. Scenes are played with a manager's claims and without, before a deadline, after it, after a takeover and after closing, and all that the others are sent is compared. Timing isn't, and nor is the stream that keeps an open page up to date.
-- That bidding adds nothing to the server's log.
-- That a manager's desk and results show the claims and reasons that were saved.
+- Secrecy through the whole server. Scenes are played with a manager's claims and without, before a deadline, after it, after a takeover and after closing, and all that the others are sent is compared. So is a scene with an offer and without. Timing isn't, and nor is the stream that keeps an open page up to date.
+- That bidding and trading add nothing to the server's log.
+- That a manager's desk and results show the claims and reasons that were saved, in the manager's order.
+- That the offers and the log on the screen are those that were saved, and that a manager is warned of just the claims that a trade then makes invalid. What a trade does to one claim is proved to be as foretold, but not the list.
+- That what the teams have left, plus all the winning bids in the log, is what the league started with. Its parts are proved above. Generated series of offers, claims and closings are added up, and compared with a model.
 - That the desk shows the saved deadline, and says when a week is overdue. Generated series of calls are compared with a model of those rules.
 - Invitations, the rules for team names, and that someone's list of leagues has only their own.
 - The wording of the reasons, the draw for priority, the draft's picks, the games, the computer teams' choices and everything on the page.
-- Races, lost replies, screens that are out of date, crashes and the largest possible week.
+- Races, lost replies, screens that are out of date, crashes and the largest possible week and season of trades.
 
 ## Reading the code
-Start with ledger.stet and settlement.stet in src/game/, whose code is all plain functions. In src/, state.stet and rules.stet say what's saved and how it may change, access.stet says who may see and do what, sealed.stet has the only ways to the saved claims, secrecy.stet proves that they stay hidden, and most other files export what the screens in site/src/ call.
+Start with ledger.stet, trade.stet and settlement.stet in src/game/, whose code is all plain functions. In src/, state.stet and rules.stet say what's saved and how it may change, access.stet says who may see and do what, sealed.stet has the only ways to the saved claims and offers, secrecy.stet proves that they stay hidden, and most other files export what the screens in site/src/ call.
 
-The page uses Stet's look, data_table, sortable, dialog, toasts, tabs, menus, tooltips, avatar, relative_time and icons. It leaves out combobox, since a drop is chosen from at most twelve athletes, which suits a plain select. It has no shortcuts, since nothing in it is done often enough to need one.
+The page uses Stet's look, data_table, sortable, dialog, toasts, tabs, menus, tooltips, avatar, relative_time and icons. It leaves out combobox, since a drop is chosen from at most twelve athletes, which suits a plain select. A trade's athletes are ticked in place of its MultiSelect, so that both rosters can be compared. It has no shortcuts, since nothing in it is done often enough to need one.
 
 ## Putting it online
 Stet's pages are experimental, and `stet doc KNOWN.pages` lists their known bugs.
 
-For a hosting service, run `stet release --verify --target x86_64-linux-gnu` and then `stet deploy docker`, which adds a Dockerfile and out/backup. Ship everything in out/, and give it these settings. `stet doc DEPLOY BACKUPS` has the rest. Take a backup before you upgrade from a release that had no takeovers, since that won't start on the data once a season has started or a job has changed hands.
+For a hosting service, run `stet release --verify --target x86_64-linux-gnu` and then `stet deploy docker`, which adds a Dockerfile and out/backup. Ship everything in out/, and give it these settings. `stet doc DEPLOY BACKUPS` has the rest. Take a backup before you upgrade from a release that had no trades, since that won't start on the data once anyone has made an offer. One that had no takeovers won't once a season has started or a job has changed hands.
 - HOST=0.0.0.0 serves other machines, and PORT is 8080 by default. HOSTS lists the names that people call it by, separated by commas, such as notes.example.com or a router's nas.lan or nas.fritz.box. The server refuses any other, apart from an address or a local name such as localhost.
 - STET_BEHIND_PROXY=https says that a proxy in front of it handles TLS. With no proxy, as on a local network, set it to `none`. Passwords and cookies then travel unencrypted.
 - STET_MEMORY limits its memory, as in 2G. Every league is held there, and once it's three quarters full nobody can bid. A new season of twelve teams takes about 50 KB, and an account that sets out to can take about 100 MB.
