@@ -1,7 +1,7 @@
 # Notes
 
 ## Open questions
-None.
+- Should an open offer still mark its athletes once another trade has taken one of them? Say that Bo offers Cy B1 for C1, and then trades B1 to Ann. For now C1 stays marked, as the offer is still open and could become valid again. B1 isn't marked on Ann's roster, as the offer can't take anyone from her.
 
 ## Rules that must always hold
 Who may see and do what:
@@ -27,6 +27,11 @@ Trades:
 - Only its two managers can see an offer, or tell that there was one, until it's accepted. That includes the commissioner.
 - Nothing about trading shows anybody another's claims. A trade never changes a claim, and is never refused because of one.
 - No offer is made, withdrawn, declined or accepted once its week has closed, or its deadline has passed.
+
+Marks:
+- A mark never stops or changes an offer, a trade or a claim.
+- A mark is only shown while what it says is true.
+- A manager's marks come only from their own claims, and from offers that they sent or received. That holds on every team's roster, and for the commissioner too, since any other mark would give a claim or an offer away.
 
 Rosters and allowances:
 - No athlete lands on two rosters.
@@ -85,3 +90,10 @@ Offers and trades:
 - Before offering or accepting, a manager is told which of their valid claims the trade would make invalid.
 - A claim that a trade has made invalid stays, marked with why, and counts again if a later trade makes it valid. It can be moved, withdrawn, or changed to a valid one. If it's still invalid at the close, it fails before anything is awarded, and makes no tie. If it has too few dollars and another fault too, the reason is the dollars.
 - A manager is warned if a trade or a claim would take them below one QB, two RBs, two WRs or one TE, or further below. Athletes who arrive count, so swapping one QB for another gives no warning. Each claim is judged by itself, against the roster as it is now.
+- An offer's card and its review show each athlete's projection, for those who would be dropped too. The log shows none.
+
+Marks on athletes:
+- An athlete is marked "In an offer" while an open offer would trade or drop them from the team that they're on. Both of its managers see that, on both rosters. It goes when the offer is withdrawn, declined or accepted, or lapses.
+- An athlete is marked "Named as a drop" while one of their team's pending claims would drop them, even a fallback or an invalid one. It stays while claims are locked. It goes when the claim is withdrawn, changed to name someone else or settled, or when the athlete leaves the team.
+- An athlete can have both marks, and has each at most once. A mark is just its words, with no count, team or amount.
+- Marks are shown on the rosters of the Claims and Teams screens, on both rosters in the form for a new offer, and in the choice of whom to drop for a claim or a trade. They keep up to date without a reload. The free agents, Results and the log have none.
