@@ -4,6 +4,7 @@ import ./access
 import ./bids { Offer, Target }
 import ./game/ledger { Obstacle }
 import ./game/settlement
+import ./marks { Marks }
 import ./overdue
 import ./profiles { Profile, profile }
 import ./state { State }
@@ -31,6 +32,7 @@ pub data Desk {
   roster: List<Profile>,
   roster_limit: Int,
   claims: List<Claim>,
+  marks: Marks,  // These are for every team's roster.
 }
 
 // Returns none unless a week is open.
@@ -63,6 +65,7 @@ export query desk(user: User, db: State, now: Now, league_id: Text) -> Desk? {
     roster: profiles.roster(season, manager.id),
     roster_limit: season.ledger.roster_limit,
     claims,
+    marks: marks.shown_to(db, manager, season, now),
   }
 }
 

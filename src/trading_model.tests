@@ -67,6 +67,17 @@ fn Model.accept(edit self, index: Int, drops: [Int]) -> Bool {
   true
 }
 
+// Whether `viewer` has an open offer that would take the athlete from the team that has them.
+fn Model.is_in_offer(self, viewer: Int, athlete: Int) -> Bool {
+  owner = @teams.find_where(team => team.roster.has(athlete)) else return false
+  @offers.any(offer => {
+    ModelOffer { from, to, terms, is_open } = offer
+    is_taken = (owner == from and (terms.gives.has(athlete) or terms.drops.has(athlete)))
+      or (owner == to and terms.gets.has(athlete))
+    is_open and is_taken and (viewer == from or viewer == to)
+  })
+}
+
 // ## The steps
 // They pick from the rosters as they are, so that most are valid when they're made. `slip` has a
 // manager name a drop too many or too few.
@@ -217,6 +228,11 @@ test "trading follows the model, and makes and loses no dollars" (steps: Steps) 
       expect desks[who].roster.map(it => it.id).sorted() == team.roster.sorted()
       expect pair.league.tray(people[who]).waiting.size
         == pair.model.offers.count(it => it.is_open and it.to == who)
+      for athlete in 0..21 {
+        expect desks[who].marks.in_offer.has(athlete) == pair.model.is_in_offer(who, athlete)
+        expect desks[who].marks.named_as_drop.has(athlete)
+          == (team.roster.has(athlete) and desks[who].claims.any(it => it.offer.drop == athlete))
+      }
     }
 
     won = results.log(backend.fake_user("Ann"), pair.league.db, "L").sum(move => move.amount)
