@@ -31,6 +31,8 @@ hgroup, .lobby-teams li > div, .outcomes small, .offer-notice { overflow-wrap: a
 /* Athletes and rosters */
 .athlete { display: inline-flex; align-items: center; gap: 0.5rem }
 .position { flex: none; justify-content: center; width: 2.25rem; font-weight: 700 }
+.marked-athlete { display: flex; flex: 1; flex-wrap: wrap; align-items: center; gap: 0.125rem 0.375rem }
+.projection { flex: none }
 .roster { display: grid; gap: 0.5rem; margin: 0; padding: 0; list-style: none }
 .roster li { display: flex; align-items: center; justify-content: space-between; gap: 0.5rem; margin: 0 }
 .roster .open-spots { justify-content: center; padding: 0.25rem; border: 1px dashed var(--input); border-radius: var(--radius) }

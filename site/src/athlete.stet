@@ -1,5 +1,6 @@
 // How an athlete is shown, wherever they're listed.
 import ../../share/position { Position }
+import ../../src/marks { Marks }
 import ../../src/profiles { Profile }
 
 pub view PositionBadge(position: Position) {
@@ -13,13 +14,25 @@ pub view AthleteLabel(athlete: Profile) {
   </span>
 }
 
-pub view Roster(athletes: List<Profile>, limit: Int) {
+pub fn marks_on(athlete: Profile, marks: Marks) -> List<Text> {
+  var words = List<Text>()
+  if marks.in_offer.has(athlete.id) { words.push("In an offer") }
+  if marks.named_as_drop.has(athlete.id) { words.push("Named as a drop") }
+  words
+}
+
+pub view RosterEntry(athlete: Profile, marks: Marks) {
+  <span class="marked-athlete">
+    <AthleteLabel athlete={athlete}/>
+    for words in marks_on(athlete, marks) { <span class="badge warning mark">{words}</span> }
+  </span>
+  <span class="muted number projection">"{athlete.projection} proj."</span>
+}
+
+pub view Roster(athletes: List<Profile>, limit: Int, marks: Marks) {
   <ul class="roster">
     for athlete in athletes {
-      <li>
-        <AthleteLabel athlete={athlete}/>
-        <span class="muted number">"{athlete.projection} proj."</span>
-      </li>
+      <li><RosterEntry athlete={athlete} marks={marks}/></li>
     }
     if athletes.size < limit {
       <li class="open-spots muted">

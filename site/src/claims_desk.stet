@@ -66,7 +66,7 @@ pub view ClaimsDesk(
     <FreeAgents athletes={athletes} desk={desk} on.choose={choose(value)}/>
     <div class="card stack">
       <h2>"Your roster"</h2>
-      <Roster athletes={desk.roster} limit={desk.roster_limit}/>
+      <Roster athletes={desk.roster} limit={desk.roster_limit} marks={desk.marks}/>
     </div>
   </div>
   match @open_dialog {

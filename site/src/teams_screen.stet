@@ -2,6 +2,8 @@
 import avatar { Avatar }
 import ../../src/league { Settings }
 import ../../src/leagues
+import ../../src/market
+import ../../src/marks { Marks }
 import ../../src/seasons { Standing }
 import ./athlete { Roster }
 import ./league_layout { LeagueLayout }
@@ -10,6 +12,7 @@ import ./standings { StandingsTable }
 view TeamsScreen(league_id: Text) at "/leagues/{league_id}/teams" in LeagueLayout {
   live overview = await Server.leagues.overview(league_id)
   live standings = await Server.seasons.standings(league_id)
+  live desk = await Server.market.desk(league_id)
 
   <title>"Teams"</title>
   <h1>"Teams"</h1>
@@ -20,12 +23,12 @@ view TeamsScreen(league_id: Text) at "/leagues/{league_id}/teams" in LeagueLayou
   }
   <div class="team-cards">
     for standing in @standings key standing.team.id {
-      <TeamCard standing={standing} settings={@overview.settings}/>
+      <TeamCard standing={standing} settings={@overview.settings} marks={@desk?.marks else Marks {}}/>
     }
   </div>
 }
 
-view TeamCard(standing: Standing, settings: Settings) {
+view TeamCard(standing: Standing, settings: Settings, marks: Marks) {
   <div class="card stack team-card" class.mine={standing.team.is_mine}>
     <div class="row">
       <Avatar name={standing.team.name}/>
@@ -40,6 +43,6 @@ view TeamCard(standing: Standing, settings: Settings) {
       }
       <progress value={standing.left} max={settings.allowance}></progress>
     </label>
-    <Roster athletes={standing.roster} limit={settings.roster_limit}/>
+    <Roster athletes={standing.roster} limit={settings.roster_limit} marks={marks}/>
   </div>
 }

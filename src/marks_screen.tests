@@ -1,0 +1,122 @@
+// The marks on the page, against the real server.
+import calls
+import test_tabs { BrowserTab, css }
+import server/scenarios { TestClient, becomes_true, move_clock, wait }
+import ./deadlines { in_march, set_deadline }
+import ./league { Settings, Terms }
+import ./main { play }
+import ./market { best_free_agents, bid_on, desk_of }
+import ./offers { make_offer, make_trade }
+import ./profiles { Profile }
+import ./seasons { Cast, in_preseason, in_week_one, start_season }
+import ./weeks { close_week }
+import ./bids
+import ./commissioner
+import ./leagues
+import ./trades
+
+with scenarios, test_tabs
+
+fn roster_of(client: TestClient, id: Str) -> List<Profile> { desk_of(client, id).roster }
+
+// The athletes in `place` who have any mark, each with their marks, as in "Abe Stroud In an offer".
+fn marked(tab: BrowserTab, place: Str = "main") -> List<Text> {
+  tab.texts(css("{place} .marked-athlete:has(.mark)"))
+    .map(text => text.words().list()[1..].join(" "))
+    .sorted()
+}
+
+fn offered(athletes: [Profile]) -> List<Text> {
+  athletes.map(athlete => "{athlete.name} In an offer").sorted()
+}
+
+fn dropped(athlete: Profile) -> List<Text> { ["{athlete.name} Named as a drop"] }
+
+test "an offer is marked on Teams and Claims, for its two managers alone" {
+  play(() => {
+    Cast { id, ann, bo, cy } = in_week_one()
+    (b1, c1) = (copy roster_of(bo, id)[0], copy roster_of(cy, id)[0])
+    _ = make_offer(bo, cy, id, Terms { gives: [b1.id], gets: [c1.id] })
+    for (manager, own) in [(copy bo, copy b1), (copy cy, copy c1)] {
+      tab = manager.open_tab("/leagues/{id}")
+      expect marked(tab) == offered([own])
+      tab.click("Teams")
+      expect marked(tab) == offered([b1, c1])
+    }
+
+    expect marked(ann.open_tab("/leagues/{id}/teams")) == []
+  })
+}
+
+test "a drop is marked once, and the mark follows the claims that name it" {
+  play(() => {
+    Cast { id, ann, bo, .. } = in_week_one()
+    (own, free) = (roster_of(bo, id), best_free_agents(bo, id))
+    bid_on(bo, id, free[0], 10, own[1])
+    bid_on(bo, id, free[1], 5, own[1])
+    tab = bo.open_tab("/leagues/{id}")
+    expect marked(tab) == dropped(own[1])
+    expect marked(ann.open_tab("/leagues/{id}/teams")) == []
+
+    tab.click("Withdraw your claim for {free[0].name}")
+    expect tab.count(css(".claim")) == 1 and marked(tab) == dropped(own[1])
+    tab.click("Change your claim for {free[1].name}")
+    tab.type("If you win, drop", "{own[2].id}")
+    tab.click("Save claim")
+    expect marked(tab) == dropped(own[2])
+  })
+}
+
+test "the marks of an offer with a drop go without a reload when it's declined" {
+  play(() => {
+    Cast { id, ann, bo, cy } = in_preseason()
+    settings = copy ann.send(Server.leagues.overview(id)).settings
+    tighter = calls.Edit.of(settings, Settings { ..settings, roster_limit: 6 })
+    _ = ann.send(Server.commissioner.change_settings(id, tighter))
+    start_season(ann, id)
+    (own, theirs) = (roster_of(bo, id), roster_of(cy, id))
+    shown = make_offer(bo, cy, id, Terms {
+      gives: [own[0].id],
+      gets: [theirs[0].id, theirs[1].id],
+      drops: [own[5].id],
+    })
+
+    tab = bo.open_tab("/leagues/{id}/teams")
+    expect marked(tab) == offered([own[0], own[5], theirs[0], theirs[1]])
+    cy.send(Server.offers.decline(shown))
+    expect becomes_true(5s, () => marked(tab) == [])
+  })
+}
+
+test "the drop of a claim that's too dear after a trade is still marked, but not in the log" {
+  play(() => {
+    Cast { id, ann, bo, cy } = in_week_one()
+    (b2, c1) = (copy roster_of(bo, id)[1], copy roster_of(cy, id)[0])
+    bid_on(bo, id, best_free_agents(bo, id)[0], 80, b2)
+    make_trade(bo, cy, id, Terms { gets: [c1.id], pays: 30 })
+    tab = bo.open_tab("/leagues/{id}")
+    expect tab.is_visible("Invalid: a trade left you only $70") and marked(tab) == dropped(b2)
+
+    _ = make_offer(bo, ann, id, Terms { gives: [c1.id] })
+    tab.click("Log")
+    expect tab.texts(css(".goods strong")).has(c1.name) and tab.count(css(".mark")) == 0
+  })
+}
+
+test "an open Teams screen loses an offer's marks at the deadline, and a drop's at the close" {
+  play(() => {
+    Cast { id, ann, bo, cy } = in_week_one()
+    (own, c1) = (roster_of(bo, id), copy roster_of(cy, id)[0])
+    set_deadline(ann, id, in_march("05T20:00"))
+    _ = make_offer(bo, cy, id, Terms { gives: [own[0].id], gets: [c1.id] })
+    bid_on(bo, id, best_free_agents(bo, id)[0], 10, own[1])
+    move_clock(in_march("05T19:59") - Clock.now())
+    tab = bo.open_tab("/leagues/{id}/teams")
+    expect marked(tab) == (offered([own[0], c1]) + dropped(own[1])).sorted()
+
+    wait(1m)
+    expect becomes_true(5s, () => marked(tab) == dropped(own[1]))
+    close_week(ann, id)
+    expect becomes_true(5s, () => marked(tab) == [])
+  })
+}
