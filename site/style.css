@@ -31,7 +31,10 @@ hgroup, .lobby-teams li > div, .outcomes small, .offer-notice { overflow-wrap: a
 /* Athletes and rosters */
 .athlete { display: inline-flex; align-items: center; gap: 0.5rem }
 .position { flex: none; justify-content: center; width: 2.25rem; font-weight: 700 }
-.marked-athlete { display: flex; flex: 1; flex-wrap: wrap; align-items: center; gap: 0.125rem 0.375rem }
+/* A mark that doesn't fit beside the name goes under it, clear of the position's badge. */
+.marked-athlete { display: flex; flex: 1; flex-wrap: wrap; align-items: center; gap: 0.125rem 0.375rem; padding-inline-start: 2.75rem }
+.marked-athlete .athlete { margin-inline-start: -2.75rem }
+.mark { font-size: 0.75rem }
 .projection { flex: none }
 .roster { display: grid; gap: 0.5rem; margin: 0; padding: 0; list-style: none }
 .roster li { display: flex; align-items: center; justify-content: space-between; gap: 0.5rem; margin: 0 }
@@ -70,6 +73,8 @@ hgroup, .lobby-teams li > div, .outcomes small, .offer-notice { overflow-wrap: a
   font-weight: 700; font-variant-numeric: tabular-nums; text-align: center;
 }
 .claim .invalid { display: flex; align-items: center; gap: 0.25rem; font-weight: 600 }
+/* On a phone, one line would cut off the chosen athlete's marks. */
+.drop-choice { height: auto; padding-block: 0.25rem; white-space: normal }
 .equal-claims { display: grid; gap: 0.25rem }
 
 /* Trades */
@@ -83,8 +88,7 @@ section > .team-cards:empty { display: none }
 .logged-side { display: grid; gap: 0.25rem; padding-block: 0.25rem; overflow-wrap: anywhere }
 .trade-log td { vertical-align: top }
 dialog.trade { width: 46rem; --column-width: 17rem }
-.pick { display: flex; align-items: center; gap: 0.5rem; min-height: 2rem }
-.pick .athlete { flex: 1 }
+.pick { display: flex; align-items: center; gap: 0.5rem; min-height: 2rem; padding-block: 0.125rem }
 .trade fieldset, fieldset.drops { gap: 0.25rem }
 .trade legend, .drops legend { font-weight: 600 }
 .warnings > * { max-width: none; margin: 0 }

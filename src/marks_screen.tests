@@ -120,3 +120,119 @@ test "an open Teams screen loses an offer's marks at the deadline, and a drop's 
     expect becomes_true(5s, () => marked(tab) == [])
   })
 }
+
+test "the form for an offer marks both rosters, and a marked athlete can be offered again" {
+  play(() => {
+    Cast { id, ann, bo, cy } = in_week_one()
+    [a1, b1, c1] = [ann, bo, cy].map(who => roster_of(who, id)[0]) else panic("not three")
+    _ = make_offer(bo, cy, id, Terms { gives: [b1.id], gets: [c1.id] })
+    tab = bo.open_tab("/leagues/{id}/trades")
+    tab.click("Make an offer to Owls")
+    expect marked(tab, "dialog") == offered([b1])
+    tab.click("Give {b1.name}")
+    tab.click("Get {a1.name}")
+    tab.click("Send offer")
+    tab.click("Teams")
+    expect marked(tab) == offered([a1, b1, c1])
+
+    tab.click("Trades")
+    tab.click("Withdraw your offer to Rams")
+    tab.click("Teams")
+    expect marked(tab) == offered([a1, b1])
+
+    anns = ann.open_tab("/leagues/{id}/trades")
+    anns.click("Make an offer to Elks")
+    expect marked(anns, "dialog") == offered([a1, b1])
+  })
+}
+
+test "a claim's choice of drop is marked, and a marked athlete can still be named and traded" {
+  play(() => {
+    Cast { id, bo, cy, .. } = in_week_one()
+    (b1, c1) = (copy roster_of(bo, id)[0], copy roster_of(cy, id)[0])
+    x = copy best_free_agents(bo, id)[0]
+    tab = bo.open_tab("/leagues/{id}")
+    tab.click("Bid on {x.name}")
+    tab.type("Your bid", "10")
+    tab.type("If you win, drop", "{b1.id}")
+    choice = "QB {b1.name} ({b1.projection} projected)"
+    expect tab.texts(css("dialog option"))[1] == choice
+
+    // The form keeps what was chosen when a mark arrives.
+    shown = make_offer(bo, cy, id, Terms { gives: [b1.id], gets: [c1.id] })
+    expect becomes_true(5s, () => marked_choices(tab) == ["{choice} · In an offer"])
+    tab.click("Place claim")
+    expect marked(tab) == ["{b1.name} In an offer Named as a drop"]
+    tab.click("Change your claim for {x.name}")
+    expect marked_choices(tab) == ["{choice} · In an offer · Named as a drop"]
+
+    cy.send(Server.offers.accept(shown, []))
+    expect becomes_true(5s, () => marked_choices(tab) == [])
+    expect tab.value("If you win, drop") == "{b1.id}"
+    expect tab.texts(css("dialog option"))[1] == "QB {b1.name} (no longer yours)"
+    tab.click("Cancel")
+    expect tab.is_visible("Invalid: a trade took this drop")
+    tab.click("Teams")
+    expect tab.count(css(".roster strong")) == 18 and marked(tab) == []
+  })
+}
+
+fn marked_choices(tab: BrowserTab) -> List<Text> {
+  tab.texts(css("dialog option")).filter(text => text.contains("·"))
+}
+
+test "a trade's choice of drop is marked, for its sender and for its receiver" {
+  play(() => {
+    Cast { id, ann, bo, cy } = in_week_one()
+    (own, theirs) = (roster_of(cy, id), roster_of(bo, id))
+    bid_on(cy, id, best_free_agents(cy, id)[0], 10, own[1])
+    _ = make_offer(cy, ann, id, Terms { gives: [own[2].id] })
+    _ = make_offer(bo, cy, id, Terms { gives: [theirs[0].id, theirs[1].id] })
+    expected = (dropped(own[1]) + offered([own[2]])).sorted()
+    tab = cy.open_tab("/leagues/{id}/trades")
+    tab.click("Make an offer to Elks")
+    for athlete in theirs[..2] { tab.click("Get {athlete.name}") }
+    expect marked(tab, ".drops") == expected
+    tab.click("Cancel")
+
+    tab.click("Review the offer from Elks")
+    expect marked(tab, ".drops") == expected
+    tab.click("Drop {own[2].name}")
+    tab.click("Accept the trade")
+    expect not roster_of(cy, id).has(own[2])
+  })
+}
+
+test "on a phone, two marks cover no name and make nothing scroll sideways" {
+  set_time_limit(120s)
+  play(() => {
+    Cast { id, bo, cy, .. } = in_week_one()
+    (own, free) = (roster_of(bo, id).sorted_by(it => -it.name.size), best_free_agents(bo, id))
+    for i in 0..3 { bid_on(bo, id, free[i], 10, own[i]) }
+    _ = make_offer(cy, bo, id, Terms {
+      gives: roster_of(cy, id)[..2].map(it => it.id),
+      gets: own[..3].map(it => it.id),
+    })
+
+    tab = bo.open_tab("/leagues/{id}")
+    tab.resize(320, 700)
+    expect_to_fit(tab, "main", 6)
+    tab.click("Change your claim for {free[0].name}")
+    expect not tab.overflows_horizontally(css("dialog[open]"))
+    tab.click("Cancel")
+    tab.click("Teams")
+    expect_to_fit(tab, "main", 8)
+    tab.click("Trades")
+    tab.click("Make an offer to Rams")
+    expect_to_fit(tab, "dialog[open]", 8)
+  })
+}
+
+fn expect_to_fit(tab: BrowserTab, place: Str, mark_count: Int) {
+  expect not tab.overflows_horizontally(css(place))
+  badges = tab.bounding_boxes(css("{place} .mark"))
+  expect badges.size == mark_count
+  for text in tab.bounding_boxes(css("{place} :is(.marked-athlete strong, .projection)")) {
+    expect text.width > 0.0 and not badges.any(badge => badge.overlaps(text))
+  }
+}

@@ -6,6 +6,7 @@ import widgets/toasts
 import ../../src/bids { Offer, Target }
 import ../../src/market { Claim, Desk }
 import ../../src/profiles { Profile }
+import ./athlete { marks_on }
 import ./lineup
 
 pub view NewClaimDialog(target: Target, athlete: Profile, desk: Desk, on.close) {
@@ -93,7 +94,7 @@ view OfferFields(
   <div>
     <label>
       "If you win, drop"
-      <select value={edit @offer.drop}>
+      <select class="drop-choice" value={edit @offer.drop}>
         <option value="">
           if @is_full {
             "Choose someone, as your roster is full"
@@ -102,12 +103,10 @@ view OfferFields(
           }
         </option>
         if saved_drop is some(gone) and not desk.roster.any(owned => owned.id == gone.id) {
-          <option value={gone.id}>"{gone.position.label} {gone.name} (no longer yours)"</option>
+          <DropOption athlete={gone} note="no longer yours" desk={desk}/>
         }
         for owned in desk.roster {
-          <option value={owned.id}>
-            "{owned.position.label} {owned.name} ({owned.projection} projected)"
-          </option>
+          <DropOption athlete={owned} note="{owned.projection} projected" desk={desk}/>
         }
       </select>
     </label>
@@ -115,4 +114,12 @@ view OfferFields(
   if lineup.claim_warning(desk.roster, athlete, @offer.drop.value()) is some(warning) {
     <p class="alert warning lineup" role="status">{warning}</p>
   }
+}
+
+// An option can only hold text, so its marks aren't badges.
+view DropOption(athlete: Profile, note: Str, desk: Desk) {
+  <option value={athlete.id}>
+    "{athlete.position.label} {athlete.name} ({note})"
+    for words in marks_on(athlete, desk.marks) { " · {words}" }
+  </option>
 }

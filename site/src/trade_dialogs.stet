@@ -6,11 +6,12 @@ import ../../share/limits { max_traded_athletes }
 import ../../src/game/ledger { Dollars, Obstacle }
 import ../../src/league { Terms }
 import ../../src/market { Desk }
+import ../../src/marks { Marks }
 import ../../src/offers { Partner }
 import ../../src/profiles { Profile }
 import ../../src/seasons { Standing }
 import ../../src/trades { ListedOffer }
-import ./athlete { AthleteLabel }
+import ./athlete { RosterEntry }
 import ./lineup
 import ./trade_terms { OfferTerms }
 
@@ -46,12 +47,12 @@ pub view OfferDialog(partner: Partner, other: Standing, desk: Desk, on.close) {
       <div class="columns">
         <fieldset>
           <legend>"You give"</legend>
-          <Picker verb="Give" athletes={desk.roster} chosen={edit @gives}/>
+          <Picker verb="Give" athletes={desk.roster} marks={desk.marks} chosen={edit @gives}/>
           <DollarsField name="paid" label="Dollars you give" left={desk.left} amount={edit @pays}/>
         </fieldset>
         <fieldset>
           <legend>"You get"</legend>
-          <Picker verb="Get" athletes={other.roster} chosen={edit @gets}/>
+          <Picker verb="Get" athletes={other.roster} marks={desk.marks} chosen={edit @gets}/>
           <DollarsField
             name="asked"
             label="Dollars you get"
@@ -124,6 +125,7 @@ fn without(athletes: [Profile], others: [Profile]) -> List<Profile> {
 view Picker(
   verb: Str,
   athletes: List<Profile>,
+  marks: Marks,
   edit chosen: List<Profile>,
   hidden: List<Profile> = [],
 ) {
@@ -140,8 +142,7 @@ view Picker(
           if checked { @chosen.push(athlete) } else { @chosen.retain(it => it.id != athlete.id) }
         }
       />
-      <AthleteLabel athlete={athlete}/>
-      <span class="muted number">"{athlete.projection} proj."</span>
+      <RosterEntry athlete={athlete} marks={marks}/>
     </label>
   }
 }
@@ -171,7 +172,7 @@ view DropPicker(desk: Desk, gives: List<Profile>, needed: Int, edit chosen: List
   if needed > 0 {
     <fieldset class="drops">
       <legend>"To make room, drop {needed.with_noun("athlete", "athletes")}"</legend>
-      <Picker verb="Drop" athletes={desk.roster} chosen={edit @chosen} hidden={gives}/>
+      <Picker verb="Drop" athletes={desk.roster} marks={desk.marks} chosen={edit @chosen} hidden={gives}/>
     </fieldset>
   }
 }
