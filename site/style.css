@@ -80,11 +80,12 @@ hgroup, .lobby-teams li > div, .outcomes small, .offer-notice { overflow-wrap: a
 /* Trades */
 section > .team-cards { margin-block-start: 0; align-items: start }
 section > .team-cards:empty { display: none }
-.terms { display: grid; grid-template-columns: repeat(auto-fit, minmax(min(12rem, 100%), 1fr)); gap: 0.75rem; margin: 0 }
+.terms { display: grid; grid-template-columns: repeat(auto-fit, minmax(min(16rem, 100%), 1fr)); gap: 0.75rem 1.5rem; margin: 0 }
 .terms dt { color: var(--muted-foreground); font-size: 0.875rem; font-weight: 400 }
 .terms dd { margin: 0.25rem 0 0 }
 .goods { display: grid; gap: 0.25rem; margin: 0; padding: 0; list-style: none }
 .goods li { margin: 0 }
+.terms li { display: flex; align-items: center; justify-content: space-between; gap: 0.5rem }
 .logged-side { display: grid; gap: 0.25rem; padding-block: 0.25rem; overflow-wrap: anywhere }
 .trade-log td { vertical-align: top }
 dialog.trade { width: 46rem; --column-width: 17rem }

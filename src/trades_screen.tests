@@ -161,6 +161,33 @@ test "a receiver learns of an offer on Claims, is warned, names a drop and accep
   })
 }
 
+test "both cards for an offer show each athlete's projection, and so does its review" {
+  play(() => {
+    Cast { id, bo, cy, .. } = in_week_one()
+    (bos, cys) = (copy desk_of(bo, id).roster, copy desk_of(cy, id).roster)
+    has_drop = each(false, true)
+    (gives, gets, drops) = if has_drop {
+      (bos[..1], cys[..3], bos[5..])
+    } else {
+      (bos[..1], cys[..1], bos[..0])
+    }
+
+    _ = make_offer(bo, cy, id, Terms {
+      gives: gives.map(it => it.id),
+      gets: gets.map(it => it.id),
+      drops: drops.map(it => it.id),
+    })
+
+    sent = (gives + gets + drops).flat_map(it => [copy it.name, "{it.projection} proj."])
+    received = (gets + gives + drops).flat_map(it => [copy it.name, "{it.projection} proj."])
+    expect bo.open_tab("/leagues/{id}/trades").texts(css(".sent :is(strong, .projection)")) == sent
+    tab = cy.open_tab("/leagues/{id}/trades")
+    expect tab.texts(css(".waiting :is(strong, .projection)")) == received
+    tab.click("Review the offer from Elks")
+    expect tab.texts(css("dialog .terms :is(strong, .projection)")) == received
+  })
+}
+
 test "an offer that's replaced while it's being read isn't accepted" {
   play(() => {
     Cast { id, bo, cy, .. } = in_week_one()

@@ -14,6 +14,10 @@ pub view AthleteLabel(athlete: Profile) {
   </span>
 }
 
+pub view Projection(athlete: Profile) {
+  <span class="muted number projection">"{athlete.projection} proj."</span>
+}
+
 pub fn marks_on(athlete: Profile, marks: Marks) -> List<Text> {
   var words = List<Text>()
   if marks.in_offer.has(athlete.id) { words.push("In an offer") }
@@ -26,7 +30,7 @@ pub view RosterEntry(athlete: Profile, marks: Marks) {
     <AthleteLabel athlete={athlete}/>
     for words in marks_on(athlete, marks) { <span class="badge warning mark">{words}</span> }
   </span>
-  <span class="muted number projection">"{athlete.projection} proj."</span>
+  <Projection athlete={athlete}/>
 }
 
 pub view Roster(athletes: List<Profile>, limit: Int, marks: Marks) {

@@ -1,25 +1,33 @@
 // How a trade's terms are shown.
 import ../../src/profiles { Profile }
 import ../../src/trades { ListedSide }
-import ./athlete { AthleteLabel }
+import ./athlete { AthleteLabel, Projection }
 
 // `own` is the user's side of an offer.
 pub view OfferTerms(own: ListedSide, other: ListedSide) {
   <dl class="terms">
-    <div><dt>"You give"</dt><dd><Goods athletes={own.gives} dollars={own.pays}/></dd></div>
-    <div><dt>"You get"</dt><dd><Goods athletes={other.gives} dollars={other.pays}/></dd></div>
-    if not own.drops.is_empty() {
-      <div><dt>"You drop"</dt><dd><Goods athletes={own.drops}/></dd></div>
-    }
-    if not other.drops.is_empty() {
-      <div><dt>"They drop"</dt><dd><Goods athletes={other.drops}/></dd></div>
-    }
+    <Term label="You give" athletes={own.gives} dollars={own.pays}/>
+    <Term label="You get" athletes={other.gives} dollars={other.pays}/>
+    if not own.drops.is_empty() { <Term label="You drop" athletes={own.drops}/> }
+    if not other.drops.is_empty() { <Term label="They drop" athletes={other.drops}/> }
   </dl>
 }
 
-pub view Goods(athletes: List<Profile>, dollars: Int = 0) {
+view Term(label: Str, athletes: List<Profile>, dollars: Int = 0) {
+  <div>
+    <dt>{label}</dt>
+    <dd><Goods athletes={athletes} dollars={dollars} shows_projections={true}/></dd>
+  </div>
+}
+
+pub view Goods(athletes: List<Profile>, dollars: Int = 0, shows_projections: Bool = false) {
   <ul class="goods">
-    for athlete in athletes { <li><AthleteLabel athlete={athlete}/></li> }
+    for athlete in athletes {
+      <li>
+        <AthleteLabel athlete={athlete}/>
+        if shows_projections { <Projection athlete={athlete}/> }
+      </li>
+    }
     if dollars > 0 {
       <li><strong>"${dollars}"</strong></li>
     } else if athletes.is_empty() {
