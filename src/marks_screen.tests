@@ -10,10 +10,8 @@ import ./offers { make_offer, make_trade }
 import ./profiles { Profile }
 import ./seasons { Cast, in_preseason, in_week_one, start_season }
 import ./weeks { close_week }
-import ./bids
 import ./commissioner
 import ./leagues
-import ./trades
 
 with scenarios, test_tabs
 

@@ -23,7 +23,11 @@ view TeamsScreen(league_id: Text) at "/leagues/{league_id}/teams" in LeagueLayou
   }
   <div class="team-cards">
     for standing in @standings key standing.team.id {
-      <TeamCard standing={standing} settings={@overview.settings} marks={@desk?.marks else Marks {}}/>
+      <TeamCard
+        standing={standing}
+        settings={@overview.settings}
+        marks={@desk?.marks else Marks {}}
+      />
     }
   </div>
 }

@@ -172,7 +172,13 @@ view DropPicker(desk: Desk, gives: List<Profile>, needed: Int, edit chosen: List
   if needed > 0 {
     <fieldset class="drops">
       <legend>"To make room, drop {needed.with_noun("athlete", "athletes")}"</legend>
-      <Picker verb="Drop" athletes={desk.roster} marks={desk.marks} chosen={edit @chosen} hidden={gives}/>
+      <Picker
+        verb="Drop"
+        athletes={desk.roster}
+        marks={desk.marks}
+        chosen={edit @chosen}
+        hidden={gives}
+      />
     </fieldset>
   }
 }
