@@ -37,6 +37,23 @@ pub data Desk {
 
 // Returns none unless a week is open.
 export query desk(user: User, db: State, now: Now, league_id: Text) -> Desk? {
+  // An athlete has a mark just while the user's own offers or claims make it true.
+  claim if succeeds and result is some(shown) {
+    db.seasons.row(league_id) is some(saved) and every athlete: Int {
+      shown.marks.in_offer.has(athlete)
+          == marks.is_in_offer(db, league_id, saved, user.id, now, athlete)
+        and shown.marks.named_as_drop.has(athlete)
+          == marks.is_named_as_drop(db, league_id, saved, user.id, athlete)
+    }
+  }
+
+  // Nobody who is free is marked, and nobody on another team is called a drop.
+  claim if succeeds and result is some(shown) {
+    db.seasons.row(league_id) is some(saved)
+      and every athlete in shown.marks.in_offer { saved.ledger.owners.has(athlete) }
+      and every athlete in shown.marks.named_as_drop { saved.ledger.owners.get(athlete) == user.id }
+  }
+
   manager = access.manager(db, user, league_id)
   season = try manager.season
   if season.is_over() { return none }

@@ -89,6 +89,10 @@ pub fn Worlds.answer_alike(self, user: User, now: Now, asked: Query) -> ProofOnl
 
   here = reply(() => asked.run(user, @here, now))
   there = reply(() => asked.run(user, @there, now))
+
+  // These two read offers, and the search is much shorter if it takes them first.
+  prove if asked is :desk(_) { identical(here, there) }
+  prove if asked is :tray(_) { identical(here, there) }
   proof_only(identical(here, there))
 }
 
