@@ -94,6 +94,8 @@ def play(log):
     for i, sender in enumerate(managers):
         for receiver in managers[: i - i % 2] + managers[i - i % 2 + 2 :]:
             offer_three(league_id, 1, sender, receiver)
+    desk = timed("The desk came", lambda: commissioner.call("market/desk", league_id=league_id))
+    assert len(set(desk["marks"]["in_offer"])) == 3 * (TEAMS - 1)
     all_in = dict(league_id=league_id, terms=dict(pays=ALLOWANCE))
     spoiled = timed("A forecast came", lambda: commissioner.call("trades/forecast", **all_in))
     assert len(spoiled) == 84
