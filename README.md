@@ -1,6 +1,6 @@
 # Blind Claims
 
-A fantasy league's weekly hidden bidding, as a web app in Stet. Managers place sealed claims for invented athletes from a season's allowance, and name whom to drop. When the commissioner closes the week, the highest valid bid is awarded, the rest are checked again, and so on. The league gets a log of moves, and each manager learns why their other claims failed. The athletes then play invented games, which decide the standings. While claims are open, managers can also trade athletes and dollars with each other. NOTES.md has the rules, and any open questions.
+A fantasy league's weekly hidden bidding, as a web app in Stet. Managers place sealed claims for invented athletes from a season's allowance, and name whom to drop. When the commissioner closes the week, the highest valid bid is awarded, the rest are checked again, and so on. The league gets a log of moves, and each manager learns why their other claims failed. The athletes then play invented games, which decide the standings. While claims are open, managers can also trade athletes and dollars with each other. Each sees a mark beside any athlete whom their own offers or claims have spoken for. NOTES.md has the rules, and any open questions.
 
     stet run --watch    # serves it at http://127.0.0.1:8081, and prints the mail that it would send
     stet prove
@@ -34,6 +34,11 @@ Trades:
 - Until a week closes, no mutation changes a roster or an allowance except by accepting an open offer. The acceptance, the whole trade and its entry in the log are saved together or not at all.
 - What teams have gained by trading always adds up to $0, and a trade doesn't change what any has spent on bids.
 - A claim for an athlete whom a trade has dropped is refused, and can't win, while they're on hold. That the hold ends with the week is checked on every save.
+
+Marks:
+- The server tells a manager that an athlete is "In an offer" just when claims are open, and an open offer of this week's, between them and another team in the priority, would trade or drop that athlete from the team that has them.
+- It tells them that an athlete is "Named as a drop" just when that athlete is theirs, and one of their claims this week names them. No free agent has either mark. Drawing the marks on the page is only tested.
+- A mark stops nothing, since the rules above say just when a claim, an offer or a trade is accepted. The proofs of secrecy cover the marks too.
 
 Deadlines:
 - No mutation closes a week before its deadline, moves a deadline that has passed, or goes back to an earlier week. So a week that has locked never takes another change to a claim.
@@ -70,6 +75,7 @@ The proofs of secrecy cover the exports that src/secrecy.stet lists, which are a
 - That bidding and trading add nothing to the server's log.
 - That a manager's desk and results show the claims and reasons that were saved, in the manager's order.
 - That the offers and the log on the screen are those that were saved, and that a manager is warned of just the claims that a trade then makes invalid. What a trade does to one claim is proved to be as foretold, but not the list.
+- That each screen puts the marks beside the right athletes, once each, and fits a phone. An open screen follows the server, so a mark can outlast its offer or claim by about two seconds, or for as long as the connection is down.
 - That what the teams have left, plus all the winning bids in the log, is what the league started with. Its parts are proved above. Generated series of offers, claims and closings are added up, and compared with a model.
 - That the desk shows the saved deadline, and says when a week is overdue. Generated series of calls are compared with a model of those rules.
 - Invitations, the rules for team names, and that someone's list of leagues has only their own.
