@@ -13,61 +13,68 @@ Each league is run by its own commissioner, who also plays. A deadline binds the
 The site's staff and admins only look after accounts, at /people, and admins can demote or disable each other. The server's log has sign-ins and the staff's changes, and nothing of the bidding or trading. Whoever can read its disk can still read the bids and offers, so it's best hosted by someone who isn't playing.
 
 ## What's proved
-These hold for every input, taking Stet's store and sign-in on trust, and that the server's clock isn't set back. Only the settlement is proved never to panic, and the rest say nothing of a call that does.
+These rules are about the server, and hold for every input. What the page shows and sends is only tested. The proofs take Stet's store and sign-in on trust, and that the server's clock isn't set back. Only the settlement is proved never to panic. Any other call could still fail by a panic, by a check in the next section, or for lack of memory or disk, and then it saves nothing.
+
+A claim is *valid* if its athlete is free, its team can afford it, and the team has the athlete whom it would drop, or else an open spot. NOTES.md says which offers are valid. A call is *in time* if its week is open and any deadline hasn't passed.
 
 Limits:
-- No roster goes over its limit, and no team goes below $0, counting what it has paid and been paid in trades. The draft keeps to that by checking each pick, and charges nothing. Each athlete is saved with one owner, so none can be on two rosters.
-- A season starts with its league's allowance, roster limit and length, and no mutation changes them after that.
-- No mutation puts a person in over a hundred leagues, or leaves a league's commissioner without a team in it.
+- No roster goes over its limit, and no team goes below $0, counting what it has paid and been paid in trades. Each athlete is saved with one owner, so none can be on two rosters.
+- The draft charges nothing. It keeps to the roster limit by checking each pick.
+- A season starts with its league's allowance, roster limit and length, and they never change after that. No team joins or leaves during it.
+- Nobody is in over a hundred leagues, and a league's commissioner always has a team in it.
 
 Claims:
-- A new claim is accepted just when it's in time, valid, and its team's first for that athlete. It's saved as it was offered, behind that team's equal bids.
-- While its week is open, a claim that's as its manager saw it can be withdrawn, or changed to any valid offer, which is saved as it was typed. It can be moved ahead of another just if that's an equal bid. None of those loses another claim. Where they leave equal bids is only tested, against a model.
-- No mutation lets anyone but its manager change a team's claims.
-- No mutation changes a claim after its week or its deadline, rewrites a week's results, or adds or removes a team during a season.
+- A new claim is accepted just when it's in time, valid, and its team's first for that athlete. It's saved as it was made, behind that team's equal bids.
+- A manager who is in time, and whose screen is up to date, can withdraw a claim, change it to any valid one, or move it among their equal bids. A change is saved as it was made, and none of the three loses another claim. The order in which they leave equal bids is only tested.
+- Only its manager can change a team's claims, and only in time.
+- A week's results are never rewritten.
 
 Trades:
-- An offer is made just when it's in time, valid, its sender's only open one to that team, and both teams are managers' with trades left that week. It's saved as it was made, and reserves nothing.
-- An offer is withdrawn or declined just when it's in time, and is open as it was on the screen. It's accepted just when, besides that, both teams still have trades left and it's still valid with the receiver's drops. A refused acceptance changes nothing.
+- An offer is made just when it's in time, valid, and its sender's only open one to that team. Both teams must have trades left that week, and neither can be a computer team. It's saved as it was made, and reserves nothing.
+- An offer is withdrawn or declined just when that's in time, and it's still the open offer that was on the screen. To be accepted, it must also still be valid, with the receiver's drops, and both teams must have trades left. A refused acceptance changes nothing.
 - An acceptance moves just the athletes and dollars that the offer names, and drops just those whom the two managers named. It leaves the priority and every claim as they were.
-- No mutation lets anyone but its sender make or withdraw an offer, or anyone but its receiver answer it. None changes an offer's terms, ends one twice, or touches one after its week or its deadline.
-- Until a week closes, no mutation changes a roster or an allowance except by accepting an open offer. The acceptance, the whole trade and its entry in the log are saved together or not at all.
+- Only its sender can make or withdraw an offer, and only its receiver can answer it, each in time. Its terms never change, and it can't end twice.
+- Until a week closes, a roster or an allowance only changes when an open offer is accepted. The acceptance, the whole trade and its entry in the log are saved together or not at all.
 - What teams have gained by trading always adds up to $0, and a trade doesn't change what any has spent on bids.
-- A claim for an athlete whom a trade has dropped is refused, and can't win, while they're on hold. That the hold ends with the week is checked on every save.
+- An athlete whom a trade drops is put on hold. While they are, a claim for them is refused, and can't win. That the hold ends with the week is only tested.
 
 Marks:
-- The server tells a manager that an athlete is "In an offer" just when claims are open, and an open offer of this week's, between them and another team in the priority, would trade or drop that athlete from the team that has them.
-- It tells them that an athlete is "Named as a drop" just when that athlete is theirs, and one of their claims this week names them. No free agent has either mark. Drawing the marks on the page is only tested.
-- A mark stops nothing, since the rules above say just when a claim, an offer or a trade is accepted. The proofs of secrecy cover the marks too.
+- A manager is sent "In an offer" for an athlete just when one of that manager's own open offers, sent or received, would trade or drop the athlete from the team that has them. An offer that has lapsed doesn't count, but one that another trade has made invalid does.
+- They're sent "Named as a drop" just when the athlete is theirs, and one of their claims this week would drop that athlete.
+- No free agent has either mark, and a mark never stops a claim, an offer or a trade.
 
 Deadlines:
-- No mutation closes a week before its deadline, moves a deadline that has passed, or goes back to an earlier week. So a week that has locked never takes another change to a claim.
-- No mutation removes a deadline, or brings one forward to less than 24 hours away. So a week stays open until any deadline that it has had, or for 24 hours from when it had it, whichever ends first.
+- No week closes before its deadline. A deadline that has passed never moves, and a season never goes back a week. So a week that has locked never takes another change to a claim.
+- A deadline is never removed, or brought forward to less than 24 hours away. So a manager who sees a deadline can bid until then or for the next 24 hours, whichever ends first.
 - The open week's deadline is set just when the commissioner asks, from a screen that's up to date, for a time in the next year that those rules allow. It's saved as it was chosen. The time at which it repeats is only tested.
 
 The commissioner's job:
-- No mutation lets anyone but the commissioner change a league or its season, with two exceptions. One of its managers can take the job while a week is overdue, and a trade changes rosters and allowances.
+- Only the commissioner can change a league or its season, with two exceptions. Another of its managers can take the job while a week is overdue, and a trade changes rosters and allowances.
 - A takeover is accepted just when another of the league's managers asks for it, and the open week is overdue. It changes who has the job and since when, and leaves the season, the teams and every claim as they were.
-- A week's wait is counted from the saved times at which its season started, the week before it closed and the job last changed hands. Each is saved as it happens. No mutation moves the first two, or moves the third while the commissioner stays the same.
+- The wait until a week is overdue runs from its deadline, or with none from when it opened. It starts again if the job changes hands, but not if the commissioner hands it to themselves.
 
 Settling a week:
-- A week closes just when it's open, any deadline has passed, and its commissioner asks, from a screen that has that deadline. The settlement is given the saved bids of every team in the priority, each team's in their saved order, and no others but the computer teams'. Its moves are saved as the log, and each team gets its own losses.
+- A week closes just when it's open, any deadline has passed, and its commissioner asks, from a screen that shows the current deadline.
+- The settlement gets every saved bid, each team's in their saved order, and no others but the computer teams'. Its moves are saved as the log, and each team's failed claims are saved for that team.
 - Each move awards the highest bid that's still valid, until none is left. Each bid wins or fails exactly once.
 - Of equal bids, that of the team with the best priority at that moment goes first, and one team's go in its own order. The winner of a tie moves to the back, and nothing else in a settlement changes the priority.
 - A valid bid only fails because of a win that's at least as high, which either took its athlete or was the same team's. The saved reason names the win that ruled it out.
 - A settlement charges each team exactly its winning bids, and gives it just those athletes, whom nobody owned. Nobody loses an athlete whom they didn't name in a winning bid.
 
-Secrecy:
-- No answer or refusal depends on anyone else's pending or failed claims, or on whether there are any. That holds for the commissioner too, in any week, and before and after a deadline.
-- Bidding changes nothing that anyone else can see, and no other mutation passes a claim on, apart from closing a week. What that shows is only tested.
-- No answer or refusal depends on an offer between two others, or on whether there is one. Until it's accepted, nothing that its two managers do with it changes what anyone else can see. Neither learns anything by it of the other's claims.
-- Someone with no team in a league is refused by every query that takes its id.
+Two steps of closing a week aren't proved, but are checked on every save: that no team is left out, and that the rosters, allowances and priority which are saved are those that the settlement worked out.
 
-The proofs of secrecy cover the exports that src/secrecy.stet lists, which are all those about leagues. A script in test/ fails if a new one is left out. They leave out sign-in, passwords, /people and timing. Where a mutation draws something at random first, they start after the draw.
+Secrecy:
+- Nothing that the server tells someone, even in a refusal or a mark, depends on anyone else's claims, or on whether there are any. That holds for the commissioner too, before and after a deadline.
+- The same goes for an offer between two others, until it's accepted. Nor does an offer tell either of its managers anything of the other's claims.
+- Someone with no team in a league is refused whatever they ask to see of it, apart from an invitation whose link they have.
+
+**Those rules leave out what closing a week makes public.** That's meant to be the winning claims, and that one of them won a tie. So a tie does show that someone else bid the same amount, and it can show who. That closing gives nothing else away is only tested.
+
+The proofs of secrecy also leave out sign-in, passwords, /people, how long an answer takes, and the stream that keeps an open page up to date. Where a call draws something at random first, they start after the draw. They cover every call about leagues, as listed in src/secrecy.stet, and a script in test/ fails if a new one is left out.
 
 ## What's checked
 - The compiler checks that only state.stet and its two parts can touch the tables of claims, losses and offers, even to ask whether a row exists. Other code reaches only the rows of the manager who is calling, and only the closing of a week may open everyone's bids.
-- On every save, the server checks that a closing has changed rosters, allowances and priority just as the log says, that every team has one place in the priority, and that a team's bids are in its own name.
+- On every save, the server checks that closing a week has changed rosters, allowances and priority just as the log says, that every team has one place in the priority, and that a team's bids are in its own name.
 
 ## What's only tested
 - That closing a week shows nothing of a failed claim, beyond that there was a tie, and that computer teams bid blind. Generated weeks are closed with those claims and without.
