@@ -1,0 +1,130 @@
+// When an open screen or a script is told things. Other people's claims and offers make no
+// difference to that.
+import calls { Seen }
+import tasks
+import test_tabs { BrowserTab, css }
+import server/scenarios { TestClient, wait }
+import ./bids { Offer, Target }
+import ./deadlines { set_deadline }
+import ./league { Terms }
+import ./leagues
+import ./main { play }
+import ./market { best_free_agents, desk_of }
+import ./offers { Partner }
+import ./seasons { Cast, in_week_one, standing_of, start_season }
+import ./teams
+
+with scenarios, test_tabs
+
+type Secret = nothing | bidding | withdrawing | offering
+
+// What Cy needs to act with a single call. He already has a claim on `claimed`.
+data Rival { cy: TestClient, claimed: Target, wanted: Target, bo: Partner, terms: Terms }
+
+fn rival_in(cast: Cast) -> Rival {
+  Cast { id, bo, cy, .. } = cast
+  targets =
+    best_free_agents(cy, id)[..2].map(it => Target { league_id: id, week: 1, athlete: it.id })
+  cy.send(Server.bids.place(targets[0], Offer { amount: 5 }))
+  Rival {
+    cy,
+    claimed: targets[0],
+    wanted: targets[1],
+    bo: Partner { league_id: id, week: 1, team_id: standing_of(bo, id).team.id },
+    terms: Terms { gives: [desk_of(cy, id).roster[0].id] },
+  }
+}
+
+fn Rival.act(self, secret: Secret) {
+  match secret {
+    :nothing => {}
+    :bidding => @cy.send(Server.bids.place(@wanted, Offer { amount: 5 }))
+    :withdrawing => @cy.send(Server.bids.withdraw(@claimed, Seen.of(Offer { amount: 5 })))
+    :offering => @cy.send(Server.offers.make(@bo, @terms))
+  }
+}
+
+// Ann has a league of her own, whose deadline is 0.4 seconds away.
+fn spare_league(ann: TestClient) -> (Text, Moment) {
+  id = ann.send(Server.leagues.create("Spare", "Owls"))
+  ann.send(Server.teams.add_computer(id))
+  start_season(ann, id)
+  deadline = Clock.now() + 400ms
+  set_deadline(ann, id, deadline)
+  (id, deadline)
+}
+
+// `at` is the time since the deadline.
+data Heard { at: Duration, says_locked: Bool }
+
+// Returns each time that Ann's page is sent anything, while Cy acts half a second after the
+// deadline.
+fn heard_by_page(ann: TestClient, rival: Rival, secret: Secret) -> List<Heard> {
+  (id, deadline) = spare_league(ann)
+  tab = ann.open_tab("/leagues/{id}")
+  var heard = List<Heard>(), known = tab.received_text().size
+  for tick in 1..=30 {
+    at = 100ms * tick
+    wait(deadline + at - Clock.now())
+    if tab.received_text().size > known {
+      heard.push(Heard { at, says_locked: tab.has_text(css(".deadline"), "Claims are locked") })
+    }
+
+    known = tab.received_text().size
+    if at == 500ms { rival.act(secret) }
+  }
+
+  tab.close()
+  heard
+}
+
+test "a spare league's Claims screen doesn't show when a rival bids or makes an offer" {
+  secret = each(Secret.bidding, :withdrawing, :offering)
+  play(() => {
+    cast = in_week_one()
+    rival = rival_in(cast)
+    quiet = heard_by_page(cast.ann, rival, :nothing)
+    expect quiet.any(it => it.says_locked and it.at <= 2_100ms)
+    expect heard_by_page(cast.ann, rival, secret) == quiet
+  })
+}
+
+// Asks as a page that's following changes does. `digest` stands for the desk that it already has.
+fn asking_to_wait(ann: TestClient, id: Str, seconds: Int, stamp: Str, digest: Str) -> TestClient {
+  desk: Text = "%2F_calls%2Fmarket%2Fdesk %7B%22league_id%22%3A%22{id}%22%7D {digest}"
+  ann
+    .with_header("prefer", "wait={seconds}")
+    .with_header("stet-owner", standing_of(ann, id).team.id)
+    .with_header("stet-stamp", stamp)
+    .with_header("stet-queries", desk)
+}
+
+// Returns the answer's time since the deadline, in tenths of a second, and its status.
+fn heard_by_script(ann: TestClient, rival: Rival, secret: Secret) -> (Int, Int) {
+  (id, deadline) = spare_league(ann)
+  first = asking_to_wait(ann, id, 0, "none", "none").post("/_calls/live", "")
+  (stamp, result) = first.body.cut('\u{1e}')
+  script = asking_to_wait(ann, id, 25, stamp, (result else "").words().list().get(1) else "none")
+  (heard, _) = tasks.all(
+    () => {
+      status = script.post("/_calls/live", "").status()
+      ((Clock.now() - deadline).ms() / 100, status)
+    },
+    () => {
+      _ = tasks.sleep(deadline + 500ms - Clock.now())
+      rival.act(secret)
+    },
+  )
+
+  heard
+}
+
+test "nor does a script that asks the server to hold its answer until something changes" {
+  secret = each(Secret.bidding, :withdrawing, :offering)
+  play(() => {
+    cast = in_week_one()
+    rival = rival_in(cast)
+    quiet = heard_by_script(cast.ann, rival, :nothing)
+    expect heard_by_script(cast.ann, rival, secret) == quiet
+  })
+}
