@@ -24,6 +24,9 @@ claim never uses private_rows.read_as except [access.own, state.State.unseal_bid
 claim never uses state.State.unseal_bids except [weeks.Closing.save]
 claim never uses state.State.seal_losses except [weeks.Closing.save]
 
+// That would answer an open page as soon as anyone saves, and so show when a rival bids.
+claim never uses http.Router.public_live_queries
+
 fn main() {
   system.private_file_modes()  // so that this machine's other users can't read what it saves
   host = settings.host("HOST") else "127.0.0.1"

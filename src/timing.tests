@@ -99,12 +99,17 @@ fn asking_to_wait(ann: TestClient, id: Str, seconds: Int, stamp: Str, digest: St
     .with_header("stet-queries", desk)
 }
 
+// Ann has the latest desk, and asks to hear nothing until it changes.
+fn waiting_for_news(ann: TestClient, id: Str) -> TestClient {
+  first = asking_to_wait(ann, id, 0, "none", "none").post("/_calls/live", "")
+  (stamp, result) = first.body.cut('\u{1e}')
+  asking_to_wait(ann, id, 25, stamp, (result else "").words().list().get(1) else "none")
+}
+
 // Returns the answer's time since the deadline, in tenths of a second, and its status.
 fn heard_by_script(ann: TestClient, rival: Rival, secret: Secret) -> (Int, Int) {
   (id, deadline) = spare_league(ann)
-  first = asking_to_wait(ann, id, 0, "none", "none").post("/_calls/live", "")
-  (stamp, result) = first.body.cut('\u{1e}')
-  script = asking_to_wait(ann, id, 25, stamp, (result else "").words().list().get(1) else "none")
+  script = waiting_for_news(ann, id)
   (heard, _) = tasks.all(
     () => {
       status = script.post("/_calls/live", "").status()
@@ -126,5 +131,25 @@ test "nor does a script that asks the server to hold its answer until something 
     rival = rival_in(cast)
     quiet = heard_by_script(cast.ann, rival, :nothing)
     expect heard_by_script(cast.ann, rival, secret) == quiet
+  })
+}
+
+// Whatever ended a wait could be someone else's save. This finds each route by itself.
+test "every route answers at once, however it's asked to wait" {
+  play(() => {
+    Cast { id, ann, .. } = in_week_one()
+    routes = scenarios.served_routes().sorted_by(((_, path)) => path == "/_calls/sign_out")
+    expect routes.size > 40
+    var slow = List<Text>()
+    for (method, path) in routes {
+      script = waiting_for_news(ann, id)
+      for body in ["", "\{\"league_id\":\"{id}\"}"] {
+        began = Clock.now()
+        _ = script.call(method, path.replace("*", "leagues/{id}"), body)
+        if Clock.now() - began > 50ms { slow.push("{method} {path}") }
+      }
+    }
+
+    expect slow == []
   })
 }
