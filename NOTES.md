@@ -1,7 +1,7 @@
 # Notes
 
 ## Open questions
-- Should an open offer still mark its athletes once another trade has taken one of them? Say that Bo offers Cy B1 for C1, and then trades B1 to Ann. For now C1 stays marked, as the offer is still open and could become valid again. B1 isn't marked on Ann's roster, as the offer can't take anyone from her.
+None.
 
 ## Rules that must always hold
 Who may see and do what:
@@ -10,6 +10,7 @@ Who may see and do what:
 - A manager sees their league's teams, rosters, allowances, priority and log. They can place, change and withdraw their own claims, and nobody else's.
 - Only the commissioner can change the league, start its season or close a week. The one exception is that another of its managers can take over as commissioner while a week is overdue.
 - The job only changes hands in that way, or when the commissioner gives it away. Neither shows anybody another's claims.
+- Nobody can tell from their screens, or from when those change, that someone else has bid or made an offer. That goes for a script too, so the server never holds an answer until something changes. A busy server may answer a little more slowly.
 
 Claims:
 - Nobody else can see a pending claim, or tell that there is one. That includes the commissioner.
@@ -50,6 +51,7 @@ Settling a week:
 - A week is settled once, and its results are never rewritten.
 
 ## Other rules
+- A league's open screen keeps up without a reload, and may be about two seconds behind.
 - Whoever creates a league is its commissioner, and manages a team in it.
 - An account can be in a hundred leagues, counting finished ones.
 - A bid is in whole dollars, from $0 to $1,000.
@@ -93,7 +95,7 @@ Offers and trades:
 - An offer's card and its review show each athlete's projection, for those who would be dropped too. The log shows none.
 
 Marks on athletes:
-- An athlete is marked "In an offer" while an open offer would trade or drop them from the team that they're on. Both of its managers see that, on both rosters. It goes when the offer is withdrawn, declined or accepted, or lapses.
+- An athlete is marked "In an offer" while an open offer would trade or drop them from the team that they're on, even if another trade has made that offer invalid. Both of its managers see that, on both rosters. It goes when the offer is withdrawn, declined or accepted, or lapses.
 - An athlete is marked "Named as a drop" while one of their team's pending claims would drop them, even a fallback or an invalid one. It stays while claims are locked. It goes when the claim is withdrawn, changed to name someone else or settled, or when the athlete leaves the team.
 - An athlete can have both marks, and has each at most once. A mark is just its words, with no count, team or amount.
 - Marks are shown on the rosters of the Claims and Teams screens, on both rosters in the form for a new offer, and in the choice of whom to drop for a claim or a trade. They keep up to date without a reload. The free agents, Results and the log have none.

@@ -10,7 +10,7 @@ Those need Node 22.15 or later, and the tests also use Chromium and Python 3. Cr
 
 Each league is run by its own commissioner, who also plays. A deadline binds them like everyone else. A league with no deadline has to trust its commissioner, who can close a week at any time, or set a first deadline that's only moments away. If they leave a week open until it's overdue, another manager can take over the job.
 
-The site's staff and admins only look after accounts, at /people, and admins can demote or disable each other. The server's log has sign-ins and the staff's changes, and nothing of the bidding or trading. Whoever can read its disk can still read the bids and offers, so it's best hosted by someone who isn't playing.
+The site's staff and admins only look after accounts, at /people, and admins can demote or disable each other. Staff who also play could disable a rival just before a deadline, which signs them out and keeps them from bidding, so give those roles to people who aren't playing. The server's log has sign-ins and the staff's changes, and nothing of the bidding or trading. Whoever can read its disk can still read the bids and offers, so it's best hosted by someone who isn't playing.
 
 ## What's proved
 These rules are about the server, and hold for every input. What the page shows and sends is only tested. The proofs take Stet's store and sign-in on trust, and that the server's clock isn't set back. Only the settlement is proved never to panic. Any other call could still fail by a panic, by a check in the next section, or for lack of memory or disk, and then it saves nothing.
@@ -70,15 +70,22 @@ Secrecy:
 
 **Those rules leave out what closing a week makes public.** That's meant to be the winning claims, and that one of them won a tie. So a tie does show that someone else bid the same amount, and it can show who. That closing gives nothing else away is only tested.
 
-The proofs of secrecy also leave out sign-in, passwords, /people, how long an answer takes, and the stream that keeps an open page up to date. Where a call draws something at random first, they start after the draw. They cover every call about leagues, as listed in src/secrecy.stet, and a script in test/ fails if a new one is left out.
+The proofs of secrecy also leave out sign-in, passwords, /people and how long an answer takes. Where a call draws something at random first, they start after the draw. They cover every call about leagues, as listed in src/secrecy.stet, and a script in test/ fails if a new one is left out.
+
+## What timing can still show
+The server answers each call as soon as it can, and never waits for something to change. An open screen asks again every two seconds, by its own clock. So nothing is sent because someone else has bid or made an offer. Only how long an answer takes can differ, in two ways:
+- Everyone shares the server's processors and disk, and saves are made one at a time. So an answer can be a little slower while someone else's call is being handled, most of all if both save. A script that times its own calls on a quiet server could tell that somebody did something just then. It couldn't tell who, in which league, or whether that was a bid, an offer or any other save, though with few users it could guess.
+- Closing a week takes a little longer the more claims it settles, counting those that fail. So a commissioner who times it could guess roughly how many there were, once it's too late to bid.
 
 ## What's checked
+- The compiler checks that the server doesn't use Stet's route for live changes, which answers a page as soon as anyone saves. Stet's `public_page` comes with that route, so the page is served without it, and the browser draws the first screen.
 - The compiler checks that only state.stet and its two parts can touch the tables of claims, losses and offers, even to ask whether a row exists. Other code reaches only the rows of the manager who is calling, and only the closing of a week may open everyone's bids.
 - On every save, the server checks that closing a week has changed rosters, allowances and priority just as the log says, that every team has one place in the priority, and that a team's bids are in its own name.
 
 ## What's only tested
 - That closing a week shows nothing of a failed claim, beyond that there was a tie, and that computer teams bid blind. Generated weeks are closed with those claims and without.
-- Secrecy through the whole server. Scenes are played with a manager's claims and without, before a deadline, after it, after a takeover and after closing, and all that the others are sent is compared. So is a scene with an offer and without. Timing isn't, and nor is the stream that keeps an open page up to date.
+- Secrecy through the whole server. Scenes are played with a manager's claims and without, before a deadline, after it, after a takeover and after closing, and all that the others are sent is compared. So is a scene with an offer and without.
+- That a page or a script hears of a deadline at the same time whether or not a rival bids, withdraws or offers just after it, that no route can be made to wait, and that an open screen keeps up. Those tests use a simulated clock, so they don't see the server's load.
 - That bidding and trading add nothing to the server's log.
 - That a manager's desk and results show the claims and reasons that were saved, in the manager's order.
 - That the offers and the log on the screen are those that were saved, and that a manager is warned of just the claims that a trade then makes invalid. What a trade does to one claim is proved to be as foretold, but not the list.

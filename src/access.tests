@@ -29,6 +29,8 @@ test "each route keeps users apart" with scenarios {
     :shared("/_calls/reset/*"),
     // An invitation is meant to work for whoever has it.
     :shared_input("/_calls/invitations/preview /_calls/invitations/accept", "code"),
+    // This reads nothing and refuses everyone, as timing.tests checks.
+    :untested("/_calls/live"),
   ])
 }
 

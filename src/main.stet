@@ -50,8 +50,7 @@ fn main() {
         store: database.upkeep(),
         router => {
           routes.add(edit router)
-
-          router.public_page("GET /*", page)
+          routes.add_page(edit router, page)
           router.health("/healthz", () => true)
         },
         order: compression.Gzipped(),

@@ -1,6 +1,7 @@
 // The server's routes.
 import server/backend
 import server/http
+import server/verbs { Verbs }
 import ./account
 import ./account_mail
 import ./bids
@@ -49,6 +50,20 @@ pub fn add(edit router: backend.Router) {
   backend.add_sign_out(edit router, database)
   router.background(() => account_mail.send_codes(database))
   router.background(() => account_mail.send_links(database))
+}
+
+// Serves the page as `router.public_page` would, but without its route for live changes. That one
+// holds a question open and asks it again after every save, which shows when a rival bids. A page
+// that finds no such route asks its queries again every two seconds, by its own clock.
+pub fn add_page(edit router: backend.Router, page: http.StaticSite) {
+  router.public_site("GET /*", page)
+  router.public_assets("GET /assets/*", page)
+
+  // The page keeps trying this, and with no route each try would be logged.
+  router.read("POST /_calls/live", (_: http.Anyone) => http.empty(404))
+
+  // The page asks this whether anyone is signed in.
+  router.read("POST /_calls/session", (_: http.SignedIn<Text>) => http.empty(204))
 }
 
 // Says who sent each request.

@@ -3,16 +3,18 @@
 import calls { Seen }
 import tasks
 import test_tabs { BrowserTab, css }
-import server/scenarios { TestClient, wait }
+import server/scenarios { TestClient, becomes_true, checkpoint, wait }
 import ./bids { Offer, Target }
 import ./deadlines { set_deadline }
 import ./league { Terms }
 import ./leagues
 import ./main { play }
 import ./market { best_free_agents, desk_of }
-import ./offers { Partner }
+import ./offers { Partner, make_offer }
 import ./seasons { Cast, in_week_one, standing_of, start_season }
 import ./teams
+import ./trades
+import ./weeks { close_week }
 
 with scenarios, test_tabs
 
@@ -131,6 +133,8 @@ test "nor does a script that asks the server to hold its answer until something 
     rival = rival_in(cast)
     quiet = heard_by_script(cast.ann, rival, :nothing)
     expect heard_by_script(cast.ann, rival, secret) == quiet
+    refusal = waiting_for_news(cast.ann, cast.id).post("/_calls/live", "")
+    expect refusal.status() == 404 and refusal.body.is_empty()
   })
 }
 
@@ -151,5 +155,63 @@ test "every route answers at once, however it's asked to wait" {
     }
 
     expect slow == []
+  })
+}
+
+// ## Keeping up
+
+test "an offer comes and goes within about two seconds, and only on its receiver's screen" {
+  pause = each(0ms, 700ms, 1_900ms)
+  play(() => {
+    cast = in_week_one()
+    Cast { id, ann, bo, .. } = cast
+    rival = rival_in(cast)
+    (anns, bos) = (ann.open_tab("/leagues/{id}"), bo.open_tab("/leagues/{id}/trades"))
+    before = anns.screen()
+    wait(pause)
+    rival.act(:offering)
+    expect becomes_true(2_100ms, () => bos.is_visible("From Rams"))
+    wait(3s)
+    expect anns.screen() == before
+
+    close_week(ann, id)
+    expect becomes_true(2_100ms, () => bos.is_visible("No offer is waiting for you."))
+  })
+}
+
+test "a click is dropped if another offer has only just moved under it" {
+  play(() => {
+    Cast { id, ann, bo, cy } = in_week_one()
+    for sender in [copy bo, copy cy] {
+      _ = make_offer(sender, ann, id, Terms { gives: [desk_of(sender, id).roster[0].id] })
+    }
+
+    tab = ann.open_tab("/leagues/{id}/trades")
+    first = if tab.texts(css(".waiting h3"))[0] == "From Elks" { bo } else { cy }
+    tab.resize(1280, 1400)
+    tab.hover(css(".waiting .team-card:first-child button", text: "Decline"))
+    wait(3s)
+    first.send(Server.offers.withdraw(first.send(Server.trades.tray(id)).sent[0].shown))
+    expect becomes_true(2_100ms, () => tab.count(css(".waiting h3")) == 1)
+    tab.pointer_down()
+    tab.pointer_up()
+    expect tab.screen().contains("That changed just as you pressed it")
+    expect ann.send(Server.trades.tray(id)).waiting.size == 1
+  })
+}
+
+test "an open screen adds nothing to the server's log, and notices when its session ends" {
+  play(() => {
+    Cast { id, bo, .. } = in_week_one()
+    tab = bo.open_tab("/leagues/{id}")
+    wait(3m)
+    since = checkpoint()
+    wait(10s)
+    expect since.log_lines() == []
+
+    expect bo.post("/_calls/session", "").status() == 204
+    expect bo.post("/_calls/sign_out", "").status() == 204
+    expect bo.post("/_calls/session", "").status() == 401
+    expect becomes_true(2_100ms, () => tab.is_visible("Your session has ended."))
   })
 }

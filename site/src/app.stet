@@ -15,8 +15,8 @@ import ./teams_screen
 import ./trades_screen
 import ./welcome { Welcome }
 
-// The page's settings, which an ordinary app leaves as they are.
-const config = site.Config {}
+// The server can only draw a first screen if it also serves live changes (see routes.add_page).
+const config = site.Config { render: :in_browser }
 
 // This takes a screen's place if there's no such address, or if a query that the screen awaits is
 // refused.

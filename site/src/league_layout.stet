@@ -9,6 +9,8 @@ pub view LeagueLayout(league_id: Text, children: view()) at "/leagues/{league_id
   live name = await Server.account.my_name()
   live overview = await Server.leagues.overview(league_id)
 
+  // This server has the page ask every two seconds. Unlike a loop that refreshes, this also drops a
+  // click on a button that has only just moved under the pointer.
   task live { await Server.follow_changes() }
 
   <div class="shell">
