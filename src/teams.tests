@@ -98,6 +98,28 @@ test "a team can't pass for another in the log" with scenarios {
   })
 }
 
+test "a team can't take another's name with different spaces or blanks, or be just a blank"
+    with scenarios {
+  play(() => {
+    Cast { id, ann, bo, .. } = in_preseason()
+    _ = ann.send(Server.teams.rename(id, Edit.of("Owls", "Red Sox")))
+    expect joined("Di").send(Server.invitations.accept(code_of(ann, id), "RedSox")) fails e
+      and e.message == "Another team has that name."
+
+    start_season(ann, id)
+    for name in ["RedSox", "R e d s o x", "Red So\u{200a}x", "Red Sox\u{2800}"] {
+      expect bo.send(Server.teams.rename(id, Edit.of("Elks", Name(name)))) fails e
+        and e.message == "Another team has that name."
+    }
+
+    expect bo.send(Server.teams.rename(id, Edit.of("Elks", "\u{2800}"))) fails e
+      and e.message.contains("hidden characters")
+    expect bo.send(Server.leagues.overview(id)).team_name == "Elks"
+    expect bo.send(Server.teams.rename(id, Edit.of("Elks", "Red Sox 2"))) == "Red Sox 2"
+    expect ann.send(Server.teams.rename(id, Edit.of("Red Sox", "RedSox"))) == "RedSox"
+  })
+}
+
 test "a team's name can't turn the rest of a sentence backward" with scenarios {
   play(() => {
     Cast { id, cy, .. } = in_preseason()
