@@ -159,26 +159,48 @@ fn chars_with(property: Str) -> List<Char> {
   found
 }
 
-const unseen = chars_with("Default_Ignorable_Code_Point")
-const spaces = chars_with("White_Space")
+// These leave no mark, though Unicode doesn't call them spaces or ignorable: Braille's blank, the
+// anchors for annotations and objects, Egyptian joiners and blanks, Khitan's filler and a null
+// note.
+const blanks =
+  "\u{2800}\u{fff9}\u{fffa}\u{fffb}\u{fffc}\u{13430}\u{1343f}\u{13441}\u{13442}\u{16fe4}\u{1d159}"
+
+// Each kind is drawn as often as the others, though nearly all of the characters are ignorables.
+const unseen: List<List<Char>> = [
+  chars_with("Default_Ignorable_Code_Point"),
+  chars_with("White_Space"),
+  blanks.chars.list(),
+]
+
+data Unseen { kind: u8, pick: u16 }
+
+fn Unseen.char(self) -> Char {
+  chars = unseen[Int(@kind) % unseen.size]
+  chars[Int(@pick) % chars.size]
+}
 
 test "no name passes for another by what can't be seen" (
-  gap: u8,
-  extras: List<(u8, u16)>,
+  extras: List<(u8, Unseen)>,
   is_shouted: Bool,
 ) {
-  var name: Text = "Night{spaces[Int(gap) % spaces.size]} Owls"
-  for (at, pick) in extras[..min(extras.size, 20)] {
-    cut = name.first_bytes(at % 16).size
-    name = "{name[..cut]}{unseen[Int(pick) % unseen.size]}{name[cut..]}"
+  var name: Text = "NightOwls"
+  for (at, extra) in extras[..min(extras.size, 20)] {
+    cut = name.first_bytes(at % 32).size
+    name = "{name[..cut]}{extra.char()}{name[cut..]}"
   }
 
   if is_shouted { name = unicode.upper(name) }
   expect not may_be_called(name, each(:joining, :renaming))
 }
 
-test "every name can be seen" (way: Way, pick: u16) {
-  expect not may_be_called("\u{ad} {unseen[Int(pick) % unseen.size]}", way)
+test "every name can be seen" (way: Way, extra: Unseen) {
+  expect not may_be_called("\u{ad} {extra.char()}", way)
+}
+
+test "no single unseen character makes a name, or makes one different" {
+  for c in unseen.flat_map(chars => chars) {
+    expect not may_be_called("\u{ad}{c}", :joining) and not may_be_called("Night Ow{c}ls", :joining)
+  }
 }
 
 // The three marks only act as a letter of their script would.
@@ -191,7 +213,9 @@ test "no name sets the direction of the text that follows it" (way: Way) {
 
 test "names that look different are accepted, in any script" (way: Way) {
   for name in [
-    "NightOwls",
+    "Night-Owls",
+    "Night Owls\u{2801}",
+    "Night \u{41e}wls",
     "Night Owls 2",
     "Níght Owls",
     "Night Owls 🦉",
