@@ -12,6 +12,9 @@ Who may see and do what:
 - The job only changes hands in that way, or when the commissioner gives it away. Neither shows anybody another's claims.
 - Nobody can tell from their screens, or from when those change, that someone else has bid or made an offer. That goes for a script too, so the server never holds an answer until something changes. A busy server may answer a little more slowly.
 
+Names:
+- Names that are already saved stay, and their accounts and leagues keep working. The rules for names only apply to one that's new or changed.
+
 Claims:
 - Nobody else can see a pending claim, or tell that there is one. That includes the commissioner.
 - Only its manager is shown a failed claim, and the reason for it. The league only learns that there was a tie. If only one team was behind the winner, as in any league of two, that gives away whose bid lost and what it was, which the owner accepts.
@@ -62,7 +65,7 @@ Settling a week:
 - Results lists a manager's claims from the highest down, with equal bids in the order that they chose.
 - An athlete who is dropped, by a claim or in a trade, can be claimed from the next week on. Until then they aren't listed as a free agent.
 - A league has 2 to 12 teams, with different names. Nobody joins once its season has started.
-- Team names that only differ in case, spacing or invisible characters count as the same. A name can't be all invisible, or have a character that controls the text around it. Letters of different scripts count as different, even if they look alike.
+- Two team names are the same if they match once case is ignored and every space, blank and invisible character is removed. That goes for joining and renaming alike. A name can't have nothing left after that, or have a character that controls the text around it.
 - Priority is drawn by lot when the season starts. Each team is then dealt six athletes for nothing, and the worst priority picks first.
 - After a week's claims are settled, every athlete plays an invented game. A team scores the points of its best QB, two RBs, two WRs and TE. The most points wins the season, and teams that are level share their place.
 - A league has one season, and can still be read after its last week.

@@ -10,6 +10,8 @@ Those need Node 22.15 or later, and the tests also use Chromium and Python 3. Cr
 
 Each league is run by its own commissioner, who also plays. A deadline binds them like everyone else. A league with no deadline has to trust its commissioner, who can close a week at any time, or set a first deadline that's only moments away. If they leave a week open until it's overdue, another manager can take over the job.
 
+A team can't take another's name by changing its case, or its spaces, blanks or invisible characters. But letters of different scripts count as different even if they look alike, so `Bears` with a Cyrillic а can still pass for `Bears`.
+
 The site's staff and admins only look after accounts, at /people, and admins can demote or disable each other. Staff who also play could disable a rival just before a deadline, which signs them out and keeps them from bidding, so give those roles to people who aren't playing. The server's log has sign-ins and the staff's changes, and nothing of the bidding or trading. Whoever can read its disk can still read the bids and offers, so it's best hosted by someone who isn't playing.
 
 ## What's proved

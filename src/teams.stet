@@ -37,14 +37,17 @@ export mutation add_computer(user: User, edit db: State, league_id: Text) {
 }
 
 fn computer_name(teams: Teams, league_id: Str) -> Name {
-  unused = computer.team_names.first_where(name => team_named(teams, league_id, name) is none)
+  unused = computer.team_names.first_where(name => teams_named(teams, league_id, name).is_empty())
   Name(unused else "Computer")  // They're only all in use in a full league.
 }
 
 export mutation rename(user: User, edit db: State, league_id: Text, change: Edit<Name>) -> Name {
   manager = access.manager(db, user, league_id)
   name = change.over(manager.team.name)
-  if name_refusal(db.teams, league_id, manager.id, name) is some(reason) {
+
+  // A name that was saved under older rules can stay.
+  if name != manager.team.name
+      and name_refusal(db.teams, league_id, manager.id, name) is some(reason) {
     fail calls.invalid(reason)
   }
 
@@ -74,27 +77,41 @@ fn name_refusal(teams: Teams, league_id: Str, team_id: Str, name: Str) -> Text? 
     return "That name has hidden characters. Type it without them."
   }
 
-  holder = try team_named(teams, league_id, name)
-  if holder == team_id { none } else { "Another team has that name." }
+  is_taken = teams_named(teams, league_id, name).any(holder => holder != team_id)
+  if is_taken { "Another team has that name." } else { none }
 }
 
-fn team_named(teams: Teams, league_id: Str, name: Str) -> Text? {
+// Returns their ids. Older releases let in names that now count as the same.
+fn teams_named(teams: Teams, league_id: Str, name: Str) -> List<Text> {
+  var found = List<Text>()
   wanted = look_of(name)
   for row in teams.all().under(league_id) {
-    if look_of(row.value().name) == wanted { return row.key().1 }
+    if look_of(row.value().name) == wanted { found.push(row.key().1) }
   }
 
-  none
+  found
 }
 
-// Two names look the same if they only differ in case, spacing or invisible characters.
+// Two names look the same if they only differ in case, spaces, blanks or invisible characters.
 fn look_of(name: Str) -> Text {
   var visible = ""
   for c in name.chars {
-    if not unicode.is_default_ignorable(c) { visible.push_char(c) }
+    if not is_unseen(c) { visible.push_char(c) }
   }
 
-  unicode.name_key(unicode.words(visible).join(" "))
+  unicode.name_key(visible)
+}
+
+fn is_unseen(c: Char) -> Bool {
+  match c {
+    // Unicode has no property for these, which leave no mark either.
+    '\u{2800}' => true  // Braille's blank
+    '\u{fff9}'..='\u{fffc}' => true  // Anchors for annotations and objects
+    '\u{13430}'..='\u{1343f}' | '\u{13441}' | '\u{13442}' => true  // Egyptian joiners and blanks
+    '\u{16fe4}' | '\u{1d159}' => true  // Khitan's filler, and music's null note
+    else => unicode.is_default_ignorable(c)
+      or unicode.category(c) is :space_separator | :line_separator | :paragraph_separator
+  }
 }
 
 fn has_controls(name: Str) -> Bool {

@@ -5,7 +5,7 @@ import server/scenarios
 import ./account { joined }
 import ./invitations { code_of, new_league }
 import ./main { play }
-import ./seasons { Cast, in_preseason, start_season }
+import ./seasons { Cast, in_preseason, start_season, state_in_preseason }
 import ./state { empty_state }
 import ./weeks { close_week }
 import ./leagues { league_with_id }
@@ -126,6 +126,18 @@ test "a team's name can't turn the rest of a sentence backward" with scenarios {
     expect cy.send(Server.teams.rename(id, Edit.of("Rams", "Rams\u{202e}"))) fails e
       and e.message.contains("hidden characters")
   })
+}
+
+test "two teams that were saved with the same name can each keep it, but not respell it" {
+  var db = state_in_preseason()
+  db.teams.put(("L", "ann"), Team { name: "Red Sox" })
+  db.teams.put(("L", "bo"), Team { name: "RedSox" })
+  (id, name) = each(("ann", Name("Red Sox")), ("bo", Name("RedSox")))
+  user = backend.fake_user(id)
+  expect rename(user, edit db, "L", Edit.of(name, name)) == name
+  expect rename(user, edit db, "L", Edit.of(name, "RED SOX")) fails calls.CallError(e)
+    and e.message == "Another team has that name."
+  expect rename(user, edit db, "L", Edit.of(name, "Blue Sox")) == "Blue Sox"
 }
 
 // ## Drawn names
