@@ -112,7 +112,13 @@ view WaitingCard(offer: ListedOffer, on.review) {
 view PartnerCard(other: Standing, latest: read ListedOffer?, may_offer: Bool, on.offer) {
   <div class="card stack team-card">
     <div class="row">
-      <hgroup><h3>{other.team.name}</h3><p>"{other.team.manager} · ${other.left} left"</p></hgroup>
+      <hgroup>
+        <h3>{other.team.name}</h3>
+        <p>
+          <span class="manager">{other.team.manager}</span>" · "
+          <span class="left">"${other.left} left"</span>
+        </p>
+      </hgroup>
       if latest is some(offer) {
         <span class="badge offer-status" class.success={offer.status is :accepted}>
           {status_of(offer)}
