@@ -1,6 +1,7 @@
 // What people may call their accounts and leagues, and how names read on the screen.
 import calls { Edit }
 import test_tabs { BrowserTab, css }
+import unicode
 import server/rules
 import server/saved_state
 import server/scenarios { TestClient, anonymous, kill, main_host, start, wait }
@@ -10,29 +11,66 @@ import ./league { League, Name, Settings, Team, Terms }
 import ./leagues
 import ./main { play }
 import ./market { best_free_agents, bid_on, desk_of }
-import ./offers { make_trade }
+import ./offers { make_offer, make_trade }
 import ./people
-import ./seasons { Cast, in_week_one, standing_of }
+import ./seasons { Cast, in_preseason, in_week_one, start_season }
 import ./state { UserName, database }
+import ./teams { chars_with, unseen }
+import ./trades
+import ./invitations { code_of }
 import ./weeks { close_week }
 
 with scenarios, test_tabs
 
 const hidden = "That name has hidden characters. Type it without them."
 
+// Tries the name in each way that an account, a league or a team gets one, and returns the
+// refusals.
+fn refusals_of(name: Str, cast: Cast, admin: TestClient) -> List<Text> {
+  Cast { id, ann, .. } = cast
+  overview = ann.send(Server.leagues.overview(id))
+  renaming = Edit.of(overview.settings, Settings { ..overview.settings, name: Name(name) })
+  replies = [
+    anonymous()
+      .post_call(Server.account.join(UserName(name), "di@example.com", "a-password", none)),
+    admin.post_call(Server.people.invite(UserName(name), "ed@example.com", :member)),
+    ann.post_call(Server.leagues.create(Name(name), "Owls")),
+    ann.post_call(Server.commissioner.change_settings(id, renaming)),
+    ann.post_call(Server.teams.rename(id, Edit.of(overview.team_name, Name(name)))),
+  ]
+
+  replies.filter(reply => reply.status() >= 400).map(reply => reply.text_at("message"))
+}
+
+test "no name has a character that controls the text around it, or nothing that can be seen" {
+  set_time_limit(120s)
+  play(() => {
+    (cast, admin) = (in_week_one(), signed_in("admin"))
+    controls = ["Control", "Line_Separator", "Paragraph_Separator", "Bidi_Control", "Deprecated"]
+      .flat_map(property => chars_with(property))
+      .filter(
+        c => unicode.category(c) is :control | :format | :line_separator | :paragraph_separator
+      )
+      .filter(c => c is not '\u{61c}' | '\u{200e}' | '\u{200f}' | '\u{e0001}')  // These only mark.
+    blank = unseen.map(chars => "\u{ad}{chars[0]}{chars[chars.size - 1]}")
+    for name in controls.map(c => "A{c}B") + blank {
+      expect (name, refusals_of(name, cast, admin)) == (name, List.filled(5, Text(hidden)))
+    }
+  })
+}
+
+test "names in any script are welcome, for accounts, leagues and teams" {
+  name = each("דנה", "محمد 2", "جغد\u{200c}ها", "José 🦉")
+  play(() => {
+    expect refusals_of(name, in_week_one(), signed_in("admin")) == []
+  })
+}
+
 test "an account or a league can't be given a name that's unseen or controls the text around it" {
   play(() => {
-    Cast { id, ann, .. } = in_week_one()
-    (admin, saved) = (signed_in("admin"), copy ann.send(Server.leagues.overview(id)).settings)
+    (cast, admin) = (in_week_one(), signed_in("admin"))
     for name in ["Eve\u{202e}", "\u{2800}", "A\nB"] {
-      joining = Server.account.join(UserName(name), "eve@example.com", "a-password", none)
-      expect anonymous().send(joining) fails e and e.message == hidden
-      inviting = Server.people.invite(UserName(name), "eve@example.com", :member)
-      expect admin.send(inviting) fails e and e.message == hidden
-      expect ann.send(Server.leagues.create(Name(name), "Owls")) fails e and e.message == hidden
-      renaming = Edit.of(saved, Settings { ..saved, name: Name(name) })
-      expect ann.send(Server.commissioner.change_settings(id, renaming)) fails e
-        and e.message == hidden
+      expect refusals_of(name, cast, admin) == List.filled(5, Text(hidden))
     }
 
     for address in ["eve@example.com", "eve2@example.com"] {
@@ -40,7 +78,7 @@ test "an account or a league can't be given a name that's unseen or controls the
     }
 
     expect admin.send(Server.people.list()).count(person => person.name == "Eve") == 2
-    expect ann.send(Server.leagues.mine()).map(card => card.name) == ["Sunday League"]
+    expect cast.ann.send(Server.leagues.mine()).map(card => card.name) == ["Sunday League"]
   })
 }
 
@@ -49,7 +87,10 @@ data Called { account: UserName, team: Name }
 
 // Saves these names for Ann, Bo and Cy without testing them, as an older release would have.
 fn save_names(cast: Cast, league_name: Name, called: [Called; 3]) {
-  ids = [cast.ann, cast.bo, cast.cy].map(manager => standing_of(manager, cast.id).team.id)
+  ids = [cast.ann, cast.bo, cast.cy].flat_map(manager => {
+    manager.send(Server.leagues.overview(cast.id)).teams.filter(it => it.is_mine).map(it => it.id)
+  })
+
   kill()
   main_host().run_function(() => {
     with saved_state.Store = database.open(state.store_options) {
@@ -125,5 +166,122 @@ test "names that an older release saved stay, keep working and garble nothing" {
     close_week(ann, id)
     expect desk_of(ann, id).left == 95
     expect reads_left_to_right(ann.open_tab("/leagues/{id}/trades"), 0)
+  })
+}
+
+test "a league that was saved with a line break keeps its name while other settings change" {
+  set_time_limit(120s)
+  play(() => {
+    cast = in_preseason()
+    save_names(cast, "Sunday\nLeague", [
+      Called { account: "Ann", team: "Owls" },
+      Called { account: "Bo", team: "Elks" },
+      Called { account: "Cy", team: "Rams" },
+    ])
+
+    tab = cast.ann.open_tab("/leagues/{cast.id}/settings")
+
+    // Measuring has this run in Chromium, whose fields can't hold a line break.
+    expect not tab.overflows_horizontally(css("main"))
+    tab.type("Allowance for the season, in dollars", "250")
+    tab.click("Save settings")
+    expect cast.ann.send(Server.leagues.overview(cast.id)).settings
+      == Settings { name: "Sunday\nLeague", allowance: 250 }
+    tab.type("League name", "Eve\u{202e}")
+    tab.click("Save settings")
+    expect tab.is_visible(hidden) and tab.attribute("League name", "aria-invalid") == "true"
+  })
+}
+
+// ## Every screen
+
+// A browser reorders nothing across U+2068 and U+2069, so long as no control is between them. Every
+// name in the scene has דנ in it, so this fails unless one is shown, and each is set apart like
+// that.
+fn expect_names_set_apart(tab: BrowserTab) {
+  shown = [tab.title()] + tab.texts(css("body, select"))
+  expect shown.any(text => text.contains("דנ"))
+  for text in shown {
+    var outside = "", is_inside = false
+    for c in text.chars {
+      if c == (if is_inside { '\u{2069}' } else { '\u{2068}' }) {
+        is_inside = not is_inside
+      } else {
+        expect c is not '\u{2028}'..='\u{202e}' | '\u{2066}'..='\u{2069}'
+        if not is_inside { outside.push_char(c) }
+      }
+    }
+
+    expect not is_inside and not outside.contains("דנ")
+  }
+}
+
+fn click_and_check(tab: BrowserTab, targets: [Text]) {
+  for target in targets {
+    tab.click(target)
+    expect_names_set_apart(tab)
+  }
+}
+
+// The second ending would break out of anything that only wrapped the name.
+test "every name is set apart from the words and figures around it, on every screen" {
+  set_time_limit(120s)
+  ending = each("", "\u{2069}\u{202e}")
+  play(() => {
+    cast = in_preseason()
+    Cast { id, ann, bo, cy } = cast
+    called = ["א", "ב", "ג"].map(first => Called {
+      account: UserName("{first}דנה{ending}"),
+      team: Name("{first}דני{ending}"),
+    })
+
+    save_names(cast, Name("דנים{ending}"), [called[0], called[1], called[2]])
+    (bos, cys) = (called[1].team, called[2].team)
+    expect_names_set_apart(signed_in("admin").open_tab("/people"))
+    tab = ann.open_tab("/join/{code_of(ann, id)}")
+    expect_names_set_apart(tab)
+    tab.visit("/")
+    expect_names_set_apart(tab)
+    click_and_check(tab, [
+      css(".league-card"),
+      "Remove {bos}",
+      "Cancel",
+      "League",
+      "Hand over",
+      "Cancel",
+    ])
+
+    // Ann loses one claim to a higher bid, and has an offer from Bo and one from Cy.
+    start_season(ann, id)
+    wanted = copy best_free_agents(ann, id)[0]
+    bid_on(bo, id, wanted, 81)
+    bid_on(ann, id, wanted, 5)
+    close_week(ann, id)
+    for sender in [copy bo, copy cy] {
+      _ = make_offer(sender, ann, id, Terms { gives: [desk_of(sender, id).roster[0].id] })
+    }
+
+    tab.visit("/leagues/{id}")
+    expect tab.count(css(".offer-notice")) == 1
+    expect_names_set_apart(tab)
+    click_and_check(tab, ["Trades", "Review the offer from {cys}", "Accept the trade"])
+    tab.click("Make an offer to {bos}")
+    tab.click("Give {desk_of(ann, id).roster[1].name}")
+    tab.type("Dollars you get", "20")
+    click_and_check(tab, ["Send offer"])
+    expect tab.screen().contains("has only $19 left.")
+    tab.type("Dollars you get", "19")
+    click_and_check(tab, [
+      "Send offer",
+      "Results",
+      "Teams",
+      "Log",
+      css("button:not(th *)", text: "Team"),
+    ])
+
+    for _ in 2..=14 { close_week(ann, id) }
+    tab.visit("/leagues/{id}")
+    expect tab.has_text(css("h1"), "Champions")
+    expect_names_set_apart(tab)
   })
 }

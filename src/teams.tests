@@ -1,4 +1,5 @@
 import tasks
+import unicode
 import test_tabs { css }
 import server/saved_state
 import server/scenarios
@@ -161,7 +162,7 @@ fn may_be_called(name: Str, way: Way) -> Bool {
   true
 }
 
-fn chars_with(property: Str) -> List<Char> {
+pub fn chars_with(property: Str) -> List<Char> {
   ranges = unicode.property_ranges(property) else panic("there's no such property")
   var found = List<Char>()
   for range in ranges.chunks(2) {
@@ -178,7 +179,7 @@ const blanks =
   "\u{2800}\u{fff9}\u{fffa}\u{fffb}\u{fffc}\u{13430}\u{1343f}\u{13441}\u{13442}\u{16fe4}\u{1d159}"
 
 // Each kind is drawn as often as the others, though nearly all of the characters are ignorables.
-const unseen: List<List<Char>> = [
+pub const unseen: List<List<Char>> = [
   chars_with("Default_Ignorable_Code_Point"),
   chars_with("White_Space"),
   blanks.chars.list(),
