@@ -65,7 +65,8 @@ Settling a week:
 - Results lists a manager's claims from the highest down, with equal bids in the order that they chose.
 - An athlete who is dropped, by a claim or in a trade, can be claimed from the next week on. Until then they aren't listed as a free agent.
 - A league has 2 to 12 teams, with different names. Nobody joins once its season has started.
-- Two team names are the same if they match once case is ignored and every space, blank and invisible character is removed. That goes for joining and renaming alike. A name can't have nothing left after that, or have a character that controls the text around it.
+- Two team names are the same if they match once case is ignored and every space, blank and invisible character is removed. That goes for joining and renaming alike.
+- A new name for a team, a league or an account is refused if nothing in it can be seen, or if it has a character that controls the text around it, such as a line break or a right-to-left override. Any script is welcome. The names of leagues and accounts needn't be unique.
 - Priority is drawn by lot when the season starts. Each team is then dealt six athletes for nothing, and the worst priority picks first.
 - After a week's claims are settled, every athlete plays an invented game. A team scores the points of its best QB, two RBs, two WRs and TE. The most points wins the season, and teams that are level share their place.
 - A league has one season, and can still be read after its last week.

@@ -3,6 +3,7 @@ import calls { Edit }
 import server/backend { Tx, User }
 import ./access { Manager }
 import ./league { League, Settings }
+import ./names
 import ./state { State }
 import ./teams
 
@@ -18,6 +19,7 @@ export mutation change_settings(
   settings = change.over(saved)
   only_renamed = Settings { ..saved, name: settings.name }
   if settings != only_renamed { manager.check_preseason() }
+  if settings.name != saved.name { names.check_new(settings.name, field: "name") }
   db.leagues.put(league_id, League { ..manager.league, settings })
   settings
 }

@@ -6,6 +6,7 @@ import ./access { Manager }
 import ./account
 import ./invitations
 import ./league { League, Name, Settings, Team }
+import ./names
 import ./state { State }
 import ./teams
 
@@ -109,6 +110,7 @@ pub type NewLeague { id: Text, invite_code: Text, name: Name, team_name: Name }
 pub NewLeague is backend.Change {
   fn save(self, user: User, edit db: State, edit _tx: Tx) -> Text {
     if db.seasons.has(@id) { panic("a random id is never one that's in use") }
+    names.check_new(@name, field: "name")
     settings = Settings { name: @name }
     db.leagues.insert(@id, League { commissioner_id: user.id, invite_code: @invite_code, settings })
     teams.add(edit db, @id, user.id, Team { name: @team_name })

@@ -1,7 +1,6 @@
 // What people may call their accounts and leagues, and how names read on the screen.
 import calls { Edit }
 import test_tabs { BrowserTab, css }
-import unicode
 import server/rules
 import server/saved_state
 import server/scenarios { TestClient, anonymous, kill, main_host, start, wait }

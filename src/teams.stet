@@ -1,12 +1,12 @@
 // The teams in a league.
 import calls { Edit }
-import unicode
 import server/backend { User }
 import server/store
 import ../share/limits { max_leagues, max_teams }
 import ./access
 import ./game/computer
 import ./league { Name, Team }
+import ./names { look_of }
 import ./state { State, TeamIndexes }
 
 // A loop is handed just this table, so that secrecy.stet's proofs needn't look inside it.
@@ -23,10 +23,7 @@ pub fn add(edit db: State, league_id: Str, team_id: Str, team: Team) {
     fail calls.invalid("This league is full. It has room for {max_teams} teams.")
   }
 
-  if name_refusal(db.teams, league_id, team_id, team.name) is some(reason) {
-    fail calls.invalid(reason, field: "team_name")
-  }
-
+  check_name(db.teams, league_id, team_id, team.name, field: "team_name")
   db.teams.insert((league_id, team_id), team)
 }
 
@@ -46,11 +43,7 @@ export mutation rename(user: User, edit db: State, league_id: Text, change: Edit
   name = change.over(manager.team.name)
 
   // A name that was saved under older rules can stay.
-  if name != manager.team.name
-      and name_refusal(db.teams, league_id, manager.id, name) is some(reason) {
-    fail calls.invalid(reason)
-  }
-
+  if name != manager.team.name { check_name(db.teams, league_id, manager.id, name) }
   db.teams.put((league_id, manager.id), Team { name })
   name
 }
@@ -71,14 +64,12 @@ pub fn remove_all(edit teams: Teams, league_id: Str) {
   for key in teams.all().under(league_id).keys() { teams.remove((league_id, key.1)) }
 }
 
-// The log tells teams apart by name, and the reasons put a name in the middle of a sentence.
-fn name_refusal(teams: Teams, league_id: Str, team_id: Str, name: Str) -> Text? {
-  if look_of(name).is_empty() or has_controls(name) {
-    return "That name has hidden characters. Type it without them."
+// Offers and the log tell teams apart by name.
+fn check_name(teams: Teams, league_id: Str, team_id: Str, name: Str, field: Str? = none) {
+  names.check_new(name, field: field)
+  if teams_named(teams, league_id, name).any(holder => holder != team_id) {
+    fail calls.invalid("Another team has that name.", field: field)
   }
-
-  is_taken = teams_named(teams, league_id, name).any(holder => holder != team_id)
-  if is_taken { "Another team has that name." } else { none }
 }
 
 // Returns their ids. Older releases let in names that now count as the same.
@@ -90,35 +81,4 @@ fn teams_named(teams: Teams, league_id: Str, name: Str) -> List<Text> {
   }
 
   found
-}
-
-// Two names look the same if they only differ in case, spaces, blanks or invisible characters.
-fn look_of(name: Str) -> Text {
-  var visible = ""
-  for c in name.chars {
-    if not is_unseen(c) { visible.push_char(c) }
-  }
-
-  unicode.name_key(visible)
-}
-
-fn is_unseen(c: Char) -> Bool {
-  match c {
-    // Unicode has no property for these, which leave no mark either.
-    '\u{2800}' => true  // Braille's blank
-    '\u{fff9}'..='\u{fffc}' => true  // Anchors for annotations and objects
-    '\u{13430}'..='\u{1343f}' | '\u{13441}' | '\u{13442}' => true  // Egyptian joiners and blanks
-    '\u{16fe4}' | '\u{1d159}' => true  // Khitan's filler, and music's null note
-    else => unicode.is_default_ignorable(c)
-      or unicode.category(c) is :space_separator | :line_separator | :paragraph_separator
-  }
-}
-
-fn has_controls(name: Str) -> Bool {
-  for c in name.chars {
-    sets_direction = c is '\u{202a}'..='\u{202e}' | '\u{2066}'..='\u{2069}'
-    if sets_direction or unicode.category(c) is :control { return true }
-  }
-
-  false
 }
