@@ -13,6 +13,7 @@ Who may see and do what:
 - Nobody can tell from their screens, or from when those change, that someone else has bid or made an offer. That goes for a script too, so the server never holds an answer until something changes. A busy server may answer a little more slowly.
 
 Names:
+- A name never changes how anything beside it reads, on any screen or in any message.
 - Names that are already saved stay, and their accounts and leagues keep working. The rules for names only apply to one that's new or changed.
 
 Claims:
@@ -67,6 +68,7 @@ Settling a week:
 - A league has 2 to 12 teams, with different names. Nobody joins once its season has started.
 - Two team names are the same if they match once case is ignored and every space, blank and invisible character is removed. That goes for joining and renaming alike.
 - A new name for a team, a league or an account is refused if nothing in it can be seen, or if it has a character that controls the text around it, such as a line break or a right-to-left override. Any script is welcome. The names of leagues and accounts needn't be unique.
+- If a saved name has such a character, it's shown as a space.
 - Priority is drawn by lot when the season starts. Each team is then dealt six athletes for nothing, and the worst priority picks first.
 - After a week's claims are settled, every athlete plays an invented game. A team scores the points of its best QB, two RBs, two WRs and TE. The most points wins the season, and teams that are level share their place.
 - A league has one season, and can still be read after its last week.

@@ -15,7 +15,6 @@ import ./people
 import ./seasons { Cast, in_preseason, in_week_one, start_season }
 import ./state { UserName, database }
 import ./teams { chars_with, unseen }
-import ./trades
 import ./invitations { code_of }
 import ./weeks { close_week }
 

@@ -3,6 +3,7 @@
 import calls
 import server/backend { Tx, User }
 import ../share/limits { max_traded_athletes, max_weekly_trades }
+import ../share/naming { isolated }
 import ./access { Manager }
 import ./game/ledger { Flaw, Side, Trade }
 import ./league { OfferStatus, Season, Terms, TradeOffer }
@@ -140,7 +141,7 @@ fn open_talks(db: State, user: User, partner: Partner, now: Moment) -> Talks {
   team = db.teams.get((partner.league_id, partner.team_id))
     else fail calls.not_found("That team isn't in this league.")
   if team.is_computer { fail calls.invalid("Computer teams don't trade.") }
-  Talks { manager, season, name: team.name }
+  Talks { manager, season, name: isolated(team.name) }
 }
 
 // Returns the saved offer, if it's the one that was shown and hasn't ended.

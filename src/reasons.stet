@@ -1,4 +1,5 @@
 // Tells a manager, in words, how each of their claims ended.
+import ../share/naming { isolated }
 import ../share/verdict { Verdict }
 import ./game/ledger { Move }
 import ./game/settlement { Loss }
@@ -25,7 +26,7 @@ pub fn for_win(move: Move, names: Names) -> Text {
 
 pub fn for_loss(loss: Loss, names: Names) -> (Verdict, Text) {
   cause = loss.cause?.bid else return (:not_valid, for_invalid(loss, names))
-  (winner, won) = (names.team(cause.team), names.athletes[cause.athlete][..])
+  (winner, won) = (isolated(names.team(cause.team)), names.athletes[cause.athlete][..])
   match loss.obstacle {
     :athlete_taken if cause.amount > loss.bid.amount =>
       (:outbid, "{winner} won with ${cause.amount}.")

@@ -1,6 +1,6 @@
 import tasks
-import unicode
 import test_tabs { css }
+import unicode
 import server/saved_state
 import server/scenarios
 import ./account { joined }

@@ -1,6 +1,7 @@
 // The open week: the free agents, beside the manager's own claims and roster.
 import icons { Icon }
 import locale
+import ../../share/naming { isolated }
 import ../../src/bids { Target }
 import ../../src/leagues { Overview }
 import ../../src/market { Claim, Desk }
@@ -93,7 +94,7 @@ view Scoreboard(overview: Overview, desk: Desk, on.deadline) {
   <div class="scoreboard dark">
     <header class="row">
       <hgroup>
-        <h1>"{overview.team_name} · Week {desk.week} of {overview.settings.weeks}"</h1>
+        <h1>"{isolated(overview.team_name)} · Week {desk.week} of {overview.settings.weeks}"</h1>
         <DeadlineNotice desk={desk}/>
         if overview.is_commissioner { <ClosingTime desk={desk}/> }
       </hgroup>
@@ -126,7 +127,7 @@ view Scoreboard(overview: Overview, desk: Desk, on.deadline) {
 }
 
 view OfferNotice(league_id: Str, waiting: List<ListedOffer>) {
-  live senders = locale.list(waiting.map(offer => offer.sender.team))
+  live senders = locale.list(waiting.map(offer => isolated(offer.sender.team)))
 
   <div class="offer-notice alert primary row" role="status">
     <Icon name={icons.arrow_left_right}/>

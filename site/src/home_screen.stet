@@ -1,5 +1,6 @@
 // A user's leagues, and the form that creates another.
 import router
+import ../../share/naming { isolated }
 import ../../src/leagues { LeagueCard }
 import ./layout { Field, UserLayout }
 
@@ -36,8 +37,8 @@ view HomeScreen() at "/" in UserLayout {
 view LeagueLink(card: LeagueCard) {
   <a class="card row league-card" href="/leagues/{card.id}">
     <hgroup>
-      <h2>{card.name}</h2>
-      <p>"{card.team_name} · {card.team_count.with_noun("team", "teams")}"</p>
+      <h2>{isolated(card.name)}</h2>
+      <p>"{isolated(card.team_name)} · {card.team_count.with_noun("team", "teams")}"</p>
     </hgroup>
     if card.is_commissioner { <span class="badge">"Commissioner"</span> }
     match card.stage {

@@ -1,5 +1,6 @@
 // Where an invitation's link leads.
 import router
+import ../../share/naming { isolated }
 import ./layout { Field, UserLayout }
 import ./lobby { SettingsSummary }
 import ../../src/invitations
@@ -7,11 +8,11 @@ import ../../src/invitations
 view JoinScreen(code: Text) at "/join/{code}" in UserLayout {
   live invitation = await Server.invitations.preview(code)
 
-  <title>"Join {@invitation.settings.name}"</title>
+  <title>"Join {isolated(@invitation.settings.name)}"</title>
   <div class="card stack invitation">
     <hgroup>
-      <h1>{@invitation.settings.name}</h1>
-      <p>"{@invitation.commissioner} has invited you to manage a team."</p>
+      <h1>{isolated(@invitation.settings.name)}</h1>
+      <p>"{isolated(@invitation.commissioner)} has invited you to manage a team."</p>
     </hgroup>
     <SettingsSummary settings={@invitation.settings}/>
     if @invitation.joined_id is some(id) {

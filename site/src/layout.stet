@@ -5,6 +5,7 @@ import widgets/dialog
 import widgets/menus
 import widgets/toasts
 import widgets/tooltips
+import ../../share/naming { isolated }
 import ../../src/account
 import ./sign_in { SignInAgain }
 
@@ -51,7 +52,7 @@ pub view AccountMenu(name: Str) {
   <div class="row end">
     <menus.Menu class="ghost" aria-label="Account menu">
       view label() {
-        <Avatar name={name}/><span class="wide-only">{name}</span>
+        <Avatar name={name}/><span class="wide-only">{isolated(name)}</span>
       }
       <menus.MenuLink href="/">"Your leagues"</menus.MenuLink>
       <menus.MenuLink href="/account">"Your account"</menus.MenuLink>

@@ -1,6 +1,7 @@
 // The frame around a league's screens.
 import icons { Icon }
 import router
+import ../../share/naming { isolated }
 import ./layout { AccountMenu, Layout }
 import ../../src/account
 import ../../src/leagues
@@ -17,7 +18,7 @@ pub view LeagueLayout(league_id: Text, children: view()) at "/leagues/{league_id
     <header>
       <a class="brand" href="/" data-tip="Your leagues">
         <Icon name={icons.gavel}/>
-        <span>{@overview.settings.name}</span>
+        <span>{isolated(@overview.settings.name)}</span>
       </a>
       <nav>
         if @overview.stage is :preseason {

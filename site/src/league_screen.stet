@@ -1,4 +1,5 @@
 // A league's first screen, which depends on how far its season has come.
+import ../../share/naming { isolated }
 import ../../src/leagues
 import ../../src/market
 import ./claims_desk { ClaimsDesk }
@@ -17,7 +18,7 @@ view LeagueScreen(league_id: Text) at "/leagues/{league_id}" in LeagueLayout {
   live tray = await Server.trades.tray(league_id)
   live standings = await Server.seasons.standings(league_id)
 
-  <title>{@overview.settings.name}</title>
+  <title>{isolated(@overview.settings.name)}</title>
   if @desk is some(desk) {
     <ClaimsDesk
       overview={@overview}

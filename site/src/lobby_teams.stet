@@ -4,6 +4,7 @@ import icons { Icon }
 import router
 import widgets/dialog
 import ../../share/limits { max_teams }
+import ../../share/naming { isolated }
 import ../../src/leagues { ListedTeam, Overview }
 import ../../src/teams
 
@@ -27,7 +28,7 @@ pub view LobbyTeams(overview: Overview) {
 view TeamRow(league_id: Text, team: ListedTeam) {
   <li>
     <Avatar name={team.name}/>
-    <div><strong>{team.name}</strong><small>{team.manager}</small></div>
+    <div><strong>{isolated(team.name)}</strong><small>{isolated(team.manager)}</small></div>
     if team.is_mine { <span class="badge primary">"You"</span> }
     if team.is_commissioner { <span class="badge">"Commissioner"</span> }
     if team.may_remove and team.is_mine {
@@ -58,7 +59,7 @@ action remove(league_id: Text, team: ListedTeam) {
 
   detail = "Anyone who has the invitation link can join again, until you make a new one."
   if await dialog.confirm(
-    "Remove {team.name}?",
+    "Remove {isolated(team.name)}?",
     detail: detail,
     accept: "Remove team",
     is_destructive: true,

@@ -1,6 +1,7 @@
 // Every move and trade of the season.
 import extra/data_table { DataTable }
-import ../../src/results
+import ../../share/naming { isolated }
+import ../../src/results { LoggedMove }
 import ../../src/trades { ListedSide, LoggedTrade }
 import ./athlete { AthleteLabel }
 import ./league_layout { LeagueLayout }
@@ -16,7 +17,10 @@ view LogScreen(league_id: Text) at "/leagues/{league_id}/log" in LeagueLayout {
     data_table.column("week", "Week"),
     data_table.column("amount", "Price", cell_class: "card-top"),
   ]
-  live table = data_table.table(@moves, move => "{move.week}/{move.athlete.id}", @columns)
+
+  // The table's filter shows the teams' names too.
+  live rows = @moves.map(move => LoggedMove { ..move, team: isolated(move.team) })
+  live table = data_table.table(@rows, move => "{move.week}/{move.athlete.id}", @columns)
 
   <title>"Log of moves"</title>
   <hgroup>
@@ -72,7 +76,7 @@ view TradeLog(completed: List<LoggedTrade>) {
 
 view LoggedSide(side: ListedSide) {
   <div class="logged-side">
-    <span>"{side.team} gave"</span>
+    <span>"{isolated(side.team)} gave"</span>
     <Goods athletes={side.gives} dollars={side.pays}/>
     if not side.drops.is_empty() {
       <span>"and dropped"</span>

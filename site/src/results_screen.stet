@@ -1,6 +1,7 @@
 // One closed week: how the user's claims ended, and the league's moves.
 import locale
 import widgets/tabs
+import ../../share/naming { isolated }
 import ../../src/results { LoggedMove, Report, SettledClaim }
 import ./athlete { AthleteLabel }
 import ./league_layout { LeagueLayout }
@@ -77,7 +78,7 @@ view MoveRow(move: LoggedMove) {
       if move.won_tie { <span class="badge warning">"Won a tie"</span> }
     </div>
     <small class="muted">
-      "To {move.team}"
+      "To {isolated(move.team)}"
       if move.dropped is some(name) { ", who dropped {name}" }
     </small>
   </li>

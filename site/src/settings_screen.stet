@@ -3,6 +3,7 @@ import editing { Draft }
 import router
 import widgets/dialog
 import widgets/toasts
+import ../../share/naming { isolated }
 import ../../src/commissioner
 import ../../src/leagues { Overview }
 import ../../src/teams
@@ -18,7 +19,7 @@ view SettingsScreen(league_id: Text) at "/leagues/{league_id}/settings" in Leagu
   <hgroup>
     <h1>"Rules and settings"</h1>
     for team in @overview.teams if team.is_commissioner {
-      <p>"{team.manager} is the commissioner."</p>
+      <p>"{isolated(team.manager)} is the commissioner."</p>
     }
   </hgroup>
   <div class="with-aside">
@@ -112,7 +113,11 @@ view HandOverForm(overview: Overview) {
 
     name = @others.first_where(team => team.id == team_id)?.manager else return
     detail = "You'll keep your team. Unless a week becomes overdue, only they will be able to give the job back."
-    if await dialog.confirm("Make {name} the commissioner?", detail: detail, accept: "Step down") {
+    if await dialog.confirm(
+      "Make {isolated(name)} the commissioner?",
+      detail: detail,
+      accept: "Step down",
+    ) {
       await Server.commissioner.hand_over(overview.id, team_id)
     }
   }
@@ -123,7 +128,7 @@ view HandOverForm(overview: Overview) {
         "New commissioner"
         <select name="team_id">
           for team in @others {
-            <option value={team.id}>"{team.manager} ({team.name})"</option>
+            <option value={team.id}>"{isolated(team.manager)} ({isolated(team.name)})"</option>
           }
         </select>
       </label>

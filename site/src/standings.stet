@@ -1,6 +1,7 @@
 // The table of points, and how the season ended.
 import locale
 import extra/data_table
+import ../../share/naming { isolated }
 import ../../src/seasons { Standing }
 
 pub view StandingsTable(standings: List<Standing>) {
@@ -19,8 +20,9 @@ pub view StandingsTable(standings: List<Standing>) {
       match field {
         "team.name" => {
           <span class="place muted">"{standing.place}"</span>" "
-          <strong class.my-team={standing.team.is_mine}>{standing.team.name}</strong>
+          <strong class.my-team={standing.team.is_mine}>{isolated(standing.team.name)}</strong>
         }
+        "team.manager" => "{isolated(standing.team.manager)}"
         "left" => "${standing.left}"
         "points" => <strong>{standing.points.with_commas()}</strong>
         else => "{@table.cell_text(standing, field)}"
@@ -30,7 +32,7 @@ pub view StandingsTable(standings: List<Standing>) {
 }
 
 pub view FinalStandings(standings: List<Standing>) {
-  live champions = standings.filter(it => it.place == 1).map(it => Text(it.team.name))
+  live champions = standings.filter(it => it.place == 1).map(it => isolated(it.team.name))
 
   <div class="scoreboard dark">
     <hgroup>

@@ -1,5 +1,6 @@
 // Every team's roster, allowance and priority.
 import avatar { Avatar }
+import ../../share/naming { isolated }
 import ../../src/league { Settings }
 import ../../src/leagues
 import ../../src/market
@@ -36,7 +37,9 @@ view TeamCard(standing: Standing, settings: Settings, marks: Marks) {
   <div class="card stack team-card" class.mine={standing.team.is_mine}>
     <div class="row">
       <Avatar name={standing.team.name}/>
-      <hgroup><h2>{standing.team.name}</h2><p>{standing.team.manager}</p></hgroup>
+      <hgroup>
+        <h2>{isolated(standing.team.name)}</h2><p>{isolated(standing.team.manager)}</p>
+      </hgroup>
       <span class="badge priority">"Priority {standing.priority}"</span>
     </div>
     <label class="allowance">

@@ -3,6 +3,7 @@ import calls
 import widgets/dialog
 import widgets/toasts
 import ../../share/limits { max_traded_athletes }
+import ../../share/naming { isolated }
 import ../../src/game/ledger { Dollars, Obstacle }
 import ../../src/league { Terms }
 import ../../src/market { Desk }
@@ -33,7 +34,7 @@ pub view OfferDialog(partner: Partner, other: Standing, desk: Desk, on.close) {
   // The dollars are read from the form, which stops at an amount that doesn't fit, and says why.
   fn send(paid: Dollars?, asked: Dollars?) {
     await Server.offers.make(partner, Terms { ..@terms, pays: paid else 0, receives: asked else 0 })
-    toasts.show("Your offer to {other.team.name} is sent.", kind: :success)
+    toasts.show("Your offer to {isolated(other.team.name)} is sent.", kind: :success)
     await on.close()
   }
 
@@ -41,7 +42,7 @@ pub view OfferDialog(partner: Partner, other: Standing, desk: Desk, on.close) {
     // allow(unchecked-edit): the fields start blank, and the offer replaces nothing.
     <form data-never-store="" on.submit={await send(form)}>
       <hgroup>
-        <h2>"Offer {other.team.name} a trade"</h2>
+        <h2>"Offer {isolated(other.team.name)} a trade"</h2>
         <p>"Each side gives up to {max_traded_athletes} athletes, and one may add dollars."</p>
       </hgroup>
       <div class="columns">
@@ -89,12 +90,12 @@ pub view AcceptDialog(offer: ListedOffer, desk: Desk, on.close) {
       data-never-store=""
       on.submit={
         await Server.offers.accept(offer.shown, @terms.drops)
-        toasts.show("Your trade with {offer.sender.team} is done.", kind: :success)
+        toasts.show("Your trade with {isolated(offer.sender.team)} is done.", kind: :success)
         await on.close()
       }
     >
       <hgroup>
-        <h2>"Trade with {offer.sender.team}?"</h2>
+        <h2>"Trade with {isolated(offer.sender.team)}?"</h2>
         <p>"It happens at once, and can't be undone."</p>
       </hgroup>
       <OfferTerms own={offer.receiver} other={offer.sender}/>

@@ -1,5 +1,6 @@
 // A manager's offers to trade.
 import icons { Icon }
+import ../../share/naming { isolated }
 import ../../src/market { Desk }
 import ../../src/offers { Partner }
 import ../../src/seasons { Standing }
@@ -89,7 +90,7 @@ view Trading(desk: Desk, tray: Tray, standings: List<Standing>) {
 
 view WaitingCard(offer: ListedOffer, on.review) {
   <div class="card stack team-card">
-    <hgroup><h3>"From {offer.sender.team}"</h3></hgroup>
+    <hgroup><h3>"From {isolated(offer.sender.team)}"</h3></hgroup>
     <OfferTerms own={offer.receiver} other={offer.sender}/>
     <div class="row">
       <button
@@ -113,9 +114,9 @@ view PartnerCard(other: Standing, latest: read ListedOffer?, may_offer: Bool, on
   <div class="card stack team-card">
     <div class="row">
       <hgroup>
-        <h3>{other.team.name}</h3>
+        <h3>{isolated(other.team.name)}</h3>
         <p>
-          <span class="manager">{other.team.manager}</span>" · "
+          <span class="manager">{isolated(other.team.manager)}</span>" · "
           <span class="left">"${other.left} left"</span>
         </p>
       </hgroup>
