@@ -1,0 +1,81 @@
+// The header, as Chromium lays it out.
+import test_tabs { BoundingBox, BrowserTab, css }
+import server/scenarios { TestClient, anonymous, as_user, checkpoint }
+import ./account { mailed_code }
+import ./league { Name }
+import ./leagues
+import ./main { play }
+import ./seasons { start_season }
+import ./state { UserName }
+import ./teams
+
+with scenarios, test_tabs
+
+// Opens the Claims screen of a league that has this name, for a manager who has that one.
+fn open_league(account_name: UserName, league_name: Name) -> BrowserTab {
+  since = checkpoint()
+  anonymous().send(Server.account.join(account_name, "ann@example.com", "a-password", none))
+  code = mailed_code("ann", since)
+  joining = Server.account.join(account_name, "ann@example.com", "a-password", code)
+  ann = as_user("ann").with_login(anonymous().post_call(joining))
+  id = ann.send(Server.leagues.create(league_name, league_name))
+  ann.send(Server.teams.add_computer(id))
+  start_season(ann, id)
+  ann.open_tab("/leagues/{id}")
+}
+
+fn is_inside(part: BoundingBox, whole: BoundingBox) -> Bool {
+  whole.x <= part.x
+    and part.x + part.width <= whole.x + whole.width
+    and whole.y <= part.y
+    and part.y + part.height <= whole.y + whole.height
+}
+
+// Returns what's wrong with the header at this width.
+fn faults_at(tab: BrowserTab, width: Int) -> List<Text> {
+  tab.resize(width, 800)
+  var faults = List<Text>()
+  if tab.overflows_horizontally(css("html")) { faults.push("the page scrolls at {width}") }
+
+  // On a phone, the links are along the bottom of the window.
+  (header, window) = (
+    tab.bounding_box(css(".shell > header")),
+    BoundingBox { x: 0.0, y: 0.0, width: F64(width), height: 800.0 },
+  )
+  parts = tab.bounding_boxes(css(".brand > *, .shell > header button"))
+  links = tab.bounding_boxes(css(".shell > header nav a"))
+  if not parts.all(part => is_inside(part, header) and part.width >= 16.0)
+      or not links.all(link => is_inside(link, if width > 768 { header } else { window })) {
+    faults.push("something sticks out or is squeezed away at {width}")
+  }
+
+  boxes = parts + links
+  if boxes.any(box => boxes.count(other => other.overlaps(box)) > 1) {
+    faults.push("something overlaps at {width}")
+  }
+
+  faults
+}
+
+test "the header fits a phone, a tablet and a desktop, and each of its buttons works" {
+  set_time_limit(5m)
+  (account_name, league_name) = each(
+    (UserName("Christopher Richardson"), Name("Springfield Sunday League")),
+    (UserName("W".repeat(100)), Name("W".repeat(40))),
+  )
+
+  play(() => {
+    tab = open_league(account_name, league_name)
+    for width in [320, 768, 769, 820, 900, 1_024, 1_280] {
+      for screen in ["Trades", "Results", "Log", "Teams", "League", "Claims"] {
+        expect faults_at(tab, width) == []
+        tab.click(css(".shell > header nav a", text: screen))
+        expect tab.texts(css(".shell > header [aria-current=page]")) == [screen]
+      }
+    }
+
+    expect faults_at(tab, 820) == []
+    tab.click("Sign out")
+    expect tab.is_visible("Welcome")
+  })
+}
