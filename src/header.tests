@@ -79,3 +79,19 @@ test "the header fits a phone, a tablet and a desktop, and each of its buttons w
     expect tab.is_visible("Welcome")
   })
 }
+
+// The first name has the widest character that there is, and the last is drawn from the right.
+test "no name that's allowed makes any header stick out, at any width" {
+  set_time_limit(5m)
+  piece = each("\u{fdfd}", "W", "W ", "🦉", "דנה ")
+  play(() => {
+    count = piece.char_count()
+    tab = open_league(UserName(piece.repeat(100 / count)), Name(piece.repeat(40 / count)))
+
+    // The layout changes just after 768 and at 992.
+    widths = List.filled_by(20, i => 320 + i * i * 6) + [768, 769, 991, 992]
+    expect widths.flat_map(width => faults_at(tab, width)) == []
+    tab.visit("/")
+    expect widths.flat_map(width => faults_at(tab, width)) == []
+  })
+}
