@@ -56,6 +56,7 @@ Settling a week:
 
 ## Other rules
 - A league's open screen keeps up without a reload, and may be about two seconds behind.
+- The header fits every width from 320 pixels up, with any names. A long name is shortened with an ellipsis. On a phone or an upright tablet, a league's header shows only the account's initials.
 - Whoever creates a league is its commissioner, and manages a team in it.
 - An account can be in a hundred leagues, counting finished ones.
 - A bid is in whole dollars, from $0 to $1,000.

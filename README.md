@@ -95,6 +95,7 @@ The server answers each call as soon as it can, and never waits for something to
 - That what the teams have left, plus all the winning bids in the log, is what the league started with. Its parts are proved above. Generated series of offers, claims and closings are added up, and compared with a model.
 - That the desk shows the saved deadline, and says when a week is overdue. Generated series of calls are compared with a model of those rules.
 - The rules for names, and that no name reorders what's beside it. One scene looks at every screen and message that has a name, and two measure a card in Chromium, one with names that an older release could save.
+- That the header fits, which is measured in Chromium at many widths, with the longest and widest names.
 - Invitations, and that someone's list of leagues has only their own.
 - The wording of the reasons, the draw for priority, the draft's picks, the games, the computer teams' choices and everything on the page.
 - Races, lost replies, screens that are out of date, crashes and the largest possible week and season of trades.

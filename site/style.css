@@ -11,7 +11,16 @@
 .sign-in-again::backdrop { background: var(--background) }
 fieldset[name=code] { display: contents }
 
+/* In the header, names give way to the links and buttons. */
+.brand { min-width: 0 }
 .brand:only-child { margin-inline: 0 auto }
+.shell > header > :is(nav, .row) { flex: none }
+.header-name { overflow: hidden; white-space: nowrap; text-overflow: ellipsis }
+button > .header-name { max-width: min(12vw, 12rem) }
+.avatar { overflow: hidden } /* One letter can be wider than the circle. */
+/* A tablet has the links in the header, and little room left for the league's name. */
+@media (48rem < width < 62rem) { .shell > header:has(nav) :is(nav svg, button > .header-name) { display: none } }
+
 .stats { grid-template-columns: repeat(3, minmax(0, 1fr)); column-gap: 1rem }
 .stats dd { font-size: clamp(1.25rem, 4vw, 1.875rem) }
 

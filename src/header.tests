@@ -43,7 +43,8 @@ fn faults_at(tab: BrowserTab, width: Int) -> List<Text> {
     BoundingBox { x: 0.0, y: 0.0, width: F64(width), height: 800.0 },
   )
   parts = tab.bounding_boxes(css(".brand > *, .shell > header button"))
-  links = tab.bounding_boxes(css(".shell > header nav a"))
+  link_target = css(".shell > header nav a")
+  links = if tab.count(link_target) > 0 { tab.bounding_boxes(link_target) } else { [] }
   if not parts.all(part => is_inside(part, header) and part.width >= 16.0)
       or not links.all(link => is_inside(link, if width > 768 { header } else { window })) {
     faults.push("something sticks out or is squeezed away at {width}")

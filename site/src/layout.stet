@@ -52,7 +52,7 @@ pub view AccountMenu(name: Str) {
   <div class="row end">
     <menus.Menu class="ghost" aria-label="Account menu">
       view label() {
-        <Avatar name={name}/><span class="wide-only">{isolated(name)}</span>
+        <Avatar name={name}/><span class="header-name wide-only" dir="auto">{isolated(name)}</span>
       }
       <menus.MenuLink href="/">"Your leagues"</menus.MenuLink>
       <menus.MenuLink href="/account">"Your account"</menus.MenuLink>

@@ -18,7 +18,7 @@ pub view LeagueLayout(league_id: Text, children: view()) at "/leagues/{league_id
     <header>
       <a class="brand" href="/" data-tip="Your leagues">
         <Icon name={icons.gavel}/>
-        <span>{isolated(@overview.settings.name)}</span>
+        <span class="header-name" dir="auto">{isolated(@overview.settings.name)}</span>
       </a>
       <nav>
         if @overview.stage is :preseason {
