@@ -1,5 +1,5 @@
 import test_tabs { css }
-import server/scenarios
+import server/scenarios { becomes_true, wait }
 import ./main { play }
 import ./market { desk_of }
 import ./seasons { Cast, in_preseason, in_week_one, standing_of, start_season }
@@ -31,6 +31,25 @@ test "a season follows the settings, and then only its name can change" with sce
     expect ann.send(renaming).name == "Mondays"
     for _ in 1..=3 { close_week(ann, id) }
     expect bo.send(Server.leagues.overview(id)).stage is :over
+  })
+}
+
+const allowance_field = "Allowance for the season, in dollars"
+const roster_field = "Most athletes on a roster"
+
+test "a setting that wasn't saved before the season doesn't stop a league from being renamed"
+    with scenarios, test_tabs {
+  (field, typed) = each((allowance_field, "200"), (allowance_field, ""), (roster_field, "9"))
+  play(() => {
+    Cast { id, ann, .. } = in_preseason()
+    tab = ann.open_tab("/leagues/{id}/settings")
+    tab.type(field, typed)
+    start_season(ann, id)
+    expect becomes_true(3s, () => not tab.is_visible(field))
+    wait(1s)
+    tab.type("League name", "Winter League")
+    tab.click("Save settings")
+    expect ann.send(Server.leagues.overview(id)).settings == Settings { name: "Winter League" }
   })
 }
 
