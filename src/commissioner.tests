@@ -53,6 +53,47 @@ test "a setting that wasn't saved before the season doesn't stop a league from b
   })
 }
 
+// None leaves a field alone. The rest are valid, out of range, blank or not a number.
+type Typing = valid | too_large | blank | words
+
+test "once the season has started, the form saves the name on the screen, and nothing else" (
+  typings: [Typing?; 3],
+  is_name_typed_early: Bool,
+  is_changed_elsewhere: Bool,
+) with scenarios, test_tabs {
+  set_time_limit(120s)
+  play(() => {
+    Cast { id, ann, .. } = in_preseason()
+    tab = ann.open_tab("/leagues/{id}/settings")
+    if is_name_typed_early { tab.type("League name", "Winter League") }
+    for i, field in [allowance_field, roster_field, "Weeks in the season"] {
+      typing = typings[i] else continue
+      tab.type(field, ["9", "5000", "", "many"][Int(typing)])
+    }
+
+    var saved = copy ann.send(Server.leagues.overview(id)).settings
+    if is_changed_elsewhere {
+      changed = Settings { ..saved, allowance: 150, roster_limit: 8, weeks: 3 }
+      saved = ann.send(Server.commissioner.change_settings(id, Edit.of(saved, changed)))
+    }
+
+    start_season(ann, id)
+    wait(4s)
+    if not is_name_typed_early { tab.type("League name", "Winter League") }
+    tab.click("Save settings")
+
+    // Any form stops once if what it edits has changed since the typing began.
+    if is_changed_elsewhere and (is_name_typed_early or typings.any(it => it is not none)) {
+      expect tab.has_text(css("form [role=alert]"), "this has changed since you opened it")
+      wait(1s)
+      tab.click("Save settings")
+    }
+
+    expect ann.send(Server.leagues.overview(id)).settings
+      == Settings { ..saved, name: "Winter League" }
+  })
+}
+
 test "a commissioner hands over, and then only their successor closes weeks"
     with scenarios, test_tabs {
   play(() => {
