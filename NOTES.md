@@ -78,7 +78,7 @@ Settling a week:
 - A deadline that hasn't passed can be put off to any later time, up to a year ahead. It can be brought forward only to a time at least 24 hours from now. It can't be removed.
 - A commissioner may keep putting a week off, or passing the job around, with no limit. One who sets a deadline a year ahead and then leaves can't be replaced until three days after it.
 - A deadline repeats every 168 hours, so it shifts by an hour when the clocks change. It skips a week if the new week would otherwise get less than a day.
-- Once a season has started, its allowance, roster limit and length are fixed. Names can still change.
+- Once a season has started, its allowance, roster limit and length are fixed. Names can still change, and a setting that was typed but not saved before then is forgotten.
 - The commissioner can hand the job to another manager at any time. Handing it to themselves changes nothing.
 - An open week is overdue from 72 hours after its deadline. With no deadline, it's overdue from 336 hours after it opened. If the job has changed hands since that wait began, it's counted from the latest such change instead.
 - Week 1 opens when the season starts, and each later week when the one before it closes. Older releases recorded each closing, but no start and no handing over. So a week 1 that one of them opened is only ever overdue if it has a deadline.

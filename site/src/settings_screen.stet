@@ -76,11 +76,19 @@ view TeamForm(overview: Overview) {
 view LeagueForm(overview: Overview) {
   var draft = Draft.of(overview.settings)
 
+  // A field that has gone would otherwise still send what was typed in it.
+  fn restore_fixed_settings() {
+    @draft.allowance.set(overview.settings.allowance)
+    @draft.roster_limit.set(overview.settings.roster_limit)
+    @draft.weeks.set(overview.settings.weeks)
+  }
+
   <form
     class="card"
     edits={edit @draft}
     key={overview.id}
     on.submit={
+      if overview.stage is not :preseason { restore_fixed_settings() }
       await Server.commissioner.change_settings(overview.id, form)
       toasts.show("The settings are saved.", kind: :success)
     }
