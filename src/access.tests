@@ -1,24 +1,27 @@
 import server/access_test { Customer }
 import server/scenarios { Reply, TestClient, anonymous, checkpoint, move_clock, wait }
 import server/two_worlds
-import ./account { joined, mailed_code, signed_in }
 import ./bids { Offer, Target }
-import ./deadlines { in_march, set_deadline }
 import ./game/ledger { Dollars }
-import ./invitations { code_of }
+import ./invitations
+import ./kit/accounts { invited, joined, mailed_code, signed_in }
+import ./kit/common { in_march }
+import ./kit/scene {
+  Cast, best_free_agents, bid_on, close_week, code_of, desk_of, in_preseason, in_week_one,
+  make_offer, make_trade, set_deadline, standing_of, start_season,
+}
 import ./league { Terms }
-import ./main { play }
-import ./market { best_free_agents, bid_on, desk_of }
-import ./offers { Partner, ShownOffer, make_offer, make_trade }
-import ./people { invited }
-import ./seasons { Cast, in_preseason, in_week_one, standing_of, start_season }
-import ./weeks { close_week }
 import ./leagues
+import ./main { play }
+import ./market
+import ./offers { Partner, ShownOffer }
+import ./people
+import ./reset
+import ./results
+import ./seasons
 import ./teams
 import ./trades
-import ./results
 import ./commissioner
-import ./reset
 
 // This fails if a user can see or change another league, or use what's only for staff. It finds
 // each export by itself.

@@ -2,10 +2,11 @@ import sim
 import tasks
 import server/saved_state
 import server/scenarios { TestClient, anonymous }
-import ./account { joined, signed_in }
+import ./kit/accounts { joined, signed_in }
+import ./kit/scene { Cast, best_free_agents, bid_on, desk_of, in_preseason, in_week_one }
 import ./main { play }
-import ./market { best_free_agents, bid_on, desk_of }
-import ./seasons { Cast, in_preseason, in_week_one, state_in_week_one }
+import ./market
+import ./seasons { state_in_week_one }
 
 with scenarios
 

@@ -1,10 +1,10 @@
 import test_tabs { css }
 import server/scenarios { becomes_true, wait }
-import ./main { play }
-import ./market { desk_of }
-import ./seasons { Cast, in_preseason, in_week_one, standing_of, start_season }
-import ./weeks { close_week }
+import ./kit/scene {
+  Cast, close_week, desk_of, in_preseason, in_week_one, standing_of, start_season,
+}
 import ./leagues
+import ./main { play }
 
 test "a season follows the settings, and then only its name can change" with scenarios, test_tabs {
   play(() => {

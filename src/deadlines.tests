@@ -1,23 +1,13 @@
 import calls { CallError }
 import test_tabs { css }
-import time
-import server/scenarios { TestClient, becomes_true, wait }
-import ./main { play }
-import ./market { best_free_agents, bid_on, desk_of }
-import ./seasons { Cast, in_week_one }
-import ./weeks { close_week }
-import ./timeline { timeline_with_deadline }
+import server/scenarios { becomes_true, wait }
 import ./bids { Offer }
-
-// A scene starts on March 1, just after 09:00.
-pub fn in_march(day_and_time: Str) -> Moment {
-  time.parse("2027-03-{day_and_time}:00Z") else panic("that isn't a time")
+import ./kit/common { in_march }
+import ./kit/scene {
+  Cast, best_free_agents, bid_on, close_week, desk_of, in_week_one, set_deadline,
 }
-
-pub fn set_deadline(client: TestClient, id: Str, deadline: Moment?) {
-  desk = desk_of(client, id)
-  client.send(Server.deadlines.set(id, desk.week, Seen.of(desk.deadline), deadline))
-}
+import ./main { play }
+import ./timeline { timeline_with_deadline }
 
 test "the next deadline is a week on, unless that leaves less than a day" {
   deadline = in_march("03T20:00")

@@ -1,11 +1,11 @@
 // The header, as Chromium lays it out.
 import test_tabs { BoundingBox, BrowserTab, css }
-import server/scenarios { TestClient, anonymous, as_user, checkpoint }
-import ./account { mailed_code }
+import server/scenarios
+import ./kit/accounts { joined }
+import ./kit/scene { start_season }
 import ./league { Name }
 import ./leagues
 import ./main { play }
-import ./seasons { start_season }
 import ./state { UserName }
 import ./teams
 
@@ -13,11 +13,7 @@ with scenarios, test_tabs
 
 // Opens the Claims screen of a league that has this name, for a manager who has that one.
 fn open_league(account_name: UserName, league_name: Name) -> BrowserTab {
-  since = checkpoint()
-  anonymous().send(Server.account.join(account_name, "ann@example.com", "a-password", none))
-  code = mailed_code("ann", since)
-  joining = Server.account.join(account_name, "ann@example.com", "a-password", code)
-  ann = as_user("ann").with_login(anonymous().post_call(joining))
+  ann = joined("ann", called: account_name)
   id = ann.send(Server.leagues.create(league_name, league_name))
   ann.send(Server.teams.add_computer(id))
   start_season(ann, id)

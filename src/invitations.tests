@@ -1,20 +1,9 @@
 import test_tabs { css, open_tab }
-import server/scenarios { TestClient, becomes_true }
-import ./account { join_by_form, joined }
+import server/scenarios { becomes_true }
+import ./kit/accounts { join_by_form, joined }
+import ./kit/scene { Cast, code_of, in_week_one, new_league }
 import ./leagues
 import ./main { play }
-import ./seasons { Cast, in_week_one }
-
-pub fn code_of(commissioner: TestClient, league_id: Str) -> Text {
-  commissioner.send(Server.leagues.overview(league_id)).invite_code else panic("no invitation")
-}
-
-// Returns Ann, who is its commissioner, and the league's id.
-pub fn new_league() -> (TestClient, Text) {
-  ann = joined("Ann")
-  id = ann.send(Server.leagues.create("Sunday League", "Owls"))
-  (ann, id)
-}
 
 test "a visitor follows the link, signs up and appears in the lobby" with scenarios, test_tabs {
   play(() => {

@@ -1,13 +1,9 @@
 import test_tabs { BrowserTab, css }
 import server/scenarios
-import ./account { joined }
 import ./commissioner
-import ./invitations { code_of, new_league }
+import ./kit/accounts { joined }
+import ./kit/scene { best_free_agents, bid_on, close_week, code_of, new_league, start_season }
 import ./main { play }
-import ./market { best_free_agents, bid_on }
-import ./seasons { start_season }
-import ./teams
-import ./weeks { close_week }
 
 pub fn league_with_id(id: Str, team_name: Name) -> NewLeague {
   NewLeague { id, invite_code: id, name: "Monday League", team_name }

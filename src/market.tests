@@ -1,40 +1,14 @@
 import calls
-import test_tabs { BrowserTab, css }
-import server/scenarios { TestClient, wait }
-import ./game/ledger { Dollars }
-import ./main { play }
-import ./seasons { Cast, in_week_one, standing_of }
-import ./weeks { close_week }
-import ./teams
+import test_tabs { css }
+import server/scenarios { wait }
+import ./kit/scene {
+  Cast, best_free_agents, bid_by_form, bid_on, close_week, desk_of, in_week_one, make_trade,
+  standing_of,
+}
 import ./league { Terms }
-import ./offers { make_trade }
-
-pub fn desk_of(client: TestClient, id: Str) -> Desk {
-  client.send(Server.market.desk(id)) else panic("no week is open")
-}
-
-// The free agents in the order that the page lists them, with the best projection first.
-pub fn best_free_agents(client: TestClient, id: Str) -> List<Profile> {
-  client.send(Server.market.free_agents(id)).sorted_by(athlete => -athlete.projection)
-}
-
-pub fn bid_on(
-  client: TestClient,
-  id: Str,
-  athlete: Profile,
-  amount: Dollars,
-  drop: Profile? = none,
-) {
-  target = Target { league_id: id, week: desk_of(client, id).week, athlete: athlete.id }
-  client.send(Server.bids.place(target, Offer { amount, drop: drop?.id }))
-}
-
-pub fn bid_by_form(tab: BrowserTab, athlete: Profile, amount: Str, drop: Profile? = none) {
-  tab.click("Bid on {athlete.name}")
-  tab.type("Your bid", amount)
-  if drop is some(dropped) { tab.type("If you win, drop", "{dropped.id}") }
-  tab.click("Place claim")
-}
+import ./main { play }
+import ./seasons
+import ./teams
 
 test "the table has just the athletes whom nobody owns, best first" with scenarios, test_tabs {
   play(() => {

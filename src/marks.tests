@@ -1,7 +1,7 @@
 // Who is marked, and for whom.
 import calls { Edit, Seen }
 import ./bids { Offer }
-import ./deadlines { in_march }
+import ./kit/common { in_march }
 import ./timeline { Timeline }
 import ./trading_league { id_of, swap, trading_league }
 

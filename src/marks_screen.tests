@@ -2,16 +2,17 @@
 import calls
 import test_tabs { BrowserTab, css }
 import server/scenarios { TestClient, becomes_true, move_clock, wait }
-import ./deadlines { in_march, set_deadline }
-import ./league { Settings, Terms }
-import ./main { play }
-import ./market { best_free_agents, bid_on, desk_of }
-import ./offers { make_offer, make_trade }
-import ./profiles { Profile }
-import ./seasons { Cast, in_preseason, in_week_one, start_season }
-import ./weeks { close_week }
 import ./commissioner
+import ./kit/common { in_march }
+import ./kit/scene {
+  Cast, best_free_agents, bid_on, close_week, desk_of, in_preseason, in_week_one, make_offer,
+  make_trade, set_deadline, start_season,
+}
+import ./league { Settings, Terms }
 import ./leagues
+import ./main { play }
+import ./offers
+import ./profiles { Profile }
 
 with scenarios, test_tabs
 

@@ -3,20 +3,20 @@ import calls { Edit }
 import test_tabs { BrowserTab, css }
 import server/rules
 import server/saved_state
-import server/scenarios { TestClient, anonymous, kill, main_host, start, wait }
-import ./account { signed_in }
+import server/scenarios { TestClient, anonymous, kill, main_host, start }
+import ./account
 import ./commissioner
-import ./league { League, Name, Settings, Team, Terms }
+import ./kit/accounts { signed_in }
+import ./kit/scene {
+  Cast, best_free_agents, bid_on, close_week, code_of, desk_of, in_preseason, in_week_one,
+  make_offer, make_trade, start_season,
+}
+import ./league { Name, Settings, Team, Terms }
 import ./leagues
 import ./main { play }
-import ./market { best_free_agents, bid_on, desk_of }
-import ./offers { make_offer, make_trade }
 import ./people
-import ./seasons { Cast, in_preseason, in_week_one, start_season }
 import ./state { UserName, database }
 import ./teams { chars_with, unseen }
-import ./invitations { code_of }
-import ./weeks { close_week }
 
 with scenarios, test_tabs
 

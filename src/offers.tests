@@ -1,33 +1,16 @@
 import random
 import tasks
-import server/scenarios { TestClient, kill, start }
-import ./deadlines { in_march }
+import server/scenarios { kill, start }
 import ./game/computer
+import ./kit/common { in_march }
+import ./kit/scene { Cast, desk_of, in_week_one, make_offer }
 import ./main { play }
-import ./market { desk_of }
+import ./market
 import ./results
-import ./seasons { Cast, in_week_one, standing_of }
+import ./seasons
 import ./trades { ListedSide, Tray }
 import ./trading_league { id_of, refusal_of, swap, trading_league }
 import ./weeks
-
-// Makes an offer through the server, and returns it as its receiver is shown it.
-pub fn make_offer(from: TestClient, to: TestClient, id: Str, terms: Terms) -> ShownOffer {
-  partner = Partner {
-    league_id: id,
-    week: desk_of(from, id).week,
-    team_id: standing_of(to, id).team.id,
-  }
-
-  from.send(Server.offers.make(partner, terms))
-  sender_id = copy standing_of(from, id).team.id
-  waiting = copy to.send(Server.trades.tray(id)).waiting
-  waiting.first_where(it => it.shown.partner.team_id == sender_id)?.shown else panic("no offer")
-}
-
-pub fn make_trade(from: TestClient, to: TestClient, id: Str, terms: Terms) {
-  to.send(Server.offers.accept(make_offer(from, to, id, terms), []))
-}
 
 test "an offer that breaks a rule is refused, with the reason" {
   var league = trading_league(has_computer: true)

@@ -2,17 +2,19 @@ import calls { CallError }
 import tasks
 import test_tabs { css }
 import server/scenarios { becomes_true, move_clock, wait }
-import ./account { joined, signed_in }
 import ./bids { Offer }
-import ./deadlines { in_march, set_deadline }
-import ./main { play }
-import ./market { best_free_agents, bid_on, desk_of }
-import ./seasons { Cast, in_preseason, in_week_one, standing_of, start_season }
-import ./weeks { close_week }
 import ./commissioner
+import ./kit/accounts { joined, signed_in }
+import ./kit/common { in_march }
+import ./kit/scene {
+  Cast, best_free_agents, bid_on, close_week, desk_of, in_preseason, in_week_one, set_deadline,
+  standing_of, start_season,
+}
 import ./leagues
+import ./main { play }
 import ./people
 import ./timeline { Timeline, new_timeline, timeline_with_deadline }
+import ./weeks
 
 fn is_overdue_from(league: Timeline, at: Moment) -> Bool {
   var later = copy league

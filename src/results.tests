@@ -1,10 +1,8 @@
 import test_tabs { css }
 import server/scenarios { becomes_true, wait }
 import ./bids
+import ./kit/scene { Cast, best_free_agents, bid_on, close_week, desk_of, in_week_one, standing_of }
 import ./main { play }
-import ./market { best_free_agents, bid_on, desk_of }
-import ./seasons { Cast, in_week_one, standing_of }
-import ./weeks { close_week }
 
 with scenarios, test_tabs
 

@@ -1,29 +1,14 @@
 import test_tabs { css }
-import server/scenarios { TestClient }
-import ./account { joined }
-import ./invitations { code_of, new_league }
+import server/scenarios
+import ./invitations
+import ./kit/accounts { joined }
+import ./kit/scene {
+  Cast, best_free_agents, bid_on, close_week, code_of, desk_of, in_preseason, in_week_one,
+  new_league, standing_of, start_season,
+}
 import ./league { League, Name, Settings, Team }
 import ./main { play }
-import ./market { best_free_agents, bid_on, desk_of }
 import ./state { empty_state }
-import ./weeks { close_week }
-
-// Ann is the commissioner, and manages the Owls. Bo has the Elks, and Cy the Rams.
-pub data Cast { id: Text, ann: TestClient, bo: TestClient, cy: TestClient }
-
-pub fn in_preseason() -> Cast {
-  ((ann, id), bo, cy) = (new_league(), joined("Bo"), joined("Cy"))
-  _ = bo.send(Server.invitations.accept(code_of(ann, id), "Elks"))
-  _ = cy.send(Server.invitations.accept(code_of(ann, id), "Rams"))
-  Cast { id, ann, bo, cy }
-}
-
-// Each team has $100, six athletes and one open spot.
-pub fn in_week_one() -> Cast {
-  cast = in_preseason()
-  start_season(cast.ann, cast.id)
-  cast
-}
 
 // The league L, for tests that call the exports directly. Ann is the commissioner, and Tin is a
 // computer team. Each team has $100, six athletes and two open spots.
@@ -53,14 +38,6 @@ pub fn state_in_preseason() -> State {
 
 pub fn kickoff_with_seed(overview: Overview, seed: Int) -> Kickoff {
   Kickoff { seen: Seen.of(overview), seed }
-}
-
-pub fn start_season(client: TestClient, id: Str) {
-  client.send(Server.seasons.start(Seen.of(client.send(Server.leagues.overview(id)))))
-}
-
-pub fn standing_of(client: TestClient, id: Str) -> Standing {
-  client.send(Server.seasons.standings(id)).first_where(it => it.team.is_mine) else panic("no team")
 }
 
 test "the commissioner starts the season, and each team gets a lineup" with scenarios, test_tabs {

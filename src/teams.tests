@@ -3,15 +3,15 @@ import test_tabs { css }
 import unicode
 import server/saved_state
 import server/scenarios
-import ./account { joined }
-import ./invitations { code_of, new_league }
-import ./main { play }
-import ./seasons { Cast, in_preseason, start_season, state_in_preseason }
-import ./state { empty_state }
-import ./weeks { close_week }
-import ./leagues { league_with_id }
 import ./commissioner
+import ./invitations
+import ./kit/accounts { joined }
+import ./kit/scene { Cast, close_week, code_of, in_preseason, new_league, start_season }
+import ./leagues { league_with_id }
+import ./main { play }
 import ./results
+import ./seasons { state_in_preseason }
+import ./state { empty_state }
 
 test "a manager renames their team, but not to another's name" with scenarios, test_tabs {
   play(() => {

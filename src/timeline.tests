@@ -4,9 +4,12 @@ import calls { Seen }
 import server/backend { Tx, User }
 import server/saved_state
 import ./bids { Offer, Target }
-import ./deadlines { in_march }
+import ./commissioner
+import ./deadlines
 import ./game/ledger { Dollars, Obstacle }
+import ./kit/common { in_march }
 import ./league { Season, Terms }
+import ./leagues
 import ./market { Desk }
 import ./offers { Partner, ShownOffer }
 import ./seasons { kickoff_with_seed, state_in_preseason }
@@ -14,8 +17,6 @@ import ./state { State }
 import ./trades { LoggedTrade, Tray }
 import ./trading_league { id_of, ids_of }
 import ./weeks { closing_from }
-import ./commissioner
-import ./leagues
 
 pub data Timeline { db: State, now: Moment }
 

@@ -2,19 +2,19 @@
 // difference to that.
 import calls { Seen }
 import tasks
-import test_tabs { BrowserTab, css }
+import test_tabs { css }
 import server/scenarios { TestClient, becomes_true, checkpoint, wait }
 import ./bids { Offer, Target }
-import ./deadlines { set_deadline }
+import ./kit/scene {
+  Cast, best_free_agents, close_week, desk_of, in_week_one, make_offer, set_deadline, standing_of,
+  start_season,
+}
 import ./league { Terms }
 import ./leagues
 import ./main { play }
-import ./market { best_free_agents, desk_of }
-import ./offers { Partner, make_offer }
-import ./seasons { Cast, in_week_one, standing_of, start_season }
+import ./offers { Partner }
 import ./teams
 import ./trades
-import ./weeks { close_week }
 
 with scenarios, test_tabs
 

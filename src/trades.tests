@@ -3,7 +3,7 @@ import calls { Edit, Seen }
 import ./bids { Offer }
 import ./results { Report }
 import ./timeline { Timeline }
-import ./trading_league { id_of, refusal_of, swap, trading_league }
+import ./trading_league { id_of, swap, trading_league }
 
 fn report_of(league: Timeline, who: Str) -> Report {
   results.report(backend.fake_user(who), league.db, "L", 1) else panic("no week has closed")

@@ -2,12 +2,14 @@
 import calls
 import test_tabs { css }
 import server/scenarios { becomes_true, wait }
-import ./deadlines { in_march, set_deadline }
+import ./kit/common { in_march }
+import ./kit/scene {
+  Cast, best_free_agents, bid_on, desk_of, in_preseason, in_week_one, make_offer, make_trade,
+  set_deadline, start_season,
+}
 import ./league { Name, Terms }
 import ./main { play }
-import ./market { best_free_agents, bid_on, desk_of }
-import ./offers { make_offer, make_trade }
-import ./seasons { Cast, in_preseason, in_week_one, start_season }
+import ./offers
 import ./teams
 import ./trades
 

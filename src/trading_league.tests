@@ -3,9 +3,9 @@
 import calls { CallError }
 import error
 import ../share/position { Position }
-import ./deadlines { in_march }
 import ./game/athletes { Athlete }
 import ./game/ledger { Bid, Dollars, Ledger, Move }
+import ./kit/common { in_march }
 import ./league { League, Name, RosterLimit, Season, Settings, Team, Terms }
 import ./state { empty_state }
 import ./timeline { Timeline }

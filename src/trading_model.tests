@@ -5,7 +5,7 @@ import error
 import server/backend
 import ./game/ledger { Dollars }
 import ./league { Terms }
-import ./offers { Partner, ShownOffer }
+import ./offers { ShownOffer }
 import ./results
 import ./timeline { Timeline }
 import ./trading_league { trading_league }

@@ -1,18 +1,12 @@
-import calls
 import tasks
-import server/scenarios { TestClient, kill, start }
+import server/scenarios { kill, start }
 import ./bids { Offer, Target }
+import ./kit/scene { Cast, best_free_agents, bid_on, close_week, desk_of, in_week_one }
 import ./main { play }
-import ./market { Desk, best_free_agents, bid_on, desk_of }
-import ./seasons { Cast, in_week_one }
+import ./market { Desk }
 import ./results
 
 with scenarios
-
-pub fn close_week(commissioner: TestClient, id: Str) {
-  desk = desk_of(commissioner, id)
-  commissioner.send(Server.weeks.close(id, desk.week, desk.deadline))
-}
 
 pub fn closing_with_seed(league_id: Str, week: Int, seed: Int) -> Closing {
   Closing { league_id, week, deadline: none, seed }

@@ -1,0 +1,7 @@
+// What every kind of test may need.
+import time
+
+// A scene or a timeline starts on March 1, just after 09:00.
+pub fn in_march(day_and_time: Str) -> Moment {
+  time.parse("2027-03-{day_and_time}:00Z") else panic("that isn't a time")
+}
