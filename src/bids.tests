@@ -1,18 +1,18 @@
 import sim
 import tasks
-import server/saved_state
 import server/scenarios { TestClient, anonymous }
 import ./kit/accounts { joined, signed_in }
+import ./kit/common { refusal_of }
 import ./kit/scene { Cast, best_free_agents, bid_on, desk_of, in_preseason, in_week_one }
+import ./kit/timeline { Timeline }
 import ./main { play }
 import ./market
-import ./seasons { state_in_week_one }
 
 with scenarios
 
-fn refusal(client: TestClient, target: Target, amount: Dollars, drop: Int? = none) -> Text {
-  client.send(Server.bids.place(target, Offer { amount, drop })) catch e { return e.message }
-  "It was accepted."
+// Unlike `bid_on`, this can name any week or athlete.
+fn send_bid(client: TestClient, target: Target, amount: Dollars, drop: Int? = none) {
+  client.send(Server.bids.place(target, Offer { amount, drop }))
 }
 
 test "a claim that couldn't win is refused, with the reason" {
@@ -20,18 +20,22 @@ test "a claim that couldn't win is refused, with the reason" {
     Cast { id, ann, bo, .. } = in_week_one()
     target = Target { league_id: id, week: 1, athlete: best_free_agents(bo, id)[0].id }
     anns = copy desk_of(ann, id).roster[0]
-    expect refusal(bo, target, 101) == "You only have $100 left."
-    expect refusal(bo, target, 5, anns.id) == "That athlete isn't on your roster."
-    expect refusal(bo, Target { ..target, athlete: anns.id }, 5)
+    expect refusal_of(() => send_bid(bo, target, 101)) == "You only have $100 left."
+    expect refusal_of(() => send_bid(bo, target, 5, anns.id))
+      == "That athlete isn't on your roster."
+    expect refusal_of(() => send_bid(bo, Target { ..target, athlete: anns.id }, 5))
       == "{anns.name} is already on a roster."
     for athlete in [-1, 48] {
-      expect refusal(bo, Target { ..target, athlete }, 5) == "There's no such athlete."
+      expect refusal_of(() => send_bid(bo, Target { ..target, athlete }, 5))
+        == "There's no such athlete."
     }
 
-    expect refusal(bo, Target { ..target, week: 2 }, 5) == "Week 2 hasn't opened yet."
+    expect refusal_of(() => send_bid(bo, Target { ..target, week: 2 }, 5))
+      == "Week 2 hasn't opened yet."
     expect desk_of(bo, id).claims.is_empty()
-    expect refusal(bo, target, 100) == "It was accepted."
-    expect refusal(bo, target, 0).starts_with("You already have a claim")
+    expect refusal_of(() => send_bid(bo, target, 100)) is none
+    expect refusal_of(() => send_bid(bo, target, 0))
+      == "You already have a claim for this athlete. Change that one instead."
   })
 }
 
@@ -39,9 +43,9 @@ test "nobody bids before the season, or from outside the league" {
   play(() => {
     Cast { id, bo, .. } = in_preseason()
     target = Target { league_id: id, week: 1, athlete: 0 }
-    expect refusal(bo, target, 5) == "The season hasn't started yet."
+    expect refusal_of(() => send_bid(bo, target, 5)) == "The season hasn't started yet."
     for stranger in [joined("Di"), signed_in("admin")] {
-      expect refusal(stranger, target, 5) == "That isn't one of your leagues."
+      expect refusal_of(() => send_bid(stranger, target, 5)) == "That isn't one of your leagues."
       expect stranger.send(Server.market.desk(id)) fails e and e.kind is :not_found
     }
 
@@ -101,17 +105,17 @@ test "a claim that's moved up from a screen that's behind doesn't end up last" {
 
 test "a bid can't be saved in another team's name" {
   sim.allow_panics(1)
-  team = each("bo", "cy")
+  team = each("Bo", "Cy")
   was_saved = tasks.isolated(() => {
-    var db = state_in_week_one(1)
-    bo = access.manager(db, backend.fake_user("bo"), "L")
+    var db = Timeline.in_week_one().db
+    bo = access.manager(db, backend.fake_user("Bo"), "L")
     db.save_own_bids(bo, 1, [Bid { team, athlete: 0, amount: 5 }])
     true
   }) catch _ {
     false
   }
 
-  expect was_saved == (team == "bo")
+  expect was_saved == (team == "Bo")
 }
 
 // ## A plain model of the order
@@ -148,48 +152,31 @@ fn model_step(edit queues: List<List<Pick>>, pick: Pick, step: Step) -> Bool {
   true
 }
 
-fn real_step(edit db: State, user: User, target: Target, step: Step) {
-  var tx = saved_state.fake_tx(user.id, Moment.epoch())
-  placed = db.own_bids(access.manager(db, user, "L"), 1)
-  was = Offer { amount: placed.first_where(bid => bid.athlete == target.athlete)?.amount else 0 }
+// `free` has the free agents' names.
+fn real_step(edit league: Timeline, free: [Text], pick: Pick, step: Step) {
   match step {
-    :place(price) => place(user, edit db, edit tx, target, Offer { amount: Dollars(price) })
-    :change(price) => {
-      _ = change(user, edit db, edit tx, target, Edit.of(was, Offer { amount: Dollars(price) }))
-    }
-    :withdraw => withdraw(user, edit db, edit tx, target, Seen.of(was))
-    :move(next) => {
-      before = next.map(pick => free_agent(db, pick))
-      reorder(user, edit db, edit tx, target, before)
-    }
+    :place(price) => league.bid_on("Bo", free[pick], Dollars(price))
+    :change(price) => league.change_claim("Bo", free[pick], Dollars(price))
+    :withdraw => league.withdraw_claim("Bo", free[pick])
+    :move(before) => league.move_claim("Bo", free[pick], before.map(next => free[next]))
   }
-}
-
-fn free_agent(db: State, pick: Pick) -> Int {
-  season = db.seasons.get("L") else panic("the season has started")
-  season.free_agents()[pick]
 }
 
 test "each step leaves claims just where the manager asked, or is refused" (
   steps: List<(Pick, Step)>,
 ) {
-  var db = state_in_week_one(1), queues = List.filled(3, List<Pick>())
-  bo = backend.fake_user("bo")
+  var league = Timeline.drafted(1), queues = List.filled(3, List<Pick>())
+  free = league.free_agents().map(athlete => athlete.name)
   opening: List<(Pick, Step)> = [(0, :place(1)), (1, :place(1)), (2, :place(1))]
   for (pick, step) in opening + steps {
-    target = Target { league_id: "L", week: 1, athlete: free_agent(db, pick) }
-    if model_step(edit queues, pick, step) {
-      real_step(edit db, bo, target, step)
-    } else {
-      expect real_step(edit db, bo, target, step) fails _
-    }
+    refusal = refusal_of(() => real_step(edit league, free, pick, step))
+    expect (refusal is none) == model_step(edit queues, pick, step)
 
-    var expected = List<(Int, Int)>()
+    var expected = List<(Int, Text)>()
     for price, queue in reverse queues {
-      expected.extend(queue.map(queued => (price, free_agent(db, queued))))
+      expected.extend(queue.map(queued => (price, free[queued])))
     }
 
-    placed = db.own_bids(access.manager(db, bo, "L"), 1)
-    expect placed.map(bid => (Int(bid.amount), bid.athlete)) == expected
+    expect league.desk("Bo").claims.map(it => (Int(it.offer.amount), it.athlete.name)) == expected
   }
 }

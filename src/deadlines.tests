@@ -1,13 +1,13 @@
 import calls { CallError }
 import test_tabs { css }
 import server/scenarios { becomes_true, wait }
-import ./bids { Offer }
+import ./bids
 import ./kit/common { in_march }
 import ./kit/scene {
   Cast, best_free_agents, bid_on, close_week, desk_of, in_week_one, set_deadline,
 }
+import ./kit/timeline { Timeline }
 import ./main { play }
-import ./timeline { timeline_with_deadline }
 
 test "the next deadline is a week on, unless that leaves less than a day" {
   deadline = in_march("03T20:00")
@@ -17,19 +17,18 @@ test "the next deadline is a week on, unless that leaves less than a day" {
 }
 
 test "a week closes at its deadline, and not a second before" {
-  var league = timeline_with_deadline()
-  league.bid("ann", Offer { amount: 0 })
-  wanted = league.desk("ann").claims[0].athlete.id
+  var league = Timeline.with_deadline()
+  league.bid_on("Ann", "X", 0)
   league.now = in_march("05T20:00") - 1s
-  expect league.close("ann") fails CallError(e)
+  expect league.close("Ann") fails CallError(e)
     and e.message == "Week 1 can't be closed before its deadline."
-  expect league.desk("ann").week == 1 and league.desk("ann").claims.size == 1
+  expect league.desk("Ann").week == 1 and league.desk("Ann").claims.size == 1
 
   league.now = in_march("05T20:00")
-  league.close("ann")
-  expect league.desk("ann").roster.any(athlete => athlete.id == wanted)
-  expect league.desk("ann").deadline == in_march("12T20:00")
-  expect league.close("ann") fails CallError(e)
+  league.close("Ann")
+  expect league.desk("Ann").roster.any(athlete => athlete.name == "X")
+  expect league.desk("Ann").deadline == in_march("12T20:00")
+  expect league.close("Ann") fails CallError(e)
     and e.message == "Week 2 can't be closed before its deadline."
 }
 
@@ -102,36 +101,36 @@ const is_final = "The deadline has passed, so it's final."
 const is_too_soon = "A deadline can only be brought forward to at least 24 hours from now."
 
 test "a deadline that has passed is final" {
-  var league = timeline_with_deadline()
-  league.bid("bo", Offer { amount: 40 })
+  var league = Timeline.with_deadline()
+  league.bid_on("Bo", "X", 40)
   league.now = in_march("05T20:00")
-  expect league.set_deadline("ann", in_march("07T20:00")) fails CallError(e)
+  expect league.set_deadline("Ann", in_march("07T20:00")) fails CallError(e)
     and e.message == is_final
-  expect league.set_deadline("ann", none) fails CallError(e) and e.message == is_final
-  expect league.bid("ann", Offer { amount: 41 }) fails CallError(e)
+  expect league.set_deadline("Ann", none) fails CallError(e) and e.message == is_final
+  expect league.bid_on("Ann", "X", 41) fails CallError(e)
     and e.message == "The deadline has passed, so claims are locked."
-  league.close("ann")
-  expect league.desk("bo").left == 60 and league.desk("ann").left == 100
+  league.close("Ann")
+  expect league.desk("Bo").left == 60 and league.desk("Ann").left == 100
 }
 
 test "a deadline can be put off, but not removed, or brought forward to within a day" {
-  var league = timeline_with_deadline()
-  expect league.set_deadline("ann", none) fails CallError(e)
+  var league = Timeline.with_deadline()
+  expect league.set_deadline("Ann", none) fails CallError(e)
     and e.message == "A deadline can't be removed."
-  expect league.set_deadline("ann", in_march("02T08:59")) fails CallError(e)
+  expect league.set_deadline("Ann", in_march("02T08:59")) fails CallError(e)
     and e.message == is_too_soon
-  league.set_deadline("ann", in_march("02T09:00"))
+  league.set_deadline("Ann", in_march("02T09:00"))
 
   league.now = in_march("02T08:50")
-  league.set_deadline("ann", in_march("02T10:00"))
-  expect league.set_deadline("ann", in_march("02T09:30")) fails CallError(e)
+  league.set_deadline("Ann", in_march("02T10:00"))
+  expect league.set_deadline("Ann", in_march("02T09:30")) fails CallError(e)
     and e.message == is_too_soon
-  expect league.desk("bo").deadline == in_march("02T10:00")
+  expect league.desk("Bo").deadline == in_march("02T10:00")
 
   in_a_year = league.now + one_day * 365
-  expect league.set_deadline("ann", in_a_year + 1ms) fails CallError(e)
+  expect league.set_deadline("Ann", in_a_year + 1ms) fails CallError(e)
     and e.message == "Choose a time within the next year."
-  league.set_deadline("ann", in_a_year)
+  league.set_deadline("Ann", in_a_year)
 }
 
 test "the commissioner is warned about a first deadline, and can't move one that has passed"

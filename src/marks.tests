@@ -1,9 +1,6 @@
 // Who is marked, and for whom.
-import calls { Edit, Seen }
-import ./bids { Offer }
 import ./kit/common { in_march }
-import ./timeline { Timeline }
-import ./trading_league { id_of, swap, trading_league }
+import ./kit/timeline { Timeline, swap }
 
 // The names of those whom `who` sees marked "In an offer", and then "Named as a drop".
 fn marked(league: Timeline, who: Str) -> (Text, Text) {
@@ -17,14 +14,14 @@ fn names_of(league: Timeline, ids: [Int]) -> Text {
 }
 
 test "an offer marks its athletes for its two managers, and not for the commissioner" {
-  var league = trading_league()
+  var league = Timeline.in_week_one()
   _ = league.offer("Bo", "Cy", swap("B1", "C1"))
   expect marked(league, each("Bo", "Cy")) == ("B1 C1", "")
   expect marked(league, "Ann") == ("", "")
 }
 
 test "an athlete in two offers stays marked when one is withdrawn" {
-  var league = trading_league()
+  var league = Timeline.in_week_one()
   _ = league.offer("Bo", "Cy", swap("B1", "C1"))
   _ = league.offer("Bo", "Ann", swap("B1", "A1"))
   expect marked(league, "Bo") == ("A1 B1 C1", "") and marked(league, "Cy") == ("B1 C1", "")
@@ -33,28 +30,20 @@ test "an athlete in two offers stays marked when one is withdrawn" {
 }
 
 test "a drop is marked for its manager alone, while any claim names it" {
-  var league = trading_league()
+  var league = Timeline.in_week_one()
   league.bid_on("Bo", "X", 10, "B2")
   league.bid_on("Bo", "Y", 5, "B2")
   expect marked(league, "Bo") == ("", "B2")
   expect marked(league, "Ann") == ("", "") and marked(league, "Cy") == ("", "")
 
-  [x, y] = league.desk("Bo").claims else panic("not two claims")
-  league.change(
-    "Bo",
-    (user, db, tx) => bids.withdraw(user, edit db, edit tx, x.target, Seen.of(x.offer)),
-  )
+  league.withdraw_claim("Bo", "X")
   expect marked(league, "Bo") == ("", "B2")
-  change = Edit.of(y.offer, Offer { amount: 5, drop: id_of("B3") })
-  league.change("Bo", (user, db, tx) => {
-    _ = bids.change(user, edit db, edit tx, y.target, change)
-  })
-
+  league.change_claim("Bo", "Y", 5, "B3")
   expect marked(league, "Bo") == ("", "B3")
 }
 
 test "a drop who is traded away loses both marks, and gets one back if they return" {
-  var league = trading_league()
+  var league = Timeline.in_week_one()
   shown = league.offer("Bo", "Cy", swap("B1", "C1"))
   league.bid_on("Bo", "X", 10, "B1")
   expect marked(league, "Bo") == ("B1 C1", "B1") and marked(league, "Cy") == ("B1 C1", "")
@@ -66,7 +55,7 @@ test "a drop who is traded away loses both marks, and gets one back if they retu
 }
 
 test "an offer marks its sender's drops too, until it's declined or its week closes" {
-  var league = trading_league(roster_limit: 6)
+  var league = Timeline.in_week_one(roster_limit: 6)
   shown = league.offer("Bo", "Cy", swap("B1", "C1 C2", drops: "B6"))
   expect ["Bo", "Cy"].all(who => marked(league, who) == ("B1 B6 C1 C2", ""))
   if each(true, false) { league.decline("Cy", shown) } else { league.close("Ann") }
@@ -74,7 +63,7 @@ test "an offer marks its sender's drops too, until it's declined or its week clo
 }
 
 test "a claim that a trade has made invalid still marks its drop" {
-  var league = trading_league()
+  var league = Timeline.in_week_one()
   league.bid_on("Bo", "X", 80, "B2")
   league.trade("Bo", "Cy", swap("", "C1", pays: 30))
   expect league.invalid_claims("Bo") == [("X", :over_allowance(70))]
@@ -82,8 +71,7 @@ test "a claim that a trade has made invalid still marks its drop" {
 }
 
 test "an offer's marks go at the deadline, and a drop's at the close, even if its claim loses" {
-  var league = trading_league()
-  league.set_deadline("Ann", in_march("05T20:00"))
+  var league = Timeline.with_deadline()
   _ = league.offer("Bo", "Cy", swap("B1", "C1"))
   league.bid_on("Bo", "X", 10, "B2")
   if each(false, true) { league.bid_on("Cy", "X", 11) }
@@ -96,7 +84,7 @@ test "an offer's marks go at the deadline, and a drop's at the close, even if it
 }
 
 test "an open offer doesn't mark an athlete whom another trade has taken" {
-  var league = trading_league()
+  var league = Timeline.in_week_one()
   _ = league.offer("Bo", "Cy", swap("B1", "C1"))
   league.trade("Bo", "Ann", swap("B1", "A1"))
   expect ["Bo", "Cy"].all(who => marked(league, who) == ("C1", ""))

@@ -2,25 +2,23 @@ import random
 import tasks
 import server/scenarios { kill, start }
 import ./game/computer
-import ./kit/common { in_march }
+import ./kit/common { in_march, refusal_of }
 import ./kit/scene { Cast, desk_of, in_week_one, make_offer }
+import ./kit/timeline { Timeline, id_of, swap }
 import ./main { play }
-import ./market
-import ./results
 import ./seasons
 import ./trades { ListedSide, Tray }
-import ./trading_league { id_of, refusal_of, swap, trading_league }
 import ./weeks
 
 test "an offer that breaks a rule is refused, with the reason" {
-  var league = trading_league(has_computer: true)
+  var league = Timeline.in_week_one(has_computer: true)
   for (to, terms, reason) in [
     ("Cy", swap("", "", pays: 10), "At least one athlete has to change teams."),
     ("Cy", swap("B1 B2 B3 B4", "C1"), "Each side can only give up to 3 athletes."),
     ("Cy", swap("B1", "C1", pays: 101), "You only have $100 left."),
-    ("Cy", swap("B1", "C1", receives: 101), "Cy has only $100 left."),
+    ("Cy", swap("B1", "C1", receives: 101), "Rams has only $100 left."),
     ("Cy", swap("B1", "C1", pays: 1, receives: 1), "Only one side can add dollars."),
-    ("Cy", swap("B1", "A1"), "A1 doesn't play for Cy."),
+    ("Cy", swap("B1", "A1"), "A1 doesn't play for Rams."),
     ("Cy", swap("X", "C1"), "X isn't on your roster."),
     ("Cy", Terms { gives: [-1] }, "That athlete isn't on your roster."),
     ("Cy", swap("B1 B1", "C1"), "An athlete can only be named once."),
@@ -49,17 +47,17 @@ test "an offer that breaks a rule is refused, with the reason" {
 }
 
 test "a manager has one open offer to each team, and sees how the latest ended" {
-  var league = trading_league()
+  var league = Timeline.in_week_one()
   first = league.offer("Bo", "Cy", swap("B1", "C1"))
   expect refusal_of(() => { _ = league.offer("Bo", "Cy", swap("B2", "C2")) })
-    == "You already have an open offer to Cy. Withdraw that one first."
+    == "You already have an open offer to Rams. Withdraw that one first."
   _ = league.offer("Cy", "Bo", swap("C1", "B1"))
   expect league.tray("Ann") == Tray {}
 
   league.decline("Ann", league.offer("Bo", "Ann", swap("B1", "A1")))
   league.withdraw_offer("Bo", "Cy")
   expect league.tray("Bo").sent.map(it => (it.receiver.team, it.status))
-    == [("Ann", :declined), ("Cy", :withdrawn)]
+    == [("Owls", :declined), ("Rams", :withdrawn)]
   expect league.tray("Cy").waiting == [] and league.tray("Ann") == Tray {}
   expect refusal_of(() => league.decline("Cy", first)) == "That offer has already been withdrawn."
 
@@ -70,8 +68,7 @@ test "a manager has one open offer to each team, and sees how the latest ended" 
 }
 
 test "an offer lapses when claims lock, and is forgotten when the week closes" {
-  var league = trading_league()
-  league.set_deadline("Ann", in_march("05T20:00"))
+  var league = Timeline.with_deadline()
   shown = league.offer("Bo", "Cy", swap("B1", "C1"))
   league.now = in_march("05T20:00") - 1ms
   expect league.tray("Cy").waiting.size == 1 and not league.tray("Bo").sent[0].has_lapsed
@@ -95,7 +92,7 @@ fn summary(side: ListedSide) -> Text {
 }
 
 test "only its receiver accepts an offer, once, and the trade is logged at once" {
-  var league = trading_league()
+  var league = Timeline.in_week_one()
   shown = league.offer("Bo", "Cy", swap("B1", "C1", pays: 30))
   expect league.tray("Ann") == Tray {} and league.trade_log("Ann") == []
   for who in ["Ann", "Bo"] {
@@ -111,7 +108,7 @@ test "only its receiver accepts an offer, once, and the trade is logged at once"
   expect league.holdings("Cy") == "B1 C2 C3 C4 C5 C6 $130"
   expect league.tray("Bo").sent[0].status is :accepted
   expect league.trade_log("Ann").flat_map(it => [summary(it.sender), summary(it.receiver)])
-    == ["Bo gives [B1], pays $30 and drops []", "Cy gives [C1], pays $0 and drops []"]
+    == ["Elks gives [B1], pays $30 and drops []", "Rams gives [C1], pays $0 and drops []"]
 
   expect refusal_of(() => league.bid_on("Cy", "X", 131)) == "You only have $130 left."
   league.bid_on("Cy", "X", 130)
@@ -120,7 +117,7 @@ test "only its receiver accepts an offer, once, and the trade is logged at once"
 }
 
 test "a receiver drops just enough, and nobody gets that athlete until the next week" {
-  var league = trading_league(roster_limit: 6, has_computer: true)
+  var league = Timeline.in_week_one(roster_limit: 6, has_computer: true)
   shown = league.offer("Bo", "Cy", swap("B1 B2", "C1"))
   for drops in ["", "C2 C3"] {
     expect refusal_of(() => league.accept("Cy", shown, drops))
@@ -133,12 +130,11 @@ test "a receiver drops just enough, and nobody gets that athlete until the next 
   league.accept("Cy", shown, "C2")
   expect league.holdings("Bo") == "B3 B4 B5 B6 C1 $100"
   expect league.holdings("Cy") == "B1 B2 C3 C4 C5 C6 $100"
-  expect summary(league.trade_log("Ann")[0].receiver) == "Cy gives [C1], pays $0 and drops [C2]"
+  expect summary(league.trade_log("Ann")[0].receiver) == "Rams gives [C1], pays $0 and drops [C2]"
 
   expect refusal_of(() => league.bid_on("Ann", "C2", 5, "A1"))
     == "C2 was dropped in a trade, and can't be claimed until next week."
-  expect market.free_agents(backend.fake_user("Ann"), league.db, "L").map(it => it.name)
-    == ["X", "Y", "Z"]
+  expect league.free_agents().map(it => it.name) == ["X", "Y", "Z"]
 
   // But for the hold, the computer team would bid on C2.
   var season = league.season(), rng = random.new(1)
@@ -146,16 +142,16 @@ test "a receiver drops just enough, and nobody gets that athlete until the next 
   wanted = computer.bids("Tin", season.ledger, season.athletes, edit rng)
   expect wanted.map(bid => bid.athlete) == [id_of("C2")]
   league.close("Ann")
-  expect results.report(backend.fake_user("Tin"), league.db, "L", 1)?.claims.size == 0
+  expect league.report("Tin").claims.size == 0
   league.bid_on("Ann", "C2", 5, "A1")
 }
 
 test "an offer is checked again when it's accepted, and a refusal leaves it open" {
-  var league = trading_league()
+  var league = Timeline.in_week_one()
   shown = league.offer("Bo", "Cy", swap("B1", "C1 C2 C3", drops: "B2"))
   for (there, back, reason) in [
-    (swap("B1", "A1"), swap("A1", "B1"), "B1 doesn't play for Bo."),
-    (swap("B2", "A2"), swap("A2", "B2"), "B2 doesn't play for Bo."),
+    (swap("B1", "A1"), swap("A1", "B1"), "B1 doesn't play for Elks."),
+    (swap("B2", "A2"), swap("A2", "B2"), "B2 doesn't play for Elks."),
   ] {
     league.trade("Bo", "Ann", there)
     expect refusal_of(() => league.accept("Cy", shown)) == reason
@@ -164,20 +160,19 @@ test "an offer is checked again when it's accepted, and a refusal leaves it open
 
   league.accept("Cy", shown)
   expect league.holdings("Bo") == "B3 B4 B5 B6 C1 C2 C3 $100"
-  expect summary(league.trade_log("Ann")[0].sender) == "Bo gives [B1], pays $0 and drops [B2]"
+  expect summary(league.trade_log("Ann")[0].sender) == "Elks gives [B1], pays $0 and drops [B2]"
 }
 
 test "a sender's drops have to be just enough when the offer is accepted, too" {
-  var league = trading_league()
+  var league = Timeline.in_week_one()
   shown = league.offer("Bo", "Cy", swap("B1", "C1 C2 C3", drops: "B2"))
   league.trade("Bo", "Ann", if each(true, false) { swap("B6", "") } else { swap("", "A6") })
   expect refusal_of(() => league.accept("Cy", shown))
-    == "Bo would now have to drop a different number of athletes, so ask for a new offer."
+    == "Elks would now have to drop a different number of athletes, so ask for a new offer."
 }
 
 test "an offer isn't accepted from an old screen, at the deadline or in the next week" {
-  var league = trading_league()
-  league.set_deadline("Ann", in_march("05T20:00"))
+  var league = Timeline.with_deadline()
   (dear, cheap) = (swap("B1", "C1", pays: 30), swap("B1", "C1", pays: 3))
   opened = league.offer("Bo", "Cy", dear)
   league.withdraw_offer("Bo", "Cy")
@@ -206,7 +201,7 @@ test "an offer isn't accepted from an old screen, at the deadline or in the next
 }
 
 test "a team completes five trades a week, whoever offers them" {
-  var league = trading_league()
+  var league = Timeline.in_week_one()
   from_bo = league.offer("Bo", "Ann", swap("B6", "A6"))
   to_bo = league.offer("Ann", "Bo", swap("A6", "B6"))
   for i in 1..=3 { league.trade("Bo", "Cy", swap("B{i}", "C{i}")) }
@@ -214,7 +209,7 @@ test "a team completes five trades a week, whoever offers them" {
   expect ["Ann", "Bo"].map(who => league.tray(who).trades_left) == [5, 0]
 
   own = "You've already completed 5 trades this week."
-  theirs = "Bo has already completed 5 trades this week."
+  theirs = "Elks has already completed 5 trades this week."
   expect refusal_of(() => league.accept("Bo", to_bo)) == own
   expect refusal_of(() => league.accept("Ann", from_bo)) == theirs
   league.decline("Bo", to_bo)
@@ -228,14 +223,14 @@ test "a team completes five trades a week, whoever offers them" {
 }
 
 test "an athlete scores for their new team from this week's games, and earlier points stay" {
-  var league = trading_league()
+  var league = Timeline.in_week_one()
   league.close("Ann")
   league.trade("Bo", "Cy", swap("B2", "C2"))
   league.close("Ann")
 
   pool = league.season().athletes
   standings = seasons.standings(backend.fake_user("Ann"), league.db, "L")
-  bo = standings.first_where(it => it.team.id == "Bo") else panic("Bo has no standing")
+  bo = standings.first_where(it => it.team.id == "Bo") else panic("Elks has no standing")
   kept = ["B1", "B3", "B4", "B5", "B6"].sum(name => pool[id_of(name)].scores.sum())
   expect bo.points == kept + pool[id_of("B2")].scores[0] + pool[id_of("C2")].scores[1]
   expect league.season().ledger.priority == ["Ann", "Bo", "Cy"]

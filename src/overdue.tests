@@ -2,7 +2,6 @@ import calls { CallError }
 import tasks
 import test_tabs { css }
 import server/scenarios { becomes_true, move_clock, wait }
-import ./bids { Offer }
 import ./commissioner
 import ./kit/accounts { joined, signed_in }
 import ./kit/common { in_march }
@@ -10,57 +9,57 @@ import ./kit/scene {
   Cast, best_free_agents, bid_on, close_week, desk_of, in_preseason, in_week_one, set_deadline,
   standing_of, start_season,
 }
+import ./kit/timeline { Timeline }
 import ./leagues
 import ./main { play }
 import ./people
-import ./timeline { Timeline, new_timeline, timeline_with_deadline }
 import ./weeks
 
 fn is_overdue_from(league: Timeline, at: Moment) -> Bool {
   var later = copy league
   later.now = at - 1ms
-  was_early = ["ann", "bo", "cy"].any(who => later.desk(who).is_overdue)
+  was_early = ["Ann", "Bo", "Cy"].any(who => later.desk(who).is_overdue)
   later.now = at
-  not was_early and ["ann", "bo", "cy"].all(who => later.desk(who).is_overdue)
+  not was_early and ["Ann", "Bo", "Cy"].all(who => later.desk(who).is_overdue)
 }
 
 test "a week is overdue from 72 hours after its deadline" {
-  var league = timeline_with_deadline()
+  var league = Timeline.with_deadline()
   expect is_overdue_from(league, in_march("08T20:00"))
-  league.set_deadline("ann", in_march("25T20:00"))
+  league.set_deadline("Ann", in_march("25T20:00"))
   expect is_overdue_from(league, in_march("28T20:00"))
 }
 
 test "with no deadline, a week is overdue from 336 hours after it opened" {
-  var league = new_timeline()
+  var league = Timeline.in_week_one()
   expect is_overdue_from(league, in_march("15T09:00"))
   league.now = in_march("01T10:00")
-  league.close("ann")
+  league.close("Ann")
   expect is_overdue_from(league, in_march("15T10:00"))
   league.now = in_march("04T10:00")
-  league.close("ann")
+  league.close("Ann")
   expect is_overdue_from(league, in_march("18T10:00"))
 }
 
 test "handing over restarts a wait that has begun, but doesn't shorten one that hasn't" {
-  var league = timeline_with_deadline()
+  var league = Timeline.with_deadline()
   league.now = in_march("04T12:00")
-  league.hand_over("ann", "bo")
+  league.hand_over("Ann", "Bo")
   expect is_overdue_from(league, in_march("08T20:00"))
   league.now = in_march("06T12:00")
-  league.hand_over("bo", "cy")
+  league.hand_over("Bo", "Cy")
   expect is_overdue_from(league, in_march("09T12:00"))
 
-  league = new_timeline()
+  league = Timeline.in_week_one()
   league.now = in_march("04T12:00")
-  league.hand_over("ann", "bo")
+  league.hand_over("Ann", "Bo")
   expect is_overdue_from(league, in_march("18T12:00"))
 }
 
 test "a commissioner gains no time by handing the job to themselves" {
-  var league = timeline_with_deadline()
+  var league = Timeline.with_deadline()
   league.now = in_march("08T19:00")
-  league.hand_over("ann", "ann")
+  league.hand_over("Ann", "Ann")
   expect is_overdue_from(league, in_march("08T20:00"))
 }
 
@@ -71,80 +70,80 @@ fn with_no_start(take league: Timeline) -> Timeline {
 }
 
 test "a saved week with no record of its opening is only overdue if it has a deadline" {
-  var league = with_no_start(new_timeline())
-  league.hand_over("ann", "bo")
+  var league = with_no_start(Timeline.in_week_one())
+  league.hand_over("Ann", "Bo")
   league.now += 10_000h
-  expect not league.desk("cy").is_overdue
-  expect is_overdue_from(with_no_start(timeline_with_deadline()), in_march("08T20:00"))
+  expect not league.desk("Cy").is_overdue
+  expect is_overdue_from(with_no_start(Timeline.with_deadline()), in_march("08T20:00"))
 }
 
 test "a saved week that isn't the first opened when the one before it closed" {
-  var league = new_timeline()
+  var league = Timeline.in_week_one()
   league.now = in_march("01T10:00")
-  league.close("ann")
+  league.close("Ann")
   expect is_overdue_from(with_no_start(league), in_march("15T10:00"))
 }
 
 const is_not_overdue = "Week 1 isn't overdue, so you can't take over."
 
 test "a manager takes over an overdue week, and the old commissioner keeps her claim" {
-  var league = timeline_with_deadline()
-  league.bid("ann", Offer { amount: 30 })
-  anns = copy league.desk("ann").claims
+  var league = Timeline.with_deadline()
+  league.bid_on("Ann", "X", 30)
+  anns = copy league.desk("Ann").claims
   league.now = in_march("08T19:59")
-  expect league.take_over("bo", 1) fails CallError(e) and e.message == is_not_overdue
+  expect league.take_over("Bo", 1) fails CallError(e) and e.message == is_not_overdue
   league.now = in_march("08T20:00")
-  expect league.take_over("ann", 1) fails CallError(e)
+  expect league.take_over("Ann", 1) fails CallError(e)
     and e.message == "You're already the commissioner."
-  league.take_over("bo", 1)
+  league.take_over("Bo", 1)
 
   league.now = in_march("08T20:01")
-  expect league.take_over(each("ann", "cy"), 1) fails CallError(e) and e.message == is_not_overdue
-  expect league.close("ann") fails CallError(e)
+  expect league.take_over(each("Ann", "Cy"), 1) fails CallError(e) and e.message == is_not_overdue
+  expect league.close("Ann") fails CallError(e)
     and e.message == "Only the commissioner can do that."
-  expect league.desk("ann").claims == anns and league.desk("bo").claims.is_empty()
-  expect league.desk("bo").week == 1 and league.desk("bo").deadline == in_march("05T20:00")
+  expect league.desk("Ann").claims == anns and league.desk("Bo").claims.is_empty()
+  expect league.desk("Bo").week == 1 and league.desk("Bo").deadline == in_march("05T20:00")
 
   league.now = in_march("08T20:05")
-  league.close("bo")
-  expect league.desk("ann").left == 70 and league.desk("ann").deadline == in_march("12T20:00")
+  league.close("Bo")
+  expect league.desk("Ann").left == 70 and league.desk("Ann").deadline == in_march("12T20:00")
 }
 
 test "a new commissioner who does nothing is replaced 72 hours later" {
-  var league = timeline_with_deadline()
+  var league = Timeline.with_deadline()
   league.now = in_march("08T20:00")
-  league.take_over("bo", 1)
+  league.take_over("Bo", 1)
   league.now = in_march("11T19:59")
-  expect league.take_over("cy", 1) fails CallError(e) and e.message == is_not_overdue
+  expect league.take_over("Cy", 1) fails CallError(e) and e.message == is_not_overdue
   league.now = in_march("11T20:00")
-  league.take_over("cy", 1)
+  league.take_over("Cy", 1)
   league.now = in_march("11T20:05")
-  league.close("cy")
-  expect league.desk("cy").deadline == in_march("19T20:00")
+  league.close("Cy")
+  expect league.desk("Cy").deadline == in_march("19T20:00")
 }
 
 test "with no deadline, a manager takes over 14 days after the week opened" {
-  var league = new_timeline()
+  var league = Timeline.in_week_one()
   league.now = in_march("01T10:00")
-  league.close("ann")
+  league.close("Ann")
   league.now = in_march("15T09:59")
-  expect league.take_over("bo", 2) fails CallError(e) and e.kind is :forbidden
+  expect league.take_over("Bo", 2) fails CallError(e) and e.kind is :forbidden
   league.now = in_march("15T10:00")
-  expect league.take_over("di", 2) fails CallError(e) and e.kind is :not_found
-  expect league.take_over("bo", 1) fails CallError(e) and e.message == "Week 1 has already closed."
-  league.take_over("bo", 2)
-  expect league.commissioner() == "bo"
+  expect league.take_over("Di", 2) fails CallError(e) and e.kind is :not_found
+  expect league.take_over("Bo", 1) fails CallError(e) and e.message == "Week 1 has already closed."
+  league.take_over("Bo", 2)
+  expect league.commissioner_id() == "Bo"
 }
 
 test "a first deadline gives the commissioner of an overdue week until 72 hours after it" {
-  var league = new_timeline()
+  var league = Timeline.in_week_one()
   league.now = in_march("16T09:00")
-  expect league.desk("bo").is_overdue
-  league.set_deadline("ann", in_march("17T09:00"))
+  expect league.desk("Bo").is_overdue
+  league.set_deadline("Ann", in_march("17T09:00"))
   league.now = each(in_march("16T09:00"), in_march("20T08:59"))
-  expect league.take_over("bo", 1) fails CallError(e) and e.message == is_not_overdue
+  expect league.take_over("Bo", 1) fails CallError(e) and e.message == is_not_overdue
   league.now = in_march("20T09:00")
-  league.take_over("bo", 1)
+  league.take_over("Bo", 1)
 }
 
 test "nobody takes over before the season or after it, and a stranger never does" with scenarios {

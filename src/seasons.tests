@@ -6,36 +6,9 @@ import ./kit/scene {
   Cast, best_free_agents, bid_on, close_week, code_of, desk_of, in_preseason, in_week_one,
   new_league, standing_of, start_season,
 }
-import ./league { League, Name, Settings, Team }
 import ./main { play }
-import ./state { empty_state }
 
-// The league L, for tests that call the exports directly. Ann is the commissioner, and Tin is a
-// computer team. Each team has $100, six athletes and two open spots.
-pub fn state_in_week_one(seed: Int) -> State {
-  team_ids: List<Text> = ["bo", "tin", "ann", "cy"]
-  var db = empty_state(), rng = random.new(seed), ledger = Ledger(100, 8, team_ids)
-  pool = athletes.invent(team_ids.size, edit rng)
-  draft.deal(edit ledger, pool)
-  settings = Settings { name: "Sunday League", roster_limit: 8 }
-  db.leagues.insert("L", League { commissioner_id: "ann", invite_code: "code", settings })
-  for id in team_ids {
-    db.teams.insert(("L", id), Team { name: Name(id), is_computer: id == "tin" })
-  }
-
-  db.seasons.insert("L", Season { week: 1, last_week: settings.weeks, ledger, athletes: pool })
-  db
-}
-
-// The league L before its season, with Ann as its commissioner.
-pub fn state_in_preseason() -> State {
-  var db = empty_state()
-  settings = Settings { name: "Sunday League" }
-  db.leagues.insert("L", League { commissioner_id: "ann", invite_code: "code", settings })
-  for id in ["ann", "bo", "cy"] { db.teams.insert(("L", id), Team { name: Name(id) }) }
-  db
-}
-
+// For the kit, which can't see a Kickoff's fields.
 pub fn kickoff_with_seed(overview: Overview, seed: Int) -> Kickoff {
   Kickoff { seen: Seen.of(overview), seed }
 }

@@ -2,6 +2,7 @@
 // would notice if a rule were weakened or removed.
 import ./league { OfferStatus, Terms }
 
+// For other tests, which can't see the private tables.
 pub fn empty_state() -> State { State {} }
 
 // Ann is the commissioner of the leagues L and S, which Bo and Cy have joined. S is in week 2,

@@ -7,10 +7,10 @@ import ./commissioner
 import ./invitations
 import ./kit/accounts { joined }
 import ./kit/scene { Cast, close_week, code_of, in_preseason, new_league, start_season }
+import ./kit/timeline { Timeline }
 import ./leagues { league_with_id }
 import ./main { play }
 import ./results
-import ./seasons { state_in_preseason }
 import ./state { empty_state }
 
 test "a manager renames their team, but not to another's name" with scenarios, test_tabs {
@@ -130,10 +130,10 @@ test "a team's name can't turn the rest of a sentence backward" with scenarios {
 }
 
 test "two teams that were saved with the same name can each keep it, but not respell it" {
-  var db = state_in_preseason()
-  db.teams.put(("L", "ann"), Team { name: "Red Sox" })
-  db.teams.put(("L", "bo"), Team { name: "RedSox" })
-  (id, name) = each(("ann", Name("Red Sox")), ("bo", Name("RedSox")))
+  var db = Timeline.in_preseason().db
+  db.teams.put(("L", "Ann"), Team { name: "Red Sox" })
+  db.teams.put(("L", "Bo"), Team { name: "RedSox" })
+  (id, name) = each(("Ann", Name("Red Sox")), ("Bo", Name("RedSox")))
   user = backend.fake_user(id)
   expect rename(user, edit db, "L", Edit.of(name, name)) == name
   expect rename(user, edit db, "L", Edit.of(name, "RED SOX")) fails calls.CallError(e)

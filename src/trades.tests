@@ -1,24 +1,16 @@
 // What a trade does to pending claims.
-import calls { Edit, Seen }
-import ./bids { Offer }
-import ./results { Report }
-import ./timeline { Timeline }
-import ./trading_league { id_of, swap, trading_league }
-
-fn report_of(league: Timeline, who: Str) -> Report {
-  results.report(backend.fake_user(who), league.db, "L", 1) else panic("no week has closed")
-}
+import ./kit/timeline { Timeline, swap }
 
 fn verdicts(league: Timeline, who: Str) -> List<Text> {
-  report_of(league, who).claims.map(it => "{it.athlete.name}: {it.verdict.label}. {it.reason}")
+  league.report(who).claims.map(it => "{it.athlete.name}: {it.verdict.label}. {it.reason}")
 }
 
 fn awards(league: Timeline) -> List<(Text, Text, Bool)> {
-  report_of(league, "Cy").moves.map(it => (it.team, it.athlete.name, it.won_tie))
+  league.report("Cy").moves.map(it => (it.team, it.athlete.name, it.won_tie))
 }
 
 fn with_five_claims() -> Timeline {
-  var league = trading_league()
+  var league = Timeline.in_week_one()
   league.bid_on("Bo", "X", 80)
   league.bid_on("Bo", "Y", 20, "B1")
   league.bid_on("Bo", "Z", 10)
@@ -28,7 +20,7 @@ fn with_five_claims() -> Timeline {
 }
 
 test "a claim that a trade has made invalid is marked, fails first and makes no tie" {
-  var league = with_five_claims(), quiet = trading_league()
+  var league = with_five_claims(), quiet = Timeline.in_week_one()
   terms = swap("B1", "C1", pays: 30)
   warnings = league.forecast("Bo", terms)
   expect warnings == [("X", :over_allowance(70)), ("Y", :drop_gone)]
@@ -50,7 +42,7 @@ test "a claim that a trade has made invalid is marked, fails first and makes no 
     "Y: Not valid. A trade took B1, whom this claim would have dropped.",
     "Z: Won. This filled an open spot.",
   ]
-  expect awards(league) == [("Ann", "Y", false), ("Bo", "Z", false), ("Ann", "X", false)]
+  expect awards(league) == [("Owls", "Y", false), ("Elks", "Z", false), ("Owls", "X", false)]
   expect ["Ann", "Bo", "Cy"].map(who => league.desk(who).left) == [75, 60, 130]
   expect league.season().ledger.priority == ["Ann", "Bo", "Cy"]
 }
@@ -67,12 +59,12 @@ test "a claim counts again if a later trade makes it valid" {
     "Y: Not valid. A trade took B1, whom this claim would have dropped.",
     "Z: Not enough left. After winning X for $80, you had $0 left.",
   ]
-  expect verdicts(league, "Ann") == ["Y: Won. You dropped A1.", "X: Outbid. Bo won with $80."]
+  expect verdicts(league, "Ann") == ["Y: Won. You dropped A1.", "X: Outbid. Elks won with $80."]
   expect ["Ann", "Bo", "Cy"].map(who => league.desk(who).left) == [80, 0, 120]
 }
 
 test "claims with no drop fail if a trade fills the roster, and not if it's declined" {
-  var league = trading_league()
+  var league = Timeline.in_week_one()
   league.bid_on("Bo", "X", 10)
   league.bid_on("Bo", "Y", 10)
   league.bid_on("Ann", "X", 11)
@@ -88,25 +80,15 @@ test "claims with no drop fail if a trade fills the roster, and not if it's decl
     == if is_accepted {
       ["X: {filled}", "Y: {filled}"]
     } else {
-      ["X: Outbid. Ann won with $11.", "Y: Won. This filled an open spot."]
+      ["X: Outbid. Owls won with $11.", "Y: Won. This filled an open spot."]
     }
 }
 
 test "an invalid claim can be changed to a valid one, or withdrawn" {
   var league = with_five_claims()
   league.trade("Bo", "Cy", swap("B1", "C1", pays: 30))
-  [x, y, _] = league.desk("Bo").claims else panic("not three claims")
-  league.change("Bo", (user, db, tx) => {
-    _ = bids.change(user, edit db, edit tx, y.target, Edit.of(y.offer, Offer {
-      amount: 20,
-      drop: id_of("C1"),
-    }))
-  })
-
+  league.change_claim("Bo", "Y", 20, "C1")
   expect league.invalid_claims("Bo") == [("X", :over_allowance(70))]
-  league.change(
-    "Bo",
-    (user, db, tx) => bids.withdraw(user, edit db, edit tx, x.target, Seen.of(x.offer)),
-  )
+  league.withdraw_claim("Bo", "X")
   expect league.invalid_claims("Bo") == [] and league.desk("Bo").claims.size == 2
 }

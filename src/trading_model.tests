@@ -1,14 +1,10 @@
 // Any series of offers, claims and closings, against a plain model of the rules for trades. It
 // shares no code with the ledger, and takes each week's winning claims from the results.
-import calls { CallError }
-import error
-import server/backend
 import ./game/ledger { Dollars }
+import ./kit/common { refusal_of }
+import ./kit/timeline { Timeline }
 import ./league { Terms }
 import ./offers { ShownOffer }
-import ./results
-import ./timeline { Timeline }
-import ./trading_league { trading_league }
 
 const people: List<Text> = ["Ann", "Bo", "Cy"]
 const roster_limit = 7
@@ -108,11 +104,6 @@ fn drops_for(team: ModelTeam, given: Int, gotten: Int, slip: u8) -> List<Int> {
 // The real league and the model, with each offer as its receiver was shown it.
 data Pair { league: Timeline, model: Model, shown: List<ShownOffer> = [] }
 
-fn is_done(call: fn() fails CallError | error.Error) -> Bool {
-  call() catch CallError(_) { return false }
-  true
-}
-
 fn Pair.offer(edit self, wish: Wish) {
   from = Int(wish.from % 3)
   to = (from + (if wish.to { 1 } else { 2 })) % 3
@@ -121,8 +112,8 @@ fn Pair.offer(edit self, wish: Wish) {
   (pays, receives) = dollars[wish.dollars % dollars.size]
   drops = drops_for(@model.teams[from], gives.size, gets.size, wish.slip)
   terms = Terms { gives, gets, pays, receives, drops }
-  expect is_done(() => @shown.push(@league.offer(people[from], people[to], terms)))
-    == @model.make(ModelOffer { from, to, terms })
+  refusal = refusal_of(() => @shown.push(@league.offer(people[from], people[to], terms)))
+  expect (refusal is none) == @model.make(ModelOffer { from, to, terms })
 }
 
 fn Pair.accept(edit self, index: Int, slip: u8) {
@@ -137,15 +128,15 @@ fn Pair.accept(edit self, index: Int, slip: u8) {
   }
 
   (earlier, shown) = (copy @league, copy @shown[index])
-  was_done = is_done(() => {
+  refusal = refusal_of(() => {
     @league.change(
       people[to],
       (user, db, tx) => offers.accept(user, edit db, edit tx, shown, drops),
     )
   })
 
-  expect was_done == @model.accept(index, drops)
-  if not was_done { return }
+  expect (refusal is none) == @model.accept(index, drops)
+  if refusal is not none { return }
 
   // No claim has changed, and each manager was warned of just those that became invalid.
   for (who, own_terms) in [(people[from], terms), (people[to], flipped)] {
@@ -164,15 +155,15 @@ fn Pair.bid(edit self, who: Int, athlete: Int, amount: Dollars, drop: Int?) {
     and amount <= team.money
     and (drop is not none or team.roster.size < roster_limit)
   name = drop.map(id => pool[id].name)
-  expect is_done(() => @league.bid_on(people[who], pool[athlete].name, amount, name)) == is_valid
+  refusal = refusal_of(() => @league.bid_on(people[who], pool[athlete].name, amount, name))
+  expect (refusal is none) == is_valid
 }
 
 fn Pair.close(edit self) {
   pending = people.map(who => @league.desk(who).claims)
   @league.close("Ann")
   for who, claims in pending {
-    report =
-      results.report(backend.fake_user(people[who]), @league.db, "L", none) else panic("no report")
+    report = @league.report(people[who])
     expect report.claims.map(it => it.athlete.id) == claims.map(it => it.athlete.id)
     for i, placed in claims {
       expect (report.claims[i].verdict is :not_valid) == (placed.invalid is not none)
@@ -201,7 +192,8 @@ fn Pair.run(edit self, step: Step) {
     :decline(age) => if count > 0 {
       index = count - 1 - age % min(count, 4)
       (who, shown) = (copy people[@model.offers[index].to], copy @shown[index])
-      expect is_done(() => @league.decline(who, shown)) == @model.offers[index].is_open
+      refusal = refusal_of(() => @league.decline(who, shown))
+      expect (refusal is none) == @model.offers[index].is_open
       @model.offers[index].is_open = false
     }
     :bid(who, athlete, price, drop) => {
@@ -219,7 +211,7 @@ fn Pair.run(edit self, step: Step) {
 test "trading follows the model, and makes and loses no dollars" (steps: Steps) {
   set_time_limit(120s)
   teams = List.filled_by(3, team => ModelTeam { roster: List.filled_by(6, i => 6 * team + i) })
-  var pair = Pair { league: trading_league(), model: Model { teams } }
+  var pair = Pair { league: Timeline.in_week_one(), model: Model { teams } }
   for step in steps {
     pair.run(step)
     desks = people.map(who => pair.league.desk(who))
@@ -235,7 +227,7 @@ test "trading follows the model, and makes and loses no dollars" (steps: Steps) 
       }
     }
 
-    won = results.log(backend.fake_user("Ann"), pair.league.db, "L").sum(move => move.amount)
+    won = pair.league.log("Ann").sum(move => move.amount)
     expect desks.sum(desk => desk.left) + won == 300
   }
 }

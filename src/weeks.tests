@@ -8,12 +8,9 @@ import ./results
 
 with scenarios
 
-pub fn closing_with_seed(league_id: Str, week: Int, seed: Int) -> Closing {
-  Closing { league_id, week, deadline: none, seed }
-}
-
-pub fn closing_from(desk: Desk) -> Closing {
-  Closing { league_id: desk.league_id, week: desk.week, deadline: desk.deadline, seed: 1 }
+// For the kit, which can't see a Closing's fields.
+pub fn closing_with_seed(desk: Desk, seed: Int) -> Closing {
+  Closing { league_id: desk.league_id, week: desk.week, deadline: desk.deadline, seed }
 }
 
 test "claims outlast a restart, and the highest is awarded when the week closes" {
