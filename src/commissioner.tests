@@ -1,7 +1,9 @@
 import test_tabs { css }
 import server/scenarios { becomes_true, wait }
+import ./invitations
+import ./kit/accounts { joined }
 import ./kit/scene {
-  Cast, close_week, desk_of, in_preseason, in_week_one, standing_of, start_season,
+  Cast, close_week, code_of, desk_of, in_preseason, in_week_one, standing_of, start_season,
 }
 import ./leagues
 import ./main { play }
@@ -122,5 +124,23 @@ test "only the commissioner deletes a league, and its teams go with it" with sce
     tab.click("Delete this league")
     tab.click("Delete")
     expect tab.address() == "/" and bo.send(Server.leagues.mine()).is_empty()
+  })
+}
+
+test "a deleted league goes from an open lobby, and its link stops working"
+    with scenarios, test_tabs {
+  play(() => {
+    (ann, bo, cy) = (joined("Ann"), joined("Bo"), joined("Cy"))
+    id = ann.send(Server.leagues.create("Sunday League", "circuitbreakers"))
+    ann.send(Server.teams.add_computer(id))
+    code = code_of(ann, id)
+    _ = bo.send(Server.invitations.accept(code, "Elks"))
+    lobby = bo.open_tab("/leagues/{id}")
+    expect lobby.texts(css(".lobby-teams strong")) == ["circuitbreakers", "Elks", "Tin Titans"]
+
+    ann.send(Server.commissioner.delete_league(id))
+    expect becomes_true(2_100ms, () => lobby.is_visible("That isn't one of your leagues."))
+    expect cy.open_tab("/join/{code}")
+      .is_visible("That invitation doesn't work. Ask the commissioner for a new link.")
   })
 }

@@ -1,6 +1,7 @@
 // Scenes run the real main on a simulated network, disk and clock.
+import test_tabs
 import server/scenarios
-import ./kit/accounts { joined }  // so that stet eval has it
+import ./kit/accounts { joined }
 
 // Starts the server and runs a scene. Put any settings that the server needs here, as in "LIMIT=5".
 pub fn play(scene: fn()) {
@@ -13,4 +14,13 @@ pub fn play(scene: fn()) {
   ]
 
   scenarios.run(main, settings: settings, scene)
+}
+
+test "an unknown address says so, and leads back to the user's leagues" with scenarios, test_tabs {
+  play(() => {
+    tab = joined("Bo").open_tab("/nowhere")
+    expect tab.is_visible("There's nothing at this address.")
+    tab.click("Go to your leagues")
+    expect tab.address() == "/"
+  })
 }

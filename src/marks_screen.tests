@@ -1,15 +1,12 @@
 // The marks on the page, against the real server.
-import calls
 import test_tabs { BrowserTab, css }
 import server/scenarios { TestClient, becomes_true, move_clock, wait }
-import ./commissioner
 import ./kit/common { in_march }
 import ./kit/scene {
-  Cast, best_free_agents, bid_on, close_week, desk_of, in_preseason, in_week_one, make_offer,
-  make_trade, set_deadline, start_season,
+  Cast, best_free_agents, bid_on, close_week, desk_of, in_week_one, make_offer, make_trade,
+  set_deadline,
 }
-import ./league { Settings, Terms }
-import ./leagues
+import ./league { Terms }
 import ./main { play }
 import ./offers
 import ./profiles { Profile }
@@ -68,11 +65,7 @@ test "a drop is marked once, and the mark follows the claims that name it" {
 
 test "the marks of an offer with a drop go without a reload when it's declined" {
   play(() => {
-    Cast { id, ann, bo, cy } = in_preseason()
-    settings = copy ann.send(Server.leagues.overview(id)).settings
-    tighter = calls.Edit.of(settings, Settings { ..settings, roster_limit: 6 })
-    _ = ann.send(Server.commissioner.change_settings(id, tighter))
-    start_season(ann, id)
+    Cast { id, bo, cy, .. } = in_week_one(roster_limit: 6)
     (own, theirs) = (roster_of(bo, id), roster_of(cy, id))
     shown = make_offer(bo, cy, id, Terms {
       gives: [own[0].id],

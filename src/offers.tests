@@ -6,6 +6,7 @@ import ./kit/common { in_march, refusal_of }
 import ./kit/scene { Cast, desk_of, in_week_one, make_offer }
 import ./kit/timeline { Timeline, id_of, swap }
 import ./main { play }
+import ./marks { Marks }
 import ./seasons
 import ./trades { ListedSide, Tray }
 import ./weeks
@@ -161,6 +162,18 @@ test "an offer is checked again when it's accepted, and a refusal leaves it open
   league.accept("Cy", shown)
   expect league.holdings("Bo") == "B3 B4 B5 B6 C1 C2 C3 $100"
   expect summary(league.trade_log("Ann")[0].sender) == "Elks gives [B1], pays $0 and drops [B2]"
+}
+
+test "of two offers of the same swap, one is accepted, and the other waits but marks nobody" {
+  var league = Timeline.in_week_one()
+  from_bo = league.offer("Bo", "Cy", swap("B1", "C1"))
+  from_cy = league.offer("Cy", "Bo", swap("C1", "B1"))
+  league.accept("Cy", from_bo)
+  expect league.tray("Bo").waiting.map(it => it.shown) == [from_cy]
+  expect ["Bo", "Cy"].all(who => league.desk(who).marks == Marks {})
+  expect refusal_of(() => league.accept("Bo", from_cy)) == "C1 doesn't play for Rams."
+  league.decline("Bo", from_cy)
+  expect league.trade_log("Ann").size == 1
 }
 
 test "a sender's drops have to be just enough when the offer is accepted, too" {

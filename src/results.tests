@@ -1,8 +1,13 @@
+import calls { Edit }
 import test_tabs { css }
 import server/scenarios { becomes_true, wait }
 import ./bids
-import ./kit/scene { Cast, best_free_agents, bid_on, close_week, desk_of, in_week_one, standing_of }
+import ./kit/scene {
+  Cast, best_free_agents, bid_on, close_week, desk_of, in_week_one, make_trade, standing_of,
+}
+import ./league { Name, Terms }
 import ./main { play }
+import ./teams
 
 with scenarios, test_tabs
 
@@ -148,5 +153,54 @@ test "equal bids are listed in the order that their manager chose, whichever won
     tab = bo.open_tab("/leagues/{id}/results")
     expect tab.texts(css(".settled strong")) == [3, 2, 0, 1].map(i => free[i].name)
     expect tab.texts(css(".verdict")) == ["Outbid", "Outbid", "Won", "Roster full"]
+  })
+}
+
+test "a claim that a trade has left short of both dollars and its drop is told of the dollars" {
+  play(() => {
+    Cast { id, ann, bo, cy } = in_week_one()
+    (b1, c1) = (copy desk_of(bo, id).roster[0], copy desk_of(cy, id).roster[0])
+    bid_on(bo, id, best_free_agents(bo, id)[0], 80, b1)
+    make_trade(bo, cy, id, Terms { gives: [b1.id], gets: [c1.id], pays: 30 })
+    tab = bo.open_tab("/leagues/{id}")
+    expect tab.texts(css(".claim small:not(.muted)")) == ["Invalid: a trade left you only $70"]
+
+    close_week(ann, id)
+    tab.click("Results")
+    expect tab.texts(css(".verdict")) == ["Not valid"]
+    expect tab.texts(css(".settled small")) == ["A trade left you only $70."]
+  })
+}
+
+test "a closed week's reasons and moves follow a team's new name" {
+  play(() => {
+    Cast { id, ann, bo, cy } = in_week_one()
+    wanted = copy best_free_agents(bo, id)[0]
+    bid_on(bo, id, wanted, 30)
+    bid_on(cy, id, wanted, 20)
+    close_week(ann, id)
+    _ = bo.send(Server.teams.rename(id, Edit.of("Elks", "Yaks")))
+    expect cy.send(Server.results.report(id, 1))?.claims[0].reason == "Yaks won with $30."
+    expect cy.send(Server.results.log(id)).map(move => move.team) == ["Yaks"]
+  })
+}
+
+test "the log is sorted and searched by team, whatever letters the names have" {
+  set_time_limit(120s)
+  play(() => {
+    Cast { id, ann, bo, cy } = in_week_one()
+    free = best_free_agents(ann, id)
+    renamings: List<(Name, Name)> = [("Owls", "Moths"), ("Elks", "Élans"), ("Rams", "Bears 🐻")]
+    for i, manager in [copy ann, bo, cy] {
+      _ = manager.send(Server.teams.rename(id, Edit.of(renamings[i].0, renamings[i].1)))
+      bid_on(manager, id, free[i], [20, 30, 10][i])
+    }
+
+    close_week(ann, id)
+    tab = ann.open_tab("/leagues/{id}/log")
+    tab.click(css("th button", text: "Team"))
+    expect tab.texts(css("tbody strong")) == [2, 1, 0].map(i => free[i].name)
+    tab.type(css("input[type=search]"), "élans")
+    expect becomes_true(2s, () => tab.texts(css("tbody strong")) == [free[1].name])
   })
 }

@@ -4,9 +4,11 @@ import ./invitations
 import ./kit/accounts { joined }
 import ./kit/scene {
   Cast, best_free_agents, bid_on, close_week, code_of, desk_of, in_preseason, in_week_one,
-  new_league, standing_of, start_season,
+  make_offer, make_trade, new_league, standing_of, start_season,
 }
+import ./league { Terms }
 import ./main { play }
+import ./offers
 
 // For the kit, which can't see a Kickoff's fields.
 pub fn kickoff_with_seed(overview: Overview, seed: Int) -> Kickoff {
@@ -99,5 +101,26 @@ test "an athlete scores for whoever has them once that week's claims are settled
     expect best_free_agents(bo, id)
       .any(it => it.id == dropped?.id and it.last_score != signed.last_score)
     expect standing.points == standing.roster.sum(athlete => athlete.season_points)
+  })
+}
+
+test "teams that have traded everyone away score nothing, and share their place"
+    with scenarios, test_tabs {
+  play(() => {
+    Cast { id, ann, bo, cy } = in_week_one(roster_limit: 12)
+    for _ in 1..=2 {
+      make_trade(bo, ann, id, Terms { gives: desk_of(bo, id).roster[..3].map(it => it.id) })
+    }
+
+    for _ in 1..=2 {
+      shown = make_offer(cy, ann, id, Terms { gives: desk_of(cy, id).roster[..3].map(it => it.id) })
+      ann.send(Server.offers.accept(shown, desk_of(ann, id).roster[..3].map(it => it.id)))
+    }
+
+    close_week(ann, id)
+    expect standing_of(ann, id).place == 1
+    expect [copy bo, cy].map(it => standing_of(it, id)).all(it => it.place == 2 and it.points == 0)
+    expect bo.open_tab("/leagues/{id}/teams").texts(css(".open-spots"))
+      == List.filled(2, Text("12 open spots"))
   })
 }

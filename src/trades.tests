@@ -92,3 +92,20 @@ test "an invalid claim can be changed to a valid one, or withdrawn" {
   league.withdraw_claim("Bo", "X")
   expect league.invalid_claims("Bo") == [] and league.desk("Bo").claims.size == 2
 }
+
+test "invalid claims can be moved, and are tried in that order once a trade makes them valid" {
+  var league = Timeline.in_week_one()
+  league.bid_on("Bo", "X", 80)
+  league.bid_on("Bo", "Y", 80)
+  league.trade("Bo", "Cy", swap("B1", "C1", pays: 30))
+  league.move_claim("Bo", "Y", "X")
+  expect league.invalid_claims("Bo") == [("Y", :over_allowance(70)), ("X", :over_allowance(70))]
+
+  league.trade("Cy", "Bo", swap("C2", "B2", pays: 10))
+  league.close("Ann")
+  expect league.desk("Bo").left == 0
+  expect verdicts(league, "Bo") == [
+    "Y: Won. This filled an open spot.",
+    "X: Not enough left. After winning Y for $80, you had $0 left.",
+  ]
+}

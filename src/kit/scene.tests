@@ -3,14 +3,15 @@
 //
 // `Server.FILE.NAME(…)` makes the call that the page would. A client's `send` sends it and returns
 // the result, or fails as it would on the page. `post_call` returns the whole reply.
-import calls { Seen }
+import calls { Edit, Seen }
 import test_tabs { BrowserTab }
 import server/scenarios { TestClient }
 import ../bids { Offer, Target }
+import ../commissioner
 import ../deadlines
 import ../game/ledger { Dollars }
 import ../invitations
-import ../league { Terms }
+import ../league { RosterLimit, Settings, Terms }
 import ../leagues
 import ../market { Desk }
 import ../offers { Partner, ShownOffer }
@@ -23,9 +24,15 @@ import ./accounts { joined }
 // Ann is the commissioner, and manages the Owls. Bo has the Elks, and Cy the Rams.
 pub data Cast { id: Text, ann: TestClient, bo: TestClient, cy: TestClient }
 
-// Each team has $100, six athletes and one open spot.
-pub fn in_week_one() -> Cast {
+// Each team has $100 and six athletes, so the usual limit leaves it one open spot.
+pub fn in_week_one(roster_limit: RosterLimit? = none) -> Cast {
   cast = in_preseason()
+  if roster_limit is some(limit) {
+    usual = copy cast.ann.send(Server.leagues.overview(cast.id)).settings
+    change = Edit.of(usual, Settings { ..usual, roster_limit: limit })
+    _ = cast.ann.send(Server.commissioner.change_settings(cast.id, change))
+  }
+
   start_season(cast.ann, cast.id)
   cast
 }
