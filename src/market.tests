@@ -5,6 +5,7 @@ import ./kit/scene {
   Cast, best_free_agents, bid_by_form, bid_on, close_week, desk_of, in_week_one, make_trade,
   standing_of,
 }
+import ./kit/wishes { Wish, Wishes, claims_for, closed_with, league_for_wishes, with_claims }
 import ./league { Terms }
 import ./main { play }
 import ./seasons
@@ -200,4 +201,12 @@ test "a manager is warned if a claim's drop would leave a hole in their lineup, 
     tab.click("Place claim")
     expect tab.texts(css(".claim .lineup")) == ["This would leave you with no TE."]
   })
+}
+
+test "a manager with no rivals wins just what their desk foretold, in its order" (wishes: Wishes) {
+  opening = league_for_wishes(1, has_computer: false)
+  claims = claims_for(opening, wishes.map(wish => Wish { ..wish, person: :bo }))
+  foretold = with_claims(opening, claims).desk("Bo").claims.filter(it => it.clash is none)
+  expect closed_with(opening, claims, 1).log("Bo").map(move => move.athlete.id)
+    == foretold.map(it => it.athlete.id)
 }
