@@ -148,7 +148,8 @@ test "the commissioner is warned about a first deadline, and can't move one that
     tab.click("Save deadline")
 
     tab.click("Move the deadline")
-    expect tab.count(css("dialog .alert")) == 0 and not tab.is_visible("Remove it")
+    expect tab.count(css("dialog .alert")) == 0
+    expect tab.texts(css("dialog form button")) == ["Cancel", "Save deadline"]
     tab.type("Day", "2027-03-01")
     tab.type("Time", "09:02")
     tab.click("Save deadline")

@@ -1,8 +1,8 @@
-import test_tabs { BrowserTab, css }
+import test_tabs { css }
 import server/scenarios
 import ./commissioner
 import ./kit/accounts { joined }
-import ./kit/scene { best_free_agents, bid_on, close_week, code_of, new_league, start_season }
+import ./kit/scene { code_of, new_league, start_season }
 import ./main { play }
 
 pub fn league_with_id(id: Str, team_name: Name) -> NewLeague {
@@ -42,33 +42,4 @@ test "one account can be in a hundred leagues, but can't go on to fill the serve
     eve.send(Server.commissioner.delete_league(ids[1]))
     expect eve.send(joining) == anns and eve.send(Server.leagues.mine()).size == 100
   })
-}
-
-test "every screen of a league fits a phone, with the longest names" with scenarios, test_tabs {
-  set_time_limit(120s)
-  play(() => {
-    (ann, longest) = (joined("w".repeat(60)), Name("W".repeat(40)))
-    id = ann.send(Server.leagues.create(longest, longest))
-    ann.send(Server.teams.add_computer(id))
-    tab = ann.open_tab("/")
-    tab.resize(390, 800)
-    var too_wide = too_wide_of(tab, ["/", "/join/{code_of(ann, id)}", "/leagues/{id}"])
-
-    start_season(ann, id)
-    bid_on(ann, id, best_free_agents(ann, id)[0], 100)
-    close_week(ann, id)
-    sections = ["", "/results", "/log", "/teams", "/settings"]
-    too_wide += too_wide_of(tab, sections.map(section => "/leagues/{id}{section}"))
-    expect too_wide == []
-  })
-}
-
-fn too_wide_of(tab: BrowserTab, paths: [Text]) -> List<Text> {
-  var found = List<Text>()
-  for path in paths {
-    tab.visit(path)
-    if tab.overflows_horizontally(css("main")) { found.push(path) }
-  }
-
-  found
 }

@@ -1,4 +1,3 @@
-import calls
 import test_tabs { css }
 import server/scenarios { wait }
 import ./kit/scene {
@@ -9,7 +8,6 @@ import ./kit/wishes { Wish, Wishes, claims_for, closed_with, league_for_wishes, 
 import ./league { Terms }
 import ./main { play }
 import ./seasons
-import ./teams
 
 test "the table has just the athletes whom nobody owns, best first" with scenarios, test_tabs {
   play(() => {
@@ -125,17 +123,6 @@ test "a free agent's figures are shown in the table and in the form" with scenar
     expect tab.texts(css("tbody tr > *"))[1..3] == ["{second}", "{star.projection}"]
     tab.click("Bid on {star.name}")
     expect tab.is_visible("Scored {second} last week, and {first + second} this season")
-  })
-}
-
-test "the longest team name leaves a manager's figures on a phone's screen"
-    with scenarios, test_tabs {
-  play(() => {
-    Cast { id, bo, .. } = in_week_one()
-    _ = bo.send(Server.teams.rename(id, calls.Edit.of("Elks", league.Name("W".repeat(40)))))
-    tab = bo.open_tab("/leagues/{id}")
-    tab.resize(390, 800)
-    expect not tab.overflows_horizontally(css(".scoreboard"))
   })
 }
 

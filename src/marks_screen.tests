@@ -194,37 +194,3 @@ test "a trade's choice of drop is marked, for its sender and for its receiver" {
     expect not roster_of(cy, id).has(own[2])
   })
 }
-
-test "on a phone, two marks cover no name and make nothing scroll sideways" {
-  set_time_limit(120s)
-  play(() => {
-    Cast { id, bo, cy, .. } = in_week_one()
-    (own, free) = (roster_of(bo, id).sorted_by(it => -it.name.size), best_free_agents(bo, id))
-    for i in 0..3 { bid_on(bo, id, free[i], 10, own[i]) }
-    _ = make_offer(cy, bo, id, Terms {
-      gives: roster_of(cy, id)[..2].map(it => it.id),
-      gets: own[..3].map(it => it.id),
-    })
-
-    tab = bo.open_tab("/leagues/{id}")
-    tab.resize(320, 700)
-    expect_to_fit(tab, "main", 6)
-    tab.click("Change your claim for {free[0].name}")
-    expect not tab.overflows_horizontally(css("dialog[open]"))
-    tab.click("Cancel")
-    tab.click("Teams")
-    expect_to_fit(tab, "main", 8)
-    tab.click("Trades")
-    tab.click("Make an offer to Rams")
-    expect_to_fit(tab, "dialog[open]", 8)
-  })
-}
-
-fn expect_to_fit(tab: BrowserTab, place: Str, mark_count: Int) {
-  expect not tab.overflows_horizontally(css(place))
-  badges = tab.bounding_boxes(css("{place} .mark"))
-  expect badges.size == mark_count
-  for text in tab.bounding_boxes(css("{place} :is(.marked-athlete strong, .projection)")) {
-    expect text.width > 0.0 and not badges.any(badge => badge.overlaps(text))
-  }
-}

@@ -126,7 +126,7 @@ fn heard_by_script(ann: TestClient, rival: Rival, secret: Secret) -> (Int, Int) 
   heard
 }
 
-test "nor does a script that asks the server to hold its answer until something changes" {
+test "a script that asks the server to hold its answer can't tell when a rival bids or offers" {
   secret = each(Secret.bidding, :withdrawing, :offering)
   play(() => {
     cast = in_week_one()

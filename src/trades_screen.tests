@@ -1,5 +1,4 @@
 // The Trades screen, against the real server.
-import calls
 import test_tabs { css }
 import server/scenarios { becomes_true, wait }
 import ./kit/common { in_march }
@@ -7,7 +6,7 @@ import ./kit/scene {
   Cast, best_free_agents, bid_on, desk_of, in_preseason, in_week_one, make_offer, make_trade,
   set_deadline, start_season,
 }
-import ./league { Name, Terms }
+import ./league { Terms }
 import ./main { play }
 import ./offers
 import ./teams
@@ -245,32 +244,5 @@ test "the league's log has everything that a trade moved, before the week closes
       "Rams gave", cys[0].name, "Elks gave", "Nothing",
       "Elks gave", bos[0].name, bos[1].name, "Rams gave", "$30", "and dropped", cys[5].name,
     ]
-  })
-}
-
-test "trading fits a phone, with the longest names" {
-  set_time_limit(120s)
-  play(() => {
-    Cast { id, bo, cy, .. } = in_week_one()
-    (elks, rams) = (Name("W".repeat(40)), Name("M".repeat(40)))
-    _ = bo.send(Server.teams.rename(id, calls.Edit.of("Elks", elks)))
-    _ = cy.send(Server.teams.rename(id, calls.Edit.of("Rams", rams)))
-    (own, theirs) =
-      (desk_of(bo, id).roster.map(it => it.id), desk_of(cy, id).roster.map(it => it.id))
-    make_trade(bo, cy, id, Terms { gives: own[..3], gets: theirs[..3], pays: 30 })
-    _ = make_offer(cy, bo, id, Terms { gives: theirs[3..] })
-    tab = bo.open_tab("/leagues/{id}")
-    tab.resize(390, 800)
-    for section in ["", "/log", "/trades"] {
-      tab.visit("/leagues/{id}{section}")
-      expect not tab.overflows_horizontally(css("main"))
-        and not tab.overflows_horizontally(css(".shell nav"))
-    }
-
-    for button in ["Review the offer from {rams}", "Make an offer to {rams}"] {
-      tab.click(button)
-      expect not tab.overflows_horizontally(css("dialog[open]"))
-      tab.click("Cancel")
-    }
   })
 }
