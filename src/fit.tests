@@ -7,10 +7,10 @@ import ./kit/scene {
   Cast, best_free_agents, bid_on, close_week, code_of, desk_of, in_week_one, make_offer, make_trade,
   start_season,
 }
-import ./league { Name, Terms }
+import ./league { Terms }
 import ./leagues
 import ./main { play }
-import ./state { UserName }
+import ./names { Name, UserName }
 import ./teams
 
 with scenarios, test_tabs

@@ -4,7 +4,8 @@ import codec
 import server/backend { After, Tx, User }
 import ./access
 import ./account
-import ./league { League, Name, Settings, Team }
+import ./league { League, Settings, Team }
+import ./names { Name }
 import ./state { State }
 import ./teams
 

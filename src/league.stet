@@ -1,9 +1,7 @@
 // What's saved of a league. A form shows the message that follows each `where`.
 import ./game/athletes { Athlete }
 import ./game/ledger { Dollars, Ledger, Move, Side, Trade }
-
-pub type Name = Text
-  where not it.is_blank() and it.char_count() <= 40, "Enter a name of up to 40 characters."
+import ./names { Name }
 
 pub type Allowance = Int where 1 <= it <= 1_000, "Choose an allowance from $1 to $1,000."
 pub type RosterLimit = Int where 6 <= it <= 12, "Choose a roster limit from 6 to 12."

@@ -5,8 +5,8 @@ import server/backend { After, Tx, User }
 import ./access { Manager }
 import ./account
 import ./invitations
-import ./league { League, Name, Settings, Team }
-import ./names
+import ./league { League, Settings, Team }
+import ./names { Name }
 import ./state { State }
 import ./teams
 

@@ -11,11 +11,11 @@ import ./kit/scene {
   Cast, best_free_agents, bid_on, close_week, code_of, desk_of, in_preseason, in_week_one,
   make_offer, make_trade, start_season,
 }
-import ./league { Name, Settings, Team, Terms }
+import ./league { Settings, Team, Terms }
 import ./leagues
 import ./main { play }
 import ./people
-import ./state { UserName, database }
+import ./state { database }
 import ./teams { chars_with, unseen }
 
 with scenarios, test_tabs

@@ -3,7 +3,7 @@
 import calls
 import server/backend { Tx, User }
 import ../share/limits { max_traded_athletes, max_weekly_trades }
-import ../share/naming { isolated }
+import ../share/isolation { isolated }
 import ./access { Manager }
 import ./game/ledger { Flaw, Side, Trade }
 import ./league { OfferStatus, Season, Terms, TradeOffer }

@@ -1,5 +1,5 @@
 // Tells a manager, in words, how each of their claims ended.
-import ../share/naming { isolated }
+import ../share/isolation { isolated }
 import ../share/verdict { Verdict }
 import ./game/ledger { Move }
 import ./game/settlement { Loss }

@@ -5,8 +5,9 @@ import ./bids
 import ./kit/scene {
   Cast, best_free_agents, bid_on, close_week, desk_of, in_week_one, make_trade, standing_of,
 }
-import ./league { Name, Terms }
+import ./league { Terms }
 import ./main { play }
+import ./names { Name }
 import ./teams
 
 with scenarios, test_tabs

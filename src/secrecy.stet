@@ -9,9 +9,10 @@ import ./bids { Offer, Target }
 import ./commissioner
 import ./deadlines
 import ./invitations { Invitation, Renewal }
-import ./league { Name, Settings, Terms }
+import ./league { Settings, Terms }
 import ./leagues { LeagueCard, NewLeague, Overview }
 import ./market { Desk }
+import ./names { Name }
 import ./offers { Partner, ShownOffer }
 import ./profiles { Profile }
 import ./results { LoggedMove, Report }

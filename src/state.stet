@@ -12,11 +12,8 @@ import ./access { Manager }
 import ./game/ledger { Bid, Ledger, Move, Trade }
 import ./game/settlement { Loss }
 import ./league { ClosedWeek, League, Season, Settings, Team, TradeOffer }
+import ./names { UserName }
 import ./roles { Role }
-
-// A form shows the message that follows each `where`.
-pub type UserName = Text
-  where not it.is_blank() and it.char_count() <= 100, "Enter a name of up to 100 characters."
 
 pub data LeagueIndexes { invite_code: store.Index<Text> }
 

@@ -5,8 +5,8 @@ import server/store
 import ../share/limits { max_leagues, max_teams }
 import ./access
 import ./game/computer
-import ./league { Name, Team }
-import ./names { look_of }
+import ./league { Team }
+import ./names { Name }
 import ./state { State, TeamIndexes }
 
 // A loop is handed just this table, so that secrecy.stet's proofs needn't look inside it.
@@ -23,7 +23,7 @@ pub fn add(edit db: State, league_id: Str, team_id: Str, team: Team) {
     fail calls.invalid("This league is full. It has room for {max_teams} teams.")
   }
 
-  check_name(db.teams, league_id, team_id, team.name, field: "team_name")
+  names.check_new_for_team(team.name, names_in(db.teams, league_id), field: "team_name")
   db.teams.insert((league_id, team_id), team)
 }
 
@@ -34,7 +34,8 @@ export mutation add_computer(user: User, edit db: State, league_id: Text) {
 }
 
 fn computer_name(teams: Teams, league_id: Str) -> Name {
-  unused = computer.team_names.first_where(name => teams_named(teams, league_id, name).is_empty())
+  in_use = names_in(teams, league_id)
+  unused = computer.team_names.first_where(name => not names.is_taken(name, in_use))
   Name(unused else "Computer")  // They're only all in use in a full league.
 }
 
@@ -43,7 +44,10 @@ export mutation rename(user: User, edit db: State, league_id: Text, change: Edit
   name = change.over(manager.team.name)
 
   // A name that was saved under older rules can stay.
-  if name != manager.team.name { check_name(db.teams, league_id, manager.id, name) }
+  if name != manager.team.name {
+    names.check_new_for_team(name, names_in(db.teams, league_id, apart_from: manager.id))
+  }
+
   db.teams.put((league_id, manager.id), Team { name })
   name
 }
@@ -64,20 +68,10 @@ pub fn remove_all(edit teams: Teams, league_id: Str) {
   for key in teams.all().under(league_id).keys() { teams.remove((league_id, key.1)) }
 }
 
-// Offers and the log tell teams apart by name.
-fn check_name(teams: Teams, league_id: Str, team_id: Str, name: Str, field: Str? = none) {
-  names.check_new(name, field: field)
-  if teams_named(teams, league_id, name).any(holder => holder != team_id) {
-    fail calls.invalid("Another team has that name.", field: field)
-  }
-}
-
-// Returns their ids. Older releases let in names that now count as the same.
-fn teams_named(teams: Teams, league_id: Str, name: Str) -> List<Text> {
+fn names_in(teams: Teams, league_id: Str, apart_from: Str? = none) -> List<Text> {
   var found = List<Text>()
-  wanted = look_of(name)
   for row in teams.all().under(league_id) {
-    if look_of(row.value().name) == wanted { found.push(row.key().1) }
+    if row.key().1 != apart_from { found.push(row.value().name) }
   }
 
   found

@@ -1,7 +1,7 @@
 // The open week: the free agents, beside the manager's own claims and roster.
 import icons { Icon }
 import locale
-import ../../share/naming { isolated }
+import ../../share/isolation { isolated }
 import ../../src/bids { Target }
 import ../../src/leagues { Overview }
 import ../../src/market { Claim, Desk }

@@ -1,6 +1,6 @@
 // A user's leagues, and the form that creates another.
 import router
-import ../../share/naming { isolated }
+import ../../share/isolation { isolated }
 import ../../src/leagues { LeagueCard }
 import ./layout { Field, UserLayout }
 

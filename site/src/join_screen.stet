@@ -1,6 +1,6 @@
 // Where an invitation's link leads.
 import router
-import ../../share/naming { isolated }
+import ../../share/isolation { isolated }
 import ./layout { Field, UserLayout }
 import ./lobby { SettingsSummary }
 import ../../src/invitations

@@ -5,7 +5,7 @@ import widgets/dialog
 import widgets/menus
 import widgets/toasts
 import widgets/tooltips
-import ../../share/naming { isolated }
+import ../../share/isolation { isolated }
 import ../../src/account
 import ./sign_in { SignInAgain }
 

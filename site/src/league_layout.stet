@@ -1,7 +1,7 @@
 // The frame around a league's screens.
 import icons { Icon }
 import router
-import ../../share/naming { isolated }
+import ../../share/isolation { isolated }
 import ./layout { AccountMenu, Layout }
 import ../../src/account
 import ../../src/leagues

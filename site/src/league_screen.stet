@@ -1,5 +1,5 @@
 // A league's first screen, which depends on how far its season has come.
-import ../../share/naming { isolated }
+import ../../share/isolation { isolated }
 import ../../src/leagues
 import ../../src/market
 import ./claims_desk { ClaimsDesk }

@@ -4,7 +4,7 @@ import icons { Icon }
 import router
 import widgets/dialog
 import ../../share/limits { max_teams }
-import ../../share/naming { isolated }
+import ../../share/isolation { isolated }
 import ../../src/leagues { ListedTeam, Overview }
 import ../../src/teams
 

@@ -1,6 +1,6 @@
 // Every move and trade of the season.
 import extra/data_table { DataTable }
-import ../../share/naming { isolated }
+import ../../share/isolation { isolated }
 import ../../src/results { LoggedMove }
 import ../../src/trades { ListedSide, LoggedTrade }
 import ./athlete { AthleteLabel }

@@ -1,5 +1,5 @@
 // The staff's list of accounts. For anyone else the query is refused, and they get the error page.
-import ../../share/naming { isolated }
+import ../../share/isolation { isolated }
 import ../../src/account
 import ../../src/people { Person }
 import ../../src/roles { Role }

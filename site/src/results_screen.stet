@@ -1,7 +1,7 @@
 // One closed week: how the user's claims ended, and the league's moves.
 import locale
 import widgets/tabs
-import ../../share/naming { isolated }
+import ../../share/isolation { isolated }
 import ../../src/results { LoggedMove, Report, SettledClaim }
 import ./athlete { AthleteLabel }
 import ./league_layout { LeagueLayout }

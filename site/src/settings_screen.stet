@@ -3,7 +3,7 @@ import editing { Draft }
 import router
 import widgets/dialog
 import widgets/toasts
-import ../../share/naming { isolated }
+import ../../share/isolation { isolated }
 import ../../src/commissioner
 import ../../src/leagues { Overview }
 import ../../src/teams

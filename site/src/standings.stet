@@ -1,7 +1,7 @@
 // The table of points, and how the season ended.
 import locale
 import extra/data_table
-import ../../share/naming { isolated }
+import ../../share/isolation { isolated }
 import ../../src/seasons { Standing }
 
 pub view StandingsTable(standings: List<Standing>) {

@@ -1,6 +1,6 @@
 // Every team's roster, allowance and priority.
 import avatar { Avatar }
-import ../../share/naming { isolated }
+import ../../share/isolation { isolated }
 import ../../src/league { Settings }
 import ../../src/leagues
 import ../../src/market

@@ -3,7 +3,7 @@ import calls
 import widgets/dialog
 import widgets/toasts
 import ../../share/limits { max_traded_athletes }
-import ../../share/naming { isolated }
+import ../../share/isolation { isolated }
 import ../../src/game/ledger { Dollars, Obstacle }
 import ../../src/league { Terms }
 import ../../src/market { Desk }

@@ -1,6 +1,6 @@
 // A manager's offers to trade.
 import icons { Icon }
-import ../../share/naming { isolated }
+import ../../share/isolation { isolated }
 import ../../src/market { Desk }
 import ../../src/offers { Partner }
 import ../../src/seasons { Standing }
