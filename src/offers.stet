@@ -39,7 +39,7 @@ export mutation make(user: User, edit db: State, edit tx: Tx, partner: Partner, 
   talks = open_talks(db, user, partner, tx.now)
   latest = db.offer_to(talks.manager, partner.team_id)
   if latest is some(offer) and offer.week == partner.week and offer.status is :open {
-    fail calls.invalid("You already have an open offer to {talks.name}. Withdraw that one first.")
+    fail calls.invalid("You already have an open offer to {talks.label}. Withdraw that one first.")
   }
 
   talks.check_limit(db.trades_in(partner.league_id, partner.week), partner.team_id)
@@ -128,8 +128,9 @@ pub fn trades_left(made: [Trade], team: Str) -> Int {
   max_weekly_trades - made.count(trade => trade.involves(team))
 }
 
-// A manager's dealings with the team that has this `name`, while claims are open.
-data Talks { manager: Manager, season: Season, name: Text }
+// A manager's dealings with another team, while claims are open. `label` is that team's name,
+// already isolated for a message.
+data Talks { manager: Manager, season: Season, label: Text }
 
 fn open_talks(db: State, user: User, partner: Partner, now: Moment) -> Talks {
   manager = access.manager(db, user, partner.league_id)
@@ -141,7 +142,7 @@ fn open_talks(db: State, user: User, partner: Partner, now: Moment) -> Talks {
   team = db.teams.get((partner.league_id, partner.team_id))
     else fail calls.not_found("That team isn't in this league.")
   if team.is_computer { fail calls.invalid("Computer teams don't trade.") }
-  Talks { manager, season, name: isolated(team.name) }
+  Talks { manager, season, label: isolated(team.name) }
 }
 
 // Returns the saved offer, if it's the one that was shown and hasn't ended.
@@ -165,7 +166,7 @@ fn Talks.check_limit(self, made: [Trade], partner_id: Str) {
   }
 
   if trades_left(made, partner_id) <= 0 {
-    fail calls.invalid("{@name} has already completed {max_weekly_trades} trades this week.")
+    fail calls.invalid("{@label} has already completed {max_weekly_trades} trades this week.")
   }
 }
 
@@ -184,11 +185,11 @@ fn Talks.explain(self, flaw: Flaw) -> Text {
     :both_pay => "Only one side can add dollars."
     :named_twice => "An athlete can only be named once."
     :not_owned(team, athlete) if team == @manager.id => "{@name_of(athlete)} isn't on your roster."
-    :not_owned(_, athlete) => "{@name_of(athlete)} doesn't play for {@name}."
+    :not_owned(_, athlete) => "{@name_of(athlete)} doesn't play for {@label}."
     :too_poor(team, left) if team == @manager.id => "You only have ${left} left."
-    :too_poor(_, left) => "{@name} has only ${left} left."
+    :too_poor(_, left) => "{@label} has only ${left} left."
     :wrong_drops(team, _) if team != @manager.id =>
-      "{@name} would now have to drop a different number of athletes, so ask for a new offer."
+      "{@label} would now have to drop a different number of athletes, so ask for a new offer."
     :wrong_drops(_, 0) => "Your roster has room for this trade, so don't drop anyone."
     :wrong_drops(_, needed) =>
       "To stay within the roster limit, drop exactly {needed} of your athletes."

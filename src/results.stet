@@ -5,11 +5,12 @@ import fields
 import server/backend { User }
 import ../share/verdict { Verdict }
 import ./access
+import ./directory { Directory }
 import ./game/ledger { Bid, Move }
 import ./game/settlement { Loss }
 import ./league { Season }
 import ./profiles { Profile, profile }
-import ./reasons { Names }
+import ./reasons
 import ./state { State }
 
 pub data LoggedMove {
@@ -42,18 +43,18 @@ export query report(user: User, db: State, league_id: Text, week: Int?) -> Repor
   latest_week = season.week - 1
   asked = week else latest_week
   closed = db.weeks.get((league_id, asked)) else fail calls.not_found("That week has no results.")
-  names = names_in(db, league_id, season)
+  directory = Directory(db, league_id, season)
   Report {
     week: asked,
     latest_week,
     closed_at: closed.closed_at,
-    moves: closed.moves.map(move => logged(move, asked, season, names)),
+    moves: closed.moves.map(move => logged(move, asked, season, directory)),
     claims: settled_claims(
       closed.moves.filter(move => move.bid.team == manager.id),
       db.own_losses(manager, asked),
       db.own_bids(manager, asked),
       season,
-      names,
+      directory,
     ),
   }
 }
@@ -62,28 +63,20 @@ export query report(user: User, db: State, league_id: Text, week: Int?) -> Repor
 export query log(user: User, db: State, league_id: Text) -> List<LoggedMove> {
   manager = access.manager(db, user, league_id)
   season = manager.season else return []
-  names = names_in(db, league_id, season)
+  directory = Directory(db, league_id, season)
   closed_weeks = db.weeks.all().under(league_id).reversed().to_list()
   closed_weeks.flat_map(
-    ((key, closed)) => closed.moves.map(move => logged(move, key.1, season, names))
+    ((key, closed)) => closed.moves.map(move => logged(move, key.1, season, directory))
   )
 }
 
-pub fn names_in(db: State, league_id: Str, season: Season) -> Names {
-  teams = db.teams.all().under(league_id).to_list()
-  Names {
-    teams: Map.of(teams, ((key, team)) => (key.1, Text(team.name))),
-    athletes: season.athletes.map(athlete => athlete.name),
-  }
-}
-
-fn logged(move: Move, week: Int, season: Season, names: Names) -> LoggedMove {
+fn logged(move: Move, week: Int, season: Season, directory: Directory) -> LoggedMove {
   LoggedMove {
     week,
-    team: names.team(move.bid.team),
+    team: directory.team(move.bid.team),
     athlete: profile(season, move.bid.athlete),
     amount: move.bid.amount,
-    dropped: move.bid.drop.map(id => names.athletes[id]),
+    dropped: move.bid.drop.map(id => directory.athlete(id)),
     won_tie: move.won_tie,
   }
 }
@@ -94,11 +87,11 @@ fn settled_claims(
   losses: [Loss],
   placed: [Bid],
   season: Season,
-  names: Names,
+  directory: Directory,
 ) -> List<SettledClaim> {
-  won = wins.map(move => settled(move.bid, season, :won, reasons.for_win(move, names)))
+  won = wins.map(move => settled(move.bid, season, :won, reasons.for_win(move, directory)))
   lost = losses.map(loss => {
-    (verdict, reason) = reasons.for_loss(loss, names)
+    (verdict, reason) = reasons.for_loss(loss, directory)
     settled(loss.bid, season, verdict, reason)
   })
 

@@ -3,12 +3,11 @@ import fields
 import server/backend { Now, User }
 import ../share/limits { max_weekly_trades }
 import ./access { Manager }
+import ./directory { Directory }
 import ./game/ledger { Bid, Obstacle, Side, Trade }
 import ./league { OfferStatus, Season, Terms, TradeOffer }
 import ./offers { Partner, ShownOffer }
 import ./profiles { Profile, profile }
-import ./reasons { Names }
-import ./results
 import ./state { State }
 
 // What one team parts with. `team` is its name.
@@ -28,14 +27,14 @@ export query log(user: User, db: State, league_id: Text) -> List<LoggedTrade> {
   listed_trades(
     db.trades.all().under(league_id).to_list(),
     season,
-    results.names_in(db, league_id, season),
+    Directory(db, league_id, season),
   )
 }
 
 fn listed_trades(
   weeks: [((Text, Int), List<Trade>)],
   season: Season,
-  names: Names,
+  directory: Directory,
 ) -> List<LoggedTrade> {
   var listed = List<LoggedTrade>()
   for ((_, week), made) in reverse weeks {
@@ -43,8 +42,8 @@ fn listed_trades(
       listed.push(LoggedTrade {
         week,
         number: i + 1,
-        sender: listed_side(trade.sender, season, names),
-        receiver: listed_side(trade.receiver, season, names),
+        sender: listed_side(trade.sender, season, directory),
+        receiver: listed_side(trade.receiver, season, directory),
       })
     }
   }
@@ -73,7 +72,7 @@ export query tray(user: User, db: State, now: Now, league_id: Text) -> Tray {
   teams = season.ledger.priority
   received = teams.map(team => (team, db.offer_from(manager, team)))
   sent = teams.map(team => (team, db.offer_to(manager, team)))
-  lister = Lister { manager, season, names: results.names_in(db, league_id, season), now }
+  lister = Lister { manager, season, directory: Directory(db, league_id, season), now }
   Tray {
     waiting: lister.this_week(received, are_own: false)
       .filter(offer => offer.status is :open and not offer.has_lapsed),
@@ -82,7 +81,7 @@ export query tray(user: User, db: State, now: Now, league_id: Text) -> Tray {
   }
 }
 
-data Lister { manager: read Manager, season: read Season, names: Names, now: Moment }
+data Lister { manager: read Manager, season: read Season, directory: Directory, now: Moment }
 
 // Each offer comes with the id of the other team.
 fn Lister.this_week(self, latest: [(Text, TradeOffer?)], are_own: Bool) -> List<ListedOffer> {
@@ -94,8 +93,8 @@ fn Lister.this_week(self, latest: [(Text, TradeOffer?)], are_own: Bool) -> List<
     partner = Partner { league_id: @manager.league_id, week: offer.week, team_id }
     ListedOffer {
       shown: ShownOffer { partner, number: offer.number, terms: offer.terms },
-      sender: listed_side(trade.sender, @season, @names),
-      receiver: listed_side(trade.receiver, @season, @names),
+      sender: listed_side(trade.sender, @season, @directory),
+      receiver: listed_side(trade.receiver, @season, @directory),
       status: offer.status,
       has_lapsed: offer.status is :open and @season.is_locked(@now),
     }
@@ -123,9 +122,9 @@ fn spoiled(bids: [Bid], season: Season, trade: Trade) -> List<SpoiledClaim> {
   })
 }
 
-fn listed_side(side: Side, season: Season, names: Names) -> ListedSide {
+fn listed_side(side: Side, season: Season, directory: Directory) -> ListedSide {
   ListedSide {
-    team: names.team(side.team),
+    team: directory.team(side.team),
     gives: side.gives.map(id => profile(season, id)),
     pays: side.pays,
     drops: side.drops.map(id => profile(season, id)),
