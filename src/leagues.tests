@@ -5,6 +5,7 @@ import ./kit/accounts { joined }
 import ./kit/scene { code_of, new_league, start_season }
 import ./main { play }
 
+// For names.tests, which can't see a NewLeague's fields.
 pub fn league_with_id(id: Str, team_name: Name) -> NewLeague {
   NewLeague { id, invite_code: id, name: "Monday League", team_name }
 }

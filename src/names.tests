@@ -1,24 +1,28 @@
-// What people may call their accounts and leagues, and how names read on the screen.
+// What people may call their accounts, leagues and teams, and how names read on the screen.
 import calls { Edit }
 import test_tabs { BrowserTab, css }
+import server/backend
 import server/rules
 import server/saved_state
 import server/scenarios { TestClient, anonymous, kill, main_host, start }
 import ./account
 import ./commissioner
-import ./kit/accounts { signed_in }
+import ./invitations
+import ./kit/accounts { joined, signed_in }
+import ./kit/common { refusal_of }
 import ./kit/scene {
   Cast, best_free_agents, bid_on, close_week, code_of, desk_of, in_preseason, in_week_one,
   make_offer, make_trade, start_season,
 }
+import ./kit/timeline { Timeline }
 import ./league { Settings, Team, Terms }
-import ./leagues
+import ./leagues { league_with_id }
 import ./main { play }
 import ./people
-import ./state { database }
-import ./teams { chars_with, unseen }
+import ./state { database, empty_state }
+import ./teams
 
-with scenarios, test_tabs
+// ## New names
 
 const hidden = "That name has hidden characters. Type it without them."
 
@@ -40,7 +44,8 @@ fn refusals_of(name: Str, cast: Cast, admin: TestClient) -> List<Text> {
   replies.filter(reply => reply.status() >= 400).map(reply => reply.text_at("message"))
 }
 
-test "no name has a character that controls the text around it, or nothing that can be seen" {
+test "no name has a character that controls the text around it, or nothing that can be seen"
+    with scenarios {
   set_time_limit(120s)
   play(() => {
     (cast, admin) = (in_week_one(), signed_in("admin"))
@@ -57,14 +62,15 @@ test "no name has a character that controls the text around it, or nothing that 
   })
 }
 
-test "names in any script are welcome, for accounts, leagues and teams" {
+test "names in any script are welcome, for accounts, leagues and teams" with scenarios {
   name = each("דנה", "محمد 2", "جغد\u{200c}ها", "José 🦉")
   play(() => {
     expect refusals_of(name, in_week_one(), signed_in("admin")) == []
   })
 }
 
-test "an account or a league can't be given a name that's unseen or controls the text around it" {
+test "an account or a league can't be given a name that's unseen or controls the text around it"
+    with scenarios {
   play(() => {
     (cast, admin) = (in_week_one(), signed_in("admin"))
     for name in ["Eve\u{202e}", "\u{2800}", "A\nB"] {
@@ -79,6 +85,143 @@ test "an account or a league can't be given a name that's unseen or controls the
     expect cast.ann.send(Server.leagues.mine()).map(card => card.name) == ["Sunday League"]
   })
 }
+
+// ## Teams' names differ
+
+test "a team can't take another's name with different spaces or blanks, or be just a blank"
+    with scenarios {
+  play(() => {
+    Cast { id, ann, bo, .. } = in_preseason()
+    _ = ann.send(Server.teams.rename(id, Edit.of("Owls", "Red Sox")))
+    expect joined("Di").send(Server.invitations.accept(code_of(ann, id), "RedSox")) fails e
+      and e.message == "Another team has that name."
+
+    start_season(ann, id)
+    for name in ["RedSox", "Red  Sox", "R e d s o x", "Red So\u{200a}x", "Red Sox\u{2800}"] {
+      expect bo.send(Server.teams.rename(id, Edit.of("Elks", Name(name)))) fails e
+        and e.message == "Another team has that name."
+    }
+
+    expect bo.send(Server.teams.rename(id, Edit.of("Elks", "\u{2800}"))) fails e
+      and e.message.contains("hidden characters")
+    expect bo.send(Server.leagues.overview(id)).team_name == "Elks"
+    expect bo.send(Server.teams.rename(id, Edit.of("Elks", "Red Sox 2"))) == "Red Sox 2"
+    expect ann.send(Server.teams.rename(id, Edit.of("Red Sox", "RedSox"))) == "RedSox"
+  })
+}
+
+test "two teams that were saved with the same name can each keep it, but not respell it" {
+  var db = Timeline.in_preseason().db
+  db.teams.put(("L", "Ann"), Team { name: "Red Sox" })
+  db.teams.put(("L", "Bo"), Team { name: "RedSox" })
+  (id, name) = each(("Ann", Name("Red Sox")), ("Bo", Name("RedSox")))
+  user = backend.fake_user(id)
+  expect teams.rename(user, edit db, "L", Edit.of(name, name)) == name
+  expect teams.rename(user, edit db, "L", Edit.of(name, "RED SOX")) fails calls.CallError(e)
+    and e.message == "Another team has that name."
+  expect teams.rename(user, edit db, "L", Edit.of(name, "Blue Sox")) == "Blue Sox"
+}
+
+// ## Drawn names
+
+type Way = creating | joining | renaming
+
+// Returns whether Bo's team may have the name. Unless he creates the league, it has the Night Owls.
+fn may_be_called(name: Str, way: Way) -> Bool {
+  var db = empty_state(), tx = saved_state.fake_tx("bo", Moment.epoch())
+  (ann, bo) = (backend.fake_user("ann"), backend.fake_user("bo"))
+  _ = league_with_id("M", "Night Owls").save(ann, edit db, edit tx)
+  if way is :renaming { _ = invitations.accept(bo, edit db, "M", "Elks") }
+  refusal = refusal_of(() => {
+    _ = match way {
+      :creating => league_with_id("N", Name(name)).save(bo, edit db, edit tx)
+      :joining => invitations.accept(bo, edit db, "M", Name(name))
+      :renaming => Text(teams.rename(bo, edit db, "M", Edit.of("Elks", Name(name))))
+    }
+  })
+
+  refusal is none
+}
+
+fn chars_with(property: Str) -> List<Char> {
+  ranges = unicode.property_ranges(property) else panic("there's no such property")
+  var found = List<Char>()
+  for range in ranges.chunks(2) {
+    for code in range[0]..=range[1] { found.push(Char(code)) }
+  }
+
+  found
+}
+
+// These leave no mark, though Unicode doesn't call them spaces or ignorable: Braille's blank, the
+// anchors for annotations and objects, Egyptian joiners and blanks, Khitan's filler and a null
+// note.
+const blanks =
+  "\u{2800}\u{fff9}\u{fffa}\u{fffb}\u{fffc}\u{13430}\u{1343f}\u{13441}\u{13442}\u{16fe4}\u{1d159}"
+
+// Each kind is drawn as often as the others, though nearly all of the characters are ignorables.
+const unseen: List<List<Char>> = [
+  chars_with("Default_Ignorable_Code_Point"),
+  chars_with("White_Space"),
+  blanks.chars.list(),
+]
+
+data Unseen { kind: u8, pick: u16 }
+
+fn Unseen.char(self) -> Char {
+  chars = unseen[Int(@kind) % unseen.size]
+  chars[Int(@pick) % chars.size]
+}
+
+test "no name passes for another by what can't be seen" (
+  extras: List<(u8, Unseen)>,
+  is_shouted: Bool,
+) {
+  var name: Text = "NightOwls"
+  for (at, extra) in extras[..min(extras.size, 20)] {
+    cut = name.first_bytes(at % 32).size
+    name = "{name[..cut]}{extra.char()}{name[cut..]}"
+  }
+
+  if is_shouted { name = unicode.upper(name) }
+  expect not may_be_called(name, each(:joining, :renaming))
+}
+
+test "every name can be seen" (way: Way, extra: Unseen) {
+  expect not may_be_called("\u{ad} {extra.char()}", way)
+}
+
+test "no single unseen character makes a name, or makes one different" {
+  for c in unseen.flat_map(chars => chars) {
+    expect not may_be_called("\u{ad}{c}", :joining) and not may_be_called("Night Ow{c}ls", :joining)
+  }
+}
+
+// The three marks only act as a letter of their script would.
+test "no name sets the direction of the text that follows it" (way: Way) {
+  for control in chars_with("Bidi_Control") {
+    is_mark = control is '\u{61c}' | '\u{200e}' | '\u{200f}'
+    expect may_be_called("Rams{control}", way) == is_mark
+  }
+}
+
+test "names that look different are accepted, in any script" (way: Way) {
+  for name in [
+    "Night-Owls",
+    "Night Owls\u{2801}",
+    "Night \u{41e}wls",
+    "Night Owls 2",
+    "Níght Owls",
+    "Night Owls 🦉",
+    "🏴\u{200d}☠\u{fe0f}",
+    "ינשופים",
+    "جغد\u{200c}ها",
+  ] {
+    expect may_be_called(name, way)
+  }
+}
+
+// ## Saved names, on the screen
 
 // What one manager calls themselves and their team.
 data Called { account: UserName, team: Name }
@@ -114,7 +257,8 @@ fn reads_left_to_right(tab: BrowserTab, card: Int) -> Bool {
   tab.texts(css(".left"))[card] == "$19 left" and left.x > name.x + name.width + 5.0
 }
 
-test "a Hebrew or Arabic name leaves the dollars beside it in their place" {
+test "a Hebrew or Arabic name leaves the dollars beside it in their place"
+    with scenarios, test_tabs {
   set_time_limit(120s)
   play(() => {
     cast = in_week_one()
@@ -134,7 +278,8 @@ test "a Hebrew or Arabic name leaves the dollars beside it in their place" {
   })
 }
 
-test "names that an older release saved stay, keep working and garble nothing" {
+test "names that an older release saved stay, keep working and garble nothing"
+    with scenarios, test_tabs {
   set_time_limit(120s)
   eve = each(
     UserName("Eve\u{202e}"),
@@ -167,7 +312,8 @@ test "names that an older release saved stay, keep working and garble nothing" {
   })
 }
 
-test "a league that was saved with a line break keeps its name while other settings change" {
+test "a league that was saved with a line break keeps its name while other settings change"
+    with scenarios, test_tabs {
   set_time_limit(120s)
   play(() => {
     cast = in_preseason()
@@ -222,7 +368,8 @@ fn click_and_check(tab: BrowserTab, targets: [Text]) {
 }
 
 // The second ending would break out of anything that only wrapped the name.
-test "every name is set apart from the words and figures around it, on every screen" {
+test "every name is set apart from the words and figures around it, on every screen"
+    with scenarios, test_tabs {
   set_time_limit(120s)
   ending = each("", "\u{2069}\u{202e}")
   play(() => {
