@@ -2,7 +2,7 @@
 import server/access_test { Customer }
 import server/scenarios { TestClient, anonymous, wait }
 import server/two_worlds
-import ./bids { Offer, Target }
+import ./bids { Stake, Target }
 import ./game/ledger { Dollars }
 import ./invitations
 import ./kit/accounts { invited, joined, signed_in }
@@ -131,7 +131,7 @@ fn play_a_week(id: Str, name: Str, commissioner: TestClient, rival: TestClient) 
 
   for athlete in free[1..4] { bid_on(commissioner, id, athlete, 3) }
   placed = copy desk_of(commissioner, id).claims[0]
-  raised = Offer { amount: 4, drop: desk_of(commissioner, id).roster[0].id }
+  raised = Stake { amount: 4, drop: desk_of(commissioner, id).roster[0].id }
   commissioner.send(
     Server.bids.reorder(Target { ..placed.target, athlete: free[3].id }, free[2].id)
   )

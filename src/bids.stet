@@ -11,11 +11,13 @@ import ./state { State }
 // land in the next one.
 pub data Target { league_id: Text, week: Int, athlete: Int }
 
-pub data Offer { amount: Dollars, drop: Int? = none }
+// What a claim costs its team if it wins. It has nothing to do with an offer to trade, though the
+// calls send it in a field named `offer`, which open pages and scripts rely on.
+pub data Stake { amount: Dollars, drop: Int? = none }
 
-pub fn offer_in(bid: Bid) -> Offer { Offer { amount: bid.amount, drop: bid.drop } }
+pub fn stake_in(bid: Bid) -> Stake { Stake { amount: bid.amount, drop: bid.drop } }
 
-export mutation place(user: User, edit db: State, edit tx: Tx, target: Target, offer: Offer) {
+export mutation place(user: User, edit db: State, edit tx: Tx, target: Target, offer: Stake) {
   spec earlier = saved(old db, user, target)
   spec asked = bid_for(user, target, offer)
 
@@ -24,7 +26,7 @@ export mutation place(user: User, edit db: State, edit tx: Tx, target: Target, o
     == (is_acceptable(old db, target, asked, old tx.now)
       and every bid in earlier { bid.athlete != target.athlete })
 
-  // It's saved as it was offered, behind any equal ones.
+  // It's saved as it was made, behind any equal ones.
   claim if succeeds { is_arranged(saved(db, user, target), earlier + [asked]) }
 
   var sheet = open_sheet(db, user, target, tx.now)
@@ -37,16 +39,16 @@ export mutation change(
   edit db: State,
   edit tx: Tx,
   target: Target,
-  offer: Edit<Offer>,
-) -> Offer {
-  spec typed = offer_after(offer, claim_for(old db, user, target))
+  offer: Edit<Stake>,
+) -> Stake {
+  spec typed = stake_after(offer, claim_for(old db, user, target))
 
   // A change is accepted just when it's in time, valid, and made to the claim as it's saved.
   claim succeeds
     == (typed is some(asked)
       and is_acceptable(old db, target, bid_for(user, target, asked), old tx.now))
 
-  // What was typed takes the old offer's place, and no other claim changes.
+  // What was typed takes the old stake's place, and no other claim changes.
   claim if succeeds { typed == result }
   claim if succeeds {
     any was in saved(old db, user, target) {
@@ -59,9 +61,9 @@ export mutation change(
   }
 
   var sheet = open_sheet(db, user, target, tx.now)
-  new_offer = sheet.revise(target.athlete, offer)
+  new_stake = sheet.revise(target.athlete, offer)
   sheet.save(edit db)
-  new_offer
+  new_stake
 }
 
 export mutation withdraw(
@@ -69,7 +71,7 @@ export mutation withdraw(
   edit db: State,
   edit tx: Tx,
   target: Target,
-  seen: Seen<Offer>,
+  seen: Seen<Stake>,
 ) {
   // A claim can be withdrawn just when it's in time, and is as the manager saw it.
   claim succeeds
@@ -86,7 +88,7 @@ export mutation withdraw(
 
   var sheet = open_sheet(db, user, target, tx.now)
   withdrawn = sheet.remove(target.athlete)
-  seen.check_unchanged(offer_in(withdrawn))
+  seen.check_unchanged(stake_in(withdrawn))
   prove is_permutation(sheet.bids + [withdrawn], saved(old db, user, target))
   sheet.save(edit db)
   prove is_permutation(saved(db, user, target) + [withdrawn], saved(old db, user, target))
@@ -132,19 +134,19 @@ fn open_sheet(db: State, user: User, target: Target, now: Moment) -> Sheet {
   Sheet { manager, season, bids }
 }
 
-fn Sheet.add(edit self, athlete: Int, offer: Offer) {
+fn Sheet.add(edit self, athlete: Int, stake: Stake) {
   if @bids.any(bid => bid.athlete == athlete) {
     fail calls.invalid("You already have a claim for this athlete. Change that one instead.")
   }
 
-  @bids.push(@valid_bid(athlete, offer))
+  @bids.push(@valid_bid(athlete, stake))
 }
 
-fn Sheet.revise(edit self, athlete: Int, offer: Edit<Offer>) -> Offer {
+fn Sheet.revise(edit self, athlete: Int, stake: Edit<Stake>) -> Stake {
   position = @position_of(athlete)
-  new_offer = offer.over(offer_in(@bids[position]))
-  @bids[position] = @valid_bid(athlete, new_offer)
-  new_offer
+  new_stake = stake.over(stake_in(@bids[position]))
+  @bids[position] = @valid_bid(athlete, new_stake)
+  new_stake
 }
 
 fn Sheet.remove(edit self, athlete: Int) -> Bid { @bids.remove(@position_of(athlete)) }
@@ -163,9 +165,9 @@ fn Sheet.position_of(self, athlete: Int) -> Int {
 }
 
 // A bid has to be one that could win if it were the manager's only one.
-fn Sheet.valid_bid(self, athlete: Int, offer: Offer) -> Bid {
+fn Sheet.valid_bid(self, athlete: Int, stake: Stake) -> Bid {
   wanted = @season.athletes.get(athlete) else fail calls.not_found("There's no such athlete.")
-  bid = Bid { team: @manager.id, athlete, amount: offer.amount, drop: offer.drop }
+  bid = Bid { team: @manager.id, athlete, amount: stake.amount, drop: stake.drop }
   obstacle = @season.ledger.obstacle(bid) else return bid
   fail match obstacle {
     :athlete_taken => calls.invalid("{wanted.name} is already on a roster.")
@@ -202,8 +204,8 @@ spec fn is_arranged(bids: [Bid], given: [Bid]) -> Bool {
     and keeps_ties(bids, given, (a, b) => a.amount > b.amount)
 }
 
-spec fn bid_for(user: User, target: Target, offer: Offer) -> Bid {
-  Bid { team: user.id, athlete: target.athlete, amount: offer.amount, drop: offer.drop }
+spec fn bid_for(user: User, target: Target, stake: Stake) -> Bid {
+  Bid { team: user.id, athlete: target.athlete, amount: stake.amount, drop: stake.drop }
 }
 
 spec fn claim_for(db: State, user: User, target: Target) -> Bid? {
@@ -211,13 +213,13 @@ spec fn claim_for(db: State, user: User, target: Target) -> Bid? {
 }
 
 // Returns none if there's no such claim, or it has changed since the form was opened.
-spec fn offer_after(typed: Edit<Offer>, placed: Bid?) -> Offer? {
-  typed.over(offer_in(try placed)) catch _ { return none }
+spec fn stake_after(typed: Edit<Stake>, placed: Bid?) -> Stake? {
+  typed.over(stake_in(try placed)) catch _ { return none }
 }
 
-spec fn is_as_seen(seen: Seen<Offer>, placed: Bid?) -> Bool {
+spec fn is_as_seen(seen: Seen<Stake>, placed: Bid?) -> Bool {
   bid = placed else return false
-  seen.check_unchanged(offer_in(bid)) catch _ { return false }
+  seen.check_unchanged(stake_in(bid)) catch _ { return false }
   true
 }
 

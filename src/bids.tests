@@ -12,7 +12,7 @@ with scenarios
 
 // Unlike `bid_on`, this can name any week or athlete.
 fn send_bid(client: TestClient, target: Target, amount: Dollars, drop: Int? = none) {
-  client.send(Server.bids.place(target, Offer { amount, drop }))
+  client.send(Server.bids.place(target, Stake { amount, drop }))
 }
 
 test "a claim that couldn't win is refused, with the reason" {
@@ -59,14 +59,14 @@ test "a claim isn't changed or withdrawn by someone else, or from a screen that'
     bid_on(bo, id, best_free_agents(bo, id)[0], 5)
     seen = copy desk_of(bo, id).claims[0]
     withdrawing = Server.bids.withdraw(seen.target, Seen.of(seen.offer))
-    raising = Server.bids.change(seen.target, Edit.of(seen.offer, Offer { amount: 9 }))
+    raising = Server.bids.change(seen.target, Edit.of(seen.offer, Stake { amount: 9 }))
     expect ann.send(withdrawing) fails e and e.kind is :not_found
     expect ann.send(raising) fails e and e.kind is :not_found
-    expect bo.send(Server.bids.change(seen.target, Edit.of(seen.offer, Offer {
+    expect bo.send(Server.bids.change(seen.target, Edit.of(seen.offer, Stake {
       amount: 101,
     }))) fails e and e.message == "You only have $100 left."
 
-    _ = bo.send(Server.bids.change(seen.target, Edit.of(seen.offer, Offer { amount: 7 })))
+    _ = bo.send(Server.bids.change(seen.target, Edit.of(seen.offer, Stake { amount: 7 })))
     expect bo.send(raising) fails e and e.code == "changed_elsewhere"
     expect bo.send(withdrawing) fails e and e.code == "changed_elsewhere"
     expect desk_of(bo, id).claims.map(it => it.offer.amount) == [7]
@@ -129,16 +129,16 @@ type Step = place(Price) | change(Price) | withdraw | move(before: Pick?)
 // Returns whether the step is accepted.
 fn model_step(edit queues: List<List<Pick>>, pick: Pick, step: Step) -> Bool {
   price = queues.find_where(queue => queue.has(pick)) else {
-    :place(offered) = step else return false
-    queues[offered].push(pick)
+    :place(asked) = step else return false
+    queues[asked].push(pick)
     return true
   }
 
   var rest = queues[price].filter(other => other != pick)
   match step {
     :place(_) => return false
-    :change(offered) if offered > price => queues[offered].push(pick)
-    :change(offered) if offered < price => queues[offered].insert(0, pick)
+    :change(asked) if asked > price => queues[asked].push(pick)
+    :change(asked) if asked < price => queues[asked].insert(0, pick)
     :change(_) => return true
     :withdraw => {}
     :move(none) => rest.push(pick)

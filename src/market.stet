@@ -1,7 +1,7 @@
 // What a manager sees while choosing their claims.
 import server/backend { Now, User }
 import ./access
-import ./bids { Offer, Target }
+import ./bids { Stake, Target }
 import ./game/ledger { Obstacle }
 import ./game/settlement
 import ./marks { Marks }
@@ -13,7 +13,7 @@ import ./state { State }
 // nobody else bid, so that the manager's earlier claims won.
 pub data Claim {
   target: Target,
-  offer: Offer,
+  offer: Stake,  // Stake says why it has this name.
   athlete: Profile,
   drop: Profile?,
   invalid: Obstacle?,
@@ -62,7 +62,7 @@ export query desk(user: User, db: State, now: Now, league_id: Text) -> Desk? {
   unopposed = settlement.settle(edit scratch, own_bids)
   claims = own_bids.map(bid => Claim {
     target: Target { league_id, week: season.week, athlete: bid.athlete },
-    offer: bids.offer_in(bid),
+    offer: bids.stake_in(bid),
     athlete: profile(season, bid.athlete),
     drop: bid.drop.map(id => profile(season, id)),
     invalid: season.ledger.obstacle(bid),

@@ -47,7 +47,7 @@ test "a manager places, changes and withdraws claims" with scenarios, test_tabs 
     expect tab.value("Your bid") == "30" and tab.value("If you win, drop") == "{spare.id}"
     tab.type("If you win, drop", "")
     tab.click("Save claim")
-    expect desk_of(bo, id).claims[1].offer == Offer { amount: 30, drop: none }
+    expect desk_of(bo, id).claims[1].offer == Stake { amount: 30, drop: none }
     tab.click("Withdraw your claim for {free[1].name}")
     expect tab.texts(css(".claim strong")) == [free[0].name]
   })

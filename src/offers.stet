@@ -1,5 +1,5 @@
-// Offers to trade. Nothing here looks at anyone's claims, or at an offer between two other teams,
-// so no answer or refusal can give them away.
+// Making and answering offers to trade, and so making trades. Nothing here looks at anyone's
+// claims, or at an offer between two other teams, so no answer or refusal can give them away.
 import calls
 import server/backend { Tx, User }
 import ../share/limits { max_traded_athletes, max_weekly_trades }

@@ -5,7 +5,7 @@
 import calls { Edit, Seen }
 import server/backend { Now, Tx, User }
 import ./account
-import ./bids { Offer, Target }
+import ./bids { Stake, Target }
 import ./commissioner
 import ./deadlines
 import ./invitations { Invitation, Renewal }
@@ -121,15 +121,15 @@ pub fn stranger_is_refused(db: State, user: User, now: Now, asked: Query) -> Boo
 // ## Bidding
 
 pub type Bidding =
-  | place(Target, Offer)
-  | change(Target, Edit<Offer>)
-  | withdraw(Target, Seen<Offer>)
+  | place(Target, Stake)
+  | change(Target, Edit<Stake>)
+  | withdraw(Target, Seen<Stake>)
   | reorder(Target, Int?)
 
-fn Bidding.run(self, user: User, edit db: State, edit tx: Tx) -> Offer? {
+fn Bidding.run(self, user: User, edit db: State, edit tx: Tx) -> Stake? {
   match self {
-    :place(target, offer) => bids.place(user, edit db, edit tx, target, offer)
-    :change(target, offer) => return bids.change(user, edit db, edit tx, target, offer)
+    :place(target, stake) => bids.place(user, edit db, edit tx, target, stake)
+    :change(target, stake) => return bids.change(user, edit db, edit tx, target, stake)
     :withdraw(target, seen) => bids.withdraw(user, edit db, edit tx, target, seen)
     :reorder(target, before) => bids.reorder(user, edit db, edit tx, target, before)
   }

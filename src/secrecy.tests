@@ -31,7 +31,7 @@ test "nobody else can tell that a manager has a claim, not even the commissioner
       _ = worlds.secretly(
         owner: bo,
         outsiders: [copy ann, copy cy, signed_in("admin")],
-        () => bo.post_call(Server.bids.place(target, Offer { amount: 37 })),
+        () => bo.post_call(Server.bids.place(target, Stake { amount: 37 })),
       )
 
       for outsider in [copy ann, copy cy] { probe(outsider, target) }
@@ -42,7 +42,7 @@ test "nobody else can tell that a manager has a claim, not even the commissioner
       // Ann leaves a claim of her own beside it.
       bid_on(ann, id, wanted, 37)
       _ = ann.send(
-        Server.bids.change(target, calls.Edit.of(Offer { amount: 37 }, Offer { amount: 1 }))
+        Server.bids.change(target, calls.Edit.of(Stake { amount: 37 }, Stake { amount: 1 }))
       )
       ann.send(Server.bids.reorder(target, none))
       take_turns([cy, ann], id)
@@ -64,11 +64,11 @@ test "claims stay hidden after the deadline, in a later week with a computer tea
       set_deadline(ann, id, in_march("01T09:02"))
       targets = best_free_agents(bo, id)[..3]
         .map(athlete => Target { league_id: id, week: 2, athlete: athlete.id })
-      offer = Offer { amount: 37, drop: desk_of(bo, id).roster[0].id }
+      stake = Stake { amount: 37, drop: desk_of(bo, id).roster[0].id }
       _ = worlds.secretly(owner: bo, outsiders: [copy ann, copy cy], () => {
-        for target in targets { bo.send(Server.bids.place(target, offer)) }
+        for target in targets { bo.send(Server.bids.place(target, stake)) }
         bo.send(Server.bids.reorder(targets[0], none))
-        bo.post_call(Server.bids.withdraw(targets[1], calls.Seen.of(offer)))
+        bo.post_call(Server.bids.withdraw(targets[1], calls.Seen.of(stake)))
       })
 
       haggle(ann, bo, id)
@@ -76,7 +76,7 @@ test "claims stay hidden after the deadline, in a later week with a computer tea
       // Ann puts the deadline off once, and can't reopen the week after it has locked.
       set_deadline(ann, id, in_march("01T09:04"))
       probe(ann, targets[0])
-      cy.send(Server.bids.place(targets[0], Offer { amount: 37 }))
+      cy.send(Server.bids.place(targets[0], Stake { amount: 37 }))
       wait(4m)
       expect set_deadline(ann, id, in_march("01T09:30")) fails e and e.message.contains("final")
       for outsider in [copy ann, copy cy] { probe(outsider, targets[0]) }
@@ -98,7 +98,7 @@ test "taking over shows nobody the old commissioner's claim" with scenarios {
       _ = worlds.secretly(
         owner: ann,
         outsiders: [copy bo, copy cy],
-        () => ann.post_call(Server.bids.place(target, Offer { amount: 30 })),
+        () => ann.post_call(Server.bids.place(target, Stake { amount: 30 })),
       )
 
       haggle(bo, ann, id)
@@ -160,7 +160,7 @@ test "a claim that fails stays hidden after its week has closed" with scenarios 
     _ = worlds.secretly(
       owner: bo,
       outsiders: [copy ann, copy cy],
-      () => bo.post_call(Server.bids.place(target, Offer { amount: 37 })),
+      () => bo.post_call(Server.bids.place(target, Stake { amount: 37 })),
     )
 
     close_week(ann, id)

@@ -4,7 +4,7 @@ import calls { Seen }
 import tasks
 import test_tabs { css }
 import server/scenarios { TestClient, becomes_true, checkpoint, wait }
-import ./bids { Offer, Target }
+import ./bids { Stake, Target }
 import ./kit/scene {
   Cast, best_free_agents, close_week, desk_of, in_week_one, make_offer, set_deadline, standing_of,
   start_season,
@@ -27,7 +27,7 @@ fn rival_in(cast: Cast) -> Rival {
   Cast { id, bo, cy, .. } = cast
   targets =
     best_free_agents(cy, id)[..2].map(it => Target { league_id: id, week: 1, athlete: it.id })
-  cy.send(Server.bids.place(targets[0], Offer { amount: 5 }))
+  cy.send(Server.bids.place(targets[0], Stake { amount: 5 }))
   Rival {
     cy,
     claimed: targets[0],
@@ -40,8 +40,8 @@ fn rival_in(cast: Cast) -> Rival {
 fn Rival.act(self, secret: Secret) {
   match secret {
     :nothing => {}
-    :bidding => @cy.send(Server.bids.place(@wanted, Offer { amount: 5 }))
-    :withdrawing => @cy.send(Server.bids.withdraw(@claimed, Seen.of(Offer { amount: 5 })))
+    :bidding => @cy.send(Server.bids.place(@wanted, Stake { amount: 5 }))
+    :withdrawing => @cy.send(Server.bids.withdraw(@claimed, Seen.of(Stake { amount: 5 })))
     :offering => @cy.send(Server.offers.make(@bo, @terms))
   }
 }

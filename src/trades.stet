@@ -1,4 +1,6 @@
-// What a manager sees of trading.
+// What a manager sees of trading: their offers, the log of trades, and what a trade would do to
+// their claims. Nothing here changes anything. A trade is made by `offers.accept`, under the rules
+// in game/trade.stet. This file's name is part of its calls' addresses.
 import fields
 import server/backend { Now, User }
 import ../share/limits { max_weekly_trades }

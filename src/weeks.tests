@@ -1,6 +1,6 @@
 import tasks
 import server/scenarios { kill, start }
-import ./bids { Offer, Target }
+import ./bids { Stake, Target }
 import ./kit/scene { Cast, best_free_agents, bid_on, close_week, desk_of, in_week_one }
 import ./main { play }
 import ./market { Desk }
@@ -69,7 +69,7 @@ test "a claim can't be changed or withdrawn once its week has closed" {
     close_week(ann, id)
     expect bo.send(Server.bids.withdraw(seen.target, calls.Seen.of(seen.offer))) fails e
       and e.message == "Week 1 has already closed."
-    lowering = calls.Edit.of(seen.offer, Offer { amount: 1 })
+    lowering = calls.Edit.of(seen.offer, Stake { amount: 1 })
     expect bo.send(Server.bids.change(seen.target, lowering)) fails e
       and e.message == "Week 1 has already closed."
   })
@@ -84,7 +84,7 @@ test "a full roster has to name a drop, and nothing is open after the last week"
     expect bid_on(bo, id, free[1], 0) fails e and e.message.starts_with("Your roster is full")
     for _ in 2..=14 { close_week(ann, id) }
     late = Target { league_id: id, week: 15, athlete: free[1].id }
-    expect ann.send(Server.bids.place(late, Offer { amount: 0 })) fails e
+    expect ann.send(Server.bids.place(late, Stake { amount: 0 })) fails e
       and e.message == "The season is over."
     expect ann.send(Server.weeks.close(id, 15, none)) fails e and e.message == "The season is over."
   })
@@ -98,7 +98,7 @@ test "claims that race with two closings are each either settled or refused" {
     replies = simulate(only: [], () => tasks.map_index(4, i => {
       if i >= 2 { return ann.post_call(Server.weeks.close(id, 1, none)) }
       target = Target { league_id: id, week: 1, athlete: free[i].id }
-      bidders[i].post_call(Server.bids.place(target, Offer { amount: 10 }))
+      bidders[i].post_call(Server.bids.place(target, Stake { amount: 10 }))
     }))
 
     expect replies[2..].count(reply => reply.status() == 200) == 1

@@ -3,14 +3,14 @@
 import editing { Draft }
 import widgets/dialog
 import widgets/toasts
-import ../../src/bids { Offer, Target }
+import ../../src/bids { Stake, Target }
 import ../../src/market { Claim, Desk }
 import ../../src/profiles { Profile }
 import ./athlete { marks_on }
 import ./lineup
 
 pub view NewClaimDialog(target: Target, athlete: Profile, desk: Desk, on.close) {
-  var draft = Draft<Offer>.blank()
+  var draft = Draft<Stake>.blank()
 
   <dialog.Dialog aria-label="Claim {athlete.name}" on.close={on.close()}>
     <form
@@ -23,7 +23,7 @@ pub view NewClaimDialog(target: Target, athlete: Profile, desk: Desk, on.close) 
         on.close()
       }
     >
-      <OfferFields offer={edit @draft} athlete={athlete} desk={desk}/>
+      <StakeFields stake={edit @draft} athlete={athlete} desk={desk}/>
       <footer>
         <button type="button" on.click={on.close()}>"Cancel"</button>
         <button class="primary">"Place claim"</button>
@@ -45,8 +45,8 @@ pub view ChangeClaimDialog(placed: Claim, desk: Desk, on.close) {
         on.close()
       }
     >
-      <OfferFields
-        offer={edit @draft}
+      <StakeFields
+        stake={edit @draft}
         athlete={placed.athlete}
         desk={desk}
         saved_drop={placed.drop}
@@ -59,8 +59,8 @@ pub view ChangeClaimDialog(placed: Claim, desk: Desk, on.close) {
   </dialog.Dialog>
 }
 
-view OfferFields(
-  edit offer: Draft<Offer>,
+view StakeFields(
+  edit stake: Draft<Stake>,
   athlete: Profile,
   desk: Desk,
   saved_drop: Profile? = none,
@@ -82,7 +82,7 @@ view OfferFields(
         <input
           aria-label="Your bid"
           inputmode="numeric"
-          value={edit @offer.amount}
+          value={edit @stake.amount}
           required
           autofocus
           autocomplete="off"
@@ -94,7 +94,7 @@ view OfferFields(
   <div>
     <label>
       "If you win, drop"
-      <select class="drop-choice" value={edit @offer.drop}>
+      <select class="drop-choice" value={edit @stake.drop}>
         <option value="">
           if @is_full {
             "Choose someone, as your roster is full"
@@ -111,7 +111,7 @@ view OfferFields(
       </select>
     </label>
   </div>
-  if lineup.claim_warning(desk.roster, athlete, @offer.drop.value()) is some(warning) {
+  if lineup.claim_warning(desk.roster, athlete, @stake.drop.value()) is some(warning) {
     <p class="alert warning lineup" role="status">{warning}</p>
   }
 }

@@ -9,7 +9,7 @@ pub type Dollars = Int where 0 <= it <= 1_000, "Enter whole dollars, from $0 to 
 // A team can't pay away more than its own allowance, or gain more than all the others'.
 pub type NetDollars = Int where -1_000 <= it <= 1_000 * (max_teams - 1)
 
-// A team offers `amount` for an athlete, and gives up the athlete `drop` if it wins. The screens
+// A team bids `amount` for an athlete, and gives up the athlete `drop` if it wins. The screens
 // call this a claim, which is a keyword in Stet.
 pub data Bid { team: Text, athlete: Int, amount: Dollars, drop: Int? = none }
 

@@ -1,6 +1,6 @@
 import ./ledger { Dollars, sample_ledger }
 
-fn offer(team: Str, athlete: Int, amount: Dollars, drop: Int? = none) -> Bid {
+fn bid_of(team: Str, athlete: Int, amount: Dollars, drop: Int? = none) -> Bid {
   Bid { team, athlete, amount, drop }
 }
 
@@ -19,7 +19,7 @@ test "a week with no bids changes nothing" {
 }
 
 test "the highest bid wins whatever its priority, and nobody moves to the back" {
-  (low, high) = (offer("ann", 10, 20), offer("bo", 10, 21))
+  (low, high) = (bid_of("ann", 10, 20), bid_of("bo", 10, 21))
   (outcome, ledger) = settled([copy low, copy high])
   expect outcome.moves == [Move { bid: high }]
   expect outcome.losses == [Loss { bid: low, obstacle: :athlete_taken, cause: Move { bid: high } }]
@@ -28,43 +28,44 @@ test "the highest bid wins whatever its priority, and nobody moves to the back" 
 }
 
 test "winning one tie loses the next" {
-  (outcome, ledger) =
-    settled([offer("bo", 11, 5), offer("ann", 11, 5, 1), offer("bo", 10, 9), offer("ann", 10, 9)])
+  (outcome, ledger) = settled([
+    bid_of("bo", 11, 5), bid_of("ann", 11, 5, 1), bid_of("bo", 10, 9), bid_of("ann", 10, 9),
+  ])
   expect winners(outcome) == ["ann 10", "bo 11"]
   expect ledger.priority == ["cy", "ann", "bo"]
 }
 
 test "an equal bid that's no longer valid doesn't make a tie" {
-  (outcome, ledger) = settled([offer("ann", 10, 30), offer("cy", 10, 30), offer("cy", 11, 80)])
+  (outcome, ledger) = settled([bid_of("ann", 10, 30), bid_of("cy", 10, 30), bid_of("cy", 11, 80)])
   expect winners(outcome) == ["cy 11", "ann 10"]
   expect ledger.priority == ["ann", "bo", "cy"]
 }
 
 test "an athlete goes to a lower bid if the higher one can no longer be paid" {
-  (outcome, _) = settled([offer("cy", 10, 60), offer("cy", 11, 41), offer("bo", 11, 0)])
+  (outcome, _) = settled([bid_of("cy", 10, 60), bid_of("cy", 11, 41), bid_of("bo", 11, 0)])
   expect winners(outcome) == ["cy 10", "bo 11"]
   expect outcome.losses.map(loss => loss.obstacle) == [:over_allowance(40)]
 }
 
 test "a team can spend its last dollar" {
-  (outcome, ledger) = settled([offer("cy", 10, 60), offer("cy", 11, 40)])
+  (outcome, ledger) = settled([bid_of("cy", 10, 60), bid_of("cy", 11, 40)])
   expect outcome.losses.is_empty() and ledger.left("cy") == 0
 }
 
 test "an athlete is dropped once, and an open spot is filled once" {
   (outcome, ledger) = settled([
-    offer("ann", 10, 9, 1), offer("ann", 11, 8, 1), offer("ann", 12, 7), offer("ann", 13, 6),
+    bid_of("ann", 10, 9, 1), bid_of("ann", 11, 8, 1), bid_of("ann", 12, 7), bid_of("ann", 13, 6),
   ])
   expect outcome.losses.map(loss => loss.obstacle) == [:drop_gone, :roster_full]
   expect ledger.roster("ann").sorted() == [2, 10, 12]
 }
 
 test "a team's equal bids go in its own order" {
-  expect winners(settled([offer("ann", 11, 5), offer("ann", 10, 5)]).0) == ["ann 11"]
+  expect winners(settled([bid_of("ann", 11, 5), bid_of("ann", 10, 5)]).0) == ["ann 11"]
 }
 
 test "an athlete can't be won in the week that they're dropped" {
-  expect winners(settled([offer("ann", 10, 9, 1), offer("bo", 1, 5)]).0) == ["ann 10"]
+  expect winners(settled([bid_of("ann", 10, 9, 1), bid_of("bo", 1, 5)]).0) == ["ann 10"]
 }
 
 // ## A plain model

@@ -3,7 +3,7 @@
 // gets during the scene, including a refusal.
 import calls
 import server/scenarios { Reply, TestClient, checkpoint, move_clock }
-import ../bids { Offer, Target }
+import ../bids { Stake, Target }
 import ../commissioner
 import ../game/ledger { Dollars }
 import ../league { Terms }
@@ -21,17 +21,17 @@ import ./scene { desk_of, make_offer, make_trade, set_deadline }
 // Places a claim, raises it twice, moves it and withdraws it.
 pub fn probe(outsider: TestClient, target: Target) {
   (id, desk) = (copy target.league_id, desk_of(outsider, target.league_id))
-  offers = [36, 37, 38].map(amount => Offer { amount: Dollars(amount), drop: desk.roster[0].id })
-  var replies: List<Reply> = [outsider.post_call(Server.bids.place(target, offers[0]))]
-  for i in 1..offers.size {
+  stakes = [36, 37, 38].map(amount => Stake { amount: Dollars(amount), drop: desk.roster[0].id })
+  var replies: List<Reply> = [outsider.post_call(Server.bids.place(target, stakes[0]))]
+  for i in 1..stakes.size {
     read_everything(outsider, id)
     replies.push(
-      outsider.post_call(Server.bids.change(target, calls.Edit.of(offers[i - 1], offers[i])))
+      outsider.post_call(Server.bids.change(target, calls.Edit.of(stakes[i - 1], stakes[i])))
     )
   }
 
   replies.push(outsider.post_call(Server.bids.reorder(target, none)))
-  replies.push(outsider.post_call(Server.bids.withdraw(target, calls.Seen.of(offers[2]))))
+  replies.push(outsider.post_call(Server.bids.withdraw(target, calls.Seen.of(stakes[2]))))
   for reply in replies {
     expect if desk.is_locked { reply.contains("claims are locked") } else { reply.status() == 200 }
   }

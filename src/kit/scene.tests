@@ -6,7 +6,7 @@
 import calls { Edit, Seen }
 import test_tabs { BrowserTab }
 import server/scenarios { TestClient }
-import ../bids { Offer, Target }
+import ../bids { Stake, Target }
 import ../commissioner
 import ../deadlines
 import ../game/ledger { Dollars }
@@ -96,7 +96,7 @@ pub fn bid_on(
   drop: Profile? = none,
 ) {
   target = Target { league_id: id, week: desk_of(client, id).week, athlete: athlete.id }
-  client.send(Server.bids.place(target, Offer { amount, drop: drop?.id }))
+  client.send(Server.bids.place(target, Stake { amount, drop: drop?.id }))
 }
 
 pub fn bid_by_form(tab: BrowserTab, athlete: Profile, amount: Str, drop: Profile? = none) {

@@ -5,7 +5,7 @@ import calls { Edit, Seen }
 import server/backend { Tx, User }
 import server/saved_state
 import ../../share/position { Position }
-import ../bids { Offer, Target }
+import ../bids { Stake, Target }
 import ../commissioner
 import ../deadlines
 import ../game/athletes { Athlete }
@@ -205,8 +205,8 @@ pub fn Timeline.take_over(edit self, who: Str, week: Int) {
 // These take athletes by name, and work in a drafted league too.
 
 pub fn Timeline.bid_on(edit self, who: Str, athlete: Str, amount: Dollars, drop: Str? = none) {
-  (target, offer) = (@target(athlete), @offer_of(amount, drop))
-  @change(who, (user, db, tx) => bids.place(user, edit db, edit tx, target, offer))
+  (target, stake) = (@target(athlete), @stake_of(amount, drop))
+  @change(who, (user, db, tx) => bids.place(user, edit db, edit tx, target, stake))
 }
 
 pub fn Timeline.change_claim(
@@ -216,12 +216,12 @@ pub fn Timeline.change_claim(
   amount: Dollars,
   drop: Str? = none,
 ) {
-  (target, typed) = (@target(athlete), Edit.of(@shown_offer(who, athlete), @offer_of(amount, drop)))
+  (target, typed) = (@target(athlete), Edit.of(@shown_stake(who, athlete), @stake_of(amount, drop)))
   @change(who, (user, db, tx) => { _ = bids.change(user, edit db, edit tx, target, typed) })
 }
 
 pub fn Timeline.withdraw_claim(edit self, who: Str, athlete: Str) {
-  (target, seen) = (@target(athlete), Seen.of(@shown_offer(who, athlete)))
+  (target, seen) = (@target(athlete), Seen.of(@shown_stake(who, athlete)))
   @change(who, (user, db, tx) => bids.withdraw(user, edit db, edit tx, target, seen))
 }
 
@@ -238,13 +238,13 @@ fn Timeline.target(self, name: Str) -> Target {
   }) else panic("there's no season")
 }
 
-fn Timeline.offer_of(self, amount: Dollars, drop: Str?) -> Offer {
-  Offer { amount, drop: drop.map(name => @target(name).athlete) }
+fn Timeline.stake_of(self, amount: Dollars, drop: Str?) -> Stake {
+  Stake { amount, drop: drop.map(name => @target(name).athlete) }
 }
 
 // With no such claim, it's one that a screen which is behind might show.
-fn Timeline.shown_offer(self, who: Str, athlete: Str) -> Offer {
-  @desk(who).claims.first_where(it => it.athlete.name == athlete)?.offer else Offer { amount: 0 }
+fn Timeline.shown_stake(self, who: Str, athlete: Str) -> Stake {
+  @desk(who).claims.first_where(it => it.athlete.name == athlete)?.offer else Stake { amount: 0 }
 }
 
 // ## Trades
