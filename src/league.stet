@@ -63,8 +63,20 @@ pub fn Terms.trade(self, sender: Str, receiver: Str, receiver_drops: [Int] = [])
   }
 }
 
-// An offer that has lapsed is still saved as open. Its week or its deadline has passed.
+// An offer that has lapsed is still saved as open, so ask `phase` whether it really is.
 pub type OfferStatus = open | withdrawn | declined | accepted
 
 // `number` counts one team's offers to another, so that two on the same terms can be told apart.
 pub data TradeOffer { week: Int, number: Int, terms: Terms, status: OfferStatus = :open }
+
+pub type OfferPhase =
+  | open    // It can still be withdrawn or answered.
+  | ended   // One of its managers has ended it, as its status says.
+  | lapsed  // It was open when this week's claims locked.
+  | bygone  // Its week has closed.
+
+pub fn TradeOffer.phase(self, season: Season, now: Moment) -> OfferPhase {
+  if @week != season.week { return :bygone }
+  if @status is not :open { return :ended }
+  if season.is_locked(now) { :lapsed } else { :open }
+}

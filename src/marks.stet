@@ -3,43 +3,52 @@
 import ./access { Manager }
 import ./game/ledger { Bid, Ledger }
 import ./league { Season, TradeOffer }
-import ./state { State }
+import ./state { LatestOffers, State }
 
 // The ids of the athletes who have each mark. An id may be listed more than once.
 pub data Marks { in_offer: List<Int> = [], named_as_drop: List<Int> = [] }
 
 pub fn shown_to(db: State, manager: Manager, season: Season, now: Moment) -> Marks {
-  teams = season.ledger.priority
-  latest = teams.map(team => Exchange {
-    team,
-    sent: db.offer_to(manager, team),
-    received: db.offer_from(manager, team),
-  })
-
   Marks {
-    in_offer: if season.is_locked(now) { [] } else { offered(latest, season, manager.id) },
+    in_offer: offered(db.own_offers(manager, season), season, now, manager.id),
     named_as_drop: named(db.own_bids(manager, season.week), season.ledger, manager.id),
   }
 }
 
-// A manager's latest offers to and from one team.
-data Exchange { team: Text, sent: TradeOffer?, received: TradeOffer? }
-
-fn offered(latest: [Exchange], season: Season, own_id: Str) -> List<Int> {
+fn offered(latest: [LatestOffers], season: Season, now: Moment, own_id: Str) -> List<Int> {
   claim every athlete: Int {
-    result.has(athlete) == any it in latest {
-      would_move(it.sent, season, own_id, it.team, athlete)
-        or would_move(it.received, season, it.team, own_id, athlete)
-    }
+    result.has(athlete)
+      == (not season.is_locked(now) and any it in latest {
+        would_move(it.sent, season, own_id, it.team, athlete)
+          or would_move(it.received, season, it.team, own_id, athlete)
+      })
   }
 
   var athletes = List<Int>()
   for it in latest {
-    athletes += promised(it.sent, season, own_id, it.team)
-    athletes += promised(it.received, season, it.team, own_id)
+    athletes += promised(it.sent, season, now, own_id, it.team)
+    athletes += promised(it.received, season, now, it.team, own_id)
   }
 
   athletes
+}
+
+fn promised(
+  latest: TradeOffer?,
+  season: Season,
+  now: Moment,
+  sender: Str,
+  receiver: Str,
+) -> List<Int> {
+  claim every athlete: Int {
+    result.has(athlete)
+      == (not season.is_locked(now) and would_move(latest, season, sender, receiver, athlete))
+  }
+
+  offer = latest else return []
+  if offer.phase(season, now) is not :open { return [] }
+  still_with(season.ledger, sender, offer.terms.gives + offer.terms.drops)
+    + still_with(season.ledger, receiver, offer.terms.gets)
 }
 
 fn named(bids: [Bid], books: Ledger, own_id: Str) -> List<Int> {
@@ -49,17 +58,6 @@ fn named(bids: [Bid], books: Ledger, own_id: Str) -> List<Int> {
   }
 
   still_with(books, own_id, bids.filter_map(bid => bid.drop))
-}
-
-fn promised(latest: TradeOffer?, season: Season, sender: Str, receiver: Str) -> List<Int> {
-  claim every athlete: Int {
-    result.has(athlete) == would_move(latest, season, sender, receiver, athlete)
-  }
-
-  offer = latest else return []
-  if offer.week != season.week or offer.status is not :open { return [] }
-  still_with(season.ledger, sender, offer.terms.gives + offer.terms.drops)
-    + still_with(season.ledger, receiver, offer.terms.gets)
 }
 
 // An offer or a claim goes on naming an athlete whom a trade has taken, but can't move them.

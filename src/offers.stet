@@ -38,7 +38,7 @@ export mutation make(user: User, edit db: State, edit tx: Tx, partner: Partner, 
 
   talks = open_talks(db, user, partner, tx.now)
   latest = db.offer_to(talks.manager, partner.team_id)
-  if latest is some(offer) and offer.week == partner.week and offer.status is :open {
+  if latest is some(offer) and offer.phase(talks.season, talks.now) is :open {
     fail calls.invalid("You already have an open offer to {talks.label}. Withdraw that one first.")
   }
 
@@ -62,9 +62,9 @@ export mutation withdraw(user: User, edit db: State, edit tx: Tx, shown: ShownOf
 
   claim db.differs_only_in_offers(old db)
 
-  manager = open_talks(db, user, shown.partner, tx.now).manager
-  offer = still_open(db.offer_to(manager, shown.partner.team_id), shown)
-  db.save_offer_to(manager, shown.partner.team_id, TradeOffer { ..offer, status: :withdrawn })
+  talks = open_talks(db, user, shown.partner, tx.now)
+  offer = talks.still_open(db.offer_to(talks.manager, shown.partner.team_id), shown)
+  db.save_offer_to(talks.manager, shown.partner.team_id, TradeOffer { ..offer, status: :withdrawn })
 }
 
 export mutation decline(user: User, edit db: State, edit tx: Tx, shown: ShownOffer) {
@@ -78,9 +78,12 @@ export mutation decline(user: User, edit db: State, edit tx: Tx, shown: ShownOff
 
   claim db.differs_only_in_offers(old db)
 
-  manager = open_talks(db, user, shown.partner, tx.now).manager
-  offer = still_open(db.offer_from(manager, shown.partner.team_id), shown)
-  db.save_offer_from(manager, shown.partner.team_id, TradeOffer { ..offer, status: :declined })
+  talks = open_talks(db, user, shown.partner, tx.now)
+  offer = talks.still_open(db.offer_from(talks.manager, shown.partner.team_id), shown)
+  db.save_offer_from(talks.manager, shown.partner.team_id, TradeOffer {
+    ..offer,
+    status: :declined,
+  })
 }
 
 // `drops` are the user's own.
@@ -114,7 +117,7 @@ export mutation accept(
 
   Partner { league_id, week, team_id } = shown.partner
   talks = open_talks(db, user, shown.partner, tx.now)
-  offer = still_open(db.offer_from(talks.manager, team_id), shown)
+  offer = talks.still_open(db.offer_from(talks.manager, team_id), shown)
   earlier = db.trades_in(league_id, week)
   talks.check_limit(earlier, team_id)
   trade = offer.terms.trade(team_id, user.id, drops)
@@ -130,7 +133,7 @@ pub fn trades_left(made: [Trade], team: Str) -> Int {
 
 // A manager's dealings with another team, while claims are open. `label` is that team's name,
 // already isolated for a message.
-data Talks { manager: Manager, season: Season, label: Text }
+data Talks { manager: Manager, season: Season, now: Moment, label: Text }
 
 fn open_talks(db: State, user: User, partner: Partner, now: Moment) -> Talks {
   manager = access.manager(db, user, partner.league_id)
@@ -142,22 +145,20 @@ fn open_talks(db: State, user: User, partner: Partner, now: Moment) -> Talks {
   team = db.teams.get((partner.league_id, partner.team_id))
     else fail calls.not_found("That team isn't in this league.")
   if team.is_computer { fail calls.invalid("Computer teams don't trade.") }
-  Talks { manager, season, label: isolated(team.name) }
+  Talks { manager, season, now, label: isolated(team.name) }
 }
 
 // Returns the saved offer, if it's the one that was shown and hasn't ended.
-fn still_open(saved: TradeOffer?, shown: ShownOffer) -> TradeOffer {
+fn Talks.still_open(self, saved: TradeOffer?, shown: ShownOffer) -> TradeOffer {
   offer = saved else fail calls.not_found("You have no such offer.")
-  if offer.week != shown.partner.week { fail calls.invalid("That offer's week has closed.") }
-  if offer.number != shown.number or offer.terms != shown.terms {
-    fail calls.invalid("That offer has ended, and another has been made since.")
+  match offer.phase(@season, @now) {
+    :bygone => fail calls.invalid("That offer's week has closed.")
+    _ if offer.number != shown.number or offer.terms != shown.terms =>
+      fail calls.invalid("That offer has ended, and another has been made since.")
+    :ended => fail calls.invalid("That offer has already been {offer.status.name}.")
+    :lapsed => panic("no talks open once claims have locked")
+    :open => offer
   }
-
-  if offer.status is not :open {
-    fail calls.invalid("That offer has already been {offer.status.name}.")
-  }
-
-  offer
 }
 
 fn Talks.check_limit(self, made: [Trade], partner_id: Str) {

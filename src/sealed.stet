@@ -36,6 +36,17 @@ pub fn State.offer_from(self, receiver: Manager, sender_id: Str) -> TradeOffer? 
   @offers.get((receiver.league_id, sender_id, receiver.id))
 }
 
+// A manager's latest offers to and from one team, of any week.
+pub data LatestOffers { team: Text, sent: TradeOffer?, received: TradeOffer? }
+
+pub fn State.own_offers(self, manager: Manager, season: Season) -> List<LatestOffers> {
+  season.ledger.priority.map(team => LatestOffers {
+    team,
+    sent: @offer_to(manager, team),
+    received: @offer_from(manager, team),
+  })
+}
+
 pub fn State.save_offer_to(edit self, sender: Manager, receiver_id: Str, take offer: TradeOffer) {
   @offers.put((sender.league_id, sender.id, receiver_id), offer)
 }

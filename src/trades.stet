@@ -10,7 +10,7 @@ import ./game/ledger { Bid, Obstacle, Side, Trade }
 import ./league { OfferStatus, Season, Terms, TradeOffer }
 import ./offers { Partner, ShownOffer }
 import ./profiles { Profile, profile }
-import ./state { State }
+import ./state { LatestOffers, State }
 
 // What one team parts with. `team` is its name.
 pub data ListedSide { team: Text, gives: List<Profile>, pays: Int, drops: List<Profile> }
@@ -71,47 +71,58 @@ pub data Tray {
 export query tray(user: User, db: State, now: Now, league_id: Text) -> Tray {
   manager = access.manager(db, user, league_id)
   season = manager.season else return Tray {}
-  teams = season.ledger.priority
-  received = teams.map(team => (team, db.offer_from(manager, team)))
-  sent = teams.map(team => (team, db.offer_to(manager, team)))
+  latest = db.own_offers(manager, season)
   lister = Lister { manager, season, directory: Directory(db, league_id, season), now }
   Tray {
-    waiting: lister.this_week(received, are_own: false)
-      .filter(offer => offer.status is :open and not offer.has_lapsed),
-    sent: lister.this_week(sent, are_own: true),
+    waiting: lister.waiting(latest),
+    sent: lister.sent(latest),
     trades_left: offers.trades_left(db.trades_in(league_id, season.week), manager.id),
   }
 }
 
 data Lister { manager: read Manager, season: read Season, directory: Directory, now: Moment }
 
-// Each offer comes with the id of the other team.
-fn Lister.this_week(self, latest: [(Text, TradeOffer?)], are_own: Bool) -> List<ListedOffer> {
-  latest.filter_map(((team_id, saved)) => {
-    offer = try saved
-    if offer.week != @season.week { return none }
-    (sender, receiver) = if are_own { (@manager.id, team_id) } else { (team_id, @manager.id) }
-    trade = offer.terms.trade(sender, receiver)
-    partner = Partner { league_id: @manager.league_id, week: offer.week, team_id }
-    ListedOffer {
-      shown: ShownOffer { partner, number: offer.number, terms: offer.terms },
-      sender: listed_side(trade.sender, @season, @directory),
-      receiver: listed_side(trade.receiver, @season, @directory),
-      status: offer.status,
-      has_lapsed: offer.status is :open and @season.is_locked(@now),
-    }
+fn Lister.waiting(self, latest: [LatestOffers]) -> List<ListedOffer> {
+  latest.filter_map(it => {
+    offer = try it.received
+    if offer.phase(@season, @now) is not :open { return none }
+    @listed(offer, it.team, offer.terms.trade(it.team, @manager.id))
   })
+}
+
+fn Lister.sent(self, latest: [LatestOffers]) -> List<ListedOffer> {
+  latest.filter_map(it => {
+    offer = try it.sent
+    if offer.phase(@season, @now) is :bygone { return none }
+    @listed(offer, it.team, offer.terms.trade(@manager.id, it.team))
+  })
+}
+
+// `team_id` is the other team's, and `trade` is what the offer would do.
+fn Lister.listed(self, offer: TradeOffer, team_id: Str, trade: Trade) -> ListedOffer {
+  partner = Partner { league_id: @manager.league_id, week: offer.week, team_id }
+  ListedOffer {
+    shown: ShownOffer { partner, number: offer.number, terms: offer.terms },
+    sender: listed_side(trade.sender, @season, @directory),
+    receiver: listed_side(trade.receiver, @season, @directory),
+    status: offer.status,
+    has_lapsed: offer.phase(@season, @now) is :lapsed,
+  }
 }
 
 // A claim that's valid now, and what a trade would put in its way.
 pub data SpoiledClaim { key athlete_id: Int, athlete: Text, amount: Int, obstacle: Obstacle }
+
+// A forecast isn't told whom the trade is with, since that makes no difference to the user's
+// claims.
+const any_partner = ""
 
 // The user's own claims that a trade on these terms would make invalid. The terms may be
 // unfinished.
 export query forecast(user: User, db: State, league_id: Text, terms: Terms) -> List<SpoiledClaim> {
   manager = access.manager(db, user, league_id)
   season = manager.season else return []
-  spoiled(db.own_bids(manager, season.week), season, terms.trade(manager.id, ""))
+  spoiled(db.own_bids(manager, season.week), season, terms.trade(manager.id, any_partner))
 }
 
 fn spoiled(bids: [Bid], season: Season, trade: Trade) -> List<SpoiledClaim> {

@@ -14,7 +14,7 @@ import ../../src/seasons { Standing }
 import ../../src/trades { ListedOffer }
 import ./athlete { RosterEntry }
 import ./lineup
-import ./trade_terms { OfferTerms }
+import ./trade_terms { OfferTerms, for_receiver }
 
 pub view OfferDialog(partner: Partner, other: Standing, desk: Desk, on.close) {
   var gives: List<Profile> = []
@@ -77,13 +77,7 @@ pub view OfferDialog(partner: Partner, other: Standing, desk: Desk, on.close) {
 pub view AcceptDialog(offer: ListedOffer, desk: Desk, on.close) {
   var drops: List<Profile> = []
   live excess = drops_needed(desk, offer.receiver.gives.size, offer.sender.gives.size)
-  live terms = Terms {
-    gives: offer.shown.terms.gets,
-    gets: offer.shown.terms.gives,
-    pays: offer.shown.terms.receives,
-    receives: offer.shown.terms.pays,
-    drops: if @excess > 0 { ids(@drops) } else { [] },
-  }
+  live terms = for_receiver(offer.shown.terms, if @excess > 0 { ids(@drops) } else { [] })
 
   <dialog.Dialog aria-label="Offer from {offer.sender.team}" on.close={on.close()}>
     <form

@@ -1,7 +1,14 @@
 // How a trade's terms are shown.
+import ../../src/league { Terms }
 import ../../src/profiles { Profile }
 import ../../src/trades { ListedSide }
 import ./athlete { AthleteLabel, Projection }
+
+// An offer's terms are as its sender sees them. This turns them around, with the receiver's
+// `drops`.
+pub fn for_receiver(sent: Terms, drops: [Int]) -> Terms {
+  Terms { gives: sent.gets, gets: sent.gives, pays: sent.receives, receives: sent.pays, drops }
+}
 
 // `own` is the user's side of an offer.
 pub view OfferTerms(own: ListedSide, other: ListedSide) {

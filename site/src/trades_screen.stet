@@ -121,13 +121,14 @@ view PartnerCard(other: Standing, latest: read ListedOffer?, may_offer: Bool, on
         </p>
       </hgroup>
       if latest is some(offer) {
-        <span class="badge offer-status" class.success={offer.status is :accepted}>
-          {status_of(offer)}
+        progress = progress_of(offer)
+        <span class="badge offer-status" class.success={progress is :accepted}>
+          {progress.label}
         </span>
       }
     </div>
     if latest is some(offer) { <OfferTerms own={offer.sender} other={offer.receiver}/> }
-    if latest is some(offer) and offer.status is :open and not offer.has_lapsed {
+    if latest is some(offer) and progress_of(offer) is :waiting {
       <button
         key={offer.shown.number}
         aria-label="Withdraw your offer to {other.team.name}"
@@ -147,11 +148,21 @@ view PartnerCard(other: Standing, latest: read ListedOffer?, may_offer: Bool, on
   </div>
 }
 
-fn status_of(offer: ListedOffer) -> Text {
+// How a manager's latest offer to a team stands.
+table Progress | label: Str {
+  waiting      | "Waiting"
+  lapsed       | "Lapsed"
+  withdrawn    | "Withdrawn"
+  declined     | "Declined"
+  accepted     | "Accepted"
+}
+
+// The server has worked out whether it has lapsed, by its own clock.
+fn progress_of(offer: ListedOffer) -> Progress {
   match offer.status {
-    :open => if offer.has_lapsed { "Lapsed" } else { "Waiting" }
-    :withdrawn => "Withdrawn"
-    :declined => "Declined"
-    :accepted => "Accepted"
+    :open => if offer.has_lapsed { :lapsed } else { :waiting }
+    :withdrawn => :withdrawn
+    :declined => :declined
+    :accepted => :accepted
   }
 }

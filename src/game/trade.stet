@@ -70,6 +70,7 @@ fn Ledger.owning_flaw(self, team: Str, athletes: [Int]) -> Flaw? {
 }
 
 // What would stand in the way of a bid that's valid now, if its team traded `own` for `other`.
+// It doesn't matter which team `other` is.
 pub fn Ledger.obstacle_after(self, own: Side, other: Side, bid: Bid) -> Obstacle? {
   left = @left(own.team) - own.pays + other.pays
   size = @roster_size(own.team) - own.gives.size - own.drops.size + other.gives.size
