@@ -7,171 +7,58 @@ pub data Loss { bid: Bid, obstacle: Obstacle, cause: Move? }
 // The moves are in the order that they were awarded.
 pub data Outcome { moves: List<Move>, losses: List<Loss> }
 
+// Its claims are spelled out below, under "What the claims mean".
 pub fn settle(edit ledger: Ledger, bids: [Bid]) -> Outcome {
   claim terminates
   claim never panics
-  claim ledger.allowance == old ledger.allowance and ledger.roster_limit == old ledger.roster_limit
-  claim identical(ledger.gains, old ledger.gains) and ledger.on_hold == old ledger.on_hold
-
-  // Every bid either wins or fails, and none is made up.
-  claim every bid: Bid {
-    bids.count(it => it == bid)
-      == result.moves.count(it => it.bid == bid) + result.losses.count(it => it.bid == bid)
-  }
-
-  // Higher bids are awarded first, and a valid bid only fails because of one that's at least as
-  // high, and that fits the reason which is given.
-  claim every i in 1..result.moves.size {
-    result.moves[i - 1].bid.amount >= result.moves[i].bid.amount
-  }
-
-  claim every loss in result.losses { is_fair(loss, result.moves, old ledger) }
-
-  // The move that's blamed for a loss is the one that ruled it out.
-  claim every loss in result.losses { is_rightly_blamed(loss, result.moves, old ledger) }
-
-  // Each move awards the highest bid that's still valid, until none is left.
-  claim every i, move in result.moves {
-    is_highest(move.bid, still_valid(bids, old ledger, result.moves[..i]))
-  }
-
+  claim is_each_bid_counted(bids, result.moves, result.losses, [])
   claim still_valid(bids, old ledger, result.moves).is_empty()
-
-  // Of equal bids, that of the team with the best priority at that moment goes first. If that team
-  // has several, it's the earliest in `bids`.
-  claim every i, move in result.moves {
-    is_first_of_equals(
-      move.bid,
-      still_valid(bids, old ledger, result.moves[..i]),
-      priority_after(old ledger.priority, result.moves[..i]),
-    )
-  }
-
-  // The winner of a tie moves to the back, and nothing else changes the priority.
-  claim every i, move in result.moves {
-    move.won_tie == is_tied(move.bid, still_valid(bids, old ledger, result.moves[..i]))
-  }
-
-  claim ledger.priority == priority_after(old ledger.priority, result.moves)
-
-  // No team drops out of the priority.
-  claim every team in old ledger.priority { ledger.priority.has(team) }
-
-  // A team pays exactly its winning bids.
-  claim every team: Text {
-    ledger.spent(team) == (old ledger).spent(team) + paid_by(team, result.moves)
-  }
-
-  // A winner gets an athlete whom nobody owned, and still has them at the end.
-  claim every move in result.moves {
-    not (old ledger).owners.has(move.bid.athlete)
-      and ledger.owners.get(move.bid.athlete) == move.bid.team
-  }
-
-  // Nobody wins an athlete whom a trade has dropped this week.
-  claim every move in result.moves { not (old ledger).on_hold.has(move.bid.athlete) }
-
-  // Nobody loses an athlete whom they didn't name in a winning bid.
-  claim every athlete, team in (old ledger).owners {
-    ledger.owners.get(athlete) == team or is_dropped_by(team, athlete, result.moves)
-  }
-
-  // Nobody gains an athlete whom they didn't win.
-  claim every athlete, team in ledger.owners {
-    (old ledger).owners.get(athlete) == team
-      or any move in result.moves { move.bid.athlete == athlete }
-  }
+  claim are_moves_in_order(bids, old ledger, result.moves)
+  claim are_losses_explained(result.losses, result.moves, old ledger)
+  claim are_books_kept(ledger, old ledger, result.moves)
 
   var moves = List<Move>()
   var (waiting, losses) = recheck(bids, ledger, none)
   while best_bid(waiting, ledger) is some(position) {
     decreases waiting.size
-    invariant ledger.allowance == old ledger.allowance
-      and ledger.roster_limit == old ledger.roster_limit
-    invariant identical(ledger.gains, old ledger.gains) and ledger.on_hold == old ledger.on_hold
-    invariant every bid in waiting {
-      ledger.obstacle(bid) is none and (old ledger).obstacle(bid) is none
-    }
 
-    invariant every bid: Bid {
-      bids.count(it => it == bid)
-        == moves.count(it => it.bid == bid)
-          + losses.count(it => it.bid == bid)
-          + waiting.count(it => it == bid)
-    }
-
-    invariant every move in moves {
-      every bid in waiting { move.bid.amount >= bid.amount }
-    }
-
-    invariant every i in 1..moves.size { moves[i - 1].bid.amount >= moves[i].bid.amount }
-    invariant every loss in losses { is_fair(loss, moves, old ledger) }
-    invariant every team: Text {
-      ledger.spent(team) == (old ledger).spent(team) + paid_by(team, moves)
-    }
-
-    invariant every move in moves {
-      not (old ledger).owners.has(move.bid.athlete)
-        and ledger.owners.get(move.bid.athlete) == move.bid.team
-    }
-
-    invariant every athlete, team in (old ledger).owners {
-      ledger.owners.get(athlete) == team or is_dropped_by(team, athlete, moves)
-    }
-
-    invariant every athlete, team in ledger.owners {
-      (old ledger).owners.get(athlete) == team or any move in moves { move.bid.athlete == athlete }
-    }
-
-    invariant every team: Text {
-      ledger.roster_size(team) == (old ledger).roster_size(team) + spots_filled_by(team, moves)
-    }
-
-    invariant every loss in losses { is_rightly_blamed(loss, moves, old ledger) }
-    invariant every team in old ledger.priority { ledger.priority.has(team) }
+    // Each claim holds of the moves so far. The last line only serves the others' proofs.
+    invariant is_each_bid_counted(bids, moves, losses, waiting)
     invariant waiting == still_valid(bids, old ledger, moves)
-    invariant every i, move in moves {
-      is_highest(move.bid, still_valid(bids, old ledger, moves[..i]))
-    }
+    invariant are_moves_in_order(bids, old ledger, moves)
+    invariant are_losses_explained(losses, moves, old ledger)
+    invariant are_books_kept(ledger, old ledger, moves)
+    invariant is_ready_for_next(waiting, ledger, old ledger, moves)
 
-    invariant ledger.priority == priority_after(old ledger.priority, moves)
-    invariant every i, move in moves {
-      is_first_of_equals(
-        move.bid,
-        still_valid(bids, old ledger, moves[..i]),
-        priority_after(old ledger.priority, moves[..i]),
-      )
-    }
+    spec (contenders, earlier, failed) = (waiting, moves, losses)
 
-    invariant every i, move in moves {
-      move.won_tie == is_tied(move.bid, still_valid(bids, old ledger, moves[..i]))
-    }
-
-    spec contenders = waiting
-    spec earlier = moves
     bid = waiting.remove(position)
     move = Move { bid, won_tie: waiting.any(other => are_tied(bid, other)) }
-    prove is_first_of_equals(move.bid, contenders, ledger.priority)
     ledger.record(move)
     (remaining, ruled_out) = recheck(waiting, ledger, move)
-    prove every loss in ruled_out { explains(move.bid, loss) }
-    spec awarded = move
     moves.push(move)
-    prove moves[..earlier.size] == earlier and moves[earlier.size] == awarded
-    prove every loss in ruled_out { is_ruled_out_by(loss, awarded, old ledger, earlier) }
-    prove every loss in ruled_out { is_rightly_blamed(loss, moves, old ledger) }
-    prove every loss in losses { is_rightly_blamed(loss, moves, old ledger) } by {
-      blame_lasts(loss, old ledger, earlier, awarded)
-    }
-
     losses.extend(ruled_out)
-    prove every other in waiting {
-      (ledger.obstacle(other) is none) == is_valid_after(other, old ledger, moves)
-    }
-
-    proof invalid_bid_is_not_missed(contenders, position, old ledger, moves)
-    proof never_valid_again(bids, old ledger, earlier, awarded)
     waiting = remaining
+
+    proof {
+      awarded = moves[earlier.size]
+      prove moves[..earlier.size] == earlier and moves == earlier + [awarded]
+
+      // For `are_losses_explained`.
+      prove every loss in failed { is_rightly_blamed(loss, moves, old ledger) } by {
+        blame_lasts(loss, old ledger, earlier, awarded)
+      }
+
+      // For `still_valid`.
+      prove every other in contenders {
+        (ledger.obstacle(other) is none) == is_valid_after(other, old ledger, moves)
+      } by {
+        one_more_move(other, old ledger, earlier, awarded)
+      }
+
+      invalid_bid_is_not_missed(contenders, position, old ledger, moves)
+      never_valid_again(bids, old ledger, earlier, awarded)
+    }
   }
 
   Outcome { moves, losses }
@@ -238,6 +125,90 @@ fn recheck(bids: [Bid], ledger: Ledger, cause: Move?) -> (List<Bid>, List<Loss>)
 }
 
 // ## What the claims mean
+
+// Every bid either wins, fails or is still waiting, and none is made up.
+spec fn is_each_bid_counted(bids: [Bid], moves: [Move], losses: [Loss], waiting: [Bid]) -> Bool {
+  every bid: Bid {
+    bids.count(it => it == bid)
+      == moves.count(it => it.bid == bid)
+        + losses.count(it => it.bid == bid)
+        + waiting.count(it => it == bid)
+  }
+}
+
+spec fn are_moves_in_order(bids: [Bid], opening: Ledger, moves: [Move]) -> Bool {
+  // Higher bids are awarded first, and each move awards the highest that's still valid.
+  are_descending = every i in 1..moves.size { moves[i - 1].bid.amount >= moves[i].bid.amount }
+  are_highest = every i, move in moves {
+    is_highest(move.bid, still_valid(bids, opening, moves[..i]))
+  }
+
+  // Of equal bids, that of the team with the best priority at that moment goes first. If that team
+  // has several, it's the earliest in `bids`.
+  follow_priority = every i, move in moves {
+    is_first_of_equals(
+      move.bid,
+      still_valid(bids, opening, moves[..i]),
+      priority_after(opening.priority, moves[..i]),
+    )
+  }
+
+  // A move is logged as a tie just when it was one.
+  show_ties = every i, move in moves {
+    move.won_tie == is_tied(move.bid, still_valid(bids, opening, moves[..i]))
+  }
+
+  are_descending and are_highest and follow_priority and show_ties
+}
+
+// A valid bid only fails because of one that's at least as high, and that fits the reason which is
+// given. The move that's blamed for a loss is the one that ruled it out.
+spec fn are_losses_explained(losses: [Loss], moves: [Move], opening: Ledger) -> Bool {
+  (every loss in losses { is_fair(loss, moves, opening) })
+    and every loss in losses { is_rightly_blamed(loss, moves, opening) }
+}
+
+// The ledger has changed just as the moves say.
+spec fn are_books_kept(ledger: Ledger, opening: Ledger, moves: [Move]) -> Bool {
+  keep_the_rest = ledger.allowance == opening.allowance
+    and ledger.roster_limit == opening.roster_limit
+    and identical(ledger.gains, opening.gains)
+    and ledger.on_hold == opening.on_hold
+
+  // The winner of a tie moves to the back, nothing else changes the priority, and no team drops
+  // out.
+  keep_priority = ledger.priority == priority_after(opening.priority, moves)
+    and every team in opening.priority { ledger.priority.has(team) }
+
+  // A team pays exactly its winning bids.
+  charge_winners = every team: Text {
+    ledger.spent(team) == opening.spent(team) + paid_by(team, moves)
+  }
+
+  // A winner gets an athlete whom nobody owned and no trade has put on hold, and still has them.
+  reward_winners = every move in moves {
+    not opening.owners.has(move.bid.athlete)
+      and not opening.on_hold.has(move.bid.athlete)
+      and ledger.owners.get(move.bid.athlete) == move.bid.team
+  }
+
+  // Nobody loses an athlete whom they didn't name in a winning bid.
+  take_only_drops = every athlete, team in opening.owners {
+    ledger.owners.get(athlete) == team or is_dropped_by(team, athlete, moves)
+  }
+
+  // Nobody gains an athlete whom they didn't win.
+  give_only_wins = every athlete, team in ledger.owners {
+    opening.owners.get(athlete) == team or any move in moves { move.bid.athlete == athlete }
+  }
+
+  keep_the_rest
+    and keep_priority
+    and charge_winners
+    and reward_winners
+    and take_only_drops
+    and give_only_wins
+}
 
 // The bids that could still win after `moves`, in the order that they were given.
 spec fn still_valid(bids: [Bid], opening: Ledger, moves: [Move]) -> [Bid] {
@@ -337,6 +308,26 @@ spec fn spots_filled_by(team: Str, moves: [Move]) -> Int {
 
 // ## Lemmas
 
+// What `settle`'s loop has to know before each move.
+spec fn is_ready_for_next(waiting: [Bid], ledger: Ledger, opening: Ledger, moves: [Move]) -> Bool {
+  // For `are_books_kept`, the ledger can record any bid that's waiting.
+  are_valid = every bid in waiting {
+    ledger.obstacle(bid) is none and opening.obstacle(bid) is none
+  }
+
+  // For `are_moves_in_order`, none is higher than one that has won.
+  are_no_higher = every move in moves {
+    every bid in waiting { move.bid.amount >= bid.amount }
+  }
+
+  // For `still_valid` and `are_losses_explained`, the moves say whose roster is full.
+  have_sizes = every team: Text {
+    ledger.roster_size(team) == opening.roster_size(team) + spots_filled_by(team, moves)
+  }
+
+  are_valid and are_no_higher and have_sizes
+}
+
 // A team that has just won a tie is behind every other, so it would lose the next.
 pub proof fn winning_a_tie_costs_the_next(opening: [Text], moves: [Move], tie: Move, rival: Text) {
   require tie.won_tie and rival != tie.bid.team and priority_after(opening, moves).has(rival)
@@ -360,4 +351,20 @@ proof fn invalid_bid_is_not_missed(bids: [Bid], position: Int, opening: Ledger, 
     == still_valid(bids, opening, moves)
 
   prove bids == bids[..position] + [bids[position]] + bids[position + 1..]
+}
+
+// A move only rules a bid out by taking its athlete, its dollars, its drop or its open spot.
+proof fn one_more_move(bid: Bid, opening: Ledger, moves: [Move], next: Move) {
+  require is_valid_after(bid, opening, moves)
+  claim is_valid_after(bid, opening, moves + [next])
+    == (next.bid.athlete != bid.athlete
+      and (next.bid.team != bid.team
+        or (paid_by(bid.team, moves) + next.bid.amount + bid.amount <= opening.left(bid.team)
+          and if bid.drop is none {
+            next.bid.drop is not none
+              or opening.roster_size(bid.team) + spots_filled_by(bid.team, moves) + 1
+                < opening.roster_limit
+          } else {
+            next.bid.drop != bid.drop
+          })))
 }
