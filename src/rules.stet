@@ -1,6 +1,26 @@
-// The tests that `State.rules` makes of every change. Each is given the State before and after it.
-// They're private, since some of them can tell who has bid or made an offer.
+// The rules for every change, by subject. Each subject lists its rules, and then has the tests that
+// they make of the State before and after. `keeps_rule` refuses to save a change that breaks one,
+// and the `proved require` that Stet asks for under each has the prover show that no call does.
+//
+// The tests look like the code that they check, and are kept apart from it so that one slip can't
+// change both. They're private, since some of them can tell who has bid or made an offer.
 part of state
+
+// ## Leagues
+
+fn keep_league_rules(before: State, after: State, edit tx: saved_state.Tx) {
+  kept_leagues = tx.keeps_rule(
+    "only its commissioner can change a league, unless a manager takes over an overdue week",
+    leagues_changed_by_commissioner(before, after, tx.user_id, tx.now),
+  )
+  proved require kept_leagues
+
+  kept_wait = tx.keeps_rule(
+    "a commissioner who keeps the job can't restart the wait for a takeover",
+    waits_keep_their_start(before, after),
+  )
+  proved require kept_wait
+}
 
 fn leagues_changed_by_commissioner(before: State, after: State, user_id: Str, now: Moment) -> Bool {
   after.leagues.all_changes(before.leagues, (league_id, old_league, new_league) => {
@@ -31,6 +51,28 @@ fn waits_keep_their_start(before: State, after: State) -> Bool {
     and after.seasons.all_changes(before.seasons, (_, old_season, new_season) => {
       old_season is none or old_season?.started_at == new_season?.started_at
     })
+}
+
+// ## Teams
+
+fn keep_team_rules(before: State, after: State, edit tx: saved_state.Tx) {
+  kept_teams = tx.keeps_rule(
+    "a team is its manager's, but the commissioner adds computers and removes teams",
+    teams_changed_by_manager(before, after, tx.user_id),
+  )
+  proved require kept_teams
+
+  kept_field =
+    tx.keeps_rule("no team joins or leaves during a season", teams_fixed_in_season(before, after))
+  proved require kept_field
+
+  // Between them, these two limit how much one account can have the server keep.
+  kept_commissioners =
+    tx.keeps_rule("a commissioner has a team in their league", commissioners_play(before, after))
+  proved require kept_commissioners
+
+  kept_share = tx.keeps_rule("nobody joins too many leagues", leagues_within_limit(before, after))
+  proved require kept_share
 }
 
 fn teams_changed_by_manager(before: State, after: State, user_id: Str) -> Bool {
@@ -64,6 +106,22 @@ fn leagues_within_limit(before: State, after: State) -> Bool {
     has_joined = old_team is none and new_team?.is_computer == false
     not has_joined or after.teams.count_by(it => it.manager, team_id) <= max_leagues
   })
+}
+
+// ## Seasons
+
+fn keep_season_rules(before: State, after: State, edit tx: saved_state.Tx) {
+  kept_seasons = tx.keeps_rule(
+    "only the commissioner can change a season, apart from what a trade moves",
+    seasons_changed_by_commissioner(before, after, tx.user_id),
+  )
+  proved require kept_seasons
+
+  kept_limits = tx.keeps_rule(
+    "a season starts with its league's allowance, roster limit and length, and keeps them",
+    seasons_keep_their_settings(before, after) and settings_fixed_in_season(before, after),
+  )
+  proved require kept_limits
 }
 
 fn seasons_changed_by_commissioner(before: State, after: State, user_id: Str) -> Bool {
@@ -100,13 +158,20 @@ fn limits_in(settings: Settings) -> (Int, Int, Int) {
   (settings.allowance, settings.roster_limit, settings.weeks)
 }
 
-// A week's bids are gathered in order of priority, so a team with no place would be left out.
-fn every_team_has_one_place(before: State, after: State) -> Bool {
-  after.seasons.all_changes(before.seasons, (league_id, _, new_season) => {
-    season = new_season else return true
-    teams = after.teams.all().under(league_id).keys().map(key => key.1)
-    season.ledger.priority.sorted() == teams.sorted()
-  })
+// ## Claims
+
+fn keep_claim_rules(before: State, after: State, edit tx: saved_state.Tx) {
+  kept_bids = tx.keeps_rule(
+    "only its manager can change a team's claims",
+    bids_changed_by_manager(before, after, tx.user_id),
+  )
+  proved require kept_bids
+
+  kept_time = tx.keeps_rule(
+    "claims only change while their week is open",
+    bids_changed_in_time(before, after, tx.now),
+  )
+  proved require kept_time
 }
 
 fn bids_changed_by_manager(before: State, after: State, user_id: Str) -> Bool {
@@ -127,6 +192,22 @@ fn is_in_time(db: State, league_id: Str, week: Int, now: Moment) -> Bool {
   season.week == week and week <= season.last_week
 }
 
+// ## Offers
+
+fn keep_offer_rules(before: State, after: State, edit tx: saved_state.Tx) {
+  kept_offers = tx.keeps_rule(
+    "only its sender makes or withdraws an offer, and only its receiver answers it",
+    offers_changed_by_their_managers(before, after, tx.user_id),
+  )
+  proved require kept_offers
+
+  kept_offer_time = tx.keeps_rule(
+    "offers only change while their week is open",
+    offers_changed_in_time(before, after, tx.now),
+  )
+  proved require kept_offer_time
+}
+
 // An offer ends once, with the terms that it was made on.
 fn offers_changed_by_their_managers(before: State, after: State, user_id: Str) -> Bool {
   after.offers.all_changes(before.offers, ((_, sender, receiver), old_offer, new_offer) => {
@@ -144,6 +225,22 @@ fn offers_changed_in_time(before: State, after: State, now: Moment) -> Bool {
   after.offers.all_changes(before.offers, ((league_id, _, _), _, new_offer) => {
     new_offer is some(offer) and is_in_time(before, league_id, offer.week, now)
   })
+}
+
+// ## Trades
+
+fn keep_trade_rules(before: State, after: State, edit tx: saved_state.Tx) {
+  kept_agreement = tx.keeps_rule(
+    "a trade is logged just when an open offer is accepted, and on that offer's terms",
+    trades_are_agreed(before, after, tx.user_id) and accepted_offers_are_logged(before, after),
+  )
+  proved require kept_agreement
+
+  kept_whole = tx.keeps_rule(
+    "a trade happens whole, and nothing else changes a ledger until its week closes",
+    trades_happen_whole(before, after) and ledgers_only_change_by_trades(before, after),
+  )
+  proved require kept_whole
 }
 
 // Returns the trade that a change has added to a week's log, if that's all that it has done there.
@@ -192,6 +289,28 @@ fn ledgers_only_change_by_trades(before: State, after: State) -> Bool {
   })
 }
 
+// ## Deadlines
+
+fn keep_deadline_rules(before: State, after: State, edit tx: saved_state.Tx) {
+  kept_open = tx.keeps_rule(
+    "no week closes before its deadline",
+    weeks_closed_after_deadline(before, after, tx.now),
+  )
+  proved require kept_open
+
+  kept_locks = tx.keeps_rule(
+    "a week that has locked or closed never reopens",
+    weeks_never_reopen(before, after, tx.now),
+  )
+  proved require kept_locks
+
+  kept_notice = tx.keeps_rule(
+    "a deadline isn't removed, or brought forward to less than 24 hours away",
+    deadlines_give_notice(before, after, tx.now),
+  )
+  proved require kept_notice
+}
+
 fn weeks_closed_after_deadline(before: State, after: State, now: Moment) -> Bool {
   after.seasons.all_changes(before.seasons, (_, old_season, new_season) => {
     earlier = old_season else return true
@@ -218,9 +337,20 @@ fn deadlines_give_notice(before: State, after: State, now: Moment) -> Bool {
   })
 }
 
+// ## Closing a week
+
 fn results_are_kept(before: State, after: State) -> Bool {
   after.weeks.all_old_rows(before.weeks, _ => false)
     and after.losses.all_old_rows(before.losses, _ => false)
+}
+
+// A week's bids are gathered in order of priority, so a team with no place would be left out.
+fn every_team_has_one_place(before: State, after: State) -> Bool {
+  after.seasons.all_changes(before.seasons, (league_id, _, new_season) => {
+    season = new_season else return true
+    teams = after.teams.all().under(league_id).keys().map(key => key.1)
+    season.ledger.priority.sorted() == teams.sorted()
+  })
 }
 
 // This is about closing a week. Until then, `ledgers_only_change_by_trades` applies.
