@@ -10,7 +10,7 @@ Who may do what:
 - Only the commissioner can change the league, start its season or close a week. The job only changes hands when they give it away, or when another manager takes over an overdue week.
 
 Secrecy:
-- Only its manager can see a claim that's pending or has failed, and only its two managers can see an offer that hasn't been accepted. Nobody else, not even the commissioner, can tell that there is one, whether from a screen, a mark, a refusal, a trade, a change of commissioner or when an answer comes. README.md gives the two exceptions, which are ties and how busy the server is.
+- Only its manager can see a claim that's pending or has failed, and only its two managers can see an offer that hasn't been accepted. Nobody else, not even the commissioner, can tell that there is one, whether from a screen, a mark, a refusal, a trade, a change of commissioner or when an answer comes. README.md gives the two exceptions, which are ties and how long an answer takes.
 
 Deadlines, which bind the commissioner too:
 - Once a week's deadline has passed or the week has closed, none of its claims or offers can be made, changed, withdrawn or answered. A deadline that has passed never moves.
